@@ -1,0 +1,118 @@
+// The caller's description of the columns and groups, and an index of it that never changes.
+
+// Distances fit in 32 bits, as they do on a screen, so that adding them up can't overflow.
+pub const max_pixels = 0x7fff_ffff
+
+pub type Pixels = Int where 0 <= it <= max_pixels
+pub type Length = Int where 1 <= it <= max_pixels
+
+// Where a column sits. The cases are in the order that they're drawn in.
+pub type Region = left | scrolling | right
+
+pub data Column {
+  // Preferences are saved under the id, so it should stay the same from one release to the next.
+  id: Text,
+  label: Text = "",
+  width: Length = 120,
+  min_width: Length = 24,
+  max_width: Length = max_pixels,
+}
+
+pub data Group {
+  id: Text,
+  label: Text = "",
+  items: List<Item>,
+  // Nothing may come between the columns of an inseparable group, and they're frozen together.
+  is_inseparable: Bool = false,
+}
+
+pub type Item = column(Column) | group(Group)
+
+// A mistake in a description. Each case holds the id of the column or group.
+pub type BadDescription = repeated_id(Text) | width_outside_limits(Text)
+
+pub BadDescription is Shown {
+  fn text(self) -> Text {
+    match self {
+      :repeated_id(id) => "more than one column or group has the id {id}"
+      :width_outside_limits(id) => "the width of {id} isn't between its min_width and max_width"
+    }
+  }
+}
+
+// A column or a group. Columns are numbered in the order that they were described, so those under
+// a node are always first..end.
+pub data Node {
+  id: Text,
+  label: Text,
+  // The number of groups above it, which is also its row in the header.
+  depth: Size,
+  first: Size,
+  end: Size,
+  is_group: Bool,
+  // This is true of every column too.
+  is_inseparable: Bool,
+}
+
+pub fn Node.has(self, column: Size) -> Bool { @first <= column < @end }
+
+pub type Catalog {
+  pub readonly columns: List<Column> = [],
+  pub readonly nodes: List<Node> = [],
+  // For each column, the nodes from its outermost group down to the column itself.
+  pub readonly paths: List<List<Size>> = [],
+  node_by_id: Map<Text, Size> = Map(),
+}
+
+pub fn Catalog.new(items: [Item]) -> Catalog fails BadDescription {
+  var catalog = Catalog {}
+  for item in items { catalog.add(item, []) }
+  catalog
+}
+
+fn Catalog.add(edit self, item: Item, above: [Size]) fails BadDescription {
+  number = @nodes.size
+  var path = copy above
+  path.push(number)
+
+  node = node_for(item, above.size, @columns.size)
+  if @node_by_id.has(node.id) { fail :repeated_id(node.id) }
+  @node_by_id[node.id] = number
+  @nodes.push(node)
+
+  match item {
+    :column(column) => {
+      if not (column.min_width <= column.width <= column.max_width) {
+        fail :width_outside_limits(column.id)
+      }
+
+      @columns.push(column)
+      @paths.push(path)
+    }
+    :group(group) => for inner in group.items { @add(inner, path) }
+  }
+
+  @nodes[number].end = @columns.size
+}
+
+// Returns a node that has no columns yet.
+fn node_for(item: Item, depth: Size, first: Size) -> Node {
+  (id, label, is_inseparable) = match item {
+    :column(column) => (column.id, column.label, true)
+    :group(group) => (group.id, group.label, group.is_inseparable)
+  }
+
+  Node { id, label, depth, first, end: first, is_group: item is :group(_), is_inseparable }
+}
+
+pub fn Catalog.find(self, id: Str) -> Size? { try @node_by_id.get(id) }
+
+// Hidden columns count too, so that the header keeps its height when they're hidden.
+pub fn Catalog.row_count(self) -> Size { @paths.map(path => path.size).max() else 1 }
+
+// Returns the node that's drawn over a column in a row. The column's own cell fills all the rows
+// below its groups.
+pub fn Catalog.node_at(self, column: Size, row: Size) -> Size {
+  path = @paths[column]
+  path[min(row, path.size - 1)]
+}

@@ -4,6 +4,8 @@ pub module
 
 import ./core/catalog
 
+pub type Region = catalog.Region
+
 pub type Length = catalog.Length
 
 pub type Column = catalog.Column

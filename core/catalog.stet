@@ -16,6 +16,7 @@ pub data Column {
   width: Length = 120,
   min_width: Length = 24,
   max_width: Length = max_pixels,
+  region: Region = :scrolling,
 }
 
 pub data Group {
@@ -29,13 +30,14 @@ pub data Group {
 pub type Item = column(Column) | group(Group)
 
 // A mistake in a description. Each case holds the id of the column or group.
-pub type BadDescription = repeated_id(Text) | width_outside_limits(Text)
+pub type BadDescription = repeated_id(Text) | width_outside_limits(Text) | frozen_apart(Text)
 
 pub BadDescription is Shown {
   fn text(self) -> Text {
     match self {
       :repeated_id(id) => "more than one column or group has the id {id}"
       :width_outside_limits(id) => "the width of {id} isn't between its min_width and max_width"
+      :frozen_apart(id) => "the columns of the inseparable group {id} are in different regions"
     }
   }
 }
@@ -93,6 +95,10 @@ fn Catalog.add(edit self, item: Item, above: [Size]) fails BadDescription {
   }
 
   @nodes[number].end = @columns.size
+  members = @columns[node.first..]
+  if node.is_inseparable and members.any(member => member.region != members[0].region) {
+    fail :frozen_apart(node.id)
+  }
 }
 
 // Returns a node that has no columns yet.
@@ -115,4 +121,14 @@ pub fn Catalog.row_count(self) -> Size { @paths.map(path => path.size).max() els
 pub fn Catalog.node_at(self, column: Size, row: Size) -> Size {
   path = @paths[column]
   path[min(row, path.size - 1)]
+}
+
+// Returns the groups that two different columns are both in, from the outermost.
+pub fn Catalog.shared_groups(self, a: Size, b: Size) -> [Size] {
+  @paths[a].common_prefix(@paths[b])
+}
+
+// Returns the number of inseparable groups that two different columns are both in.
+pub fn Catalog.bond(self, a: Size, b: Size) -> Int {
+  @shared_groups(a, b).count(group => @nodes[group].is_inseparable)
 }

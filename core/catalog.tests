@@ -1,5 +1,4 @@
-fn column(id: Str) -> Item { :column(Column { id }) }
-fn group(id: Str, items: [Item]) -> Item { :group(Group { id, items: copy items }) }
+import ../tests/describe { column, frozen, group, inseparable }
 
 test "a group covers the columns at every depth below it" {
   catalog = Catalog.new([column("a"), group("G", [column("b"), group("H", [column("c")])])])
@@ -28,4 +27,10 @@ test "a width has to be within its limits" {
   expect Catalog.new([:column(Column { id: "a", width: 23 })]) fails :width_outside_limits("a")
   expect Catalog.new([:column(Column { id: "a", max_width: 119 })]) fails :width_outside_limits("a")
   expect Catalog.new([:column(Column { id: "a", min_width: 120, max_width: 120 })]) succeeds
+}
+
+test "an inseparable group can't start out partly frozen" {
+  members = [frozen("a", :left), column("b")]
+  expect Catalog.new([inseparable("G", members)]) fails :frozen_apart("G")
+  expect Catalog.new([group("G", members)]) succeeds
 }

@@ -1,0 +1,106 @@
+// Where the visible columns are, and which of them each header cell spans. A layout doesn't depend
+// on the scroll, so one serves for every frame until the arrangement changes.
+//
+// A position counts visible columns from the left. A gap is numbered as the position after it.
+
+import ./catalog { Catalog, Pixels, Region }
+import ./slots { Slot }
+
+// A run of visible columns that share one cell, which belongs to the node.
+pub data Span { node: Size, first: Size, end: Size }
+
+pub type Layout {
+  pub readonly shown: List<Slot>,
+  // The distance from the first gap to each gap.
+  pub readonly edges: List<Int>,
+  // The columns in left_end..right_start scroll, and the others stay where they are.
+  pub readonly left_end: Size,
+  pub readonly right_start: Size,
+  // Each row's spans cover all the visible columns, so a tall cell has a span in several rows.
+  pub readonly rows: List<List<Span>>,
+}
+
+// The frozen columns get at most `room` pixels. If they need more, as in a window that has shrunk,
+// the innermost ones scroll for now, starting with those on the right.
+pub fn Layout.new(catalog: Catalog, slots: [Slot], room: Pixels) -> Layout {
+  claim result.left_width() + result.right_width() <= room
+
+  shown = copy slots
+  var edges: List<Int> = [0]
+  for slot in shown { edges.push(edges[edges.size - 1] + slot.width) }
+
+  var left_end = 0
+  for position in 0..shown.size {
+    if shown[position].region != :left or edges[position + 1] > room { break }
+    if can_part(catalog, shown, position + 1) { left_end = position + 1 }
+  }
+
+  var right_start = shown.size
+  for position in reverse left_end..shown.size {
+    needed = edges[left_end] + edges[shown.size] - edges[position]
+    if shown[position].region != :right or needed > room { break }
+    if can_part(catalog, shown, position) { right_start = position }
+  }
+
+  rows = List.filled_by(catalog.row_count(), row => {
+    spans_of(shown.map(slot => catalog.node_at(slot.column, row)), left_end, right_start)
+  })
+
+  Layout { shown, edges, left_end, right_start, rows }
+}
+
+// Whether a freeze line may run through this gap.
+fn can_part(catalog: Catalog, shown: [Slot], gap: Size) -> Bool {
+  gap == 0 or gap == shown.size or catalog.bond(shown[gap - 1].column, shown[gap].column) == 0
+}
+
+// Given the node over each visible column in one row, joins neighbors that have the same node,
+// unless a freeze line runs between them.
+fn spans_of(nodes: [Size], left_end: Size, right_start: Size) -> List<Span> {
+  claim spans_exactly(result, nodes, left_end, right_start)
+
+  var spans = List<Span>()
+  for position, node in nodes {
+    invariant spans_exactly(spans, nodes[..position], left_end, right_start)
+
+    is_at_freeze_line = position == left_end or position == right_start
+    if not is_at_freeze_line and edit spans.last() is some(last) and last.node == node {
+      last.end = position + 1
+    } else {
+      spans.push(Span { node, first: position, end: position + 1 })
+    }
+  }
+
+  spans
+}
+
+// The spans follow one another from the first column to the last. Each covers only its own node's
+// columns, and stops only at another node or at a freeze line, which it never crosses.
+spec fn spans_exactly(spans: [Span], nodes: [Size], left_end: Int, right_start: Int) -> Bool {
+  (if spans.is_empty() {
+    nodes.is_empty()
+  } else {
+    spans[0].first == 0 and spans[spans.size - 1].end == nodes.size
+  })
+    and (every span in spans {
+      span.first < span.end <= nodes.size
+        and not (span.first < left_end < span.end)
+        and not (span.first < right_start < span.end)
+        and every position in span.first..span.end { nodes[position] == span.node }
+    })
+    and every i in 1..spans.size {
+      spans[i].first == spans[i - 1].end
+        and (spans[i].node != spans[i - 1].node
+          or spans[i].first == left_end
+          or spans[i].first == right_start)
+    }
+}
+
+pub fn Layout.total_width(self) -> Int { @edges[@shown.size] }
+pub fn Layout.left_width(self) -> Int { @edges[@left_end] }
+pub fn Layout.right_width(self) -> Int { @total_width() - @edges[@right_start] }
+
+// Returns the region that a column is drawn in, which is its own unless there's too little room.
+pub fn Layout.region_at(self, position: Size) -> Region {
+  if position < @left_end { :left } else if position < @right_start { :scrolling } else { :right }
+}

@@ -104,3 +104,19 @@ pub fn Layout.right_width(self) -> Int { @total_width() - @edges[@right_start] }
 pub fn Layout.region_at(self, position: Size) -> Region {
   if position < @left_end { :left } else if position < @right_start { :scrolling } else { :right }
 }
+
+// Returns the positions first..end of the columns that are drawn in a region.
+pub fn Layout.positions_of(self, region: Region) -> (Size, Size) {
+  match region {
+    :left => (0, @left_end)
+    :scrolling => (@left_end, @right_start)
+    :right => (@right_start, @shown.size)
+  }
+}
+
+// Returns the spans of a row that cover any of the positions first..end.
+pub fn Layout.spans_over(self, row: Size, first: Size, end: Size) -> [Span] {
+  spans = @rows[row]
+  rest = spans[spans.partition_point(span => span.end <= first)..]
+  rest[..rest.partition_point(span => span.first < end)]
+}

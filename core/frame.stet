@@ -1,0 +1,87 @@
+// What to draw. All distances are in pixels from the viewport's top left corner.
+
+import ./catalog { Region }
+import ./grid { Grid, Pane }
+import ./layout { Span }
+
+pub data Cell {
+  // A group that's split has several cells with the same id.
+  id: Text,
+  label: Text,
+  is_group: Bool,
+  // The region that it's drawn in.
+  region: Region,
+  // The whole cell, which may reach out of the viewport or under the frozen columns.
+  x: Int,
+  y: Int,
+  width: Int,
+  height: Int,
+  // The part that can be seen, which is never empty. Clip the cell to it, and put its label there.
+  visible_x: Int,
+  visible_width: Int,
+  // Its place among the rows and the visible columns, counted from 0.
+  row: Int,
+  row_span: Int,
+  column: Int,
+  column_span: Int,
+}
+
+pub data Frame {
+  // The cells that can be seen, row by row and from left to right.
+  cells: List<Cell>,
+  height: Int,
+  // The widths of the two frozen sides.
+  left_width: Int,
+  right_width: Int,
+  // The table's body has to be drawn at this scroll too.
+  scroll: Int,
+  max_scroll: Int,
+}
+
+pub fn frame_of(grid: Grid) -> Frame {
+  var cells = List<Cell>()
+  for row in 0..grid.layout.rows.size {
+    for region in Region.all {
+      pane = grid.pane(region)
+      (first, end) = grid.positions_in(pane, 0, grid.width)
+      for span in grid.layout.spans_over(row, first, end) {
+        // A tall cell is listed only in its top row.
+        if grid.catalog.nodes[span.node].depth == row { cells.push(cell_for(grid, pane, span)) }
+      }
+    }
+  }
+
+  Frame {
+    cells,
+    height: grid.height(),
+    left_width: grid.layout.left_width(),
+    right_width: grid.layout.right_width(),
+    scroll: grid.scroll,
+    max_scroll: grid.max_scroll(),
+  }
+}
+
+fn cell_for(grid: Grid, pane: Pane, span: Span) -> Cell {
+  node = grid.catalog.nodes[span.node]
+  left = grid.layout.edges[span.first] + pane.shift
+  right = grid.layout.edges[span.end] + pane.shift
+  visible_x = max(left, pane.x)
+  row_span = if node.is_group { 1 } else { grid.layout.rows.size - node.depth }
+
+  Cell {
+    id: node.id,
+    label: node.label,
+    is_group: node.is_group,
+    region: pane.region,
+    x: left,
+    y: node.depth * grid.options.row_height,
+    width: right - left,
+    height: row_span * grid.options.row_height,
+    visible_x,
+    visible_width: min(right, pane.x + pane.width) - visible_x,
+    row: node.depth,
+    row_span,
+    column: span.first,
+    column_span: span.end - span.first,
+  }
+}

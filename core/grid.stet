@@ -1,0 +1,88 @@
+// The columns as they're arranged now, seen through a viewport.
+
+import ./catalog { Catalog, Length, Pixels, Region }
+import ./layout { Layout }
+import ./slots { Slot }
+
+pub data Options {
+  row_height: Length = 32,
+  // The frozen columns have to leave this much of the viewport for the others.
+  min_scroll_width: Pixels = 100,
+}
+
+// The part of the viewport in which one region is drawn.
+pub data Pane {
+  region: Region,
+  x: Int,
+  width: Int,
+  // Adding this to one of the layout's edges gives its place in the viewport.
+  shift: Int,
+}
+
+pub type Grid {
+  pub readonly catalog: Catalog,
+  pub readonly options: Options,
+  pub readonly slots: List<Slot>,
+  pub readonly width: Pixels,
+  pub readonly layout: Layout,
+  pub readonly scroll: Int = 0,
+}
+  // The layout is never out of date, so what's proved of it is true of every frame.
+  claim @layout == Layout.new(@catalog, @slots, frozen_room(@width, @options))
+
+pub fn Grid.new(
+  take catalog: Catalog,
+  take slots: List<Slot>,
+  width: Pixels,
+  options: Options,
+) -> Grid {
+  layout = Layout.new(catalog, slots, frozen_room(width, options))
+  Grid { catalog, options, slots, width, layout }
+}
+
+// Returns the most that the frozen columns may take of a viewport.
+fn frozen_room(width: Pixels, options: Options) -> Pixels {
+  claim result == 0 or width - result == options.min_scroll_width
+
+  max(width - options.min_scroll_width, 0)
+}
+
+pub fn Grid.height(self) -> Int { @layout.rows.size * @options.row_height }
+pub fn Grid.max_scroll(self) -> Int { max(@layout.total_width() - @width, 0) }
+
+pub fn Grid.scroll_to(edit self, scroll: Int) { @scroll = scroll.clamp(0, @max_scroll()) }
+
+pub fn Grid.set_width(edit self, width: Pixels) {
+  if width == @width { return }
+  @layout = Layout.new(@catalog, @slots, frozen_room(width, @options))
+  @width = width
+  @scroll_to(@scroll)
+}
+
+pub fn Grid.pane(self, region: Region) -> Pane {
+  left_line = @layout.left_width()
+  right_line = @width - @layout.right_width()
+  match region {
+    :left => Pane { region, x: 0, width: left_line, shift: 0 }
+    :scrolling => Pane { region, x: left_line, width: right_line - left_line, shift: -@scroll }
+    :right => Pane {
+      region,
+      x: right_line,
+      width: @width - right_line,
+      shift: @width - @layout.total_width(),
+    }
+  }
+}
+
+// Returns the positions first..end of the columns that have a pixel in from..to within a pane.
+pub fn Grid.positions_in(self, pane: Pane, from: Int, to: Int) -> (Size, Size) {
+  start = max(from, pane.x) - pane.shift
+  stop = min(to, pane.x + pane.width) - pane.shift
+  if start >= stop { return (0, 0) }
+
+  (first, end) = @layout.positions_of(pane.region)
+  (
+    first + @layout.edges[first + 1..end + 1].partition_point(edge => edge <= start),
+    first + @layout.edges[first..end].partition_point(edge => edge < stop),
+  )
+}

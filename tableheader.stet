@@ -5,7 +5,9 @@ pub module
 import ./core/catalog { Catalog }
 import ./core/frame
 import ./core/grid { Grid }
+import ./core/refusal
 import ./core/slots
+import ./core/sorting { SortList }
 
 // What the caller describes.
 pub type Column = catalog.Column
@@ -20,8 +22,14 @@ pub type BadDescription = catalog.BadDescription
 // What the caller draws.
 pub type Frame = frame.Frame
 pub type Cell = frame.Cell
+pub type SortMark = frame.SortMark
 
-pub type Header { grid: Grid }
+// What the caller acts on.
+pub type Direction = sorting.Direction
+pub type SortKey = sorting.SortKey
+pub type Refusal = refusal.Refusal
+
+pub type Header { grid: Grid, sort: SortList = SortList.new([]) }
 
 // Makes a header for a viewport that's `width` pixels wide.
 pub fn Header.new(items: [Item], width: Pixels, options: Options = Options {}) -> Header
@@ -31,10 +39,31 @@ pub fn Header.new(items: [Item], width: Pixels, options: Options = Options {}) -
 }
 
 // Returns what to draw. Its cost depends on the cells that can be seen, and not on the others.
-pub fn Header.frame(self) -> Frame { frame.frame_of(@grid) }
+pub fn Header.frame(self) -> Frame { frame.frame_of(@grid, @sort) }
 
 // A scroll that's beyond either end stops at that end.
 pub fn Header.scroll_to(edit self, scroll: Int) { @grid.scroll_to(scroll) }
 
 // Call this when the viewport's width changes.
 pub fn Header.set_width(edit self, width: Pixels) { @grid.set_width(width) }
+
+// Returns the columns to sort the rows by, with the highest priority first. Hidden ones count too.
+pub fn Header.sort_keys(self) -> [SortKey] { @sort.keys }
+
+// Replaces the sort list, as a menu's "Sort descending" would.
+pub fn Header.set_sort(edit self, keys: [SortKey]) fails Refusal {
+  for key in keys { _ = @sortable_column(key.id) }
+  @sort = SortList.new(keys)
+}
+
+// Does what a click on the column does, or with `keeps_others`, a click with Shift.
+pub fn Header.cycle_sort(edit self, id: Str, keeps_others: Bool = false) fails Refusal {
+  first = @sortable_column(id).first_direction
+  @sort.cycle(id, first, keeps_others)
+}
+
+fn Header.sortable_column(self, id: Str) -> read Column fails Refusal {
+  column = @grid.catalog.columns[@grid.catalog.column_named(id)]
+  if not column.can_sort { fail :not_allowed(id) }
+  column
+}

@@ -1,5 +1,8 @@
 // The caller's description of the columns and groups, and an index of it that never changes.
 
+import ./refusal { Refusal }
+import ./sorting { Direction }
+
 // Distances fit in 32 bits, as they do on a screen, so that adding them up can't overflow.
 pub const max_pixels = 0x7fff_ffff
 
@@ -17,6 +20,9 @@ pub data Column {
   min_width: Length = 24,
   max_width: Length = max_pixels,
   region: Region = :scrolling,
+  // The direction that the first click sorts in.
+  first_direction: Direction = :ascending,
+  can_sort: Bool = true,
 }
 
 pub data Group {
@@ -112,6 +118,16 @@ fn node_for(item: Item, depth: Size, first: Size) -> Node {
 }
 
 pub fn Catalog.find(self, id: Str) -> Size? { try @node_by_id.get(id) }
+
+pub fn Catalog.node_named(self, id: Str) -> Size fails Refusal {
+  @find(id) else fail :unknown_id(id)
+}
+
+pub fn Catalog.column_named(self, id: Str) -> Size fails Refusal {
+  node = @nodes[@node_named(id)]
+  if node.is_group { fail :not_a_column(id) }
+  node.first
+}
 
 // Hidden columns count too, so that the header keeps its height when they're hidden.
 pub fn Catalog.row_count(self) -> Size { @paths.map(path => path.size).max() else 1 }

@@ -3,6 +3,10 @@
 import ./catalog { Region }
 import ./grid { Grid, Pane }
 import ./layout { Span }
+import ./sorting { Direction, SortList }
+
+// The column with priority 1 is the one that the table is sorted by first.
+pub data SortMark { direction: Direction, priority: Int }
 
 pub data Cell {
   // A group that's split has several cells with the same id.
@@ -24,6 +28,7 @@ pub data Cell {
   row_span: Int,
   column: Int,
   column_span: Int,
+  sort: SortMark?,
 }
 
 pub data Frame {
@@ -38,7 +43,7 @@ pub data Frame {
   max_scroll: Int,
 }
 
-pub fn frame_of(grid: Grid) -> Frame {
+pub fn frame_of(grid: Grid, sort: SortList) -> Frame {
   var cells = List<Cell>()
   for row in 0..grid.layout.rows.size {
     for region in Region.all {
@@ -46,7 +51,9 @@ pub fn frame_of(grid: Grid) -> Frame {
       (first, end) = grid.positions_in(pane, 0, grid.width)
       for span in grid.layout.spans_over(row, first, end) {
         // A tall cell is listed only in its top row.
-        if grid.catalog.nodes[span.node].depth == row { cells.push(cell_for(grid, pane, span)) }
+        if grid.catalog.nodes[span.node].depth == row {
+          cells.push(cell_for(grid, sort, pane, span))
+        }
       }
     }
   }
@@ -61,7 +68,7 @@ pub fn frame_of(grid: Grid) -> Frame {
   }
 }
 
-fn cell_for(grid: Grid, pane: Pane, span: Span) -> Cell {
+fn cell_for(grid: Grid, sort: SortList, pane: Pane, span: Span) -> Cell {
   node = grid.catalog.nodes[span.node]
   left = grid.layout.edges[span.first] + pane.shift
   right = grid.layout.edges[span.end] + pane.shift
@@ -83,5 +90,7 @@ fn cell_for(grid: Grid, pane: Pane, span: Span) -> Cell {
     row_span,
     column: span.first,
     column_span: span.end - span.first,
+    sort: sort.find(node.id)
+      .map(i => SortMark { direction: sort.keys[i].direction, priority: i + 1 }),
   }
 }

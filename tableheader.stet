@@ -29,6 +29,9 @@ pub type Direction = sorting.Direction
 pub type SortKey = sorting.SortKey
 pub type Refusal = refusal.Refusal
 
+// A column as it is now, for a menu or for the table's body.
+pub data ColumnState { id: Text, label: Text, width: Length, region: Region }
+
 pub type Header { grid: Grid, sort: SortList = SortList.new([]) }
 
 // Makes a header for a viewport that's `width` pixels wide.
@@ -40,6 +43,14 @@ pub fn Header.new(items: [Item], width: Pixels, options: Options = Options {}) -
 
 // Returns what to draw. Its cost depends on the cells that can be seen, and not on the others.
 pub fn Header.frame(self) -> Frame { frame.frame_of(@grid, @sort) }
+
+// Returns all the columns, from left to right.
+pub fn Header.columns(self) -> List<ColumnState> {
+  @grid.slots.map(slot => {
+    column = @grid.catalog.columns[slot.column]
+    ColumnState { id: column.id, label: column.label, width: slot.width, region: slot.region }
+  })
+}
 
 // A scroll that's beyond either end stops at that end.
 pub fn Header.scroll_to(edit self, scroll: Int) { @grid.scroll_to(scroll) }
@@ -66,4 +77,13 @@ fn Header.sortable_column(self, id: Str) -> read Column fails Refusal {
   column = @grid.catalog.columns[@grid.catalog.column_named(id)]
   if not column.can_sort { fail :not_allowed(id) }
   column
+}
+
+// Gives a column the nearest width that its limits allow, and returns it. A frozen column stops
+// growing where it would leave too little room to scroll.
+pub fn Header.resize(edit self, id: Str, width: Int) -> ignorable Length fails Refusal {
+  column = @grid.catalog.column_named(id)
+  if not @grid.catalog.columns[column].can_resize { fail :not_allowed(id) }
+  @grid.resize(column, width, @grid.width_of(column))
+  @grid.width_of(column)
 }

@@ -23,6 +23,7 @@ pub data Column {
   // The direction that the first click sorts in.
   first_direction: Direction = :ascending,
   can_sort: Bool = true,
+  can_resize: Bool = true,
 }
 
 pub data Group {

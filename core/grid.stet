@@ -1,8 +1,8 @@
 // The columns as they're arranged now, seen through a viewport.
 
-import ./catalog { Catalog, Length, Pixels, Region }
+import ./catalog { Catalog, Column, Length, Pixels, Region }
 import ./layout { Layout }
-import ./slots { Slot }
+import ./slots { Slot, frozen_width, index_of }
 
 pub data Options {
   row_height: Length = 32,
@@ -57,6 +57,35 @@ pub fn Grid.set_width(edit self, width: Pixels) {
   @layout = Layout.new(@catalog, @slots, frozen_room(width, @options))
   @width = width
   @scroll_to(@scroll)
+}
+
+fn Grid.arrange(edit self, take slots: List<Slot>) {
+  @layout = Layout.new(@catalog, slots, frozen_room(@width, @options))
+  @slots = slots
+  @scroll_to(@scroll)
+}
+
+pub fn Grid.width_of(self, column: Size) -> Length { @slots[index_of(@slots, column)].width }
+
+// Gives a column the nearest width to `wanted` that it may have. It may always go back to `start`,
+// the width that it had when the resize began, even if the frozen columns are short of room.
+pub fn Grid.resize(edit self, column: Size, wanted: Int, start: Length) {
+  var slots = @slots
+  at = index_of(slots, column)
+  spare = frozen_room(@width, @options) - frozen_width(slots)
+  room = if slots[at].is_frozen() { max(start, slots[at].width + spare) } else { wanted }
+  slots[at].width = nearest_width(@catalog.columns[column], min(wanted, room))
+  @arrange(slots)
+}
+
+fn nearest_width(column: Column, wanted: Int) -> Length {
+  require column.min_width <= column.max_width
+  claim column.min_width <= result <= column.max_width
+  claim every width in column.min_width..=column.max_width {
+    (result - wanted).abs() <= (width - wanted).abs()
+  }
+
+  wanted.clamp(column.min_width, column.max_width)
 }
 
 pub fn Grid.pane(self, region: Region) -> Pane {

@@ -32,6 +32,9 @@ pub type Refusal = refusal.Refusal
 // A column as it is now, for a menu or for the table's body.
 pub data ColumnState { id: Text, label: Text, width: Length, region: Region }
 
+// A place beside a column or a group, which is named by its id.
+pub type Place = before(Text) | after(Text)
+
 pub type Header { grid: Grid, sort: SortList = SortList.new([]) }
 
 // Makes a header for a viewport that's `width` pixels wide.
@@ -86,4 +89,21 @@ pub fn Header.resize(edit self, id: Str, width: Int) -> ignorable Length fails R
   if not @grid.catalog.columns[column].can_resize { fail :not_allowed(id) }
   @grid.resize(column, width, @grid.width_of(column))
   @grid.width_of(column)
+}
+
+// Moves a column or a whole group. It joins the region of the column that it's put beside.
+pub fn Header.move(edit self, id: Str, place: Place) fails Refusal {
+  node = @grid.visible_node(id)
+  drop = match place {
+    :before(other) => @grid.beside(@grid.visible_node(other), :left)
+    :after(other) => @grid.beside(@grid.visible_node(other), :right)
+  }
+
+  _ = @grid.move(node, drop)
+}
+
+// Freezes a column or a whole group at one side, or with :scrolling, unfreezes it. A column of an
+// inseparable group takes the group with it.
+pub fn Header.freeze(edit self, id: Str, region: Region) fails Refusal {
+  _ = @grid.freeze(@grid.visible_node(id), region)
 }

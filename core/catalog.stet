@@ -24,6 +24,8 @@ pub data Column {
   first_direction: Direction = :ascending,
   can_sort: Bool = true,
   can_resize: Bool = true,
+  // A column that can't move can't be frozen or unfrozen either. Others can still move past it.
+  can_move: Bool = true,
 }
 
 pub data Group {
@@ -148,4 +150,13 @@ pub fn Catalog.shared_groups(self, a: Size, b: Size) -> [Size] {
 // Returns the number of inseparable groups that two different columns are both in.
 pub fn Catalog.bond(self, a: Size, b: Size) -> Int {
   @shared_groups(a, b).count(group => @nodes[group].is_inseparable)
+}
+
+// Returns the groups above a node, from the outermost. The node has to have a column.
+fn Catalog.groups_above(self, node: Node) -> [Size] { @paths[node.first][..node.depth] }
+
+// Returns the outermost inseparable group above a node, or else the node itself.
+pub fn Catalog.outermost_block(self, node: Node) -> Node {
+  group = @groups_above(node).first_where(group => @nodes[group].is_inseparable) else return node
+  @nodes[group]
 }

@@ -1,8 +1,10 @@
 // The columns as they're arranged now, seen through a viewport.
 
-import ./catalog { Catalog, Column, Length, Pixels, Region }
+import ./catalog { Catalog, Column, Length, Node, Pixels, Region }
 import ./layout { Layout }
-import ./slots { Slot, frozen_width, index_of }
+import ./moves { Drop }
+import ./refusal { Refusal }
+import ./slots { Side, Slot, frozen_width, index_of, region_width, split_group }
 
 pub data Options {
   row_height: Length = 32,
@@ -86,6 +88,52 @@ fn nearest_width(column: Column, wanted: Int) -> Length {
   }
 
   wanted.clamp(column.min_width, column.max_width)
+}
+
+// Returns the node with this id, if it has something to be seen.
+pub fn Grid.visible_node(self, id: Str) -> Node fails Refusal {
+  node = @catalog.nodes[@catalog.node_named(id)]
+  if not @layout.shown.any(slot => node.has(slot.column)) { fail :not_visible(id) }
+  node
+}
+
+// Returns the place on one side of all of a visible node's columns.
+pub fn Grid.beside(self, node: Node, side: Side) -> Drop {
+  members = @layout.shown.filter(slot => node.has(slot.column))
+  Drop { column: members[if side == :left { 0 } else { members.size - 1 }].column, side }
+}
+
+// Returns false if the node was there already.
+pub fn Grid.move(edit self, node: Node, drop: Drop) -> Bool fails Refusal {
+  @rearrange(moves.moved(@catalog, @slots, node, drop))
+}
+
+// Returns false if the node was there already.
+pub fn Grid.freeze(edit self, node: Node, region: Region) -> Bool fails Refusal {
+  @rearrange(moves.frozen(@catalog, @slots, node, region))
+}
+
+// Every move and freeze goes through here.
+fn Grid.rearrange(edit self, take proposed: List<Slot>) -> Bool fails Refusal {
+  claim if fails { identical(self, old self) }
+
+  // Neither frozen side grows, unless there's still room to scroll afterward.
+  claim frozen_width(@slots) + @options.min_scroll_width <= @width
+    or (region_width(@slots, :left) <= region_width(old @slots, :left)
+      and region_width(@slots, :right) <= region_width(old @slots, :right))
+
+  if proposed == @slots { return false }
+  @check(proposed)
+  @arrange(proposed)
+  true
+}
+
+fn Grid.check(self, proposed: [Slot]) fails Refusal {
+  if split_group(@catalog, proposed) is some(group) { fail :splits_group(@catalog.nodes[group].id) }
+
+  freezes_more = region_width(proposed, :left) > region_width(@slots, :left)
+    or region_width(proposed, :right) > region_width(@slots, :right)
+  if freezes_more and frozen_width(proposed) > frozen_room(@width, @options) { fail :no_room }
 }
 
 pub fn Grid.pane(self, region: Region) -> Pane {

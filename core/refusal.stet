@@ -5,6 +5,12 @@ pub type Refusal =
   | not_a_column(Text)
   // The column's description doesn't allow this change.
   | not_allowed(Text)
+  // The group has no visible column to move, or to put something beside.
+  | not_visible(Text)
+  // The change would separate this inseparable group.
+  | splits_group(Text)
+  // The frozen columns would leave less than Options.min_scroll_width.
+  | no_room
 
 pub Refusal is Shown {
   fn text(self) -> Text {
@@ -12,6 +18,9 @@ pub Refusal is Shown {
       :unknown_id(id) => "no column or group has the id {id}"
       :not_a_column(id) => "{id} is a group and not a column"
       :not_allowed(id) => "the column {id} doesn't allow that"
+      :not_visible(id) => "{id} isn't visible"
+      :splits_group(id) => "the group {id} has to stay together"
+      :no_room => "that would leave less than min_scroll_width to scroll in"
     }
   }
 }

@@ -2,6 +2,8 @@
 
 import ./catalog { Catalog, Length, Region }
 
+pub type Side = left | right
+
 pub data Slot { column: Size, width: Length, region: Region }
 
 pub fn Slot.is_frozen(self) -> Bool { @region != :scrolling }
@@ -22,5 +24,58 @@ pub fn index_of(slots: [Slot], column: Size) -> Size {
 
 // Returns the width of all the frozen columns, whether or not there's room for them.
 pub fn frozen_width(slots: [Slot]) -> Int {
-  slots.sum(slot => if slot.is_frozen() { Int(slot.width) } else { 0 })
+  region_width(slots, :left) + region_width(slots, :right)
+}
+
+// Returns the width of a region's columns.
+pub fn region_width(slots: [Slot], region: Region) -> Int {
+  slots.sum(slot => if slot.region == region { Int(slot.width) } else { 0 })
+}
+
+// Returns an inseparable group that's in pieces, if there is one.
+pub fn split_group(catalog: Catalog, slots: [Slot]) -> Size? {
+  claim if result is none { groups_are_together(catalog, slots) }
+
+  var has_begun = List.filled(catalog.nodes.size, false)
+  for at, slot in slots {
+    invariant has_begun.size == catalog.nodes.size
+    invariant every i in 0..at {
+      every group in 0..has_begun.size {
+        if is_in(catalog, slots[i], group) { has_begun[group] }
+      }
+    }
+
+    invariant groups_are_together(catalog, slots[..at])
+
+    path = catalog.paths[slot.column]
+    for node in path {
+      if not has_begun[node] or not catalog.nodes[node].is_inseparable { continue }
+      before = slots[at - 1]
+      if before.region != slot.region or not catalog.paths[before.column].has(node) { return node }
+    }
+
+    for node in path { has_begun[node] = true }
+  }
+
+  none
+}
+
+// Each column of an inseparable group, apart from its first, comes right after another of them,
+// and is in the same region.
+pub spec fn groups_are_together(catalog: Catalog, slots: [Slot]) -> Bool {
+  every group in 0..catalog.nodes.size {
+    every j in 0..slots.size {
+      every i in 0..j {
+        if catalog.nodes[group].is_inseparable
+            and is_in(catalog, slots[i], group)
+            and is_in(catalog, slots[j], group) {
+          is_in(catalog, slots[j - 1], group) and slots[j - 1].region == slots[j].region
+        }
+      }
+    }
+  }
+}
+
+spec fn is_in(catalog: Catalog, slot: Slot, group: Int) -> Bool {
+  slot.column < catalog.paths.size and any node in catalog.paths[slot.column] { node == group }
 }

@@ -1,6 +1,6 @@
 // Short ways for tests to describe a table. Every column is 100 pixels wide.
 
-import ../core/catalog { Column, Group, Item, Region }
+import tableheader { Column, Group, Header, Item, Region }
 
 pub fn column(id: Str) -> Item { :column(Column { id, width: 100 }) }
 pub fn frozen(id: Str, region: Region) -> Item { :column(Column { id, width: 100, region }) }
@@ -8,4 +8,14 @@ pub fn group(id: Str, items: [Item]) -> Item { :group(Group { id, items: copy it
 
 pub fn inseparable(id: Str, items: [Item]) -> Item {
   :group(Group { id, items: copy items, is_inseparable: true })
+}
+
+// Returns the columns in order, with a bar at each freeze line, as in "a | b c |".
+pub fn order(header: Header) -> Text {
+  Region.all
+    .map(region => {
+      header.columns().filter(state => state.region == region).map(state => state.id).join(" ")
+    })
+    .join(" | ")
+    .trim()
 }

@@ -2,7 +2,7 @@
 
 pub module
 
-import ./core/catalog { Catalog }
+import ./core/catalog { Catalog, Node }
 import ./core/frame
 import ./core/grid { Grid }
 import ./core/refusal
@@ -30,7 +30,7 @@ pub type SortKey = sorting.SortKey
 pub type Refusal = refusal.Refusal
 
 // A column as it is now, for a menu or for the table's body.
-pub data ColumnState { id: Text, label: Text, width: Length, region: Region }
+pub data ColumnState { id: Text, label: Text, width: Length, region: Region, is_hidden: Bool }
 
 // A place beside a column or a group, which is named by its id.
 pub type Place = before(Text) | after(Text)
@@ -47,11 +47,17 @@ pub fn Header.new(items: [Item], width: Pixels, options: Options = Options {}) -
 // Returns what to draw. Its cost depends on the cells that can be seen, and not on the others.
 pub fn Header.frame(self) -> Frame { frame.frame_of(@grid, @sort) }
 
-// Returns all the columns, from left to right.
+// Returns all the columns from left to right, with each hidden one where it would return.
 pub fn Header.columns(self) -> List<ColumnState> {
   @grid.slots.map(slot => {
     column = @grid.catalog.columns[slot.column]
-    ColumnState { id: column.id, label: column.label, width: slot.width, region: slot.region }
+    ColumnState {
+      id: column.id,
+      label: column.label,
+      width: slot.width,
+      region: slot.region,
+      is_hidden: slot.is_hidden,
+    }
   })
 }
 
@@ -106,4 +112,14 @@ pub fn Header.move(edit self, id: Str, place: Place) fails Refusal {
 // inseparable group takes the group with it.
 pub fn Header.freeze(edit self, id: Str, region: Region) fails Refusal {
   _ = @grid.freeze(@grid.visible_node(id), region)
+}
+
+// Hides a column, or all of a group's columns.
+pub fn Header.hide(edit self, id: Str) fails Refusal { @grid.hide(@node_named(id)) }
+
+// Shows a column, or all of a group's columns. Each returns beside its old neighbor.
+pub fn Header.show(edit self, id: Str) fails Refusal { @grid.show(@node_named(id)) }
+
+fn Header.node_named(self, id: Str) -> Node fails Refusal {
+  @grid.catalog.nodes[@grid.catalog.node_named(id)]
 }

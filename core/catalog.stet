@@ -20,10 +20,12 @@ pub data Column {
   min_width: Length = 24,
   max_width: Length = max_pixels,
   region: Region = :scrolling,
+  is_hidden: Bool = false,
   // The direction that the first click sorts in.
   first_direction: Direction = :ascending,
   can_sort: Bool = true,
   can_resize: Bool = true,
+  can_hide: Bool = true,
   // A column that can't move can't be frozen or unfrozen either. Others can still move past it.
   can_move: Bool = true,
 }
@@ -153,10 +155,22 @@ pub fn Catalog.bond(self, a: Size, b: Size) -> Int {
 }
 
 // Returns the groups above a node, from the outermost. The node has to have a column.
-fn Catalog.groups_above(self, node: Node) -> [Size] { @paths[node.first][..node.depth] }
+pub fn Catalog.groups_above(self, node: Node) -> [Size] { @paths[node.first][..node.depth] }
 
 // Returns the outermost inseparable group above a node, or else the node itself.
 pub fn Catalog.outermost_block(self, node: Node) -> Node {
   group = @groups_above(node).first_where(group => @nodes[group].is_inseparable) else return node
   @nodes[group]
+}
+
+// Returns the innermost inseparable group above a node, which the node can't be moved out of.
+pub fn Catalog.fence(self, node: Node) -> Node? {
+  @nodes[try @groups_above(node).last_where(group => @nodes[group].is_inseparable)]
+}
+
+// Returns what has to move in one piece with a column that's inside a fence. That's its outermost
+// inseparable group there, or else the column itself.
+pub fn Catalog.block(self, column: Size, fence: Node?) -> Size {
+  inside = @paths[column][(fence.map(group => group.depth + 1) else 0)..]
+  inside.first_where(node => @nodes[node].is_inseparable) else panic("a path ends at its column")
 }

@@ -1,6 +1,7 @@
 // The columns as they're arranged now, seen through a viewport.
 
 import ./catalog { Catalog, Column, Length, Node, Pixels, Region }
+import ./hiding
 import ./layout { Layout }
 import ./moves { Drop }
 import ./refusal { Refusal }
@@ -38,6 +39,7 @@ pub fn Grid.new(
   width: Pixels,
   options: Options,
 ) -> Grid {
+  hiding.mend_neighbors(catalog, edit slots)
   layout = Layout.new(catalog, slots, frozen_room(width, options))
   Grid { catalog, options, slots, width, layout }
 }
@@ -62,6 +64,7 @@ pub fn Grid.set_width(edit self, width: Pixels) {
 }
 
 fn Grid.arrange(edit self, take slots: List<Slot>) {
+  hiding.mend_neighbors(@catalog, edit slots)
   @layout = Layout.new(@catalog, slots, frozen_room(@width, @options))
   @slots = slots
   @scroll_to(@scroll)
@@ -99,8 +102,8 @@ pub fn Grid.visible_node(self, id: Str) -> Node fails Refusal {
 
 // Returns the place on one side of all of a visible node's columns.
 pub fn Grid.beside(self, node: Node, side: Side) -> Drop {
-  members = @layout.shown.filter(slot => node.has(slot.column))
-  Drop { column: members[if side == :left { 0 } else { members.size - 1 }].column, side }
+  (first, end) = moves.extent(@layout.shown, slot => node.has(slot.column))
+  Drop { column: @layout.shown[if side == :left { first } else { end - 1 }].column, side }
 }
 
 // Returns false if the node was there already.
@@ -122,7 +125,7 @@ fn Grid.rearrange(edit self, take proposed: List<Slot>) -> Bool fails Refusal {
     or (region_width(@slots, :left) <= region_width(old @slots, :left)
       and region_width(@slots, :right) <= region_width(old @slots, :right))
 
-  if proposed == @slots { return false }
+  if proposed.filter(slot => not slot.is_hidden) == @layout.shown { return false }
   @check(proposed)
   @arrange(proposed)
   true
@@ -135,6 +138,13 @@ fn Grid.check(self, proposed: [Slot]) fails Refusal {
     or region_width(proposed, :right) > region_width(@slots, :right)
   if freezes_more and frozen_width(proposed) > frozen_room(@width, @options) { fail :no_room }
 }
+
+pub fn Grid.hide(edit self, node: Node) fails Refusal {
+  @arrange(hiding.hidden(@catalog, @slots, node))
+}
+
+// This is never refused. If a frozen column has no room when it returns, the layout lets it scroll.
+pub fn Grid.show(edit self, node: Node) { @arrange(hiding.shown(@slots, node)) }
 
 pub fn Grid.pane(self, region: Region) -> Pane {
   left_line = @layout.left_width()

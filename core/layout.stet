@@ -25,7 +25,7 @@ pub type Layout {
 pub fn Layout.new(catalog: Catalog, slots: [Slot], room: Pixels) -> Layout {
   claim result.left_width() + result.right_width() <= room
 
-  shown = copy slots
+  shown = slots.filter(slot => not slot.is_hidden)
   var edges: List<Int> = [0]
   for slot in shown { edges.push(edges[edges.size - 1] + slot.width) }
 

@@ -5,12 +5,14 @@ pub type Refusal =
   | not_a_column(Text)
   // The column's description doesn't allow this change.
   | not_allowed(Text)
-  // The group has no visible column to move, or to put something beside.
+  // Only what can be seen can be moved or frozen, or have something put beside it.
   | not_visible(Text)
   // The change would separate this inseparable group.
   | splits_group(Text)
   // The frozen columns would leave less than Options.min_scroll_width.
   | no_room
+  // The change would hide every column.
+  | last_column
 
 pub Refusal is Shown {
   fn text(self) -> Text {
@@ -21,6 +23,7 @@ pub Refusal is Shown {
       :not_visible(id) => "{id} isn't visible"
       :splits_group(id) => "the group {id} has to stay together"
       :no_room => "that would leave less than min_scroll_width to scroll in"
+      :last_column => "at least one column has to stay visible"
     }
   }
 }

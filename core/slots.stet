@@ -4,15 +4,27 @@ import ./catalog { Catalog, Length, Region }
 
 pub type Side = left | right
 
-pub data Slot { column: Size, width: Length, region: Region }
+pub data Slot {
+  column: Size,
+  width: Length,
+  region: Region,
+  is_hidden: Bool,
+  // The column that a hidden one stays with, as hiding.stet explains.
+  neighbor: Size? = none,
+}
 
-pub fn Slot.is_frozen(self) -> Bool { @region != :scrolling }
+pub fn Slot.is_frozen(self) -> Bool { @region != :scrolling and not @is_hidden }
 
 // Returns the arrangement that the caller described.
 pub fn described(catalog: Catalog) -> List<Slot> {
   slots = List.filled_by(catalog.columns.size, column => {
     described = catalog.columns[column]
-    Slot { column, width: described.width, region: described.region }
+    Slot {
+      column,
+      width: described.width,
+      region: described.region,
+      is_hidden: described.is_hidden,
+    }
   })
 
   slots.sorted_by(slot => Int(slot.region))
@@ -22,14 +34,14 @@ pub fn index_of(slots: [Slot], column: Size) -> Size {
   slots.find_where(slot => slot.column == column) else panic("every column has a slot")
 }
 
-// Returns the width of all the frozen columns, whether or not there's room for them.
+// Returns the width of the visible frozen columns, whether or not there's room for them.
 pub fn frozen_width(slots: [Slot]) -> Int {
   region_width(slots, :left) + region_width(slots, :right)
 }
 
-// Returns the width of a region's columns.
+// Returns the width of a region's visible columns.
 pub fn region_width(slots: [Slot], region: Region) -> Int {
-  slots.sum(slot => if slot.region == region { Int(slot.width) } else { 0 })
+  slots.sum(slot => if slot.region == region and not slot.is_hidden { Int(slot.width) } else { 0 })
 }
 
 // Returns an inseparable group that's in pieces, if there is one.

@@ -10,11 +10,14 @@ pub fn inseparable(id: Str, items: [Item]) -> Item {
   :group(Group { id, items: copy items, is_inseparable: true })
 }
 
-// Returns the columns in order, with a bar at each freeze line, as in "a | b c |".
+// Returns the visible columns in order, with a bar at each freeze line, as in "a | b c |".
 pub fn order(header: Header) -> Text {
   Region.all
     .map(region => {
-      header.columns().filter(state => state.region == region).map(state => state.id).join(" ")
+      header.columns()
+        .filter(state => state.region == region and not state.is_hidden)
+        .map(state => state.id)
+        .join(" ")
     })
     .join(" | ")
     .trim()

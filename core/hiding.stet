@@ -1,0 +1,129 @@
+// Hides and shows columns.
+//
+// A hidden column keeps its slot, so showing columns in any order puts them back as they were. It
+// also names a neighbor, which was the visible column beside it and may have been hidden since.
+// Following neighbors leads to a visible column, its host, which takes it along on every move.
+
+import ./catalog { Catalog, Node }
+import ./refusal { Refusal }
+import ./slots { Side, Slot }
+
+pub fn hidden(catalog: Catalog, slots: [Slot], node: Node) -> List<Slot> fails Refusal {
+  var after = copy slots
+  shown = slots.filter(slot => not slot.is_hidden)
+  index = index_by_column(slots)
+
+  var first = 0
+  for run in shown.chunks_by(slot => (node.has(slot.column), slot.region)) {
+    end = first + run.size
+    if node.has(run[0].column) {
+      side = closer_side(catalog, shown, first, end)
+      for position in first..end {
+        column = catalog.columns[shown[position].column]
+        if not column.can_hide { fail :not_allowed(column.id) }
+
+        edit slot = after[index[shown[position].column]]
+        slot.is_hidden = true
+        slot.neighbor = next_to(shown, position, side)
+      }
+    }
+
+    first = end
+  }
+
+  // With no cell left, there'd be nothing to open a menu on.
+  if after.all(slot => slot.is_hidden) and not shown.is_empty() { fail :last_column }
+  after
+}
+
+pub fn shown(slots: [Slot], node: Node) -> List<Slot> {
+  slots.map(slot => {
+    if node.has(slot.column) { Slot { ..slot, is_hidden: false, neighbor: none } } else { slot }
+  })
+}
+
+// Returns the side on which the columns at first..end have a neighbor that shares more groups with
+// them. In a tie, that's the left.
+fn closer_side(catalog: Catalog, shown: [Slot], first: Size, end: Size) -> Side {
+  left = next_to(shown, first, :left) else return :right
+  right = next_to(shown, end - 1, :right) else return :left
+  on_left = catalog.shared_groups(left, shown[first].column).size
+  on_right = catalog.shared_groups(right, shown[end - 1].column).size
+  if on_right > on_left { :right } else { :left }
+}
+
+// Returns the column on one side of a slot, if it's in the same region.
+fn next_to(slots: [Slot], at: Size, side: Side) -> Size? {
+  other = try slots.get(if side == :left { at - 1 } else { at + 1 })
+  if other.region == slots[at].region { other.column } else { none }
+}
+
+// Returns each slot's host. A visible column is its own, and a hidden one has none only if its
+// whole region is hidden. The slots that have the same host are next to each other.
+pub fn hosts_of(catalog: Catalog, slots: [Slot]) -> List<Size?> {
+  index = index_by_column(slots)
+  var hosts = List<Size?>()
+  for run in slots.chunks_by(slot => (slot.is_hidden, slot.region)) {
+    if not run[0].is_hidden {
+      for slot in run { hosts.push(slot.column) }
+      continue
+    }
+
+    first = hosts.size
+    end = first + run.size
+    left = next_to(slots, first, :left)
+    right = next_to(slots, end - 1, :right)
+    seam = match (left, right) {
+      (none, _) => first
+      (_, none) => end
+      else => find_seam(catalog, slots, index, first, end)
+    }
+
+    hosts.grow_to(seam, left)
+    hosts.grow_to(end, right)
+  }
+
+  hosts
+}
+
+// The slots first..end are hidden, and lie between two visible ones. Returns the gap at which to
+// share them out between those two.
+//
+// There's usually just one gap that parts no column from its neighbor. But a neighbor may have left
+// the table, or moved where it couldn't be followed, and inseparable groups always come first.
+fn find_seam(catalog: Catalog, slots: [Slot], index: [Size], first: Size, end: Size) -> Size {
+  // The number of columns that a gap would part from their neighbors, less that of the gap before.
+  var steps = List.filled(end - first + 2, 0)
+  for at in first..end {
+    neighbor = slots[at].neighbor else continue
+    other = Int(index[neighbor]).clamp(first - 1, end)
+    steps[min(at, other) + 1 - first] += 1
+    steps[max(at, other) + 1 - first] -= 1
+  }
+
+  var costs = List<(Int, Int, Int)>(), parted = 0
+  for gap in first..=end {
+    parted += steps[gap - first]
+    (a, b) = (slots[gap - 1].column, slots[gap].column)
+    costs.push((catalog.bond(a, b), parted, catalog.shared_groups(a, b).size))
+  }
+
+  // Taking the last of the best gaps makes a column go with the one on its left in a tie.
+  end - (costs.reversed().find_min_by(cost => cost) else panic("a run has a gap at each end"))
+}
+
+// Gives a new neighbor to each hidden column that has lost its own, or been parted from it.
+pub fn mend_neighbors(catalog: Catalog, edit slots: List<Slot>) {
+  hosts = hosts_of(catalog, slots)
+  index = index_by_column(slots)
+  for at, edit slot in slots {
+    is_with_neighbor = slot.neighbor is some(neighbor) and hosts[index[neighbor]] == hosts[at]
+    if slot.is_hidden and not is_with_neighbor { slot.neighbor = hosts[at] }
+  }
+}
+
+fn index_by_column(slots: [Slot]) -> List<Size> {
+  var index = List<Size>.filled(slots.size, 0)
+  for at, slot in slots { index[slot.column] = at }
+  index
+}

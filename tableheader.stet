@@ -3,11 +3,14 @@
 pub module
 
 import ./core/catalog { Catalog, Node }
+import ./core/events
 import ./core/frame
+import ./core/gestures { Gesture }
 import ./core/grid { Grid }
 import ./core/refusal
 import ./core/slots
 import ./core/sorting { SortList }
+import ./core/targets
 
 // What the caller describes.
 pub type Column = catalog.Column
@@ -19,12 +22,18 @@ pub type Pixels = catalog.Pixels
 pub type Options = grid.Options
 pub type BadDescription = catalog.BadDescription
 
+// What the caller passes in.
+pub type Event = events.Event
+pub type Pointer = events.Pointer
+pub type Coordinate = events.Coordinate
+
 // What the caller draws.
 pub type Frame = frame.Frame
 pub type Cell = frame.Cell
 pub type SortMark = frame.SortMark
 
 // What the caller acts on.
+pub type Outcome = events.Outcome
 pub type Direction = sorting.Direction
 pub type SortKey = sorting.SortKey
 pub type Refusal = refusal.Refusal
@@ -35,7 +44,10 @@ pub data ColumnState { id: Text, label: Text, width: Length, region: Region, is_
 // A place beside a column or a group, which is named by its id.
 pub type Place = before(Text) | after(Text)
 
-pub type Header { grid: Grid, sort: SortList = SortList.new([]) }
+// What's under a pointer: the cell of a column or group, or the grip that resizes a column.
+pub type Hit = cell(Text) | grip(Text)
+
+pub type Header { grid: Grid, sort: SortList = SortList.new([]), gesture: Gesture = :idle }
 
 // Makes a header for a viewport that's `width` pixels wide.
 pub fn Header.new(items: [Item], width: Pixels, options: Options = Options {}) -> Header
@@ -46,6 +58,27 @@ pub fn Header.new(items: [Item], width: Pixels, options: Options = Options {}) -
 
 // Returns what to draw. Its cost depends on the cells that can be seen, and not on the others.
 pub fn Header.frame(self) -> Frame { frame.frame_of(@grid, @sort) }
+
+// Takes a pointer event, and says what it did.
+pub fn Header.handle(edit self, event: Event) -> Outcome {
+  // The caller is always told when the sort changes.
+  claim result == :sorted or @sort == old @sort
+
+  match event {
+    :press(pointer) => @gesture.press(edit @grid, pointer)
+    :drag(pointer) => @gesture.drag(edit @grid, pointer)
+    :release(pointer) => @gesture.release(edit @grid, edit @sort, pointer)
+    :cancel => @gesture.cancel(edit @grid)
+  }
+}
+
+// Returns what a press at this point would take hold of, for choosing a cursor or opening a menu.
+pub fn Header.hit(self, x: Coordinate, y: Coordinate) -> Hit? {
+  match try targets.target_at(@grid, x, y) {
+    :cell(spot) => :cell(spot.node(@grid).id)
+    :grip(grip) => :grip(@grid.catalog.columns[grip.column].id)
+  }
+}
 
 // Returns all the columns from left to right, with each hidden one where it would return.
 pub fn Header.columns(self) -> List<ColumnState> {
@@ -88,9 +121,12 @@ fn Header.sortable_column(self, id: Str) -> read Column fails Refusal {
   column
 }
 
+// The methods below are for menus. Each one first cancels any gesture that's under way.
+
 // Gives a column the nearest width that its limits allow, and returns it. A frozen column stops
 // growing where it would leave too little room to scroll.
 pub fn Header.resize(edit self, id: Str, width: Int) -> ignorable Length fails Refusal {
+  @gesture.cancel(edit @grid)
   column = @grid.catalog.column_named(id)
   if not @grid.catalog.columns[column].can_resize { fail :not_allowed(id) }
   @grid.resize(column, width, @grid.width_of(column))
@@ -99,6 +135,7 @@ pub fn Header.resize(edit self, id: Str, width: Int) -> ignorable Length fails R
 
 // Moves a column or a whole group. It joins the region of the column that it's put beside.
 pub fn Header.move(edit self, id: Str, place: Place) fails Refusal {
+  @gesture.cancel(edit @grid)
   node = @grid.visible_node(id)
   drop = match place {
     :before(other) => @grid.beside(@grid.visible_node(other), :left)
@@ -111,15 +148,28 @@ pub fn Header.move(edit self, id: Str, place: Place) fails Refusal {
 // Freezes a column or a whole group at one side, or with :scrolling, unfreezes it. A column of an
 // inseparable group takes the group with it.
 pub fn Header.freeze(edit self, id: Str, region: Region) fails Refusal {
+  @gesture.cancel(edit @grid)
   _ = @grid.freeze(@grid.visible_node(id), region)
 }
 
 // Hides a column, or all of a group's columns.
-pub fn Header.hide(edit self, id: Str) fails Refusal { @grid.hide(@node_named(id)) }
+pub fn Header.hide(edit self, id: Str) fails Refusal {
+  @gesture.cancel(edit @grid)
+  @grid.hide(@node_named(id))
+}
 
 // Shows a column, or all of a group's columns. Each returns beside its old neighbor.
-pub fn Header.show(edit self, id: Str) fails Refusal { @grid.show(@node_named(id)) }
+pub fn Header.show(edit self, id: Str) fails Refusal {
+  @gesture.cancel(edit @grid)
+  @grid.show(@node_named(id))
+}
 
 fn Header.node_named(self, id: Str) -> Node fails Refusal {
   @grid.catalog.nodes[@grid.catalog.node_named(id)]
 }
+
+// Whether no gesture is under way. While one is, the caller should capture the pointer.
+pub fn Header.is_idle(self) -> Bool { @gesture is :idle }
+
+// Whether a release could now be a click.
+internal spec fn Header.is_clicking(self) -> Bool { @gesture is :pressed(_) }

@@ -11,6 +11,10 @@ pub data Options {
   row_height: Length = 32,
   // The frozen columns have to leave this much of the viewport for the others.
   min_scroll_width: Pixels = 100,
+  // How far a resize grip reaches on each side of a column's edge.
+  grip_width: Pixels = 4,
+  // How far the pointer may stray, in any direction, and still make a click.
+  click_tolerance: Pixels = 4,
 }
 
 // The part of the viewport in which one region is drawn.
@@ -159,6 +163,17 @@ pub fn Grid.pane(self, region: Region) -> Pane {
       shift: @width - @layout.total_width(),
     }
   }
+}
+
+// Returns the pane that has x, or the scrolling one if x is beyond a side that has nothing frozen.
+pub fn Grid.pane_at(self, x: Int) -> Pane {
+  for region in [Region.left, :right] {
+    pane = @pane(region)
+    is_inside = if region == :left { x < pane.width } else { x >= pane.x }
+    if is_inside and pane.width > 0 { return pane }
+  }
+
+  @pane(:scrolling)
 }
 
 // Returns the positions first..end of the columns that have a pixel in from..to within a pane.

@@ -120,3 +120,7 @@ pub fn Layout.spans_over(self, row: Size, first: Size, end: Size) -> [Span] {
   rest = spans[spans.partition_point(span => span.end <= first)..]
   rest[..rest.partition_point(span => span.first < end)]
 }
+
+pub fn Layout.span_at(self, row: Size, position: Size) -> Span {
+  @spans_over(row, position, position + 1)[0]
+}

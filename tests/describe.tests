@@ -1,6 +1,6 @@
 // Short ways for tests to describe a table. Every column is 100 pixels wide.
 
-import tableheader { Column, Group, Header, Item, Region }
+import tableheader { Column, Coordinate, Group, Header, Item, Outcome, Pointer, Region }
 
 pub fn column(id: Str) -> Item { :column(Column { id, width: 100 }) }
 pub fn frozen(id: Str, region: Region) -> Item { :column(Column { id, width: 100, region }) }
@@ -21,4 +21,15 @@ pub fn order(header: Header) -> Text {
     })
     .join(" | ")
     .trim()
+}
+
+pub fn sorting(header: Header) -> Text {
+  header.sort_keys().map(key => "{key.id} {key.direction.name}").join(", ")
+}
+
+// Presses at the first x, drags through the others, and releases at the last.
+pub fn stroke(edit header: Header, y: Coordinate, xs: [Coordinate]) -> Outcome {
+  _ = header.handle(:press(Pointer { x: xs[0], y }))
+  for x in xs[1..] { _ = header.handle(:drag(Pointer { x, y })) }
+  header.handle(:release(Pointer { x: xs[xs.size - 1], y }))
 }

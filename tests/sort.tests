@@ -1,5 +1,5 @@
 import tableheader { Column, Header, SortKey, SortMark }
-import ./describe { column, group }
+import ./describe { column, group, sorting }
 
 fn sample() -> Header {
   Header.new(
@@ -10,10 +10,6 @@ fn sample() -> Header {
     ],
     1000,
   )
-}
-
-fn sorting(header: Header) -> Text {
-  header.sort_keys().map(key => "{key.id} {key.direction.name}").join(", ")
 }
 
 test "a column goes through its first direction, the other one and unsorted" {

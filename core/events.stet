@@ -1,0 +1,33 @@
+// What the caller passes in, and what it's told in return.
+
+import ./catalog { max_pixels }
+import ./refusal { Refusal }
+
+pub type Coordinate = Int where -max_pixels <= it <= max_pixels
+
+// A mouse, a pen or a finger, measured from the header's top left corner, whatever the scroll.
+pub data Pointer {
+  x: Coordinate,
+  y: Coordinate,
+  // This tells fingers apart. While one is in a gesture, the others are ignored.
+  id: Int = 0,
+  shift: Bool = false,
+}
+
+pub type Event =
+  | press(Pointer)
+  // The pointer moved. Keep passing these when it leaves the header during a gesture.
+  | drag(Pointer)
+  | release(Pointer)
+  // The system took the pointer away, so the gesture is undone.
+  | cancel
+
+// What an event did. A case that holds a text has the id of the column or group.
+pub type Outcome =
+  // The event wasn't for the header, so the caller may use it for something else.
+  | ignored
+  // There may be something new to draw, but there's nothing to save.
+  | handled
+  | sorted
+  | resized(Text)
+  | refused(Refusal)

@@ -1,0 +1,103 @@
+// Tells a click from a resize. Which of them a press can become is settled when it starts.
+
+import ./catalog { Length, Node }
+import ./events { Outcome, Pointer }
+import ./grid { Grid }
+import ./sorting { SortList }
+import ./targets { Grip, Spot, cell_at, target_at }
+
+pub data Press { start: Pointer, spot: Spot }
+pub data Resize { start: Pointer, grip: Grip, old_width: Length }
+
+pub type Gesture =
+  | idle
+  // A cell is held, and the pointer has stayed close enough for a click.
+  | pressed(Press)
+  | resizing(Resize)
+
+// Returns the id of the pointer that's making the gesture.
+fn Gesture.owner(self) -> Int? {
+  match self {
+    :idle => none
+    :pressed(press) => press.start.id
+    :resizing(resize) => resize.start.id
+  }
+}
+
+pub fn Gesture.press(edit self, edit grid: Grid, pointer: Pointer) -> Outcome {
+  if @owner() is some(owner) and owner != pointer.id { return :ignored }
+
+  // If this pointer was in a gesture, its release was lost.
+  undone = @cancel(edit grid)
+  self = match target_at(grid, pointer.x, pointer.y) {
+    none => return undone
+    some(:cell(spot)) => :pressed(Press { start: pointer, spot })
+    some(:grip(grip)) => {
+      :resizing(Resize { start: pointer, grip, old_width: grid.width_of(grip.column) })
+    }
+  }
+
+  :handled
+}
+
+pub fn Gesture.drag(edit self, edit grid: Grid, pointer: Pointer) -> Outcome {
+  if @owner() != pointer.id { return :ignored }
+
+  match self {
+    :idle => {}
+    :pressed(press) => if is_far(press.start, pointer, grid) { self = :idle }
+    :resizing(Resize { start, grip, old_width }) => {
+      growth = if grip.side == :right { pointer.x - start.x } else { start.x - pointer.x }
+      grid.resize(grip.column, old_width + growth, old_width)
+    }
+  }
+
+  :handled
+}
+
+fn is_far(start: Pointer, now: Pointer, grid: Grid) -> Bool {
+  max((now.x - start.x).abs(), (now.y - start.y).abs()) > grid.options.click_tolerance
+}
+
+pub fn Gesture.release(
+  edit self,
+  edit grid: Grid,
+  edit sort: SortList,
+  pointer: Pointer,
+) -> Outcome {
+  // The release may be the first that we hear of a movement.
+  if @drag(edit grid, pointer) == :ignored { return :ignored }
+
+  match replace(edit self, :idle) {
+    :idle => :handled
+    :pressed(press) => {
+      // The header may have been scrolled under the pointer.
+      spot = cell_at(grid, pointer.x, pointer.y) else return :handled
+      if spot.node(grid) != press.spot.node(grid) { return :handled }
+      click(grid, edit sort, spot.node(grid), pointer.shift)
+    }
+    :resizing(Resize { grip, old_width, .. }) => {
+      if grid.width_of(grip.column) == old_width { return :handled }
+      :resized(grid.catalog.columns[grip.column].id)
+    }
+  }
+}
+
+// Sorts by a node, if it's a column that allows that.
+pub fn click(grid: Grid, edit sort: SortList, node: Node, keeps_others: Bool) -> Outcome {
+  column = grid.catalog.columns[node.first]
+  if node.is_group or not column.can_sort { return :handled }
+  sort.cycle(column.id, column.first_direction, keeps_others)
+  :sorted
+}
+
+// Ends the gesture, if there is one, and undoes what it has done.
+pub fn Gesture.cancel(edit self, edit grid: Grid) -> ignorable Outcome {
+  match replace(edit self, :idle) {
+    :idle => return :ignored
+    :pressed(_) => {}
+    :resizing(Resize { grip, old_width, .. }) => grid.resize(grip.column, old_width, old_width)
+  }
+
+  :handled
+}

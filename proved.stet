@@ -1,0 +1,18 @@
+// Laws about several calls. This file is only here for its proofs, and users can't import it.
+
+import ./tableheader { Event, Header, Pointer }
+
+// After a press on a grip, nothing that the pointer does can sort the table, until it presses
+// again.
+pub fn resize_never_sorts(edit header: Header, start: Pointer, events: [Event]) {
+  require header.is_idle(), header.hit(start.x, start.y) is some(:grip(_))
+  require events.all(event => event is :drag(_) | :release(_) | :cancel)
+  claim header.sort_keys() == (old header).sort_keys()
+
+  _ = header.handle(:press(start))
+  for event in events {
+    invariant not header.is_clicking() and header.sort_keys() == (old header).sort_keys()
+
+    _ = header.handle(event)
+  }
+}

@@ -3,6 +3,7 @@
 pub module
 
 import ./core/catalog { Catalog, Node }
+import ./core/dropping
 import ./core/events
 import ./core/frame
 import ./core/gestures { Gesture }
@@ -31,6 +32,9 @@ pub type Coordinate = events.Coordinate
 pub type Frame = frame.Frame
 pub type Cell = frame.Cell
 pub type SortMark = frame.SortMark
+pub type Drag = frame.Drag
+pub type Marker = dropping.Marker
+pub type Side = slots.Side
 
 // What the caller acts on.
 pub type Outcome = events.Outcome
@@ -56,8 +60,8 @@ pub fn Header.new(items: [Item], width: Pixels, options: Options = Options {}) -
   Header { grid: Grid.new(described, slots.described(described), width, options) }
 }
 
-// Returns what to draw. Its cost depends on the cells that can be seen, and not on the others.
-pub fn Header.frame(self) -> Frame { frame.frame_of(@grid, @sort) }
+// Returns what to draw. Except during a move, only the cells that can be seen cost anything.
+pub fn Header.frame(self) -> Frame { frame.frame_of(@grid, @sort, @gesture) }
 
 // Takes a pointer event, and says what it did.
 pub fn Header.handle(edit self, event: Event) -> Outcome {

@@ -30,4 +30,6 @@ pub type Outcome =
   | handled
   | sorted
   | resized(Text)
+  // It has a new place, which may be in another region.
+  | moved(Text)
   | refused(Refusal)

@@ -1,8 +1,11 @@
 // What to draw. All distances are in pixels from the viewport's top left corner.
 
 import ./catalog { Region }
+import ./dropping { Marker, marker_at, scroll_side_at }
+import ./gestures { Gesture }
 import ./grid { Grid, Pane }
 import ./layout { Span }
+import ./slots { Side }
 import ./sorting { Direction, SortList }
 
 // The column with priority 1 is the one that the table is sorted by first.
@@ -31,6 +34,15 @@ pub data Cell {
   sort: SortMark?,
 }
 
+// A column or group that's being moved.
+pub data Drag {
+  id: Text,
+  // There's none while a release would leave it where it is.
+  marker: Marker?,
+  // If there's a side, scroll a little that way for each frame that's drawn.
+  scroll_toward: Side?,
+}
+
 pub data Frame {
   // The cells that can be seen, row by row and from left to right.
   cells: List<Cell>,
@@ -41,9 +53,10 @@ pub data Frame {
   // The table's body has to be drawn at this scroll too.
   scroll: Int,
   max_scroll: Int,
+  drag: Drag?,
 }
 
-pub fn frame_of(grid: Grid, sort: SortList) -> Frame {
+pub fn frame_of(grid: Grid, sort: SortList, gesture: Gesture) -> Frame {
   var cells = List<Cell>()
   for row in 0..grid.layout.rows.size {
     for region in Region.all {
@@ -65,6 +78,18 @@ pub fn frame_of(grid: Grid, sort: SortList) -> Frame {
     right_width: grid.layout.right_width(),
     scroll: grid.scroll,
     max_scroll: grid.max_scroll(),
+    drag: drag_for(grid, gesture),
+  }
+}
+
+// This is worked out for each frame, since a scroll changes what's under a pointer that's still.
+fn drag_for(grid: Grid, gesture: Gesture) -> Drag? {
+  :moving(move) = gesture else return none
+  node = move.spot.node(grid)
+  Drag {
+    id: node.id,
+    marker: marker_at(grid, node, move.pointer.x),
+    scroll_toward: scroll_side_at(grid, move.pointer.x),
   }
 }
 

@@ -1,18 +1,25 @@
-// Tells a click from a resize. Which of them a press can become is settled when it starts.
+// Tells a click from a move or a resize.
+//
+// A press on a grip is a resize to the end. A press on a cell is a click until the pointer strays,
+// and a move from then on.
 
 import ./catalog { Length, Node }
+import ./dropping { drop_at }
 import ./events { Outcome, Pointer }
 import ./grid { Grid }
 import ./sorting { SortList }
 import ./targets { Grip, Spot, cell_at, target_at }
 
 pub data Press { start: Pointer, spot: Spot }
+pub data Move { pointer: Pointer, spot: Spot }
 pub data Resize { start: Pointer, grip: Grip, old_width: Length }
 
 pub type Gesture =
   | idle
   // A cell is held, and the pointer has stayed close enough for a click.
   | pressed(Press)
+  // The columns stay where they are until the release.
+  | moving(Move)
   | resizing(Resize)
 
 // Returns the id of the pointer that's making the gesture.
@@ -20,6 +27,7 @@ fn Gesture.owner(self) -> Int? {
   match self {
     :idle => none
     :pressed(press) => press.start.id
+    :moving(move) => move.pointer.id
     :resizing(resize) => resize.start.id
   }
 }
@@ -45,7 +53,10 @@ pub fn Gesture.drag(edit self, edit grid: Grid, pointer: Pointer) -> Outcome {
 
   match self {
     :idle => {}
-    :pressed(press) => if is_far(press.start, pointer, grid) { self = :idle }
+    :pressed(press) => if is_far(press.start, pointer, grid) {
+      self = :moving(Move { pointer, spot: press.spot })
+    }
+    :moving(move) => self = :moving(Move { ..move, pointer })
     :resizing(Resize { start, grip, old_width }) => {
       growth = if grip.side == :right { pointer.x - start.x } else { start.x - pointer.x }
       grid.resize(grip.column, old_width + growth, old_width)
@@ -76,6 +87,14 @@ pub fn Gesture.release(
       if spot.node(grid) != press.spot.node(grid) { return :handled }
       click(grid, edit sort, spot.node(grid), pointer.shift)
     }
+    :moving(move) => {
+      node = copy move.spot.node(grid)
+      has_moved = grid.move(node, drop_at(grid, node, pointer.x)) catch reason {
+        return :refused(reason)
+      }
+
+      if has_moved { :moved(node.id) } else { :handled }
+    }
     :resizing(Resize { grip, old_width, .. }) => {
       if grid.width_of(grip.column) == old_width { return :handled }
       :resized(grid.catalog.columns[grip.column].id)
@@ -95,7 +114,7 @@ pub fn click(grid: Grid, edit sort: SortList, node: Node, keeps_others: Bool) ->
 pub fn Gesture.cancel(edit self, edit grid: Grid) -> ignorable Outcome {
   match replace(edit self, :idle) {
     :idle => return :ignored
-    :pressed(_) => {}
+    :pressed(_) | :moving(_) => {}
     :resizing(Resize { grip, old_width, .. }) => grid.resize(grip.column, old_width, old_width)
   }
 

@@ -15,6 +15,8 @@ pub data Options {
   grip_width: Pixels = 4,
   // How far the pointer may stray, in any direction, and still make a click.
   click_tolerance: Pixels = 4,
+  // How near a drag has to come to an end of the scrolling columns to ask for a scroll.
+  auto_scroll_width: Pixels = 32,
 }
 
 // The part of the viewport in which one region is drawn.
@@ -115,6 +117,11 @@ pub fn Grid.move(edit self, node: Node, drop: Drop) -> Bool fails Refusal {
   @rearrange(moves.moved(@catalog, @slots, node, drop))
 }
 
+// Says what `move` would.
+pub fn Grid.would_move(self, node: Node, drop: Drop) -> Bool fails Refusal {
+  @would_accept(moves.moved(@catalog, @slots, node, drop))
+}
+
 // Returns false if the node was there already.
 pub fn Grid.freeze(edit self, node: Node, region: Region) -> Bool fails Refusal {
   @rearrange(moves.frozen(@catalog, @slots, node, region))
@@ -129,18 +136,20 @@ fn Grid.rearrange(edit self, take proposed: List<Slot>) -> Bool fails Refusal {
     or (region_width(@slots, :left) <= region_width(old @slots, :left)
       and region_width(@slots, :right) <= region_width(old @slots, :right))
 
-  if proposed.filter(slot => not slot.is_hidden) == @layout.shown { return false }
-  @check(proposed)
+  if not @would_accept(proposed) { return false }
   @arrange(proposed)
   true
 }
 
-fn Grid.check(self, proposed: [Slot]) fails Refusal {
+// Returns false if an arrangement would look the same as this one, and fails if it breaks a rule.
+fn Grid.would_accept(self, proposed: [Slot]) -> Bool fails Refusal {
+  if proposed.filter(slot => not slot.is_hidden) == @layout.shown { return false }
   if split_group(@catalog, proposed) is some(group) { fail :splits_group(@catalog.nodes[group].id) }
 
   freezes_more = region_width(proposed, :left) > region_width(@slots, :left)
     or region_width(proposed, :right) > region_width(@slots, :right)
   if freezes_more and frozen_width(proposed) > frozen_room(@width, @options) { fail :no_room }
+  true
 }
 
 pub fn Grid.hide(edit self, node: Node) fails Refusal {

@@ -4,7 +4,7 @@
 // A position counts visible columns from the left. A gap is numbered as the position after it.
 
 import ./catalog { Catalog, Pixels, Region }
-import ./slots { Slot }
+import ./slots { Slot, index_of }
 
 // A run of visible columns that share one cell, which belongs to the node.
 pub data Span { node: Size, first: Size, end: Size }
@@ -124,3 +124,6 @@ pub fn Layout.spans_over(self, row: Size, first: Size, end: Size) -> [Span] {
 pub fn Layout.span_at(self, row: Size, position: Size) -> Span {
   @spans_over(row, position, position + 1)[0]
 }
+
+// The column has to be visible.
+pub fn Layout.position_of(self, column: Size) -> Size { index_of(@shown, column) }

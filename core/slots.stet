@@ -31,7 +31,7 @@ pub fn described(catalog: Catalog) -> List<Slot> {
 }
 
 pub fn index_of(slots: [Slot], column: Size) -> Size {
-  slots.find_where(slot => slot.column == column) else panic("every column has a slot")
+  slots.find_where(slot => slot.column == column) else panic("the column is among the slots")
 }
 
 // Returns the width of the visible frozen columns, whether or not there's room for them.

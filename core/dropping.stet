@@ -1,0 +1,96 @@
+// Where something that's being dragged would land.
+
+import ./catalog { Node }
+import ./grid { Grid }
+import ./layout { Span }
+import ./moves { Drop, extent, moving_whole }
+import ./refusal { Refusal }
+import ./slots { Side }
+
+// The line that shows where a release would put what's being dragged.
+pub data Marker {
+  // If the place is scrolled out of sight, this is the edge of the scrolling columns on that side.
+  x: Int,
+  y: Int,
+  height: Int,
+  // If there is one, a release here would change nothing, and would be refused for this reason.
+  refusal: Refusal?,
+}
+
+// Returns the place nearest to x that keeps the inseparable groups together.
+pub fn drop_at(grid: Grid, node: Node, x: Int) -> Drop {
+  layout = grid.layout
+  whole = moving_whole(grid.catalog, grid.slots, node)
+  position = nearest_position(grid, x)
+
+  if grid.catalog.fence(whole) is some(fence) {
+    (first, end) = extent(layout.shown, slot => fence.has(slot.column))
+    if position < first {
+      return Drop { column: layout.shown[first].column, side: :left }
+    }
+
+    if position >= end {
+      return Drop { column: layout.shown[end - 1].column, side: :right }
+    }
+  }
+
+  span = obstacle(grid, whole, position)
+  offset = x - grid.pane(layout.region_at(position)).shift
+  is_left = offset - layout.edges[span.first] < layout.edges[span.end] - offset
+  drop_beside(grid, span, if is_left { :left } else { :right })
+}
+
+fn nearest_position(grid: Grid, x: Int) -> Size {
+  pane = grid.pane_at(x)
+  (first, end) = grid.layout.positions_of(pane.region)
+
+  // If nothing scrolls, the space between the frozen sides goes with the left one.
+  if first == end { return max(first - 1, 0) }
+  offset = x.clamp(0, max(grid.width - 1, 0)) - pane.shift
+  first + grid.layout.edges[first + 1..end].partition_point(edge => edge <= offset)
+}
+
+// Returns the columns around a position that a node passes in one step. A column passes one column
+// or one inseparable group. A group also passes the whole of another group in its row.
+fn obstacle(grid: Grid, whole: Node, position: Size) -> Span {
+  catalog = grid.catalog
+  block = catalog.nodes[catalog.block(grid.layout.shown[position].column, catalog.fence(whole))]
+  row = if whole.is_group { min(whole.depth, block.depth) } else { block.depth }
+  grid.layout.span_at(row, position)
+}
+
+fn drop_beside(grid: Grid, span: Span, side: Side) -> Drop {
+  position = if side == :left { span.first } else { span.end - 1 }
+  Drop { column: grid.layout.shown[position].column, side }
+}
+
+// Returns none if a release at x would leave the node where it is.
+pub fn marker_at(grid: Grid, node: Node, x: Int) -> Marker? {
+  drop = drop_at(grid, node, x)
+  var refusal: Refusal? = none
+  is_change = grid.would_move(node, drop) catch reason {
+    refusal = reason
+    true
+  }
+
+  if not is_change { return none }
+
+  position = grid.layout.position_of(drop.column)
+  pane = grid.pane(grid.layout.region_at(position))
+  edge = grid.layout.edges[if drop.side == :left { position } else { position + 1 }] + pane.shift
+  y = moving_whole(grid.catalog, grid.slots, node).depth * grid.options.row_height
+  Marker { x: edge.clamp(pane.x, pane.x + pane.width), y, height: grid.height() - y, refusal }
+}
+
+// Returns the side to scroll toward while something is held at x, if there's more to see there.
+pub fn scroll_side_at(grid: Grid, x: Int) -> Side? {
+  // Over the frozen columns, the user is aiming at them.
+  pane = grid.pane_at(x)
+  if pane.region != :scrolling { return none }
+
+  // The zones leave a place to rest in the middle, however narrow the pane is.
+  zone = min(grid.options.auto_scroll_width, pane.width / 3)
+  if x < pane.x + zone and grid.scroll > 0 { return :left }
+  if x >= pane.x + pane.width - zone and grid.scroll < grid.max_scroll() { return :right }
+  none
+}

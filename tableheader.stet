@@ -8,10 +8,11 @@ import ./core/events
 import ./core/frame
 import ./core/gestures { Gesture }
 import ./core/grid { Grid }
+import ./core/keyboard
 import ./core/refusal
 import ./core/slots
 import ./core/sorting { SortList }
-import ./core/targets
+import ./core/targets { Spot }
 
 // What the caller describes.
 pub type Column = catalog.Column
@@ -27,6 +28,8 @@ pub type BadDescription = catalog.BadDescription
 pub type Event = events.Event
 pub type Pointer = events.Pointer
 pub type Coordinate = events.Coordinate
+pub type Key = events.Key
+pub type KeyPress = events.KeyPress
 
 // What the caller draws.
 pub type Frame = frame.Frame
@@ -51,7 +54,12 @@ pub type Place = before(Text) | after(Text)
 // What's under a pointer: the cell of a column or group, or the grip that resizes a column.
 pub type Hit = cell(Text) | grip(Text)
 
-pub type Header { grid: Grid, sort: SortList = SortList.new([]), gesture: Gesture = :idle }
+pub type Header {
+  grid: Grid,
+  sort: SortList = SortList.new([]),
+  gesture: Gesture = :idle,
+  focus: Spot? = none,
+}
 
 // Makes a header for a viewport that's `width` pixels wide.
 pub fn Header.new(items: [Item], width: Pixels, options: Options = Options {}) -> Header
@@ -60,21 +68,40 @@ pub fn Header.new(items: [Item], width: Pixels, options: Options = Options {}) -
   Header { grid: Grid.new(described, slots.described(described), width, options) }
 }
 
-// Returns what to draw. Except during a move, only the cells that can be seen cost anything.
-pub fn Header.frame(self) -> Frame { frame.frame_of(@grid, @sort, @gesture) }
+// Returns what to draw. The cells in view are found by a binary search.
+pub fn Header.frame(self) -> Frame { frame.frame_of(@grid, @sort, @gesture, @focus) }
 
-// Takes a pointer event, and says what it did.
+// Takes a pointer or key event, and says what it did.
 pub fn Header.handle(edit self, event: Event) -> Outcome {
   // The caller is always told when the sort changes.
   claim result == :sorted or @sort == old @sort
 
   match event {
-    :press(pointer) => @gesture.press(edit @grid, pointer)
+    :press(pointer) => {
+      outcome = @gesture.press(edit @grid, pointer)
+      if @gesture is :pressed(press) { @focus = press.spot }
+      outcome
+    }
     :drag(pointer) => @gesture.drag(edit @grid, pointer)
     :release(pointer) => @gesture.release(edit @grid, edit @sort, pointer)
-    :cancel => @gesture.cancel(edit @grid)
+    :cancel | :key(KeyPress { key: :escape, .. }) => @gesture.cancel(edit @grid)
+    :key(_) if not @is_idle() => :ignored
+    :key(press) => keyboard.press_key(edit @grid, edit @sort, edit @focus, press)
   }
 }
+
+// Returns the id of the column or group that keys act on.
+pub fn Header.focused(self) -> Text? { (try @focus).node(@grid).id }
+
+// Gives the focus to a column or group, and scrolls it into view.
+pub fn Header.focus_on(edit self, id: Str) fails Refusal {
+  node = @grid.visible_node(id)
+  column = @grid.beside(node, :left).column
+  @focus = Spot { column, row: if node.is_group { node.depth } else { @grid.layout.rows.size - 1 } }
+  @grid.scroll_into_view(column)
+}
+
+pub fn Header.clear_focus(edit self) { @focus = none }
 
 // Returns what a press at this point would take hold of, for choosing a cursor or opening a menu.
 pub fn Header.hit(self, x: Coordinate, y: Coordinate) -> Hit? {
@@ -160,6 +187,7 @@ pub fn Header.freeze(edit self, id: Str, region: Region) fails Refusal {
 pub fn Header.hide(edit self, id: Str) fails Refusal {
   @gesture.cancel(edit @grid)
   @grid.hide(@node_named(id))
+  if @focus is some(spot) { @focus = keyboard.nearest_visible(@grid, spot) }
 }
 
 // Shows a column, or all of a group's columns. Each returns beside its old neighbor.

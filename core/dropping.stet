@@ -40,6 +40,20 @@ pub fn drop_at(grid: Grid, node: Node, x: Int) -> Drop {
   drop_beside(grid, span, if is_left { :left } else { :right })
 }
 
+// Returns the place that's one step to the side of the node's cell at this position. There's none
+// at the end of a region or of an inseparable group.
+pub fn step_from(grid: Grid, node: Node, position: Size, side: Side) -> Drop? {
+  shown = grid.layout.shown
+  whole = moving_whole(grid.catalog, grid.slots, node)
+  own = grid.layout.span_at(whole.depth, position)
+  next = if side == :left { own.first - 1 } else { own.end }
+
+  neighbor = try shown.get(next)
+  if neighbor.region != shown[position].region { return none }
+  if grid.catalog.fence(whole) is some(fence) and not fence.has(neighbor.column) { return none }
+  drop_beside(grid, obstacle(grid, whole, next), side)
+}
+
 fn nearest_position(grid: Grid, x: Int) -> Size {
   pane = grid.pane_at(x)
   (first, end) = grid.layout.positions_of(pane.region)

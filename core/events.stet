@@ -14,6 +14,10 @@ pub data Pointer {
   shift: Bool = false,
 }
 
+pub type Key = left | right | up | down | home | end | enter | space | delete | escape
+
+pub data KeyPress { key: Key, shift: Bool = false, alt: Bool = false, control: Bool = false }
+
 pub type Event =
   | press(Pointer)
   // The pointer moved. Keep passing these when it leaves the header during a gesture.
@@ -21,6 +25,7 @@ pub type Event =
   | release(Pointer)
   // The system took the pointer away, so the gesture is undone.
   | cancel
+  | key(KeyPress)
 
 // What an event did. A case that holds a text has the id of the column or group.
 pub type Outcome =
@@ -32,4 +37,5 @@ pub type Outcome =
   | resized(Text)
   // It has a new place, which may be in another region.
   | moved(Text)
+  | hid(Text)
   | refused(Refusal)

@@ -7,6 +7,7 @@ import ./grid { Grid, Pane }
 import ./layout { Span }
 import ./slots { Side }
 import ./sorting { Direction, SortList }
+import ./targets { Spot }
 
 // The column with priority 1 is the one that the table is sorted by first.
 pub data SortMark { direction: Direction, priority: Int }
@@ -32,6 +33,7 @@ pub data Cell {
   column: Int,
   column_span: Int,
   sort: SortMark?,
+  has_focus: Bool,
 }
 
 // A column or group that's being moved.
@@ -56,7 +58,7 @@ pub data Frame {
   drag: Drag?,
 }
 
-pub fn frame_of(grid: Grid, sort: SortList, gesture: Gesture) -> Frame {
+pub fn frame_of(grid: Grid, sort: SortList, gesture: Gesture, focus: Spot?) -> Frame {
   var cells = List<Cell>()
   for row in 0..grid.layout.rows.size {
     for region in Region.all {
@@ -65,7 +67,7 @@ pub fn frame_of(grid: Grid, sort: SortList, gesture: Gesture) -> Frame {
       for span in grid.layout.spans_over(row, first, end) {
         // A tall cell is listed only in its top row.
         if grid.catalog.nodes[span.node].depth == row {
-          cells.push(cell_for(grid, sort, pane, span))
+          cells.push(cell_for(grid, sort, focus, pane, span))
         }
       }
     }
@@ -93,7 +95,7 @@ fn drag_for(grid: Grid, gesture: Gesture) -> Drag? {
   }
 }
 
-fn cell_for(grid: Grid, sort: SortList, pane: Pane, span: Span) -> Cell {
+fn cell_for(grid: Grid, sort: SortList, focus: Spot?, pane: Pane, span: Span) -> Cell {
   node = grid.catalog.nodes[span.node]
   left = grid.layout.edges[span.first] + pane.shift
   right = grid.layout.edges[span.end] + pane.shift
@@ -117,5 +119,11 @@ fn cell_for(grid: Grid, sort: SortList, pane: Pane, span: Span) -> Cell {
     column_span: span.end - span.first,
     sort: sort.find(node.id)
       .map(i => SortMark { direction: sort.keys[i].direction, priority: i + 1 }),
+    has_focus: focus is some(spot) and is_in_span(grid, spot, span),
   }
+}
+
+fn is_in_span(grid: Grid, spot: Spot, span: Span) -> Bool {
+  grid.catalog.node_at(spot.column, spot.row) == span.node
+    and grid.layout.shown[span.first..span.end].any(slot => slot.column == spot.column)
 }

@@ -17,6 +17,8 @@ pub data Options {
   click_tolerance: Pixels = 4,
   // How near a drag has to come to an end of the scrolling columns to ask for a scroll.
   auto_scroll_width: Pixels = 32,
+  // How much one key press changes a width by.
+  resize_step: Length = 10,
 }
 
 // The part of the viewport in which one region is drawn.
@@ -61,6 +63,17 @@ pub fn Grid.height(self) -> Int { @layout.rows.size * @options.row_height }
 pub fn Grid.max_scroll(self) -> Int { max(@layout.total_width() - @width, 0) }
 
 pub fn Grid.scroll_to(edit self, scroll: Int) { @scroll = scroll.clamp(0, @max_scroll()) }
+
+// Scrolls as little as it takes to show a visible column, or its left part if it's too wide.
+pub fn Grid.scroll_into_view(edit self, column: Size) {
+  position = @layout.position_of(column)
+  if @layout.region_at(position) != :scrolling { return }
+
+  pane = @pane(:scrolling)
+  least = @layout.edges[position + 1] - (pane.x + pane.width)
+  most = @layout.edges[position] - pane.x
+  @scroll_to(min(max(@scroll, least), most))
+}
 
 pub fn Grid.set_width(edit self, width: Pixels) {
   if width == @width { return }

@@ -80,12 +80,15 @@ test "dragging a column that can't move is refused, and doesn't sort" {
   expect sorting(header) == ""
 }
 
-test "a canceled move changes nothing" {
+test "a canceled move changes nothing but the focus" {
   var header = sample()
   _ = hold(edit header, columns_y, 150, 590)
   expect header.handle(:cancel) == :handled
   expect header.handle(:release(Pointer { x: 590, y: columns_y })) == :ignored
-  expect header.frame() == sample().frame()
+
+  var untouched = sample()
+  untouched.focus_on("b")
+  expect header.frame() == untouched.frame()
 }
 
 fn scroll_toward(scroll: Int, x: Coordinate) -> Side? {

@@ -9,7 +9,9 @@ import ./core/frame
 import ./core/gestures { Gesture }
 import ./core/grid { Grid }
 import ./core/keyboard
+import ./core/preferences { Baseline }
 import ./core/refusal
+import ./core/restoring
 import ./core/slots
 import ./core/sorting { SortList }
 import ./core/targets { Spot }
@@ -45,6 +47,10 @@ pub type Direction = sorting.Direction
 pub type SortKey = sorting.SortKey
 pub type Refusal = refusal.Refusal
 
+// What the caller saves.
+pub type Preferences = preferences.Preferences
+pub type ColumnPreference = preferences.ColumnPreference
+
 // A column as it is now, for a menu or for the table's body.
 pub data ColumnState { id: Text, label: Text, width: Length, region: Region, is_hidden: Bool }
 
@@ -56,7 +62,8 @@ pub type Hit = cell(Text) | grip(Text)
 
 pub type Header {
   grid: Grid,
-  sort: SortList = SortList.new([]),
+  sort: SortList,
+  baseline: Baseline,
   gesture: Gesture = :idle,
   focus: Spot? = none,
 }
@@ -64,8 +71,20 @@ pub type Header {
 // Makes a header for a viewport that's `width` pixels wide.
 pub fn Header.new(items: [Item], width: Pixels, options: Options = Options {}) -> Header
     fails BadDescription {
-  described = Catalog.new(items)
-  Header { grid: Grid.new(described, slots.described(described), width, options) }
+  arranged(Catalog.new(items), Preferences {}, width, options)
+}
+
+fn arranged(
+  take described: Catalog,
+  take saved: Preferences,
+  width: Pixels,
+  options: Options,
+) -> Header {
+  sort = restoring.restored_sort(described, saved)
+  columns = restoring.restored_slots(described, saved)
+  view = Grid.new(described, columns, width, options)
+  baseline = Baseline { preferences: saved, slots: view.slots, sort: sort.keys }
+  Header { grid: view, sort, baseline }
 }
 
 // Returns what to draw. The cells in view are found by a binary search.
@@ -194,6 +213,37 @@ pub fn Header.hide(edit self, id: Str) fails Refusal {
 pub fn Header.show(edit self, id: Str) fails Refusal {
   @gesture.cancel(edit @grid)
   @grid.show(@node_named(id))
+}
+
+// Returns what the user has chosen, to be saved.
+pub fn Header.preferences(self) -> Preferences {
+  preferences.current(@grid.catalog, @baseline, @grid.slots, @sort.keys)
+}
+
+// Replaces the user's choices with saved ones, which may be for other columns than these. An empty
+// Preferences puts everything back as it was described. The sort list may change.
+pub fn Header.restore(edit self, take saved: Preferences) { @rebuild(@grid.catalog, saved) }
+
+// Replaces the description, and keeps the user's choices. The sort list may change. If the
+// description is the same as before, this does nothing, and a gesture carries on.
+pub fn Header.set_columns(edit self, items: [Item]) fails BadDescription {
+  described = Catalog.new(items)
+  if described == @grid.catalog { return }
+  @gesture.cancel(edit @grid)
+  @rebuild(described, @preferences())
+}
+
+fn Header.rebuild(edit self, take described: Catalog, take saved: Preferences) {
+  scroll = @grid.scroll
+  focused = @focused()
+  self = arranged(described, saved, @grid.width, @grid.options)
+
+  // If what had the focus is gone or hidden, nothing has it now.
+  if focused is some(id) {
+    @focus_on(id) catch _ {}
+  }
+
+  @scroll_to(scroll)
 }
 
 fn Header.node_named(self, id: Str) -> Node fails Refusal {

@@ -30,6 +30,16 @@ pub data Column {
   can_move: Bool = true,
 }
 
+pub fn nearest_width(column: Column, wanted: Int) -> Length {
+  require column.min_width <= column.max_width
+  claim column.min_width <= result <= column.max_width
+  claim every width in column.min_width..=column.max_width {
+    (result - wanted).abs() <= (width - wanted).abs()
+  }
+
+  wanted.clamp(column.min_width, column.max_width)
+}
+
 pub data Group {
   id: Text,
   label: Text = "",
@@ -123,6 +133,11 @@ fn node_for(item: Item, depth: Size, first: Size) -> Node {
 }
 
 pub fn Catalog.find(self, id: Str) -> Size? { try @node_by_id.get(id) }
+
+pub fn Catalog.find_column(self, id: Str) -> Size? {
+  node = @nodes[try @find(id)]
+  if node.is_group { none } else { node.first }
+}
 
 pub fn Catalog.node_named(self, id: Str) -> Size fails Refusal {
   @find(id) else fail :unknown_id(id)

@@ -1,6 +1,6 @@
 // The columns as they're arranged now, seen through a viewport.
 
-import ./catalog { Catalog, Column, Length, Node, Pixels, Region }
+import ./catalog { Catalog, Length, Node, Pixels, Region, nearest_width }
 import ./hiding
 import ./layout { Layout }
 import ./moves { Drop }
@@ -100,16 +100,6 @@ pub fn Grid.resize(edit self, column: Size, wanted: Int, start: Length) {
   room = if slots[at].is_frozen() { max(start, slots[at].width + spare) } else { wanted }
   slots[at].width = nearest_width(@catalog.columns[column], min(wanted, room))
   @arrange(slots)
-}
-
-fn nearest_width(column: Column, wanted: Int) -> Length {
-  require column.min_width <= column.max_width
-  claim column.min_width <= result <= column.max_width
-  claim every width in column.min_width..=column.max_width {
-    (result - wanted).abs() <= (width - wanted).abs()
-  }
-
-  wanted.clamp(column.min_width, column.max_width)
 }
 
 // Returns the node with this id, if it has something to be seen.

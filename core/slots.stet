@@ -15,21 +15,6 @@ pub data Slot {
 
 pub fn Slot.is_frozen(self) -> Bool { @region != :scrolling and not @is_hidden }
 
-// Returns the arrangement that the caller described.
-pub fn described(catalog: Catalog) -> List<Slot> {
-  slots = List.filled_by(catalog.columns.size, column => {
-    described = catalog.columns[column]
-    Slot {
-      column,
-      width: described.width,
-      region: described.region,
-      is_hidden: described.is_hidden,
-    }
-  })
-
-  slots.sorted_by(slot => Int(slot.region))
-}
-
 pub fn index_of(slots: [Slot], column: Size) -> Size {
   slots.find_where(slot => slot.column == column) else panic("the column is among the slots")
 }

@@ -1,7 +1,9 @@
 // The columns that the table is sorted by.
 
+import json { Json }
+
 pub type Direction = ascending | descending
-pub data SortKey { id: Text, direction: Direction }
+pub data SortKey is Json { id: Text, direction: Direction }
 
 // The first key has the highest priority.
 pub type SortList { pub readonly keys: List<SortKey> = [] }

@@ -1,0 +1,82 @@
+// What the user has chosen, in a form that outlives the description of the columns.
+
+import json { Json }
+import ./catalog { Catalog, Length, Region }
+import ./slots { Slot }
+import ./sorting { SortKey }
+
+// A field that's none is left to the description, so a later change of its default takes effect.
+pub data ColumnPreference is Json {
+  id: Text,
+  width: Length? = none,
+  region: Region? = none,
+  is_hidden: Bool? = none,
+  // The column that a hidden one stays with.
+  neighbor: Text? = none,
+}
+
+pub data Preferences is Json {
+  // This is empty until the user moves or freezes something.
+  order: List<Text> = [],
+  columns: List<ColumnPreference> = [],
+  sort: List<SortKey> = [],
+}
+
+// The preferences that were last restored, and what came of them. Whatever the user hasn't changed
+// since is saved again as it was, even if today's columns can't honor it.
+pub data Baseline { preferences: Preferences, slots: List<Slot>, sort: List<SortKey> }
+
+pub fn current(
+  catalog: Catalog,
+  baseline: Baseline,
+  slots: [Slot],
+  sort: [SortKey],
+) -> Preferences {
+  var now = baseline.preferences
+  if sort != baseline.sort { now.sort = copy sort }
+  if slots == baseline.slots { return now }
+
+  if places(slots) != places(baseline.slots) {
+    now.order = slots.map(slot => catalog.columns[slot.column].id)
+  }
+
+  saved = by_column(catalog, baseline.preferences)
+  restored = baseline.slots.sorted_by(slot => slot.column)
+  now.columns.retain(preference => catalog.find_column(preference.id) is none)
+  for slot in slots {
+    preference = updated(catalog, saved[slot.column], restored[slot.column], slot)
+    if preference != (ColumnPreference { id: preference.id }) { now.columns.push(preference) }
+  }
+
+  now
+}
+
+fn places(slots: [Slot]) -> List<(Size, Region)> { slots.map(slot => (slot.column, slot.region)) }
+
+fn updated(
+  catalog: Catalog,
+  saved: ColumnPreference,
+  restored: Slot,
+  slot: Slot,
+) -> ColumnPreference {
+  column = catalog.columns[slot.column]
+  var now = saved
+  if slot.width != restored.width { now.width = slot.width }
+  if saved.region is not none or slot.region != column.region { now.region = slot.region }
+  if saved.is_hidden is not none or slot.is_hidden != column.is_hidden {
+    now.is_hidden = slot.is_hidden
+  }
+
+  now.neighbor = slot.neighbor.map(neighbor => catalog.columns[neighbor].id)
+  now
+}
+
+// Returns a preference for each of the catalog's columns, which is empty if none was saved.
+pub fn by_column(catalog: Catalog, preferences: Preferences) -> List<ColumnPreference> {
+  var found = catalog.columns.map(column => ColumnPreference { id: column.id })
+  for preference in preferences.columns {
+    if catalog.find_column(preference.id) is some(column) { found[column] = preference }
+  }
+
+  found
+}

@@ -1,0 +1,132 @@
+// Arranges today's columns by preferences that may have been saved for other columns, with other
+// groups and limits. Any preferences will do, and where they clash with the description, it wins.
+
+import ./catalog { Catalog, Region, nearest_width }
+import ./preferences { ColumnPreference, Preferences, by_column }
+import ./slots { Side, Slot }
+import ./sorting { SortList }
+
+pub fn restored_sort(catalog: Catalog, preferences: Preferences) -> SortList {
+  SortList.new(preferences.sort.filter(key => {
+    catalog.find_column(key.id) is some(column) and catalog.columns[column].can_sort
+  }))
+}
+
+pub fn restored_slots(catalog: Catalog, preferences: Preferences) -> List<Slot> {
+  saved = by_column(catalog, preferences)
+  var slots = List.filled_by(saved.size, column => restored_slot(catalog, column, saved[column]))
+
+  // The user's visible columns may all have left the table.
+  if slots.all(slot => slot.is_hidden)
+      and catalog.columns.find_where(column => not column.is_hidden) is some(first) {
+    slots[first] = Slot { ..slots[first], is_hidden: false, neighbor: none }
+  }
+
+  var ranks = List<Size?>.filled(slots.size, none)
+  for rank, id in reverse preferences.order {
+    if catalog.find_column(id) is some(column) { ranks[column] = rank }
+  }
+
+  settle_regions(catalog, edit slots, ranks)
+  gathered(catalog, Region.all.flat_map(region => {
+    in_order(catalog, slots.filter(slot => slot.region == region), ranks)
+  }))
+}
+
+fn restored_slot(catalog: Catalog, number: Size, saved: ColumnPreference) -> Slot {
+  column = catalog.columns[number]
+  width = if column.can_resize { saved.width else column.width } else { column.width }
+  is_hidden = (saved.is_hidden else column.is_hidden) and (column.can_hide or column.is_hidden)
+  Slot {
+    column: number,
+    width: nearest_width(column, width),
+    region: saved.region else column.region,
+    is_hidden,
+    neighbor: if is_hidden and saved.neighbor is some(id) { catalog.find_column(id) } else { none },
+  }
+}
+
+// Puts each inseparable group in the region of whichever of its columns the user had first. One
+// with a column that can't move stays where it was described. The slots are in described order.
+fn settle_regions(catalog: Catalog, edit slots: List<Slot>, ranks: [Size?]) {
+  var first = 0
+  while first < slots.size {
+    block = catalog.nodes[catalog.block(first, none)]
+    members = slots[block.first..block.end]
+    region = if members.all(slot => catalog.columns[slot.column].can_move) {
+      members.min_by(slot => ranks[slot.column] else Int.max_value())?.region
+    } else {
+      none
+    }
+
+    for edit slot in slots[block.first..block.end] {
+      slot.region = region else catalog.columns[first].region
+    }
+
+    first = block.end
+  }
+}
+
+// Takes one region's slots in described order, and puts those that have a rank in that order. Each
+// of the others is new, and goes beside the nearest ranked one that it was described beside.
+fn in_order(catalog: Catalog, slots: [Slot], ranks: [Size?]) -> List<Slot> {
+  known = slots.filter(slot => ranks[slot.column] is not none)
+  placed = known.sorted_by(slot => ranks[slot.column] else 0)
+  var index = Map<Size, Size>()
+  for at, slot in placed { index[slot.column] = at }
+
+  // In a gap, those that hold on to its left come first, and then those that hold on to its right.
+  slots.sorted_by(slot => {
+    if index.get(slot.column) is some(at) { return (Int(at), 2) }
+    (anchor, side) = anchor_for(catalog, known, slot.column) else return (0, 0)
+    gap = gap_beside(catalog, placed, index[anchor], side, slot.column)
+    (Int(gap), if side == :right { 0 } else { 1 })
+  })
+}
+
+// Returns the known column that a new one should stay with, and the side of it to go on. As for a
+// hidden column, that's the neighbor that shares more of its groups, or else the left one.
+fn anchor_for(catalog: Catalog, known: [Slot], column: Size) -> (Size, Side)? {
+  at = known.partition_point(slot => slot.column < column)
+  left = known.get(at - 1) else return ((try known.get(at)).column, :left)
+  right = known.get(at) else return (left.column, :right)
+  if catalog.shared_groups(right.column, column).size
+      > catalog.shared_groups(left.column, column).size {
+    (right.column, :left)
+  } else {
+    (left.column, :right)
+  }
+}
+
+// Returns the first gap on one side of an anchor where a new column neither cuts a group that it
+// isn't in, nor parts a hidden column of the same groups from the anchor.
+fn gap_beside(catalog: Catalog, placed: [Slot], at: Size, side: Side, column: Size) -> Size {
+  anchor = placed[at].column
+  depth = catalog.shared_groups(anchor, column).size
+  step = if side == :left { -1 } else { 1 }
+
+  var passed = Set.of([anchor]), next = at + step
+  while placed.get(next) is some(slot) {
+    shared = catalog.shared_groups(anchor, slot.column).size
+    is_follower = slot.neighbor is some(neighbor) and passed.has(neighbor)
+    if shared < depth or (shared == depth and not is_follower) { break }
+    passed.add(slot.column)
+    next += step
+  }
+
+  if side == :left { next + 1 } else { next }
+}
+
+// Brings each inseparable group together where its first column is.
+fn gathered(catalog: Catalog, slots: [Slot]) -> List<Slot> {
+  var starts = List.filled(catalog.nodes.size, 0)
+  for at, slot in reverse slots {
+    for node in catalog.paths[slot.column] { starts[node] = at }
+  }
+
+  keys = catalog.paths.map(path => {
+    path.filter(node => catalog.nodes[node].is_inseparable).map(node => starts[node])
+  })
+
+  slots.sorted_by(slot => keys[slot.column][..])
+}

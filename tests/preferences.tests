@@ -1,0 +1,139 @@
+import json
+import tableheader { Column, Header, Item, Pointer, Preferences }
+import ./describe { column, frozen, group, inseparable, order, sorting }
+
+fn columns(ids: Str) -> List<Item> { ids.words().map(id => column(id)) }
+fn plain(ids: Str) -> Header { Header.new(columns(ids), 1000) }
+
+fn width_of(header: Header, id: Str) -> Int? {
+  (try header.columns().first_where(state => state.id == id)).width
+}
+
+fn customized() -> Header {
+  var header = plain("a b c d")
+  header.move("a", :after("c"))
+  header.freeze("d", :left)
+  header.resize("c", 70)
+  header.hide("b")
+  header.cycle_sort("c")
+  header.cycle_sort("a", keeps_others: true)
+  header
+}
+
+// Users have this stored, so later versions have to read it.
+const saved_json = `{"order":["d","b","c","a"],"columns":[{"id":"d","region":"left"},`
+  + `{"id":"b","is_hidden":true,"neighbor":"c"},{"id":"c","width":70}],`
+  + `"sort":[{"id":"c","direction":"ascending"},{"id":"a","direction":"ascending"}]}`
+
+test "preferences hold only what was changed, and come back from JSON" {
+  expect plain("a b").preferences() == Preferences {}
+  expect json.encode(customized().preferences()) == saved_json
+
+  var header = plain("a b c d")
+  header.restore(json.decode<Preferences>(saved_json))
+  expect header.frame() == customized().frame() and header.columns() == customized().columns()
+
+  header.restore(Preferences {})
+  expect header.frame() == plain("a b c d").frame()
+}
+
+test "a column that's gone for a while comes back with all its settings" {
+  var header = customized()
+  header.set_columns(columns("a b"))
+  expect order(header) == "| a |" and sorting(header) == "a ascending"
+  header.resize("a", 50)
+
+  var later = plain("a b c d")
+  later.restore(header.preferences())
+  expect order(later) == "d | c a |" and sorting(later) == "c ascending, a ascending"
+  expect width_of(later, "c") == 70 and width_of(later, "a") == 50
+}
+
+test "a new column goes beside the one that it's described after" {
+  var header = customized()
+  header.set_columns(columns("m a n b c o d p"))
+  expect order(header) == "d | c o p m a n |"
+}
+
+test "a new column joins its own group, and doesn't cut another" {
+  var header = Header.new([column("a"), group("G", columns("b c"))], 1000)
+  header.move("b", :after("c"))
+  header.move("a", :after("G"))
+  header.set_columns([column("a"), group("G", columns("m b c")), column("n")])
+  expect order(header) == "| c m b n a |"
+}
+
+test "a new column doesn't come between a hidden one and its neighbor" {
+  var header = plain("a b c")
+  header.move("c", :after("a"))
+  header.hide("c")
+  header.set_columns(columns("a n b c"))
+  header.show("c")
+  expect order(header) == "| a c n b |"
+}
+
+test "a new column of a frozen inseparable group is frozen too" {
+  var header = Header.new([column("a"), inseparable("K", columns("b c"))], 1000)
+  header.freeze("K", :right)
+  header.set_columns([column("a"), inseparable("K", columns("n b c"))])
+  expect order(header) == "| a | n b c"
+}
+
+test "a group that becomes inseparable is brought together" {
+  var header = plain("a b c d")
+  header.move("b", :after("d"))
+  header.freeze("d", :right)
+  header.set_columns([inseparable("K", columns("a b")), inseparable("L", columns("c d"))])
+  expect order(header) == "| a b c d |"
+}
+
+test "new defaults apply to whatever the user hasn't chosen" {
+  var header = plain("a b c")
+  header.resize("a", 50)
+  header.set_columns([
+    frozen("c", :right),
+    :column(Column { id: "b" }),
+    :column(Column { id: "a" }),
+  ])
+  expect order(header) == "| b a | c"
+  expect width_of(header, "a") == 50 and width_of(header, "b") == 120
+}
+
+test "new limits win over preferences, which apply again when the limits are lifted" {
+  var header = customized()
+  header.set_columns([
+    :column(Column { id: "a", can_sort: false }),
+    :column(Column { id: "b", can_hide: false }),
+    :column(Column { id: "c", min_width: 90 }),
+    :column(Column { id: "d", can_move: false }),
+  ])
+
+  expect order(header) == "| d b c a |" and sorting(header) == "c ascending"
+  expect width_of(header, "c") == 90
+  header.set_columns(columns("a b c d"))
+  expect header.frame() == customized().frame()
+}
+
+test "if only hidden columns are left, the first is shown" {
+  var header = customized()
+  header.set_columns(columns("b"))
+  expect order(header) == "| b |"
+}
+
+test "a bad description changes nothing, and the same one doesn't end a gesture" {
+  var header = plain("a b")
+  _ = header.handle(:press(Pointer { x: 100, y: 0 }))
+  expect header.set_columns(columns("a a")) fails :repeated_id("a")
+  header.set_columns(columns("a b"))
+  expect header.handle(:release(Pointer { x: 90, y: 0 })) == :resized("a")
+}
+
+test "the scroll and the focus outlast new columns, and a resize that's under way doesn't" {
+  var header = Header.new(columns("a b c d"), 200)
+  header.focus_on("c")
+  _ = header.handle(:press(Pointer { x: 100, y: 0 }))
+  _ = header.handle(:drag(Pointer { x: 150, y: 0 }))
+  header.set_columns(columns("n a b c d"))
+  expect header.focused() == "c" and header.frame().scroll == 100
+  expect header.is_idle() and width_of(header, "b") == 100
+}

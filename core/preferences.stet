@@ -36,8 +36,12 @@ pub fn current(
   if sort != baseline.sort { now.sort = copy sort }
   if slots == baseline.slots { return now }
 
+  // After a move, an absent column's old place might be far from its group, so it's forgotten.
+  ids = slots.map(slot => catalog.columns[slot.column].id)
   if places(slots) != places(baseline.slots) {
-    now.order = slots.map(slot => catalog.columns[slot.column].id)
+    now.order = ids
+  } else if not now.order.is_empty() {
+    now.order = with_absent(catalog, ids, now.order)
   }
 
   saved = by_column(catalog, baseline.preferences)
@@ -52,6 +56,27 @@ pub fn current(
 }
 
 fn places(slots: [Slot]) -> List<(Size, Region)> { slots.map(slot => (slot.column, slot.region)) }
+
+// Adds the ids of a saved order that aren't in the table now, each after the one that it followed.
+fn with_absent(catalog: Catalog, ids: [Text], saved: [Text]) -> List<Text> {
+  var order = List<Text>(), followers = Map<Text, List<Text>>(), last_present: Text? = none
+  for id in saved {
+    if catalog.find_column(id) is not none {
+      last_present = id
+    } else if last_present is some(present) {
+      followers.get_or_insert(present, []).push(id)
+    } else {
+      order.push(id)
+    }
+  }
+
+  for id in ids {
+    order.push(id)
+    if followers.get(id) is some(absent) { order.extend(absent) }
+  }
+
+  order
+}
 
 fn updated(
   catalog: Catalog,

@@ -70,6 +70,10 @@ test "a new column doesn't come between a hidden one and its neighbor" {
   header.set_columns(columns("a n b c"))
   header.show("c")
   expect order(header) == "| a c n b |"
+
+  // It stays there, though the reason has gone.
+  header.restore(header.preferences())
+  expect order(header) == "| a c n b |"
 }
 
 test "a new column of a frozen inseparable group is frozen too" {

@@ -1,0 +1,281 @@
+// Checks the rules on random tables, in the plainest way and by the public methods alone.
+
+import random
+import tableheader { ColumnState, Frame, Header, Pointer, Preferences, Region }
+import ./world { Table, chance, options, pick, random_step, random_table, take_step, used_header }
+
+fn visible(header: Header) -> List<ColumnState> {
+  header.columns().filter(state => not state.is_hidden)
+}
+
+fn width_in(states: [ColumnState], region: Region) -> Int {
+  states.filter(state => state.region == region).sum(state => Int(state.width))
+}
+
+fn frozen_width(states: [ColumnState]) -> Int { width_in(states, :left) + width_in(states, :right) }
+
+fn freezes_more(before: [ColumnState], after: [ColumnState]) -> Bool {
+  [Region.left, :right].any(side => width_in(after, side) > width_in(before, side))
+}
+
+fn are_groups_together(table: Table, states: [ColumnState]) -> Bool {
+  table.inseparable.all(group => {
+    first = states.find_where(state => table.is_in(state.id, group)) else return true
+    count = states.count(state => table.is_in(state.id, group))
+    states[first..first + count].all(state => {
+      table.is_in(state.id, group) and state.region == states[first].region
+    })
+  })
+}
+
+fn expect_sound_columns(table: Table, header: Header) {
+  states = header.columns()
+  expect states.map(state => state.id).sorted() == table.columns.keys().sorted()
+  expect states.is_sorted_by(state => Int(state.region))
+  expect are_groups_together(table, states)
+  for state in states {
+    column = table.columns[state.id]
+    expect column.min_width <= state.width <= column.max_width
+    expect column.can_resize or state.width == column.width
+    expect column.can_move or state.region == column.region
+    expect column.can_hide or column.is_hidden or not state.is_hidden
+  }
+
+  expect header.sort_keys().all(key => table.columns[key.id].can_sort)
+  expect not visible(header).is_empty() or table.columns.all((_, column) => column.is_hidden)
+}
+
+// Returns the region that each pixel of the whole table is drawn in, and the column that it's of.
+fn pixels_of(states: [ColumnState], frame: Frame) -> List<(Region, Text)> {
+  ids = states.flat_map(state => List.filled(state.width, state.id))
+  List.filled_by(ids.size, x => {
+    if x < frame.left_width {
+      (Region.left, ids[x])
+    } else if x < ids.size - frame.right_width {
+      (Region.scrolling, ids[x])
+    } else {
+      (Region.right, ids[x])
+    }
+  })
+}
+
+// Paints the header a pixel at a time, and expects the frame's cells to make the same picture.
+fn expect_exact_frame(table: Table, header: Header, width: Int) {
+  frame = header.frame()
+  states = visible(header)
+  room = max(width - options.min_scroll_width, 0)
+  expect frame.left_width + frame.right_width <= room
+  expect frame.left_width <= width_in(states, :left)
+    and frame.right_width <= width_in(states, :right)
+  if frozen_width(states) <= room {
+    expect frame.left_width + frame.right_width == frozen_width(states)
+  }
+
+  pixels = pixels_of(states, frame)
+  expect 0 <= frame.scroll <= frame.max_scroll and frame.max_scroll == max(pixels.size - width, 0)
+  expect frame.cells.all(cell => {
+    cell.visible_width > 0 and cell.visible_x >= 0 and cell.visible_x + cell.visible_width <= width
+  })
+
+  for row in 0..frame.height / options.row_height {
+    line =
+      pixels.map(((region, id)) => (region, table.paths[id][min(row, table.paths[id].size - 1)]))
+    cells = frame.cells.filter(cell => cell.y <= row * options.row_height < cell.y + cell.height)
+    for x in 0..width {
+      (region, at) = if x < frame.left_width {
+        (Region.left, x)
+      } else if x < width - frame.right_width {
+        (Region.scrolling, x + frame.scroll)
+      } else {
+        (Region.right, x - width + line.size)
+      }
+
+      drawn = cells.filter(cell => cell.visible_x <= x < cell.visible_x + cell.visible_width)
+      if at >= line.size or line[at].0 != region {
+        expect drawn.is_empty()
+        continue
+      }
+
+      var first = at, end = at
+      while first > 0 and line[first - 1] == line[at] { first -= 1 }
+      while end < line.size and line[end] == line[at] { end += 1 }
+      expect drawn.map(cell => (cell.region, cell.id, cell.x, cell.width))
+        == [(region, line[at].1, x - at + first, end - first)]
+    }
+  }
+}
+
+test "the rules hold after every step, and across changes to the columns" (seed: u64) {
+  var rng = random.new(seed)
+  var table = random_table(edit rng), width = 60
+  var header = Header.new(table.items, width, options)
+  for _ in 0..60 {
+    if chance(edit rng, 15) {
+      table = random_table(edit rng)
+      header.set_columns(table.items)
+    } else {
+      step = random_step(edit rng, table)
+      before = header
+      refusal = take_step(edit header, step)
+      if step is :set_width(new_width) { width = new_width }
+
+      // Otherwise the step may have undone a resize.
+      if before.is_idle() {
+        expect refusal is none or header.columns() == before.columns()
+        if step is not :show(_) and freezes_more(visible(before), visible(header)) {
+          expect frozen_width(visible(header)) + options.min_scroll_width <= width
+        }
+      }
+    }
+
+    expect_sound_columns(table, header)
+    if chance(edit rng, 4) { expect_exact_frame(table, header, width) }
+  }
+}
+
+test "any preferences give a sound header" (seed: u64, junk: Preferences) {
+  var rng = random.new(seed), saved = junk
+  table = random_table(edit rng)
+  ids = table.columns.keys() + table.groups + ["gone"]
+  for edit id in saved.order { id = pick(edit rng, ids) }
+  for edit key in saved.sort { key.id = pick(edit rng, ids) }
+  for edit column in saved.columns {
+    column.id = pick(edit rng, ids)
+    column.neighbor = pick(edit rng, ids)
+  }
+
+  var header = Header.new(table.items, 60, options)
+  header.restore(saved)
+  for _ in 0..10 {
+    expect_sound_columns(table, header)
+    _ = take_step(edit header, random_step(edit rng, table))
+  }
+}
+
+test "a restored header is the same, and goes on behaving the same" (seed: u64) {
+  var rng = random.new(seed)
+  var header = used_header(edit rng, random_table(edit rng))
+  table = random_table(edit rng)
+  header.set_columns(table.items)
+  for _ in 0..20 {
+    var restored = Header.new(table.items, 60, options)
+    restored.restore(header.preferences())
+    expect restored.columns() == header.columns() and restored.sort_keys() == header.sort_keys()
+
+    step = random_step(edit rng, table)
+    if step is :event(_) | :set_width(_) { continue }
+    expect take_step(edit restored, step) == take_step(edit header, step)
+    expect restored.columns() == header.columns()
+  }
+}
+
+test "a move does what it would to a plain list, and is refused only for a reason" (seed: u64) {
+  var rng = random.new(seed)
+  table = random_table(edit rng)
+  var header = used_header(edit rng, table)
+  width = 20 + rng.below(40)
+  header.set_width(width)
+  for _ in 0..40 {
+    :move(id, is_after, other) = random_step(edit rng, table) else continue
+    before = visible(header)
+    refusal = take_step(edit header, :move(id, is_after, other))
+
+    first = before.find_where(state => table.is_in(state.id, other))
+    last = before.find_last_where(state => table.is_in(state.id, other))
+    moving = before.filter(state => table.is_in(state.id, id))
+    anchor = if is_after { last } else { first }
+    if moving.is_empty() or anchor is none {
+      expect refusal is some(:not_visible(_))
+      continue
+    }
+
+    at = anchor else continue
+    gap = if is_after { at + 1 } else { at }
+    after = before[..gap].filter(state => not table.is_in(state.id, id))
+      + moving.map(state => ColumnState { ..state, region: before[at].region })
+      + before[gap..].filter(state => not table.is_in(state.id, id))
+    has_no_room =
+      freezes_more(before, after) and frozen_width(after) + options.min_scroll_width > width
+
+    match refusal {
+      none => expect visible(header) == after and not has_no_room
+      some(:no_room) => expect has_no_room
+      some(:splits_group(_)) => expect not are_groups_together(table, after)
+      else => expect refusal is some(:not_allowed(fixed)) and not table.columns[fixed].can_move
+    }
+  }
+}
+
+test "a drag never sorts or splits a group, and its marker says what the drop will do" (seed: u64) {
+  var rng = random.new(seed)
+  table = random_table(edit rng)
+  var header = used_header(edit rng, table)
+  for _ in 0..20 {
+    header.scroll_to(rng.below(40))
+    before = header
+    _ = header.handle(:press(Pointer { x: rng.below(60), y: rng.below(8) }))
+    pointer = Pointer { x: rng.below(80) - 10, y: 20 }
+    _ = header.handle(:drag(pointer))
+    drag = header.frame().drag
+    outcome = header.handle(:release(pointer))
+    expect header.sort_keys() == before.sort_keys()
+
+    move = drag else continue
+    match move.marker {
+      none => expect outcome == :handled and header.columns() == before.columns()
+      some(marker) => if marker.refusal is some(reason) {
+        expect outcome == :refused(reason) and reason is :no_room | :not_allowed(_)
+      } else {
+        expect outcome == :moved(move.id) and visible(header) != visible(before)
+      }
+    }
+  }
+}
+
+fn shared_groups(table: Table, a: Str, b: Str) -> Int {
+  table.paths[a].count(group => table.is_in(b, group))
+}
+
+test "whatever is moved or frozen, a hidden column returns beside its old neighbor" (seed: u64) {
+  var rng = random.new(seed)
+  var table = random_table(edit rng)
+  var header = used_header(edit rng, table)
+  for _ in 0..10 {
+    before = visible(header)
+    if before.is_empty() { return }
+    at = rng.below(before.size)
+    id = before[at].id
+
+    // These are the offsets to its neighbors, and max_by takes the first in a tie.
+    sides = [-1, 1].filter(side => before.get(at + side)?.region == before[at].region)
+    side = sides.max_by(side => shared_groups(table, id, before[at + side].id)) else continue
+    neighbor = before[at + side].id
+    if take_step(edit header, :hide(id)) is not none { continue }
+
+    for _ in 0..20 {
+      step = random_step(edit rng, table)
+      if step is :move(_, _, _) | :freeze(_, _) { _ = take_step(edit header, step) }
+    }
+
+    header.show(id)
+
+    // It's left behind if it can't move, or is inseparable from a hidden column that can't.
+    own_groups =
+      table.inseparable.filter(group => table.is_in(id, group) and not table.is_in(neighbor, group))
+    is_stuck = table.columns.any((other, column) => {
+      not column.can_move and (other == id or own_groups.any(group => table.is_in(other, group)))
+    })
+
+    if is_stuck { continue }
+
+    // It can't enter the neighbor's inseparable group, so it returns beside that.
+    block = table.paths[neighbor].first_where(
+      group => table.inseparable.has(group) and not table.is_in(id, group)
+    ) else neighbor
+    after = visible(header)
+    now = after.find_where(state => state.id == id) else panic("it's been shown")
+    expect after.get(now + side) is some(beside)
+      and table.is_in(beside.id, block)
+      and beside.region == after[now].region
+  }
+}

@@ -1,0 +1,157 @@
+// Small random tables and random things to do to them. Everything is a few pixels wide, so that
+// edges, grips and limits are often met.
+
+import random { Rng }
+import tableheader {
+  Column, Event, Group, Header, Item, Key, KeyPress, Options, Pointer, Refusal, Region,
+}
+
+pub const options = Options {
+  row_height: 2,
+  min_scroll_width: 8,
+  grip_width: 1,
+  click_tolerance: 1,
+}
+
+// A description, with the same facts in a form that's easy to check against.
+pub data Table {
+  items: List<Item> = [],
+  columns: Map<Text, Column> = Map(),
+  // For each column, its groups from the outermost, and then the column itself.
+  paths: Map<Text, List<Text>> = Map(),
+  groups: List<Text> = [],
+  inseparable: List<Text> = [],
+}
+
+pub fn Table.is_in(self, column: Str, id: Str) -> Bool { @paths[column].any(each => each == id) }
+
+pub fn chance(edit rng: Rng, one_in: Int) -> Bool { rng.below(one_in) == 0 }
+pub fn pick<T: Copy>(edit rng: Rng, choices: [T]) -> T { choices[rng.below(choices.size)] }
+
+// Two such tables have many ids in common, in other groups and with other limits.
+pub fn random_table(edit rng: Rng) -> Table {
+  var ids = "abcdefghijkl".chars.map(letter => "{letter}")
+  rng.shuffle(edit ids)
+  ids.truncate(1 + rng.below(ids.size))
+
+  var table = Table {}
+  while not ids.is_empty() {
+    item = random_item(edit rng, edit table, edit ids, [], none)
+    table.items.push(item)
+  }
+
+  table
+}
+
+fn random_item(
+  edit rng: Rng,
+  edit table: Table,
+  edit ids: List<Text>,
+  above: [Text],
+  shared: Region?,
+) -> Item {
+  region = shared else if chance(edit rng, 4) { pick(edit rng, Region.all) } else { :scrolling }
+  if above.size == 3 or chance(edit rng, 2) {
+    column = random_column(edit rng, ids.pop() else panic("there's an id left"), region)
+    table.columns[column.id] = column
+    table.paths[column.id] = above + [column.id]
+    return :column(column)
+  }
+
+  var group = Group { id: "G{table.groups.size}", items: [], is_inseparable: chance(edit rng, 2) }
+  table.groups.push(group.id)
+  if group.is_inseparable { table.inseparable.push(group.id) }
+  inner = if group.is_inseparable { some(region) } else { shared }
+  for _ in 0..1 + rng.below(4) {
+    if ids.is_empty() { break }
+    group.items.push(random_item(edit rng, edit table, edit ids, above + [group.id], inner))
+  }
+
+  :group(group)
+}
+
+fn random_column(edit rng: Rng, id: Str, region: Region) -> Column {
+  width = 3 + rng.below(6)
+  Column {
+    id,
+    width,
+    min_width: width - rng.below(3),
+    max_width: width + rng.below(30),
+    region,
+    is_hidden: chance(edit rng, 8),
+    can_sort: not chance(edit rng, 10),
+    can_resize: not chance(edit rng, 10),
+    can_hide: not chance(edit rng, 10),
+    can_move: not chance(edit rng, 15),
+  }
+}
+
+pub type Step =
+  | move(Text, Bool, Text)
+  | freeze(Text, Region)
+  | hide(Text)
+  | show(Text)
+  | resize(Text, Int)
+  | scroll(Int)
+  | set_width(u8)
+  | event(Event)
+
+pub fn random_step(edit rng: Rng, table: Table) -> Step {
+  ids = table.columns.keys() + table.groups
+  id = pick(edit rng, ids)
+  pointer = Pointer { x: rng.below(70) - 5, y: rng.below(9) - 1, shift: chance(edit rng, 2) }
+  modifier = rng.below(4)
+  key = pick(edit rng, Key.all[..] + [Key.left, :right, :left, :right])
+
+  match rng.below(16) {
+    0 | 1 | 2 => :move(id, chance(edit rng, 2), pick(edit rng, ids))
+    3 => :freeze(id, pick(edit rng, Region.all))
+    4 => :hide(id)
+    5 => :show(id)
+    6 => :resize(id, rng.below(30))
+    7 => :scroll(rng.below(60))
+    8 => :set_width(u8(rng.below(70)))
+    9 | 10 => :event(:press(pointer))
+    11 => :event(:drag(pointer))
+    12 | 13 => :event(:release(pointer))
+    else => {
+      :event(:key(KeyPress {
+        key,
+        shift: modifier == 1,
+        alt: modifier == 2,
+        control: modifier == 3,
+      }))
+    }
+  }
+}
+
+// Returns the reason if the step was refused.
+pub fn take_step(edit header: Header, step: Step) -> Refusal? {
+  {
+    match step {
+      :move(id, is_after, other) => {
+        header.move(id, if is_after { :after(other) } else { :before(other) })
+      }
+      :freeze(id, region) => header.freeze(id, region)
+      :hide(id) => header.hide(id)
+      :show(id) => header.show(id)
+      :resize(id, width) => header.resize(id, width)
+      :scroll(scroll) => header.scroll_to(scroll)
+      :set_width(width) => header.set_width(width)
+      :event(event) => if header.handle(event) is :refused(reason) { return reason }
+    }
+  } catch reason {
+    return reason
+  }
+
+  none
+}
+
+// Returns a header that has been in use for a while, and is 60 pixels wide.
+pub fn used_header(edit rng: Rng, table: Table) -> Header {
+  var header = Header.new(table.items, 60, options)
+  for _ in 0..rng.below(30) { _ = take_step(edit header, random_step(edit rng, table)) }
+  _ = header.handle(:cancel)
+  header.set_width(60)
+  header
+}

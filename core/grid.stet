@@ -5,7 +5,9 @@ import ./hiding
 import ./layout { Layout }
 import ./moves { Drop }
 import ./refusal { Refusal }
-import ./slots { Side, Slot, frozen_width, index_of, region_width, split_group }
+import ./slots {
+  Side, Slot, frozen_width, groups_are_together, index_of, region_width, split_group,
+}
 
 pub data Options {
   row_height: Length = 32,
@@ -133,6 +135,9 @@ pub fn Grid.freeze(edit self, node: Node, region: Region) -> Bool fails Refusal 
 // Every move and freeze goes through here.
 fn Grid.rearrange(edit self, take proposed: List<Slot>) -> Bool fails Refusal {
   claim if fails { identical(self, old self) }
+
+  claim if succeeds and result { groups_are_together(@catalog, @slots) }
+  claim if succeeds and not result { identical(self, old self) }
 
   // Neither frozen side grows, unless there's still room to scroll afterward.
   claim frozen_width(@slots) + @options.min_scroll_width <= @width

@@ -114,6 +114,9 @@ fn find_seam(catalog: Catalog, slots: [Slot], index: [Size], first: Size, end: S
 
 // Gives a new neighbor to each hidden column that has lost its own, or been parted from it.
 pub fn mend_neighbors(catalog: Catalog, edit slots: List<Slot>) {
+  claim slots.size == (old slots).size
+    and every at, slot in slots { slot == Slot { ..(old slots)[at], neighbor: slot.neighbor } }
+
   hosts = hosts_of(catalog, slots)
   index = index_by_column(slots)
   for at, edit slot in slots {

@@ -24,6 +24,21 @@ pub type Layout {
 // the innermost ones scroll for now, starting with those on the right.
 pub fn Layout.new(catalog: Catalog, slots: [Slot], room: Pixels) -> Layout {
   claim result.left_width() + result.right_width() <= room
+  claim result.shown == slots.filter(slot => not slot.is_hidden)
+  claim result.edges.size == result.shown.size + 1
+    and result.edges[0] == 0
+    and every position, slot in result.shown {
+      result.edges[position + 1] == result.edges[position] + slot.width
+    }
+
+  claim every row, spans in result.rows {
+    spans_exactly(
+      spans,
+      result.shown.map(slot => catalog.node_at(slot.column, row)),
+      result.left_end,
+      result.right_start,
+    )
+  }
 
   shown = slots.filter(slot => not slot.is_hidden)
   var edges: List<Int> = [0]

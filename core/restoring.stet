@@ -75,13 +75,22 @@ fn in_order(catalog: Catalog, slots: [Slot], ranks: [Size?]) -> List<Slot> {
   var index = Map<Size, Size>()
   for at, slot in placed { index[slot.column] = at }
 
+  // Many new columns may have to pass the same large group, so each search is only made once.
+  var gaps = Map<(Size, Side, Size), Size>()
+
   // In a gap, those that hold on to its left come first, and then those that hold on to its right.
-  slots.sorted_by(slot => {
-    if index.get(slot.column) is some(at) { return (Int(at), 2) }
-    (anchor, side) = anchor_for(catalog, known, slot.column) else return (0, 0)
-    gap = gap_beside(catalog, placed, index[anchor], side, slot.column)
-    (Int(gap), if side == :right { 0 } else { 1 })
+  keyed = slots.map(slot => {
+    if index.get(slot.column) is some(at) { return (Int(at), 2, slot) }
+    (anchor, side) = anchor_for(catalog, known, slot.column) else return (0, 0, slot)
+    depth = catalog.shared_groups(anchor, slot.column).size
+    gap = gaps.get_or_insert_by((anchor, side, depth), () => {
+      gap_beside(catalog, placed, index[anchor], side, depth)
+    })
+
+    (Int(gap), if side == :right { 0 } else { 1 }, slot)
   })
+
+  keyed.sorted_by(((gap, turn, _)) => (gap, turn)).map(((_, _, slot)) => slot)
 }
 
 // Returns the known column that a new one should stay with, and the side of it to go on. As for a
@@ -99,10 +108,10 @@ fn anchor_for(catalog: Catalog, known: [Slot], column: Size) -> (Size, Side)? {
 }
 
 // Returns the first gap on one side of an anchor where a new column neither cuts a group that it
-// isn't in, nor parts a hidden column of the same groups from the anchor.
-fn gap_beside(catalog: Catalog, placed: [Slot], at: Size, side: Side, column: Size) -> Size {
+// isn't in, nor parts a hidden column of the same groups from the anchor. The new column shares
+// `depth` groups with the anchor.
+fn gap_beside(catalog: Catalog, placed: [Slot], at: Size, side: Side, depth: Size) -> Size {
   anchor = placed[at].column
-  depth = catalog.shared_groups(anchor, column).size
   step = if side == :left { -1 } else { 1 }
 
   var passed = Set.of([anchor]), next = at + step

@@ -1,0 +1,64 @@
+// Times each kind of call on a table with three rows of headers. The argument is its number of
+// columns, in hundreds.
+
+import tableheader { Column, Group, Header, Item, Pointer, Preferences }
+
+fn describe_columns(hundreds: Int, per_group: Int) -> List<Item> {
+  List.filled_by(hundreds, outer => {
+    items = List.filled_by(10, inner => {
+      id = "{outer}.{inner}"
+      columns = List.filled_by(per_group, n => Item.column(Column { id: "{id}.{n}" }))
+      Item.group(Group { id, items: columns, is_inseparable: inner % 2 == 0 })
+    })
+
+    Item.group(Group { id: "{outer}", items })
+  })
+}
+
+fn time<E>(title: Str, work: fn(Int) fails E) fails E {
+  rounds = 20
+  start = Clock.monotonic()
+  for round in 0..rounds { work(round) }
+  Console.print("{title.pad_end(18)}{((Clock.monotonic() - start) / rounds).micros()} us")
+}
+
+fn main() -> u8 {
+  hundreds = Env.args().first()?.to_int() else 0
+  if hundreds < 2 {
+    Log.line("usage: bench HUNDREDS_OF_COLUMNS (2 or more)")
+    return 2
+  }
+
+  var header = Header.new(describe_columns(hundreds, 10), 1920)
+  time("scroll", round => {
+    header.scroll_to(round * hundreds * 500)
+    _ = header.frame()
+  })
+
+  header.scroll_to(0)
+  for (title, x) in [("resize drag", i32(120)), ("move drag", 60)] {
+    _ = header.handle(:press(Pointer { x, y: 70 }))
+    time(title, round => {
+      _ = header.handle(:drag(Pointer { x: 500 + round, y: 70 }))
+      _ = header.frame()
+    })
+
+    _ = header.handle(:cancel)
+  }
+
+  time("move", round => header.move("{round % 2}", :after("{hundreds - 1}")))
+  time("hide and show", round => if round % 2 == 0 { header.hide("1") } else { header.show("1") })
+
+  versions = [describe_columns(hundreds, 9), describe_columns(hundreds, 11)]
+  time("set_columns", round => header.set_columns(versions[round % 2]))
+
+  // Each new column has to find the far end of one large group.
+  large = Item.group(Group { id: "large", items: versions[0] })
+  added = List.filled_by(hundreds * 10, n => Item.column(Column { id: "new {n}" }))
+  header.set_columns([large])
+  header.restore(Preferences {})
+  header.move("{hundreds - 1}", :before("0"))
+  grown: List<List<Item>> = [[large][..] + added, [large]]
+  time("many new columns", round => header.set_columns(grown[round % 2]))
+  0
+}

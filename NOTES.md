@@ -13,3 +13,37 @@
 5. Frozen columns never take the room that I need to scroll.
 6. No column is ever lost, doubled, or given a width outside its limits.
 7. My widths, order, hidden and frozen columns and sorting survive a change to the table's columns.
+
+## Other rules
+**Describing**
+- A description is refused if an id is repeated, a width is outside its limits, or an inseparable group starts in two regions. Empty groups and tables are allowed.
+- The header's height counts hidden columns too, and a column's cell reaches from its group to the bottom.
+- Tables run from left to right.
+
+**Sorting and resizing**
+- A click is a release on the pressed cell, by a pointer that never strayed beyond `click_tolerance`. A click on a group only gives it the focus.
+- A hidden column keeps its width and its place in the sort list.
+- A grip in a group's row resizes the column at that edge.
+- A frozen column stops growing where the room to scroll would run out.
+- While one pointer is in a gesture, other pointers and all keys but Escape are ignored. A second press by the same pointer, or a change to the columns by a call, undoes the gesture.
+
+**Moving and freezing**
+- A moved column joins the region of the column that it's dropped beside. So a drag can't freeze the first column of a side, though a key or `freeze` can.
+- A dragged column of an inseparable group stops at the group's ends, unless it's the only one visible, when the group moves with it. Freezing it freezes the group.
+- A dragged group passes other groups in its row whole. Shift and an arrow never cross a freeze line.
+- A column that can't move also holds back its groups, but others may move past it.
+- A column is frozen next to the scrolling ones, and unfrozen next to the side that it came from.
+- The frozen columns may be short of room after the window shrinks, a hidden one returns, or preferences are restored. The innermost then scroll until there's room, starting with the right side. They still count as frozen.
+
+**Hiding**
+- The last visible column can't be hidden. Showing is never refused for lack of room.
+- A hidden column doesn't follow its neighbor into an inseparable group, and returns beside that group. One that can't move is left where it was.
+- If its neighbor is hidden too, it follows that one's neighbor. If a column returns between the two, that's its new neighbor.
+- A column that was the last visible one in its region stays there, and takes the next to arrive as its neighbor.
+
+**Preferences**
+- Only what the user changed is saved, so new defaults apply to the rest. Once anything is moved or frozen, the whole order is saved.
+- New limits win over preferences. A group that becomes inseparable is gathered at its first column.
+- A new column goes beside its described neighbor, preferring one in its own group.
+- A column that leaves the table keeps its settings until a reset. Its place is forgotten if the user moves or freezes something meanwhile, and its sort if they sort.
+- If preferences would hide every column, the first that's described as visible is shown.

@@ -1,4 +1,8 @@
-// The header of a wide table, with nested groups of columns.
+// The header of a wide table: dragging, resizing, freezing, hiding and sorting columns under nested
+// groups.
+//
+// Describe the columns to Header.new, pass pointer and key events to `handle`, and draw what
+// `frame` returns. The package draws nothing and saves nothing itself.
 
 pub module
 
@@ -171,7 +175,7 @@ fn Header.sortable_column(self, id: Str) -> read Column fails Refusal {
   column
 }
 
-// The methods below are for menus. Each one first cancels any gesture that's under way.
+// The next five methods are for menus. Each one first cancels any gesture that's under way.
 
 // Gives a column the nearest width that its limits allow, and returns it. A frozen column stops
 // growing where it would leave too little room to scroll.

@@ -19,6 +19,7 @@ pub type Key = left | right | up | down | home | end | enter | space | delete | 
 pub data KeyPress { key: Key, shift: Bool = false, alt: Bool = false, control: Bool = false }
 
 pub type Event =
+  // Pass this and the release only for the main button.
   | press(Pointer)
   // The pointer moved. Keep passing these when it leaves the header during a gesture.
   | drag(Pointer)

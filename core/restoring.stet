@@ -49,21 +49,20 @@ fn restored_slot(catalog: Catalog, number: Size, saved: ColumnPreference) -> Slo
 // Puts each inseparable group in the region of whichever of its columns the user had first. One
 // with a column that can't move stays where it was described. The slots are in described order.
 fn settle_regions(catalog: Catalog, edit slots: List<Slot>, ranks: [Size?]) {
-  var first = 0
-  while first < slots.size {
+  for first in 0..slots.size {
     block = catalog.nodes[catalog.block(first, none)]
-    members = slots[block.first..block.end]
+    if first != block.first { continue }
+
+    members = slots[first..block.end]
     region = if members.all(slot => catalog.columns[slot.column].can_move) {
       members.min_by(slot => ranks[slot.column] else Int.max_value())?.region
     } else {
       none
     }
 
-    for edit slot in slots[block.first..block.end] {
+    for edit slot in slots[first..block.end] {
       slot.region = region else catalog.columns[first].region
     }
-
-    first = block.end
   }
 }
 
@@ -116,6 +115,8 @@ fn gap_beside(catalog: Catalog, placed: [Slot], at: Size, side: Side, depth: Siz
 
   var passed = Set.of([anchor]), next = at + step
   while placed.get(next) is some(slot) {
+    decreases if side == :left { next + 1 } else { placed.size - next }
+
     shared = catalog.shared_groups(anchor, slot.column).size
     is_follower = slot.neighbor is some(neighbor) and passed.has(neighbor)
     if shared < depth or (shared == depth and not is_follower) { break }

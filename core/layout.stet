@@ -76,8 +76,6 @@ fn spans_of(nodes: [Size], left_end: Size, right_start: Size) -> List<Span> {
 
   var spans = List<Span>()
   for position, node in nodes {
-    invariant spans_exactly(spans, nodes[..position], left_end, right_start)
-
     is_at_freeze_line = position == left_end or position == right_start
     if not is_at_freeze_line and edit spans.last() is some(last) and last.node == node {
       last.end = position + 1

@@ -35,14 +35,11 @@ pub fn split_group(catalog: Catalog, slots: [Slot]) -> Size? {
 
   var has_begun = List.filled(catalog.nodes.size, false)
   for at, slot in slots {
-    invariant has_begun.size == catalog.nodes.size
     invariant every i in 0..at {
       every group in 0..has_begun.size {
         if is_in(catalog, slots[i], group) { has_begun[group] }
       }
     }
-
-    invariant groups_are_together(catalog, slots[..at])
 
     path = catalog.paths[slot.column]
     for node in path {

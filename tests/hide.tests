@@ -110,6 +110,17 @@ test "a hidden column that can't move is left behind" {
   expect order(header) == "| b d e | a"
 }
 
+test "a column whose hidden neighbor is left behind keeps to that one's neighbor" {
+  fixed = Item.column(Column { id: "d", can_move: false })
+  var header = Header.new([column("a"), column("b"), column("c"), fixed, column("e")], 1000)
+  header.hide("e")
+  header.hide("d")
+  header.move("c", :before("a"))
+  header.move("c", :after("a"))
+  header.show("e")
+  expect order(header) == "| a c e b |"
+}
+
 test "a column that's required or is the last one can't be hidden" {
   var header = around(group("K", [column("b"), :column(Column { id: "c", can_hide: false })]))
   expect header.hide("K") fails :not_allowed("c")

@@ -55,6 +55,12 @@ test "a pointer that strays and comes back doesn't sort" {
   expect sorting(header) == ""
 }
 
+test "a release just outside the header doesn't sort" {
+  var header = sample()
+  _ = header.handle(:press(Pointer { x: 150, y: 63 }))
+  expect header.handle(:release(Pointer { x: 150, y: 64 })) == :handled
+}
+
 test "a click doesn't sort a group, an unsortable column or one that scrolled under it" {
   var header = sample()
   expect stroke(edit header, 10, [150]) == :handled

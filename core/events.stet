@@ -1,5 +1,6 @@
 // What the caller passes in, and what it's told in return.
 
+import json
 import ./catalog { max_pixels }
 import ./refusal { Refusal }
 
@@ -40,3 +41,18 @@ pub type Outcome =
   | moved(Text)
   | hid(Text)
   | refused(Refusal)
+
+// Without this, other packages couldn't print an outcome, since it holds text.
+pub Outcome is Shown {
+  fn text(self) -> Text {
+    match self {
+      :ignored => "ignored"
+      :handled => "handled"
+      :sorted => "sorted"
+      :resized(id) => "resized({json.quote(id)})"
+      :moved(id) => "moved({json.quote(id)})"
+      :hid(id) => "hid({json.quote(id)})"
+      :refused(reason) => "refused({reason})"
+    }
+  }
+}

@@ -19,13 +19,7 @@ fn freezes_more(before: [ColumnState], after: [ColumnState]) -> Bool {
 }
 
 fn are_groups_together(table: Table, states: [ColumnState]) -> Bool {
-  table.inseparable.all(group => {
-    first = states.find_where(state => table.is_in(state.id, group)) else return true
-    count = states.count(state => table.is_in(state.id, group))
-    states[first..first + count].all(state => {
-      table.is_in(state.id, group) and state.region == states[first].region
-    })
-  })
+  table.inseparable.all(group => table.is_whole(group, states))
 }
 
 fn expect_sound_columns(table: Table, header: Header) {
@@ -277,5 +271,43 @@ test "whatever is moved or frozen, a hidden column returns beside its old neighb
     expect after.get(now + side) is some(beside)
       and table.is_in(beside.id, block)
       and beside.region == after[now].region
+  }
+}
+
+test "a new column starts in its group's region, or else where it's described" (seed: u64) {
+  var rng = random.new(seed)
+  table = random_table(edit rng)
+  added = table.columns.keys().filter(_ => chance(edit rng, 3))
+  earlier = table.changed(column => if added.has(column.id) { none } else { column })
+  if earlier.columns.is_empty() { return }
+
+  var header = used_header(edit rng, earlier)
+  for group in table.groups {
+    if chance(edit rng, 2) {
+      _ = take_step(edit header, :freeze(group, pick(edit rng, Region.all)))
+    }
+  }
+
+  before = header.columns()
+  header.set_columns(table.items)
+
+  // One that can't move takes its inseparable group back to where that's described.
+  if added.all(id => table.columns[id].can_move) {
+    kept = header.columns().filter(state => not added.has(state.id))
+    expect kept.map(state => (state.id, state.region))
+      == before.map(state => (state.id, state.region))
+  }
+
+  for state in header.columns().filter(state => added.has(state.id)) {
+    described = table.columns[state.id].region
+    path = table.paths[state.id]
+    group = path.last_where(id => before.any(other => table.is_in(other.id, id))) else state.id
+    older = before.filter(other => table.is_in(other.id, group))
+    block = path.first_where(id => table.inseparable.has(id)) else state.id
+    joins = not older.is_empty()
+      and older.all(other => table.columns[other.id].region == described)
+      and older.all(other => other.region == older[0].region)
+      and table.columns.all((id, column) => column.can_move or not table.is_in(id, block))
+    expect state.region == if joins { older[0].region } else { described }
   }
 }

@@ -3,7 +3,7 @@
 
 import random { Rng }
 import tableheader {
-  Column, Event, Group, Header, Item, Key, KeyPress, Options, Pointer, Refusal, Region,
+  Column, ColumnState, Event, Group, Header, Item, Key, KeyPress, Options, Pointer, Refusal, Region,
 }
 
 pub const options = Options {
@@ -24,6 +24,33 @@ pub data Table {
 }
 
 pub fn Table.is_in(self, column: Str, id: Str) -> Bool { @paths[column].any(each => each == id) }
+
+// Returns the same table with each column changed, or left out if `change` returns none.
+pub fn Table.changed(self, change: fn(Column) -> Column?) -> Table {
+  columns = Map.of(@columns.values().filter_map(each => change(each)), each => (each.id, each))
+  Table { ..self, items: with_columns(@items, columns), columns }
+}
+
+fn with_columns(items: [Item], columns: Map<Text, Column>) -> List<Item> {
+  var kept = List<Item>()
+  for item in items {
+    match item {
+      :column(column) => if columns.get(column.id) is some(changed) { kept.push(:column(changed)) }
+      :group(group) => kept.push(:group(Group { ..group, items: with_columns(group.items, columns) }))
+    }
+  }
+
+  kept
+}
+
+// Whether a group's columns among these are next to each other, and in one region.
+pub fn Table.is_whole(self, group: Str, states: [ColumnState]) -> Bool {
+  first = states.find_where(state => @is_in(state.id, group)) else return true
+  count = states.count(state => @is_in(state.id, group))
+  states[first..first + count].all(state => {
+    @is_in(state.id, group) and state.region == states[first].region
+  })
+}
 
 pub fn chance(edit rng: Rng, one_in: Int) -> Bool { rng.below(one_in) == 0 }
 pub fn pick<T: Copy>(edit rng: Rng, choices: [T]) -> T { choices[rng.below(choices.size)] }

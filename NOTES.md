@@ -33,7 +33,7 @@
 - A dragged group passes other groups in its row whole. Shift and an arrow never cross a freeze line.
 - A column that can't move also holds back its groups, but others may move past it.
 - A column is frozen next to the scrolling ones, and unfrozen next to the side that it came from.
-- The frozen columns may be short of room after the window shrinks, a hidden one returns, or preferences are restored. The innermost then scroll until there's room, starting with the right side. They still count as frozen.
+- The frozen columns may be short of room after the window shrinks, a hidden one returns, a new one joins them, or preferences are restored. The innermost then scroll until there's room, starting with the right side. They still count as frozen.
 
 **Hiding**
 - The last visible column can't be hidden. Showing is never refused for lack of room.
@@ -45,5 +45,6 @@
 - Only what the user changed is saved, so new defaults apply to the rest. Once anything is moved or frozen, the whole order is saved.
 - New limits win over preferences. A group that becomes inseparable is gathered at its first column.
 - A new column goes beside its described neighbor, preferring one in its own group.
+- It starts in its described region, with one exception. Take its innermost group that has old columns, hidden or not. If they're described in that region too, and the user has put them all in one other, it joins them, and is then saved as being there. It doesn't if it can't move, or is inseparable from a column that can't.
 - A column that leaves the table keeps its settings until a reset. Its place is forgotten if the user moves or freezes something meanwhile, and its sort if they sort.
 - If preferences would hide every column, the first that's described as visible is shown.

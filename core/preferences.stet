@@ -34,7 +34,7 @@ pub fn current(
 ) -> Preferences {
   var now = baseline.preferences
   if sort != baseline.sort { now.sort = copy sort }
-  if slots == baseline.slots { return now }
+  if slots == baseline.slots { return with_joined_regions(catalog, now, slots) }
 
   // After a move, an absent column's old place might be far from its group, so it's forgotten.
   ids = slots.map(slot => catalog.columns[slot.column].id)
@@ -53,6 +53,27 @@ pub fn current(
   }
 
   now
+}
+
+// Saves the region of each new column that joined its group away from where it was described, so
+// that it stays there if the columns that it joined leave the table.
+fn with_joined_regions(
+  catalog: Catalog,
+  take preferences: Preferences,
+  slots: [Slot],
+) -> Preferences {
+  away = slots.filter(slot => slot.region != catalog.columns[slot.column].region)
+  if away.is_empty() { return preferences }
+
+  ranks = ranks_of(catalog, preferences)
+  saved = by_column(catalog, preferences)
+  joined = away
+    .filter(slot => ranks[slot.column] is none and saved[slot.column].region is none)
+    .map(slot => ColumnPreference { ..saved[slot.column], region: slot.region })
+  ids = Set.of(joined.map(preference => preference.id))
+  preferences.columns.retain(preference => not ids.has(preference.id))
+  preferences.columns.append(joined)
+  preferences
 }
 
 fn places(slots: [Slot]) -> List<(Size, Region)> { slots.map(slot => (slot.column, slot.region)) }
@@ -104,4 +125,14 @@ pub fn by_column(catalog: Catalog, preferences: Preferences) -> List<ColumnPrefe
   }
 
   found
+}
+
+// Returns where each of the catalog's columns comes in the saved order, if it's there.
+pub fn ranks_of(catalog: Catalog, preferences: Preferences) -> List<Size?> {
+  var ranks = List<Size?>.filled(catalog.columns.size, none)
+  for rank, id in reverse preferences.order {
+    if catalog.find_column(id) is some(column) { ranks[column] = rank }
+  }
+
+  ranks
 }

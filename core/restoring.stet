@@ -2,7 +2,7 @@
 // groups and limits. Any preferences will do, and where they clash with the description, it wins.
 
 import ./catalog { Catalog, Region, nearest_width }
-import ./preferences { ColumnPreference, Preferences, by_column }
+import ./preferences { ColumnPreference, Preferences, by_column, ranks_of }
 import ./slots { Side, Slot }
 import ./sorting { SortList }
 
@@ -22,12 +22,16 @@ pub fn restored_slots(catalog: Catalog, preferences: Preferences) -> List<Slot> 
     slots[first] = Slot { ..slots[first], is_hidden: false, neighbor: none }
   }
 
-  var ranks = List<Size?>.filled(slots.size, none)
-  for rank, id in reverse preferences.order {
-    if catalog.find_column(id) is some(column) { ranks[column] = rank }
+  ranks = ranks_of(catalog, preferences)
+  settle_regions(catalog, edit slots, ranks)
+  if not preferences.order.is_empty() {
+    join_groups(
+      catalog,
+      edit slots,
+      column => ranks[column] is none and saved[column].region is none,
+    )
   }
 
-  settle_regions(catalog, edit slots, ranks)
   gathered(catalog, Region.all.flat_map(region => {
     in_order(catalog, slots.filter(slot => slot.region == region), ranks)
   }))
@@ -62,6 +66,39 @@ fn settle_regions(catalog: Catalog, edit slots: List<Slot>, ranks: [Size?]) {
 
     for edit slot in slots[first..block.end] {
       slot.region = region else catalog.columns[first].region
+    }
+  }
+}
+
+// Whether all of a group's old columns were described in one region, and are now in one.
+type Shift = no_old_columns | all(from: Region, to: Region) | mixed
+
+// Puts each new column in the region that the user took its innermost group with old columns to, if
+// they started in the same one. The slots are in described order.
+fn join_groups(catalog: Catalog, edit slots: List<Slot>, is_new: fn(Size) -> Bool) {
+  var shifts = List.filled(catalog.nodes.size, Shift.no_old_columns)
+  var can_move = List.filled(catalog.nodes.size, true)
+  for slot in slots {
+    column = catalog.columns[slot.column]
+    if not column.can_move { can_move[catalog.block(slot.column, none)] = false }
+    if is_new(slot.column) { continue }
+
+    own = Shift.all(from: column.region, to: slot.region)
+    for node in catalog.paths[slot.column] {
+      shifts[node] = if shifts[node] == :no_old_columns or shifts[node] == own {
+        own
+      } else {
+        :mixed
+      }
+    }
+  }
+
+  for edit slot in slots {
+    if not is_new(slot.column) or not can_move[catalog.block(slot.column, none)] { continue }
+    group =
+      catalog.paths[slot.column].last_where(node => shifts[node] != :no_old_columns) else continue
+    if shifts[group] is :all(from, to) and from == catalog.columns[slot.column].region {
+      slot.region = to
     }
   }
 }

@@ -290,10 +290,10 @@ test "a new column starts in its group's region, or else where it's described" (
 
   before = header.columns()
   header.set_columns(table.items)
+  kept = header.columns().filter(state => not added.has(state.id))
 
   // One that can't move takes its inseparable group back to where that's described.
   if added.all(id => table.columns[id].can_move) {
-    kept = header.columns().filter(state => not added.has(state.id))
     expect kept.map(state => (state.id, state.region))
       == before.map(state => (state.id, state.region))
   }
@@ -301,8 +301,8 @@ test "a new column starts in its group's region, or else where it's described" (
   for state in header.columns().filter(state => added.has(state.id)) {
     described = table.columns[state.id].region
     path = table.paths[state.id]
-    group = path.last_where(id => before.any(other => table.is_in(other.id, id))) else state.id
-    older = before.filter(other => table.is_in(other.id, group))
+    group = path.last_where(id => kept.any(other => table.is_in(other.id, id))) else state.id
+    older = kept.filter(other => table.is_in(other.id, group))
     block = path.first_where(id => table.inseparable.has(id)) else state.id
     joins = not older.is_empty()
       and older.all(other => table.columns[other.id].region == described)

@@ -36,7 +36,8 @@ fn with_columns(items: [Item], columns: Map<Text, Column>) -> List<Item> {
   for item in items {
     match item {
       :column(column) => if columns.get(column.id) is some(changed) { kept.push(:column(changed)) }
-      :group(group) => kept.push(:group(Group { ..group, items: with_columns(group.items, columns) }))
+      :group(group) =>
+        kept.push(:group(Group { ..group, items: with_columns(group.items, columns) }))
     }
   }
 

@@ -1,7 +1,7 @@
 // Groups come apart only where the user splits them.
 
 import json
-import tableheader { Column, Header, Item, Preferences }
+import tableheader { Column, Header, Item, Place, Preferences }
 import ./describe { column, frozen, group, inseparable, order }
 
 fn columns(ids: Str) -> List<Item> { ids.words().map(id => column(id)) }
@@ -22,6 +22,95 @@ fn reloaded(header: Header, items: [Item]) -> Header {
   var later = Header.new(items, 2000)
   later.restore(json.decode<Preferences>(json.encode(header.preferences())))
   later
+}
+
+// Hides one thing, makes the moves, and shows it. It expects the same order from a header that's
+// saved and restored after each move.
+fn shown_after(hidden: Str, moves: [(Str, Place)], start: Header = sales()) -> Text {
+  var header = copy start
+  header.hide(hidden)
+  var restored = copy header
+  for (id, place) in moves {
+    header.move(id, place)
+    restored.move(id, place)
+    restored = reloaded(restored, quarters())
+  }
+
+  header.show(hidden)
+  restored.show(hidden)
+  expect order(restored) == order(header)
+  order(header)
+}
+
+test "a hidden group stays outside the group that its neighbor moves within" {
+  (id, place, months) = each(
+    ("Mar", Place.before("Jan"), "Mar Jan Feb"),
+    ("Feb", Place.after("Mar"), "Jan Mar Feb"),
+    ("Jan", Place.after("Mar"), "Feb Mar Jan"),
+    ("Jan", Place.after("Feb"), "Feb Jan Mar"),
+  )
+
+  expect shown_after(each("Q2", "Store"), [(id, place)]) == "| Store {months} Apr May Total |"
+}
+
+test "each group then has one header" {
+  var header = sales()
+  header.hide("Q2")
+  header.move("Feb", :after("Mar"))
+  header.show("Q2")
+  top = header.frame().cells.filter(cell => cell.row == 0)
+  expect top.map(cell => cell.id) == ["Store", "Q1", "Q2", "Total"]
+}
+
+test "hidden columns stay outside at every depth" {
+  half = group("H", [group("Q1", columns("Jan Feb")), column("Sum"), column("Mean")])
+  var header = Header.new([half, column("Total")], 2000)
+  for id in ["Sum", "Mean", "Total"] { header.hide(id) }
+  header.move("Feb", :before("Jan"))
+  header.show("Mean")
+  header.move("Mean", :before("Q1"))
+  for id in ["Total", "Sum"] { header.show(id) }
+  expect order(header) == "| Mean Feb Jan Sum Total |"
+}
+
+test "a hidden column follows a neighbor that leaves its group, at once or by steps" {
+  expect shown_after("Total", [("May", :before("Store"))]) == "| May Total Store Jan Feb Mar Apr |"
+  expect shown_after("Total", [("May", :before("Apr")), ("May", :before("Store"))])
+    == "| May Total Store Jan Feb Mar Apr |"
+  expect shown_after("Total", [("May", :before("Apr")), ("Apr", :before("Store"))])
+    == "| Apr Store Jan Feb Mar May Total |"
+}
+
+test "a hidden column isn't caught in a group that's put together again" {
+  away = ("May", Place.before("Mar"))
+  expect shown_after("Total", [away, ("May", :before("Apr"))])
+    == "| Store Jan Feb Mar May Apr Total |"
+  expect shown_after("Total", [away, ("Mar", :after("Feb"))])
+    == "| Store Jan Feb Mar May Apr Total |"
+  expect shown_after("Total", [away, ("Q2", :before("Store"))])
+    == "| May Apr Total Store Jan Feb Mar |"
+}
+
+test "a column that the user put inside a group returns there, even if another has passed by" {
+  var header = sales()
+  header.move("Total", :after("Jan"))
+  expect shown_after("Total", [], header) == "| Store Jan Total Feb Mar Apr May |"
+  expect shown_after("Total", [("Store", :after("Jan")), ("Store", :after("Mar"))], header)
+    == "| Jan Total Feb Mar Store Apr May |"
+
+  // Once its neighbor has taken it out, it stays out.
+  expect shown_after("Total", [("Jan", :after("Mar")), ("Jan", :before("Feb"))], header)
+    == "| Store Jan Feb Mar Total Apr May |"
+}
+
+test "a move within a group doesn't displace a hidden column that can't move" {
+  var items = quarters([:column(Column { id: "Jun", can_move: false })])
+  items[3] = :column(Column { id: "Total", can_move: each(false, true) })
+  var header = Header.new(items, 2000)
+  for id in ["Jun", "Total"] { header.hide(id) }
+  header.move("May", :before("Apr"))
+  for id in ["Jun", "Total"] { header.show(id) }
+  expect order(header) == "| Store Jan Feb Mar May Apr Jun Total |"
 }
 
 test "a new column joins its frozen group, and scrolls for now if there's no room" {

@@ -244,11 +244,20 @@ test "whatever is moved or frozen, a hidden column returns beside its old neighb
     sides = [-1, 1].filter(side => before.get(at + side)?.region == before[at].region)
     side = sides.max_by(side => shared_groups(table, id, before[at + side].id)) else continue
     neighbor = before[at + side].id
+
+    // It belongs inside the groups that the two share. It may also be inside any of the neighbor's
+    // that it stood in the midst of.
+    outermost = shared_groups(table, id, neighbor)
+    all = header.columns()
+    place = all.find_where(state => state.id == id) else panic("it's in the table")
+    beyond = if side < 0 { all[place..] } else { all[..place + 1] }
+    innermost = beyond.map(state => shared_groups(table, state.id, neighbor)).max() else outermost
     if take_step(edit header, :hide(id)) is not none { continue }
 
     for _ in 0..20 {
       step = random_step(edit rng, table)
       if step is :move(_, _, _) | :freeze(_, _) { _ = take_step(edit header, step) }
+      if chance(edit rng, 10) { header.restore(header.preferences()) }
     }
 
     header.show(id)
@@ -262,15 +271,17 @@ test "whatever is moved or frozen, a hidden column returns beside its old neighb
 
     if is_stuck { continue }
 
-    // It can't enter the neighbor's inseparable group, so it returns beside that.
-    block = table.paths[neighbor].first_where(
-      group => table.inseparable.has(group) and not table.is_in(id, group)
-    ) else neighbor
     after = visible(header)
     now = after.find_where(state => state.id == id) else panic("it's been shown")
-    expect after.get(now + side) is some(beside)
-      and table.is_in(beside.id, block)
-      and beside.region == after[now].region
+    other = after.find_where(state => state.id == neighbor) else panic("it's still visible")
+    expect (other - now).sign() == side and after[other].region == after[now].region
+
+    // Nothing is between the two but the rest of a group that it would otherwise break into.
+    block = table.paths[neighbor][outermost]
+    expect after[min(now, other) + 1..max(now, other)].all(state => table.is_in(state.id, block))
+    if after.get(now - side) is some(far) and far.region == after[now].region {
+      expect shared_groups(table, far.id, after[now + side].id) <= innermost
+    }
   }
 }
 

@@ -9,7 +9,7 @@
 1. A group's header spans exactly its visible columns.
 2. An inseparable group stays together, on one side of a freeze line.
 3. Resizing or moving a column never sorts the table.
-4. A hidden column comes back beside its old neighbor.
+4. A hidden column comes back beside its old neighbor, or beside that neighbor's group where it would otherwise break into it.
 5. Frozen columns never take the room that I need to scroll.
 6. No column is ever lost, doubled, or given a width outside its limits.
 7. My widths, order, hidden and frozen columns and sorting survive a change to the table's columns.
@@ -37,8 +37,10 @@
 
 **Hiding**
 - The last visible column can't be hidden. Showing is never refused for lack of room.
-- A hidden column doesn't follow its neighbor into an inseparable group, and returns beside that group. One that can't move is left where it was.
-- If its neighbor is hidden too, it follows that one's neighbor. If a column returns between the two, that's its new neighbor.
+- A hidden column that stood outside its neighbor's group stays outside, at every depth, and returns beside the group on its old side. It still follows the same neighbor if that one later leaves the group.
+- One that stood inside another group returns inside it, unless a move has since left it beyond all of that group's columns.
+- A hidden column that can't move is left where it was, along with any that are inseparable from it.
+- If its neighbor is hidden too, it follows that one's neighbor. If a column returns between the two, that's its new neighbor, unless others of the same group were between them already.
 - A column that was the last visible one in its region stays there, and takes the next to arrive as its neighbor.
 
 **Preferences**

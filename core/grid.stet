@@ -165,7 +165,7 @@ pub fn Grid.hide(edit self, node: Node) fails Refusal {
 }
 
 // This is never refused. If a frozen column has no room when it returns, the layout lets it scroll.
-pub fn Grid.show(edit self, node: Node) { @arrange(hiding.shown(@slots, node)) }
+pub fn Grid.show(edit self, node: Node) { @arrange(hiding.shown(@catalog, @slots, node)) }
 
 pub fn Grid.pane(self, region: Region) -> Pane {
   left_line = @layout.left_width()

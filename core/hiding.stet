@@ -2,7 +2,9 @@
 //
 // A hidden column keeps its slot, so showing columns in any order puts them back as they were. It
 // also names a neighbor, which was the visible column beside it and may have been hidden since.
-// Following neighbors leads to a visible column, its host, which takes it along on every move.
+// Following neighbors leads to a visible column, its leader, which takes it along on every move.
+// The visible column that it stands beside is its host. That's its leader too, unless the leader
+// has moved deeper into a group that the hidden column is outside of.
 
 import ./catalog { Catalog, Node }
 import ./refusal { Refusal }
@@ -36,10 +38,31 @@ pub fn hidden(catalog: Catalog, slots: [Slot], node: Node) -> List<Slot> fails R
   after
 }
 
-pub fn shown(slots: [Slot], node: Node) -> List<Slot> {
-  slots.map(slot => {
-    if node.has(slot.column) { Slot { ..slot, is_hidden: false, neighbor: none } } else { slot }
+pub fn shown(catalog: Catalog, slots: [Slot], node: Node) -> List<Slot> {
+  var after = slots.map(slot => {
+    if not node.has(slot.column) { return slot }
+    Slot { ..slot, is_hidden: false, neighbor: none, inside: none }
   })
+
+  var visible_before: List<Int> = [0]
+  for at, slot in slots {
+    visible_before.push(visible_before[at] + if slot.is_hidden { 0 } else { 1 })
+  }
+
+  // A column that returns between a hidden one and its neighbor is its new neighbor, unless there
+  // was a visible one between them already.
+  hosts = hosts_of(catalog, after)
+  index = index_by_column(slots)
+  for at, edit slot in after {
+    other = index[slot.neighbor else continue]
+    host = hosts[at] else continue
+    (low, high) = (min(at, other), max(at, other))
+    if low < index[host] < high and visible_before[low + 1] == visible_before[high] {
+      slot.neighbor = host
+    }
+  }
+
+  after
 }
 
 // Returns the side on which the columns at first..end have a neighbor that shares more groups with
@@ -112,20 +135,60 @@ fn find_seam(catalog: Catalog, slots: [Slot], index: [Size], first: Size, end: S
   end - (costs.reversed().find_min_by(cost => cost) else panic("a run has a gap at each end"))
 }
 
+// Returns each slot's leader. Where following neighbors doesn't lead into a group of the host's
+// from outside it, that's the host.
+pub fn leaders_of(catalog: Catalog, slots: [Slot], hosts: [Size?]) -> List<Size?> {
+  index = index_by_column(slots)
+  followers = slots.filter(slot => slot.is_hidden).map(slot => index[slot.column])
+
+  // For each slot, the one that its neighbors lead to, and the number of groups that they never
+  // leave.
+  var trails = List.filled_by(slots.size, at => (Int(at), Int.max_value()))
+  for at in followers {
+    neighbor = slots[at].neighbor else continue
+    trails[at] = (index[neighbor], catalog.shared_groups(slots[at].column, neighbor).size)
+  }
+
+  // Each pass doubles the number of neighbors that have been followed.
+  for _ in 0..followers.size.bit_width() {
+    for at in followers {
+      (next, shared) = trails[at]
+      trails[at] = (trails[next].0, min(shared, trails[next].1))
+    }
+  }
+
+  var leaders = copy hosts
+  for at in followers {
+    host = hosts[at] else continue
+    (end, shared) = trails[at]
+    is_past_host = if index[host] < at { end < index[host] } else { end > index[host] }
+    if not is_past_host or slots[end].is_hidden or slots[end].region != slots[at].region {
+      continue
+    }
+
+    if catalog.shared_groups(host, slots[end].column).size > shared {
+      leaders[at] = slots[end].column
+    }
+  }
+
+  leaders
+}
+
 // Gives a new neighbor to each hidden column that has lost its own, or been parted from it.
 pub fn mend_neighbors(catalog: Catalog, edit slots: List<Slot>) {
   claim slots.size == (old slots).size
     and every at, slot in slots { slot == Slot { ..(old slots)[at], neighbor: slot.neighbor } }
 
-  hosts = hosts_of(catalog, slots)
+  if slots.all(slot => not slot.is_hidden) { return }
+  leaders = leaders_of(catalog, slots, hosts_of(catalog, slots))
   index = index_by_column(slots)
   for at, edit slot in slots {
-    is_with_neighbor = slot.neighbor is some(neighbor) and hosts[index[neighbor]] == hosts[at]
-    if slot.is_hidden and not is_with_neighbor { slot.neighbor = hosts[at] }
+    is_with_neighbor = slot.neighbor is some(neighbor) and leaders[index[neighbor]] == leaders[at]
+    if slot.is_hidden and not is_with_neighbor { slot.neighbor = leaders[at] }
   }
 }
 
-fn index_by_column(slots: [Slot]) -> List<Size> {
+pub fn index_by_column(slots: [Slot]) -> List<Size> {
   var index = List<Size>.filled(slots.size, 0)
   for at, slot in slots { index[slot.column] = at }
   index

@@ -1,7 +1,7 @@
 // Works out the arrangement that a move would give. The grid decides whether to accept it.
 
 import ./catalog { Catalog, Node, Region }
-import ./hiding { hosts_of }
+import ./following { followed }
 import ./refusal { Refusal }
 import ./slots { Side, Slot, index_of }
 
@@ -11,11 +11,11 @@ pub data Drop { column: Size, side: Side }
 // Moves all of a node's visible columns, which brings a split group back together.
 pub fn moved(catalog: Catalog, slots: [Slot], node: Node, drop: Drop) -> List<Slot> fails Refusal {
   whole = moving_whole(catalog, slots, node)
-  fence = catalog.fence(whole)
-  hosts = hosts_of(catalog, slots)
-  lifted = lift(catalog, slots, hosts, fence, host => whole.has(host))
-  region = slots[index_of(slots, drop.column)].region
-  gathered_at(carried(slots, hosts, lifted, region), gap_for(slots, hosts, fence, drop), lifted)
+  lifted = lift(catalog, slots, catalog.fence(whole), column => whole.has(column))
+  at = index_of(slots, drop.column)
+  gap = if drop.side == :left { at } else { at + 1 }
+  after = gathered_at(carried(slots, lifted, slots[at].region), gap, lifted)
+  followed(catalog, slots, after, lifted)
 }
 
 // Puts a node's columns in a region, at the edge that's nearest to where they were. A column of an
@@ -24,9 +24,9 @@ pub fn frozen(catalog: Catalog, slots: [Slot], node: Node, region: Region) -> Li
     fails Refusal {
   whole = catalog.outermost_block(node)
   elsewhere = Set.of(slots.filter(slot => slot.region != region).map(slot => slot.column))
-  hosts = hosts_of(catalog, slots)
-  lifted = lift(catalog, slots, hosts, none, host => whole.has(host) and elsewhere.has(host))
-  carried(slots, hosts, lifted, region).sorted_by(slot => Int(slot.region))
+  lifted = lift(catalog, slots, none, column => whole.has(column) and elsewhere.has(column))
+  after = carried(slots, lifted, region).sorted_by(slot => Int(slot.region))
+  followed(catalog, slots, after, lifted)
 }
 
 // Returns what really moves when a node is dragged. If it's all that can be seen of an inseparable
@@ -43,54 +43,26 @@ pub fn moving_whole(catalog: Catalog, slots: [Slot], node: Node) -> Node {
   whole
 }
 
-// Returns the visible columns that are moving, along with the hidden ones that can follow them.
-fn lift(
-  catalog: Catalog,
-  slots: [Slot],
-  hosts: [Size?],
-  fence: Node?,
-  is_moving: fn(Size) -> Bool,
-) -> Set<Size> fails Refusal {
-  var lifted = Set<Size>(), stuck_blocks = Set<Size>()
-  for at, slot in slots {
-    host = hosts[at] else continue
-    if not is_moving(host) or (fence is some(group) and not group.has(slot.column)) { continue }
-    lifted.add(slot.column)
-
-    // A hidden column that can't move is left behind, unless it's inseparable from its host.
+// Returns the visible columns that are moving. A column that can't move holds back all that are
+// inseparable from it inside the fence, even while it's hidden.
+fn lift(catalog: Catalog, slots: [Slot], fence: Node?, is_moving: fn(Size) -> Bool) -> Set<Size>
+    fails Refusal {
+  moving = slots.filter(slot => is_moving(slot.column))
+  lifted = moving.filter(slot => not slot.is_hidden).map(slot => slot.column)
+  blocks = Set.of(lifted.map(column => catalog.block(column, fence)))
+  for slot in moving {
     column = catalog.columns[slot.column]
-    if column.can_move { continue }
-    block = catalog.block(slot.column, fence)
-    if catalog.nodes[block].has(host) { fail :not_allowed(column.id) }
-    stuck_blocks.add(block)
+    if not column.can_move and blocks.has(catalog.block(slot.column, fence)) {
+      fail :not_allowed(column.id)
+    }
   }
 
-  lifted.retain(column => not stuck_blocks.has(catalog.block(column, fence)))
-  lifted
+  Set.of(lifted)
 }
 
-// Puts the lifted columns in a region. One whose neighbor is left behind holds on to its host.
-fn carried(slots: [Slot], hosts: [Size?], lifted: Set<Size>, region: Region) -> List<Slot> {
-  var after = copy slots
-  for at, edit slot in after {
-    if not lifted.has(slot.column) { continue }
-    slot.region = region
-    if slot.neighbor is some(neighbor) and not lifted.has(neighbor) { slot.neighbor = hosts[at] }
-  }
-
-  after
-}
-
-// Returns the gap among the slots for a drop. It's beyond the hidden columns that go with the
-// drop's column, unless they're on the other side of the fence.
-fn gap_for(slots: [Slot], hosts: [Size?], fence: Node?, drop: Drop) -> Size {
-  (first, end) = extent(hosts, host => host == drop.column)
-  gap = if drop.side == :left { first } else { end }
-
-  group = fence else return gap
-  (low, high) = extent(slots, slot => group.has(slot.column))
-  inside = gap.clamp(low, high)
-  if slots[min(gap, inside)..max(gap, inside)].all(slot => slot.is_hidden) { inside } else { gap }
+// Puts the lifted columns in a region.
+fn carried(slots: [Slot], lifted: Set<Size>, region: Region) -> List<Slot> {
+  slots.map(slot => if lifted.has(slot.column) { Slot { ..slot, region } } else { slot })
 }
 
 // Returns the shortest range first..end that has every item that matches. There has to be one.

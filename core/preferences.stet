@@ -13,6 +13,8 @@ pub data ColumnPreference is Json {
   is_hidden: Bool? = none,
   // The column that a hidden one stays with.
   neighbor: Text? = none,
+  // A group that the user has split with this hidden column.
+  inside: Text? = none,
 }
 
 pub data Preferences is Json {
@@ -114,6 +116,7 @@ fn updated(
   }
 
   now.neighbor = slot.neighbor.map(neighbor => catalog.columns[neighbor].id)
+  now.inside = slot.inside.map(group => catalog.nodes[group].id)
   now
 }
 

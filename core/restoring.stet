@@ -47,6 +47,7 @@ fn restored_slot(catalog: Catalog, number: Size, saved: ColumnPreference) -> Slo
     region: saved.region else column.region,
     is_hidden,
     neighbor: if is_hidden and saved.neighbor is some(id) { catalog.find_column(id) } else { none },
+    inside: if is_hidden and saved.inside is some(id) { catalog.find(id) } else { none },
   }
 }
 

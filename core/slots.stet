@@ -11,6 +11,8 @@ pub data Slot {
   is_hidden: Bool,
   // The column that a hidden one stays with, as hiding.stet explains.
   neighbor: Size? = none,
+  // The innermost group that a hidden column stood inside at the last move, if it isn't its own.
+  inside: Size? = none,
 }
 
 pub fn Slot.is_frozen(self) -> Bool { @region != :scrolling and not @is_hidden }

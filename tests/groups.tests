@@ -103,6 +103,28 @@ test "a column that the user put inside a group returns there, even if another h
     == "| Store Jan Feb Mar Total Apr May |"
 }
 
+test "a hidden column keeps its neighbor when a stray column of that group follows it" {
+  items = [group("Y", [column("a"), group("G", columns("b c"))]), column("d")]
+  var header = Header.new(items, 2000)
+  header.move("b", :before("a"))
+  header.move("c", :after("d"))
+  for id in ["c", "d"] { header.hide(id) }
+  header.move("b", :after("a"))
+  header.freeze("b", :left)
+  header.show("d")
+  expect order(header) == "b | a d |"
+}
+
+test "a hidden stray column of a group doesn't count as enclosing the one before it" {
+  var header = Header.new([column("d"), group("G", columns("a b c")), column("e")], 2000)
+  header.move("a", :before("d"))
+  for id in ["a", "e"] { header.hide(id) }
+  header.move("G", :before("d"))
+  header.move("c", :before("b"))
+  header.show("e")
+  expect order(header) == "| c b e d |"
+}
+
 test "a move within a group doesn't displace a hidden column that can't move" {
   var items = quarters([:column(Column { id: "Jun", can_move: false })])
   items[3] = :column(Column { id: "Total", can_move: each(false, true) })

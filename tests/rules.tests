@@ -136,6 +136,7 @@ test "any preferences give a sound header" (seed: u64, junk: Preferences) {
   for edit column in saved.columns {
     column.id = pick(edit rng, ids)
     column.neighbor = pick(edit rng, ids)
+    column.inside = pick(edit rng, ids)
   }
 
   var header = Header.new(table.items, 60, options)

@@ -135,6 +135,67 @@ test "a move within a group doesn't displace a hidden column that can't move" {
   expect order(header) == "| Store Jan Feb Mar May Apr Jun Total |"
 }
 
+// Returns a header in which only May has come back since Q2 was hidden.
+fn without_april() -> Header {
+  var header = sales()
+  header.hide("Q2")
+  header.show("May")
+  header
+}
+
+test "a group that's moved takes along a column that was hidden with it" {
+  var header = without_april()
+  header.move(each("Q2", "May"), :before("Store"))
+  header.show("Apr")
+  expect order(header) == "| Apr May Store Jan Feb Mar Total |"
+}
+
+test "that column no longer follows the one before the group" {
+  var header = without_april()
+  header.move("Q1", :before("Store"))
+  header.show("Apr")
+  expect order(header) == "| Jan Feb Mar Store Apr May Total |"
+}
+
+test "a group that's frozen after a restore takes it along too" {
+  var header = reloaded(without_april(), quarters())
+  header.freeze("Q2", :left)
+  header.show("Apr")
+  expect order(header) == "Apr May | Store Jan Feb Mar Total |"
+}
+
+test "so it does if the preferences name a neighbor outside the group, as older ones do" {
+  var header = sales()
+  header.restore(
+    json.decode<Preferences>(
+      `{"order":["Total","Store","Jan","Feb","Mar","Apr","May"],`
+        + `"columns":[{"id":"Apr","is_hidden":true,"neighbor":"Mar"}],"sort":[]}`
+    )
+  )
+
+  header.freeze("Q2", :left)
+  header.show("Apr")
+  expect order(header) == "Apr May | Total Store Jan Feb Mar |"
+}
+
+test "a hidden group follows a new column of its own" {
+  var header = sales()
+  header.hide("Q2")
+  header.set_columns(quarters(columns("Jun")))
+  header.move("Q2", :before("Store"))
+  header.show("Q2")
+  expect order(header) == "| Apr May Jun Store Jan Feb Mar Total |"
+}
+
+test "a column that the user moved away stays away, even if its group passes by" {
+  var header = sales()
+  header.move("Apr", :after("Store"))
+  expect shown_after("Apr", [("Q2", :after("Total"))], header)
+    == "| Store Apr Jan Feb Mar Total May |"
+  expect shown_after("Apr", [("Q2", :after("Store")), ("Q2", :after("Total"))], header)
+    == "| Store Apr Jan Feb Mar Total May |"
+}
+
 test "a new column joins its frozen group, and scrolls for now if there's no room" {
   var header = sales()
   header.freeze("Q2", :left)

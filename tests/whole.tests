@@ -1,0 +1,78 @@
+// Checks on random tables that groups which the user never splits stay whole.
+
+import json
+import random { Rng }
+import tableheader { Column, ColumnState, Header, Preferences, Region }
+import ./world { Step, Table, chance, options, pick, random_step, random_table, take_step }
+
+// Returns a table in which each group starts in one region.
+fn whole_table(edit rng: Rng) -> Table {
+  table = random_table(edit rng)
+  regions = Map.of(table.columns.values(), column => (table.paths[column.id][0], column.region))
+  table.changed(column => Column { ..column, region: regions[table.paths[column.id][0]] })
+}
+
+// Hides and shows much more often than random_step does.
+fn busy_step(edit rng: Rng, table: Table) -> Step {
+  match rng.below(6) {
+    0 => :hide(pick(edit rng, table.columns.keys() + table.groups))
+    1 => :show(pick(edit rng, table.columns.keys()))
+    else => random_step(edit rng, table)
+  }
+}
+
+fn split_groups(table: Table, states: [ColumnState]) -> List<Text> {
+  table.groups.filter(group => not table.is_whole(group, states))
+}
+
+// Whether a column can't move, or is inseparable from one that can't.
+fn is_held(table: Table, id: Str) -> Bool {
+  block = table.paths[id].first_where(group => table.inseparable.has(group)) else Text(id)
+  table.columns.any((other, column) => not column.can_move and table.is_in(other, block))
+}
+
+// Takes random steps, but none that splits a group on the screen. After each, it expects that no
+// group would be split if everything that can move were shown.
+fn play(edit rng: Rng, table: Table, edit header: Header) {
+  for _ in 0..60 {
+    var after = copy header
+    _ = take_step(edit after, busy_step(edit rng, table))
+    if not split_groups(table, after.columns().filter(state => not state.is_hidden)).is_empty() {
+      continue
+    }
+
+    header = after
+    if chance(edit rng, 8) {
+      header.restore(json.decode<Preferences>(json.encode(header.preferences())))
+    }
+
+    free = header.columns().filter(state => not is_held(table, state.id))
+    expect split_groups(table, free) == []
+  }
+}
+
+test "if no move splits a group on the screen, showing a column splits none" (seed: u64) {
+  var rng = random.new(seed)
+  table = whole_table(edit rng)
+  var header = Header.new(table.items, 60, options)
+  play(edit rng, table, edit header)
+
+  // Each column returns where it was said to be.
+  places = header.columns().map(state => ColumnState { ..state, is_hidden: false })
+  for id in table.columns.keys().sorted() { header.show(id) }
+  expect header.columns() == places
+}
+
+test "new columns split no group, and are taken along like the others" (seed: u64) {
+  var rng = random.new(seed)
+  table = whole_table(edit rng).changed(column => Column { ..column, can_move: true })
+  added = table.columns.keys().filter(_ => chance(edit rng, 4))
+  earlier = table.changed(column => if added.has(column.id) { none } else { column })
+  if earlier.columns.is_empty() { return }
+
+  var header = Header.new(earlier.items, 60, options)
+  play(edit rng, earlier, edit header)
+  header.set_columns(table.items)
+  expect split_groups(table, header.columns()) == []
+  play(edit rng, table, edit header)
+}

@@ -13,6 +13,8 @@
 5. Frozen columns never take the room that I need to scroll.
 6. No column is ever lost, doubled, or given a width outside its limits.
 7. My widths, order, hidden and frozen columns and sorting survive a change to the table's columns.
+8. If my groups are whole, and none of my moves or freezes splits one on the screen, then showing a column splits none. The only exception is a hidden column that can't move.
+9. Rules 4 and 8 are just as true after my preferences are saved and restored.
 
 ## Other rules
 **Describing**
@@ -39,6 +41,7 @@
 - The last visible column can't be hidden. Showing is never refused for lack of room.
 - A hidden column that stood outside its neighbor's group stays outside, at every depth, and returns beside the group on its old side. It still follows the same neighbor if that one later leaves the group.
 - One that stood inside another group returns inside it, unless a move has since left it beyond all of that group's columns.
+- When a column of a hidden one's own group appears next to it, by being shown or added, it takes the place of a neighbor outside that group. So a group that's moved or frozen takes its hidden columns along, except those that were parted from it when they were hidden.
 - A hidden column that can't move is left where it was, along with any that are inseparable from it.
 - If its neighbor is hidden too, it follows that one's neighbor. If a column returns between the two, that's its new neighbor, unless others of the same group were between them already.
 - A column that was the last visible one in its region stays there, and takes the next to arrive as its neighbor.

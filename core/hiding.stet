@@ -62,7 +62,37 @@ pub fn shown(catalog: Catalog, slots: [Slot], node: Node) -> List<Slot> {
     }
   }
 
+  // The rest of a returning column's group holds on to it.
+  for at, kin in closer_kin(catalog, after) {
+    if kin is some(column) and slots[index[column]].is_hidden { after[at].neighbor = column }
+  }
+
   after
+}
+
+// For each hidden column, returns a visible one that would be a better neighbor than the one it
+// has. The two are in an unbroken run of a group that its neighbor isn't in.
+pub fn closer_kin(catalog: Catalog, slots: [Slot]) -> List<Size?> {
+  var kin = List<Size?>.filled(slots.size, none)
+  for start, visible in slots {
+    if visible.is_hidden { continue }
+    for step in [-1, 1] {
+      var shared = catalog.paths[visible.column].size
+      for distance in 1..slots.size {
+        at = start + step * distance
+        slot = slots.get(at) else break
+        if not slot.is_hidden or slot.region != visible.region { break }
+
+        shared = min(shared, catalog.shared_groups(visible.column, slot.column).size)
+        best = kin[at] else slot.neighbor
+        if best is some(other) and shared > catalog.shared_groups(other, slot.column).size {
+          kin[at] = visible.column
+        }
+      }
+    }
+  }
+
+  kin
 }
 
 // Returns the side on which the columns at first..end have a neighbor that shares more groups with

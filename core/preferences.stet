@@ -2,6 +2,7 @@
 
 import json { Json }
 import ./catalog { Catalog, Length, Region }
+import ./hiding { closer_kin }
 import ./slots { Slot }
 import ./sorting { SortKey }
 
@@ -15,6 +16,9 @@ pub data ColumnPreference is Json {
   neighbor: Text? = none,
   // A group that the user has split with this hidden column.
   inside: Text? = none,
+  // This is true if a hidden column had been parted from its group, which has come next to it
+  // since.
+  is_apart: Bool? = none,
 }
 
 pub data Preferences is Json {
@@ -49,8 +53,10 @@ pub fn current(
   saved = by_column(catalog, baseline.preferences)
   restored = baseline.slots.sorted_by(slot => slot.column)
   now.columns.retain(preference => catalog.find_column(preference.id) is none)
-  for slot in slots {
-    preference = updated(catalog, saved[slot.column], restored[slot.column], slot)
+  kin = closer_kin(catalog, slots)
+  for at, slot in slots {
+    var preference = updated(catalog, saved[slot.column], restored[slot.column], slot)
+    preference.is_apart = if kin[at] is none { none } else { true }
     if preference != (ColumnPreference { id: preference.id }) { now.columns.push(preference) }
   }
 

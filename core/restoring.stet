@@ -2,6 +2,7 @@
 // groups and limits. Any preferences will do, and where they clash with the description, it wins.
 
 import ./catalog { Catalog, Region, nearest_width }
+import ./hiding { closer_kin }
 import ./preferences { ColumnPreference, Preferences, by_column, ranks_of }
 import ./slots { Side, Slot }
 import ./sorting { SortList }
@@ -32,9 +33,16 @@ pub fn restored_slots(catalog: Catalog, preferences: Preferences) -> List<Slot> 
     )
   }
 
-  gathered(catalog, Region.all.flat_map(region => {
+  slots = gathered(catalog, Region.all.flat_map(region => {
     in_order(catalog, slots.filter(slot => slot.region == region), ranks)
   }))
+
+  // A hidden column's group may have gained a visible column since its neighbor was chosen.
+  for at, kin in closer_kin(catalog, slots) {
+    if kin is not none and saved[slots[at].column].is_apart != true { slots[at].neighbor = kin }
+  }
+
+  slots
 }
 
 fn restored_slot(catalog: Catalog, number: Size, saved: ColumnPreference) -> Slot {

@@ -242,3 +242,37 @@ test "a column that joined a frozen group can be unfrozen for good" {
   later = reloaded(header, quarters(columns("Jun")))
   expect order(later) == "Apr May | Jun Store Jan Feb Mar Total |"
 }
+
+test "a new column doesn't come between another new one and its group" {
+  var header = sales()
+  header.hide("Q2")
+  header.move("Total", :before("Store"))
+  var items = quarters(columns("Jun"))
+  items.insert(2, column("Note"))
+  header.set_columns(items)
+  header.show("Q2")
+  expect order(header) == "| Total Store Jan Feb Mar Apr May Jun Note |"
+}
+
+test "a new column doesn't cut a hidden group, in whatever order that was hidden" {
+  var items = quarters([group("Late", columns("Jun Jul"))])
+  var header = Header.new(items, 2000)
+  for id in ["Jun", "Q2"] { header.hide(id) }
+  header.move("Total", :before("Store"))
+  items.insert(2, column("Note"))
+  header.set_columns(items)
+  header.show("Q2")
+  expect order(header) == "| Total Store Jan Feb Mar Apr May Jun Jul Note |"
+}
+
+test "a new column doesn't come between a hidden one and its neighbor's group" {
+  var header = sales()
+  header.move("May", :before("Apr"))
+  header.hide("Total")
+  header.move("Apr", :before("May"))
+  var items = quarters()
+  items.insert(3, column("Note"))
+  header.set_columns(items)
+  header.show("Total")
+  expect order(header) == "| Store Jan Feb Mar Apr May Total Note |"
+}

@@ -124,15 +124,16 @@ fn in_order(catalog: Catalog, slots: [Slot], ranks: [Size?]) -> List<Slot> {
   var gaps = Map<(Size, Side, Size), Size>()
 
   // In a gap, those that hold on to its left come first, and then those that hold on to its right.
+  // On each side, those that share more groups with it are nearer.
   keyed = slots.map(slot => {
-    if index.get(slot.column) is some(at) { return (Int(at), 2, slot) }
-    (anchor, side) = anchor_for(catalog, known, slot.column) else return (0, 0, slot)
+    if index.get(slot.column) is some(at) { return (Int(at), (2, 0), slot) }
+    (anchor, side) = anchor_for(catalog, known, slot.column) else return (0, (0, 0), slot)
     depth = catalog.shared_groups(anchor, slot.column).size
     gap = gaps.get_or_insert_by((anchor, side, depth), () => {
-      gap_beside(catalog, placed, index[anchor], side, depth)
+      gap_beside(catalog, placed, index, anchor, side, depth)
     })
 
-    (Int(gap), if side == :right { 0 } else { 1 }, slot)
+    (Int(gap), if side == :right { (0, -depth) } else { (1, depth) }, slot)
   })
 
   keyed.sorted_by(((gap, turn, _)) => (gap, turn)).map(((_, _, slot)) => slot)
@@ -155,17 +156,31 @@ fn anchor_for(catalog: Catalog, known: [Slot], column: Size) -> (Size, Side)? {
 // Returns the first gap on one side of an anchor where a new column neither cuts a group that it
 // isn't in, nor parts a hidden column of the same groups from the anchor. The new column shares
 // `depth` groups with the anchor.
-fn gap_beside(catalog: Catalog, placed: [Slot], at: Size, side: Side, depth: Size) -> Size {
-  anchor = placed[at].column
+fn gap_beside(
+  catalog: Catalog,
+  placed: [Slot],
+  index: Map<Size, Size>,
+  anchor: Size,
+  side: Side,
+  depth: Size,
+) -> Size {
   step = if side == :left { -1 } else { 1 }
 
-  var passed = Set.of([anchor]), next = at + step
+  var passed = Set.of([anchor]), next = index[anchor] + step
   while placed.get(next) is some(slot) {
     decreases if side == :left { next + 1 } else { placed.size - next }
 
     shared = catalog.shared_groups(anchor, slot.column).size
-    is_follower = slot.neighbor is some(neighbor) and passed.has(neighbor)
-    if shared < depth or (shared == depth and not is_follower) { break }
+    is_follower = slot.neighbor is some(neighbor)
+      and index.get(neighbor) is some(at)
+      and (next - at).sign() == step
+      and (passed.has(neighbor) or catalog.shared_groups(anchor, neighbor).size > depth)
+    if shared < depth { break }
+    if shared == depth and not is_follower {
+      with_last = catalog.shared_groups(placed[next - step].column, slot.column).size
+      if not slot.is_hidden or with_last == depth { break }
+    }
+
     passed.add(slot.column)
     next += step
   }

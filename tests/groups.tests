@@ -270,9 +270,10 @@ test "a new column doesn't come between a hidden one and its neighbor's group" {
   header.move("May", :before("Apr"))
   header.hide("Total")
   header.move("Apr", :before("May"))
+  header.move("Q1", :before("Store"))
   var items = quarters()
   items.insert(3, column("Note"))
   header.set_columns(items)
   header.show("Total")
-  expect order(header) == "| Store Jan Feb Mar Apr May Total Note |"
+  expect order(header) == "| Jan Feb Mar Store Apr May Total Note |"
 }

@@ -56,6 +56,7 @@ test "if no move splits a group on the screen, showing a column splits none" (se
   table = whole_table(edit rng)
   var header = Header.new(table.items, 60, options)
   play(edit rng, table, edit header)
+  _ = header.handle(:cancel)
 
   // Each column returns where it was said to be.
   places = header.columns().map(state => ColumnState { ..state, is_hidden: false })

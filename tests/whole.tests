@@ -64,6 +64,20 @@ test "if no move splits a group on the screen, showing a column splits none" (se
   expect header.columns() == places
 }
 
+test "a group stays whole until it's split on the screen, whatever befalls the others" (seed: u64) {
+  var rng = random.new(seed)
+  table = random_table(edit rng).changed(column => Column { ..column, can_move: true })
+  var header = Header.new(table.items, 60, options)
+  var intact = table.groups.filter(group => table.is_whole(group, header.columns()))
+  for _ in 0..60 {
+    _ = take_step(edit header, busy_step(edit rng, table))
+    intact.retain(
+      group => table.is_whole(group, header.columns().filter(state => not state.is_hidden))
+    )
+    expect intact.filter(group => not table.is_whole(group, header.columns())) == []
+  }
+}
+
 test "new columns split no group, and are taken along like the others" (seed: u64) {
   var rng = random.new(seed)
   table = whole_table(edit rng).changed(column => Column { ..column, can_move: true })

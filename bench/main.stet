@@ -1,7 +1,7 @@
 // Times each kind of call on a table with three rows of headers. The argument is its number of
 // columns, in hundreds.
 
-import tableheader { Column, Group, Header, Item, Pointer, Preferences }
+import tableheader { Column, ColumnPreference, Group, Header, Item, Pointer, Preferences }
 
 fn describe_columns(hundreds: Int, per_group: Int) -> List<Item> {
   List.filled_by(hundreds, outer => {
@@ -48,6 +48,13 @@ fn main() -> u8 {
 
   time("move", round => header.move("{round % 2}", :after("{hundreds - 1}")))
   time("hide and show", round => if round % 2 == 0 { header.hide("1") } else { header.show("1") })
+
+  // Every other column is hidden, and has to follow its neighbor.
+  var sparse = copy header
+  hidden =
+    header.columns().chunks(2).map(pair => ColumnPreference { id: pair[1].id, is_hidden: true })
+  sparse.restore(Preferences { columns: hidden })
+  time("move, half hidden", round => sparse.move("{round % 2}", :after("{hundreds - 1}")))
 
   versions = [describe_columns(hundreds, 9), describe_columns(hundreds, 11)]
   time("set_columns", round => header.set_columns(versions[round % 2]))

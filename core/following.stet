@@ -35,57 +35,68 @@ pub fn followed(
     shown.push(slot)
   }
 
-  // Many columns may have to pass the same large group, so each search is only made once.
   var ties = ties_of(catalog, before), edges = Map<(Size, Side, Size), Size>()
-  var stuck_blocks = Set<Size>()
-  for column, tie in ties {
-    leader = positions[tie.leader]
-    gap = edges.get_or_insert_by(tie.edge(), () => edge_of_cell(catalog, shown, leader, tie))
-    if catalog.columns[column].can_move { continue }
-    stays = unmoved_before[gap] == unmoved_before[positions[column]]
-      and shown[leader].region == catalog.columns[column].region
-    if not stays { stuck_blocks.add(block_of(catalog, column, tie)) }
-  }
 
   // A column that can't move is left behind, along with those that are inseparable from it.
+  var stuck_blocks = Set<Size>()
+  for slot in hidden {
+    if catalog.columns[slot.column].can_move { continue }
+    tie = ties[slot.column] else continue
+    leader = positions[tie.leader]
+    gap = edge_of_cell(catalog, shown, leader, tie, edit edges)
+    stays = unmoved_before[gap] == unmoved_before[positions[slot.column]]
+      and shown[leader].region == slot.region
+    if not stays { stuck_blocks.add(block_of(catalog, slot.column, tie)) }
+  }
+
   if not stuck_blocks.is_empty() {
-    ties.retain((column, tie) => not stuck_blocks.has(block_of(catalog, column, tie)))
+    for column, edit found in ties {
+      if found is some(tie) and stuck_blocks.has(block_of(catalog, column, tie)) { found = none }
+    }
   }
 
   merged(shown, hidden.map(slot => {
-    tie = ties.get(slot.column)
-      else return left_behind(catalog, shown, slot, positions[slot.column])
+    tie = ties[slot.column] else return left_behind(catalog, shown, slot, positions[slot.column])
+    leader = positions[tie.leader]
     Landing {
-      slot: Slot { ..retied(catalog, ties, slot), region: shown[positions[tie.leader]].region },
-      gap: edges[tie.edge()],
+      slot: Slot { ..retied(catalog, ties, slot, tie), region: shown[leader].region },
+      gap: edge_of_cell(catalog, shown, leader, tie, edit edges),
       turn: turn_for(tie.side, tie.row, -positions[tie.host]),
     }
   }))
 }
 
-fn Tie.edge(self) -> (Size, Side, Size) { (@leader, @side, @row) }
-
-// Returns the gap at which a tie's cell ends, given the position of its leader.
-fn edge_of_cell(catalog: Catalog, shown: [Slot], at: Size, tie: Tie) -> Size {
+// Returns the gap at which a tie's cell ends, given the position of its leader. Many columns may
+// have to pass the same large group, so each such search is kept in `found`.
+fn edge_of_cell(
+  catalog: Catalog,
+  shown: [Slot],
+  at: Size,
+  tie: Tie,
+  edit found: Map<(Size, Side, Size), Size>,
+) -> Size {
   node = catalog.nodes[catalog.node_at(tie.leader, tie.row)]
-  region = shown[at].region
-  if tie.side == :left {
-    (shown[..at].find_last_where(slot => slot.region != region or not node.has(slot.column))
-        else return 0)
-      + 1
-  } else {
-    at
-      + (shown[at..].find_where(slot => slot.region != region or not node.has(slot.column))
-        else return shown.size)
+  if not node.is_group {
+    return if tie.side == :left { at } else { at + 1 }
   }
+
+  region = shown[at].region
+  found.get_or_insert_by((at, tie.side, tie.row), () => {
+    if tie.side == :left {
+      outside =
+        shown[..at].find_last_where(slot => slot.region != region or not node.has(slot.column))
+      outside.map(position => position + 1) else 0
+    } else {
+      outside = shown[at..].find_where(slot => slot.region != region or not node.has(slot.column))
+      outside.map(offset => at + offset) else shown.size
+    }
+  })
 }
 
 // Returns the largest inseparable node over a column that its leader isn't in.
 fn block_of(catalog: Catalog, column: Size, tie: Tie) -> Size {
-  catalog.block(
-    column,
-    catalog.shared_groups(column, tie.leader).last().map(group => catalog.nodes[group]),
-  )
+  shared = catalog.shared_groups(column, tie.leader)
+  catalog.block(column, shared.last().map(group => catalog.nodes[group]))
 }
 
 // `rank` orders the columns that are on the same side of the same cell.
@@ -95,22 +106,18 @@ fn turn_for(side: Side, row: Size, rank: Int) -> (Int, Int, Int) {
 
 // Notes in a slot what the next move needs to know of its tie. A column whose hidden neighbor isn't
 // coming along holds on to its leader.
-fn retied(catalog: Catalog, ties: Map<Size, Tie>, slot: Slot) -> Slot {
-  tie = ties[slot.column]
+fn retied(catalog: Catalog, ties: [Tie?], slot: Slot, tie: Tie) -> Slot {
   keeps_neighbor = slot.neighbor is some(neighbor)
-    and ties.get(neighbor) is some(other)
+    and ties[neighbor] is some(other)
     and other.leader == tie.leader
     and other.side == tie.side
     and other.row >= tie.row
   group = catalog.paths[tie.leader][..tie.row].last()
+  is_intruder = group is some(node) and not catalog.nodes[node].has(slot.column)
   Slot {
     ..slot,
     neighbor: if keeps_neighbor { slot.neighbor } else { tie.leader },
-    inside: if group is some(node) and not catalog.nodes[node].has(slot.column) {
-      node
-    } else {
-      none
-    },
+    inside: if is_intruder { group } else { none },
   }
 }
 
@@ -142,6 +149,7 @@ fn kinship(catalog: Catalog, slot: Slot, other: Slot?) -> Size {
 fn merged(shown: [Slot], take landings: List<Landing>) -> List<Slot> {
   landings.sort_by(landing => (landing.gap, Int(landing.slot.region), landing.turn))
   var slots = List<Slot>(), gap = 0
+  slots.reserve(shown.size + landings.size)
   for landing in landings {
     slots.extend(shown[gap..landing.gap])
     slots.push(landing.slot)
@@ -152,18 +160,19 @@ fn merged(shown: [Slot], take landings: List<Landing>) -> List<Slot> {
   slots
 }
 
-// Returns the tie of each hidden column that has a host.
-fn ties_of(catalog: Catalog, slots: [Slot]) -> Map<Size, Tie> {
+// Returns each column's tie. Only a hidden column with a host has one.
+fn ties_of(catalog: Catalog, slots: [Slot]) -> List<Tie?> {
   hosts = hosts_of(catalog, slots)
   leaders = leaders_of(catalog, slots, hosts)
   index = index_by_column(slots)
 
-  var ties = Map<Size, Tie>(), first = 0
+  var ties = List<Tie?>.filled(slots.size, none), first = 0
   for run in hosts.chunks_by(host => host) {
     end = first + run.size
     if run.size > 1 and run[0] is some(host) {
       at = index[host]
       for side in [Side.left, :right] {
+        if at == (if side == :left { first } else { end - 1 }) { continue }
         line = if side == :left { slots[first..at + 1].reversed() } else { slots[at..end].list() }
         rows = rows_of(catalog, slots, index, line, side)
         var leader = host
@@ -191,7 +200,6 @@ fn ties_of(catalog: Catalog, slots: [Slot]) -> Map<Size, Tie> {
 fn rows_of(catalog: Catalog, slots: [Slot], index: [Size], line: [Slot], side: Side) -> List<Size> {
   host = line[0].column
   last = index[line[line.size - 1].column]
-
   beyond = if side == :left { slots[..last] } else { slots[last + 1..] }
 
   // They're all inside any cell that goes on to the next visible column.

@@ -85,6 +85,8 @@ type Shift = no_old_columns | all(from: Region, to: Region) | mixed
 // Puts each new column in the region that the user took its innermost group with old columns to, if
 // they started in the same one. The slots are in described order.
 fn join_groups(catalog: Catalog, edit slots: List<Slot>, is_new: fn(Size) -> Bool) {
+  if slots.all(slot => slot.region == catalog.columns[slot.column].region) { return }
+
   var shifts = List.filled(catalog.nodes.size, Shift.no_old_columns)
   var can_move = List.filled(catalog.nodes.size, true)
   for slot in slots {

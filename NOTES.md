@@ -1,9 +1,7 @@
 # Notes
 
 ## Open questions about the spec
-- **Which neighbor is a hidden column's "old neighbor"?** It has two, and they can be moved apart. We take the one that shares more of its groups, or else the left one. The hidden column goes wherever that neighbor goes, even into or out of a frozen side.
-- **What is "too little room to scroll"?** The caller says, in `Options.min_scroll_width`.
-- **May a group that isn't inseparable be split?** We say yes. It then has one header cell for each run of its columns, and dragging any of them moves the whole group.
+- **Has a column been "moved away from its group" if it was cut off by moving something else?** We say yes, since the order looks the same either way. Put Total between Jan and Feb, and hide Jan. Its old neighbor is then Store, so by rule 4 it stays with Store when Q1 moves, even if Total has left by then.
 
 ## Rules that must always hold
 1. A group's header spans exactly its visible columns.
@@ -30,6 +28,8 @@
 - While one pointer is in a gesture, other pointers and all keys but Escape are ignored. A second press by the same pointer, or a change to the columns by a call, undoes the gesture.
 
 **Moving and freezing**
+- A group that isn't inseparable may be split. It then has one header cell for each run of its columns, and dragging any of them moves the whole group. A split that the user made stays, through hiding and showing.
+- The caller says how much room is needed to scroll, in `Options.min_scroll_width`.
 - A moved column joins the region of the column that it's dropped beside. So a drag can't freeze the first column of a side, though a key or `freeze` can.
 - A dragged column of an inseparable group stops at the group's ends, unless it's the only one visible, when the group moves with it. Freezing it freezes the group.
 - A dragged group passes other groups in its row whole. Shift and an arrow never cross a freeze line.
@@ -38,10 +38,11 @@
 - The frozen columns may be short of room after the window shrinks, a hidden one returns, a new one joins them, or preferences are restored. The innermost then scroll until there's room, starting with the right side. They still count as frozen.
 
 **Hiding**
+- A hidden column's old neighbor is the one that shares more of its groups, or else the left one. It goes wherever that neighbor goes, even across a freeze line.
 - The last visible column can't be hidden. Showing is never refused for lack of room.
 - A hidden column that stood outside its neighbor's group stays outside, at every depth, and returns beside the group on its old side. It still follows the same neighbor if that one later leaves the group.
 - One that stood inside another group returns inside it, unless a move has since left it beyond all of that group's columns.
-- When a column of a hidden one's own group appears next to it, by being shown or added, it takes the place of a neighbor outside that group. So a group that's moved or frozen takes its hidden columns along, except those that were parted from it when they were hidden.
+- A group that's moved or frozen takes its hidden columns along, except one that can't move or that the user had moved away from it. So a column of the group that's shown or added next to them replaces any neighbor outside it.
 - A hidden column that can't move is left where it was, along with any that are inseparable from it.
 - If its neighbor is hidden too, it follows that one's neighbor. If a column returns between the two, that's its new neighbor, unless others of the same group were between them already.
 - A column that was the last visible one in its region stays there, and takes the next to arrive as its neighbor.

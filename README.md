@@ -52,7 +52,7 @@ Distances are whole pixels from the header's top left corner. Columns and groups
 
 | Call | What it does |
 |-|-|
-| `handle(event)` | Takes a `:press`, `:drag`, `:release`, `:cancel` or `:key`. Draw again unless it returns `:ignored`. Save after `:sorted`, `:resized`, `:moved` or `:hid`. `:refused` has the reason. |
+| `handle(event)` | Takes a `:press`, `:drag`, `:release`, `:cancel` or `:key`. Draw again unless it returns `:ignored`. Save after `:sorted`, `:resized`, `:moved` or `:hid`. `:refused` has the reason. An outcome can be printed. |
 | `frame()` | Returns the cells in view, with their sort marks and focus. During a move, its `drag` has the drop marker, and the side to scroll toward. |
 | `scroll_to(x)`, `set_width(w)` | Follow the viewport. Keys can scroll too, so draw the table's body at the frame's `scroll`. |
 | `hit(x, y)`, `is_idle()` | Say what's under the pointer, for a cursor or a menu, and whether it's free of a gesture. Capture it while it isn't. |
@@ -73,7 +73,7 @@ Distances are whole pixels from the header's top left corner. Columns and groups
 | Move the focus | Press a cell | Arrows, Home and End |
 | Undo a gesture that's under way | | Escape |
 
-NOTES.md has the finer rules. With 10,000 columns in three rows, bench/main.stet measures about 10 µs for a scroll and its frame, 0.5 ms for a step of a drag, and 5 ms for `set_columns`.
+NOTES.md has the finer rules. With 10,000 columns in three rows, bench/main.stet measures about 10 µs for a scroll and its frame, 0.5 ms for a step of a drag, and 6 ms for `set_columns`. A move takes 1 ms, or about 3 ms if half of the columns are hidden.
 
 ## What's proved
 - After a press on a resize grip, no drag, release or cancel changes the sort. An event that changes the sort always returns `:sorted`.
@@ -85,4 +85,6 @@ NOTES.md has the finer rules. With 10,000 columns in three rows, bench/main.stet
 The proofs cover calls that return.
 
 ## What's only tested
-Everything else is, by examples and on random tables and sessions (tests/rules.tests). There, frames are compared with a picture that's painted a pixel at a time, and moves with a plain list. The tests also check that no column is lost or given a width outside its limits, that a hidden column returns beside its neighbor, that the marker foretells the drop, and that any preferences, however stale, restore to a header that keeps its limits and its inseparable groups.
+Everything else is, by examples and on random tables and sessions (tests/rules.tests). There, frames are compared with a picture that's painted a pixel at a time, and moves with a plain list. The tests also check that no column is lost or given a width outside its limits, that a hidden column returns beside its neighbor or that one's group, that a new column starts in the right region, that the marker foretells the drop, and that any preferences, however stale, restore to a header that keeps its limits and its inseparable groups.
+
+That groups which the user never splits stay whole, through hiding, showing, restoring and new columns, is also only tested, on random sessions (tests/whole.tests). test/examples.sh builds the demo and the example above in a program of their own.

@@ -179,6 +179,7 @@ fn gap_beside(
       and (passed.has(neighbor) or catalog.shared_groups(anchor, neighbor).size > depth)
     if shared < depth { break }
     if shared == depth and not is_follower {
+      // Once a hidden group has been entered, the rest of it is passed too.
       with_last = catalog.shared_groups(placed[next - step].column, slot.column).size
       if not slot.is_hidden or with_last == depth { break }
     }

@@ -54,8 +54,9 @@ pub fn current(
   restored = baseline.slots.sorted_by(slot => slot.column)
   now.columns.retain(preference => catalog.find_column(preference.id) is none)
   kin = closer_kin(catalog, slots)
+  shows_one = slots.count(slot => not slot.is_hidden) == 1
   for at, slot in slots {
-    var preference = updated(catalog, saved[slot.column], restored[slot.column], slot)
+    var preference = updated(catalog, saved[slot.column], restored[slot.column], slot, shows_one)
     preference.is_apart = if kin[at] is none { none } else { true }
     if preference != (ColumnPreference { id: preference.id }) { now.columns.push(preference) }
   }
@@ -112,12 +113,17 @@ fn updated(
   saved: ColumnPreference,
   restored: Slot,
   slot: Slot,
+  shows_one: Bool,
 ) -> ColumnPreference {
   column = catalog.columns[slot.column]
   var now = saved
   if slot.width != restored.width { now.width = slot.width }
   if saved.region is not none or slot.region != column.region { now.region = slot.region }
-  if saved.is_hidden is not none or slot.is_hidden != column.is_hidden {
+
+  // A column that had to be shown is still saved as hidden, for as long as it can't be hidden.
+  is_forced =
+    saved.is_hidden == true and not restored.is_hidden and (shows_one or not column.can_hide)
+  if not is_forced and (saved.is_hidden is not none or slot.is_hidden != column.is_hidden) {
     now.is_hidden = slot.is_hidden
   }
 

@@ -124,6 +124,24 @@ test "if only hidden columns are left, the first is shown" {
   expect order(header) == "| b |"
 }
 
+test "a column that had to be shown is hidden again, though something else has changed" {
+  required = Item.column(Column { id: "b", can_hide: false })
+  var header = customized()
+  header.set_columns(each(columns("b"), columns("a c d") + [required]))
+  header.resize("b", 50)
+  header.set_columns(columns("a b c d"))
+  expect order(header) == "d | c a |" and width_of(header, "b") == 50
+}
+
+test "a column that was shown for lack of others stays when the user shows another" {
+  var header = customized()
+  header.hide("c")
+  header.set_columns(columns("b c"))
+  header.show("c")
+  header.restore(header.preferences())
+  expect order(header) == "| b c |"
+}
+
 test "a bad description changes nothing, and the same one doesn't end a gesture" {
   var header = plain("a b")
   _ = header.handle(:press(Pointer { x: 100, y: 0 }))

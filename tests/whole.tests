@@ -1,9 +1,8 @@
 // Checks on random tables that groups which the user never splits stay whole.
 
-import json
 import random { Rng }
-import tableheader { Column, ColumnState, Header, Preferences, Region }
-import ./world { Step, Table, chance, options, pick, random_step, random_table, take_step }
+import tableheader { Column, ColumnState, Header, Region }
+import ./world { Step, Table, chance, options, pick, random_step, random_table, reload, take_step }
 
 // Returns a table in which each group starts in one region.
 fn whole_table(edit rng: Rng) -> Table {
@@ -42,9 +41,7 @@ fn play(edit rng: Rng, table: Table, edit header: Header) {
     }
 
     header = after
-    if chance(edit rng, 8) {
-      header.restore(json.decode<Preferences>(json.encode(header.preferences())))
-    }
+    if chance(edit rng, 8) { reload(edit header) }
 
     free = header.columns().filter(state => not is_held(table, state.id))
     expect split_groups(table, free) == []

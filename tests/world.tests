@@ -1,9 +1,11 @@
 // Small random tables and random things to do to them. Everything is a few pixels wide, so that
 // edges, grips and limits are often met.
 
+import json
 import random { Rng }
 import tableheader {
-  Column, ColumnState, Event, Group, Header, Item, Key, KeyPress, Options, Pointer, Refusal, Region,
+  Column, ColumnState, Event, Group, Header, Item, Key, KeyPress, Options, Pointer, Preferences,
+  Refusal, Region,
 }
 
 pub const options = Options {
@@ -182,4 +184,9 @@ pub fn used_header(edit rng: Rng, table: Table) -> Header {
   _ = header.handle(:cancel)
   header.set_width(60)
   header
+}
+
+// Saves the preferences as JSON, and restores them.
+pub fn reload(edit header: Header) {
+  header.restore(json.decode<Preferences>(json.encode(header.preferences())))
 }

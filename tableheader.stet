@@ -13,9 +13,10 @@ import ./core/frame
 import ./core/gestures { Gesture }
 import ./core/grid { Grid }
 import ./core/keyboard
-import ./core/preferences { Baseline }
+import ./core/preferences
 import ./core/refusal
 import ./core/restoring
+import ./core/saving { Baseline }
 import ./core/slots
 import ./core/sorting { SortList }
 import ./core/targets { Spot }
@@ -221,7 +222,7 @@ pub fn Header.show(edit self, id: Str) fails Refusal {
 
 // Returns what the user has chosen, to be saved.
 pub fn Header.preferences(self) -> Preferences {
-  preferences.current(@grid.catalog, @baseline, @grid.slots, @sort.keys)
+  saving.current(@grid.catalog, @baseline, @grid.slots, @sort.keys)
 }
 
 // Replaces the user's choices with saved ones, which may be for other columns than these. An empty

@@ -189,3 +189,13 @@ pub fn Catalog.block(self, column: Size, fence: Node?) -> Size {
   inside = @paths[column][(fence.map(group => group.depth + 1) else 0)..]
   inside.first_where(node => @nodes[node].is_inseparable) else panic("a path ends at its column")
 }
+
+// Returns the outermost blocks that have a column which can't move, and so can't change region.
+pub fn Catalog.held_blocks(self) -> Set<Size> {
+  var held = Set<Size>()
+  for number, column in @columns {
+    if not column.can_move { held.add(@block(number, none)) }
+  }
+
+  held
+}

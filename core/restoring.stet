@@ -15,6 +15,23 @@ pub fn restored_sort(catalog: Catalog, preferences: Preferences) -> SortList {
 
 pub fn restored_slots(catalog: Catalog, preferences: Preferences) -> List<Slot> {
   saved = by_column(catalog, preferences)
+  var slots = gathered(catalog, ordered_slots(catalog, preferences, saved))
+
+  // A hidden column's group may have gained a visible column since its neighbor was chosen.
+  for at, kin in closer_kin(catalog, slots) {
+    if kin is not none and saved[slots[at].column].is_apart != true { slots[at].neighbor = kin }
+  }
+
+  slots
+}
+
+// Returns the slots in the user's order, in which an inseparable group may still be in pieces.
+// `saved` has each column's preference.
+pub fn ordered_slots(
+  catalog: Catalog,
+  preferences: Preferences,
+  saved: [ColumnPreference],
+) -> List<Slot> {
   var slots = List.filled_by(saved.size, column => restored_slot(catalog, column, saved[column]))
 
   // The user's visible columns may all have left the table.
@@ -33,16 +50,9 @@ pub fn restored_slots(catalog: Catalog, preferences: Preferences) -> List<Slot> 
     )
   }
 
-  slots = gathered(catalog, Region.all.flat_map(region => {
+  Region.all.flat_map(region => {
     in_order(catalog, slots.filter(slot => slot.region == region), ranks)
-  }))
-
-  // A hidden column's group may have gained a visible column since its neighbor was chosen.
-  for at, kin in closer_kin(catalog, slots) {
-    if kin is not none and saved[slots[at].column].is_apart != true { slots[at].neighbor = kin }
-  }
-
-  slots
+  })
 }
 
 fn restored_slot(catalog: Catalog, number: Size, saved: ColumnPreference) -> Slot {
@@ -88,13 +98,10 @@ fn join_groups(catalog: Catalog, edit slots: List<Slot>, is_new: fn(Size) -> Boo
   if slots.all(slot => slot.region == catalog.columns[slot.column].region) { return }
 
   var shifts = List.filled(catalog.nodes.size, Shift.no_old_columns)
-  var can_move = List.filled(catalog.nodes.size, true)
   for slot in slots {
-    column = catalog.columns[slot.column]
-    if not column.can_move { can_move[catalog.block(slot.column, none)] = false }
     if is_new(slot.column) { continue }
 
-    own = Shift.all(from: column.region, to: slot.region)
+    own = Shift.all(from: catalog.columns[slot.column].region, to: slot.region)
     for node in catalog.paths[slot.column] {
       shifts[node] = if shifts[node] == :no_old_columns or shifts[node] == own {
         own
@@ -104,8 +111,9 @@ fn join_groups(catalog: Catalog, edit slots: List<Slot>, is_new: fn(Size) -> Boo
     }
   }
 
+  held = catalog.held_blocks()
   for edit slot in slots {
-    if not is_new(slot.column) or not can_move[catalog.block(slot.column, none)] { continue }
+    if not is_new(slot.column) or held.has(catalog.block(slot.column, none)) { continue }
     group =
       catalog.paths[slot.column].last_where(node => shifts[node] != :no_old_columns) else continue
     if shifts[group] is :all(from, to) and from == catalog.columns[slot.column].region {

@@ -1,8 +1,10 @@
 // Checks on random tables that what the user chose survives changes to the description.
 
 import random { Rng }
-import tableheader { Column, Header, SortKey }
-import ./world { Table, chance, options, pick, random_step, random_table, reload, take_step }
+import tableheader { Column, ColumnPreference, Header, Preferences, Region, SortKey }
+import ./world {
+  Step, Table, chance, options, pick, random_step, random_table, reload, take_step, used_header,
+}
 
 // A plain record of the user's choices, which knows nothing of any description.
 data Choices {
@@ -78,5 +80,94 @@ test "widths, hidden columns and the sort are as the user left them, where allow
     before = header
     use_for_a_while(edit rng, table, edit header)
     choices.note(table, before, header)
+  }
+}
+
+fn places(header: Header) -> List<(Text, Region)> {
+  header.columns().map(state => (state.id, state.region))
+}
+
+fn rearranged(edit rng: Rng, table: Table) -> Header {
+  var header = used_header(edit rng, table)
+  for _ in 0..3 {
+    id = pick(edit rng, table.columns.keys())
+    _ = take_step(edit header, :freeze(id, pick(edit rng, Region.all)))
+  }
+
+  header
+}
+
+test "the order and the regions outlast any descriptions in which nothing is moved" (seed: u64) {
+  var rng = random.new(seed)
+  home = random_table(edit rng)
+  before = rearranged(edit rng, home)
+  var header = copy before
+  for _ in 0..4 {
+    away = random_table(edit rng)
+    header.set_columns(away.items)
+    for _ in 0..4 {
+      id = pick(edit rng, away.columns.keys())
+      _ = take_step(edit header, pick(edit rng, [Step.hide(id), :show(id), :resize(id, 9)]))
+
+      var reloaded = copy header
+      reload(edit reloaded)
+      expect reloaded.columns() == header.columns()
+    }
+  }
+
+  header.set_columns(home.items)
+  expect places(header) == places(before)
+}
+
+test "a resize saves nothing but its width, whatever the description overrules" (seed: u64) {
+  var rng = random.new(seed)
+  var header = rearranged(edit rng, random_table(edit rng))
+  var resized = copy header
+  for _ in 0..6 {
+    table = random_table(edit rng)
+    header.set_columns(table.items)
+    resized.set_columns(table.items)
+    _ = take_step(edit resized, :resize(pick(edit rng, table.columns.keys()), rng.below(30)))
+    expect without_widths(resized.preferences()) == without_widths(header.preferences())
+  }
+}
+
+fn without_widths(saved: Preferences) -> Preferences {
+  columns = saved.columns
+    .map(column => ColumnPreference { ..column, width: none })
+    .filter(column => column != (ColumnPreference { id: column.id }))
+  Preferences { ..saved, columns: columns.sorted_by(column => column.id) }
+}
+
+test "columns that leave or can't move get their regions back, even after other moves" (seed: u64) {
+  var rng = random.new(seed)
+  home = random_table(edit rng)
+  var header = rearranged(edit rng, home)
+  away = home.changed(column => {
+    if chance(edit rng, 4) { return none }
+    Column { ..column, can_move: column.can_move and not chance(edit rng, 5) }
+  })
+
+  if away.columns.is_empty() { return }
+  free = away.columns.keys().filter(id => not away.is_held(id))
+
+  before = places(header)
+  header.set_columns(away.items)
+  expect places(header).filter(place => free.has(place.0))
+    == before.filter(place => free.has(place.0))
+
+  for _ in 0..20 { _ = take_step(edit header, random_step(edit rng, away)) }
+  chosen = places(header).filter(((id, _)) => free.has(id) and not home.is_held(id))
+  header.set_columns(home.items)
+  expect places(header).filter(place => chosen.has(place)) == chosen
+
+  // The rest are where they were, unless the user could move a column that they're inseparable
+  // from.
+  for (id, region) in before {
+    // One that left from its described region returns as a new one, which rules.tests covers.
+    if not away.columns.has(id) and region == home.columns[id].region { continue }
+    if free.all(other => not home.is_in(other, home.block_of(id))) {
+      expect places(header).has((id, region))
+    }
   }
 }

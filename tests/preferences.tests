@@ -1,6 +1,7 @@
 import json
 import tableheader { Column, Header, Item, Pointer, Preferences }
 import ./describe { column, frozen, group, inseparable, order, sorting }
+import ./world { Step, take_step }
 
 fn columns(ids: Str) -> List<Item> { ids.words().map(id => column(id)) }
 fn plain(ids: Str) -> Header { Header.new(columns(ids), 1000) }
@@ -116,6 +117,42 @@ test "new limits win over preferences, which apply again when the limits are lif
   expect width_of(header, "c") == 90
   header.set_columns(columns("a b c d"))
   expect header.frame() == customized().frame()
+}
+
+test "a column that couldn't move for a while is frozen again, though something else has changed" {
+  var header = plain("a b c d")
+  for id in ["a", "b"] { header.freeze(id, :left) }
+  header.set_columns(columns("b c d") + [Item.column(Column { id: "a", can_move: false })])
+
+  // A move saves the order as it's seen, in which a comes after b.
+  (step, expected) = each(
+    (Step.resize("c", 50), "a b | c d |"),
+    (Step.hide("c"), "a b | d |"),
+    (Step.move("c", true, "d"), "b a | d c |"),
+  )
+
+  expect take_step(edit header, step) is none
+  header.set_columns(columns("a b c d"))
+  expect order(header) == expected
+}
+
+test "a group that was inseparable for a while is split as before, unless something was moved" {
+  var header = plain("a b c d")
+  header.move("b", :after("d"))
+  header.freeze("c", :right)
+  header.set_columns([inseparable("K", columns("a b c")), column("d")])
+  header.hide("a")
+  header.set_columns(columns("a b c d"))
+  expect order(header) == "| d b | c"
+}
+
+test "a column that returns isn't cut off from its group by one that came meanwhile" {
+  var header = Header.new([column("a"), group("G", columns("b c")), column("d")], 1000)
+  header.move("d", :before("a"))
+  header.set_columns(columns("a n") + [group("G", columns("c")), column("d")])
+  header.hide("d")
+  header.set_columns(columns("a n") + [group("G", columns("b c")), column("d")])
+  expect order(header) == "| a n b c |"
 }
 
 test "if only hidden columns are left, the first is shown" {

@@ -24,12 +24,6 @@ fn split_groups(table: Table, states: [ColumnState]) -> List<Text> {
   table.groups.filter(group => not table.is_whole(group, states))
 }
 
-// Whether a column can't move, or is inseparable from one that can't.
-fn is_held(table: Table, id: Str) -> Bool {
-  block = table.paths[id].first_where(group => table.inseparable.has(group)) else Text(id)
-  table.columns.any((other, column) => not column.can_move and table.is_in(other, block))
-}
-
 // Takes random steps, but none that splits a group on the screen. After each, it expects that no
 // group would be split if everything that can move were shown.
 fn play(edit rng: Rng, table: Table, edit header: Header) {
@@ -43,7 +37,7 @@ fn play(edit rng: Rng, table: Table, edit header: Header) {
     header = after
     if chance(edit rng, 8) { reload(edit header) }
 
-    free = header.columns().filter(state => not is_held(table, state.id))
+    free = header.columns().filter(state => not table.is_held(state.id))
     expect split_groups(table, free) == []
   }
 }

@@ -27,6 +27,16 @@ pub data Table {
 
 pub fn Table.is_in(self, column: Str, id: Str) -> Bool { @paths[column].any(each => each == id) }
 
+// Returns a column's outermost inseparable group, or else the column.
+pub fn Table.block_of(self, column: Str) -> Text {
+  @paths[column].first_where(group => @inseparable.has(group)) else Text(column)
+}
+
+// Whether a column can't move, or is inseparable from one that can't.
+pub fn Table.is_held(self, id: Str) -> Bool {
+  @columns.any((other, column) => not column.can_move and @is_in(other, @block_of(id)))
+}
+
 // Returns the same table with each column changed, or left out if `change` returns none.
 pub fn Table.changed(self, change: fn(Column) -> Column?) -> Table {
   columns = Map.of(@columns.values().filter_map(each => change(each)), each => (each.id, each))

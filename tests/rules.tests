@@ -164,6 +164,20 @@ test "a restored header is the same, and goes on behaving the same" (seed: u64) 
   }
 }
 
+fn plainly_moved(
+  table: Table,
+  states: [ColumnState],
+  id: Str,
+  gap: Int,
+  region: Region,
+) -> List<ColumnState> {
+  states[..gap].filter(state => not table.is_in(state.id, id))
+    + states
+      .filter(state => table.is_in(state.id, id))
+      .map(state => ColumnState { ..state, region })
+    + states[gap..].filter(state => not table.is_in(state.id, id))
+}
+
 test "a move does what it would to a plain list, and is refused only for a reason" (seed: u64) {
   var rng = random.new(seed)
   table = random_table(edit rng)
@@ -185,10 +199,7 @@ test "a move does what it would to a plain list, and is refused only for a reaso
     }
 
     at = anchor else continue
-    gap = if is_after { at + 1 } else { at }
-    after = before[..gap].filter(state => not table.is_in(state.id, id))
-      + moving.map(state => ColumnState { ..state, region: before[at].region })
-      + before[gap..].filter(state => not table.is_in(state.id, id))
+    after = plainly_moved(table, before, id, if is_after { at + 1 } else { at }, before[at].region)
     has_no_room =
       freezes_more(before, after) and frozen_width(after) + options.min_scroll_width > width
 
@@ -224,6 +235,80 @@ test "a drag never sorts or splits a group, and its marker says what the drop wi
         expect outcome == :moved(move.id) and visible(header) != visible(before)
       }
     }
+  }
+}
+
+// One side of a visible column. It's drawn at x, or at the end of its pane if it's out of sight.
+data Edge { gap: Int, position: Int, x: Int, pane: Region }
+
+fn edges_of(states: [ColumnState], frame: Frame, width: Int) -> List<Edge> {
+  pixels = pixels_of(states, frame)
+  var edges = List<Edge>(), start = 0
+  for position, state in states {
+    pane = pixels[start].0
+    for (gap, offset) in [(Int(position), start), (position + 1, start + state.width)] {
+      x = match pane {
+        :left => offset
+        :scrolling => (offset - frame.scroll).clamp(frame.left_width, width - frame.right_width)
+        :right => offset + width - pixels.size
+      }
+
+      edges.push(Edge { gap, position, x, pane })
+    }
+
+    start += state.width
+  }
+
+  edges
+}
+
+test "what's dropped lands at the marker, which is as near the pointer as it may be" (seed: u64) {
+  var rng = random.new(seed)
+  table = random_table(edit rng)
+  var header = used_header(edit rng, table)
+  for _ in 0..40 {
+    width = 15 + rng.below(45)
+    header.set_width(width)
+    _ = header.handle(:press(Pointer { x: rng.below(width), y: rng.below(8) }))
+    pointer = Pointer { x: rng.below(width + 10) - 5, y: 20 }
+    _ = header.handle(:drag(pointer))
+    header.scroll_to(rng.below(40))
+    before = visible(header)
+    frame = header.frame()
+    :moved(id) = header.handle(:release(pointer)) else continue
+
+    marker = frame.drag?.marker else panic("a move has a marker")
+    edges = edges_of(before, frame, width)
+    landings = edges.filter(edge => {
+      edge.x == marker.x
+        and visible(header)
+          == plainly_moved(table, before, id, edge.gap, before[edge.position].region)
+    })
+
+    expect not landings.is_empty()
+
+    // Many edges may be out of sight at one x, so it also has to be an edge of a cell under the
+    // pointer, unless that's outside the inseparable group that it's in.
+    under = frame.cells.filter(cell => 0 <= pointer.x - cell.visible_x < cell.visible_width)
+    column = under.last() else continue
+    moving = before.filter(state => table.is_in(state.id, id))
+    is_fenced_out = table.inseparable.any(group => {
+      table.is_in(moving[0].id, group)
+        and before.count(state => table.is_in(state.id, group)) > moving.size
+        and not table.is_in(column.id, group)
+    })
+
+    if is_fenced_out { continue }
+
+    // A column passes a group in one step only if that's inseparable.
+    is_column = table.columns.has(id) and table.block_of(id) == id
+    gaps = under
+      .filter(cell => not is_column or cell.id == table.block_of(column.id))
+      .map(
+        cell => cell.column
+          + if 2 * (pointer.x - cell.x) < cell.width { 0 } else { cell.column_span }
+      )
+    expect landings.any(edge => gaps.has(edge.gap) and edge.pane == column.region)
   }
 }
 

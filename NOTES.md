@@ -1,6 +1,7 @@
 # Notes
 
 ## Open questions about the spec
+- **Should a move be refused where rules 2 and 8 can't both be kept?** Say that Q2 has an inseparable pair, Jun and Jul. Both are hidden, and Jun can't move. Freeze Q2: Jun stays, so by rule 2 Jul does, and showing Jul splits Q2. Rule 8 excuses only Jun. We accept the freeze, as the rules on hiding say. The only other way is to refuse to move Q2 while none of what holds it back can be seen.
 - **Has a column been "moved away from its group" if it was cut off by moving something else?** We say yes, since the order looks the same either way. Put Total between Jan and Feb, and hide Jan. Its old neighbor is then Store, so by rule 4 it stays with Store when Q1 moves, even if Total has left by then.
 
 ## Rules that must always hold

@@ -135,6 +135,20 @@ test "a move within a group doesn't displace a hidden column that can't move" {
   expect order(header) == "| Store Jan Feb Mar May Apr Jun Total |"
 }
 
+test "a hidden column that can't move keeps back only those that are inseparable from it" {
+  late = [Item.column(Column { id: "Jun", can_move: false }), column("Jul")]
+  (added, expected) = each(
+    (group("Late", late), "Apr May Jul | Store Jan Feb Mar Total |"),
+    (inseparable("Late", late), "Apr May | Store Jan Feb Mar Jul Total |"),
+  )
+
+  var header = Header.new(quarters([added]), 2000)
+  header.hide("Late")
+  header.freeze("Q2", :left)
+  header.show("Jul")
+  expect order(header) == expected
+}
+
 // Returns a header in which only May has come back since Q2 was hidden.
 fn without_april() -> Header {
   var header = sales()

@@ -2,10 +2,8 @@
 
 import random
 import tableheader { ColumnState, Frame, Header, Pointer, Preferences, Region }
-import ./world { Table, chance, options, pick, random_step, random_table, take_step, used_header }
-
-fn visible(header: Header) -> List<ColumnState> {
-  header.columns().filter(state => not state.is_hidden)
+import ./world {
+  Table, chance, options, pick, random_step, random_table, take_step, used_header, visible,
 }
 
 fn width_in(states: [ColumnState], region: Region) -> Int {

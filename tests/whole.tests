@@ -2,7 +2,9 @@
 
 import random { Rng }
 import tableheader { Column, ColumnState, Header, Region }
-import ./world { Step, Table, chance, options, pick, random_step, random_table, reload, take_step }
+import ./world {
+  Step, Table, chance, options, pick, random_step, random_table, reload, take_step, visible,
+}
 
 // Returns a table in which each group starts in one region.
 fn whole_table(edit rng: Rng) -> Table {
@@ -24,21 +26,38 @@ fn split_groups(table: Table, states: [ColumnState]) -> List<Text> {
   table.groups.filter(group => not table.is_whole(group, states))
 }
 
-// Takes random steps, but none that splits a group on the screen. After each, it expects that no
-// group would be split if everything that can move were shown.
+// Returns the hidden columns that can't move. If all of an inseparable group around one is hidden,
+// the rest have to stay with it, as NOTES.md explains.
+fn unable_to_follow(table: Table, header: Header) -> List<Text> {
+  states = header.columns()
+  (table.columns.keys() + table.inseparable).flat_map(block => {
+    members = states.filter(state => table.is_in(state.id, block))
+    is_stuck = members.all(state => state.is_hidden)
+      and members.any(state => not table.columns[state.id].can_move)
+    members.filter(_ => is_stuck).map(state => state.id)
+  })
+}
+
+// Takes random steps, but no move or freeze that splits a group on the screen. After each, it
+// expects that no group would be split if everything that can follow it were shown.
 fn play(edit rng: Rng, table: Table, edit header: Header) {
   for _ in 0..60 {
     var after = copy header
-    _ = take_step(edit after, busy_step(edit rng, table))
-    if not split_groups(table, after.columns().filter(state => not state.is_hidden)).is_empty() {
-      continue
+    step = busy_step(edit rng, table)
+    _ = take_step(edit after, step)
+    if chance(edit rng, 8) { reload(edit after) }
+
+    excused = unable_to_follow(table, after)
+    split = split_groups(table, after.columns().filter(state => not excused.has(state.id)))
+    may_split = match step {
+      :show(id) => unable_to_follow(table, header).any(column => table.is_in(column, id))
+      :move(_, _, _) | :freeze(_, _) | :event(_) =>
+        not split_groups(table, visible(after)).is_empty()
+      else => false
     }
 
-    header = after
-    if chance(edit rng, 8) { reload(edit header) }
-
-    free = header.columns().filter(state => not table.is_held(state.id))
-    expect split_groups(table, free) == []
+    expect may_split or split == []
+    if split.is_empty() { header = after }
   }
 }
 
@@ -55,6 +74,40 @@ test "if no move splits a group on the screen, showing a column splits none" (se
   expect header.columns() == places
 }
 
+test "that holds with many columns that can't move" (seed: u64) {
+  var rng = random.new(seed)
+  table =
+    whole_table(edit rng).changed(column => Column { ..column, can_move: not chance(edit rng, 4) })
+  var header = Header.new(table.items, 60, options)
+  play(edit rng, table, edit header)
+}
+
+test "a column that can't move isn't cut off from a visible group by moving others" (seed: u64) {
+  var rng = random.new(seed)
+  table =
+    whole_table(edit rng).changed(column => Column { ..column, can_move: not chance(edit rng, 4) })
+  var header = Header.new(table.items, 60, options)
+  var intact = copy table.groups
+  for _ in 0..60 {
+    intact.retain(group => table.is_whole(group, header.columns()))
+    step = busy_step(edit rng, table)
+    _ = take_step(edit header, step)
+    :move(id, _, _) | :freeze(id, _) = step else continue
+
+    excused = unable_to_follow(table, header)
+    moved = table.columns.keys().filter(column => table.is_in(column, id))
+    for group in intact {
+      if moved.any(column => table.is_in(column, group)) { continue }
+      if not visible(header).any(state => table.is_in(state.id, group)) { continue }
+      if table.is_whole(group, visible(header)) {
+        counted = header.columns()
+          .filter(state => table.is_in(state.id, group) or not excused.has(state.id))
+        expect table.is_whole(group, counted)
+      }
+    }
+  }
+}
+
 test "a group stays whole until it's split on the screen, whatever befalls the others" (seed: u64) {
   var rng = random.new(seed)
   table = random_table(edit rng).changed(column => Column { ..column, can_move: true })
@@ -62,9 +115,7 @@ test "a group stays whole until it's split on the screen, whatever befalls the o
   var intact = table.groups.filter(group => table.is_whole(group, header.columns()))
   for _ in 0..60 {
     _ = take_step(edit header, busy_step(edit rng, table))
-    intact.retain(
-      group => table.is_whole(group, header.columns().filter(state => not state.is_hidden))
-    )
+    intact.retain(group => table.is_whole(group, visible(header)))
     expect intact.filter(group => not table.is_whole(group, header.columns())) == []
   }
 }

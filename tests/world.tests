@@ -200,3 +200,7 @@ pub fn used_header(edit rng: Rng, table: Table) -> Header {
 pub fn reload(edit header: Header) {
   header.restore(json.decode<Preferences>(json.encode(header.preferences())))
 }
+
+pub fn visible(header: Header) -> List<ColumnState> {
+  header.columns().filter(state => not state.is_hidden)
+}

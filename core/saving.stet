@@ -19,27 +19,31 @@ pub fn current(
 ) -> Preferences {
   var now = baseline.preferences
   if sort != baseline.sort { now.sort = copy sort }
-  if slots == baseline.slots { return with_joined_regions(catalog, now, slots) }
+  if slots == baseline.slots { return with_new_columns(catalog, baseline, now, slots) }
 
   change = change_between(baseline.slots, slots)
-  saved = updated(catalog, baseline, slots, change)
-  now.columns.retain(preference => catalog.find_column(preference.id) is none)
+  store_columns(catalog, edit now, updated(catalog, baseline, slots, change), slots)
+  if change != :places { return with_new_columns(catalog, baseline, now, slots) }
+
+  // After a move, an absent column's old place might be far from its group, so it's forgotten.
+  now.order = slots.map(slot => catalog.columns[slot.column].id)
+  now
+}
+
+// Replaces the preferences of the catalog's columns, and leaves those of absent ones.
+fn store_columns(
+  catalog: Catalog,
+  edit preferences: Preferences,
+  saved: [ColumnPreference],
+  slots: [Slot],
+) {
+  preferences.columns.retain(preference => catalog.find_column(preference.id) is none)
   for slot in slots {
     preference = saved[slot.column]
-    if preference != (ColumnPreference { id: preference.id }) { now.columns.push(preference) }
-  }
-
-  match change {
-    :widths => return with_joined_regions(catalog, now, slots)
-    // A new column's place depends on the hidden ones, so it may have to be saved to stay as it is.
-    :visibility => if would_shift(catalog, now, slots) {
-      now.order = with_new_columns(catalog, baseline.preferences)
+    if preference != (ColumnPreference { id: preference.id }) {
+      preferences.columns.push(preference)
     }
-    // After a move, an absent column's old place might be far from its group, so it's forgotten.
-    :places => now.order = slots.map(slot => catalog.columns[slot.column].id)
   }
-
-  now
 }
 
 // The most that the user has changed. Each case may include the ones before it.
@@ -70,13 +74,7 @@ fn updated(
   }
 
   if change == :widths { return saved }
-  if change == :places {
-    note_regions(catalog, edit saved, slots)
-  } else {
-    ranks = ranks_of(catalog, baseline.preferences)
-    note_regions(catalog, edit saved, slots.filter(slot => ranks[slot.column] is none))
-  }
-
+  if change == :places { note_regions(catalog, edit saved, slots) }
   note_hiding(catalog, edit saved, restored, slots, change)
   saved
 }
@@ -119,37 +117,43 @@ fn note_hiding(
   }
 }
 
-// Saves the region of each new column that joined its group away from where it was described, so
-// that it stays there if the columns that it joined leave the table.
-fn with_joined_regions(
+// Saves where the columns that the saved order lacks have been put, so that they stay there if the
+// ones that they joined leave the table.
+fn with_new_columns(
   catalog: Catalog,
-  take preferences: Preferences,
+  baseline: Baseline,
+  take now: Preferences,
   slots: [Slot],
 ) -> Preferences {
-  away = slots.filter(slot => slot.region != catalog.columns[slot.column].region)
-  if away.is_empty() { return preferences }
+  if now.order.is_empty() { return now }
+  ranks = ranks_of(catalog, now)
+  added = slots.filter(slot => ranks[slot.column] is none)
+  if added.is_empty() { return now }
 
-  ranks = ranks_of(catalog, preferences)
-  saved = by_column(catalog, preferences)
-  joined = away
-    .filter(slot => ranks[slot.column] is none and saved[slot.column].region is none)
-    .map(slot => ColumnPreference { ..saved[slot.column], region: slot.region })
-  ids = Set.of(joined.map(preference => preference.id))
-  preferences.columns.retain(preference => not ids.has(preference.id))
-  preferences.columns.append(joined)
-  preferences
+  var saved = by_column(catalog, now)
+  note_regions(catalog, edit saved, added)
+  store_columns(catalog, edit now, saved, slots)
+
+  // An absent column may return to a group that a new one would then cut. So while there are any,
+  // the new ones' places are left open, unless the user's hiding or showing depends on them.
+  has_absent = now.order.size + added.size > slots.size
+  is_needed = has_absent
+    and change_between(baseline.slots, slots) == :visibility
+    and (is_tied_to_new(slots, ranks) or places(restored_slots(catalog, now)) != places(slots))
+  if is_needed or not has_absent { now.order = full_order(catalog, baseline.preferences) }
+  now
 }
 
-// Whether restoring these preferences would put a new column somewhere else than it is.
-fn would_shift(catalog: Catalog, preferences: Preferences, slots: [Slot]) -> Bool {
-  not preferences.order.is_empty()
-    and ranks_of(catalog, preferences).has(none)
-    and places(restored_slots(catalog, preferences)) != places(slots)
+// Whether a new column is hidden beside a neighbor, or is the neighbor of one that is.
+fn is_tied_to_new(slots: [Slot], ranks: [Size?]) -> Bool {
+  slots.any(
+    slot => slot.neighbor is some(other) and (ranks[slot.column] is none or ranks[other] is none)
+  )
 }
 
 // Returns the saved order, with each new column where these preferences put it. The others are left
 // as they are, even if they're absent or today's limits have displaced them.
-fn with_new_columns(catalog: Catalog, preferences: Preferences) -> List<Text> {
+fn full_order(catalog: Catalog, preferences: Preferences) -> List<Text> {
   ranks = ranks_of(catalog, preferences)
   var gaps = List.filled(preferences.order.size + 1, List<Text>())
   for run in ordered_slots(catalog, preferences, by_column(catalog, preferences))

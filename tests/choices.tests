@@ -119,6 +119,23 @@ test "the order and the regions outlast any descriptions in which nothing is mov
   expect places(header) == places(before)
 }
 
+test "once the user has an order, new columns keep their places when others leave" (seed: u64) {
+  var rng = random.new(seed)
+  whole = random_table(edit rng).changed(column => Column { ..column, can_move: true })
+  earlier = whole.changed(column => if chance(edit rng, 3) { none } else { column })
+  if earlier.columns.is_empty() { return }
+  var header = rearranged(edit rng, earlier)
+  if header.preferences().order.is_empty() { return }
+
+  header.set_columns(whole.items)
+  before = places(header)
+  for _ in 0..4 {
+    later = whole.changed(column => if chance(edit rng, 3) { none } else { column })
+    header.set_columns(later.items)
+    expect places(header) == before.filter(place => later.columns.has(place.0))
+  }
+}
+
 test "a resize saves nothing but its width, whatever the description overrules" (seed: u64) {
   var rng = random.new(seed)
   var header = rearranged(edit rng, random_table(edit rng))

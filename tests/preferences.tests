@@ -56,6 +56,14 @@ test "a new column goes beside the one that it's described after" {
   expect order(header) == "d | c o p m a n |"
 }
 
+test "a new column stays where it is when the one that it was put beside leaves" {
+  var header = plain("a b c")
+  header.move("a", :after("c"))
+  header.set_columns(columns("a b n c"))
+  header.set_columns(columns("a n c"))
+  expect order(header) == "| n c a |"
+}
+
 test "a new column joins its own group, and doesn't cut another" {
   var header = Header.new([column("a"), group("G", columns("b c"))], 1000)
   header.move("b", :after("c"))

@@ -2,6 +2,7 @@
 
 ## Open questions about the spec
 - **Should a move be refused where rules 2 and 8 can't both be kept?** Say that Q2 has an inseparable pair, Jun and Jul. Both are hidden, and Jun can't move. Freeze Q2: Jun stays, so by rule 2 Jul does, and showing Jul splits Q2. Rule 8 excuses only Jun. We accept the freeze, as the rules on hiding say. The only other way is to refuse to move Q2 while none of what holds it back can be seen.
+- **Does rule 4 hold against a new description?** We say that a column's described or saved place wins. Hide Store, move nothing, and describe City after it. Store then returns before City, and not beside Jan. Nor does a hidden column follow a neighbor that a new default or limit takes elsewhere. It takes the column that's now beside it.
 - **Has a column been "moved away from its group" if it was cut off by moving something else?** We say yes, since the order looks the same either way. Put Total between Jan and Feb, and hide Jan. Its old neighbor is then Store, so by rule 4 it stays with Store when Q1 moves, even if Total has left by then.
 
 ## Rules that must always hold
@@ -43,16 +44,18 @@
 - The last visible column can't be hidden. Showing is never refused for lack of room.
 - A hidden column that stood outside its neighbor's group stays outside, at every depth, and returns beside the group on its old side. It still follows the same neighbor if that one later leaves the group.
 - One that stood inside another group returns inside it, unless a move has since left it beyond all of that group's columns.
-- A group that's moved or frozen takes its hidden columns along, except one that can't move or that the user had moved away from it. So a column of the group that's shown or added next to them replaces any neighbor outside it.
+- A group that's moved or frozen takes its hidden columns along, except one that can't move or that the user had moved away from it. So a column of the group that's shown next to them, or that a new description leaves there, replaces any neighbor outside it.
 - A hidden column that can't move is left where it was, along with any that are inseparable from it.
 - If its neighbor is hidden too, it follows that one's neighbor. If a column returns between the two, that's its new neighbor, unless others of the same group were between them already.
+- Where groups are split, a hidden column may have to give up its neighbor for the column beside it. That happens if the group that it stood outside closes around it, if its hidden neighbor has to stay outside a group that it's in, or if it and its neighbor alternate with another such pair.
 - A column that was the last visible one in its region stays there, and takes the next to arrive as its neighbor.
 
 **Preferences**
 - Only what the user changed is saved, so new defaults apply to the rest. Once anything is moved or frozen, the whole order is saved.
 - New limits win over preferences. A group that becomes inseparable is gathered at its first column.
 - When a limit is lifted, what it overruled applies again, whatever else the user changed meanwhile. But a move or a freeze saves the whole order as it's seen, with any gathered group as it is, and sorting saves the whole sort list.
-- A new column goes beside its described neighbor, preferring one in its own group. If there's a saved order, it joins that. But while any column of that order is out of the table, its place stays open until the next move or freeze, or until hiding or showing depends on it.
+- A new column goes beside its described neighbor, preferring one in its own group. If there's a saved order, it parts no hidden column from its neighbor, unless its own group is between them.
+- A new column's place is added to a saved order. But while any column of that order is out of the table, its place stays open until the next move or freeze, or until hiding or showing depends on it.
 - It starts in its described region, with one exception. Take its innermost group that has old columns, hidden or not. If they're described in that region too, and the user has put them all in one other, it joins them, and is then saved as being there. It doesn't if it can't move, or is inseparable from a column that can't.
 - A column that leaves the table keeps its settings until a reset. Its place is forgotten if the user moves or freezes something meanwhile, and its sort if they sort.
 - If preferences would hide every column, the first that's described as visible is shown. It's still saved as hidden, until the user shows another.

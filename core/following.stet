@@ -104,8 +104,7 @@ fn retied(catalog: Catalog, ties: [Tie?], slot: Slot, tie: Tie) -> Slot {
   keeps_neighbor = slot.neighbor is some(neighbor)
     and ties[neighbor] is some(other)
     and other.leader == tie.leader
-    and other.side == tie.side
-    and other.row >= tie.row
+    and (other.row > tie.row or (other.row == tie.row and other.side == tie.side))
   group = catalog.paths[tie.leader][..tie.row].last()
   is_intruder = group is some(node) and not catalog.nodes[node].has(slot.column)
   Slot {

@@ -3,7 +3,8 @@
 import random { Rng }
 import tableheader { Column, ColumnPreference, Header, Preferences, Region, SortKey }
 import ./world {
-  Step, Table, chance, options, pick, random_step, random_table, reload, take_step, used_header,
+  Step, Table, chance, options, pick, places, random_step, random_table, reload, take_step,
+  used_header,
 }
 
 // A plain record of the user's choices, which knows nothing of any description.
@@ -81,10 +82,6 @@ test "widths, hidden columns and the sort are as the user left them, where allow
     use_for_a_while(edit rng, table, edit header)
     choices.note(table, before, header)
   }
-}
-
-fn places(header: Header) -> List<(Text, Region)> {
-  header.columns().map(state => (state.id, state.region))
 }
 
 fn rearranged(edit rng: Rng, table: Table) -> Header {

@@ -81,6 +81,18 @@ test "a hidden column follows a neighbor that leaves its group, at once or by st
     == "| Apr Store Jan Feb Mar May Total |"
 }
 
+test "it still does if that neighbor was hidden during another move" {
+  var header = sales()
+  header.hide("Store")
+  header.move("Jan", :after("Mar"))
+  header.hide("Jan")
+  header.move("Total", :before("Q2"))
+  header.show("Jan")
+  header.move("Jan", :after("Q2"))
+  header.show("Store")
+  expect order(header) == "| Feb Mar Total Apr May Store Jan |"
+}
+
 test "a hidden column isn't caught in a group that's put together again" {
   away = ("May", Place.before("Mar"))
   expect shown_after("Total", [away, ("May", :before("Apr"))])
@@ -290,4 +302,41 @@ test "a new column doesn't come between a hidden one and its neighbor's group" {
   header.set_columns(items)
   header.show("Total")
   expect order(header) == "| Jan Feb Mar Store Apr May Total Note |"
+}
+
+test "a new column doesn't come between a hidden one and the neighbor that it's described before" {
+  var header = sales()
+  header.move("Total", :before("Q2"))
+  header.hide("Store")
+  header.set_columns(columns("Store City") + quarters()[1..])
+  header.show("Store")
+  expect order(header) == "| City Store Jan Feb Mar Total Apr May |"
+}
+
+test "nor between a column of its own group and one that the user put beside that" {
+  var header = sales()
+  header.move("May", :before("Apr"))
+  header.move("Total", :after("May"))
+  header.hide("Total")
+  header.set_columns(quarters(columns("Jun")))
+  header.show("Total")
+  expect order(header) == "| Store Jan Feb Mar May Total Jun Apr |"
+}
+
+test "nor between a hidden one and its own group, if it follows a neighbor outside that" {
+  var header = sales()
+  header.move("Apr", :after("Store"))
+  header.hide("Apr")
+  header.move("Q2", :after("Store"))
+  header.set_columns(columns("Store City") + quarters()[1..])
+  header.show("Apr")
+  expect order(header) == "| Store Apr May City Jan Feb Mar Total |"
+}
+
+test "until something is moved, a new column goes where it's described, whatever is hidden" {
+  var header = sales()
+  header.hide("Store")
+  header.set_columns(columns("Store City") + quarters()[1..])
+  header.show("Store")
+  expect order(header) == "| Store City Jan Feb Mar Apr May Total |"
 }

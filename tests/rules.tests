@@ -310,10 +310,6 @@ test "what's dropped lands at the marker, which is as near the pointer as it may
   }
 }
 
-fn shared_groups(table: Table, a: Str, b: Str) -> Int {
-  table.paths[a].count(group => table.is_in(b, group))
-}
-
 test "whatever is moved or frozen, a hidden column returns beside its old neighbor" (seed: u64) {
   var rng = random.new(seed)
   var table = random_table(edit rng)
@@ -326,16 +322,16 @@ test "whatever is moved or frozen, a hidden column returns beside its old neighb
 
     // These are the offsets to its neighbors, and max_by takes the first in a tie.
     sides = [-1, 1].filter(side => before.get(at + side)?.region == before[at].region)
-    side = sides.max_by(side => shared_groups(table, id, before[at + side].id)) else continue
+    side = sides.max_by(side => table.shared_groups(id, before[at + side].id)) else continue
     neighbor = before[at + side].id
 
     // It belongs inside the groups that the two share. It may also be inside any of the neighbor's
     // that it stood in the midst of.
-    outermost = shared_groups(table, id, neighbor)
+    outermost = table.shared_groups(id, neighbor)
     all = header.columns()
     place = all.find_where(state => state.id == id) else panic("it's in the table")
     beyond = if side < 0 { all[place..] } else { all[..place + 1] }
-    innermost = beyond.map(state => shared_groups(table, state.id, neighbor)).max() else outermost
+    innermost = beyond.map(state => table.shared_groups(state.id, neighbor)).max() else outermost
     if take_step(edit header, :hide(id)) is not none { continue }
 
     for _ in 0..20 {
@@ -364,7 +360,7 @@ test "whatever is moved or frozen, a hidden column returns beside its old neighb
     block = table.paths[neighbor][outermost]
     expect after[min(now, other) + 1..max(now, other)].all(state => table.is_in(state.id, block))
     if after.get(now - side) is some(far) and far.region == after[now].region {
-      expect shared_groups(table, far.id, after[now + side].id) <= innermost
+      expect table.shared_groups(far.id, after[now + side].id) <= innermost
     }
   }
 }

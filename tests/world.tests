@@ -27,6 +27,10 @@ pub data Table {
 
 pub fn Table.is_in(self, column: Str, id: Str) -> Bool { @paths[column].any(each => each == id) }
 
+pub fn Table.shared_groups(self, a: Str, b: Str) -> Int {
+  @paths[a].count(group => @is_in(b, group))
+}
+
 // Returns a column's outermost inseparable group, or else the column.
 pub fn Table.block_of(self, column: Str) -> Text {
   @paths[column].first_where(group => @inseparable.has(group)) else Text(column)
@@ -203,4 +207,8 @@ pub fn reload(edit header: Header) {
 
 pub fn visible(header: Header) -> List<ColumnState> {
   header.columns().filter(state => not state.is_hidden)
+}
+
+pub fn places(header: Header) -> List<(Text, Region)> {
+  header.columns().map(state => (state.id, state.region))
 }

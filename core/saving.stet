@@ -6,6 +6,7 @@ import ./preferences { ColumnPreference, Preferences, by_column, ranks_of }
 import ./restoring { ordered_slots, restored_slots }
 import ./slots { Slot }
 import ./sorting { SortKey }
+import ./ties { kinship }
 
 // The preferences that were last restored, and what came of them. Whatever the user hasn't changed
 // since is saved again as it was, even if today's columns can't honor it.
@@ -155,20 +156,31 @@ fn is_tied_to_new(slots: [Slot], ranks: [Size?]) -> Bool {
 // as they are, even if they're absent or today's limits have displaced them.
 fn full_order(catalog: Catalog, preferences: Preferences) -> List<Text> {
   ranks = ranks_of(catalog, preferences)
+  ordered = ordered_slots(catalog, preferences, by_column(catalog, preferences))
   var gaps = List.filled(preferences.order.size + 1, List<Text>())
-  for run in ordered_slots(catalog, preferences, by_column(catalog, preferences))
-      .chunks_by(slot => slot.region) {
-    var waiting = List<Text>()
-    for slot in run {
-      match ranks[slot.column] {
-        none => waiting.push(catalog.columns[slot.column].id)
-        some(rank) => gaps[rank] = replace(edit waiting, [])
+  for region in ordered.chunks_by(slot => slot.region) {
+    var end = 0
+    for run in region.chunks_by(slot => ranks[slot.column] is none) {
+      first = end
+      end += run.size
+      if ranks[run[0].column] is not none { continue }
+
+      // Any absent columns that were here are left where they'd cut the fewest groups.
+      cuts = List.filled_by(run.size + 1, i => {
+        region.get(first + i).map(slot => kinship(catalog, slot, region.get(first + i - 1))) else 0
+      })
+
+      seam = cuts.find_min_by(count => count) else panic("a run has a gap at each end")
+      after = rank_at(region, first - 1, ranks).map(rank => rank + 1) else 0
+      before = rank_at(region, end, ranks) else preferences.order.size
+      for i, slot in run {
+        gaps[if i < seam { after } else { before }].push(catalog.columns[slot.column].id)
       }
     }
-
-    gaps[preferences.order.size].append(waiting)
   }
 
   for rank, id in preferences.order { gaps[rank].push(id) }
   gaps.flat_map(ids => ids)
 }
+
+fn rank_at(slots: [Slot], at: Int, ranks: [Size?]) -> Size? { ranks[(try slots.get(at)).column] }

@@ -163,6 +163,16 @@ test "a column that returns isn't cut off from its group by one that came meanwh
   expect order(header) == "| a n b c |"
 }
 
+test "nor does it cut off a column that joined a group meanwhile" {
+  var header = Header.new([group("G", columns("a")), column("b"), column("c")], 1000)
+  header.move("c", :before("a"))
+  header.set_columns([group("G", columns("a n")), column("c")])
+  header.hide("n")
+  header.set_columns([group("G", columns("a n")), column("b"), column("c")])
+  header.show("n")
+  expect order(header) == "| c a n b |"
+}
+
 test "if only hidden columns are left, the first is shown" {
   var header = customized()
   header.set_columns(columns("b"))

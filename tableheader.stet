@@ -72,10 +72,16 @@ pub type Header {
   gesture: Gesture = :idle,
   focus: Spot? = none,
 }
+  claim every pub method except [set_columns] { @described() == (old self).described() }
+
+// The columns of the last description that was accepted.
+spec fn Header.described(self) -> [Column] { @grid.catalog.columns }
 
 // Makes a header for a viewport that's `width` pixels wide.
 pub fn Header.new(items: [Item], width: Pixels, options: Options = Options {}) -> Header
     fails BadDescription {
+  claim if succeeds { result.described() == catalog.columns_in(items) }
+
   arranged(Catalog.new(items), Preferences {}, width, options)
 }
 
@@ -85,6 +91,8 @@ fn arranged(
   width: Pixels,
   options: Options,
 ) -> Header {
+  claim result.described() == (old described).columns
+
   sort = restoring.restored_sort(described, saved)
   columns = restoring.restored_slots(described, saved)
   view = Grid.new(described, columns, width, options)
@@ -137,6 +145,15 @@ pub fn Header.hit(self, x: Coordinate, y: Coordinate) -> Hit? {
 
 // Returns all the columns from left to right, with each hidden one where it would return.
 pub fn Header.columns(self) -> List<ColumnState> {
+  // Each described column is there once, with a width that's within its limits.
+  claim is_permutation(result.map(state => state.id), @described().map(column => column.id))
+  claim every state in result {
+    any column in @described() {
+      column.id == state.id and column.min_width <= state.width <= column.max_width
+    }
+  }
+
+  proof slots.has_each_id(@grid.catalog, @grid.slots)
   @grid.slots.map(slot => {
     column = @grid.catalog.columns[slot.column]
     ColumnState {
@@ -232,6 +249,8 @@ pub fn Header.restore(edit self, take saved: Preferences) { @rebuild(@grid.catal
 // Replaces the description, and keeps the user's choices. The sort list may change. If the
 // description is the same as before, this does nothing, and a gesture carries on.
 pub fn Header.set_columns(edit self, items: [Item]) fails BadDescription {
+  claim @described() == if succeeds { catalog.columns_in(items) } else { (old self).described() }
+
   described = Catalog.new(items)
   if described == @grid.catalog { return }
   @gesture.cancel(edit @grid)

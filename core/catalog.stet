@@ -50,6 +50,16 @@ pub data Group {
 
 pub type Item = column(Column) | group(Group)
 
+// Returns a description's columns at every depth, in order.
+pub spec fn columns_in(items: [Item]) -> [Column] { items.flat_map(item => columns_under(item)) }
+
+spec fn columns_under(item: Item) -> [Column] {
+  match item {
+    :column(column) => [column]
+    :group(group) => group.items.flat_map(inner => columns_under(inner))
+  }
+}
+
 // A mistake in a description. Each case holds the id of the column or group.
 pub type BadDescription = repeated_id(Text) | width_outside_limits(Text) | frozen_apart(Text)
 
@@ -88,12 +98,16 @@ pub type Catalog {
 }
 
 pub fn Catalog.new(items: [Item]) -> Catalog fails BadDescription {
+  claim if succeeds { result.columns == columns_in(items) }
+
   var catalog = Catalog {}
   for item in items { catalog.add(item, []) }
   catalog
 }
 
 fn Catalog.add(edit self, item: Item, above: [Size]) fails BadDescription {
+  claim if succeeds { @columns == old @columns + columns_under(item) }
+
   number = @nodes.size
   var path = copy above
   path.push(number)

@@ -1,7 +1,7 @@
 // Where the hidden columns go when visible ones are moved or frozen.
 
 import ./catalog { Catalog }
-import ./slots { Side, Slot }
+import ./slots { Side, Slot, reordered, same_columns, widths_of }
 import ./ties { Tie, kinship, ties_of }
 
 // A hidden column's new place, which is a gap among the visible columns. Within a gap and a region,
@@ -16,13 +16,17 @@ pub fn followed(
   take after: List<Slot>,
   moved: Set<Size>,
 ) -> List<Slot> {
+  claim same_columns(result, old after)
+
   hidden = after.filter(slot => slot.is_hidden)
   if hidden.is_empty() { return after }
 
   // A hidden column's position is the gap that it's in now.
   var shown = List<Slot>(), positions = List<Size>.filled(after.size, 0)
   var unmoved_before: List<Int> = [0]
-  for slot in after {
+  for at, slot in after {
+    invariant shown == after[..at].filter(each => not each.is_hidden)
+
     positions[slot.column] = shown.size
     if slot.is_hidden { continue }
     unmoved_before.push(unmoved_before[shown.size] + if moved.has(slot.column) { 0 } else { 1 })
@@ -49,15 +53,31 @@ pub fn followed(
     }
   }
 
-  merged(shown, hidden.map(slot => {
-    tie = ties[slot.column] else return left_behind(catalog, shown, slot, positions[slot.column])
+  var landings = List<Landing>()
+  landings.reserve(hidden.size)
+  for at, slot in hidden {
+    invariant widths_of(landings.map(landing => landing.slot)) == widths_of(hidden[..at])
+
+    tie = ties[slot.column] else {
+      landings.push(left_behind(catalog, shown, slot, positions[slot.column]))
+      continue
+    }
+
     leader = positions[tie.leader]
-    Landing {
+    landings.push(Landing {
       slot: Slot { ..retied(catalog, ties, slot, tie), region: shown[leader].region },
       gap: edge_of_cell(catalog, shown, leader, tie, edit edges),
       turn: turn_for(tie.side, tie.row, -positions[tie.host]),
-    }
-  }))
+    })
+  }
+
+  spec landed = landings.map(landing => landing.slot)
+  prove widths_of(landed) == widths_of(hidden)
+  prove widths_of(shown + landed) == widths_of(shown + hidden)
+  slots = merged(shown, landings)
+  proof reordered(slots, shown + landed)
+  proof reordered(shown + hidden, after)
+  slots
 }
 
 // Returns the gap at which a tie's cell ends, given the position of its leader. Many columns may
@@ -130,10 +150,16 @@ fn left_behind(catalog: Catalog, shown: [Slot], slot: Slot, gap: Size) -> Landin
 }
 
 fn merged(shown: [Slot], take landings: List<Landing>) -> List<Slot> {
+  claim is_permutation(result, shown + (old landings).map(landing => landing.slot))
+
   landings.sort_by(landing => (landing.gap, Int(landing.slot.region), landing.turn))
+  proof permutation_map(landings, old landings, landing => landing.slot)
   var slots = List<Slot>(), gap = 0
   slots.reserve(shown.size + landings.size)
-  for landing in landings {
+  for at, landing in landings {
+    invariant 0 <= gap <= shown.size
+    invariant is_permutation(slots, shown[..gap] + landings[..at].map(each => each.slot))
+
     slots.extend(shown[gap..landing.gap])
     slots.push(landing.slot)
     gap = landing.gap

@@ -6,7 +6,8 @@ import ./layout { Layout }
 import ./moves { Drop }
 import ./refusal { Refusal }
 import ./slots {
-  Side, Slot, frozen_width, groups_are_together, index_of, region_width, split_group,
+  Side, Slot, columns_are_sound, same_columns, stays_sound, frozen_width, groups_are_together,
+  index_of, region_width, split_group,
 }
 
 pub data Options {
@@ -42,6 +43,8 @@ pub type Grid {
 }
   // The layout is never out of date, so what's proved of it is true of every frame.
   claim @layout == Layout.new(@catalog, @slots, frozen_room(@width, @options))
+  // No column is ever lost, doubled, or given a width outside its limits.
+  claim columns_are_sound(@catalog, @slots)
 
 pub fn Grid.new(
   take catalog: Catalog,
@@ -49,6 +52,8 @@ pub fn Grid.new(
   width: Pixels,
   options: Options,
 ) -> Grid {
+  proved require columns_are_sound(catalog, slots)
+
   hiding.mend_neighbors(catalog, edit slots)
   layout = Layout.new(catalog, slots, frozen_room(width, options))
   Grid { catalog, options, slots, width, layout }
@@ -85,6 +90,8 @@ pub fn Grid.set_width(edit self, width: Pixels) {
 }
 
 fn Grid.arrange(edit self, take slots: List<Slot>) {
+  proved require columns_are_sound(@catalog, slots)
+
   hiding.mend_neighbors(@catalog, edit slots)
   @layout = Layout.new(@catalog, slots, frozen_room(@width, @options))
   @slots = slots
@@ -134,6 +141,8 @@ pub fn Grid.freeze(edit self, node: Node, region: Region) -> Bool fails Refusal 
 
 // Every move and freeze goes through here.
 fn Grid.rearrange(edit self, take proposed: List<Slot>) -> Bool fails Refusal {
+  proved require same_columns(proposed, @slots)
+
   claim if fails { identical(self, old self) }
 
   claim if succeeds and result { groups_are_together(@catalog, @slots) }
@@ -145,6 +154,7 @@ fn Grid.rearrange(edit self, take proposed: List<Slot>) -> Bool fails Refusal {
       and region_width(@slots, :right) <= region_width(old @slots, :right))
 
   if not @would_accept(proposed) { return false }
+  proof stays_sound(@catalog, @slots, proposed)
   @arrange(proposed)
   true
 }

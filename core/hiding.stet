@@ -8,9 +8,11 @@
 
 import ./catalog { Catalog, Node }
 import ./refusal { Refusal }
-import ./slots { Side, Slot }
+import ./slots { Side, Slot, same_places }
 
 pub fn hidden(catalog: Catalog, slots: [Slot], node: Node) -> List<Slot> fails Refusal {
+  claim if succeeds { same_places(result, slots) }
+
   var after = copy slots
   shown = slots.filter(slot => not slot.is_hidden)
   index = index_by_column(slots)
@@ -39,6 +41,8 @@ pub fn hidden(catalog: Catalog, slots: [Slot], node: Node) -> List<Slot> fails R
 }
 
 pub fn shown(catalog: Catalog, slots: [Slot], node: Node) -> List<Slot> {
+  claim same_places(result, slots)
+
   var after = slots.map(slot => {
     if not node.has(slot.column) { return slot }
     Slot { ..slot, is_hidden: false, neighbor: none, inside: none }

@@ -3,18 +3,22 @@
 import ./catalog { Catalog, Node, Region }
 import ./following { followed }
 import ./refusal { Refusal }
-import ./slots { Side, Slot, index_of }
+import ./slots { Side, Slot, index_of, reordered, same_columns, widths_of }
 
 // A place to drop something: on one side of a visible column, and in that column's region.
 pub data Drop { column: Size, side: Side }
 
 // Moves all of a node's visible columns, which brings a split group back together.
 pub fn moved(catalog: Catalog, slots: [Slot], node: Node, drop: Drop) -> List<Slot> fails Refusal {
+  claim if succeeds { same_columns(result, slots) }
+
   whole = moving_whole(catalog, slots, node)
   lifted = lift(catalog, slots, catalog.fence(whole), column => whole.has(column))
   at = index_of(slots, drop.column)
   gap = if drop.side == :left { at } else { at + 1 }
-  after = gathered_at(carried(slots, lifted, slots[at].region), gap, lifted)
+  in_region = carried(slots, lifted, slots[at].region)
+  after = gathered_at(in_region, gap, lifted)
+  proof reordered(after, in_region)
   followed(catalog, slots, after, lifted)
 }
 
@@ -22,10 +26,15 @@ pub fn moved(catalog: Catalog, slots: [Slot], node: Node, drop: Drop) -> List<Sl
 // inseparable group takes the group with it.
 pub fn frozen(catalog: Catalog, slots: [Slot], node: Node, region: Region) -> List<Slot>
     fails Refusal {
+  claim if succeeds { same_columns(result, slots) }
+
   whole = catalog.outermost_block(node)
   elsewhere = Set.of(slots.filter(slot => slot.region != region).map(slot => slot.column))
   lifted = lift(catalog, slots, none, column => whole.has(column) and elsewhere.has(column))
-  after = carried(slots, lifted, region).sorted_by(slot => Int(slot.region))
+  in_region = carried(slots, lifted, region)
+  spec unsorted = in_region
+  after = in_region.sorted_by(slot => Int(slot.region))
+  proof reordered(after, unsorted)
   followed(catalog, slots, after, lifted)
 }
 
@@ -62,6 +71,8 @@ fn lift(catalog: Catalog, slots: [Slot], fence: Node?, is_moving: fn(Size) -> Bo
 
 // Puts the lifted columns in a region.
 fn carried(slots: [Slot], lifted: Set<Size>, region: Region) -> List<Slot> {
+  claim widths_of(result) == widths_of(slots)
+
   slots.map(slot => if lifted.has(slot.column) { Slot { ..slot, region } } else { slot })
 }
 

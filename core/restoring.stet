@@ -4,7 +4,9 @@
 import ./catalog { Catalog, Region, nearest_width }
 import ./hiding { closer_kin }
 import ./preferences { ColumnPreference, Preferences, by_column, ranks_of }
-import ./slots { Side, Slot }
+import ./slots {
+  Side, Slot, columns_are_sound, is_within_limits, reordered, stays_sound, widths_of,
+}
 import ./sorting { SortList }
 
 pub fn restored_sort(catalog: Catalog, preferences: Preferences) -> SortList {
@@ -14,6 +16,8 @@ pub fn restored_sort(catalog: Catalog, preferences: Preferences) -> SortList {
 }
 
 pub fn restored_slots(catalog: Catalog, preferences: Preferences) -> List<Slot> {
+  claim columns_are_sound(catalog, result)
+
   saved = by_column(catalog, preferences)
   var slots = gathered(catalog, ordered_slots(catalog, preferences, saved))
 
@@ -32,7 +36,10 @@ pub fn ordered_slots(
   preferences: Preferences,
   saved: [ColumnPreference],
 ) -> List<Slot> {
-  var slots = List.filled_by(saved.size, column => restored_slot(catalog, column, saved[column]))
+  claim columns_are_sound(catalog, result)
+
+  var slots =
+    List.filled_by(catalog.columns.size, column => restored_slot(catalog, column, saved[column]))
 
   // The user's visible columns may all have left the table.
   if slots.all(slot => slot.is_hidden)
@@ -40,6 +47,8 @@ pub fn ordered_slots(
     slots[first] = Slot { ..slots[first], is_hidden: false, neighbor: none }
   }
 
+  proof sound_as_described(catalog, slots)
+  spec described = slots
   ranks = ranks_of(catalog, preferences)
   settle_regions(catalog, edit slots, ranks)
   if not preferences.order.is_empty() {
@@ -50,9 +59,23 @@ pub fn ordered_slots(
     )
   }
 
-  Region.all.flat_map(region => {
+  proof stays_sound(catalog, described, slots)
+  ordered = Region.all.flat_map(region => {
     in_order(catalog, slots.filter(slot => slot.region == region), ranks)
   })
+
+  proof reordered(ordered, slots)
+  proof stays_sound(catalog, slots, ordered)
+  ordered
+}
+
+proof fn sound_as_described(catalog: Catalog, slots: [Slot]) {
+  require slots.size == catalog.columns.size
+  require every at, slot in slots {
+    slot.column == at and is_within_limits(catalog, at, slot.width)
+  }
+
+  claim columns_are_sound(catalog, slots)
 }
 
 fn restored_slot(catalog: Catalog, number: Size, saved: ColumnPreference) -> Slot {
@@ -72,6 +95,8 @@ fn restored_slot(catalog: Catalog, number: Size, saved: ColumnPreference) -> Slo
 // Puts each inseparable group in the region of whichever of its columns the user had first. One
 // with a column that can't move stays where it was described. The slots are in described order.
 fn settle_regions(catalog: Catalog, edit slots: List<Slot>, ranks: [Size?]) {
+  claim widths_of(slots) == widths_of(old slots)
+
   for first in 0..slots.size {
     block = catalog.nodes[catalog.block(first, none)]
     if first != block.first { continue }
@@ -95,6 +120,8 @@ type Shift = no_old_columns | all(from: Region, to: Region) | mixed
 // Puts each new column in the region that the user took its innermost group with old columns to, if
 // they started in the same one. The slots are in described order.
 fn join_groups(catalog: Catalog, edit slots: List<Slot>, is_new: fn(Size) -> Bool) {
+  claim widths_of(slots) == widths_of(old slots)
+
   if slots.all(slot => slot.region == catalog.columns[slot.column].region) { return }
 
   var shifts = List.filled(catalog.nodes.size, Shift.no_old_columns)
@@ -125,6 +152,8 @@ fn join_groups(catalog: Catalog, edit slots: List<Slot>, is_new: fn(Size) -> Boo
 // Takes one region's slots in described order, and puts those that have a rank in that order. Each
 // of the others is new, and goes beside the nearest ranked one that it was described beside.
 fn in_order(catalog: Catalog, slots: [Slot], ranks: [Size?]) -> List<Slot> {
+  claim is_permutation(result, slots)
+
   known = slots.filter(slot => ranks[slot.column] is not none)
   placed = known.sorted_by(slot => ranks[slot.column] else 0)
   var index = Map<Size, Size>()
@@ -148,7 +177,11 @@ fn in_order(catalog: Catalog, slots: [Slot], ranks: [Size?]) -> List<Slot> {
     (Int(gap), if final_side == :right { (0, -depth) } else { (1, depth) }, slot)
   })
 
-  keyed.sorted_by(((gap, turn, _)) => (gap, turn)).map(((_, _, slot)) => slot)
+  prove keyed.map(each => each.2) == slots
+  spec unsorted = keyed
+  sorted = keyed.sorted_by(((gap, turn, _)) => (gap, turn))
+  proof permutation_map(sorted, unsorted, each => each.2)
+  sorted.map(((_, _, slot)) => slot)
 }
 
 // Returns the known column that a new one should stay with, and the side of it to go on. As for a
@@ -273,6 +306,8 @@ fn clear_gap(
 
 // Brings each inseparable group together where its first column is.
 fn gathered(catalog: Catalog, slots: [Slot]) -> List<Slot> {
+  claim is_permutation(result, slots)
+
   var starts = List.filled(catalog.nodes.size, 0)
   for at, slot in reverse slots {
     for node in catalog.paths[slot.column] { starts[node] = at }

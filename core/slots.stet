@@ -31,6 +31,91 @@ pub fn region_width(slots: [Slot], region: Region) -> Int {
   slots.sum(slot => if slot.region == region and not slot.is_hidden { Int(slot.width) } else { 0 })
 }
 
+// Each of the catalog's columns has exactly one slot, and a width that's within its limits.
+pub spec fn columns_are_sound(catalog: Catalog, slots: [Slot]) -> Bool {
+  (every column in 0..catalog.columns.size { slots.count(slot => slot.column == column) == 1 })
+    and every slot in slots { is_within_limits(catalog, slot.column, slot.width) }
+}
+
+pub spec fn is_within_limits(catalog: Catalog, number: Int, width: Int) -> Bool {
+  catalog.columns.get(number) is some(column) and column.min_width <= width <= column.max_width
+}
+
+// The two have the same columns with the same widths, in any order.
+pub spec fn same_columns(a: [Slot], b: [Slot]) -> Bool {
+  is_permutation(widths_of(a), widths_of(b))
+}
+
+// The two differ only in what's hidden, and in what that holds on to.
+pub spec fn same_places(a: [Slot], b: [Slot]) -> Bool {
+  a.size == b.size and every at, slot in a {
+    slot.column == b[at].column and slot.width == b[at].width and slot.region == b[at].region
+  }
+}
+
+pub spec fn widths_of(slots: [Slot]) -> [(Size, Length)] {
+  slots.map(slot => (slot.column, slot.width))
+}
+
+pub proof fn stays_sound(catalog: Catalog, before: [Slot], after: [Slot]) {
+  require columns_are_sound(catalog, before), same_columns(after, before)
+  claim columns_are_sound(catalog, after)
+
+  prove every column in 0..catalog.columns.size {
+    after.count(slot => slot.column == column) == 1
+  } by {
+    prove widths_of(after).count(pair => pair.0 == column)
+      == after.count(slot => slot.column == column)
+    prove widths_of(before).count(pair => pair.0 == column)
+      == before.count(slot => slot.column == column)
+    permutation_filter(widths_of(after), widths_of(before), pair => pair.0 == column)
+    prove widths_of(after).count(pair => pair.0 == column)
+      == widths_of(before).count(pair => pair.0 == column)
+  }
+
+  permutation_all(
+    widths_of(after),
+    widths_of(before),
+    pair => is_within_limits(catalog, pair.0, pair.1),
+  )
+  prove every at, slot in after { widths_of(after)[at] == (slot.column, slot.width) }
+}
+
+pub proof fn has_each_id(catalog: Catalog, slots: [Slot]) {
+  require columns_are_sound(catalog, slots)
+  claim is_permutation(
+    slots.map(slot => id_of(catalog, slot.column)),
+    catalog.columns.map(column => column.id),
+  )
+
+  spec numbers = slots.map(slot => Int(slot.column))
+  spec all = range_list(0, catalog.columns.size)
+  prove every number in all {
+    numbers.count_of(number) == slots.count(slot => slot.column == number)
+  }
+
+  prove every number in all { all.count_of(number) == 1 }
+  prove every number in numbers + all { 0 <= number < all.size and all[number] == number }
+  prove every number in numbers + all {
+    numbers.count_of(number) == 1 and all.count_of(number) == 1
+  }
+
+  prove is_permutation(numbers, all)
+  permutation_map(numbers, all, number => id_of(catalog, number))
+  prove all.map(number => id_of(catalog, number)) == catalog.columns.map(column => column.id)
+  prove numbers.map(number => id_of(catalog, number))
+    == slots.map(slot => id_of(catalog, slot.column))
+}
+
+spec fn id_of(catalog: Catalog, column: Int) -> Text { catalog.columns.get(column)?.id else "" }
+
+pub proof fn reordered(a: [Slot], b: [Slot]) {
+  require is_permutation(a, b)
+  claim same_columns(a, b)
+
+  permutation_map(a, b, slot => (slot.column, slot.width))
+}
+
 // Returns an inseparable group that's in pieces, if there is one.
 pub fn split_group(catalog: Catalog, slots: [Slot]) -> Size? {
   claim if result is none { groups_are_together(catalog, slots) }

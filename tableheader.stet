@@ -153,6 +153,13 @@ pub fn Header.columns(self) -> List<ColumnState> {
     }
   }
 
+  // They have the grid's order and regions, in which each inseparable group is together.
+  claim every at, slot in @grid.slots {
+    result.get(at) is some(state)
+      and @described().get(slot.column)?.id == state.id
+      and state.region == slot.region
+  }
+
   proof slots.has_each_id(@grid.catalog, @grid.slots)
   @grid.slots.map(slot => {
     column = @grid.catalog.columns[slot.column]
@@ -252,7 +259,7 @@ pub fn Header.set_columns(edit self, items: [Item]) fails BadDescription {
   claim @described() == if succeeds { catalog.columns_in(items) } else { (old self).described() }
 
   described = Catalog.new(items)
-  if described == @grid.catalog { return }
+  if described.is_same_as(@grid.catalog) { return }
   @gesture.cancel(edit @grid)
   @rebuild(described, @preferences())
 }

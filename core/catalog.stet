@@ -95,6 +95,15 @@ pub type Catalog {
   // For each column, the nodes from its outermost group down to the column itself.
   pub readonly paths: List<List<Size>> = [],
   node_by_id: Map<Text, Size> = Map(),
+  // For each node, the groups above it.
+  pub readonly ancestors: ProofOnly<List<List<Size>>> = proof_only([]),
+}
+  // The groups nest: every path through a node reaches it in the same way.
+  claim @ancestors.size == @nodes.size
+  claim every path in @paths { is_lineage(@ancestors, path) }
+
+pub spec fn is_lineage(ancestors: [List<Size>], path: [Size]) -> Bool {
+  every i, node in path { node < ancestors.size and ancestors[node] == path[..i] }
 }
 
 pub fn Catalog.new(items: [Item]) -> Catalog fails BadDescription {
@@ -106,6 +115,8 @@ pub fn Catalog.new(items: [Item]) -> Catalog fails BadDescription {
 }
 
 fn Catalog.add(edit self, item: Item, above: [Size]) fails BadDescription {
+  proved require is_lineage(@ancestors, above)
+  claim (old @ancestors).is_prefix_of(@ancestors)
   claim if succeeds { @columns == old @columns + columns_under(item) }
 
   number = @nodes.size
@@ -116,6 +127,7 @@ fn Catalog.add(edit self, item: Item, above: [Size]) fails BadDescription {
   if @node_by_id.has(node.id) { fail :repeated_id(node.id) }
   @node_by_id[node.id] = number
   @nodes.push(node)
+  @ancestors = proof_only(@ancestors + [above])
 
   match item {
     :column(column) => {
@@ -144,6 +156,11 @@ fn node_for(item: Item, depth: Size, first: Size) -> Node {
   }
 
   Node { id, label, depth, first, end: first, is_group: item is :group(_), is_inseparable }
+}
+
+// The other fields follow from these two.
+pub fn Catalog.is_same_as(self, other: Catalog) -> Bool {
+  @columns == other.columns and @nodes == other.nodes
 }
 
 pub fn Catalog.find(self, id: Str) -> Size? { try @node_by_id.get(id) }

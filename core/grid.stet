@@ -45,6 +45,8 @@ pub type Grid {
   claim @layout == Layout.new(@catalog, @slots, frozen_room(@width, @options))
   // No column is ever lost, doubled, or given a width outside its limits.
   claim columns_are_sound(@catalog, @slots)
+  // An inseparable group stays together, in one region.
+  claim groups_are_together(@catalog, @slots)
 
 pub fn Grid.new(
   take catalog: Catalog,
@@ -52,7 +54,7 @@ pub fn Grid.new(
   width: Pixels,
   options: Options,
 ) -> Grid {
-  proved require columns_are_sound(catalog, slots)
+  proved require columns_are_sound(catalog, slots), groups_are_together(catalog, slots)
 
   hiding.mend_neighbors(catalog, edit slots)
   layout = Layout.new(catalog, slots, frozen_room(width, options))
@@ -90,7 +92,7 @@ pub fn Grid.set_width(edit self, width: Pixels) {
 }
 
 fn Grid.arrange(edit self, take slots: List<Slot>) {
-  proved require columns_are_sound(@catalog, slots)
+  proved require columns_are_sound(@catalog, slots), groups_are_together(@catalog, slots)
 
   hiding.mend_neighbors(@catalog, edit slots)
   @layout = Layout.new(@catalog, slots, frozen_room(@width, @options))

@@ -2,10 +2,12 @@
 // groups and limits. Any preferences will do, and where they clash with the description, it wins.
 
 import ./catalog { Catalog, Region, nearest_width }
+import ./gathering { gathered }
 import ./hiding { closer_kin }
 import ./preferences { ColumnPreference, Preferences, by_column, ranks_of }
 import ./slots {
-  Side, Slot, columns_are_sound, is_within_limits, reordered, stays_sound, widths_of,
+  Side, Slot, columns_are_sound, groups_are_together, same_places, stays_together, is_within_limits,
+  reordered, stays_sound, widths_of,
 }
 import ./sorting { SortList }
 
@@ -16,16 +18,20 @@ pub fn restored_sort(catalog: Catalog, preferences: Preferences) -> SortList {
 }
 
 pub fn restored_slots(catalog: Catalog, preferences: Preferences) -> List<Slot> {
-  claim columns_are_sound(catalog, result)
+  claim columns_are_sound(catalog, result) and groups_are_together(catalog, result)
 
   saved = by_column(catalog, preferences)
-  var slots = gathered(catalog, ordered_slots(catalog, preferences, saved))
+  ordered = ordered_slots(catalog, preferences, saved)
+  var slots = gathered(catalog, ordered)
+  proof stays_sound(catalog, ordered, slots)
+  spec together = slots
 
   // A hidden column's group may have gained a visible column since its neighbor was chosen.
   for at, kin in closer_kin(catalog, slots) {
     if kin is not none and saved[slots[at].column].is_apart != true { slots[at].neighbor = kin }
   }
 
+  proof stays_together(catalog, together, slots)
   slots
 }
 
@@ -302,20 +308,4 @@ fn clear_gap(
   }
 
   found.min_by(((visible, _)) => visible)?.1
-}
-
-// Brings each inseparable group together where its first column is.
-fn gathered(catalog: Catalog, slots: [Slot]) -> List<Slot> {
-  claim is_permutation(result, slots)
-
-  var starts = List.filled(catalog.nodes.size, 0)
-  for at, slot in reverse slots {
-    for node in catalog.paths[slot.column] { starts[node] = at }
-  }
-
-  keys = catalog.paths.map(path => {
-    path.filter(node => catalog.nodes[node].is_inseparable).map(node => starts[node])
-  })
-
-  slots.sorted_by(slot => keys[slot.column][..])
 }

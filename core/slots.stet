@@ -157,6 +157,11 @@ pub spec fn groups_are_together(catalog: Catalog, slots: [Slot]) -> Bool {
   }
 }
 
-spec fn is_in(catalog: Catalog, slot: Slot, group: Int) -> Bool {
+pub proof fn stays_together(catalog: Catalog, before: [Slot], after: [Slot]) {
+  require groups_are_together(catalog, before), same_places(after, before)
+  claim groups_are_together(catalog, after)
+}
+
+pub spec fn is_in(catalog: Catalog, slot: Slot, group: Int) -> Bool {
   slot.column < catalog.paths.size and any node in catalog.paths[slot.column] { node == group }
 }

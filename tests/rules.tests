@@ -64,6 +64,11 @@ fn expect_exact_frame(table: Table, header: Header, width: Int) {
   }
 
   pixels = pixels_of(states, frame)
+  for group in table.inseparable {
+    expect Set.of(pixels.filter(pixel => table.is_in(pixel.1, group)).map(pixel => pixel.0)).size
+      <= 1
+  }
+
   expect 0 <= frame.scroll <= frame.max_scroll and frame.max_scroll == max(pixels.size - width, 0)
   expect frame.cells.all(cell => {
     cell.visible_width > 0 and cell.visible_x >= 0 and cell.visible_x + cell.visible_width <= width

@@ -16,3 +16,17 @@ pub fn resize_never_sorts(edit header: Header, start: Pointer, events: [Event]) 
     _ = header.handle(event)
   }
 }
+
+// Once a frame shows a drag, nothing that the pointer does can sort the table, until it presses
+// again.
+pub fn move_never_sorts(edit header: Header, events: [Event]) {
+  require header.frame().drag is not none
+  require events.all(event => event is :drag(_) | :release(_) | :cancel)
+  claim header.sort_keys() == (old header).sort_keys()
+
+  for event in events {
+    invariant not header.is_clicking() and header.sort_keys() == (old header).sort_keys()
+
+    _ = header.handle(event)
+  }
+}

@@ -73,6 +73,10 @@ pub type Header {
   focus: Spot? = none,
 }
   claim every pub method except [set_columns] { @described() == (old self).described() }
+  // No call that resizes, moves, freezes, hides or shows a column changes the sort.
+  claim every pub method except [handle, set_sort, cycle_sort, restore, set_columns] {
+    @sort == old @sort
+  }
 
 // The columns of the last description that was accepted.
 spec fn Header.described(self) -> [Column] { @grid.catalog.columns }
@@ -101,12 +105,23 @@ fn arranged(
 }
 
 // Returns what to draw. The cells in view are found by a binary search.
-pub fn Header.frame(self) -> Frame { frame.frame_of(@grid, @sort, @gesture, @focus) }
+pub fn Header.frame(self) -> Frame {
+  // Whatever is drawn as frozen leaves the room to scroll.
+  claim result.left_width + result.right_width
+    <= max(@grid.width - @grid.options.min_scroll_width, 0)
+
+  frame.frame_of(@grid, @sort, @gesture, @focus)
+}
 
 // Takes a pointer or key event, and says what it did.
 pub fn Header.handle(edit self, event: Event) -> Outcome {
   // The caller is always told when the sort changes.
   claim result == :sorted or @sort == old @sort
+
+  // Only a click, Enter or Space can change it.
+  claim @sort == old @sort
+    or (event is :release(_) and (old self).is_clicking())
+    or event is :key(KeyPress { key: :enter | :space, .. })
 
   match event {
     :press(pointer) => {

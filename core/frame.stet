@@ -59,6 +59,10 @@ pub data Frame {
 }
 
 pub fn frame_of(grid: Grid, sort: SortList, gesture: Gesture, focus: Spot?) -> Frame {
+  claim result.left_width == grid.layout.left_width()
+    and result.right_width == grid.layout.right_width()
+  claim (result.drag is not none) == (gesture is :moving(_))
+
   var cells = List<Cell>()
   for row in 0..grid.layout.rows.size {
     for region in Region.all {

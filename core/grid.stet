@@ -45,6 +45,8 @@ pub type Grid {
   claim @layout == Layout.new(@catalog, @slots, frozen_room(@width, @options))
   // No column is ever lost, doubled, or given a width outside its limits.
   claim columns_are_sound(@catalog, @slots)
+  // Whatever is laid out as frozen leaves the room to scroll.
+  claim @layout.frozen_fits(max(@width - @options.min_scroll_width, 0))
   // An inseparable group stays together, in one region.
   claim groups_are_together(@catalog, @slots)
 

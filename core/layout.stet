@@ -24,6 +24,7 @@ pub type Layout {
 // the innermost ones scroll for now, starting with those on the right.
 pub fn Layout.new(catalog: Catalog, slots: [Slot], room: Pixels) -> Layout {
   claim result.left_width() + result.right_width() <= room
+  claim result.frozen_fits(room)
   claim result.shown == slots.filter(slot => not slot.is_hidden)
   claim result.edges.size == result.shown.size + 1
     and result.edges[0] == 0
@@ -107,6 +108,11 @@ spec fn spans_exactly(spans: [Span], nodes: [Size], left_end: Int, right_start: 
           or spans[i].first == left_end
           or spans[i].first == right_start)
     }
+}
+
+pub spec fn Layout.frozen_fits(self, room: Int) -> Bool {
+  @left_end <= @right_start <= @shown.size < @edges.size
+    and @edges[@left_end] + @edges[@shown.size] - @edges[@right_start] <= room
 }
 
 pub fn Layout.total_width(self) -> Int { @edges[@shown.size] }

@@ -67,5 +67,18 @@ fn main() -> u8 {
   header.move("{hundreds - 1}", :before("0"))
   grown: List<List<Item>> = [[large][..] + added, [large]]
   time("many new columns", round => header.set_columns(grown[round % 2]))
+
+  // Each new column has to get clear of a long run of hidden ones.
+  flat = List.filled_by(hundreds * 100, n => Item.column(Column { id: "flat {n}" }))
+  tables = [flat.chunks(2).map(pair => pair[0]), flat].map(items => {
+    [Item.group(Group { id: "flat", items })][..] + added[..2]
+  })
+
+  var hiding = Header.new(tables[0], 1920)
+  hiding.move("new 1", :before("new 0"))
+  hiding.hide("flat")
+  saved = hiding.preferences()
+  hiding.set_columns(tables[1])
+  time("new among hidden", _ => hiding.restore(saved))
   0
 }

@@ -72,6 +72,7 @@ pub type Header {
   gesture: Gesture = :idle,
   focus: Spot? = none,
 }
+  // Only a new description changes which columns there are, or their limits.
   claim every pub method except [set_columns] { @described() == (old self).described() }
   // No call that resizes, moves, freezes, hides or shows a column changes the sort.
   claim every pub method except [handle, set_sort, cycle_sort, restore, set_columns] {

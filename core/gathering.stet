@@ -7,7 +7,7 @@
 part proofs/gathering
 
 import ./catalog { Catalog, is_lineage }
-import ./slots { Slot, groups_are_together, is_in, reordered, same_columns, widths_of }
+import ./slots { Slot, groups_are_together, is_in, same_columns, widths_of }
 
 // Brings each inseparable group together where its first column is, and in that one's region.
 pub fn gathered(catalog: Catalog, slots: [Slot]) -> List<Slot> {
@@ -21,7 +21,6 @@ pub fn gathered(catalog: Catalog, slots: [Slot]) -> List<Slot> {
   prove widths_of(unsorted) == widths_of(slots)
   prove every slot in unsorted { is_keyed(catalog, slots, starts, slot) }
   together.sort_by(slot => keys[slot.column][..])
-  proof reordered(together, unsorted)
   proof sorted_is_together(catalog, slots, starts, together)
   together
 }
@@ -32,19 +31,7 @@ fn starts_of(catalog: Catalog, slots: [Slot]) -> List<Int> {
 
   var starts = List.filled(catalog.nodes.size, 0)
   for at, slot in reverse slots {
-    invariant starts.size == catalog.nodes.size
-    invariant every i in at..slots.size { has_starts(catalog, slots, starts, slots[i].column) }
-
-    spec before = starts
-    for k, node in catalog.paths[slot.column] {
-      invariant starts.size == before.size
-      invariant every i in 0..k { starts.get(catalog.paths[slot.column][i]) == at }
-      invariant every other, start in starts {
-        start == before[other] or (start == at and is_in(catalog, slot, other))
-      }
-
-      starts[node] = at
-    }
+    for node in catalog.paths[slot.column] { starts[node] = at }
   }
 
   starts
@@ -89,6 +76,7 @@ spec fn has_starts(catalog: Catalog, slots: [Slot], starts: [Int], column: Int) 
   }
 }
 
+// The slot has a key, and is in the region where its outermost block starts.
 spec fn is_keyed(catalog: Catalog, slots: [Slot], starts: [Int], slot: Slot) -> Bool {
   has_starts(catalog, slots, starts, slot.column)
     and key_of(catalog, starts, slot.column).get(0) is some(start)

@@ -35,10 +35,7 @@ pub fn in_order(catalog: Catalog, slots: [Slot], ranks: [Size?]) -> List<Slot> {
   })
 
   prove keyed.map(each => each.2) == slots
-  spec unsorted = keyed
-  sorted = keyed.sorted_by(((gap, turn, _)) => (gap, turn))
-  proof permutation_map(sorted, unsorted, each => each.2)
-  sorted.map(((_, _, slot)) => slot)
+  keyed.sorted_by(((gap, turn, _)) => (gap, turn)).map(((_, _, slot)) => slot)
 }
 
 // Returns the known column that a new one should stay with, and the side of it to go on. As for a

@@ -7,8 +7,7 @@ import ./hiding { closer_kin }
 import ./ordering { in_order }
 import ./preferences { ColumnPreference, Preferences, by_column, ranks_of }
 import ./slots {
-  Slot, columns_are_sound, groups_are_together, same_places, stays_together, is_within_limits,
-  reordered, stays_sound, widths_of,
+  Slot, columns_are_sound, groups_are_together, is_within_limits, reordered, stays_sound, widths_of,
 }
 import ./sorting { SortList }
 
@@ -25,14 +24,12 @@ pub fn restored_slots(catalog: Catalog, preferences: Preferences) -> List<Slot> 
   ordered = ordered_slots(catalog, preferences, saved)
   var slots = gathered(catalog, ordered)
   proof stays_sound(catalog, ordered, slots)
-  spec together = slots
 
   // A hidden column's group may have gained a visible column since its neighbor was chosen.
   for at, kin in closer_kin(catalog, slots) {
     if kin is not none and saved[slots[at].column].is_apart != true { slots[at].neighbor = kin }
   }
 
-  proof stays_together(catalog, together, slots)
   slots
 }
 

@@ -66,19 +66,7 @@ pub proof fn stays_sound(catalog: Catalog, before: [Slot], after: [Slot]) {
   } by {
     prove widths_of(after).count(pair => pair.0 == column)
       == after.count(slot => slot.column == column)
-    prove widths_of(before).count(pair => pair.0 == column)
-      == before.count(slot => slot.column == column)
-    permutation_filter(widths_of(after), widths_of(before), pair => pair.0 == column)
-    prove widths_of(after).count(pair => pair.0 == column)
-      == widths_of(before).count(pair => pair.0 == column)
   }
-
-  permutation_all(
-    widths_of(after),
-    widths_of(before),
-    pair => is_within_limits(catalog, pair.0, pair.1),
-  )
-  prove every at, slot in after { widths_of(after)[at] == (slot.column, slot.width) }
 }
 
 pub proof fn has_each_id(catalog: Catalog, slots: [Slot]) {
@@ -96,11 +84,7 @@ pub proof fn has_each_id(catalog: Catalog, slots: [Slot]) {
 
   prove every number in all { all.count_of(number) == 1 }
   prove every number in numbers + all { 0 <= number < all.size and all[number] == number }
-  prove every number in numbers + all {
-    numbers.count_of(number) == 1 and all.count_of(number) == 1
-  }
 
-  prove is_permutation(numbers, all)
   permutation_map(numbers, all, number => id_of(catalog, number))
   prove all.map(number => id_of(catalog, number)) == catalog.columns.map(column => column.id)
   prove numbers.map(number => id_of(catalog, number))
@@ -112,8 +96,6 @@ spec fn id_of(catalog: Catalog, column: Int) -> Text { catalog.columns.get(colum
 pub proof fn reordered(a: [Slot], b: [Slot]) {
   require is_permutation(a, b)
   claim same_columns(a, b)
-
-  permutation_map(a, b, slot => (slot.column, slot.width))
 }
 
 // Returns an inseparable group that's in pieces, if there is one.
@@ -155,11 +137,6 @@ pub spec fn groups_are_together(catalog: Catalog, slots: [Slot]) -> Bool {
       }
     }
   }
-}
-
-pub proof fn stays_together(catalog: Catalog, before: [Slot], after: [Slot]) {
-  require groups_are_together(catalog, before), same_places(after, before)
-  claim groups_are_together(catalog, after)
 }
 
 pub spec fn is_in(catalog: Catalog, slot: Slot, group: Int) -> Bool {

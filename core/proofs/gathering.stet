@@ -13,8 +13,6 @@ proof fn blocks_nest(catalog: Catalog, path: [Size]) {
   if path.size > 0 {
     spec rest = path[..path.size - 1]
     blocks_nest(catalog, rest)
-    prove blocks_in(catalog, path) == blocks_in(catalog, rest)
-      or blocks_in(catalog, path) == blocks_in(catalog, rest) + [path[path.size - 1]]
   }
 }
 
@@ -29,9 +27,6 @@ proof fn begins_with_group(catalog: Catalog, slot: Slot, group: Size) {
   claim level < blocks.size
     and blocks[level] == group
     and blocks[..level] == blocks_above(catalog, group)
-
-  blocks_nest(catalog, catalog.paths[slot.column])
-  prove blocks.has(group)
 }
 
 proof fn between_shares_prefix(low: [Int], middle: [Int], high: [Int], count: Int) {
@@ -82,8 +77,8 @@ proof fn between_is_member(
   prove starts[other] == starts[group]
   blocks_nest(catalog, catalog.paths[middle.column])
   prove blocks_above(catalog, other).size == level
-  begins_with_group(catalog, slots[starts[group]], group)
-  begins_with_group(catalog, slots[starts[group]], other)
+
+  // So that block is the group.
   prove other == group
 }
 

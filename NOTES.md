@@ -56,6 +56,6 @@
 - When a limit is lifted, what it overruled applies again, whatever else the user changed meanwhile. But a move or a freeze saves the whole order as it's seen, with any gathered group as it is, and sorting saves the whole sort list.
 - A new column goes beside its described neighbor, preferring one in its own group. If there's a saved order, it parts no hidden column from its neighbor, unless its own group is between them.
 - A new column's place is added to a saved order. But while any column of that order is out of the table, its place stays open until the next move or freeze, or until hiding or showing depends on it.
-- It starts in its described region, with one exception. Take its innermost group that has old columns, hidden or not. If they're described in that region too, and the user has put them all in one other, it joins them, and is then saved as being there. It doesn't if it can't move, or is inseparable from a column that can't.
+- A new column starts in its described region, with one exception. Take its innermost group that has old columns, hidden or not. If they're described in that region too, and the user has put them all in one other, it joins them, and is then saved as being there. It doesn't if it can't move, or is inseparable from a column that can't.
 - A column that leaves the table keeps its settings until a reset. Its place is forgotten if the user moves or freezes something meanwhile, and its sort if they sort.
 - If preferences would hide every column, the first that's described as visible is shown. It's still saved as hidden, until the user shows another.

@@ -76,15 +76,24 @@ Distances are whole pixels from the header's top left corner. Columns and groups
 NOTES.md has the finer rules. With 10,000 columns in three rows, bench/main.stet measures about 10 µs for a scroll and its frame, 0.5 ms for a step of a drag, and 6 ms for `set_columns`. A move takes 1 ms, or about 3 ms if half of the columns are hidden.
 
 ## What's proved
-- After a press on a resize grip, no drag, release or cancel changes the sort. An event that changes the sort always returns `:sorted`.
+- After any calls, events and restored preferences, `columns()` lists each column of the last accepted description once, with a width within its limits. That a description with a repeated id is refused is only tested.
+- In that list, each inseparable group's columns are next to each other and in one region, hidden ones included. A move or a freeze is checked for that when the call is made, and refused if it would split one. Everything else, including a restore and a new description, is proved to need no check. Finding each column's groups is only tested, and so is that a group scrolls as a whole when its frozen side is short of room.
+- After a press on a resize grip, or once a frame shows a drag, no drag, release or cancel changes the sort. The only events that can are a click, Enter and Space, and they then return `:sorted`. The only other calls that can are `set_sort`, `cycle_sort`, `restore` and `set_columns`.
 - No column is in the sort list twice. Cycling a column's sort with Shift leaves the others' order and directions alone.
-- The layout has exactly the visible columns, each as wide as it's set to be, and is never out of date. In each row, a span covers only its own group's columns, and ends only at another cell or a freeze line. Finding each column's groups, and turning the spans into a frame's clipped cells, are only tested.
-- The columns that are laid out as frozen leave at least `min_scroll_width`, or else there are none.
-- A move or a freeze that's accepted splits no inseparable group, and widens a frozen side only if there's room to scroll afterward. Each proposed arrangement is checked for that when the call is made. That nothing else is refused is only tested.
+- The layout has exactly the visible columns, each as wide as it's set to be, and is never out of date. In each row, a span covers only its own group's columns, and ends only at another cell or a freeze line. Turning the spans into a frame's clipped cells is only tested.
+- A frame's `left_width` and `right_width` leave at least `min_scroll_width`, or else are both 0.
+- A move or a freeze widens a frozen side only if there's room to scroll afterward, which is also checked when the call is made.
 
-The proofs cover calls that return.
+The proofs cover calls that return. That a valid description, move or freeze is accepted is only tested.
 
 ## What's only tested
-Everything else is, by examples and on random tables and sessions (tests/rules.tests). There, frames are compared with a picture that's painted a pixel at a time, and moves with a plain list. The tests also check that no column is lost or given a width outside its limits, that a hidden column returns beside its neighbor or that one's group, that a new column starts in the right region, that the marker foretells the drop, and that any preferences, however stale, restore to a header that keeps its limits and its inseparable groups.
+Everything else is, by examples and on random tables and sessions.
 
-That groups which the user never splits stay whole, through hiding, showing, restoring and new columns, is also only tested, on random sessions (tests/whole.tests). test/examples.sh builds the demo and the example above in a program of their own.
+| In tests/ | What's checked on random sessions |
+|-|-|
+| rules.tests | Frames match a picture that's painted a pixel at a time, and moves match a plain list. A drop lands where its marker was drawn. A new column starts in the right region. A hidden column returns beside its neighbor after any moves. A restored header goes on behaving the same. |
+| choices.tests | Widths, hidden columns, the sort, the order and the regions survive columns that come and go, and limits that tighten and lift, while the user changes other things. |
+| neighbors.tests | A hidden column returns beside its neighbor while others are hidden, shown, added and removed. The test stops following a column that can't move, or that may have had to give up its neighbor, as NOTES.md describes. |
+| whole.tests | Groups that the user never splits stay whole, through hiding, showing, restoring and new columns. It excuses a hidden column that can't move, and the rest of its inseparable group while all of that is hidden. |
+
+test/examples.sh builds the demo and the example above in a program of their own.

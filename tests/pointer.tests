@@ -107,6 +107,18 @@ test "a resize is undone by a cancel, a lost release or a change from a menu" {
   expect widths(header) == widths(sample())
 }
 
+test "after a lost release, a click doesn't sort a column that wasn't under it" {
+  var header = sample()
+  _ = header.handle(:press(Pointer { x: 100, y: 40 }))
+  _ = header.handle(:drag(Pointer { x: 150, y: 40 }))
+
+  // Both points are over b once the resize is undone.
+  (x, seen) = each((i32(150), Hit.grip("a")), (i32(130), Hit.cell("a")))
+  expect header.hit(x, 40) == seen
+  expect stroke(edit header, 40, [x]) == :handled
+  expect sorting(header) == "" and widths(header) == widths(sample())
+}
+
 test "a second finger can't sort, or end the first one's resize" {
   var header = sample()
   _ = header.handle(:press(Pointer { x: 200, y: 40, id: 1 }))

@@ -5,11 +5,14 @@ import ./tableheader { Event, Header, Pointer }
 // After a press on a grip, nothing that the pointer does can sort the table, until it presses
 // again.
 pub fn resize_never_sorts(edit header: Header, start: Pointer, events: [Event]) {
-  require header.is_idle(), header.hit(start.x, start.y) is some(:grip(_))
+  require header.hit(start.x, start.y) is some(:grip(_))
   require events.all(event => event is :drag(_) | :release(_) | :cancel)
   claim header.sort_keys() == (old header).sort_keys()
 
-  _ = header.handle(:press(start))
+  // If another pointer is in a gesture, this press is ignored, and that one may still be a click.
+  was_idle = header.is_idle()
+  if header.handle(:press(start)) == :ignored and not was_idle { return }
+
   for event in events {
     invariant not header.is_clicking() and header.sort_keys() == (old header).sort_keys()
 

@@ -241,6 +241,24 @@ test "a drag never sorts or splits a group, and its marker says what the drop wi
   }
 }
 
+test "a click sorts only the column that was under its press, whatever came before" (seed: u64) {
+  var rng = random.new(seed)
+  table = random_table(edit rng)
+  var header = used_header(edit rng, table)
+  for _ in 0..60 {
+    // This gesture's release is lost.
+    _ = header.handle(:press(Pointer { x: rng.below(60), y: rng.below(8) }))
+    pointer = Pointer { x: rng.below(60), y: rng.below(8) }
+    _ = header.handle(:drag(pointer))
+
+    var clicked = copy header
+    clicked.set_sort([])
+    _ = clicked.handle(:press(pointer))
+    _ = clicked.handle(:release(pointer))
+    for key in clicked.sort_keys() { expect header.hit(pointer.x, pointer.y) == :cell(key.id) }
+  }
+}
+
 // One side of a visible column. It's drawn at x, or at the end of its pane if it's out of sight.
 data Edge { gap: Int, position: Int, x: Int, pane: Region }
 

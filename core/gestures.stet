@@ -35,9 +35,11 @@ fn Gesture.owner(self) -> Int? {
 pub fn Gesture.press(edit self, edit grid: Grid, pointer: Pointer) -> Outcome {
   if @owner() is some(owner) and owner != pointer.id { return :ignored }
 
-  // If this pointer was in a gesture, its release was lost.
+  // If this pointer was in a gesture, its release was lost. The user aimed at what was drawn, and
+  // undoing a resize shifts that.
+  target = target_at(grid, pointer.x, pointer.y)
   undone = @cancel(edit grid)
-  self = match target_at(grid, pointer.x, pointer.y) {
+  self = match target {
     none => return undone
     some(:cell(spot)) => :pressed(Press { start: pointer, spot })
     some(:grip(grip)) => {

@@ -129,3 +129,11 @@ test "a second finger can't sort, or end the first one's resize" {
   expect header.handle(:release(Pointer { x: 210, y: 40, id: 1 })) == :resized("b")
   expect sorting(header) == ""
 }
+
+test "a second finger's press doesn't move the focus" {
+  var header = sample()
+  _ = header.handle(:press(Pointer { x: 150, y: 40, id: 1 }))
+  header.focus_on("a")
+  expect header.handle(:press(Pointer { x: 250, y: 40, id: 2 })) == :ignored
+  expect header.focused() == "a"
+}

@@ -116,6 +116,9 @@ pub fn Header.frame(self) -> Frame {
 
 // Takes a pointer or key event, and says what it did.
 pub fn Header.handle(edit self, event: Event) -> Outcome {
+  // A caller who doesn't draw again misses nothing.
+  claim if result == :ignored { identical(self, old self) }
+
   // The caller is always told when the sort changes.
   claim result == :sorted or @sort == old @sort
 

@@ -130,7 +130,7 @@ pub fn Header.handle(edit self, event: Event) -> Outcome {
   match event {
     :press(pointer) => {
       outcome = @gesture.press(edit @grid, pointer)
-      if @gesture is :pressed(press) { @focus = press.spot }
+      if outcome != :ignored and @gesture is :pressed(press) { @focus = press.spot }
       outcome
     }
     :drag(pointer) => @gesture.drag(edit @grid, pointer)

@@ -102,6 +102,22 @@ test "a column stops at the end of its inseparable group, and the group moves wh
   expect order(header) == "a | e d b c f |"
 }
 
+test "Shift and an arrow leave a group that's on both sides of a freeze line" {
+  var header = focused_on("c")
+  header.freeze("b", :left)
+  _ = header.tap(:up)
+  expect header.tap(:right, shift: true) == :handled
+  expect order(header) == "a b | c d e f |"
+}
+
+test "they stop at a freeze line even while there's no room to draw it" {
+  var header = focused_on("K")
+  header.freeze("b", :left)
+  header.set_width(each(u16(300), u16(200)))
+  expect header.tap(:left, shift: true) == :moved("K")
+  expect order(header) == "a b | d e c f |"
+}
+
 test "Alt and an arrow resize a column" {
   var header = focused_on("a")
   expect header.tap(:right, alt: true) == :resized("a")

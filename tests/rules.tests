@@ -1,7 +1,7 @@
 // Checks the rules on random tables, in the plainest way and by the public methods alone.
 
 import random
-import tableheader { ColumnState, Frame, Header, Pointer, Preferences, Region }
+import tableheader { ColumnState, Frame, Header, Key, KeyPress, Pointer, Preferences, Region }
 import ./world {
   Table, chance, options, pick, random_step, random_table, take_step, used_header, visible,
 }
@@ -212,6 +212,28 @@ test "a move does what it would to a plain list, and is refused only for a reaso
       some(:splits_group(_)) => expect not are_groups_together(table, after)
       else => expect refusal is some(:not_allowed(fixed)) and not table.columns[fixed].can_move
     }
+  }
+}
+
+fn regions_of(header: Header) -> Map<Text, Region> {
+  Map.of(header.columns(), state => (state.id, state.region))
+}
+
+test "Shift and an arrow keep every region, and do the same in any viewport" (seed: u64) {
+  var rng = random.new(seed)
+  table = random_table(edit rng)
+  var header = used_header(edit rng, table)
+  header.set_width(1000)
+  for _ in 0..40 {
+    header.focus_on(pick(edit rng, table.columns.keys() + table.groups)) catch :not_visible(_) {}
+    var narrow = copy header
+    narrow.set_width(rng.below(30))
+
+    before = regions_of(header)
+    press = KeyPress { key: pick(edit rng, [Key.left, :right]), shift: true }
+    expect narrow.handle(:key(press)) == header.handle(:key(press))
+    expect regions_of(header) == before
+    expect narrow.columns() == header.columns()
   }
 }
 

@@ -34,7 +34,7 @@
 - The caller says how much room is needed to scroll, in `Options.min_scroll_width`.
 - A moved column joins the region of the column that it's dropped beside. So a drag can't freeze the first column of a side, though a key or `freeze` can.
 - A dragged column of an inseparable group stops at the group's ends, unless it's the only one visible, when the group moves with it. Freezing it freezes the group.
-- A dragged group passes other groups in its row whole. Shift and an arrow never cross a freeze line.
+- A dragged group passes other groups in its row whole. Shift and an arrow never cross a freeze line, so they don't move a group that's on both sides of one.
 - A column that can't move also holds back its groups, but others may move past it.
 - A column is frozen next to the scrolling ones, and unfrozen next to the side that it came from.
 - The frozen columns may be short of room after the window shrinks, a hidden one returns, a new one joins them, or preferences are restored. The innermost then scroll until there's room, starting with the right side. They still count as frozen.

@@ -34,24 +34,40 @@ pub fn drop_at(grid: Grid, node: Node, x: Int) -> Drop {
     }
   }
 
-  span = obstacle(grid, whole, position)
+  span = layout.span_at(obstacle_row(grid, whole, position), position)
   offset = x - grid.pane(layout.region_at(position)).shift
   is_left = offset - layout.edges[span.first] < layout.edges[span.end] - offset
   drop_beside(grid, span, if is_left { :left } else { :right })
 }
 
 // Returns the place that's one step to the side of the node's cell at this position. There's none
-// at the end of a region or of an inseparable group.
+// at the end of a region or of an inseparable group, or for a group that's in several regions.
 pub fn step_from(grid: Grid, node: Node, position: Size, side: Side) -> Drop? {
   shown = grid.layout.shown
   whole = moving_whole(grid.catalog, grid.slots, node)
-  own = grid.layout.span_at(whole.depth, position)
+  region = shown[position].region
+  if shown.any(slot => whole.has(slot.column) and slot.region != region) { return none }
+
+  own = run_at(grid, whole.depth, position)
   next = if side == :left { own.first - 1 } else { own.end }
 
   neighbor = try shown.get(next)
-  if neighbor.region != shown[position].region { return none }
+  if neighbor.region != region { return none }
   if grid.catalog.fence(whole) is some(fence) and not fence.has(neighbor.column) { return none }
-  drop_beside(grid, obstacle(grid, whole, next), side)
+  drop_beside(grid, run_at(grid, obstacle_row(grid, whole, next), next), side)
+}
+
+// Returns the span that would be over a position if all the frozen columns had room.
+fn run_at(grid: Grid, row: Size, position: Size) -> Span {
+  shown = grid.layout.shown
+  node = grid.catalog.node_at(shown[position].column, row)
+  is_inside = shown.map(slot => {
+    grid.catalog.nodes[node].has(slot.column) and slot.region == shown[position].region
+  })
+
+  before = is_inside[..position].find_last_where(each => not each) else -1
+  length = is_inside[position..].find(false) else (shown.size - position)
+  Span { node, first: before + 1, end: position + length }
 }
 
 fn nearest_position(grid: Grid, x: Int) -> Size {
@@ -64,13 +80,12 @@ fn nearest_position(grid: Grid, x: Int) -> Size {
   first + grid.layout.edges[first + 1..end].partition_point(edge => edge <= offset)
 }
 
-// Returns the columns around a position that a node passes in one step. A column passes one column
-// or one inseparable group. A group also passes the whole of another group in its row.
-fn obstacle(grid: Grid, whole: Node, position: Size) -> Span {
+// Returns the row of the cell over a position that a node passes in one step. A column passes one
+// column or one inseparable group. A group also passes the whole of another group in its row.
+fn obstacle_row(grid: Grid, whole: Node, position: Size) -> Size {
   catalog = grid.catalog
   block = catalog.nodes[catalog.block(grid.layout.shown[position].column, catalog.fence(whole))]
-  row = if whole.is_group { min(whole.depth, block.depth) } else { block.depth }
-  grid.layout.span_at(row, position)
+  if whole.is_group { min(whole.depth, block.depth) } else { block.depth }
 }
 
 fn drop_beside(grid: Grid, span: Span, side: Side) -> Drop {

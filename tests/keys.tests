@@ -118,6 +118,15 @@ test "they stop at a freeze line even while there's no room to draw it" {
   expect order(header) == "a b | d e c f |"
 }
 
+test "they pass the whole of a frozen group, though half of it scrolls for now" {
+  var header = focused_on("K")
+  header.set_width(1000)
+  for id in ["G", "K"] { header.freeze(id, :left) }
+  header.set_width(300)
+  expect header.tap(:left, shift: true) == :moved("K")
+  expect order(header) == "a d e b c | f |"
+}
+
 test "Alt and an arrow resize a column" {
   var header = focused_on("a")
   expect header.tap(:right, alt: true) == :resized("a")

@@ -197,6 +197,35 @@ test "a column that was shown for lack of others stays when the user shows anoth
   expect order(header) == "| b c |"
 }
 
+test "a sort that the user has cleared doesn't return with its column" {
+  var header = plain("a b c")
+  header.cycle_sort("c")
+  header.set_columns(columns("a b"))
+  if each(false, true) {
+    header.set_sort([])
+  } else {
+    for _ in 0..3 { header.cycle_sort("a") }
+  }
+
+  header.set_columns(columns("a b c"))
+  expect sorting(header) == ""
+}
+
+test "the last width that the user chose is kept, even if a limit had given the same one" {
+  var header = customized()
+  header.set_columns([:column(Column { id: "c", min_width: 90 })])
+  for width in [150, 90] { header.resize("c", width) }
+  header.set_columns(columns("a b c d"))
+  expect width_of(header, "c") == 90
+}
+
+test "a width isn't saved until its resize is over" {
+  var header = plain("a b")
+  _ = header.handle(:press(Pointer { x: 100, y: 0 }))
+  _ = header.handle(:drag(Pointer { x: 150, y: 0 }))
+  expect header.preferences() == Preferences {}
+}
+
 test "a bad description changes nothing, and the same one doesn't end a gesture" {
   var header = plain("a b")
   _ = header.handle(:press(Pointer { x: 100, y: 0 }))

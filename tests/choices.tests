@@ -54,18 +54,21 @@ fn Choices.expect_honored(self, table: Table, header: Header) {
   expect header.sort_keys() == @sort.filter(key => table.columns.get(key.id)?.can_sort == true)
 }
 
-fn use_for_a_while(edit rng: Rng, table: Table, edit header: Header) {
-  for _ in 0..rng.below(12) {
-    id = pick(edit rng, table.columns.keys())
-    match rng.below(6) {
-      0 => header.cycle_sort(id, keeps_others: true) catch :not_allowed(_) {}
-      1 => _ = take_step(edit header, :hide(id))
-      2 => _ = take_step(edit header, :resize(id, rng.below(30)))
-      else => _ = take_step(edit header, random_step(edit rng, table))
-    }
+fn make_a_change(edit rng: Rng, table: Table, edit header: Header) {
+  id = pick(edit rng, table.columns.keys())
+  match rng.below(6) {
+    0 => header.cycle_sort(id, keeps_others: true) catch :not_allowed(_) {}
+    1 => _ = take_step(edit header, :hide(id))
+    2 => _ = take_step(edit header, :resize(id, rng.below(30)))
+    else => _ = take_step(edit header, random_step(edit rng, table))
   }
+}
 
-  _ = header.handle(:cancel)
+// Returns the header as it would be if any gesture were undone.
+fn settled(header: Header) -> Header {
+  var idle = copy header
+  _ = idle.handle(:cancel)
+  idle
 }
 
 // From one table to the next, columns leave and return, and their defaults and limits change.
@@ -78,9 +81,36 @@ test "widths, hidden columns and the sort are as the user left them, where allow
     if chance(edit rng, 3) { reload(edit header) }
     choices.expect_honored(table, header)
 
-    before = header
-    use_for_a_while(edit rng, table, edit header)
-    choices.note(table, before, header)
+    for _ in 0..rng.below(12) {
+      before = settled(header)
+      make_a_change(edit rng, table, edit header)
+      choices.note(table, before, settled(header))
+    }
+  }
+}
+
+test "what's saved doesn't depend on when the header was last restored" (seed: u64) {
+  var rng = random.new(seed)
+  var header = Header.new([], 60, options)
+  var reloaded = copy header
+  for _ in 0..4 {
+    table = random_table(edit rng)
+    header.set_columns(table.items)
+    reloaded.set_columns(table.items)
+    for _ in 0..30 {
+      var same_rng = copy rng
+      make_a_change(edit rng, table, edit header)
+      make_a_change(edit same_rng, table, edit reloaded)
+      expect header.columns() == reloaded.columns()
+      expect header.preferences() == settled(reloaded).preferences()
+
+      if reloaded.is_idle() { reload(edit reloaded) }
+
+      // A restore takes the focus to a group's first column.
+      id = header.focused() else continue
+      header.focus_on(id)
+      reloaded.focus_on(id)
+    }
   }
 }
 

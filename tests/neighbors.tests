@@ -83,10 +83,7 @@ fn Session.toggle(edit self, whole: Table, id: Str) {
   others = [places(before.header), places(@header)].map(all => all.filter(place => place.0 != id))
   if whole.block_of(id) != id and others[0] != others[1] { @neighbors.clear() }
 
-  // A neighbor that the last description gave isn't saved by showing a column and hiding it again.
-  @forget(@neighbors.keys().filter(hidden => {
-    not saved.columns.any(each => each.id == hidden and each.neighbor == @neighbors[hidden])
-  }))
+  @forget([])
 
   // Otherwise it keeps its neighbor, unless a group now has a better claim on it.
   has_place = saved.order.is_empty() or saved.order.has(id)

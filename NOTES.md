@@ -51,7 +51,7 @@
 - A column that was the last visible one in its region stays there, and takes the next to arrive as its neighbor.
 
 **Preferences**
-- Only what the user changed is saved, so new defaults apply to the rest. Once anything is moved or frozen, the whole order is saved.
+- Only what the user changed is saved, so new defaults apply to the rest. Something that they changed and changed back counts as chosen. Once anything is moved or frozen, the whole order is saved.
 - New limits win over preferences. A group that becomes inseparable is gathered at its first column.
 - When a limit is lifted, what it overruled applies again, whatever else the user changed meanwhile. But a move or a freeze saves the whole order as it's seen, with any gathered group as it is, and sorting saves the whole sort list.
 - A new column goes beside its described neighbor, preferring one in its own group. If there's a saved order, it parts no hidden column from its neighbor, unless its own group is between them.

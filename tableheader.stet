@@ -101,7 +101,7 @@ fn arranged(
   sort = restoring.restored_sort(described, saved)
   columns = restoring.restored_slots(described, saved)
   view = Grid.new(described, columns, width, options)
-  baseline = Baseline { preferences: saved, slots: view.slots, sort: sort.keys }
+  baseline = Baseline.new(view.catalog, saved, view.slots)
   Header { grid: view, sort, baseline }
 }
 
@@ -127,19 +127,26 @@ pub fn Header.handle(edit self, event: Event) -> Outcome {
     or (event is :release(_) and (old self).is_clicking())
     or event is :key(KeyPress { key: :enter | :space, .. })
 
-  match event {
-    :press(pointer) => {
-      outcome = @gesture.press(edit @grid, pointer)
-      if outcome != :ignored and @gesture is :pressed(press) { @focus = press.spot }
-      outcome
-    }
+  outcome = match event {
+    :press(pointer) => @gesture.press(edit @grid, pointer)
     :drag(pointer) => @gesture.drag(edit @grid, pointer)
     :release(pointer) => @gesture.release(edit @grid, edit @sort, pointer)
     :cancel | :key(KeyPress { key: :escape, .. }) => @gesture.cancel(edit @grid)
     :key(_) if not @is_idle() => :ignored
     :key(press) => keyboard.press_key(edit @grid, edit @sort, edit @focus, press)
   }
+
+  match outcome {
+    :handled => if event is :press(_) and @gesture is :pressed(press) { @focus = press.spot }
+    :sorted => @baseline.note_sort(@sort.keys)
+    :resized(_) | :moved(_) | :hid(_) => @note_columns()
+    :ignored | :refused(_) => {}
+  }
+
+  outcome
 }
+
+fn Header.note_columns(edit self) { @baseline.note_columns(@grid.catalog, @grid.slots) }
 
 // Returns the id of the column or group that keys act on.
 pub fn Header.focused(self) -> Text? { (try @focus).node(@grid).id }
@@ -205,12 +212,14 @@ pub fn Header.sort_keys(self) -> [SortKey] { @sort.keys }
 pub fn Header.set_sort(edit self, keys: [SortKey]) fails Refusal {
   for key in keys { _ = @sortable_column(key.id) }
   @sort = SortList.new(keys)
+  @baseline.note_sort(@sort.keys)
 }
 
 // Does what a click on the column does, or with `keeps_others`, a click with Shift.
 pub fn Header.cycle_sort(edit self, id: Str, keeps_others: Bool = false) fails Refusal {
   first = @sortable_column(id).first_direction
   @sort.cycle(id, first, keeps_others)
+  @baseline.note_sort(@sort.keys)
 }
 
 fn Header.sortable_column(self, id: Str) -> read Column fails Refusal {
@@ -228,6 +237,7 @@ pub fn Header.resize(edit self, id: Str, width: Int) -> ignorable Length fails R
   column = @grid.catalog.column_named(id)
   if not @grid.catalog.columns[column].can_resize { fail :not_allowed(id) }
   @grid.resize(column, width, @grid.width_of(column))
+  @note_columns()
   @grid.width_of(column)
 }
 
@@ -241,6 +251,7 @@ pub fn Header.move(edit self, id: Str, place: Place) fails Refusal {
   }
 
   _ = @grid.move(node, drop)
+  @note_columns()
 }
 
 // Freezes a column or a whole group at one side, or with :scrolling, unfreezes it. A column of an
@@ -248,12 +259,14 @@ pub fn Header.move(edit self, id: Str, place: Place) fails Refusal {
 pub fn Header.freeze(edit self, id: Str, region: Region) fails Refusal {
   @gesture.cancel(edit @grid)
   _ = @grid.freeze(@grid.visible_node(id), region)
+  @note_columns()
 }
 
 // Hides a column, or all of a group's columns.
 pub fn Header.hide(edit self, id: Str) fails Refusal {
   @gesture.cancel(edit @grid)
   @grid.hide(@node_named(id))
+  @note_columns()
   if @focus is some(spot) { @focus = keyboard.nearest_visible(@grid, spot) }
 }
 
@@ -261,12 +274,11 @@ pub fn Header.hide(edit self, id: Str) fails Refusal {
 pub fn Header.show(edit self, id: Str) fails Refusal {
   @gesture.cancel(edit @grid)
   @grid.show(@node_named(id))
+  @note_columns()
 }
 
-// Returns what the user has chosen, to be saved.
-pub fn Header.preferences(self) -> Preferences {
-  saving.current(@grid.catalog, @baseline, @grid.slots, @sort.keys)
-}
+// Returns what the user has chosen, to be saved. A resize that's under way doesn't count yet.
+pub fn Header.preferences(self) -> Preferences { @baseline.preferences }
 
 // Replaces the user's choices with saved ones, which may be for other columns than these. An empty
 // Preferences puts everything back as it was described. The sort list may change.
@@ -279,7 +291,6 @@ pub fn Header.set_columns(edit self, items: [Item]) fails BadDescription {
 
   described = Catalog.new(items)
   if described.is_same_as(@grid.catalog) { return }
-  @gesture.cancel(edit @grid)
   @rebuild(described, @preferences())
 }
 

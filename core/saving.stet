@@ -1,4 +1,4 @@
-// Works out the preferences to save, from the ones that were restored and what has changed since.
+// Keeps the preferences up to date as the user makes choices.
 
 import ./catalog { Catalog, Region }
 import ./hiding { closer_kin }
@@ -8,20 +8,26 @@ import ./slots { Slot }
 import ./sorting { SortKey }
 import ./ties { kinship }
 
-// The preferences that were last restored, and what came of them. Whatever the user hasn't changed
-// since is saved again as it was, even if today's columns can't honor it.
-pub data Baseline { preferences: Preferences, slots: List<Slot>, sort: List<SortKey> }
+// The preferences and the arrangement after the user's last finished change. Whatever a change
+// doesn't touch stays as it was saved, even if today's columns can't honor it.
+pub type Baseline { pub readonly preferences: Preferences, slots: List<Slot> }
 
-pub fn current(
-  catalog: Catalog,
-  baseline: Baseline,
-  slots: [Slot],
-  sort: [SortKey],
-) -> Preferences {
+// The slots are those that the saved preferences gave.
+pub fn Baseline.new(catalog: Catalog, take saved: Preferences, slots: [Slot]) -> Baseline {
+  restored = Baseline { preferences: saved, slots: copy slots }
+  now = with_new_columns(catalog, restored, restored.preferences, slots)
+  Baseline { ..restored, preferences: now }
+}
+
+pub fn Baseline.note_sort(edit self, keys: [SortKey]) { @preferences.sort = copy keys }
+
+pub fn Baseline.note_columns(edit self, catalog: Catalog, slots: [Slot]) {
+  if slots == @slots { return }
+  self = Baseline { preferences: after_change(catalog, self, slots), slots: copy slots }
+}
+
+fn after_change(catalog: Catalog, baseline: Baseline, slots: [Slot]) -> Preferences {
   var now = baseline.preferences
-  if sort != baseline.sort { now.sort = copy sort }
-  if slots == baseline.slots { return with_new_columns(catalog, baseline, now, slots) }
-
   change = change_between(baseline.slots, slots)
   store_columns(catalog, edit now, updated(catalog, baseline, slots, change), slots)
   if change != :places { return with_new_columns(catalog, baseline, now, slots) }
@@ -69,14 +75,14 @@ fn updated(
   change: Change,
 ) -> List<ColumnPreference> {
   var saved = by_column(catalog, baseline.preferences)
-  restored = baseline.slots.sorted_by(slot => slot.column)
+  before = baseline.slots.sorted_by(slot => slot.column)
   for slot in slots {
-    if slot.width != restored[slot.column].width { saved[slot.column].width = slot.width }
+    if slot.width != before[slot.column].width { saved[slot.column].width = slot.width }
   }
 
   if change == :widths { return saved }
   if change == :places { note_regions(catalog, edit saved, slots) }
-  note_hiding(catalog, edit saved, restored, slots, change)
+  note_hiding(catalog, edit saved, before, slots, change)
   saved
 }
 
@@ -93,7 +99,7 @@ fn note_regions(catalog: Catalog, edit saved: List<ColumnPreference>, slots: [Sl
 fn note_hiding(
   catalog: Catalog,
   edit saved: List<ColumnPreference>,
-  restored: [Slot],
+  before: [Slot],
   slots: [Slot],
   change: Change,
 ) {
@@ -105,7 +111,7 @@ fn note_hiding(
 
     // A column that had to be shown is still saved as hidden, for as long as it can't be hidden.
     is_forced = preference.is_hidden == true
-      and not restored[slot.column].is_hidden
+      and not before[slot.column].is_hidden
       and (shows_one or not column.can_hide)
     if is_forced and change != :places { continue }
     if not is_forced and (preference.is_hidden is not none or slot.is_hidden != column.is_hidden) {

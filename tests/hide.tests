@@ -121,6 +121,17 @@ test "a column whose hidden neighbor is left behind keeps to that one's neighbor
   expect order(header) == "| a c e b |"
 }
 
+test "a hidden column takes back a neighbor that was out of the table while another was hidden" {
+  var header = around(group("K", [column("b"), column("c")]))
+  header.hide("a")
+  header.set_columns([column("a"), group("K", [column("c")]), column("e")])
+  header.hide("e")
+  header.set_columns([column("a"), group("K", [column("b"), column("c")]), column("d")])
+  header.move("b", :after("d"))
+  header.show("a")
+  expect order(header) == "| c d a b |"
+}
+
 test "a column that's required or is the last one can't be hidden" {
   var header = around(group("K", [column("b"), :column(Column { id: "c", can_hide: false })]))
   expect header.hide("K") fails :not_allowed("c")

@@ -2,7 +2,7 @@
 // hidden, shown, moved, added and taken out of the table.
 
 import random { Rng }
-import tableheader { ColumnState, Header }
+import tableheader { Column, ColumnState, Header }
 import ./world {
   Step, Table, chance, options, pick, places, random_step, random_table, reload, take_step, visible,
 }
@@ -216,6 +216,36 @@ test "whatever else is hidden, shown or added, a column returns beside its neigh
   var session = Session { table, header: Header.new(table.items, 200, options) }
   for _ in 0..60 {
     session.step(edit rng, whole)
+    for id, _ in session.neighbors { session.expect_return(id) }
+  }
+}
+
+test "a hidden column follows a neighbor that has been out of the table, as before" (seed: u64) {
+  var rng = random.new(seed)
+  table = random_table(edit rng).changed(column => Column { ..column, is_hidden: false })
+  var session = Session { table, header: Header.new(table.items, 200, options) }
+  for _ in 0..10 {
+    step = random_step(edit rng, table)
+    if step is :move(_, _, _) | :freeze(_, _) { session.rearrange(step) }
+  }
+
+  hidden = pick(edit rng, table.columns.keys())
+  session.hide(hidden)
+  for _ in 0..2 {
+    away = table.changed(column => if chance(edit rng, 3) { none } else { column })
+    session.header.set_columns(away.items)
+    for id in away.columns.keys().filter(id => id != hidden and chance(edit rng, 3)) {
+      for step in [Step.hide(id), :show(id)] { _ = take_step(edit session.header, step) }
+    }
+
+    reload(edit session.header)
+  }
+
+  session.header.set_columns(table.items)
+  session.forget([])
+  for _ in 0..40 {
+    step = random_step(edit rng, table)
+    if step is :move(_, _, _) | :freeze(_, _) { session.rearrange(step) }
     for id, _ in session.neighbors { session.expect_return(id) }
   }
 }

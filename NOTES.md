@@ -48,6 +48,7 @@
 - A hidden column that can't move is left where it was, along with any that are inseparable from it.
 - If its neighbor is hidden too, it follows that one's neighbor. If a column returns between the two, that's its new neighbor, unless others of the same group were between them already.
 - Where groups are split, a hidden column may have to give up its neighbor for the column beside it. That happens if the group that it stood outside closes around it, if its hidden neighbor has to stay outside a group that it's in, or if it and its neighbor alternate with another such pair.
+- While its neighbor is out of the table, it stays with the column beside it. It takes the old one back unless something was moved or frozen meanwhile.
 - A column that was the last visible one in its region stays there, and takes the next to arrive as its neighbor.
 
 **Preferences**

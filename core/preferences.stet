@@ -12,6 +12,8 @@ pub data ColumnPreference is Json {
   is_hidden: Bool? = none,
   // The column that a hidden one stays with.
   neighbor: Text? = none,
+  // The neighbor that it had until that one left the table, and takes back when it returns.
+  old_neighbor: Text? = none,
   // A group that the user has split with this hidden column.
   inside: Text? = none,
   // This is true if a hidden column had been parted from its group, which has come next to it

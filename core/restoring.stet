@@ -91,9 +91,14 @@ fn restored_slot(catalog: Catalog, number: Size, saved: ColumnPreference) -> Slo
     width: nearest_width(column, width),
     region: saved.region else column.region,
     is_hidden,
-    neighbor: if is_hidden and saved.neighbor is some(id) { catalog.find_column(id) } else { none },
+    neighbor: if is_hidden { restored_neighbor(catalog, saved) } else { none },
     inside: if is_hidden and saved.inside is some(id) { catalog.find(id) } else { none },
   }
+}
+
+fn restored_neighbor(catalog: Catalog, saved: ColumnPreference) -> Size? {
+  if saved.old_neighbor is some(id) and catalog.find_column(id) is some(column) { return column }
+  catalog.find_column(try saved.neighbor)
 }
 
 // Puts each inseparable group in the region of whichever of its columns the user had first. One

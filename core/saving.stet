@@ -118,10 +118,18 @@ fn note_hiding(
       preference.is_hidden = slot.is_hidden
     }
 
+    // A move forgets an absent neighbor's place, and so the tie to it.
+    keeps_tie = slot.is_hidden and before[slot.column].is_hidden and change != :places
+    preference.old_neighbor = if keeps_tie { absent_neighbor(catalog, preference) } else { none }
     preference.neighbor = slot.neighbor.map(neighbor => catalog.columns[neighbor].id)
     preference.inside = slot.inside.map(group => catalog.nodes[group].id)
     preference.is_apart = if kin[at] is none { none } else { true }
   }
+}
+
+fn absent_neighbor(catalog: Catalog, preference: ColumnPreference) -> Text? {
+  id = try (preference.old_neighbor else preference.neighbor)
+  if catalog.find_column(id) is none { id } else { none }
 }
 
 // Saves where the columns that the saved order lacks have been put, so that they stay there if the

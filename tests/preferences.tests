@@ -92,6 +92,15 @@ test "a new column of a frozen inseparable group is frozen too" {
   expect order(header) == "| a | n b c"
 }
 
+test "that group stays frozen even if its place has been forgotten" {
+  var header = Header.new(columns("a d") + [inseparable("K", columns("b c"))], 1000)
+  header.freeze("K", :right)
+  header.set_columns(columns("a d"))
+  header.move("a", :after("d"))
+  header.set_columns(columns("a d") + [inseparable("K", columns("n b c"))])
+  expect order(header) == "| d a | n b c"
+}
+
 test "a group that becomes inseparable is brought together" {
   var header = plain("a b c d")
   header.move("b", :after("d"))

@@ -215,3 +215,22 @@ test "columns that leave or can't move get their regions back, even after other 
     }
   }
 }
+
+test "a column that's never been seen changes no other's region, whatever came before" (seed: u64) {
+  var rng = random.new(seed)
+  whole = random_table(edit rng).changed(column => Column { ..column, can_move: true })
+  known = whole.changed(column => if chance(edit rng, 3) { none } else { column })
+  var header = Header.new([], 200, options)
+  for _ in 0..4 {
+    table = known.changed(column => if chance(edit rng, 3) { none } else { column })
+    header.set_columns(table.items)
+    for id in table.columns.keys().filter(_ => chance(edit rng, 4)) {
+      _ = take_step(edit header, :freeze(id, pick(edit rng, Region.all)))
+    }
+  }
+
+  var grown = copy header
+  header.set_columns(known.items)
+  grown.set_columns(whole.items)
+  expect places(header).filter(place => not places(grown).has(place)) == []
+}

@@ -54,7 +54,7 @@ pub fn ordered_slots(
   proof sound_as_described(catalog, slots)
   spec described = slots
   ranks = ranks_of(catalog, preferences)
-  settle_regions(catalog, edit slots, ranks)
+  settle_regions(catalog, edit slots, ranks, saved)
   if not preferences.order.is_empty() {
     join_groups(
       catalog,
@@ -103,7 +103,12 @@ fn restored_neighbor(catalog: Catalog, saved: ColumnPreference) -> Size? {
 
 // Puts each inseparable group in the region of whichever of its columns the user had first. One
 // with a column that can't move stays where it was described. The slots are in described order.
-fn settle_regions(catalog: Catalog, edit slots: List<Slot>, ranks: [Size?]) {
+fn settle_regions(
+  catalog: Catalog,
+  edit slots: List<Slot>,
+  ranks: [Size?],
+  saved: [ColumnPreference],
+) {
   claim widths_of(slots) == widths_of(old slots)
 
   for first in 0..slots.size {
@@ -112,7 +117,10 @@ fn settle_regions(catalog: Catalog, edit slots: List<Slot>, ranks: [Size?]) {
 
     members = slots[first..block.end]
     region = if members.all(slot => catalog.columns[slot.column].can_move) {
-      members.min_by(slot => ranks[slot.column] else Int.max_value())?.region
+      // A column may have a saved region though it has no place in the order.
+      members.min_by(slot => {
+        (ranks[slot.column] else Int.max_value(), saved[slot.column].region is none)
+      })?.region
     } else {
       none
     }

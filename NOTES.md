@@ -1,6 +1,8 @@
 # Notes
 
 ## Open questions about the spec
+- **Should a column that returns to the table rejoin its group's region?** Freeze Q2, take Jun out of the description, unfreeze Q2, and put Jun back. By rule 7 Jun is still frozen, so Q2 has two headers, though the user never split it. If Jun was hidden, that breaks rule 8. The other way is to treat it as a new column, which would also unfreeze one that the user had frozen by itself.
+- **Which rule gives way when a group returns to a new column that was hidden?** Move Q2 before Store, replace its only column Apr with May, hide May, and put Apr back. Showing May gives Apr, Store, May, which breaks rule 8. Such a split can follow whenever hiding or showing saves a new column's place while others are out of the table. Placing the new column afresh can part it from a hidden one that follows it (rule 4), and placing the returning one afresh loses the user's order (rule 7). To keep all three, we'd have to save more, and let a description move columns as the user does.
 - **Should a move be refused where rules 2 and 8 can't both be kept?** Say that Q2 has an inseparable pair, Jun and Jul. Both are hidden, and Jun can't move. Freeze Q2: Jun stays, so by rule 2 Jul does, and showing Jul splits Q2. Rule 8 excuses only Jun. We accept the freeze, as the rules on hiding say. The only other way is to refuse to move Q2 while none of what holds it back can be seen.
 - **Does rule 4 hold against a new description?** We say that a column's described or saved place wins. Hide Store, move nothing, and describe City after it. Store then returns before City, and not beside Jan. Nor does a hidden column follow a neighbor that a new default or limit takes elsewhere. It takes the column that's now beside it.
 - **Has a column been "moved away from its group" if it was cut off by moving something else?** We say yes, since the order looks the same either way. Put Total between Jan and Feb, and hide Jan. Its old neighbor is then Store, so by rule 4 it stays with Store when Q1 moves, even if Total has left by then.

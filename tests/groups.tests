@@ -340,3 +340,24 @@ test "until something is moved, a new column goes where it's described, whatever
   header.show("Store")
   expect order(header) == "| Store City Jan Feb Mar Apr May Total |"
 }
+
+// NOTES.md asks whether the next two should split their groups.
+
+test "a column returns to its own region, though its group has left that" {
+  var header = Header.new(quarters(columns("Jun")), 2000)
+  header.freeze("Q2", :left)
+  header.set_columns(quarters())
+  header.freeze("Q2", :scrolling)
+  header.set_columns(quarters(columns("Jun")))
+  expect order(header) == "Jun | Apr May Store Jan Feb Mar Total |"
+}
+
+test "a new column that was hidden keeps its place when the rest of its group returns" {
+  var header = Header.new([column("Store"), group("Q2", columns("Apr"))], 2000)
+  header.move("Q2", :before("Store"))
+  header.set_columns([column("Store"), group("Q2", columns("May"))])
+  header.hide("May")
+  header.set_columns([column("Store"), group("Q2", columns("Apr May"))])
+  header.show("May")
+  expect order(header) == "| Apr Store May |"
+}

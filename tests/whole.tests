@@ -133,3 +133,29 @@ test "new columns split no group, and are taken along like the others" (seed: u6
   expect split_groups(table, header.columns()) == []
   play(edit rng, table, edit header)
 }
+
+test "columns that leave and return split no group within a region" (seed: u64) {
+  var rng = random.new(seed)
+  all = whole_table(edit rng).changed(column => Column { ..column, can_move: true })
+  var header = Header.new([], 200, options)
+  for _ in 0..5 {
+    table = all.changed(column => if chance(edit rng, 4) { none } else { column })
+    if table.columns.is_empty() { continue }
+    header.set_columns(table.items)
+
+    // A returning column keeps its region, even if its group has left that. NOTES.md asks about it.
+    for states in header.columns().chunks_by(state => state.region) {
+      expect split_groups(table, states) == []
+    }
+
+    for _ in 0..rng.below(12) {
+      var after = copy header
+      _ = take_step(edit after, busy_step(edit rng, table))
+
+      // It also asks about hiding or showing that fixes a new column's place among absent ones.
+      fixes_place = after.preferences().order != header.preferences().order
+        and after.preferences().order.any(id => not table.columns.has(id))
+      if not fixes_place and split_groups(table, after.columns()).is_empty() { header = after }
+    }
+  }
+}

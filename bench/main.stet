@@ -1,7 +1,7 @@
 // Times each kind of call on a table with three rows of headers. The argument is its number of
 // columns, in hundreds.
 
-import tableheader { Column, ColumnPreference, Group, Header, Item, Pointer, Preferences }
+import tableheader { Column, ColumnPreference, Group, Header, Item, Place, Pointer, Preferences }
 
 fn describe_columns(hundreds: Int, per_group: Int) -> List<Item> {
   List.filled_by(hundreds, outer => {
@@ -19,7 +19,7 @@ fn time<E>(title: Str, work: fn(Int) fails E) fails E {
   rounds = 20
   start = Clock.monotonic()
   for round in 0..rounds { work(round) }
-  Console.print("{title.pad_end(18)}{((Clock.monotonic() - start) / rounds).micros()} us")
+  Console.print("{title.pad_end(20)}{((Clock.monotonic() - start) / rounds).micros()} us")
 }
 
 fn main() -> u8 {
@@ -68,17 +68,25 @@ fn main() -> u8 {
   grown: List<List<Item>> = [[large][..] + added, [large]]
   time("many new columns", round => header.set_columns(grown[round % 2]))
 
-  // Each new column has to get clear of a long run of hidden ones.
+  // Each new column has to get clear of a long run of hidden ones, on either side of their
+  // neighbor.
   flat = List.filled_by(hundreds * 100, n => Item.column(Column { id: "flat {n}" }))
   tables = [flat.chunks(2).map(pair => pair[0]), flat].map(items => {
     [Item.group(Group { id: "flat", items })][..] + added[..2]
   })
 
-  var hiding = Header.new(tables[0], 1920)
-  hiding.move("new 1", :before("new 0"))
-  hiding.hide("flat")
-  saved = hiding.preferences()
-  hiding.set_columns(tables[1])
-  time("new among hidden", _ => hiding.restore(saved))
+  for (title, place) in [
+    ("new, hidden before", Place.before("new 1")),
+    ("new, hidden after", Place.after("new 1")),
+  ] {
+    var hiding = Header.new(tables[0], 1920)
+    hiding.move("new 1", :before("new 0"))
+    hiding.move("flat", place)
+    hiding.hide("flat")
+    saved = hiding.preferences()
+    hiding.set_columns(tables[1])
+    time(title, _ => hiding.restore(saved))
+  }
+
   0
 }

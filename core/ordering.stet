@@ -15,7 +15,7 @@ pub fn in_order(catalog: Catalog, slots: [Slot], ranks: [Size?]) -> List<Slot> {
   for at, slot in placed { index[slot.column] = at }
 
   // Many new columns may have to pass the same large group, so each search is only made once.
-  var gaps = Map<(Size, Side, Size), (Size, Side)>(), openings = Map<Size, Openings>()
+  var passes = Map<(Side, Size), List<Size>>(), openings = Map<Size, Openings>()
 
   // In a gap, those that hold on to its left come first, and then those that hold on to its right.
   // On each side, those that share more groups with it are nearer.
@@ -23,13 +23,17 @@ pub fn in_order(catalog: Catalog, slots: [Slot], ranks: [Size?]) -> List<Slot> {
     if index.get(slot.column) is some(at) { return (Int(at), (2, 0), slot) }
     (anchor, side) = anchor_for(catalog, known, slot.column) else return (0, (0, 0), slot)
     depth = catalog.shared_groups(anchor, slot.column).size
-    (gap, final_side) = gaps.get_or_insert_by((anchor, side, depth), () => {
-      nearest = gap_beside(catalog, placed, index, anchor, side, depth)
-      open = openings.get_or_insert_by(depth, () => Openings.new(catalog, placed, index, depth))
-      open.detour(nearest, at => {
-        placed.get(at) is some(other) and catalog.shared_groups(anchor, other.column).size >= depth
-      }) else (nearest, side)
-    })
+    at = index[anchor]
+    passed = passes.get_or_insert_by((side, depth), () => {
+      passes_by_anchor(catalog, placed, index, side, depth)
+    })[at]
+
+    nearest = if side == :left { at - passed } else { at + 1 + passed }
+    open = openings.get_or_insert_by(depth, () => Openings.new(catalog, placed, index, depth))
+    (gap, final_side) = open.detour(nearest, beside => {
+      placed.get(beside) is some(other)
+        and catalog.shared_groups(anchor, other.column).size >= depth
+    }) else (nearest, side)
 
     (Int(gap), if final_side == :right { (0, -depth) } else { (1, depth) }, slot)
   })
@@ -52,40 +56,45 @@ fn anchor_for(catalog: Catalog, known: [Slot], column: Size) -> (Size, Side)? {
   }
 }
 
-// Returns the first gap on one side of an anchor where a new column neither cuts a group that it
-// isn't in, nor parts a hidden column of the same groups from the anchor. The new column shares
-// `depth` groups with the anchor.
-fn gap_beside(
+// With each placed column as its anchor, returns how many others a new column has to pass on one
+// side, so that it neither cuts a group that it isn't in, nor parts a hidden column of the same
+// groups from the anchor. The new column shares `depth` groups with the anchor.
+fn passes_by_anchor(
   catalog: Catalog,
   placed: [Slot],
   index: Map<Size, Size>,
-  anchor: Size,
   side: Side,
   depth: Size,
-) -> Size {
+) -> List<Size> {
   step = if side == :left { -1 } else { 1 }
+  var passes = List<Size>.filled(placed.size, 0)
+  for i in 0..placed.size {
+    start = if side == :left { i } else { placed.size - 1 - i }
+    anchor = placed[start].column
+    var next = start + step
+    while placed.get(next) is some(slot) {
+      decreases if side == :left { next + 1 } else { placed.size - next }
 
-  var passed = Set.of([anchor]), next = index[anchor] + step
-  while placed.get(next) is some(slot) {
-    decreases if side == :left { next + 1 } else { placed.size - next }
+      shared = catalog.shared_groups(anchor, slot.column).size
+      is_follower = slot.neighbor is some(neighbor)
+        and index.get(neighbor) is some(at)
+        and (next - at).sign() == step
+        and ((start - at).sign() != step or catalog.shared_groups(anchor, neighbor).size > depth)
+      if shared < depth { break }
+      if shared == depth and not is_follower {
+        // Once a group has been entered, the rest of it is passed too.
+        with_last = catalog.shared_groups(placed[next - step].column, slot.column).size
+        if with_last == depth { break }
+      }
 
-    shared = catalog.shared_groups(anchor, slot.column).size
-    is_follower = slot.neighbor is some(neighbor)
-      and index.get(neighbor) is some(at)
-      and (next - at).sign() == step
-      and (passed.has(neighbor) or catalog.shared_groups(anchor, neighbor).size > depth)
-    if shared < depth { break }
-    if shared == depth and not is_follower {
-      // Once a group has been entered, the rest of it is passed too.
-      with_last = catalog.shared_groups(placed[next - step].column, slot.column).size
-      if with_last == depth { break }
+      // To pass a column is to pass all that holds on to it, which has been counted already.
+      next = if side == :left { next - 1 - passes[next] } else { next + 1 + passes[next] }
     }
 
-    passed.add(slot.column)
-    next += step
+    passes[start] = (next - start).abs() - 1
   }
 
-  if side == :left { next + 1 } else { next }
+  passes
 }
 
 // Where a new column may go among the placed ones, at one depth.

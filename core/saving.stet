@@ -23,11 +23,12 @@ pub fn Baseline.note_sort(edit self, keys: [SortKey]) { @preferences.sort = copy
 
 pub fn Baseline.note_columns(edit self, catalog: Catalog, slots: [Slot]) {
   if slots == @slots { return }
-  self = Baseline { preferences: after_change(catalog, self, slots), slots: copy slots }
+  @preferences = after_change(catalog, self, slots)
+  @slots = copy slots
 }
 
 fn after_change(catalog: Catalog, baseline: Baseline, slots: [Slot]) -> Preferences {
-  var now = baseline.preferences
+  var now = copy baseline.preferences
   change = change_between(baseline.slots, slots)
   store_columns(catalog, edit now, updated(catalog, baseline, slots, change), slots)
   if change != :places { return with_new_columns(catalog, baseline, now, slots) }

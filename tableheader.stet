@@ -124,8 +124,15 @@ pub fn Header.handle(edit self, event: Event) -> Outcome {
 
   // Only a click, Enter or Space can change it.
   claim @sort == old @sort
-    or (event is :release(_) and (old self).is_clicking())
+    or (event is :release(pointer) and (old self).is_near_press(pointer) == true)
     or event is :key(KeyPress { key: :enter | :space, .. })
+
+  // A pointer that strays is no longer making a click, even if it comes back.
+  claim if event is :drag(pointer) and (old self).is_near_press(pointer) == false {
+    not @is_clicking()
+  }
+
+  claim if result is :moved(_) { @grid.keeps_room(old @grid) }
 
   outcome = match event {
     :press(pointer) => @gesture.press(edit @grid, pointer)
@@ -243,6 +250,8 @@ pub fn Header.resize(edit self, id: Str, width: Int) -> ignorable Length fails R
 
 // Moves a column or a whole group. It joins the region of the column that it's put beside.
 pub fn Header.move(edit self, id: Str, place: Place) fails Refusal {
+  claim if (old self).is_idle() { @grid.keeps_room(old @grid) }
+
   @gesture.cancel(edit @grid)
   node = @grid.visible_node(id)
   drop = match place {
@@ -257,6 +266,8 @@ pub fn Header.move(edit self, id: Str, place: Place) fails Refusal {
 // Freezes a column or a whole group at one side, or with :scrolling, unfreezes it. A column of an
 // inseparable group takes the group with it.
 pub fn Header.freeze(edit self, id: Str, region: Region) fails Refusal {
+  claim if (old self).is_idle() { @grid.keeps_room(old @grid) }
+
   @gesture.cancel(edit @grid)
   _ = @grid.freeze(@grid.visible_node(id), region)
   @note_columns()
@@ -316,3 +327,14 @@ pub fn Header.is_idle(self) -> Bool { @gesture is :idle }
 
 // Whether a release could now be a click.
 internal spec fn Header.is_clicking(self) -> Bool { @gesture is :pressed(_) }
+
+// Whether a pointer is within click_tolerance of its press. It's none unless that pointer is
+// holding a cell.
+spec fn Header.is_near_press(self, pointer: Pointer) -> Bool? {
+  if @gesture is :pressed(press) and press.start.id == pointer.id {
+    (pointer.x - press.start.x).abs() <= @grid.options.click_tolerance
+      and (pointer.y - press.start.y).abs() <= @grid.options.click_tolerance
+  } else {
+    none
+  }
+}

@@ -151,16 +151,19 @@ fn Grid.rearrange(edit self, take proposed: List<Slot>) -> Bool fails Refusal {
 
   claim if succeeds and result { groups_are_together(@catalog, @slots) }
   claim if succeeds and not result { identical(self, old self) }
-
-  // Neither frozen side grows, unless there's still room to scroll afterward.
-  claim frozen_width(@slots) + @options.min_scroll_width <= @width
-    or (region_width(@slots, :left) <= region_width(old @slots, :left)
-      and region_width(@slots, :right) <= region_width(old @slots, :right))
+  claim @keeps_room(old self)
 
   if not @would_accept(proposed) { return false }
   proof stays_sound(@catalog, @slots, proposed)
   @arrange(proposed)
   true
+}
+
+// Neither frozen side has grown, unless there's still room to scroll.
+pub spec fn Grid.keeps_room(self, before: Grid) -> Bool {
+  frozen_width(@slots) + @options.min_scroll_width <= @width
+    or (region_width(@slots, :left) <= region_width(before.slots, :left)
+      and region_width(@slots, :right) <= region_width(before.slots, :right))
 }
 
 // Returns false if an arrangement would look the same as this one, and fails if it breaks a rule.

@@ -32,6 +32,7 @@ pub fn Layout.new(catalog: Catalog, slots: [Slot], room: Pixels) -> Layout {
       result.edges[position + 1] == result.edges[position] + slot.width
     }
 
+  claim result.rows.size == catalog.row_count()
   claim every row, spans in result.rows {
     spans_exactly(
       spans,

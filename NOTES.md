@@ -5,6 +5,7 @@
 - **Which rule gives way when a group returns to a new column that was hidden?** Move Q2 before Store, replace its only column Apr with May, hide May, and put Apr back. Showing May gives Apr, Store, May, which breaks rule 8. Such a split can follow whenever hiding or showing saves a new column's place while others are out of the table. Placing the new column afresh can part it from a hidden one that follows it (rule 4), and placing the returning one afresh loses the user's order (rule 7). To keep all three, we'd have to save more, and let a description move columns as the user does.
 - **Should a move be refused where rules 2 and 8 can't both be kept?** Say that Q2 has an inseparable pair, Jun and Jul. Both are hidden, and Jun can't move. Freeze Q2: Jun stays, so by rule 2 Jul does, and showing Jul splits Q2. Rule 8 excuses only Jun. We accept the freeze, as the rules on hiding say. The only other way is to refuse to move Q2 while none of what holds it back can be seen.
 - **Does rule 4 hold against a new description?** We say that a column's described or saved place wins. Hide Store, move nothing, and describe City after it. Store then returns before City, and not beside Jan. Nor does a hidden column follow a neighbor that a new default or limit takes elsewhere. It takes the column that's now beside it.
+- **May rule 4 give way among groups that the user has split?** Put Jun after Total, hide both, move May before Apr, and show Jun. Total is now inside Q2, and no longer follows May when that moves. The rules on hiding list three such cases. The other way is to keep the tie however far apart the two are, so that a hidden column could return somewhere other than where `columns()` lists it.
 - **Has a column been "moved away from its group" if it was cut off by moving something else?** We say yes, since the order looks the same either way. Put Total between Jan and Feb, and hide Jan. Its old neighbor is then Store, so by rule 4 it stays with Store when Q1 moves, even if Total has left by then.
 
 ## Rules that must always hold
@@ -29,7 +30,8 @@
 - A hidden column keeps its width and its place in the sort list.
 - A grip in a group's row resizes the column at that edge.
 - A frozen column stops growing where the room to scroll would run out.
-- While one pointer is in a gesture, other pointers and all keys but Escape are ignored. A second press by the same pointer, or a change to the columns by a call, undoes the gesture.
+- While one pointer is in a gesture, other pointers and all keys but Escape are ignored. A second press by the same pointer, or a change to the columns by a call, undoes the gesture. So does a menu's call for such a change that's refused. The second press takes hold of what was drawn under it.
+- A resize that narrows the table may pull the scroll back, and undoing it restores only the width.
 
 **Moving and freezing**
 - A group that isn't inseparable may be split. It then has one header cell for each run of its columns, and dragging any of them moves the whole group. A split that the user made stays, through hiding and showing.
@@ -39,7 +41,7 @@
 - A dragged group passes other groups in its row whole. Shift and an arrow never cross a freeze line, so they don't move a group that's on both sides of one.
 - A column that can't move also holds back its groups, but others may move past it.
 - A column is frozen next to the scrolling ones, and unfrozen next to the side that it came from.
-- The frozen columns may be short of room after the window shrinks, a hidden one returns, a new one joins them, or preferences are restored. The innermost then scroll until there's room, starting with the right side. They still count as frozen.
+- The frozen columns may be short of room after the window shrinks, a hidden one returns, a new one joins them, or preferences are restored. The innermost then scroll until there's room, starting with the right side, which keeps whatever room the left can't use. They still count as frozen.
 
 **Hiding**
 - A hidden column's old neighbor is the one that shares more of its groups, or else the left one. It goes wherever that neighbor goes, even across a freeze line.
@@ -62,3 +64,4 @@
 - A new column starts in its described region, with one exception. Take its innermost group that has old columns, hidden or not. If they're described in that region too, and the user has put them all in one other, it joins them, and is then saved as being there. It doesn't if it can't move, or is inseparable from a column that can't.
 - A column that leaves the table keeps its settings until a reset. Its place is forgotten if the user moves or freezes something meanwhile, and its sort if they sort.
 - If preferences would hide every column, the first that's described as visible is shown. It's still saved as hidden, until the user shows another.
+- A restore or a new description keeps the focus on its column or group, if that's still visible. In a split group, it goes to the first piece.

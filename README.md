@@ -57,7 +57,7 @@ Distances are whole pixels from the header's top left corner. Columns and groups
 | `scroll_to(x)`, `set_width(w)` | Follow the viewport. Keys can scroll too, so draw the table's body at the frame's `scroll`. |
 | `hit(x, y)`, `is_idle()` | Say what's under the pointer, for a cursor or a menu, and whether it's free of a gesture. Capture it while it isn't. |
 | `columns()`, `sort_keys()` | Return the columns in order, and the sort priority list. |
-| `move`, `freeze`, `resize`, `hide`, `show`, `set_sort`, `cycle_sort` | Make changes from a menu. They fail with a `Refusal`, and then leave the columns as they were. |
+| `move`, `freeze`, `resize`, `hide`, `show`, `set_sort`, `cycle_sort` | Make changes from a menu. The first five undo any gesture that's under way. They all fail with a `Refusal`, and then change nothing else. |
 | `focus_on(id)`, `focused()`, `clear_focus()` | Manage the cell that keys act on. |
 | `preferences()`, `restore(saved)` | Save and restore what the user chose. `restore(Preferences {})` resets it all. |
 | `set_columns(items)` | Replaces the description, and keeps what the user chose. |
@@ -78,22 +78,23 @@ NOTES.md has the finer rules. With 10,000 columns in three rows, bench/main.stet
 ## What's proved
 - After any calls, events and restored preferences, `columns()` lists each column of the last accepted description once, with a width within its limits. That a description with a repeated id is refused is only tested.
 - In that list, each inseparable group's columns are next to each other and in one region, hidden ones included. A move or a freeze is checked for that when the call is made, and refused if it would split one. Everything else, including a restore and a new description, is proved to need no check. Finding each column's groups is only tested, and so is that a group scrolls as a whole when its frozen side is short of room.
-- After a press on a resize grip, or once a frame shows a drag, no drag, release or cancel changes the sort. The only events that can are a click, Enter and Space, and they then return `:sorted`. The only other calls that can are `set_sort`, `cycle_sort`, `restore` and `set_columns`.
+- After a press on a resize grip, or once a frame shows a drag, no drag, release or cancel changes the sort. That leaves out a press that's ignored during another gesture. The only events that can are a click, Enter and Space, and they then return `:sorted`. A pointer that's dragged or released beyond `click_tolerance` makes no click. The only other calls that can are `set_sort`, `cycle_sort`, `restore` and `set_columns`.
+- An event that returns `:ignored` has changed nothing.
 - No column is in the sort list twice. Cycling a column's sort with Shift leaves the others' order and directions alone.
 - The layout has exactly the visible columns, each as wide as it's set to be, and is never out of date. In each row, a span covers only its own group's columns, and ends only at another cell or a freeze line. Turning the spans into a frame's clipped cells is only tested.
 - A frame's `left_width` and `right_width` leave at least `min_scroll_width`, or else are both 0.
-- A move or a freeze widens a frozen side only if there's room to scroll afterward, which is also checked when the call is made.
+- A move or a freeze widens a frozen side only if there's room to scroll afterward, which is also checked when the call is made. For `move` and `freeze`, the claim covers calls that are made outside a gesture.
 
-The proofs cover calls that return. That a valid description, move or freeze is accepted is only tested.
+The proofs cover calls that return. That a valid description, move or freeze is accepted, and that a click does sort, is only tested.
 
 ## What's only tested
 Everything else is, by examples and on random tables and sessions.
 
 | In tests/ | What's checked on random sessions |
 |-|-|
-| rules.tests | Frames match a picture that's painted a pixel at a time, and moves match a plain list. A drop lands where its marker was drawn. A new column starts in the right region. A hidden column returns beside its neighbor after any moves. A restored header goes on behaving the same. |
-| choices.tests | Widths, hidden columns, the sort, the order and the regions survive columns that come and go, and limits that tighten and lift, while the user changes other things. |
-| neighbors.tests | A hidden column returns beside its neighbor while others are hidden, shown, added and removed. The test stops following a column that can't move, or that may have had to give up its neighbor, as NOTES.md describes. |
-| whole.tests | Groups that the user never splits stay whole, through hiding, showing, restoring and new columns. It excuses a hidden column that can't move, and the rest of its inseparable group while all of that is hidden. |
+| rules.tests | Frames match a picture that's painted a pixel at a time, and moves match a plain list. A drop lands where its marker was drawn, a click sorts only the column under it, and Shift and an arrow keep every region. A new column starts in the right region. A hidden column returns beside its neighbor after any moves. A restored header goes on behaving the same. |
+| choices.tests | Widths, hidden columns, the sort, the order and the regions survive columns that come and go, and limits that tighten and lift, while the user changes other things. What's saved doesn't depend on when the header was last restored. |
+| neighbors.tests | A hidden column returns beside its neighbor while others are hidden, shown, added and removed, and after that neighbor has been out of the table. The test stops following a column that can't move, or that may have had to give up its neighbor, as NOTES.md describes. |
+| whole.tests | Groups that the user never splits stay whole, through hiding, showing, restoring and new columns. It excuses a hidden column that can't move, and the rest of its inseparable group while all of that is hidden. With columns that leave and return, it leaves out the two cases that NOTES.md asks about first. |
 
-test/examples.sh builds the demo and the example above in a program of their own.
+test/examples.sh builds the demo and the example above in a program of their own. test/large.sh runs the benchmark on 60,000 columns, with a time limit.

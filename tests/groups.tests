@@ -341,6 +341,17 @@ test "until something is moved, a new column goes where it's described, whatever
   expect order(header) == "| Store City Jan Feb Mar Apr May Total |"
 }
 
+test "a hidden column gives up its neighbor if a split group closes around it" {
+  var header = Header.new(quarters(columns("Jun")), 2000)
+  header.move("Jun", :after("Total"))
+  for id in ["Jun", "Total"] { header.hide(id) }
+  header.move("May", :before("Apr"))
+  header.show("Jun")
+  header.move("May", :before("Store"))
+  header.show("Total")
+  expect order(header) == "| May Store Jan Feb Mar Apr Total Jun |"
+}
+
 // NOTES.md asks whether the next two should split their groups.
 
 test "a column returns to its own region, though its group has left that" {

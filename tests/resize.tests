@@ -1,4 +1,4 @@
-import tableheader { Column, Header }
+import tableheader { Column, Event, Header, Item, KeyPress, Pointer }
 import ./describe { column, frozen, group }
 
 fn sample() -> Header {
@@ -47,4 +47,51 @@ test "a group or a fixed column can't be resized" {
   expect header.resize("fixed", 50) fails :not_allowed("fixed")
   expect header.resize("G", 50) fails :not_a_column("G")
   expect header.columns() == sample().columns()
+}
+
+fn letters(ids: Str) -> List<Item> {
+  ids.words().map(id => Item.column(Column { id, width: 100, min_width: 1 }))
+}
+
+// Returns a header that was scrolled to its far end, at 200, and in which e is being narrowed.
+fn narrowing() -> Header {
+  var header = Header.new(letters("a b c d e f"), 400)
+  header.scroll_to(200)
+  _ = header.handle(:press(Pointer { x: 299, y: 0 }))
+  _ = header.handle(:drag(Pointer { x: 230, y: 0 }))
+  expect width_and_scroll(header) == (31, 131)
+  header
+}
+
+fn width_and_scroll(header: Header) -> (Int, Int) {
+  (header.columns()[4].width, header.frame().scroll)
+}
+
+test "undoing a resize brings back the scroll" {
+  var header = narrowing()
+  _ = header.handle(each(Event.cancel, Event.key(KeyPress { key: :escape })))
+  expect width_and_scroll(header) == (100, 200)
+}
+
+test "a new description brings it back too, as far as the new table allows" {
+  (ids, scroll) = each(("a b c d e f g", 200), ("a b c d e", 100))
+  var header = narrowing()
+  header.set_columns(letters(ids))
+  expect width_and_scroll(header) == (100, scroll)
+}
+
+test "a scroll by the caller stands, even if the resize then pulls it back" {
+  scroll = each(50, 120, 131)
+  var header = narrowing()
+  header.scroll_to(scroll)
+  if each(false, true) { _ = header.handle(:drag(Pointer { x: 200, y: 0 })) }
+  _ = header.handle(:key(KeyPress { key: :escape }))
+  expect width_and_scroll(header) == (100, scroll)
+}
+
+test "a finished resize leaves the scroll where it pulled it, even at the old width" {
+  (x, width) = each((i32(230), 31), (i32(299), 100))
+  var header = narrowing()
+  _ = header.handle(:release(Pointer { x, y: 0 }))
+  expect width_and_scroll(header) == (width, 131)
 }

@@ -33,3 +33,13 @@ pub fn move_never_sorts(edit header: Header, events: [Event]) {
     _ = header.handle(event)
   }
 }
+
+// However a grip is dragged, a cancel puts the scroll back, as far as the table allows.
+pub fn cancel_restores_scroll(edit header: Header, start: Pointer, drags: [Pointer]) {
+  require header.is_idle() and header.hit(start.x, start.y) is some(:grip(_))
+  claim header.frame().scroll == max(min((old header).frame().scroll, header.frame().max_scroll), 0)
+
+  _ = header.handle(:press(start))
+  for pointer in drags { _ = header.handle(:drag(pointer)) }
+  _ = header.handle(:cancel)
+}

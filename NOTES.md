@@ -18,6 +18,7 @@
 7. My widths, order, hidden and frozen columns and sorting survive a change to the table's columns.
 8. If my groups are whole, and none of my moves or freezes splits one on the screen, then showing a column splits none. The only exception is a hidden column that can't move.
 9. Rules 4 and 8 are just as true after my preferences are saved and restored.
+10. An undone resize leaves the header looking as it did before, unless it was scrolled meanwhile.
 
 ## Other rules
 **Describing**
@@ -31,7 +32,7 @@
 - A grip in a group's row resizes the column at that edge.
 - A frozen column stops growing where the room to scroll would run out.
 - While one pointer is in a gesture, other pointers and all keys but Escape are ignored. A second press by the same pointer, or a change to the columns by a call, undoes the gesture. So does a menu's call for such a change that's refused. The second press takes hold of what was drawn under it.
-- A resize that narrows the table may pull the scroll back, and undoing it restores only the width.
+- A resize that narrows the table may pull the scroll back. However it's undone, the scroll goes back to what it was at the press, as far as the table then allows. If the caller has scrolled since, it goes to where that scroll ended. Any `scroll_to` counts, and so does a `focus_on` that has to scroll.
 
 **Moving and freezing**
 - A group that isn't inseparable may be split. It then has one header cell for each run of its columns, and dragging any of them moves the whole group. A split that the user made stays, through hiding and showing.

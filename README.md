@@ -54,7 +54,7 @@ Distances are whole pixels from the header's top left corner. Columns and groups
 |-|-|
 | `handle(event)` | Takes a `:press`, `:drag`, `:release`, `:cancel` or `:key`. Draw again unless it returns `:ignored`. Save after `:sorted`, `:resized`, `:moved` or `:hid`. `:refused` has the reason. An outcome can be printed. |
 | `frame()` | Returns the cells in view, with their sort marks and focus. During a move, its `drag` has the drop marker, and the side to scroll toward. |
-| `scroll_to(x)`, `set_width(w)` | Follow the viewport. Keys can scroll too, so draw the table's body at the frame's `scroll`. |
+| `scroll_to(x)`, `set_width(w)` | Follow the viewport. Keys can scroll too, so draw the table's body at the frame's `scroll`. Don't pass that scroll back during a resize, or it will stand if the resize is undone. |
 | `hit(x, y)`, `is_idle()` | Say what's under the pointer, for a cursor or a menu, and whether it's free of a gesture. Capture it while it isn't. |
 | `columns()`, `sort_keys()` | Return the columns in order, and the sort priority list. |
 | `move`, `freeze`, `resize`, `hide`, `show`, `set_sort`, `cycle_sort` | Make changes from a menu. The first five undo any gesture that's under way. They all fail with a `Refusal`, and then change nothing else. |
@@ -79,6 +79,7 @@ NOTES.md has the finer rules. With 10,000 columns in three rows, bench/main.stet
 - After any calls, events and restored preferences, `columns()` lists each column of the last accepted description once, with a width within its limits. That a description with a repeated id is refused is only tested.
 - In that list, each inseparable group's columns are next to each other and in one region, hidden ones included. A move or a freeze is checked for that when the call is made, and refused if it would split one. Everything else, including a restore and a new description, is proved to need no check. Finding each column's groups is only tested, and so is that a group scrolls as a whole when its frozen side is short of room.
 - After a press on a resize grip, or once a frame shows a drag, no drag, release or cancel changes the sort. That leaves out a press that's ignored during another gesture. The only events that can are a click, Enter and Space, and they then return `:sorted`. A pointer that's dragged or released beyond `click_tolerance` makes no click. The only other calls that can are `set_sort`, `cycle_sort`, `restore` and `set_columns`.
+- If a grip is pressed and dragged, a `:cancel` puts the scroll back, as far as the table allows. That the width comes back, and the other ways to undo a resize, are only tested.
 - An event that returns `:ignored` has changed nothing.
 - No column is in the sort list twice. Cycling a column's sort with Shift leaves the others' order and directions alone.
 - The layout has exactly the visible columns, each as wide as it's set to be, and is never out of date. In each row, a span covers only its own group's columns, and ends only at another cell or a freeze line. Turning the spans into a frame's clipped cells is only tested.
@@ -95,6 +96,7 @@ Everything else is, by examples and on random tables and sessions.
 | rules.tests | Frames match a picture that's painted a pixel at a time, and moves match a plain list. A drop lands where its marker was drawn, a click sorts only the column under it, and Shift and an arrow keep every region. A new column starts in the right region. A hidden column returns beside its neighbor after any moves. A restored header goes on behaving the same. |
 | choices.tests | Widths, hidden columns, the sort, the order and the regions survive columns that come and go, and limits that tighten and lift, while the user changes other things. What's saved doesn't depend on when the header was last restored. |
 | neighbors.tests | A hidden column returns beside its neighbor while others are hidden, shown, added and removed, and after that neighbor has been out of the table. The test stops following a column that can't move, or that may have had to give up its neighbor, as NOTES.md describes. |
+| undo.tests | However a resize is undone, the header is as if there had been none, and keeps any scroll that the caller made meanwhile. |
 | whole.tests | Groups that the user never splits stay whole, through hiding, showing, restoring and new columns. It excuses a hidden column that can't move, and the rest of its inseparable group while all of that is hidden. With columns that leave and return, it leaves out the two cases that NOTES.md asks about first. |
 
 test/examples.sh builds the demo and the example above in a program of their own. test/large.sh runs the benchmark on 60,000 columns, with a time limit.

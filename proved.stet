@@ -39,7 +39,17 @@ pub fn cancel_restores_scroll(edit header: Header, start: Pointer, drags: [Point
   require header.is_idle() and header.hit(start.x, start.y) is some(:grip(_))
   claim header.frame().scroll == max(min((old header).frame().scroll, header.frame().max_scroll), 0)
 
+  before = header.frame()
   _ = header.handle(:press(start))
-  for pointer in drags { _ = header.handle(:drag(pointer)) }
+  for pointer in drags {
+    invariant header.held_scroll() == before.scroll
+
+    _ = header.handle(:drag(pointer))
+  }
+
+  prove before.scroll == (old header).frame().scroll
   _ = header.handle(:cancel)
+  after = header.frame()
+  prove after.scroll <= after.max_scroll
+  prove after.scroll == max(min(before.scroll, after.max_scroll), 0)
 }

@@ -163,7 +163,9 @@ pub fn Header.focus_on(edit self, id: Str) fails Refusal {
   node = @grid.visible_node(id)
   column = @grid.beside(node, :left).column
   @focus = Spot { column, row: if node.is_group { node.depth } else { @grid.layout.rows.size - 1 } }
+  scroll = @grid.scroll
   @grid.scroll_into_view(column)
+  if @grid.scroll != scroll { @gesture.keep_scroll(@grid.scroll) }
 }
 
 pub fn Header.clear_focus(edit self) { @focus = none }
@@ -206,8 +208,11 @@ pub fn Header.columns(self) -> List<ColumnState> {
   })
 }
 
-// A scroll that's beyond either end stops at that end.
-pub fn Header.scroll_to(edit self, scroll: Int) { @grid.scroll_to(scroll) }
+// A scroll that's beyond either end stops at that end. It stands if a resize is then undone.
+pub fn Header.scroll_to(edit self, scroll: Int) {
+  @grid.scroll_to(scroll)
+  @gesture.keep_scroll(@grid.scroll)
+}
 
 // Call this when the viewport's width changes.
 pub fn Header.set_width(edit self, width: Pixels) { @grid.set_width(width) }
@@ -306,6 +311,7 @@ pub fn Header.set_columns(edit self, items: [Item]) fails BadDescription {
 }
 
 fn Header.rebuild(edit self, take described: Catalog, take saved: Preferences) {
+  @gesture.cancel(edit @grid)
   scroll = @grid.scroll
   focused = @focused()
   self = arranged(described, saved, @grid.width, @grid.options)
@@ -327,6 +333,11 @@ pub fn Header.is_idle(self) -> Bool { @gesture is :idle }
 
 // Whether a release could now be a click.
 internal spec fn Header.is_clicking(self) -> Bool { @gesture is :pressed(_) }
+
+// The scroll that undoing a resize would go back to, if one is under way.
+internal spec fn Header.held_scroll(self) -> Int? {
+  if @gesture is :resizing(resize) { resize.old_scroll } else { none }
+}
 
 // Whether a pointer is within click_tolerance of its press. It's none unless that pointer is
 // holding a cell.

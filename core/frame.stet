@@ -61,6 +61,7 @@ pub data Frame {
 pub fn frame_of(grid: Grid, sort: SortList, gesture: Gesture, focus: Spot?) -> Frame {
   claim result.left_width == grid.layout.left_width()
     and result.right_width == grid.layout.right_width()
+  claim result.scroll == grid.scroll and result.max_scroll == grid.max_scroll()
   claim (result.drag is not none) == (gesture is :moving(_))
 
   var cells = List<Cell>()

@@ -12,7 +12,9 @@ import ./targets { Grip, Spot, cell_at, target_at }
 
 pub data Press { start: Pointer, spot: Spot }
 pub data Move { pointer: Pointer, spot: Spot }
-pub data Resize { start: Pointer, grip: Grip, old_width: Length }
+
+// Narrowing a column may pull the scroll back, so undoing a resize has to restore that too.
+pub data Resize { start: Pointer, grip: Grip, old_width: Length, old_scroll: Int }
 
 pub type Gesture =
   | idle
@@ -43,7 +45,8 @@ pub fn Gesture.press(edit self, edit grid: Grid, pointer: Pointer) -> Outcome {
     none => return undone
     some(:cell(spot)) => :pressed(Press { start: pointer, spot })
     some(:grip(grip)) => {
-      :resizing(Resize { start: pointer, grip, old_width: grid.width_of(grip.column) })
+      old_width = grid.width_of(grip.column)
+      :resizing(Resize { start: pointer, grip, old_width, old_scroll: grid.scroll })
     }
   }
 
@@ -59,7 +62,7 @@ pub fn Gesture.drag(edit self, edit grid: Grid, pointer: Pointer) -> Outcome {
       self = :moving(Move { pointer, spot: press.spot })
     }
     :moving(move) => self = :moving(Move { ..move, pointer })
-    :resizing(Resize { start, grip, old_width }) => {
+    :resizing(Resize { start, grip, old_width, .. }) => {
       growth = if grip.side == :right { pointer.x - start.x } else { start.x - pointer.x }
       grid.resize(grip.column, old_width + growth, old_width)
     }
@@ -112,12 +115,24 @@ pub fn click(grid: Grid, edit sort: SortList, node: Node, keeps_others: Bool) ->
   :sorted
 }
 
+// The caller has scrolled, and undoing a resize mustn't undo that.
+pub fn Gesture.keep_scroll(edit self, scroll: Int) {
+  if edit self is :resizing(resize) { resize.old_scroll = scroll }
+}
+
 // Ends the gesture, if there is one, and undoes what it has done.
 pub fn Gesture.cancel(edit self, edit grid: Grid) -> ignorable Outcome {
+  claim if old self is :resizing(resize) {
+    grid.scroll == max(min(resize.old_scroll, grid.max_scroll()), 0)
+  }
+
   match replace(edit self, :idle) {
     :idle => return :ignored
     :pressed(_) | :moving(_) => {}
-    :resizing(Resize { grip, old_width, .. }) => grid.resize(grip.column, old_width, old_width)
+    :resizing(Resize { grip, old_width, old_scroll, .. }) => {
+      grid.resize(grip.column, old_width, old_width)
+      grid.scroll_to(old_scroll)
+    }
   }
 
   :handled

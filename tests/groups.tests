@@ -351,24 +351,3 @@ test "a hidden column gives up its neighbor if a split group closes around it" {
   header.show("Total")
   expect order(header) == "| May Store Jan Feb Mar Apr Total Jun |"
 }
-
-// NOTES.md asks whether the next two should split their groups.
-
-test "a column returns to its own region, though its group has left that" {
-  var header = Header.new(quarters(columns("Jun")), 2000)
-  header.freeze("Q2", :left)
-  header.set_columns(quarters())
-  header.freeze("Q2", :scrolling)
-  header.set_columns(quarters(columns("Jun")))
-  expect order(header) == "Jun | Apr May Store Jan Feb Mar Total |"
-}
-
-test "a new column that was hidden keeps its place when the rest of its group returns" {
-  var header = Header.new([column("Store"), group("Q2", columns("Apr"))], 2000)
-  header.move("Q2", :before("Store"))
-  header.set_columns([column("Store"), group("Q2", columns("May"))])
-  header.hide("May")
-  header.set_columns([column("Store"), group("Q2", columns("Apr May"))])
-  header.show("May")
-  expect order(header) == "| Apr Store May |"
-}

@@ -1,0 +1,93 @@
+// A column that returns to the table rejoins its group, unless the user had parted the two.
+
+import json
+import tableheader { Column, Header, Item, Preferences, Region }
+import ./describe { column, frozen, group, inseparable, order, sorting }
+
+fn columns(ids: Str) -> List<Item> { ids.words().map(id => column(id)) }
+
+// Describes Store, Q1 (Jan, Feb, Mar), Q2 with these items, and Total.
+fn around(items: [Item]) -> List<Item> {
+  [column("Store"), group("Q1", columns("Jan Feb Mar")), group("Q2", items), column("Total")]
+}
+
+fn quarters(months: Str) -> List<Item> { around(columns(months)) }
+fn sales() -> Header { Header.new(quarters("Apr May Jun"), 2000) }
+
+// Describes only Store and Q2.
+fn short(months: Str) -> List<Item> { [column("Store"), group("Q2", columns(months))] }
+
+// Gives the header new columns, either directly or by saving it and restoring a new one.
+fn describe(edit header: Header, items: [Item]) {
+  if each(false, true) {
+    saved = json.encode(header.preferences())
+    header = Header.new(items, 2000)
+    header.restore(json.decode<Preferences>(saved))
+  } else {
+    header.set_columns(items)
+  }
+}
+
+// Takes Jun out of the table, puts Q2 in a region, and brings Jun back.
+fn freeze_without_june(edit header: Header, region: Region) {
+  describe(edit header, quarters("Apr May"))
+  header.freeze("Q2", region)
+  describe(edit header, quarters("Apr May Jun"))
+}
+
+test "a column returns to the region that its group has gone to" {
+  (region, expected) = each(
+    (Region.scrolling, "| Apr May Jun Store Jan Feb Mar Total |"),
+    (Region.right, "| Store Jan Feb Mar Total | Apr May Jun"),
+  )
+
+  var header = sales()
+  header.freeze("Q2", :left)
+  freeze_without_june(edit header, region)
+  expect order(header) == expected
+  expect header.frame().cells.count(cell => cell.id == "Q2") == 1
+}
+
+test "it keeps its width and its sort, and is still hidden" {
+  var header = sales()
+  header.freeze("Q2", :left)
+  header.resize("Jun", 150)
+  header.cycle_sort("Jun")
+  header.hide("Jun")
+  freeze_without_june(edit header, :scrolling)
+  expect order(header) == "| Apr May Store Jan Feb Mar Total |"
+  header.show("Jun")
+  expect order(header) == "| Apr May Jun Store Jan Feb Mar Total |"
+  expect header.columns()[2].width == 150 and sorting(header) == "Jun ascending"
+}
+
+test "a column that the user froze by itself is still frozen when it returns" {
+  var header = sales()
+  header.freeze("Jun", :left)
+  describe(edit header, quarters("Apr May"))
+  header.move("Q2", :before("Store"))
+  describe(edit header, quarters("Apr May Jun"))
+  expect order(header) == "Jun | Apr May Store Jan Feb Mar Total |"
+}
+
+test "a column gives up its place for good to join a hidden one, but otherwise keeps it" {
+  var header = Header.new(short("Apr"), 2000)
+  header.move("Q2", :before("Store"))
+  describe(edit header, short("May"))
+  hides = each(true, false)
+  if hides { header.hide("May") }
+  describe(edit header, short("Apr May"))
+  header.show("May")
+  expect order(header) == if hides { "| Store Apr May |" } else { "| Apr May Store |" }
+  describe(edit header, short("Apr"))
+  expect order(header) == if hides { "| Store Apr |" } else { "| Apr Store |" }
+}
+
+test "a column gives up its region to join one that replaced it" {
+  var header = Header.new(short("Apr"), 2000)
+  header.freeze("Q2", :left)
+  describe(edit header, short("May"))
+  header.freeze("Store", :left)
+  describe(edit header, short("Apr May"))
+  expect order(header) == "Store | Apr May |"
+}

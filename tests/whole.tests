@@ -3,7 +3,7 @@
 import random { Rng }
 import tableheader { Column, ColumnState, Header, Region }
 import ./world {
-  Step, Table, chance, options, pick, random_step, random_table, reload, take_step, visible,
+  Step, Table, chance, options, pick, places, random_step, random_table, reload, take_step, visible,
 }
 
 // Returns a table in which each group starts in one region.
@@ -11,6 +11,20 @@ fn whole_table(edit rng: Rng) -> Table {
   table = random_table(edit rng)
   regions = Map.of(table.columns.values(), column => (table.paths[column.id][0], column.region))
   table.changed(column => Column { ..column, region: regions[table.paths[column.id][0]] })
+}
+
+// Leaves out a quarter of the columns, or half, or three quarters.
+fn some_of(edit rng: Rng, table: Table) -> Table {
+  quarters = 1 + rng.below(3)
+  table.changed(column => if rng.below(4) < quarters { none } else { column })
+}
+
+// Gives the header new columns, either directly or by saving it and restoring a new one.
+fn describe(edit rng: Rng, edit header: Header, table: Table) {
+  if chance(edit rng, 2) { return header.set_columns(table.items) }
+  saved = header.preferences()
+  header = Header.new(table.items, 200, options)
+  header.restore(saved)
 }
 
 // Hides and shows much more often than random_step does.
@@ -134,28 +148,43 @@ test "new columns split no group, and are taken along like the others" (seed: u6
   play(edit rng, table, edit header)
 }
 
-test "columns that leave and return split no group within a region" (seed: u64) {
+test "columns that leave and return split no group" (seed: u64) {
   var rng = random.new(seed)
   all = whole_table(edit rng).changed(column => Column { ..column, can_move: true })
   var header = Header.new([], 200, options)
-  for _ in 0..5 {
-    table = all.changed(column => if chance(edit rng, 4) { none } else { column })
+  for _ in 0..20 {
+    table = some_of(edit rng, all)
     if table.columns.is_empty() { continue }
-    header.set_columns(table.items)
-
-    // A returning column keeps its region, even if its group has left that. NOTES.md asks about it.
-    for states in header.columns().chunks_by(state => state.region) {
-      expect split_groups(table, states) == []
-    }
+    describe(edit rng, edit header, table)
+    expect split_groups(table, header.columns()) == []
 
     for _ in 0..rng.below(12) {
       var after = copy header
       _ = take_step(edit after, busy_step(edit rng, table))
-
-      // It also asks about hiding or showing that fixes a new column's place among absent ones.
-      fixes_place = after.preferences().order != header.preferences().order
-        and after.preferences().order.any(id => not table.columns.has(id))
-      if not fixes_place and split_groups(table, after.columns()).is_empty() { header = after }
+      if split_groups(table, after.columns()).is_empty() { header = after }
     }
+  }
+}
+
+test "a column that's frozen apart from its group is still frozen when it returns" (seed: u64) {
+  var rng = random.new(seed)
+  all = whole_table(edit rng).changed(column => Column { ..column, can_move: true })
+  var header = Header.new(all.items, 200, options)
+  for _ in 0..10 {
+    for _ in 0..rng.below(12) { _ = take_step(edit header, busy_step(edit rng, all)) }
+    id = pick(edit rng, all.columns.keys())
+    side = pick(edit rng, [Region.left, :right])
+    if places(header).has((id, side)) or all.block_of(id) != id { continue }
+    if take_step(edit header, :freeze(id, side)) is not none { continue }
+    group = all.paths[id].get(all.paths[id].size - 2) else continue
+    if all.is_whole(group, visible(header)) { continue }
+
+    // The others may leave first, so that it's the last of its group.
+    for _ in 0..rng.below(3) { describe(edit rng, edit header, some_of(edit rng, all)) }
+    away = some_of(edit rng, all).changed(column => if column.id == id { none } else { column })
+    describe(edit rng, edit header, away)
+    for _ in 0..rng.below(12) { _ = take_step(edit header, busy_step(edit rng, all)) }
+    describe(edit rng, edit header, all)
+    expect places(header).has((id, side))
   }
 }

@@ -55,6 +55,7 @@ pub type Refusal = refusal.Refusal
 // What the caller saves.
 pub type Preferences = preferences.Preferences
 pub type ColumnPreference = preferences.ColumnPreference
+pub type Membership = preferences.Membership
 
 // A column as it is now, for a menu or for the table's body.
 pub data ColumnState { id: Text, label: Text, width: Length, region: Region, is_hidden: Bool }
@@ -146,7 +147,8 @@ pub fn Header.handle(edit self, event: Event) -> Outcome {
   match outcome {
     :handled => if event is :press(_) and @gesture is :pressed(press) { @focus = press.spot }
     :sorted => @baseline.note_sort(@sort.keys)
-    :resized(_) | :moved(_) | :hid(_) => @note_columns()
+    :moved(id) => @note_move(id)
+    :resized(_) | :hid(_) => @note_columns()
     :ignored | :refused(_) => {}
   }
 
@@ -154,6 +156,11 @@ pub fn Header.handle(edit self, event: Event) -> Outcome {
 }
 
 fn Header.note_columns(edit self) { @baseline.note_columns(@grid.catalog, @grid.slots) }
+
+fn Header.note_move(edit self, id: Str) {
+  node = @grid.catalog.find(id) else panic("what was moved is in the table")
+  @baseline.note_move(@grid.catalog, @grid.slots, @grid.catalog.nodes[node])
+}
 
 // Returns the id of the column or group that keys act on.
 pub fn Header.focused(self) -> Text? { (try @focus).node(@grid).id }
@@ -265,7 +272,7 @@ pub fn Header.move(edit self, id: Str, place: Place) fails Refusal {
   }
 
   _ = @grid.move(node, drop)
-  @note_columns()
+  @note_move(id)
 }
 
 // Freezes a column or a whole group at one side, or with :scrolling, unfreezes it. A column of an
@@ -275,7 +282,7 @@ pub fn Header.freeze(edit self, id: Str, region: Region) fails Refusal {
 
   @gesture.cancel(edit @grid)
   _ = @grid.freeze(@grid.visible_node(id), region)
-  @note_columns()
+  @note_move(id)
 }
 
 // Hides a column, or all of a group's columns.

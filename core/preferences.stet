@@ -21,11 +21,22 @@ pub data ColumnPreference is Json {
   is_apart: Bool? = none,
 }
 
+// Which columns the user has left with their groups, so that one which returns can rejoin its own.
+pub data Membership is Json {
+  // The columns that are in the table.
+  present: List<Text> = [],
+  // For each group, the columns that have been seen in it, whether or not they're in the table now.
+  // A column is true if it's a member, and false if it has been parted from the group.
+  groups: Map<Text, Map<Text, Bool>> = Map(),
+}
+
 pub data Preferences is Json {
   // This is empty until the user moves or freezes something.
   order: List<Text> = [],
   columns: List<ColumnPreference> = [],
   sort: List<SortKey> = [],
+  // This is none until there's both an order and a group, and in older preferences.
+  membership: Membership? = none,
 }
 
 // Returns a preference for each of the catalog's columns, which is empty if none was saved.

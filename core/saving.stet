@@ -1,7 +1,8 @@
 // Keeps the preferences up to date as the user makes choices.
 
-import ./catalog { Catalog, Region }
+import ./catalog { Catalog, Node, Region }
 import ./hiding { closer_kin }
+import ./membership { note_move, note_table }
 import ./preferences { ColumnPreference, Preferences, by_column, ranks_of }
 import ./restoring { ordered_slots, restored_slots }
 import ./slots { Slot }
@@ -14,6 +15,7 @@ pub type Baseline { pub readonly preferences: Preferences, slots: List<Slot> }
 
 // The slots are those that the saved preferences gave.
 pub fn Baseline.new(catalog: Catalog, take saved: Preferences, slots: [Slot]) -> Baseline {
+  if not saved.order.is_empty() { note_table(catalog, edit saved, slots) }
   restored = Baseline { preferences: saved, slots: copy slots }
   now = with_new_columns(catalog, restored, restored.preferences, slots)
   Baseline { ..restored, preferences: now }
@@ -25,6 +27,16 @@ pub fn Baseline.note_columns(edit self, catalog: Catalog, slots: [Slot]) {
   if slots == @slots { return }
   @preferences = after_change(catalog, self, slots)
   @slots = copy slots
+}
+
+pub fn Baseline.note_move(edit self, catalog: Catalog, slots: [Slot], moved: Node) {
+  if slots == @slots { return }
+  if @preferences.order.is_empty() { note_table(catalog, edit @preferences, @slots) }
+  if edit @preferences.membership is some(membership) {
+    note_move(catalog, edit membership, @slots, slots, moved)
+  }
+
+  @note_columns(catalog, slots)
 }
 
 fn after_change(catalog: Catalog, baseline: Baseline, slots: [Slot]) -> Preferences {

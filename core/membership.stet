@@ -1,0 +1,146 @@
+// Remembers which columns the user has left with their groups.
+//
+// This has to be saved as it happens. Once a column is out of the table nothing says what its
+// groups were, and the next move forgets its place.
+
+import ./catalog { Catalog, Node }
+import ./hiding { hosts_of }
+import ./preferences { Membership, Preferences, by_column, ranks_of }
+import ./slots { Slot }
+import ./ties { kinship }
+
+// An unbroken run of a group's slots, in one region.
+pub data Piece { first: Size, end: Size }
+
+pub fn Piece.of(self, slots: [Slot]) -> [Slot] { slots[@first..@end] }
+
+// Returns each group's pieces, by its node. Hidden columns count too.
+pub fn pieces_of(catalog: Catalog, slots: [Slot]) -> List<List<Piece>> {
+  var pieces = List.filled(catalog.nodes.size, List<Piece>())
+  for at, slot in slots {
+    path = catalog.paths[slot.column]
+    shared = kinship(catalog, slot, slots.get(at - 1))
+    for depth, group in path[..path.size - 1] {
+      if depth < shared and edit pieces[group].last() is some(last) {
+        last.end = at + 1
+      } else {
+        pieces[group].push(Piece { first: at, end: at + 1 })
+      }
+    }
+  }
+
+  pieces
+}
+
+// Returns whether each of the catalog's columns was in the last table too.
+pub fn stayed_in(catalog: Catalog, membership: Membership) -> List<Bool> {
+  var stayed = List.filled(catalog.columns.size, false)
+  for id in membership.present {
+    if catalog.find_column(id) is some(column) { stayed[column] = true }
+  }
+
+  stayed
+}
+
+// Takes in a table's new groups and columns, before those are added to the saved order.
+pub fn note_table(catalog: Catalog, edit preferences: Preferences, slots: [Slot]) {
+  if preferences.membership is none and not catalog.nodes.any(node => node.is_group) { return }
+
+  (ranks, saved) = (ranks_of(catalog, preferences), by_column(catalog, preferences))
+  var membership = preferences.membership.take() else Membership {}
+  stayed = stayed_in(catalog, membership)
+  membership.present = catalog.columns.map(column => column.id)
+  for number, pieces in pieces_of(catalog, slots) {
+    group = catalog.nodes[number]
+    has_arrival = stayed[group.first..group.end].has(false)
+    if pieces.is_empty() or (membership.groups.has(group.id) and not has_arrival) { continue }
+
+    edit members = membership.groups.get_or_insert(group.id, Map())
+    is_first_sight = members.is_empty()
+    for piece in pieces {
+      run = piece.of(slots)
+      if run.all(slot => is_member(catalog, members, slot)) { continue }
+
+      has_member = run.any(slot => is_member(catalog, members, slot))
+      has_gap = not is_unbroken(run.filter_map(slot => ranks[slot.column]))
+      for slot in run {
+        id = catalog.columns[slot.column].id
+        has_place = ranks[slot.column] is not none
+        is_new = not has_place and saved[slot.column].region is none
+        belongs = has_member or (pieces.size == 1 and (is_first_sight or is_new))
+        if members.has(id) {
+          // A parted column may have lost its place, and come back in the midst of its group.
+          if belongs and not has_place and not stayed[slot.column] { members[id] = true }
+        } else if not (belongs and has_place and has_gap) {
+          // A gap may be for one of the group's columns or for another, so that has to wait.
+          members[id] = belongs
+        }
+      }
+    }
+  }
+
+  preferences.membership = membership
+}
+
+fn is_unbroken(ranks: [Size]) -> Bool {
+  (ranks.max() else return true) - (ranks.min() else return true) < ranks.size
+}
+
+// Takes in a move or a freeze of a node.
+pub fn note_move(
+  catalog: Catalog,
+  edit membership: Membership,
+  before: [Slot],
+  after: [Slot],
+  moved: Node,
+) {
+  (pieces_before, pieces_after) = (pieces_of(catalog, before), pieces_of(catalog, after))
+  has_split = pieces_after.any(pieces => pieces.size > 1)
+  carried = if has_split { carried_columns(catalog, before, after, moved) } else { Set() }
+  for number, pieces in pieces_after {
+    group = catalog.nodes[number]
+    is_moved = moved.depth <= group.depth and moved.has(group.first)
+    if pieces.size > 1 {
+      edit members = membership.groups.get_or_insert(group.id, Map())
+      kept = pieces.map(piece => piece.of(after).filter(slot => is_member(catalog, members, slot)))
+      body = body_of(kept, slot => is_moved or not carried.has(slot.column))
+      for at, piece in pieces {
+        if at == body { continue }
+        for slot in piece.of(after) { members[catalog.columns[slot.column].id] = false }
+      }
+    } else if pieces.size == 1 and (is_moved or pieces_before[number].size > 1) {
+      // A group may only look whole because the rest of it is out of the table. So it takes back
+      // its strays only when the user brings it together, or moves it as one.
+      edit members = membership.groups.get_or_insert(group.id, Map())
+      for column in catalog.columns[group.first..group.end] { members[column.id] = true }
+    }
+  }
+}
+
+// Returns the columns that a move took: the node's own, the hidden ones that follow them, and any
+// that were frozen along with them.
+fn carried_columns(catalog: Catalog, before: [Slot], after: [Slot], moved: Node) -> Set<Size> {
+  earlier = before.sorted_by(slot => slot.column)
+  var carried = Set<Size>()
+  for at, host in hosts_of(catalog, after) {
+    slot = after[at]
+    if moved.has(host else slot.column) or slot.region != earlier[slot.column].region {
+      carried.add(slot.column)
+    }
+  }
+
+  carried
+}
+
+// Given the members in each piece of a split group, returns the piece that's still the group. It's
+// the one with the most that weren't moved. There's none in a tie, or if that one is alone.
+fn body_of(pieces: [List<Slot>], is_unmoved: fn(Slot) -> Bool) -> Size? {
+  counts = pieces.map(members => members.count(slot => is_unmoved(slot)))
+  most = try counts.max()
+  at = try counts.find(most)
+  if pieces[at].size > 1 and counts.count(count => count == most) == 1 { at } else { none }
+}
+
+pub fn is_member(catalog: Catalog, members: Map<Text, Bool>, slot: Slot) -> Bool {
+  members.get(catalog.columns[slot.column].id) == true
+}

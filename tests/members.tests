@@ -1,0 +1,89 @@
+// The preferences say which columns the user has left with their groups.
+
+import json
+import tableheader { Header, Item, Preferences }
+import ./describe { column, frozen, group, inseparable }
+import ./world { Step, take_step }
+
+fn columns(ids: Str) -> List<Item> { ids.words().map(id => column(id)) }
+
+fn around(items: [Item]) -> List<Item> { [column("x"), group("G", items), column("y")] }
+fn table_of(ids: Str) -> List<Item> { around(columns(ids)) }
+
+fn members(header: Header) -> Text {
+  saved = json.decode<Preferences>(json.encode(header.preferences()))
+  seen = (saved.membership else panic("something was moved")).groups["G"]
+  seen.keys().filter(id => seen[id]).sorted().join(" ")
+}
+
+fn members_after(items: [Item], steps: [Step]) -> Text {
+  var header = Header.new(items, 2000)
+  for step in steps { expect take_step(edit header, step) is none }
+  members(header)
+}
+
+test "a column is parted from its group by moving it, or by moving something else" {
+  items = table_of("a b c")
+  expect members_after(items, [:freeze("G", :left)]) == "a b c"
+  expect members_after(items, [:freeze("c", :left)]) == "a b"
+  expect members_after(items, [:move("y", true, "a")]) == "b c"
+  expect members_after(table_of("a b c d"), [:move("y", true, "b")]) == ""
+  expect members_after(table_of("a b"), [:freeze("a", :left)]) == ""
+}
+
+test "the columns that were taken away are the parted ones, however many they are" {
+  pair = columns("d e")
+  expect members_after(table_of("a b c"), [:freeze("a", :left), :freeze("b", :left)]) == ""
+  expect members_after(table_of("a b c d e"), [:hide("b"), :hide("c"), :move("a", false, "x")])
+    == "d e"
+  expect members_after(around([group("H", columns("a b c"))][..] + pair), [:move("H", false, "x")])
+    == "d e"
+  expect members_after(around([inseparable("H", columns("a b c"))][..] + pair), [
+    :freeze("a", :left),
+  ]) == "d e"
+}
+
+test "a group that's brought together has all its columns again" {
+  mend = each(Step.move("G", false, "x"), Step.move("y", false, "x"))
+  expect members_after(table_of("a b"), [:move("y", true, "a"), mend]) == "a b"
+}
+
+test "a parted column stays so while it's all that's left of its group, until that's moved" {
+  var header = Header.new(table_of("a b c"), 2000)
+  header.freeze("c", :left)
+  header.set_columns(table_of("c"))
+  header.move("y", :before("x"))
+  expect members(header) == "a b"
+  header.freeze("G", :right)
+  expect members(header) == "a b c"
+}
+
+test "a new column belongs to its group, unless it's described elsewhere" {
+  var header = Header.new(table_of("a"), 2000)
+  header.move("y", :before("x"))
+  header.set_columns(around(columns("a b") + [frozen("c", :right)]))
+  expect members(header) == "a b"
+}
+
+test "in older preferences, a group has its columns if they're together in the saved order" {
+  (order, expected) = each(("y x a b", "a b"), ("y x a b c", "a b"), ("a x b y", ""), ("a z b", ""))
+  var header = Header.new(table_of("a b"), 2000)
+  header.restore(Preferences { order: order.words().map(id => Text(id)) })
+  expect members(header) == expected
+}
+
+test "a column that they left in doubt belongs to its group once it returns there" {
+  var header = Header.new(table_of(each("a b", "a c")), 2000)
+  header.restore(Preferences { order: ["y", "x", "a", "b", "c"] })
+  header.set_columns(table_of("a b c"))
+  expect members(header) == "a b c"
+}
+
+test "so does a parted column whose place was forgotten" {
+  var header = Header.new(table_of("a b c"), 2000)
+  header.move("c", :before("x"))
+  header.set_columns(table_of("a b"))
+  header.move("y", :before("x"))
+  header.set_columns(table_of("a b c"))
+  expect members(header) == "a b c"
+}

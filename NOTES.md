@@ -1,8 +1,6 @@
 # Notes
 
 ## Open questions about the spec
-- **Should a column that returns to the table rejoin its group's region?** Freeze Q2, take Jun out of the description, unfreeze Q2, and put Jun back. By rule 7 Jun is still frozen, so Q2 has two headers, though the user never split it. If Jun was hidden, that breaks rule 8. The other way is to treat it as a new column, which would also unfreeze one that the user had frozen by itself.
-- **Which rule gives way when a group returns to a new column that was hidden?** Move Q2 before Store, replace its only column Apr with May, hide May, and put Apr back. Showing May gives Apr, Store, May, which breaks rule 8. Such a split can follow whenever hiding or showing saves a new column's place while others are out of the table. Placing the new column afresh can part it from a hidden one that follows it (rule 4), and placing the returning one afresh loses the user's order (rule 7). To keep all three, we'd have to save more, and let a description move columns as the user does.
 - **Should a move be refused where rules 2 and 8 can't both be kept?** Say that Q2 has an inseparable pair, Jun and Jul. Both are hidden, and Jun can't move. Freeze Q2: Jun stays, so by rule 2 Jul does, and showing Jul splits Q2. Rule 8 excuses only Jun. We accept the freeze, as the rules on hiding say. The only other way is to refuse to move Q2 while none of what holds it back can be seen.
 - **Does rule 4 hold against a new description?** We say that a column's described or saved place wins. Hide Store, move nothing, and describe City after it. Store then returns before City, and not beside Jan. Nor does a hidden column follow a neighbor that a new default or limit takes elsewhere. It takes the column that's now beside it.
 - **May rule 4 give way among groups that the user has split?** Put Jun after Total, hide both, move May before Apr, and show Jun. Total is now inside Q2, and no longer follows May when that moves. The rules on hiding list three such cases. The other way is to keep the tie however far apart the two are, so that a hidden column could return somewhere other than where `columns()` lists it.
@@ -15,10 +13,12 @@
 4. A hidden column comes back beside its old neighbor, or beside that neighbor's group where it would otherwise break into it.
 5. Frozen columns never take the room that I need to scroll.
 6. No column is ever lost, doubled, or given a width outside its limits.
-7. My widths, order, hidden and frozen columns and sorting survive a change to the table's columns.
+7. My widths, order, hidden and frozen columns and sorting survive a change to the table's columns. A place or a region gives way only as far as rule 11 needs.
 8. If my groups are whole, and none of my moves or freezes splits one on the screen, then showing a column splits none. The only exception is a hidden column that can't move.
 9. Rules 4 and 8 are just as true after my preferences are saved and restored.
 10. An undone resize leaves the header looking as it did before, unless it was scrolled meanwhile.
+11. A group that I never split has one header, however its columns leave, return, hide and show, and also after saving and restoring. The only exceptions are those that rule 8 names, and a split in the description itself.
+12. A column that I froze by myself, apart from its group, is still frozen when it returns.
 
 ## Other rules
 **Describing**
@@ -63,6 +63,13 @@
 - A new column goes beside its described neighbor, preferring one in its own group. If there's a saved order, it parts no hidden column from its neighbor, unless its own group is between them.
 - A new column's place is added to a saved order. But while any column of that order is out of the table, its place stays open until the next move or freeze, or until hiding or showing depends on it.
 - A new column starts in its described region, with one exception. Take its innermost group that has old columns, hidden or not. If they're described in that region too, and the user has put them all in one other, it joins them, and is then saved as being there. It doesn't if it can't move, or is inseparable from a column that can't.
-- A column that leaves the table keeps its settings until a reset. Its place is forgotten if the user moves or freezes something meanwhile, and its sort if they sort.
 - If preferences would hide every column, the first that's described as visible is shown. It's still saved as hidden, until the user shows another.
 - A restore or a new description keeps the focus on its column or group, if that's still visible. In a split group, it goes to the first piece.
+
+**Leaving and returning**
+- A column that leaves the table keeps its settings until a reset. Its place is forgotten if the user moves or freezes something meanwhile, and its sort if they sort.
+- If it wasn't apart from its group when it left, and its saved place or region would now split that group, it gives them up for good. It joins the group's columns that are in the table, hidden or not, in their region, beside its described neighbor. They stay put, and it keeps its width, its sort and whether it's hidden. This holds at every depth.
+- It keeps its place and region if the user had parted it from the group, if the group is split already, if it can't move or is inseparable from a column that can't, or if they split nothing. It also goes to a region that only the description gives it.
+- If none of a group is in the table, and those that return would split it, they join the longest run of them in the saved order.
+- A column whose saved place has come to be in the midst of another group, which the user hasn't split, returns right after that group.
+- When a group is split, the piece with the most columns that weren't moved is still the group, and the others are parted from it. All are parted in a tie, or if that piece is one column. They stay parted until the user brings the group together or moves it whole, or they return with no saved place and land in it.

@@ -15,6 +15,7 @@ import ./core/grid { Grid }
 import ./core/keyboard
 import ./core/preferences
 import ./core/refusal
+import ./core/rejoining
 import ./core/restoring
 import ./core/saving { Baseline }
 import ./core/slots
@@ -100,7 +101,7 @@ fn arranged(
   claim result.described() == (old described).columns
 
   sort = restoring.restored_sort(described, saved)
-  columns = restoring.restored_slots(described, saved)
+  columns = rejoining.rejoined_slots(described, edit saved)
   view = Grid.new(described, columns, width, options)
   baseline = Baseline.new(view.catalog, saved, view.slots)
   Header { grid: view, sort, baseline }

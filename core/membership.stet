@@ -49,6 +49,7 @@ pub fn note_table(catalog: Catalog, edit preferences: Preferences, slots: [Slot]
   (ranks, saved) = (ranks_of(catalog, preferences), by_column(catalog, preferences))
   var membership = preferences.membership.take() else Membership {}
   stayed = stayed_in(catalog, membership)
+  forget_regrouped(catalog, edit membership)
   membership.present = catalog.columns.map(column => column.id)
   for number, pieces in pieces_of(catalog, slots) {
     group = catalog.nodes[number]
@@ -80,6 +81,23 @@ pub fn note_table(catalog: Catalog, edit preferences: Preferences, slots: [Slot]
   }
 
   preferences.membership = membership
+}
+
+// A column that's described outside a group has no more to do with it.
+fn forget_regrouped(catalog: Catalog, edit membership: Membership) {
+  var emptied = List<Text>()
+  for group, edit members in membership.groups {
+    if members.is_empty() { continue }
+    node = catalog.find(group).map(number => catalog.nodes[number])
+    members.retain((id, _) => {
+      column = catalog.find_column(id) else return true
+      node is some(found) and found.has(column)
+    })
+
+    if members.is_empty() { emptied.push(group) }
+  }
+
+  for group in emptied { _ = membership.groups.swap_remove(group) }
 }
 
 fn is_unbroken(ranks: [Size]) -> Bool {

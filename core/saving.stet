@@ -66,6 +66,34 @@ fn store_columns(
   }
 }
 
+// A column's new region, which is its slot's, and its new place. That's the rank of another in the
+// saved order, and how far after or before that one it goes. With none, its place is left open.
+pub data Placement { slot: Slot, place: (Size, Int)? }
+
+pub fn relocate(
+  catalog: Catalog,
+  edit preferences: Preferences,
+  slots: [Slot],
+  placements: [Placement],
+) {
+  var saved = by_column(catalog, preferences)
+  note_regions(catalog, edit saved, placements.map(placement => placement.slot))
+  store_columns(catalog, edit preferences, saved, slots)
+
+  moved = Set.of(placements.map(placement => catalog.columns[placement.slot.column].id))
+  var placed = placements.filter_map(placement => {
+    (try placement.place, catalog.columns[placement.slot.column].id)
+  })
+
+  for rank, id in preferences.order {
+    if not moved.has(id) { placed.push(((rank, 0), id)) }
+  }
+
+  // An empty order would say that nothing was ever moved, and these are then all that it has.
+  if placed.is_empty() { return }
+  preferences.order = placed.sorted_by(((place, _)) => place).map(((_, id)) => id)
+}
+
 // The most that the user has changed. Each case may include the ones before it.
 type Change = widths | visibility | places
 

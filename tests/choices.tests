@@ -3,8 +3,8 @@
 import random { Rng }
 import tableheader { Column, ColumnPreference, Header, Preferences, Region, SortKey }
 import ./world {
-  Step, Table, chance, options, pick, places, random_step, random_table, reload, take_step,
-  used_header,
+  Step, Table, as_saved, chance, options, pick, places, random_step, random_table, reload,
+  take_step, used_header,
 }
 
 // A plain record of the user's choices, which knows nothing of any description.
@@ -128,10 +128,25 @@ test "the order and the regions outlast any descriptions in which nothing is mov
   var rng = random.new(seed)
   home = random_table(edit rng)
   before = rearranged(edit rng, home)
-  var header = copy before
+  var header = copy before, last_paths = copy home.paths
   for _ in 0..4 {
     away = random_table(edit rng)
+    plain = as_saved(header, away)
     header.set_columns(away.items)
+
+    // They only give way to keep together the columns that were last seen in a group.
+    if places(header) != places(plain) {
+      expect away.groups.any(group => {
+        not away.is_whole(group, plain.columns())
+          and away.columns.count((id, _) => {
+            away.is_in(id, group) and last_paths.get(id)?.has(group) == true
+          }) > 1
+      })
+
+      return
+    }
+
+    for id, path in away.paths { last_paths[id] = path }
     for _ in 0..4 {
       id = pick(edit rng, away.columns.keys())
       _ = take_step(edit header, pick(edit rng, [Step.hide(id), :show(id), :resize(id, 9)]))

@@ -87,3 +87,10 @@ test "so does a parted column whose place was forgotten" {
   header.set_columns(table_of("a b c"))
   expect members(header) == "a b c"
 }
+
+test "a column that has been described outside a group is no longer its member" {
+  var header = Header.new(table_of("a b"), 2000)
+  header.move("y", :before("x"))
+  header.set_columns(table_of("a") + columns("b"))
+  expect members(header) == "a"
+}

@@ -91,3 +91,14 @@ test "a column gives up its region to join one that replaced it" {
   describe(edit header, short("Apr May"))
   expect order(header) == "Store | Apr May |"
 }
+
+test "a column that would land in the midst of another group goes right after that" {
+  var header = Header.new(columns("Total") + short("Apr") + columns("Note"), 2000)
+  header.move("Total", :after("Q2"))
+  header.set_columns(short("May") + columns("Note"))
+  header.hide("May")
+  header.set_columns(short("Apr May") + columns("Note"))
+  describe(edit header, columns("Total") + short("Apr May") + columns("Note"))
+  header.show("May")
+  expect order(header) == "| Store Apr May Total Note |"
+}

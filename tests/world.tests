@@ -205,6 +205,13 @@ pub fn reload(edit header: Header) {
   header.restore(json.decode<Preferences>(json.encode(header.preferences())))
 }
 
+// Returns a new header in which each column takes its saved place and region, whatever that splits.
+pub fn as_saved(header: Header, table: Table) -> Header {
+  var plain = Header.new(table.items, 60, options)
+  plain.restore(Preferences { ..header.preferences(), membership: none })
+  plain
+}
+
 pub fn visible(header: Header) -> List<ColumnState> {
   header.columns().filter(state => not state.is_hidden)
 }

@@ -1,0 +1,227 @@
+// Keeps a group whole when columns return to the table.
+//
+// The preferences are first taken as they are. If that splits a group that the user hasn't, the
+// returning columns get other places and regions. Those go into the preferences, so that they last.
+
+import ./catalog { Catalog, Node }
+import ./membership { Piece, is_member, pieces_of, stayed_in }
+import ./ordering { in_order }
+import ./preferences { ColumnPreference, Preferences, by_column, ranks_of }
+import ./restoring { restored_slots }
+import ./saving { Placement, relocate }
+import ./slots { Slot, columns_are_sound, groups_are_together }
+
+pub fn rejoined_slots(catalog: Catalog, edit preferences: Preferences) -> List<Slot> {
+  claim columns_are_sound(catalog, result) and groups_are_together(catalog, result)
+
+  slots = restored_slots(catalog, preferences)
+  mended = rejoined(catalog, preferences, slots) else return slots
+  preferences = mended
+  restored_slots(catalog, preferences)
+}
+
+// Returns none if the preferences, which gave these slots, can stay as they are.
+fn rejoined(catalog: Catalog, preferences: Preferences, slots: [Slot]) -> Preferences? {
+  membership = try preferences.membership
+  stayed = stayed_in(catalog, membership)
+  if preferences.order.is_empty() or not stayed.has(false) { return none }
+
+  seen = Arrangement.new(catalog, slots)
+  if seen.pieces.all(pieces => pieces.size <= 1) { return none }
+
+  homes = homes_of(catalog, preferences, membership.groups, stayed)
+  var draft = Draft.new(catalog, preferences, seen)
+
+  // An outer group goes first, since it may decide where an inner one is.
+  for level in homes.sorted_by(home => home.group.depth).chunks_by(home => home.group.depth) {
+    joinings = level.filter_map(home => joining(catalog, draft, stayed, home))
+    draft.apply(catalog, placements_of(catalog, draft, joinings))
+    draft.apply(catalog, level.flat_map(home => making_way(catalog, draft, stayed, home)))
+  }
+
+  draft.preferences
+}
+
+data Arrangement { slots: List<Slot>, pieces: List<List<Piece>> }
+
+fn Arrangement.new(catalog: Catalog, take slots: List<Slot>) -> Arrangement {
+  pieces = pieces_of(catalog, slots)
+  Arrangement { slots, pieces }
+}
+
+// Returns the slots in each of a group's pieces.
+fn Arrangement.runs(self, group: Size) -> List<[Slot]> {
+  @pieces[group].map(piece => piece.of(@slots))
+}
+
+// The preferences so far, and what they give.
+data Draft {
+  preferences: Preferences,
+  saved: List<ColumnPreference>,
+  ranks: List<Size?>,
+  held: Set<Size>,
+  seen: Arrangement,
+  // Only the columns that have a saved place, each in that place and in its own region. In `seen`,
+  // a returning column may have drawn new ones or its inseparable group after it.
+  listed: Arrangement,
+}
+
+fn Draft.new(catalog: Catalog, take preferences: Preferences, take seen: Arrangement) -> Draft {
+  (saved, ranks) = (by_column(catalog, preferences), ranks_of(catalog, preferences))
+  held = catalog.held_blocks()
+  listed = seen.slots
+    .filter(slot => ranks[slot.column] is not none)
+    .map(slot => {
+      if held.has(catalog.block(slot.column, none)) { return slot }
+      Slot { ..slot, region: saved[slot.column].region else catalog.columns[slot.column].region }
+    })
+    .sorted_by(slot => (Int(slot.region), ranks[slot.column] else 0))
+  Draft { preferences, saved, ranks, held, seen, listed: Arrangement.new(catalog, listed) }
+}
+
+fn Draft.apply(edit self, catalog: Catalog, placements: [Placement]) {
+  if placements.is_empty() { return }
+  var preferences = copy @preferences
+  relocate(catalog, edit preferences, @seen.slots, placements)
+  seen = Arrangement.new(catalog, restored_slots(catalog, preferences))
+  self = Draft.new(catalog, preferences, seen)
+}
+
+fn Draft.can_move(self, catalog: Catalog, slot: Slot) -> Bool {
+  not @held.has(catalog.block(slot.column, none))
+}
+
+fn Draft.rank_of(self, slot: Slot) -> Size {
+  @ranks[slot.column] else panic("the column has a saved place")
+}
+
+// A group that isn't split among the columns that stayed in the table.
+data Home {
+  number: Size,
+  group: Node,
+  members: read Map<Text, Bool>,
+  // Its columns that stayed, as they'd be if none had returned.
+  stayers: List<Slot>,
+}
+
+fn homes_of(
+  catalog: Catalog,
+  preferences: Preferences,
+  groups: Map<Text, Map<Text, Bool>>,
+  stayed: [Bool],
+) -> List<Home> {
+  // The others are taken as new, so that they move nothing.
+  without = Preferences {
+    order: preferences.order.filter(id => not has_arrived(catalog, stayed, id)),
+    columns: preferences.columns.filter(saved => not has_arrived(catalog, stayed, saved.id)),
+  }
+
+  stayers = restored_slots(catalog, without).filter(slot => stayed[slot.column])
+
+  var homes = List<Home>()
+  for number, pieces in pieces_of(catalog, stayers) {
+    group = catalog.nodes[number]
+    members = groups.get(group.id) else continue
+    run = pieces.flat_map(piece => piece.of(stayers))
+    if pieces.size <= 1 and run.all(slot => is_member(catalog, members, slot)) {
+      homes.push(Home { number, group, members, stayers: run })
+    }
+  }
+
+  homes
+}
+
+fn has_arrived(catalog: Catalog, stayed: [Bool], id: Str) -> Bool {
+  catalog.find_column(id) is some(column) and not stayed[column]
+}
+
+// Returns a group's members that are back in the table, and are free to join it.
+fn returners(catalog: Catalog, draft: Draft, stayed: [Bool], home: Home) -> List<Slot> {
+  draft.seen.runs(home.number).flat_map(run => run).filter(slot => {
+    not stayed[slot.column]
+      and is_member(catalog, home.members, slot)
+      and draft.can_move(catalog, slot)
+      and draft.saved[slot.column].is_apart != true
+  })
+}
+
+// A piece that has only parted columns doesn't count.
+fn is_split(catalog: Catalog, draft: Draft, home: Home) -> Bool {
+  pieces = draft.seen.runs(home.number).count(run => {
+    run.any(slot => home.members.get(catalog.columns[slot.column].id) != false)
+  })
+
+  pieces > 1
+}
+
+// A group's columns that keep their saved places, and those that give theirs up, in its region.
+data Joining { settled: List<Slot>, joiners: List<Slot> }
+
+fn joining(catalog: Catalog, draft: Draft, stayed: [Bool], home: Home) -> Joining? {
+  if not is_split(catalog, draft, home) { return none }
+  back = returners(catalog, draft, stayed, home)
+  is_back = Set.of(back.map(slot => slot.column))
+
+  runs = draft.listed.runs(home.number).map(run => {
+    run.filter(slot => stayed[slot.column] or is_back.has(slot.column))
+  })
+
+  // If none of the group stayed, it goes where most of it would.
+  settled = if home.stayers.is_empty() {
+    runs.max_by(run => run.size) else []
+  } else {
+    runs.filter(run => run.any(slot => stayed[slot.column])).flat_map(run => run)
+  }
+
+  lead = home.stayers.first() else settled.first() else back.first() else return none
+  is_settled = Set.of(settled.map(slot => slot.column))
+  joiners = back.filter(slot => {
+    // The description itself may put a column in another region than its group.
+    described = catalog.columns[slot.column].region
+    is_described_apart = draft.saved[slot.column].region is none
+      and described != lead.region
+      and described != catalog.columns[lead.column].region
+    not is_settled.has(slot.column) and not is_described_apart
+  })
+
+  Joining { settled, joiners: joiners.map(slot => Slot { ..slot, region: lead.region }) }
+}
+
+// Puts each joiner beside its described neighbor among its group's settled columns.
+fn placements_of(catalog: Catalog, draft: Draft, joinings: [Joining]) -> List<Placement> {
+  var ranks = copy draft.ranks, placements = List<Placement>()
+  for Joining { settled, joiners } in joinings {
+    for slot in joiners { ranks[slot.column] = none }
+    ordered = in_order(catalog, (settled + joiners).sorted_by(slot => slot.column), ranks)
+    var anchor = ordered.find_where(slot => ranks[slot.column] is not none)
+    for at, slot in ordered {
+      if ranks[slot.column] is not none {
+        anchor = at
+      } else {
+        place = anchor.map(other => (draft.rank_of(ordered[other]), at - other))
+        placements.push(Placement { slot, place })
+      }
+    }
+  }
+
+  placements
+}
+
+// Another column's saved place may have come to be in the midst of a group while it was out of the
+// table. Puts any such columns right after the group.
+fn making_way(catalog: Catalog, draft: Draft, stayed: [Bool], home: Home) -> List<Placement> {
+  if not is_split(catalog, draft, home) { return [] }
+  listed = draft.listed.slots
+  pieces = draft.listed.pieces[home.number].filter(piece => {
+    piece.of(listed).any(slot => stayed[slot.column])
+  })
+
+  first = pieces.first() else return []
+  last = pieces[pieces.size - 1]
+  end = draft.rank_of(listed[last.end - 1])
+  listed[first.first..last.end]
+    .filter(slot => {
+      not home.group.has(slot.column) and not stayed[slot.column] and draft.can_move(catalog, slot)
+    })
+    .map(slot => Placement { slot, place: (end, 1 + draft.rank_of(slot)) })
+}

@@ -102,3 +102,20 @@ test "a column that would land in the midst of another group goes right after th
   header.show("May")
   expect order(header) == "| Store Apr May Total Note |"
 }
+
+// Describes Store, and a year of Sum, if that's wanted, and an inseparable Q2.
+fn year(sum: Str, months: Str) -> List<Item> {
+  [column("Store"), group("Year", columns(sum) + [inseparable("Q2", columns(months))])]
+}
+
+test "an inseparable group that gathers at a returning column stays there when that leaves" {
+  var header = Header.new(year("Sum", "Apr"), 2000)
+  header.move("Year", :before("Store"))
+  header.set_columns(year("", "May"))
+  header.hide("May")
+  describe(edit header, year("Sum", "Apr May"))
+  header.show("May")
+  expect order(header) == "| Sum Apr May Store |"
+  describe(edit header, year("Sum", "May"))
+  expect order(header) == "| Sum May Store |"
+}

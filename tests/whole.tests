@@ -148,6 +148,15 @@ test "new columns split no group, and are taken along like the others" (seed: u6
   play(edit rng, table, edit header)
 }
 
+// Takes a few random steps, but none that leaves a group split.
+fn play_whole(edit rng: Rng, table: Table, edit header: Header) {
+  for _ in 0..rng.below(12) {
+    var after = copy header
+    _ = take_step(edit after, busy_step(edit rng, table))
+    if split_groups(table, after.columns()).is_empty() { header = after }
+  }
+}
+
 test "columns that leave and return split no group" (seed: u64) {
   var rng = random.new(seed)
   all = whole_table(edit rng).changed(column => Column { ..column, can_move: true })
@@ -157,12 +166,27 @@ test "columns that leave and return split no group" (seed: u64) {
     if table.columns.is_empty() { continue }
     describe(edit rng, edit header, table)
     expect split_groups(table, header.columns()) == []
+    play_whole(edit rng, table, edit header)
+  }
+}
 
-    for _ in 0..rng.below(12) {
-      var after = copy header
-      _ = take_step(edit after, busy_step(edit rng, table))
-      if split_groups(table, after.columns()).is_empty() { header = after }
-    }
+test "after columns have returned, the saved places are the ones that are seen" (seed: u64) {
+  var rng = random.new(seed)
+  all = whole_table(edit rng).changed(column => Column { ..column, can_move: true })
+  var header = Header.new([], 200, options)
+  for _ in 0..20 {
+    table = some_of(edit rng, all)
+    if table.columns.is_empty() { continue }
+    describe(edit rng, edit header, table)
+
+    // So nothing that has a place moves if others leave.
+    fewer = some_of(edit rng, table)
+    placed = header.preferences().order.filter(id => fewer.columns.has(id))
+    var later = copy header
+    later.set_columns(fewer.items)
+    expect places(later).filter(place => placed.has(place.0))
+      == places(header).filter(place => placed.has(place.0))
+    play_whole(edit rng, table, edit header)
   }
 }
 

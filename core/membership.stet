@@ -63,7 +63,14 @@ pub fn note_table(catalog: Catalog, edit preferences: Preferences, slots: [Slot]
       if run.all(slot => is_member(catalog, members, slot)) { continue }
 
       has_member = run.any(slot => is_member(catalog, members, slot))
-      has_gap = not is_unbroken(run.filter_map(slot => ranks[slot.column]))
+
+      // The piece may only be whole because a column is out of the table, or a limit applies.
+      placed = run.filter(slot => ranks[slot.column] is not none)
+      is_in_doubt = not is_unbroken(placed.filter_map(slot => ranks[slot.column]))
+        or placed.any(
+          slot => slot.region
+            != (saved[slot.column].region else catalog.columns[slot.column].region)
+        )
       for slot in run {
         id = catalog.columns[slot.column].id
         has_place = ranks[slot.column] is not none
@@ -72,8 +79,7 @@ pub fn note_table(catalog: Catalog, edit preferences: Preferences, slots: [Slot]
         if members.has(id) {
           // A parted column may have lost its place, and come back in the midst of its group.
           if belongs and not has_place and not stayed[slot.column] { members[id] = true }
-        } else if not (belongs and has_place and has_gap) {
-          // A gap may be for one of the group's columns or for another, so that has to wait.
+        } else if not (belongs and has_place and is_in_doubt) {
           members[id] = belongs
         }
       }

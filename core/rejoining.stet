@@ -26,17 +26,20 @@ fn rejoined(catalog: Catalog, preferences: Preferences, slots: [Slot]) -> Prefer
   stayed = stayed_in(catalog, membership)
   if preferences.order.is_empty() or not stayed.has(false) { return none }
 
-  seen = Arrangement.new(catalog, slots)
-  if seen.pieces.all(pieces => pieces.size <= 1) { return none }
-
-  homes = homes_of(catalog, preferences, membership.groups, stayed)
-  var draft = Draft.new(catalog, preferences, seen)
+  var draft = Draft.new(catalog, preferences, slots)
+  if draft.seen.is_whole() and draft.listed.is_whole() { return none }
 
   // An outer group goes first, since it may decide where an inner one is.
-  for level in homes.sorted_by(home => home.group.depth).chunks_by(home => home.group.depth) {
+  homes = homes_of(catalog, draft, membership.groups, stayed)
+  levels = homes.sorted_by(home => home.group.depth).chunks_by(home => home.group.depth)
+  for level in levels {
     joinings = level.filter_map(home => joining(catalog, draft, stayed, home))
     draft.apply(catalog, placements_of(catalog, draft, joinings))
     draft.apply(catalog, level.flat_map(home => making_way(catalog, draft, stayed, home)))
+  }
+
+  for level in levels {
+    draft.apply(catalog, level.flat_map(home => gathering(catalog, draft, home)))
   }
 
   draft.preferences
@@ -48,6 +51,8 @@ fn Arrangement.new(catalog: Catalog, take slots: List<Slot>) -> Arrangement {
   pieces = pieces_of(catalog, slots)
   Arrangement { slots, pieces }
 }
+
+fn Arrangement.is_whole(self) -> Bool { @pieces.all(pieces => pieces.size <= 1) }
 
 // Returns the slots in each of a group's pieces.
 fn Arrangement.runs(self, group: Size) -> List<[Slot]> {
@@ -66,16 +71,17 @@ data Draft {
   listed: Arrangement,
 }
 
-fn Draft.new(catalog: Catalog, take preferences: Preferences, take seen: Arrangement) -> Draft {
+fn Draft.new(catalog: Catalog, take preferences: Preferences, take slots: List<Slot>) -> Draft {
   (saved, ranks) = (by_column(catalog, preferences), ranks_of(catalog, preferences))
   held = catalog.held_blocks()
-  listed = seen.slots
+  listed = slots
     .filter(slot => ranks[slot.column] is not none)
     .map(slot => {
       if held.has(catalog.block(slot.column, none)) { return slot }
       Slot { ..slot, region: saved[slot.column].region else catalog.columns[slot.column].region }
     })
     .sorted_by(slot => (Int(slot.region), ranks[slot.column] else 0))
+  seen = Arrangement.new(catalog, slots)
   Draft { preferences, saved, ranks, held, seen, listed: Arrangement.new(catalog, listed) }
 }
 
@@ -83,8 +89,8 @@ fn Draft.apply(edit self, catalog: Catalog, placements: [Placement]) {
   if placements.is_empty() { return }
   var preferences = copy @preferences
   relocate(catalog, edit preferences, @seen.slots, placements)
-  seen = Arrangement.new(catalog, restored_slots(catalog, preferences))
-  self = Draft.new(catalog, preferences, seen)
+  slots = restored_slots(catalog, preferences)
+  self = Draft.new(catalog, preferences, slots)
 }
 
 fn Draft.can_move(self, catalog: Catalog, slot: Slot) -> Bool {
@@ -95,35 +101,38 @@ fn Draft.rank_of(self, slot: Slot) -> Size {
   @ranks[slot.column] else panic("the column has a saved place")
 }
 
-// A group that isn't split among the columns that stayed in the table.
+// A group that isn't split among the columns that stayed in the table, as they're seen or saved.
 data Home {
   number: Size,
   group: Node,
-  members: read Map<Text, Bool>,
+  members: Map<Text, Bool>,
   // Its columns that stayed, as they'd be if none had returned.
   stayers: List<Slot>,
 }
 
 fn homes_of(
   catalog: Catalog,
-  preferences: Preferences,
+  draft: Draft,
   groups: Map<Text, Map<Text, Bool>>,
   stayed: [Bool],
 ) -> List<Home> {
   // The others are taken as new, so that they move nothing.
   without = Preferences {
-    order: preferences.order.filter(id => not has_arrived(catalog, stayed, id)),
-    columns: preferences.columns.filter(saved => not has_arrived(catalog, stayed, saved.id)),
+    order: draft.preferences.order.filter(id => not has_arrived(catalog, stayed, id)),
+    columns: draft.preferences.columns.filter(saved => not has_arrived(catalog, stayed, saved.id)),
   }
 
   stayers = restored_slots(catalog, without).filter(slot => stayed[slot.column])
+  listed = pieces_of(catalog, draft.listed.slots.filter(slot => stayed[slot.column]))
 
   var homes = List<Home>()
   for number, pieces in pieces_of(catalog, stayers) {
     group = catalog.nodes[number]
     members = groups.get(group.id) else continue
     run = pieces.flat_map(piece => piece.of(stayers))
-    if pieces.size <= 1 and run.all(slot => is_member(catalog, members, slot)) {
+    if pieces.size <= 1
+        and listed[number].size <= 1
+        and run.all(slot => is_member(catalog, members, slot)) {
       homes.push(Home { number, group, members, stayers: run })
     }
   }
@@ -145,11 +154,10 @@ fn returners(catalog: Catalog, draft: Draft, stayed: [Bool], home: Home) -> List
   })
 }
 
-// A piece that has only parted columns doesn't count.
+// A piece that has only parted or new columns doesn't count.
 fn is_split(catalog: Catalog, draft: Draft, home: Home) -> Bool {
-  pieces = draft.seen.runs(home.number).count(run => {
-    run.any(slot => home.members.get(catalog.columns[slot.column].id) != false)
-  })
+  pieces = draft.seen.runs(home.number)
+    .count(run => { run.any(slot => is_member(catalog, home.members, slot)) })
 
   pieces > 1
 }
@@ -224,4 +232,15 @@ fn making_way(catalog: Catalog, draft: Draft, stayed: [Bool], home: Home) -> Lis
       not home.group.has(slot.column) and not stayed[slot.column] and draft.can_move(catalog, slot)
     })
     .map(slot => Placement { slot, place: (end, 1 + draft.rank_of(slot)) })
+}
+
+// An inseparable group is gathered at its first column, so it never looks split. This saves it
+// there, or else the rest would go back to their own places when that column left.
+fn gathering(catalog: Catalog, draft: Draft, home: Home) -> List<Placement> {
+  if not home.group.is_inseparable or draft.listed.pieces[home.number].size <= 1 { return [] }
+  placed = draft.seen.runs(home.number)[0].filter(slot => draft.ranks[slot.column] is not none)
+  if not placed.all(slot => is_member(catalog, home.members, slot)) { return [] }
+
+  first = placed.map(slot => draft.rank_of(slot)).min() else panic("it has pieces")
+  List.filled_by(placed.size, at => Placement { slot: placed[at], place: (first, at) })
 }

@@ -78,6 +78,12 @@ pub fn relocate(
 ) {
   var saved = by_column(catalog, preferences)
   note_regions(catalog, edit saved, placements.map(placement => placement.slot))
+
+  // With neither a place nor a region it would count as new, and might follow some other column.
+  for Placement { slot, place } in placements {
+    if place is none { saved[slot.column].region = slot.region }
+  }
+
   store_columns(catalog, edit preferences, saved, slots)
 
   moved = Set.of(placements.map(placement => catalog.columns[placement.slot.column].id))

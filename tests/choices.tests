@@ -124,6 +124,10 @@ fn rearranged(edit rng: Rng, table: Table) -> Header {
   header
 }
 
+fn without_membership(header: Header) -> Preferences {
+  Preferences { ..header.preferences(), membership: none }
+}
+
 test "the order and the regions outlast any descriptions in which nothing is moved" (seed: u64) {
   var rng = random.new(seed)
   home = random_table(edit rng)
@@ -135,9 +139,9 @@ test "the order and the regions outlast any descriptions in which nothing is mov
     header.set_columns(away.items)
 
     // They only give way to keep together the columns that were last seen in a group.
-    if places(header) != places(plain) {
+    if without_membership(header) != without_membership(plain) {
       expect away.groups.any(group => {
-        not away.is_whole(group, plain.columns())
+        (away.inseparable.has(group) or not away.is_whole(group, plain.columns()))
           and away.columns.count((id, _) => {
             away.is_in(id, group) and last_paths.get(id)?.has(group) == true
           }) > 1
@@ -217,6 +221,7 @@ test "columns that leave or can't move get their regions back, even after other 
 
   for _ in 0..20 { _ = take_step(edit header, random_step(edit rng, away)) }
   chosen = places(header).filter(((id, _)) => free.has(id) and not home.is_held(id))
+  plain = as_saved(header, home)
   header.set_columns(home.items)
   expect places(header).filter(place => chosen.has(place)) == chosen
 
@@ -225,9 +230,16 @@ test "columns that leave or can't move get their regions back, even after other 
   for (id, region) in before {
     // One that left from its described region returns as a new one, which rules.tests covers.
     if not away.columns.has(id) and region == home.columns[id].region { continue }
-    if free.all(other => not home.is_in(other, home.block_of(id))) {
-      expect places(header).has((id, region))
-    }
+    if free.any(other => home.is_in(other, home.block_of(id))) { continue }
+    expect places(plain).has((id, region))
+
+    // A returning one gives that up only to join a group that it would split.
+    expect places(header).has((id, region)) or home.paths[id].any(group => {
+      regions = places(header).filter(place => home.is_in(place.0, group) and free.has(place.0))
+      not away.columns.has(id)
+        and not home.is_whole(group, plain.columns())
+        and regions.all(place => places(header).has((id, place.1)))
+    })
   }
 }
 

@@ -163,6 +163,15 @@ test "a group that was inseparable for a while is split as before, unless someth
   expect order(header) == "| d b | c"
 }
 
+test "so is one that's only split by a freeze line, though a column arrives meanwhile" {
+  var header = plain("a b c")
+  header.freeze("a", :left)
+  header.set_columns([inseparable("K", columns("a b")), column("c")])
+  header.set_columns([inseparable("K", columns("a b")), column("c"), column("n")])
+  header.set_columns(columns("a b c"))
+  expect order(header) == "a | b c |"
+}
+
 test "a column that returns isn't cut off from its group by one that came meanwhile" {
   var header = Header.new([column("a"), group("G", columns("b c")), column("d")], 1000)
   header.move("d", :before("a"))

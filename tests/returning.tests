@@ -119,3 +119,14 @@ test "an inseparable group that gathers at a returning column stays there when t
   describe(edit header, year("Sum", "May"))
   expect order(header) == "| Sum May Store |"
 }
+
+test "a column gives up nothing for a new one that's described in another region" {
+  var header = Header.new(short("Apr"), 2000)
+  header.freeze("Q2", :left)
+  header.set_columns(short("May"))
+  describe(edit header, [
+    column("Store"),
+    group("Q2", columns("Apr May") + [frozen("Jun", :right)]),
+  ])
+  expect order(header) == "Apr May | Store | Jun"
+}

@@ -130,3 +130,14 @@ test "a column gives up nothing for a new one that's described in another region
   ])
   expect order(header) == "Apr May | Store | Jun"
 }
+
+test "columns that were hidden at different times, beside different neighbors, stay together" {
+  var header = Header.new(short("Apr"), 2000)
+  header.hide("Apr")
+  header.set_columns([group("Q2", columns("May")), column("Total")])
+  header.hide("May")
+  describe(edit header, short("Apr May") + columns("Total Note"))
+  header.move("Store", :after("Note"))
+  header.show("Q2")
+  expect order(header) == "| Total Note Store Apr May |"
+}

@@ -54,8 +54,8 @@ fn unable_to_follow(table: Table, header: Header) -> List<Text> {
 
 // Takes random steps, but no move or freeze that splits a group on the screen. After each, it
 // expects that no group would be split if everything that can follow it were shown.
-fn play(edit rng: Rng, table: Table, edit header: Header) {
-  for _ in 0..60 {
+fn play(edit rng: Rng, table: Table, edit header: Header, steps: Int = 60) {
+  for _ in 0..steps {
     var after = copy header
     step = busy_step(edit rng, table)
     _ = take_step(edit after, step)
@@ -148,15 +148,6 @@ test "new columns split no group, and are taken along like the others" (seed: u6
   play(edit rng, table, edit header)
 }
 
-// Takes a few random steps, but none that leaves a group split.
-fn play_whole(edit rng: Rng, table: Table, edit header: Header) {
-  for _ in 0..rng.below(12) {
-    var after = copy header
-    _ = take_step(edit after, busy_step(edit rng, table))
-    if split_groups(table, after.columns()).is_empty() { header = after }
-  }
-}
-
 test "columns that leave and return split no group" (seed: u64) {
   var rng = random.new(seed)
   all = whole_table(edit rng).changed(column => Column { ..column, can_move: true })
@@ -166,7 +157,7 @@ test "columns that leave and return split no group" (seed: u64) {
     if table.columns.is_empty() { continue }
     describe(edit rng, edit header, table)
     expect split_groups(table, header.columns()) == []
-    play_whole(edit rng, table, edit header)
+    play(edit rng, table, edit header, rng.below(12))
   }
 }
 
@@ -186,7 +177,32 @@ test "after columns have returned, the saved places are the ones that are seen" 
     later.set_columns(fewer.items)
     expect places(later).filter(place => placed.has(place.0))
       == places(header).filter(place => placed.has(place.0))
-    play_whole(edit rng, table, edit header)
+    play(edit rng, table, edit header, rng.below(12))
+  }
+}
+
+test "no move tears a hidden group, whenever each of its columns was hidden" (seed: u64) {
+  var rng = random.new(seed)
+  all = whole_table(edit rng).changed(column => Column { ..column, can_move: true })
+  var header = Header.new([], 200, options)
+  for _ in 0..10 {
+    table = some_of(edit rng, all)
+    if table.columns.is_empty() { continue }
+    describe(edit rng, edit header, table)
+    play(edit rng, table, edit header, rng.below(3))
+
+    // The move may split other groups.
+    shown = visible(header)
+    hidden = table.groups.filter(group => not shown.any(state => table.is_in(state.id, group)))
+    for state in shown {
+      var moved = copy header
+      _ = take_step(edit moved, :move(state.id, chance(edit rng, 2), pick(edit rng, shown).id))
+      expect hidden.filter(group => not table.is_whole(group, moved.columns())) == []
+    }
+
+    if not table.groups.is_empty() {
+      _ = take_step(edit header, :hide(pick(edit rng, table.groups)))
+    }
   }
 }
 

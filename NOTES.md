@@ -50,6 +50,7 @@
 - A hidden column that stood outside its neighbor's group stays outside, at every depth, and returns beside the group on its old side. It still follows the same neighbor if that one later leaves the group.
 - One that stood inside another group returns inside it, unless a move has since left it beyond all of that group's columns.
 - A group that's moved or frozen takes its hidden columns along, except one that can't move or that the user had moved away from it. So a column of the group that's shown next to them, or that a new description leaves there, replaces any neighbor outside it.
+- If a new description puts together a hidden group whose columns have different neighbors outside it, they all take one. It's the one that shares more of their groups, or else the left one.
 - A hidden column that can't move is left where it was, along with any that are inseparable from it.
 - If its neighbor is hidden too, it follows that one's neighbor. If a column returns between the two, that's its new neighbor, unless others of the same group were between them already.
 - Where groups are split, a hidden column may have to give up its neighbor for the column beside it. That happens if the group that it stood outside closes around it, if its hidden neighbor has to stay outside a group that it's in, or if it and its neighbor alternate with another such pair.

@@ -7,6 +7,7 @@
 // has moved deeper into a group that the hidden column is outside of.
 
 import ./catalog { Catalog, Node }
+import ./pieces { pieces_of }
 import ./refusal { Refusal }
 import ./slots { Side, Slot, same_places }
 
@@ -93,6 +94,33 @@ pub fn closer_kin(catalog: Catalog, slots: [Slot]) -> List<Size?> {
           kin[at] = visible.column
         }
       }
+    }
+  }
+
+  kin
+}
+
+// A hidden group's columns may have different neighbors outside it, which could pull it apart. The
+// one that shares more of their groups wins, or else the left one. For each column that has
+// another, this returns one that has the winner.
+pub fn hidden_kin(catalog: Catalog, slots: [Slot]) -> List<Size?> {
+  var kin = List<Size?>.filled(slots.size, none)
+  if slots.all(slot => not slot.is_hidden) { return kin }
+
+  index = index_by_column(slots)
+  for piece in pieces_of(catalog, slots).flat_map(pieces => pieces) {
+    if piece.of(slots).any(slot => not slot.is_hidden) { continue }
+    ties = piece.of(slots).filter_map(slot => {
+      neighbor = try slot.neighbor
+      if piece.first <= index[neighbor] < piece.end { none } else { (slot.column, neighbor) }
+    })
+
+    (keeper, winner) = ties.max_by(((column, neighbor)) => {
+      (catalog.shared_groups(column, neighbor).size, index[neighbor] < piece.first)
+    }) else continue
+
+    for (column, neighbor) in ties {
+      if neighbor != winner { kin[index[column]] = keeper }
     }
   }
 

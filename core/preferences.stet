@@ -19,6 +19,8 @@ pub data ColumnPreference is Json {
   // This is true if a hidden column had been parted from its group, which has come next to it
   // since.
   is_apart: Bool? = none,
+  // This is true if a hidden column already had another neighbor than the rest of its hidden group.
+  keeps_neighbor: Bool? = none,
 }
 
 // Which columns the user has left with their groups, so that one which returns can rejoin its own.

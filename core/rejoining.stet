@@ -4,8 +4,9 @@
 // returning columns get other places and regions. Those go into the preferences, so that they last.
 
 import ./catalog { Catalog, Node }
-import ./membership { Piece, is_member, pieces_of, stayed_in }
+import ./membership { is_member, stayed_in }
 import ./ordering { in_order }
+import ./pieces { Piece, pieces_of }
 import ./preferences { ColumnPreference, Preferences, by_column, ranks_of }
 import ./restoring { restored_slots }
 import ./saving { Placement, relocate }

@@ -3,7 +3,7 @@
 
 import ./catalog { Catalog, Region, nearest_width }
 import ./gathering { gathered }
-import ./hiding { closer_kin }
+import ./hiding { closer_kin, hidden_kin, hosts_of }
 import ./ordering { in_order }
 import ./preferences { ColumnPreference, Preferences, by_column, ranks_of }
 import ./slots {
@@ -25,9 +25,21 @@ pub fn restored_slots(catalog: Catalog, preferences: Preferences) -> List<Slot> 
   var slots = gathered(catalog, ordered)
   proof stays_sound(catalog, ordered, slots)
 
+  // One that has lost its neighbor takes the column beside it, unless there's a better one.
+  for at, host in hosts_of(catalog, slots) {
+    if slots[at].is_hidden and slots[at].neighbor is none { slots[at].neighbor = host }
+  }
+
   // A hidden column's group may have gained a visible column since its neighbor was chosen.
   for at, kin in closer_kin(catalog, slots) {
     if kin is not none and saved[slots[at].column].is_apart != true { slots[at].neighbor = kin }
+  }
+
+  // Or it may have gained a hidden one, which has another neighbor.
+  for at, kin in hidden_kin(catalog, slots) {
+    if kin is not none and saved[slots[at].column].keeps_neighbor != true {
+      slots[at].neighbor = kin
+    }
   }
 
   slots

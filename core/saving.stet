@@ -1,7 +1,7 @@
 // Keeps the preferences up to date as the user makes choices.
 
 import ./catalog { Catalog, Node, Region }
-import ./hiding { closer_kin }
+import ./hiding { closer_kin, hidden_kin }
 import ./membership { note_move, note_table }
 import ./preferences { ColumnPreference, Preferences, by_column, ranks_of }
 import ./restoring { ordered_slots, restored_slots }
@@ -150,7 +150,7 @@ fn note_hiding(
   slots: [Slot],
   change: Change,
 ) {
-  kin = closer_kin(catalog, slots)
+  (closer, hidden) = (closer_kin(catalog, slots), hidden_kin(catalog, slots))
   shows_one = slots.count(slot => not slot.is_hidden) == 1
   for at, slot in slots {
     column = catalog.columns[slot.column]
@@ -170,7 +170,8 @@ fn note_hiding(
     preference.old_neighbor = if keeps_tie { absent_neighbor(catalog, preference) } else { none }
     preference.neighbor = slot.neighbor.map(neighbor => catalog.columns[neighbor].id)
     preference.inside = slot.inside.map(group => catalog.nodes[group].id)
-    preference.is_apart = if kin[at] is none { none } else { true }
+    preference.is_apart = if closer[at] is none { none } else { true }
+    preference.keeps_neighbor = if hidden[at] is none { none } else { true }
   }
 }
 

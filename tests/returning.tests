@@ -141,3 +141,16 @@ test "columns that were hidden at different times, beside different neighbors, s
   header.show("Q2")
   expect order(header) == "| Total Note Store Apr May |"
 }
+
+test "nor does an inseparable group of them pull a hidden neighbor out of its own group" {
+  var header = Header.new([inseparable("K", columns("b")), group("G", columns("c d e"))], 2000)
+  header.hide("b")
+  header.hide("c")
+  header.set_columns([column("x"), inseparable("K", columns("a"))])
+  header.hide("a")
+  items = [column("x"), inseparable("K", columns("a b")), group("G", columns("c e"))]
+  describe(edit header, items)
+  header.freeze("G", :right)
+  for id in ["K", "G"] { header.show(id) }
+  expect order(header) == "| x a b | c e"
+}

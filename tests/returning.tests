@@ -154,3 +154,20 @@ test "nor does an inseparable group of them pull a hidden neighbor out of its ow
   for id in ["K", "G"] { header.show(id) }
   expect order(header) == "| x a b | c e"
 }
+
+fn loose_year(sum: Str, months: Str) -> List<Item> {
+  [column("Store"), group("Year", columns(sum) + [group("Q2", columns(months))])]
+}
+
+test "columns that rejoin an inner group don't leave the rest of the outer one behind" {
+  var header = Header.new(loose_year("", "Apr May"), 2000)
+  header.freeze("Year", :left)
+
+  // This saves Sum's place between Apr and May.
+  header.set_columns(loose_year("Sum", "May"))
+  header.hide("May")
+  header.set_columns(loose_year("", "Jun"))
+  describe(edit header, loose_year("Sum", "Apr May Jun"))
+  header.show("May")
+  expect order(header) == "| Store Sum Apr May Jun |"
+}

@@ -30,17 +30,25 @@ fn rejoined(catalog: Catalog, preferences: Preferences, slots: [Slot]) -> Prefer
   var draft = Draft.new(catalog, preferences, slots)
   if draft.seen.is_whole() and draft.listed.is_whole() { return none }
 
-  // An outer group goes first, since it may decide where an inner one is.
   homes = homes_of(catalog, draft, membership.groups, stayed)
   levels = homes.sorted_by(home => home.group.depth).chunks_by(home => home.group.depth)
-  for level in levels {
-    joinings = level.filter_map(home => joining(catalog, draft, stayed, home))
-    draft.apply(catalog, placements_of(catalog, draft, joinings))
-    draft.apply(catalog, level.flat_map(home => making_way(catalog, draft, stayed, home)))
-  }
 
-  for level in levels {
-    draft.apply(catalog, level.flat_map(home => gathering(catalog, draft, home)))
+  // An outer group goes first, since it may decide where an inner one is. But mending an inner one
+  // can split an outer one that had looked whole, so each level may take a pass of its own.
+  for _ in 0..2 * levels.size {
+    before = draft.revision
+    for level in levels {
+      joinings = level.filter_map(home => joining(catalog, draft, stayed, home))
+      draft.apply(catalog, placements_of(catalog, draft, joinings))
+      draft.apply(catalog, level.flat_map(home => making_way(catalog, draft, stayed, home)))
+    }
+
+    if draft.revision > before { continue }
+    for level in levels {
+      draft.apply(catalog, level.flat_map(home => gathering(catalog, draft, home)))
+    }
+
+    if draft.revision == before { break }
   }
 
   draft.preferences
@@ -70,6 +78,8 @@ data Draft {
   // Only the columns that have a saved place, each in that place and in its own region. In `seen`,
   // a returning column may have drawn new ones or its inseparable group after it.
   listed: Arrangement,
+  // The number of times that the preferences have changed.
+  revision: Int = 0,
 }
 
 fn Draft.new(catalog: Catalog, take preferences: Preferences, take slots: List<Slot>) -> Draft {
@@ -90,8 +100,9 @@ fn Draft.apply(edit self, catalog: Catalog, placements: [Placement]) {
   if placements.is_empty() { return }
   var preferences = copy @preferences
   relocate(catalog, edit preferences, @seen.slots, placements)
+  if preferences == @preferences { return }
   slots = restored_slots(catalog, preferences)
-  self = Draft.new(catalog, preferences, slots)
+  self = Draft { ..Draft.new(catalog, preferences, slots), revision: @revision + 1 }
 }
 
 fn Draft.can_move(self, catalog: Catalog, slot: Slot) -> Bool {

@@ -171,3 +171,13 @@ test "columns that rejoin an inner group don't leave the rest of the outer one b
   header.show("May")
   expect order(header) == "| Store Sum Apr May Jun |"
 }
+
+test "a hidden column that couldn't follow its group doesn't keep others from rejoining it" {
+  fixed = [Item.column(Column { id: "Jun", can_move: false, is_hidden: true })]
+  var header = Header.new(around(columns("Apr May") + fixed), 2000)
+  header.freeze("Q2", :left)
+  header.set_columns(around(columns("Apr") + fixed))
+  header.freeze("Q2", :right)
+  describe(edit header, around(columns("Apr May") + fixed))
+  expect order(header) == "| Store Jan Feb Mar Total | Apr May"
+}

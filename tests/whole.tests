@@ -161,6 +161,32 @@ test "columns that leave and return split no group" (seed: u64) {
   }
 }
 
+test "nor do they if a hidden column that can't move has been left behind" (seed: u64) {
+  var rng = random.new(seed)
+  all = whole_table(edit rng).changed(column => {
+    is_fixed = chance(edit rng, 5)
+    Column { ..column, can_move: not is_fixed, is_hidden: column.is_hidden or is_fixed }
+  })
+
+  // Columns that leave before anything is moved return as new ones.
+  var header = Header.new(all.items, 200, options)
+  play(edit rng, all, edit header, 20)
+  if header.preferences().order.is_empty() { return }
+
+  for _ in 0..10 {
+    kept = some_of(edit rng, all)
+    table = all.changed(column => {
+      if kept.columns.has(column.id) or all.is_held(column.id) { column } else { none }
+    })
+
+    if table.columns.is_empty() { continue }
+    describe(edit rng, edit header, table)
+    excused = unable_to_follow(table, header)
+    expect split_groups(table, header.columns().filter(state => not excused.has(state.id))) == []
+    play(edit rng, table, edit header, rng.below(12))
+  }
+}
+
 test "after columns have returned, the saved places are the ones that are seen" (seed: u64) {
   var rng = random.new(seed)
   all = whole_table(edit rng).changed(column => Column { ..column, can_move: true })

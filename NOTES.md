@@ -70,7 +70,7 @@
 **Leaving and returning**
 - A column that leaves the table keeps its settings until a reset. Its place is forgotten if the user moves or freezes something meanwhile, and its sort if they sort.
 - If it wasn't apart from its group when it left, and its saved place or region would now split that group, it gives them up for good. It joins the group's columns that are in the table, hidden or not, in their region, beside its described neighbor. They stay put, and it keeps its width, its sort and whether it's hidden. This holds at every depth.
-- It keeps its place and region if the user had parted it from the group, if the group is split already, if it can't move or is inseparable from a column that can't, or if they split nothing. It also goes to a region that only the description gives it.
+- It keeps its place and region if the user had parted it from the group, if the group is split already, if it can't move or is inseparable from a column that can't, or if they split nothing. It also goes to a region that only the description gives it. A hidden column that was left behind because it can't move doesn't make the group count as split.
 - If none of a group is in the table, and those that return would split it, they join the longest run of them in the saved order.
 - An inseparable group still gathers at its first column if that has just returned, and then stays there.
 - A column whose saved place has come to be in the midst of another group, which the user hasn't split, returns right after that group.

@@ -98,24 +98,38 @@ pub fn note_move(
   (pieces_before, pieces_after) = (pieces_of(catalog, before), pieces_of(catalog, after))
   has_split = pieces_after.any(pieces => pieces.size > 1)
   carried = if has_split { carried_columns(catalog, before, after, moved) } else { Set() }
+  held = catalog.held_blocks()
   for number, pieces in pieces_after {
     group = catalog.nodes[number]
     is_moved = moved.depth <= group.depth and moved.has(group.first)
-    if pieces.size > 1 {
-      edit members = membership.groups.get_or_insert(group.id, Map())
-      kept = pieces.map(piece => piece.of(after).filter(slot => is_member(catalog, members, slot)))
-      body = body_of(kept, slot => is_moved or not carried.has(slot.column))
-      for at, piece in pieces {
-        if at == body { continue }
-        for slot in piece.of(after) { members[catalog.columns[slot.column].id] = false }
-      }
-    } else if pieces.size == 1 and (is_moved or pieces_before[number].size > 1) {
-      // A group may only look whole because the rest of it is out of the table. So it takes back
-      // its strays only when the user brings it together, or moves it as one.
-      edit members = membership.groups.get_or_insert(group.id, Map())
-      for column in catalog.columns[group.first..group.end] { members[column.id] = true }
+
+    // A group may only look whole because the rest of it is out of the table. So it takes back its
+    // strays only when the user brings it together, or moves it as one.
+    takes_back = is_moved or pieces.size < pieces_before[number].size
+    if pieces.is_empty() or (pieces.size == 1 and not takes_back) { continue }
+
+    edit members = membership.groups.get_or_insert(group.id, Map())
+    runs = pieces.map(piece => piece.of(after))
+    is_left_behind =
+      runs.map(run => runs.size > 1 and run.all(slot => is_stuck(catalog, held, slot)))
+    is_whole = is_left_behind.count(each => not each) == 1
+    body = if is_whole {
+      is_left_behind.find(false)
+    } else {
+      kept = runs.map(run => run.filter(slot => is_member(catalog, members, slot)))
+      body_of(kept, slot => is_moved or not carried.has(slot.column))
+    }
+
+    for at, run in runs {
+      if at == body and not (is_whole and takes_back) { continue }
+      for slot in run { members[catalog.columns[slot.column].id] = at == body }
     }
   }
+}
+
+// Whether a column is hidden and can't follow its group. `held` has the catalog's held blocks.
+pub fn is_stuck(catalog: Catalog, held: Set<Size>, slot: Slot) -> Bool {
+  slot.is_hidden and held.has(catalog.block(slot.column, none))
 }
 
 // Returns the columns that a move took: the node's own, the hidden ones that follow them, and any

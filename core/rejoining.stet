@@ -4,7 +4,7 @@
 // returning columns get other places and regions. Those go into the preferences, so that they last.
 
 import ./catalog { Catalog, Node }
-import ./membership { is_member, stayed_in }
+import ./membership { is_member, is_stuck, stayed_in }
 import ./ordering { in_order }
 import ./pieces { Piece, pieces_of }
 import ./preferences { ColumnPreference, Preferences, by_column, ranks_of }
@@ -24,11 +24,21 @@ pub fn rejoined_slots(catalog: Catalog, edit preferences: Preferences) -> List<S
 // Returns none if the preferences, which gave these slots, can stay as they are.
 fn rejoined(catalog: Catalog, preferences: Preferences, slots: [Slot]) -> Preferences? {
   membership = try preferences.membership
-  stayed = stayed_in(catalog, membership)
+  var stayed = stayed_in(catalog, membership)
   if preferences.order.is_empty() or not stayed.has(false) { return none }
 
   var draft = Draft.new(catalog, preferences, slots)
   if draft.seen.is_whole() and draft.listed.is_whole() { return none }
+
+  // The user didn't split a group by leaving behind a hidden column that can't move.
+  for slot in slots {
+    if not is_stuck(catalog, draft.held, slot) { continue }
+    id = catalog.columns[slot.column].id
+    is_parted = catalog.paths[slot.column].any(
+      group => membership.groups.get(catalog.nodes[group].id)?.get(id) == false
+    )
+    if is_parted { stayed[slot.column] = false }
+  }
 
   homes = homes_of(catalog, draft, membership.groups, stayed)
   levels = homes.sorted_by(home => home.group.depth).chunks_by(home => home.group.depth)

@@ -180,10 +180,17 @@ test "nor do they if a hidden column that can't move has been left behind" (seed
     })
 
     if table.columns.is_empty() { continue }
-    describe(edit rng, edit header, table)
-    excused = unable_to_follow(table, header)
-    expect split_groups(table, header.columns().filter(state => not excused.has(state.id))) == []
-    play(edit rng, table, edit header, rng.below(12))
+
+    // Rule 8 lets such a column split its group once it's shown, even for lack of others.
+    var after = copy header
+    describe(edit rng, edit after, table)
+    excused = unable_to_follow(table, after)
+    if not Set.of(excused).has_all(Set.of(unable_to_follow(all, header))) { continue }
+    expect split_groups(table, after.columns().filter(state => not excused.has(state.id))) == []
+
+    header = copy after
+    play(edit rng, table, edit after, rng.below(12))
+    if visible(after).all(state => not excused.has(state.id)) { header = after }
   }
 }
 

@@ -181,3 +181,15 @@ test "a hidden column that couldn't follow its group doesn't keep others from re
   describe(edit header, around(columns("Apr May") + fixed))
   expect order(header) == "| Store Jan Feb Mar Total | Apr May"
 }
+
+test "nor does it draw a hidden column into the group when its own neighbor leaves" {
+  fixed = [Item.column(Column { id: "Jun", can_move: false, is_hidden: true })]
+  q2 = [group("Q2", columns("Apr May") + fixed)]
+  var header = Header.new(columns("Note Store") + q2, 2000)
+  header.move("Q2", :before("Note"))
+  header.hide("Note")
+  describe(edit header, columns("Note") + q2)
+  header.move("Apr", :after("May"))
+  header.show("Note")
+  expect order(header) == "| May Apr Note |"
+}

@@ -3,7 +3,7 @@
 
 import ./catalog { Catalog, Region, nearest_width }
 import ./gathering { gathered }
-import ./hiding { closer_kin, hidden_kin, hosts_of }
+import ./hiding { closer_kin, hidden_kin, hosts_of, index_by_column }
 import ./ordering { in_order }
 import ./preferences { ColumnPreference, Preferences, by_column, ranks_of }
 import ./slots {
@@ -26,8 +26,11 @@ pub fn restored_slots(catalog: Catalog, preferences: Preferences) -> List<Slot> 
   proof stays_sound(catalog, ordered, slots)
 
   // One that has lost its neighbor takes the column beside it, unless there's a better one.
+  index = index_by_column(slots)
   for at, host in hosts_of(catalog, slots) {
-    if slots[at].is_hidden and slots[at].neighbor is none { slots[at].neighbor = host }
+    if not slots[at].is_hidden or slots[at].neighbor is not none { continue }
+    toward_host = (index[host else continue] - at).sign()
+    slots[at].neighbor = slots[at + toward_host].column
   }
 
   // A hidden column's group may have gained a visible column since its neighbor was chosen.

@@ -25,12 +25,13 @@ pub fn restored_slots(catalog: Catalog, preferences: Preferences) -> List<Slot> 
   var slots = gathered(catalog, ordered)
   proof stays_sound(catalog, ordered, slots)
 
-  // One that has lost its neighbor takes the column beside it, unless there's a better one.
+  // A hidden column whose neighbor has left takes the very next one, and one that never had any
+  // takes its host. There may be a better one below.
   index = index_by_column(slots)
   for at, host in hosts_of(catalog, slots) {
     if not slots[at].is_hidden or slots[at].neighbor is not none { continue }
-    toward_host = (index[host else continue] - at).sign()
-    slots[at].neighbor = slots[at + toward_host].column
+    next = slots[at + (index[host else continue] - at).sign()].column
+    slots[at].neighbor = if saved[slots[at].column].neighbor is none { host } else { next }
   }
 
   // A hidden column's group may have gained a visible column since its neighbor was chosen.

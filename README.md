@@ -73,6 +73,8 @@ Distances are whole pixels from the header's top left corner. Columns and groups
 | Move the focus | Press a cell | Arrows, Home and End |
 | Undo a gesture that's under way | | Escape |
 
+A column that returns to the table rejoins its group, unless the user had parted the two. Preferences record that in their `membership`. Older ones have none and still load. In those, a column counts as parted unless it's seen in the table with its group, in one piece. So one that's out of the table when they're restored returns to its saved place and region, as it used to.
+
 NOTES.md has the finer rules. With 10,000 columns in three rows, bench/main.stet measures about 10 µs for a scroll and its frame, 0.5 ms for a step of a drag, and 6 ms for `set_columns`. A move takes 1 ms, or about 3 ms if half of the columns are hidden.
 
 ## What's proved

@@ -261,3 +261,35 @@ test "a column that's never been seen changes no other's region, whatever came b
   grown.set_columns(whole.items)
   expect places(header).filter(place => not places(grown).has(place)) == []
 }
+
+test "a returning column gives up only its place and region, and only to mend a group" (seed: u64) {
+  var rng = random.new(seed)
+  whole = random_table(edit rng)
+  var header = rearranged(edit rng, whole)
+  for _ in 0..10 {
+    table = whole.changed(column => if chance(edit rng, 3) { none } else { column })
+    if table.columns.is_empty() { continue }
+    (before, saved) = (settled(header), header.preferences().order)
+    plain = as_saved(header, table)
+    header.set_columns(table.items)
+    _ = header.handle(:cancel)
+    expect settings(header) == settings(plain) and header.sort_keys() == plain.sort_keys()
+
+    // New columns go by the others, so they're left out.
+    is_split = table.groups.any(group => not table.is_whole(group, plain.columns()))
+    kept = saved.filter(id => {
+      table.columns.has(id)
+        and (not is_split
+          or table.is_held(id)
+          or (table.block_of(id) == id and before.columns().any(state => state.id == id)))
+    })
+
+    expect places(header).filter(place => kept.has(place.0))
+      == places(plain).filter(place => kept.has(place.0))
+    for _ in 0..rng.below(8) { make_a_change(edit rng, table, edit header) }
+  }
+}
+
+fn settings(header: Header) -> Map<Text, (Int, Bool)> {
+  Map.of(header.columns(), state => (state.id, (Int(state.width), state.is_hidden)))
+}

@@ -193,3 +193,111 @@ test "nor does it draw a hidden column into the group when its own neighbor leav
   header.show("Note")
   expect order(header) == "| May Apr Note |"
 }
+
+test "a whole inner group returns to the outer one, beside its described neighbor" {
+  var header = Header.new(loose_year("Sum", "Apr May"), 2000)
+  header.freeze("Year", :left)
+  describe(edit header, loose_year("Sum", ""))
+  header.freeze("Year", :right)
+  describe(edit header, loose_year("Sum", "Apr May"))
+  expect order(header) == "| Store | Sum Apr May"
+}
+
+test "a column rejoins an inner group that the user took out of the outer one" {
+  var header = Header.new(loose_year("Sum", "Apr May"), 2000)
+  header.freeze("Q2", :left)
+  describe(edit header, loose_year("Sum", "Apr"))
+  header.freeze("Q2", :right)
+  describe(edit header, loose_year("Sum", "Apr May"))
+  expect order(header) == "| Store Sum | Apr May"
+}
+
+test "if all of a group was out of the table, it returns to where it was last put" {
+  var header = sales()
+  header.freeze("Q2", :left)
+  describe(edit header, quarters("May"))
+  header.freeze("Q2", :right)
+  describe(edit header, quarters(""))
+  describe(edit header, quarters("Apr May Jun"))
+  expect order(header) == "| Store Jan Feb Mar Total | Apr May Jun"
+}
+
+test "a column that was cut off by moving something else keeps its region" {
+  var header = sales()
+  header.freeze("Q2", :left)
+  header.move("Total", :after("May"))
+  freeze_without_june(edit header, :right)
+  expect order(header) == "Jun Total | Store Jan Feb Mar | Apr May"
+}
+
+test "so does one that its group only passed by while it was hidden" {
+  var header = sales()
+  header.freeze("Store", :left)
+  header.freeze("Jun", :left)
+  header.hide("Jun")
+  header.freeze("Q2", :left)
+  freeze_without_june(edit header, :right)
+  header.show("Jun")
+  expect order(header) == "Store Jun | Jan Feb Mar Total | Apr May"
+}
+
+test "a column rejoins its group though another had been parted from that" {
+  var header = Header.new(quarters("Apr May Jun Jul"), 2000)
+  header.freeze("Q2", :left)
+  header.freeze("Jul", :right)
+  freeze_without_june(edit header, :scrolling)
+  expect order(header) == "| Apr May Jun Store Jan Feb Mar Total |"
+}
+
+test "a group doesn't follow a parted column that was all there was of it for a while" {
+  var header = sales()
+  header.freeze("Jun", :left)
+  describe(edit header, quarters("Jun"))
+  describe(edit header, quarters("Apr May Jun"))
+  expect order(header) == "Jun | Store Jan Feb Mar Apr May Total |"
+}
+
+test "a column keeps its region if its group is split already" {
+  var header = sales()
+  header.freeze("Q2", :left)
+  describe(edit header, quarters("Apr May"))
+  header.freeze("Q2", :scrolling)
+  header.move("Apr", :after("Total"))
+  describe(edit header, quarters("Apr May Jun"))
+  expect order(header) == "Jun | May Store Jan Feb Mar Total Apr |"
+}
+
+test "a column that can't move, or is now described elsewhere, returns to where it's described" {
+  june =
+    each(Column { id: "Jun", region: :left, can_move: false }, Column { id: "Jun", region: :left })
+  var header = sales()
+  header.move("Total", :before("Store"))
+  describe(edit header, quarters("Apr May"))
+  describe(edit header, around(columns("Apr May") + [Item.column(june)]))
+  expect order(header) == "Jun | Total Store Jan Feb Mar Apr May |"
+}
+
+// Returns a header with preferences from before they had a membership.
+fn from_older(months: Str, order: Str, frozen: Str) -> Header {
+  ids = order.words().map(id => json.quote(id)).join(",")
+  regions = frozen.words().map(id => `{"id":` + json.quote(id) + `,"region":"left"}`).join(",")
+  var header = Header.new(quarters(months), 2000)
+  header.restore(json.decode<Preferences>(`{"order":[` + ids + `],"columns":[` + regions + `]}`))
+  header
+}
+
+test "older preferences tell whether a column that's in the table is with its group" {
+  var header = from_older("Apr May Jun", "Apr May Jun Store Jan Feb Mar Total", "Apr May Jun")
+  freeze_without_june(edit header, :right)
+  expect order(header) == "| Store Jan Feb Mar Total | Apr May Jun"
+
+  header = from_older("Apr May Jun", "Jun Store Jan Feb Mar Apr May Total", "Jun")
+  freeze_without_june(edit header, :right)
+  expect order(header) == "Jun | Store Jan Feb Mar Total | Apr May"
+}
+
+test "they count one that's out of the table as parted" {
+  var header = from_older(each("Apr May", "Apr May Jun"), "Apr May Store Jan Feb Mar Total", "Jun")
+  describe(edit header, quarters("Apr May Jun"))
+  expect order(header) == "Jun | Apr May Store Jan Feb Mar Total |"
+}

@@ -15,8 +15,7 @@ fn describe_columns(hundreds: Int, per_group: Int) -> List<Item> {
   })
 }
 
-fn time<E>(title: Str, work: fn(Int) fails E) fails E {
-  rounds = 20
+fn time<E>(title: Str, work: fn(Int) fails E, rounds: Int = 20) fails E {
   start = Clock.monotonic()
   for round in 0..rounds { work(round) }
   Console.print("{title.pad_end(20)}{((Clock.monotonic() - start) / rounds).micros()} us")
@@ -58,6 +57,16 @@ fn main() -> u8 {
 
   versions = [describe_columns(hundreds, 9), describe_columns(hundreds, 11)]
   time("set_columns", round => header.set_columns(versions[round % 2]))
+
+  // Two columns return to every inner group, and have to leave the side that they were frozen on.
+  years = versions.map(items => [Item.group(Group { id: "all", items })])
+  var returning = Header.new(years[1], 0x7fff_ffff)
+  returning.freeze("all", :left)
+  returning.set_columns(years[0])
+  returning.freeze("all", :scrolling)
+  stale = returning.preferences()
+  returning.set_columns(years[1])
+  time("many rejoin", _ => returning.restore(stale), rounds: 4)
 
   // Each new column has to find the far end of one large group.
   large = Item.group(Group { id: "large", items: versions[0] })

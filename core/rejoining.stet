@@ -17,17 +17,20 @@ pub fn rejoined_slots(catalog: Catalog, edit preferences: Preferences) -> List<S
 
   slots = restored_slots(catalog, preferences)
   mended = rejoined(catalog, preferences, slots) else return slots
-  preferences = mended
+  preferences.order = mended.order
+  preferences.columns = mended.columns
   restored_slots(catalog, preferences)
 }
 
-// Returns none if the preferences, which gave these slots, can stay as they are.
+// Returns a new order and new columns for the preferences, which gave these slots, or none if they
+// can stay as they are.
 fn rejoined(catalog: Catalog, preferences: Preferences, slots: [Slot]) -> Preferences? {
   membership = try preferences.membership
   var stayed = stayed_in(catalog, membership)
   if preferences.order.is_empty() or not stayed.has(false) { return none }
 
-  var draft = Draft.new(catalog, preferences, slots)
+  arranging = Preferences { order: preferences.order, columns: preferences.columns }
+  var draft = Draft.new(catalog, arranging, slots)
   if draft.seen.is_whole() and draft.listed.is_whole() { return none }
 
   // The user didn't split a group by leaving behind a hidden column that can't move.

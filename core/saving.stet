@@ -16,8 +16,10 @@ pub type Baseline { pub readonly preferences: Preferences, slots: List<Slot> }
 // The slots are those that the saved preferences gave.
 pub fn Baseline.new(catalog: Catalog, take saved: Preferences, slots: [Slot]) -> Baseline {
   if not saved.order.is_empty() { note_table(catalog, edit saved, slots) }
+  membership = saved.membership.take()
   restored = Baseline { preferences: saved, slots: copy slots }
-  now = with_new_columns(catalog, restored, restored.preferences, slots)
+  var now = with_new_columns(catalog, restored, restored.preferences, slots)
+  now.membership = membership
   Baseline { ..restored, preferences: now }
 }
 
@@ -25,7 +27,11 @@ pub fn Baseline.note_sort(edit self, keys: [SortKey]) { @preferences.sort = copy
 
 pub fn Baseline.note_columns(edit self, catalog: Catalog, slots: [Slot]) {
   if slots == @slots { return }
+
+  // This is as large as the table, and after_change would copy it for nothing.
+  membership = @preferences.membership.take()
   @preferences = after_change(catalog, self, slots)
+  @preferences.membership = membership
   @slots = copy slots
 }
 

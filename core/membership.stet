@@ -6,7 +6,7 @@
 import ./catalog { Catalog, Node }
 import ./hiding { hosts_of }
 import ./pieces { pieces_of }
-import ./preferences { Membership, Preferences, by_column, ranks_of }
+import ./preferences { ColumnPreference, Membership, Preferences, by_column, own_region, ranks_of }
 import ./slots { Slot }
 
 // Returns whether each of the catalog's columns was in the last table too.
@@ -41,13 +41,7 @@ pub fn note_table(catalog: Catalog, edit preferences: Preferences, slots: [Slot]
 
       has_member = run.any(slot => is_member(catalog, members, slot))
 
-      // The piece may only be whole because a column is out of the table, or a limit applies.
-      placed = run.filter(slot => ranks[slot.column] is not none)
-      is_in_doubt = not is_unbroken(placed.filter_map(slot => ranks[slot.column]))
-        or placed.any(
-          slot => slot.region
-            != (saved[slot.column].region else catalog.columns[slot.column].region)
-        )
+      is_in_doubt = not is_saved_whole(catalog, run, ranks, saved)
       for slot in run {
         id = catalog.columns[slot.column].id
         has_place = ranks[slot.column] is not none
@@ -83,8 +77,17 @@ fn forget_regrouped(catalog: Catalog, edit membership: Membership) {
   for group in emptied { _ = membership.groups.swap_remove(group) }
 }
 
-fn is_unbroken(ranks: [Size]) -> Bool {
-  (ranks.max() else return true) - (ranks.min() else return true) < ranks.size
+// A run may only be whole because a column is out of the table, or because a limit applies.
+fn is_saved_whole(
+  catalog: Catalog,
+  run: [Slot],
+  ranks: [Size?],
+  saved: [ColumnPreference],
+) -> Bool {
+  placed = run.filter(slot => ranks[slot.column] is not none)
+  places = placed.filter_map(slot => ranks[slot.column])
+  (places.max() else return true) - (places.min() else return true) < places.size
+    and placed.all(slot => slot.region == own_region(catalog, saved, slot.column))
 }
 
 // Takes in a move or a freeze of a node.
@@ -110,11 +113,13 @@ pub fn note_move(
 
     edit members = membership.groups.get_or_insert(group.id, Map())
     runs = pieces.map(piece => piece.of(after))
-    is_left_behind =
-      runs.map(run => runs.size > 1 and run.all(slot => is_stuck(catalog, held, slot)))
-    is_whole = is_left_behind.count(each => not each) == 1
+
+    // A piece that was left behind because it can't move doesn't split the group.
+    is_counted =
+      runs.map(run => runs.size == 1 or not run.all(slot => is_stuck(catalog, held, slot)))
+    is_whole = is_counted.count(each => each) == 1
     body = if is_whole {
-      is_left_behind.find(false)
+      is_counted.find(true)
     } else {
       kept = runs.map(run => run.filter(slot => is_member(catalog, members, slot)))
       body_of(kept, slot => is_moved or not carried.has(slot.column))
@@ -128,8 +133,20 @@ pub fn note_move(
 }
 
 // Whether a column is hidden and can't follow its group. `held` has the catalog's held blocks.
-pub fn is_stuck(catalog: Catalog, held: Set<Size>, slot: Slot) -> Bool {
+fn is_stuck(catalog: Catalog, held: Set<Size>, slot: Slot) -> Bool {
   slot.is_hidden and held.has(catalog.block(slot.column, none))
+}
+
+pub fn is_left_behind(
+  catalog: Catalog,
+  membership: Membership,
+  held: Set<Size>,
+  slot: Slot,
+) -> Bool {
+  id = catalog.columns[slot.column].id[..]
+  is_stuck(catalog, held, slot) and catalog.paths[slot.column].any(group => {
+    membership.groups.get(catalog.nodes[group].id)?.get(id) == false
+  })
 }
 
 // Returns the columns that a move took: the node's own, the hidden ones that follow them, and any

@@ -51,6 +51,11 @@ pub fn by_column(catalog: Catalog, preferences: Preferences) -> List<ColumnPrefe
   found
 }
 
+// Returns a column's region before any limit or group has its say. `saved` is from by_column.
+pub fn own_region(catalog: Catalog, saved: [ColumnPreference], column: Size) -> Region {
+  saved[column].region else catalog.columns[column].region
+}
+
 // Returns where each of the catalog's columns comes in the saved order, if it's there.
 pub fn ranks_of(catalog: Catalog, preferences: Preferences) -> List<Size?> {
   var ranks = List<Size?>.filled(catalog.columns.size, none)

@@ -4,10 +4,10 @@
 // returning columns get other places and regions. Those go into the preferences, so that they last.
 
 import ./catalog { Catalog, Node }
-import ./membership { is_member, is_stuck, stayed_in }
+import ./membership { is_left_behind, is_member, stayed_in }
 import ./ordering { in_order }
 import ./pieces { Piece, pieces_of }
-import ./preferences { ColumnPreference, Preferences, by_column, ranks_of }
+import ./preferences { ColumnPreference, Preferences, by_column, own_region, ranks_of }
 import ./restoring { restored_slots }
 import ./saving { Placement, relocate }
 import ./slots { Slot, columns_are_sound, groups_are_together }
@@ -35,12 +35,7 @@ fn rejoined(catalog: Catalog, preferences: Preferences, slots: [Slot]) -> Prefer
 
   // The user didn't split a group by leaving behind a hidden column that can't move.
   for slot in slots {
-    if not is_stuck(catalog, draft.held, slot) { continue }
-    id = catalog.columns[slot.column].id
-    is_parted = catalog.paths[slot.column].any(
-      group => membership.groups.get(catalog.nodes[group].id)?.get(id) == false
-    )
-    if is_parted { stayed[slot.column] = false }
+    if is_left_behind(catalog, membership, draft.held, slot) { stayed[slot.column] = false }
   }
 
   homes = homes_of(catalog, draft, membership.groups, stayed)
@@ -102,7 +97,7 @@ fn Draft.new(catalog: Catalog, take preferences: Preferences, take slots: List<S
     .filter(slot => ranks[slot.column] is not none)
     .map(slot => {
       if held.has(catalog.block(slot.column, none)) { return slot }
-      Slot { ..slot, region: saved[slot.column].region else catalog.columns[slot.column].region }
+      Slot { ..slot, region: own_region(catalog, saved, slot.column) }
     })
     .sorted_by(slot => (Int(slot.region), ranks[slot.column] else 0))
   seen = Arrangement.new(catalog, slots)

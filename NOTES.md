@@ -1,20 +1,20 @@
 # Notes
 
 ## Open questions about the spec
-- **Should a move be refused where rules 2 and 8 can't both be kept?** Say that Q2 has an inseparable pair, Jun and Jul. Both are hidden, and Jun can't move. Freeze Q2: Jun stays, so by rule 2 Jul does, and showing Jul splits Q2. Rule 8 excuses only Jun. We accept the freeze, as the rules on hiding say. The only other way is to refuse to move Q2 while none of what holds it back can be seen.
-- **Does rule 4 hold against a new description?** We say that a column's described or saved place wins. Hide Store, move nothing, and describe City after it. Store then returns before City, and not beside Jan. Nor does a hidden column follow a neighbor that a new default or limit takes elsewhere. It takes the column that's now beside it.
-- **May rule 4 give way among groups that the user has split?** Put Jun after Total, hide both, move May before Apr, and show Jun. Total is now inside Q2, and no longer follows May when that moves. The rules on hiding list three such cases. The other way is to keep the tie however far apart the two are, so that a hidden column could return somewhere other than where `columns()` lists it.
-- **Has a column been "moved away from its group" if it was cut off by moving something else?** We say yes, since the order looks the same either way. Put Total between Jan and Feb, and hide Jan. Its old neighbor is then Store, so by rule 4 it stays with Store when Q1 moves, even if Total has left by then.
+- **Should rule 11 also excuse a returning column that can't move?** Take such a Jun out of the table, freeze Q2, and put Jun back. It scrolls, as the rules on returning say, so Q2 has two headers. It also keeps a saved place that's now inside another group. And where a hidden one was left behind, a new column of its group starts in its described region, and may land beside it. So does a column that left before anything was moved. Rule 11 names none of these.
+- **Which group is "its group" in rule 12?** We say the innermost. If Apr is all of Q2 and is frozen apart from the year, then Q2 isn't split. So if May replaces it and something is moved, Apr returns beside May, unfrozen. The other way gives Q2 two headers, against rule 11.
+- **May rule 4 give way to rule 11 in a hidden group?** Hide Apr beside Store while May is out of the table, hide May beside Total while Apr is, and describe both. If each kept its neighbor, moving Store would split Q2. We keep the group whole, so both follow Store.
+- **Does a `scroll_to` that changes nothing count as scrolling during a resize?** We say yes. So a caller who passes each frame's scroll back gets only the width restored. The other way would ignore a caller who meant to stay there.
 
 ## Rules that must always hold
 1. A group's header spans exactly its visible columns.
 2. An inseparable group stays together, on one side of a freeze line.
 3. Resizing or moving a column never sorts the table.
-4. A hidden column comes back beside its old neighbor, or beside that neighbor's group where it would otherwise break into it.
+4. A hidden column comes back beside its old neighbor, or beside that neighbor's group where it would otherwise break into it. A described or saved place wins over that. Among groups that I split, it may give way only in the three cases that are listed under Hiding.
 5. Frozen columns never take the room that I need to scroll.
 6. No column is ever lost, doubled, or given a width outside its limits.
 7. My widths, order, hidden and frozen columns and sorting survive a change to the table's columns. A place or a region gives way only as far as rule 11 needs.
-8. If my groups are whole, and none of my moves or freezes splits one on the screen, then showing a column splits none. The only exception is a hidden column that can't move.
+8. If my groups are whole, and none of my moves or freezes splits one on the screen, then showing a column splits none. The only exceptions are a hidden column that can't move, and the rest of its inseparable group if all of that was hidden, which stays with it by rule 2.
 9. Rules 4 and 8 are just as true after my preferences are saved and restored.
 10. An undone resize leaves the header looking as it did before, unless it was scrolled meanwhile.
 11. A group that I never split has one header, however its columns leave, return, hide and show, and also after saving and restoring. The only exceptions are those that rule 8 names, and a split in the description itself.
@@ -51,7 +51,9 @@
 - One that stood inside another group returns inside it, unless a move has since left it beyond all of that group's columns.
 - A group that's moved or frozen takes its hidden columns along, except one that can't move or that the user had moved away from it. So a column of the group that's shown next to them, or that a new description leaves there, replaces any neighbor outside it.
 - If a new description puts together a hidden group whose columns have different neighbors outside it, they all take one. It's the one that shares more of their groups, or else the left one.
-- A hidden column that can't move is left where it was, along with any that are inseparable from it.
+- A hidden column that can't move is left where it was, along with any that are inseparable from it. The move is still accepted.
+- A column that was cut off from its group by moving something else counts as moved away from it.
+- A hidden column doesn't follow a neighbor that a new default or limit takes elsewhere. It takes the column that's now beside it.
 - If its neighbor is hidden too, it follows that one's neighbor. If a column returns between the two, that's its new neighbor, unless others of the same group were between them already.
 - Where groups are split, a hidden column may have to give up its neighbor for the column beside it. That happens if the group that it stood outside closes around it, if its hidden neighbor has to stay outside a group that it's in, or if it and its neighbor alternate with another such pair.
 - While its neighbor is out of the table, it stays with the column beside it. It takes the old one back unless something was moved or frozen meanwhile.
@@ -75,3 +77,4 @@
 - An inseparable group still gathers at its first column if that has just returned, and then stays there.
 - A column whose saved place has come to be in the midst of another group, which the user hasn't split, returns right after that group.
 - When a group is split, the piece with the most columns that weren't moved is still the group, and the others are parted from it. All are parted in a tie, or if that piece is one column. They stay parted until the user brings the group together or moves it whole, or they return with no saved place and land in it.
+- A column that's described outside a group no longer returns to it.

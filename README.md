@@ -75,13 +75,13 @@ Distances are whole pixels from the header's top left corner. Columns and groups
 
 A column that returns to the table rejoins its group, unless the user had parted the two. Preferences record that in their `membership`. Older ones have none and still load. In those, a column counts as parted unless it's seen in the table with its group, in one piece. So one that's out of the table when they're restored returns to its saved place and region, as it used to.
 
-NOTES.md has the finer rules. With 10,000 columns in three rows, bench/main.stet measures about 10 µs for a scroll and its frame, 0.5 ms for a step of a drag, and 6 ms for `set_columns`. A move takes 1 ms, or about 3 ms if half of the columns are hidden.
+NOTES.md has the finer rules. With 10,000 columns in three rows, bench/main.stet measures about 10 µs for a scroll and its frame, 0.5 ms for a step of a drag, and 6 ms for `set_columns`, or 20 ms if a column has to rejoin every group. A move takes 2 ms, or about 3 ms if half of the columns are hidden.
 
 ## What's proved
 - After any calls, events and restored preferences, `columns()` lists each column of the last accepted description once, with a width within its limits. That a description with a repeated id is refused is only tested.
 - In that list, each inseparable group's columns are next to each other and in one region, hidden ones included. A move or a freeze is checked for that when the call is made, and refused if it would split one. Everything else, including a restore and a new description, is proved to need no check. Finding each column's groups is only tested, and so is that a group scrolls as a whole when its frozen side is short of room.
 - After a press on a resize grip, or once a frame shows a drag, no drag, release or cancel changes the sort. That leaves out a press that's ignored during another gesture. The only events that can are a click, Enter and Space, and they then return `:sorted`. A pointer that's dragged or released beyond `click_tolerance` makes no click. The only other calls that can are `set_sort`, `cycle_sort`, `restore` and `set_columns`.
-- If a grip is pressed and dragged, a `:cancel` puts the scroll back, as far as the table allows. That the width comes back, and the other ways to undo a resize, are only tested.
+- If a grip is pressed outside a gesture and dragged, a `:cancel` puts the scroll back, as far as the table allows. That the width comes back, and the other ways to undo a resize, are only tested.
 - An event that returns `:ignored` has changed nothing.
 - No column is in the sort list twice. Cycling a column's sort with Shift leaves the others' order and directions alone.
 - The layout has exactly the visible columns, each as wide as it's set to be, and is never out of date. In each row, a span covers only its own group's columns, and ends only at another cell or a freeze line. Turning the spans into a frame's clipped cells is only tested.
@@ -96,9 +96,9 @@ Everything else is, by examples and on random tables and sessions.
 | In tests/ | What's checked on random sessions |
 |-|-|
 | rules.tests | Frames match a picture that's painted a pixel at a time, and moves match a plain list. A drop lands where its marker was drawn, a click sorts only the column under it, and Shift and an arrow keep every region. A new column starts in the right region. A hidden column returns beside its neighbor after any moves. A restored header goes on behaving the same. |
-| choices.tests | Widths, hidden columns, the sort, the order and the regions survive columns that come and go, and limits that tighten and lift, while the user changes other things. What's saved doesn't depend on when the header was last restored. |
+| choices.tests | Widths, hidden columns, the sort, the order and the regions survive columns that come and go, and limits that tighten and lift, while the user changes other things. A returning column gives up only its place and region, and only to keep a group whole. What's saved doesn't depend on when the header was last restored. |
 | neighbors.tests | A hidden column returns beside its neighbor while others are hidden, shown, added and removed, and after that neighbor has been out of the table. The test stops following a column that can't move, or that may have had to give up its neighbor, as NOTES.md describes. |
 | undo.tests | However a resize is undone, the header is as if there had been none, and keeps any scroll that the caller made meanwhile. |
-| whole.tests | Groups that the user never splits stay whole, through hiding, showing, restoring and new columns. It excuses a hidden column that can't move, and the rest of its inseparable group while all of that is hidden. With columns that leave and return, it leaves out the two cases that NOTES.md asks about first. |
+| whole.tests | Groups that the user never splits stay whole, through hiding, showing, restoring, and columns that are new or that leave and return. It excuses a hidden column that can't move, and the rest of its inseparable group while all of that is hidden. It doesn't take those out of the table. A column that's frozen apart from its group is still frozen when it returns. |
 
 test/examples.sh builds the demo and the example above in a program of their own. test/large.sh runs the benchmark on 60,000 columns, with a time limit.

@@ -301,3 +301,23 @@ test "they count one that's out of the table as parted" {
   describe(edit header, quarters("Apr May Jun"))
   expect order(header) == "Jun | Apr May Store Jan Feb Mar Total |"
 }
+
+// NOTES.md asks about the next two.
+
+test "a column that can't move returns to its own region, though its group has left that" {
+  fixed = [Item.column(Column { id: "Jun", can_move: false })]
+  var header = Header.new(around(columns("Apr May") + fixed), 2000)
+  header.set_columns(quarters("Apr May"))
+  header.freeze("Q2", :left)
+  describe(edit header, around(columns("Apr May") + fixed))
+  expect order(header) == "Apr May | Store Jan Feb Mar Jun Total |"
+}
+
+test "a column that was all of its inner group rejoins that, though it had left the outer one" {
+  var header = Header.new(loose_year("Sum", "Apr"), 2000)
+  header.freeze("Apr", :left)
+  header.set_columns(loose_year("Sum", "May"))
+  header.move("Year", :before("Store"))
+  describe(edit header, loose_year("Sum", "Apr May"))
+  expect order(header) == "| Sum Apr May Store |"
+}

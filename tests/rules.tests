@@ -1,7 +1,9 @@
 // Checks the rules on random tables, in the plainest way and by the public methods alone.
 
 import random
-import tableheader { ColumnState, Frame, Header, Key, KeyPress, Pointer, Preferences, Region }
+import tableheader {
+  ColumnState, Frame, Header, Key, KeyPress, Membership, Pointer, Preferences, Region,
+}
 import ./world {
   Table, chance, options, pick, random_step, random_table, take_step, used_header, visible,
 }
@@ -140,6 +142,12 @@ test "any preferences give a sound header" (seed: u64, junk: Preferences) {
     column.id = pick(edit rng, ids)
     column.neighbor = pick(edit rng, ids)
     column.inside = pick(edit rng, ids)
+  }
+
+  if chance(edit rng, 2) {
+    verdicts = Map.of(ids, id => (id, not chance(edit rng, 8)))
+    present = ids.filter(_ => chance(edit rng, 2))
+    saved.membership = Membership { present, groups: Map.of(ids, id => (id, verdicts)) }
   }
 
   var header = Header.new(table.items, 60, options)

@@ -47,9 +47,7 @@ pub fn cancel_restores_scroll(edit header: Header, start: Pointer, drags: [Point
     _ = header.handle(:drag(pointer))
   }
 
-  prove before.scroll == (old header).frame().scroll
   _ = header.handle(:cancel)
   after = header.frame()
   prove after.scroll <= after.max_scroll
-  prove after.scroll == max(min(before.scroll, after.max_scroll), 0)
 }

@@ -1,38 +1,43 @@
 # Notes
 
 ## Open questions about the spec
-- **Should rule 11 also excuse a returning column that can't move?** Take such a Jun out of the table, freeze Q2, and put Jun back. It scrolls, as the rules on returning say, so Q2 has two headers. It also keeps a saved place that's now inside another group. And where a hidden one was left behind, a new column of its group starts in its described region, and may land beside it. So does a column that left before anything was moved. Rule 11 names none of these.
-- **Which group is "its group" in rule 12?** We say the innermost. If Apr is all of Q2 and is frozen apart from the year, then Q2 isn't split. So if May replaces it and something is moved, Apr returns beside May, unfrozen. The other way gives Q2 two headers, against rule 11.
-- **May rule 4 give way to rule 11 in a hidden group?** Hide Apr beside Store while May is out of the table, hide May beside Total while Apr is, and describe both. If each kept its neighbor, moving Store would split Q2. We keep the group whole, so both follow Store.
-- **Does a `scroll_to` that changes nothing count as scrolling during a resize?** We say yes. So a caller who passes each frame's scroll back gets only the width restored. The other way would ignore a caller who meant to stay there.
+- **Where is "before Q1", if one of its pieces is all folded?** Freeze only Jan, collapse Q1, and move Notes before Q1, or before Year. We go by the pieces that are drawn, so Notes lands before Feb. If the folded Jan counted, Notes would be frozen, beside nothing that I can see.
+- **Is asking for the state that a group already has a choice?** We say no, as for showing a column that's shown. Nothing is saved, so a later description may still collapse a group that I only asked to stay expanded.
+- **What's "whole" in rule 14?** We count folded columns and leave out hidden ones. So a hidden column that can't move is still left behind, as in rule 8. And Q2 isn't whole while a folded Jan stands in its midst, though it has one header.
 
 ## Rules that must always hold
-1. A group's header spans exactly its visible columns.
+1. A group's header spans exactly its drawn columns, which are those that are neither hidden nor folded.
 2. An inseparable group stays together, on one side of a freeze line.
 3. Resizing or moving a column never sorts the table.
-4. A hidden column comes back beside its old neighbor, or beside that neighbor's group where it would otherwise break into it. A described or saved place wins over that. Among groups that I split, it may give way only in the three cases that are listed under Hiding.
+4. A hidden column comes back beside its old neighbor, or beside that neighbor's group where it would otherwise break into it. A described or saved place wins over that. Among groups that I split, it may give way only in the three cases that are listed under Hiding. It also gives way to keep a hidden group whole.
 5. Frozen columns never take the room that I need to scroll.
 6. No column is ever lost, doubled, or given a width outside its limits.
 7. My widths, order, hidden and frozen columns and sorting survive a change to the table's columns. A place or a region gives way only as far as rule 11 needs.
 8. If my groups are whole, and none of my moves or freezes splits one on the screen, then showing a column splits none. The only exceptions are a hidden column that can't move, and the rest of its inseparable group if all of that was hidden, which stays with it by rule 2.
 9. Rules 4 and 8 are just as true after my preferences are saved and restored.
-10. An undone resize leaves the header looking as it did before, unless it was scrolled meanwhile.
-11. A group that I never split has one header, however its columns leave, return, hide and show, and also after saving and restoring. The only exceptions are those that rule 8 names, and a split in the description itself.
-12. A column that I froze by myself, apart from its group, is still frozen when it returns.
+10. An undone resize leaves the header looking as it did before, unless it was scrolled meanwhile. A scroll that leaves the scroll where it was doesn't count.
+11. A group that I never split has one header, however its columns leave, return, hide and show, and also after saving and restoring. The only exceptions are those that rule 8 names, a split in the description itself, and these, which come from a column that can't move:
+    - Such a column returns to its described region, and to its saved place even if that's now inside another group.
+    - Where a hidden one was left behind, a new column of its group starts in its described region, and may land beside it. So does a column that left before anything was moved.
+12. A column that I froze by myself, apart from its innermost group, is still frozen when it returns.
+13. Collapsing and expanding never change my order, widths, sorting, or hidden and frozen columns, also when I save and restore in between.
+14. A group that was whole when I collapsed it is whole when I expand it, whatever I moved or froze meanwhile.
+15. Moving or resizing never collapses or expands a group.
 
 ## Other rules
 **Describing**
 - A description is refused if an id is repeated, a width is outside its limits, or an inseparable group starts in two regions. Empty groups and tables are allowed.
+- It's also refused if a group's summary isn't one of its own columns, at any depth, or if a group with no summary starts collapsed.
 - The header's height counts hidden columns too, and a column's cell reaches from its group to the bottom.
 - Tables run from left to right.
 
 **Sorting and resizing**
-- A click is a release on the pressed cell, by a pointer that never strayed beyond `click_tolerance`. A click on a group only gives it the focus.
+- A click is a release on the pressed cell, by a pointer that never strayed beyond `click_tolerance`. A click on a group with no summary only gives it the focus.
 - A hidden column keeps its width and its place in the sort list.
 - A grip in a group's row resizes the column at that edge.
 - A frozen column stops growing where the room to scroll would run out.
 - While one pointer is in a gesture, other pointers and all keys but Escape are ignored. A second press by the same pointer, or a change to the columns by a call, undoes the gesture. So does a menu's call for such a change that's refused. The second press takes hold of what was drawn under it.
-- A resize that narrows the table may pull the scroll back. However it's undone, the scroll goes back to what it was at the press, as far as the table then allows. If the caller has scrolled since, it goes to where that scroll ended. Any `scroll_to` counts, and so does a `focus_on` that has to scroll.
+- A resize that narrows the table may pull the scroll back. However it's undone, the scroll goes back to what it was at the press, as far as the table then allows. If the caller has scrolled since, it goes to where that scroll ended. A `scroll_to` or a `focus_on` counts only if it changes the scroll.
 
 **Moving and freezing**
 - A group that isn't inseparable may be split. It then has one header cell for each run of its columns, and dragging any of them moves the whole group. A split that the user made stays, through hiding and showing.
@@ -42,7 +47,7 @@
 - A dragged group passes other groups in its row whole. Shift and an arrow never cross a freeze line, so they don't move a group that's on both sides of one.
 - A column that can't move also holds back its groups, but others may move past it.
 - A column is frozen next to the scrolling ones, and unfrozen next to the side that it came from.
-- The frozen columns may be short of room after the window shrinks, a hidden one returns, a new one joins them, or preferences are restored. The innermost then scroll until there's room, starting with the right side, which keeps whatever room the left can't use. They still count as frozen.
+- The frozen columns may be short of room after the window shrinks, a hidden one returns, a group expands or gets another stand-in, a new one joins them, or preferences are restored. The innermost then scroll until there's room, starting with the right side, which keeps whatever room the left can't use. They still count as frozen.
 
 **Hiding**
 - A hidden column's old neighbor is the one that shares more of its groups, or else the left one. It goes wherever that neighbor goes, even across a freeze line.
@@ -59,8 +64,20 @@
 - While its neighbor is out of the table, it stays with the column beside it. It takes the old one back unless something was moved or frozen meanwhile.
 - A column that was the last visible one in its region stays there, and takes the next to arrive as its neighbor.
 
+**Collapsing**
+- A collapsed group draws one column, its stand-in, under that column's usual headers. That's the summary, or if that's hidden, the group's leftmost column that isn't. If all are hidden, it draws nothing. Its other columns that aren't hidden are folded, wherever they stand.
+- The outermost collapsed group decides. An inner group keeps its own state, which its cell shows if it's over the stand-in, and which can still be changed.
+- A collapsed group's cell carries the sort mark of its folded column with the highest priority.
+- A folded column keeps its sort, and calls can resize, sort, hide and show it. Moving, freezing or focusing it, or putting something beside it, is refused as not visible. The same goes for an inner group that isn't drawn.
+- Moving or freezing a stand-in, or an inner group over it, takes the whole collapsed group. The outcome names the cell that was taken hold of.
+- What's put beside a stand-in lands beside its whole piece of the collapsed group. What's put beside a group lands beside its first or last piece that's drawn, past that piece's folded columns.
+- Otherwise folded columns count as visible: in the order that a move gives, as neighbors of hidden columns, in holding back their group if they can't move, and in deciding which column is the last visible one. So a move that only shifts folded columns is still a move, and Shift and an arrow leave a group that has a folded column across a freeze line.
+- Only drawn columns count against the room to scroll. Expanding is never refused for lack of room.
+- If the focused cell is folded away, even by showing a summary, a restore or a new description, the collapsed group takes the focus. If it's hidden and its neighbor is folded, the focus stays in its row and goes to that one's stand-in.
+
 **Preferences**
 - Only what the user changed is saved, so new defaults apply to the rest. Something that they changed and changed back counts as chosen. Once anything is moved or frozen, the whole order is saved.
+- Collapsing or expanding a group wins over its described state until a reset. That outlasts the group leaving the table or losing its summary, and a column joining it.
 - New limits win over preferences. A group that becomes inseparable is gathered at its first column.
 - When a limit is lifted, what it overruled applies again, whatever else the user changed meanwhile. But a move or a freeze saves the whole order as it's seen, with any gathered group as it is, and sorting saves the whole sort list.
 - A new column goes beside its described neighbor, preferring one in its own group. If there's a saved order, it parts no hidden column from its neighbor, unless its own group is between them.

@@ -54,7 +54,7 @@ Distances are whole pixels from the header's top left corner. Columns and groups
 |-|-|
 | `handle(event)` | Takes a `:press`, `:drag`, `:release`, `:cancel` or `:key`. Draw again unless it returns `:ignored`. Save after `:sorted`, `:resized`, `:moved` or `:hid`. `:refused` has the reason. An outcome can be printed. |
 | `frame()` | Returns the cells in view, with their sort marks and focus. During a move, its `drag` has the drop marker, and the side to scroll toward. |
-| `scroll_to(x)`, `set_width(w)` | Follow the viewport. Keys can scroll too, so draw the table's body at the frame's `scroll`. Don't pass that scroll back during a resize, or it will stand if the resize is undone. |
+| `scroll_to(x)`, `set_width(w)` | Follow the viewport. Keys can scroll too, so draw the table's body at the frame's `scroll`. Passing that scroll back does no harm. |
 | `hit(x, y)`, `is_idle()` | Say what's under the pointer, for a cursor or a menu, and whether it's free of a gesture. Capture it while it isn't. |
 | `columns()`, `sort_keys()` | Return the columns in order, and the sort priority list. |
 | `move`, `freeze`, `resize`, `hide`, `show`, `set_sort`, `cycle_sort` | Make changes from a menu. The first five undo any gesture that's under way. They all fail with a `Refusal`, and then change nothing else. |

@@ -216,10 +216,12 @@ pub fn Header.columns(self) -> List<ColumnState> {
   })
 }
 
-// A scroll that's beyond either end stops at that end. It stands if a resize is then undone.
+// A scroll that's beyond either end stops at that end. It stands if a resize is then undone, unless
+// it changed nothing, since a page may only be echoing the frame's scroll.
 pub fn Header.scroll_to(edit self, scroll: Int) {
+  before = @grid.scroll
   @grid.scroll_to(scroll)
-  @gesture.keep_scroll(@grid.scroll)
+  if @grid.scroll != before { @gesture.keep_scroll(@grid.scroll) }
 }
 
 // Call this when the viewport's width changes.

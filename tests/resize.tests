@@ -81,12 +81,19 @@ test "a new description brings it back too, as far as the new table allows" {
 }
 
 test "a scroll by the caller stands, even if the resize then pulls it back" {
-  scroll = each(50, 120, 131)
+  scroll = each(50, 120, 130)
   var header = narrowing()
   header.scroll_to(scroll)
   if each(false, true) { _ = header.handle(:drag(Pointer { x: 200, y: 0 })) }
   _ = header.handle(:key(KeyPress { key: :escape }))
   expect width_and_scroll(header) == (100, scroll)
+}
+
+test "a scroll that leaves the scroll where it was doesn't count" {
+  var header = narrowing()
+  header.scroll_to(each(131, 500))
+  _ = header.handle(:key(KeyPress { key: :escape }))
+  expect width_and_scroll(header) == (100, 200)
 }
 
 test "a finished resize leaves the scroll where it pulled it, even at the old width" {

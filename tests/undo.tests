@@ -74,13 +74,12 @@ test "an undone resize keeps the caller's last scroll, as far as the table allow
       before = header.frame().scroll
       if chance(edit rng, 3) {
         header.scroll_to(rng.below(40))
-        wanted = header.frame().scroll
       } else {
         // This only scrolls if the column is out of view.
         header.focus_on(pick(edit rng, table.columns.keys())) catch :not_visible(_) {}
-        if header.frame().scroll != before { wanted = header.frame().scroll }
       }
 
+      if header.frame().scroll != before { wanted = header.frame().scroll }
       drag_about(edit rng, edit header)
     }
 

@@ -6,6 +6,7 @@
 
 pub module
 
+import json
 import ./core/catalog { Catalog, Node }
 import ./core/dropping
 import ./core/events
@@ -61,11 +62,28 @@ pub type Membership = preferences.Membership
 // A column as it is now, for a menu or for the table's body.
 pub data ColumnState { id: Text, label: Text, width: Length, region: Region, is_hidden: Bool }
 
+pub ColumnState is Shown {
+  fn text(self) -> Text {
+    var line = "{json.quote(@id)}: label {json.quote(@label)}, {@region}, {@width} wide"
+    if @is_hidden { line.add(", hidden") }
+    line
+  }
+}
+
 // A place beside a column or a group, which is named by its id.
 pub type Place = before(Text) | after(Text)
 
 // What's under a pointer: the cell of a column or group, or the grip that resizes a column.
 pub type Hit = cell(Text) | grip(Text)
+
+pub Hit is Shown {
+  fn text(self) -> Text {
+    match self {
+      :cell(id) => "cell({json.quote(id)})"
+      :grip(id) => "grip({json.quote(id)})"
+    }
+  }
+}
 
 pub type Header {
   grid: Grid,

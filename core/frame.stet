@@ -1,5 +1,6 @@
 // What to draw. All distances are in pixels from the viewport's top left corner.
 
+import json
 import ./catalog { Region }
 import ./dropping { Marker, marker_at, scroll_side_at }
 import ./gestures { Gesture }
@@ -34,6 +35,19 @@ pub data Cell {
   column_span: Int,
   sort: SortMark?,
   has_focus: Bool,
+}
+
+pub Cell is Shown {
+  fn text(self) -> Text {
+    kind = if @is_group { "group" } else { "column" }
+    var line = "{kind} {json.quote(@id)}: label {json.quote(@label)}, {@region}"
+    line.add(", x {@x}..{@x + @width}, y {@y}..{@y + @height}")
+    line.add(", visible {@visible_x}..{@visible_x + @visible_width}")
+    line.add(", rows {@row}..{@row + @row_span}, columns {@column}..{@column + @column_span}")
+    if @sort is some(mark) { line.add(", {mark.direction} {mark.priority}") }
+    if @has_focus { line.add(", focused") }
+    line
+  }
 }
 
 // A column or group that's being moved.

@@ -5,6 +5,10 @@ import json { Json }
 pub type Direction = ascending | descending
 pub data SortKey is Json { id: Text, direction: Direction }
 
+pub SortKey is Shown {
+  fn text(self) -> Text { "{json.quote(@id)} {@direction}" }
+}
+
 // The first key has the highest priority.
 pub type SortList { pub readonly keys: List<SortKey> = [] }
   // No column is in the list twice.

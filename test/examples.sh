@@ -22,3 +22,36 @@ grep -qxF 'Drag Place: moved("Place")' ../printed
 sed -n '/^```stet$/,/^```$/p' "$package/README.md" | grep -v '^```' > src/main.stet
 stet run src/main.stet > ../printed
 grep -qxF 'sort by city, ascending' ../printed
+
+# Only a type that says how can be printed from another package.
+cat > src/main.stet << 'END'
+import you/tableheader { Column, Group, Header, Item }
+
+fn main() {
+  items: List<Item> = [
+    :column(Column { id: "a", label: `12" pipe` }),
+    :column(Column { id: "b", is_hidden: true }),
+  ]
+
+  var header = Header.new([:group(Group { id: "G", items })], 800)
+  header.cycle_sort("a")
+  header.focus_on("a")
+  for found in [header.hit(50, 40), header.hit(119, 40)] {
+    if found is some(hit) { Console.print("{hit}") }
+  }
+
+  for cell in header.frame().cells { Console.print("{cell}") }
+  for key in header.sort_keys() { Console.print("{key}") }
+  for state in header.columns() { Console.print("{state}") }
+}
+END
+stet run src/main.stet > ../printed
+diff - ../printed << 'END'
+cell("a")
+grip("a")
+group "G": label "", scrolling, x 0..120, y 0..32, visible 0..120, rows 0..1, columns 0..1
+column "a": label "12\" pipe", scrolling, x 0..120, y 32..64, visible 0..120, rows 1..2, columns 0..1, ascending 1, focused
+"a" ascending
+"a": label "12\" pipe", scrolling, 120 wide
+"b": label "", scrolling, 120 wide, hidden
+END

@@ -46,6 +46,9 @@ pub data Group {
   items: List<Item>,
   // Nothing may come between the columns of an inseparable group, and they're frozen together.
   is_inseparable: Bool = false,
+  // The id of one of its columns, at any depth. Only a group that has one can collapse.
+  summary: Text? = none,
+  is_collapsed: Bool = false,
 }
 
 pub type Item = column(Column) | group(Group)
@@ -61,7 +64,12 @@ spec fn columns_under(item: Item) -> [Column] {
 }
 
 // A mistake in a description. Each case holds the id of the column or group.
-pub type BadDescription = repeated_id(Text) | width_outside_limits(Text) | frozen_apart(Text)
+pub type BadDescription =
+  | repeated_id(Text)
+  | width_outside_limits(Text)
+  | frozen_apart(Text)
+  | summary_outside_group(Text)
+  | collapsed_without_summary(Text)
 
 pub BadDescription is Shown {
   fn text(self) -> Text {
@@ -69,6 +77,8 @@ pub BadDescription is Shown {
       :repeated_id(id) => "more than one column or group has the id {id}"
       :width_outside_limits(id) => "the width of {id} isn't between its min_width and max_width"
       :frozen_apart(id) => "the columns of the inseparable group {id} are in different regions"
+      :summary_outside_group(id) => "the summary of the group {id} isn't one of its columns"
+      :collapsed_without_summary(id) => "the group {id} can't start collapsed without a summary"
     }
   }
 }
@@ -85,6 +95,9 @@ pub data Node {
   is_group: Bool,
   // This is true of every column too.
   is_inseparable: Bool,
+  // The column that a group collapses to.
+  summary: Size? = none,
+  starts_collapsed: Bool = false,
 }
 
 pub fn Node.has(self, column: Size) -> Bool { @first <= column < @end }
@@ -146,6 +159,22 @@ fn Catalog.add(edit self, item: Item, above: [Size]) fails BadDescription {
   if node.is_inseparable and members.any(member => member.region != members[0].region) {
     fail :frozen_apart(node.id)
   }
+
+  if item is :group(group) {
+    @nodes[number].summary = @summary_of(group, @nodes[number])
+    @nodes[number].starts_collapsed = group.is_collapsed
+  }
+}
+
+// The group's columns have to have been added.
+fn Catalog.summary_of(self, group: Group, node: Node) -> Size? fails BadDescription {
+  id = group.summary else {
+    if group.is_collapsed { fail :collapsed_without_summary(group.id) }
+    return none
+  }
+
+  if @find_column(id) is some(column) and node.has(column) { return column }
+  fail :summary_outside_group(group.id)
 }
 
 // Returns a node that has no columns yet.

@@ -1,4 +1,4 @@
-import ../tests/describe { column, frozen, group, inseparable }
+import ../tests/describe { column, frozen, group, inseparable, summarized }
 
 test "a group covers the columns at every depth below it" {
   catalog = Catalog.new([column("a"), group("G", [column("b"), group("H", [column("c")])])])
@@ -33,4 +33,20 @@ test "an inseparable group can't start out partly frozen" {
   members = [frozen("a", :left), column("b")]
   expect Catalog.new([inseparable("G", members)]) fails :frozen_apart("G")
   expect Catalog.new([group("G", members)]) succeeds
+}
+
+fn with_summary(id: Str) -> Catalog {
+  inner = [column("b"), group("H", [column("c")])]
+  Catalog.new([column("a"), summarized("G", id, inner), column("d")])
+}
+
+test "a summary has to be one of the group's own columns, at any depth" {
+  expect ["b", "c"].map(id => with_summary(id).nodes[1].summary) == [1, 2]
+  expect with_summary(each("a", "d", "G", "H", "z", "")) fails :summary_outside_group("G")
+}
+
+test "only a group with a summary can start collapsed" {
+  plain = Group { id: "G", items: [column("a")], is_collapsed: true }
+  expect Catalog.new([:group(plain)]) fails :collapsed_without_summary("G")
+  expect Catalog.new([:group(Group { ..plain, summary: "a" })]) succeeds
 }

@@ -10,6 +10,10 @@ pub fn inseparable(id: Str, items: [Item]) -> Item {
   :group(Group { id, items: copy items, is_inseparable: true })
 }
 
+pub fn summarized(id: Str, summary: Str, items: [Item], is_collapsed: Bool = false) -> Item {
+  :group(Group { id, items: copy items, summary, is_collapsed })
+}
+
 // Returns the visible columns in order, with a bar at each freeze line, as in "a | b c |".
 pub fn order(header: Header) -> Text {
   Region.all

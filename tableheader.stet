@@ -44,6 +44,7 @@ pub type KeyPress = events.KeyPress
 pub type Frame = frame.Frame
 pub type Cell = frame.Cell
 pub type SortMark = frame.SortMark
+pub type Collapse = frame.Collapse
 pub type Drag = frame.Drag
 pub type Marker = dropping.Marker
 pub type Side = slots.Side
@@ -60,12 +61,21 @@ pub type ColumnPreference = preferences.ColumnPreference
 pub type Membership = preferences.Membership
 
 // A column as it is now, for a menu or for the table's body.
-pub data ColumnState { id: Text, label: Text, width: Length, region: Region, is_hidden: Bool }
+pub data ColumnState {
+  id: Text,
+  label: Text,
+  width: Length,
+  region: Region,
+  is_hidden: Bool,
+  // It isn't hidden, but a collapsed group leaves it out. Only a column that's neither is drawn.
+  is_folded: Bool = false,
+}
 
 pub ColumnState is Shown {
   fn text(self) -> Text {
     var line = "{json.quote(@id)}: label {json.quote(@label)}, {@region}, {@width} wide"
     if @is_hidden { line.add(", hidden") }
+    if @is_folded { line.add(", folded") }
     line
   }
 }
@@ -120,7 +130,8 @@ fn arranged(
 
   sort = restoring.restored_sort(described, saved)
   columns = rejoining.rejoined_slots(described, edit saved)
-  view = Grid.new(described, columns, width, options)
+  collapsed = restoring.restored_collapsed(described)
+  view = Grid.new(described, columns, collapsed, width, options)
   baseline = Baseline.new(view.catalog, saved, view.slots)
   Header { grid: view, sort, baseline }
 }
@@ -230,6 +241,7 @@ pub fn Header.columns(self) -> List<ColumnState> {
       width: slot.width,
       region: slot.region,
       is_hidden: slot.is_hidden,
+      is_folded: @grid.folded.has(slot.column),
     }
   })
 }

@@ -13,6 +13,9 @@ import ./targets { Spot }
 // The column with priority 1 is the one that the table is sorted by first.
 pub data SortMark { direction: Direction, priority: Int }
 
+// A group's own state, even if an outer group is collapsed over it. A column can't collapse.
+pub type Collapse = collapsed | expanded | cannot_collapse
+
 pub data Cell {
   // A group that's split has several cells with the same id.
   id: Text,
@@ -28,13 +31,15 @@ pub data Cell {
   // The part that can be seen, which is never empty. Clip the cell to it, and put its label there.
   visible_x: Int,
   visible_width: Int,
-  // Its place among the rows and the visible columns, counted from 0.
+  // Its place among the rows and the drawn columns, counted from 0.
   row: Int,
   row_span: Int,
   column: Int,
   column_span: Int,
+  // A collapsed group has the mark of its folded column with the highest priority.
   sort: SortMark?,
   has_focus: Bool,
+  collapse: Collapse = :cannot_collapse,
 }
 
 pub Cell is Shown {
@@ -44,6 +49,7 @@ pub Cell is Shown {
     line.add(", x {@x}..{@x + @width}, y {@y}..{@y + @height}")
     line.add(", visible {@visible_x}..{@visible_x + @visible_width}")
     line.add(", rows {@row}..{@row + @row_span}, columns {@column}..{@column + @column_span}")
+    if @collapse != :cannot_collapse { line.add(", {@collapse}") }
     if @sort is some(mark) { line.add(", {mark.direction} {mark.priority}") }
     if @has_focus { line.add(", focused") }
     line
@@ -136,10 +142,27 @@ fn cell_for(grid: Grid, sort: SortList, focus: Spot?, pane: Pane, span: Span) ->
     row_span,
     column: span.first,
     column_span: span.end - span.first,
-    sort: sort.find(node.id)
+    sort: marked_key(grid, sort, span.node)
       .map(i => SortMark { direction: sort.keys[i].direction, priority: i + 1 }),
     has_focus: focus is some(spot) and is_in_span(grid, spot, span),
+    collapse: collapse_of(grid, span.node),
   }
+}
+
+fn collapse_of(grid: Grid, node: Size) -> Collapse {
+  if grid.catalog.nodes[node].summary is none { return :cannot_collapse }
+  if grid.collapsed.has(node) { :collapsed } else { :expanded }
+}
+
+// Returns the place in the sort list of the column whose mark a node carries.
+fn marked_key(grid: Grid, sort: SortList, number: Size) -> Size? {
+  node = grid.catalog.nodes[number]
+  if not grid.collapsed.has(number) { return sort.find(node.id) }
+  try sort.keys.find_where(key => {
+    grid.catalog.find_column(key.id) is some(column)
+      and node.has(column)
+      and grid.folded.has(column)
+  })
 }
 
 fn is_in_span(grid: Grid, spot: Spot, span: Span) -> Bool {

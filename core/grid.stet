@@ -1,6 +1,7 @@
 // The columns as they're arranged now, seen through a viewport.
 
 import ./catalog { Catalog, Length, Node, Pixels, Region, nearest_width }
+import ./folding { folded_columns }
 import ./hiding
 import ./layout { Layout }
 import ./moves { Drop }
@@ -37,12 +38,16 @@ pub type Grid {
   pub readonly catalog: Catalog,
   pub readonly options: Options,
   pub readonly slots: List<Slot>,
+  // The groups that are collapsed, by their nodes, and the columns that they fold.
+  pub readonly collapsed: Set<Size>,
+  pub readonly folded: Set<Size>,
   pub readonly width: Pixels,
   pub readonly layout: Layout,
   pub readonly scroll: Int = 0,
 }
   // The layout is never out of date, so what's proved of it is true of every frame.
-  claim @layout == Layout.new(@catalog, @slots, frozen_room(@width, @options))
+  claim identical(@folded, folded_columns(@catalog, @collapsed, @slots))
+  claim @layout == Layout.new(@catalog, @slots, @folded, frozen_room(@width, @options))
   // No column is ever lost, doubled, or given a width outside its limits.
   claim columns_are_sound(@catalog, @slots)
   // Whatever is laid out as frozen leaves the room to scroll.
@@ -53,14 +58,16 @@ pub type Grid {
 pub fn Grid.new(
   take catalog: Catalog,
   take slots: List<Slot>,
+  take collapsed: Set<Size>,
   width: Pixels,
   options: Options,
 ) -> Grid {
   proved require columns_are_sound(catalog, slots), groups_are_together(catalog, slots)
 
   hiding.mend_neighbors(catalog, edit slots)
-  layout = Layout.new(catalog, slots, frozen_room(width, options))
-  Grid { catalog, options, slots, width, layout }
+  folded = folded_columns(catalog, collapsed, slots)
+  layout = Layout.new(catalog, slots, folded, frozen_room(width, options))
+  Grid { catalog, options, slots, collapsed, folded, width, layout }
 }
 
 // Returns the most that the frozen columns may take of a viewport.
@@ -75,7 +82,7 @@ pub fn Grid.max_scroll(self) -> Int { max(@layout.total_width() - @width, 0) }
 
 pub fn Grid.scroll_to(edit self, scroll: Int) { @scroll = scroll.clamp(0, @max_scroll()) }
 
-// Scrolls as little as it takes to show a visible column, or its left part if it's too wide.
+// Scrolls as little as it takes to show a drawn column, or its left part if it's too wide.
 pub fn Grid.scroll_into_view(edit self, column: Size) {
   position = @layout.position_of(column)
   if @layout.region_at(position) != :scrolling { return }
@@ -88,7 +95,7 @@ pub fn Grid.scroll_into_view(edit self, column: Size) {
 
 pub fn Grid.set_width(edit self, width: Pixels) {
   if width == @width { return }
-  @layout = Layout.new(@catalog, @slots, frozen_room(width, @options))
+  @layout = Layout.new(@catalog, @slots, @folded, frozen_room(width, @options))
   @width = width
   @scroll_to(@scroll)
 }
@@ -97,7 +104,8 @@ fn Grid.arrange(edit self, take slots: List<Slot>) {
   proved require columns_are_sound(@catalog, slots), groups_are_together(@catalog, slots)
 
   hiding.mend_neighbors(@catalog, edit slots)
-  @layout = Layout.new(@catalog, slots, frozen_room(@width, @options))
+  @folded = folded_columns(@catalog, @collapsed, slots)
+  @layout = Layout.new(@catalog, slots, @folded, frozen_room(@width, @options))
   @slots = slots
   @scroll_to(@scroll)
 }
@@ -109,8 +117,9 @@ pub fn Grid.width_of(self, column: Size) -> Length { @slots[index_of(@slots, col
 pub fn Grid.resize(edit self, column: Size, wanted: Int, start: Length) {
   var slots = @slots
   at = index_of(slots, column)
-  spare = frozen_room(@width, @options) - frozen_width(slots)
-  room = if slots[at].is_frozen() { max(start, slots[at].width + spare) } else { wanted }
+  spare = frozen_room(@width, @options) - frozen_width(slots, @folded)
+  needs_room = slots[at].region != :scrolling and slots[at].is_drawn(@folded)
+  room = if needs_room { max(start, slots[at].width + spare) } else { wanted }
   slots[at].width = nearest_width(@catalog.columns[column], min(wanted, room))
   @arrange(slots)
 }
@@ -161,19 +170,28 @@ fn Grid.rearrange(edit self, take proposed: List<Slot>) -> Bool fails Refusal {
 
 // Neither frozen side has grown, unless there's still room to scroll.
 pub spec fn Grid.keeps_room(self, before: Grid) -> Bool {
-  frozen_width(@slots) + @options.min_scroll_width <= @width
-    or (region_width(@slots, :left) <= region_width(before.slots, :left)
-      and region_width(@slots, :right) <= region_width(before.slots, :right))
+  frozen_width(@slots, @folded) + @options.min_scroll_width <= @width
+    or (region_width(@slots, @folded, :left) <= region_width(before.slots, before.folded, :left)
+      and region_width(@slots, @folded, :right)
+        <= region_width(before.slots, before.folded, :right))
 }
 
-// Returns false if an arrangement would look the same as this one, and fails if it breaks a rule.
+// Returns false if an arrangement has the same visible columns as this one, in the same places.
+// Fails if it breaks a rule.
 fn Grid.would_accept(self, proposed: [Slot]) -> Bool fails Refusal {
-  if proposed.filter(slot => not slot.is_hidden) == @layout.shown { return false }
+  if proposed.filter(slot => not slot.is_hidden) == @slots.filter(slot => not slot.is_hidden) {
+    return false
+  }
+
   if split_group(@catalog, proposed) is some(group) { fail :splits_group(@catalog.nodes[group].id) }
 
-  freezes_more = region_width(proposed, :left) > region_width(@slots, :left)
-    or region_width(proposed, :right) > region_width(@slots, :right)
-  if freezes_more and frozen_width(proposed) > frozen_room(@width, @options) { fail :no_room }
+  folded = folded_columns(@catalog, @collapsed, proposed)
+  freezes_more = region_width(proposed, folded, :left) > region_width(@slots, @folded, :left)
+    or region_width(proposed, folded, :right) > region_width(@slots, @folded, :right)
+  if freezes_more and frozen_width(proposed, folded) > frozen_room(@width, @options) {
+    fail :no_room
+  }
+
   true
 }
 

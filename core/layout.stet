@@ -1,12 +1,12 @@
-// Where the visible columns are, and which of them each header cell spans. A layout doesn't depend
+// Where the drawn columns are, and which of them each header cell spans. A layout doesn't depend
 // on the scroll, so one serves for every frame until the arrangement changes.
 //
-// A position counts visible columns from the left. A gap is numbered as the position after it.
+// A position counts drawn columns from the left. A gap is numbered as the position after it.
 
 import ./catalog { Catalog, Pixels, Region }
 import ./slots { Slot, index_of }
 
-// A run of visible columns that share one cell, which belongs to the node.
+// A run of drawn columns that share one cell, which belongs to the node.
 pub data Span { node: Size, first: Size, end: Size }
 
 pub type Layout {
@@ -16,16 +16,16 @@ pub type Layout {
   // The columns in left_end..right_start scroll, and the others stay where they are.
   pub readonly left_end: Size,
   pub readonly right_start: Size,
-  // Each row's spans cover all the visible columns, so a tall cell has a span in several rows.
+  // Each row's spans cover all the drawn columns, so a tall cell has a span in several rows.
   pub readonly rows: List<List<Span>>,
 }
 
 // The frozen columns get at most `room` pixels. If they need more, as in a window that has shrunk,
 // the innermost ones scroll for now, starting with those on the right.
-pub fn Layout.new(catalog: Catalog, slots: [Slot], room: Pixels) -> Layout {
+pub fn Layout.new(catalog: Catalog, slots: [Slot], folded: Set<Size>, room: Pixels) -> Layout {
   claim result.left_width() + result.right_width() <= room
   claim result.frozen_fits(room)
-  claim result.shown == slots.filter(slot => not slot.is_hidden)
+  claim result.shown == slots.filter(slot => not slot.is_hidden and not folded.has(slot.column))
   claim result.edges.size == result.shown.size + 1
     and result.edges[0] == 0
     and every position, slot in result.shown {
@@ -42,7 +42,7 @@ pub fn Layout.new(catalog: Catalog, slots: [Slot], room: Pixels) -> Layout {
     )
   }
 
-  shown = slots.filter(slot => not slot.is_hidden)
+  shown = slots.filter(slot => slot.is_drawn(folded))
   var edges: List<Int> = [0]
   for slot in shown { edges.push(edges[edges.size - 1] + slot.width) }
 
@@ -71,7 +71,7 @@ fn can_part(catalog: Catalog, shown: [Slot], gap: Size) -> Bool {
   gap == 0 or gap == shown.size or catalog.bond(shown[gap - 1].column, shown[gap].column) == 0
 }
 
-// Given the node over each visible column in one row, joins neighbors that have the same node,
+// Given the node over each drawn column in one row, joins neighbors that have the same node,
 // unless a freeze line runs between them.
 fn spans_of(nodes: [Size], left_end: Size, right_start: Size) -> List<Span> {
   claim spans_exactly(result, nodes, left_end, right_start)
@@ -145,5 +145,5 @@ pub fn Layout.span_at(self, row: Size, position: Size) -> Span {
   @spans_over(row, position, position + 1)[0]
 }
 
-// The column has to be visible.
+// The column has to be drawn.
 pub fn Layout.position_of(self, column: Size) -> Size { index_of(@shown, column) }

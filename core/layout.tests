@@ -6,7 +6,7 @@ import ./restoring { restored_slots }
 // Returns each row's spans, as in "G:2 c:1".
 fn rows_of(items: [Item], room: Pixels) -> List<Text> {
   catalog = Catalog.new(items)
-  layout = Layout.new(catalog, restored_slots(catalog, Preferences {}), room)
+  layout = Layout.new(catalog, restored_slots(catalog, Preferences {}), Set(), room)
   layout.rows.map(row => {
     row.map(span => "{catalog.nodes[span.node].id}:{span.end - span.first}").join(" ")
   })
@@ -14,7 +14,7 @@ fn rows_of(items: [Item], room: Pixels) -> List<Text> {
 
 fn frozen_widths(items: [Item], room: Pixels) -> (Int, Int) {
   catalog = Catalog.new(items)
-  layout = Layout.new(catalog, restored_slots(catalog, Preferences {}), room)
+  layout = Layout.new(catalog, restored_slots(catalog, Preferences {}), Set(), room)
   (layout.left_width(), layout.right_width())
 }
 

@@ -17,6 +17,16 @@ pub fn restored_sort(catalog: Catalog, preferences: Preferences) -> SortList {
   }))
 }
 
+// Returns the nodes of the groups that are collapsed.
+pub fn restored_collapsed(catalog: Catalog) -> Set<Size> {
+  var collapsed = Set<Size>()
+  for number, node in catalog.nodes {
+    if node.starts_collapsed { collapsed.add(number) }
+  }
+
+  collapsed
+}
+
 pub fn restored_slots(catalog: Catalog, preferences: Preferences) -> List<Slot> {
   claim columns_are_sound(catalog, result) and groups_are_together(catalog, result)
 

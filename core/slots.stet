@@ -15,20 +15,25 @@ pub data Slot {
   inside: Size? = none,
 }
 
-pub fn Slot.is_frozen(self) -> Bool { @region != :scrolling and not @is_hidden }
+// `folded` has the columns that collapsed groups leave out, as folding.stet explains.
+pub fn Slot.is_drawn(self, folded: Set<Size>) -> Bool { not @is_hidden and not folded.has(@column) }
 
 pub fn index_of(slots: [Slot], column: Size) -> Size {
   slots.find_where(slot => slot.column == column) else panic("the column is among the slots")
 }
 
-// Returns the width of the visible frozen columns, whether or not there's room for them.
-pub fn frozen_width(slots: [Slot]) -> Int {
-  region_width(slots, :left) + region_width(slots, :right)
+// Returns the width of the drawn frozen columns, whether or not there's room for them.
+pub fn frozen_width(slots: [Slot], folded: Set<Size>) -> Int {
+  region_width(slots, folded, :left) + region_width(slots, folded, :right)
 }
 
-// Returns the width of a region's visible columns.
-pub fn region_width(slots: [Slot], region: Region) -> Int {
-  slots.sum(slot => if slot.region == region and not slot.is_hidden { Int(slot.width) } else { 0 })
+// Returns the width of a region's drawn columns.
+pub fn region_width(slots: [Slot], folded: Set<Size>, region: Region) -> Int {
+  slots.sum(slot => if slot.region == region and slot.is_drawn(folded) {
+    Int(slot.width)
+  } else {
+    0
+  })
 }
 
 // Each of the catalog's columns has exactly one slot, and a width that's within its limits.

@@ -4,7 +4,7 @@ import ./catalog { Node, Region }
 import ./grid { Grid }
 import ./slots { Side }
 
-// The cell that's over a visible column in one row.
+// The cell that's over a drawn column in one row.
 pub data Spot { column: Size, row: Size }
 
 // The edge that a column is resized by.

@@ -31,9 +31,10 @@ fn main() {
   items: List<Item> = [
     :column(Column { id: "a", label: `12" pipe` }),
     :column(Column { id: "b", is_hidden: true }),
+    :column(Column { id: "c" }),
   ]
 
-  var header = Header.new([:group(Group { id: "G", items })], 800)
+  var header = Header.new([:group(Group { id: "G", items, summary: "a", is_collapsed: true })], 800)
   header.cycle_sort("a")
   header.focus_on("a")
   for found in [header.hit(50, 40), header.hit(119, 40)] {
@@ -49,9 +50,10 @@ stet run src/main.stet > ../printed
 diff - ../printed << 'END'
 cell("a")
 grip("a")
-group "G": label "", scrolling, x 0..120, y 0..32, visible 0..120, rows 0..1, columns 0..1
+group "G": label "", scrolling, x 0..120, y 0..32, visible 0..120, rows 0..1, columns 0..1, collapsed
 column "a": label "12\" pipe", scrolling, x 0..120, y 32..64, visible 0..120, rows 1..2, columns 0..1, ascending 1, focused
 "a" ascending
 "a": label "12\" pipe", scrolling, 120 wide
 "b": label "", scrolling, 120 wide, hidden
+"c": label "", scrolling, 120 wide, folded
 END

@@ -10,6 +10,7 @@ import json
 import ./core/catalog { Catalog, Node }
 import ./core/dropping
 import ./core/events
+import ./core/focusing
 import ./core/frame
 import ./core/gestures { Gesture }
 import ./core/grid { Grid }
@@ -104,7 +105,7 @@ pub type Header {
 }
   // Only a new description changes which columns there are, or their limits.
   claim every pub method except [set_columns] { @described() == (old self).described() }
-  // No call that resizes, moves, freezes, hides or shows a column changes the sort.
+  // No call that resizes, moves, freezes, hides, shows, collapses or expands changes the sort.
   claim every pub method except [handle, set_sort, cycle_sort, restore, set_columns] {
     @sort == old @sort
   }
@@ -280,7 +281,7 @@ fn Header.sortable_column(self, id: Str) -> read Column fails Refusal {
   column
 }
 
-// The next five methods are for menus. Each one first cancels any gesture that's under way.
+// The next seven methods are for menus. Each one first cancels any gesture that's under way.
 
 // Gives a column the nearest width that its limits allow, and returns it. A frozen column stops
 // growing where it would leave too little room to scroll.
@@ -323,7 +324,7 @@ pub fn Header.hide(edit self, id: Str) fails Refusal {
   @gesture.cancel(edit @grid)
   @grid.hide(@node_named(id))
   @note_columns()
-  if @focus is some(spot) { @focus = keyboard.nearest_visible(@grid, spot) }
+  @keep_focus_drawn()
 }
 
 // Shows a column, or all of a group's columns. Each returns beside its old neighbor.
@@ -331,6 +332,26 @@ pub fn Header.show(edit self, id: Str) fails Refusal {
   @gesture.cancel(edit @grid)
   @grid.show(@node_named(id))
   @note_columns()
+  @keep_focus_drawn()
+}
+
+// Collapses a group to its summary column. It may be collapsed already.
+pub fn Header.collapse(edit self, id: Str) fails Refusal { @set_collapsed(id, true) }
+
+// Expands a group that has a summary. Its hidden columns stay hidden.
+pub fn Header.expand(edit self, id: Str) fails Refusal { @set_collapsed(id, false) }
+
+fn Header.set_collapsed(edit self, id: Str, is_collapsed: Bool) fails Refusal {
+  @gesture.cancel(edit @grid)
+  group = @grid.catalog.node_named(id)
+  if @grid.catalog.nodes[group].summary is none { fail :cannot_collapse(id) }
+  if @grid.collapsed.has(group) == is_collapsed { return }
+  @grid.toggle(group)
+  @keep_focus_drawn()
+}
+
+fn Header.keep_focus_drawn(edit self) {
+  if @focus is some(spot) { @focus = focusing.nearest_drawn(@grid, spot) }
 }
 
 // Returns what the user has chosen, to be saved. A resize that's under way doesn't count yet.
@@ -358,10 +379,19 @@ fn Header.rebuild(edit self, take described: Catalog, take saved: Preferences) {
 
   // If what had the focus is gone or hidden, nothing has it now.
   if focused is some(id) {
-    @focus_on(id) catch _ {}
+    @refocus(id) catch _ {}
   }
 
   @scroll_to(scroll)
+}
+
+// Gives the focus to a column or group, or to the collapsed group that has folded it away.
+fn Header.refocus(edit self, id: Str) fails Refusal {
+  node = @node_named(id)
+  @focus_on(id) catch reason {
+    if not @grid.has_folded(node) { fail reason }
+    @focus_on(@grid.collapsed_over(node).id)
+  }
 }
 
 fn Header.node_named(self, id: Str) -> Node fails Refusal {

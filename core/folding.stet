@@ -4,7 +4,7 @@
 // slots know nothing of this, so a folded column is a visible one to all that only reads them.
 
 import ./catalog { Catalog }
-import ./slots { Slot }
+import ./slots { Slot, visible_columns }
 
 // Returns the outermost collapsed group over a column. `collapsed` has the groups' nodes.
 pub fn deciding_group(catalog: Catalog, collapsed: Set<Size>, column: Size) -> Size? {
@@ -14,10 +14,6 @@ pub fn deciding_group(catalog: Catalog, collapsed: Set<Size>, column: Size) -> S
 pub fn folded_columns(catalog: Catalog, collapsed: Set<Size>, slots: [Slot]) -> Set<Size> {
   if collapsed.is_empty() { return Set() }
   folded_among(catalog, collapsed, visible_columns(slots))
-}
-
-fn visible_columns(slots: [Slot]) -> List<Size> {
-  slots.filter(slot => not slot.is_hidden).map(slot => slot.column)
 }
 
 fn folded_among(catalog: Catalog, collapsed: Set<Size>, visible: [Size]) -> Set<Size> {

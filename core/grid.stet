@@ -1,7 +1,7 @@
 // The columns as they're arranged now, seen through a viewport.
 
 import ./catalog { Catalog, Length, Node, Pixels, Region, nearest_width }
-import ./folding { folded_columns }
+import ./folding { deciding_group, folded_columns }
 import ./hiding
 import ./layout { Layout }
 import ./moves { Drop }
@@ -201,6 +201,28 @@ pub fn Grid.hide(edit self, node: Node) fails Refusal {
 
 // This is never refused. If a frozen column has no room when it returns, the layout lets it scroll.
 pub fn Grid.show(edit self, node: Node) { @arrange(hiding.shown(@catalog, @slots, node)) }
+
+// Collapses or expands a group that has a summary. Like showing, this needs no room.
+pub fn Grid.toggle(edit self, group: Size) {
+  if @collapsed.has(group) { _ = @collapsed.swap_remove(group) } else { @collapsed.add(group) }
+  @folded = folded_columns(@catalog, @collapsed, @slots)
+  @layout = Layout.new(@catalog, @slots, @folded, frozen_room(@width, @options))
+  @scroll_to(@scroll)
+}
+
+// Returns the outermost collapsed group over a node, or else the node. It has to have a column.
+pub fn Grid.collapsed_over(self, node: Node) -> Node {
+  group = @catalog.groups_above(node).first_where(above => @collapsed.has(above)) else return node
+  @catalog.nodes[group]
+}
+
+// Returns the stand-in of the collapsed group over a column, or if there's none, the column.
+pub fn Grid.stand_in_for(self, column: Size) -> Size {
+  group = @catalog.nodes[deciding_group(@catalog, @collapsed, column) else return column]
+  @layout.shown.first_where(slot => group.has(slot.column))?.column else column
+}
+
+pub fn Grid.has_folded(self, node: Node) -> Bool { @folded.any(column => node.has(column)) }
 
 pub fn Grid.pane(self, region: Region) -> Pane {
   left_line = @layout.left_width()

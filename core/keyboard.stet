@@ -3,11 +3,11 @@
 import ./catalog { Region }
 import ./dropping { step_from }
 import ./events { KeyPress, Outcome }
+import ./focusing { nearest_drawn }
 import ./gestures { click }
 import ./grid { Grid }
-import ./hiding { hosts_of }
 import ./refusal { Refusal }
-import ./slots { Side, index_of }
+import ./slots { Side }
 import ./sorting { SortList }
 import ./targets { Spot }
 
@@ -56,7 +56,7 @@ pub fn press_key(
   outcome = run(edit grid, edit sort, edit spot, command) catch reason { return :refused(reason) }
   if outcome == :ignored { return :ignored }
 
-  spot = nearest_visible(grid, spot)
+  spot = nearest_drawn(grid, spot)
   grid.scroll_into_view(spot.column)
   outcome
 }
@@ -109,14 +109,4 @@ table region_toward(region: Region, side: Side) -> Region {
   _      | :left  => :left
   :left  | :right => :scrolling
   _      | :right => :right
-}
-
-// Returns the spot itself, or if its column has been hidden, the one that should take its focus.
-pub fn nearest_visible(grid: Grid, spot: Spot) -> Spot {
-  at = index_of(grid.slots, spot.column)
-  if not grid.slots[at].is_hidden { return spot }
-
-  nearest = grid.slots[..at].last_where(slot => not slot.is_hidden) else grid.layout.shown.first()
-  column = hosts_of(grid.catalog, grid.slots)[at] else nearest?.column
-  Spot { ..spot, column: column else panic("the last visible column can't be hidden") }
 }

@@ -1,7 +1,7 @@
 // Finds where each group's columns are among the slots.
 
-import ./catalog { Catalog }
-import ./slots { Slot }
+import ./catalog { Catalog, Node, Region }
+import ./slots { Slot, index_of, visible_columns }
 import ./ties { kinship }
 
 // An unbroken run of a group's slots, in one region.
@@ -25,4 +25,18 @@ pub fn pieces_of(catalog: Catalog, slots: [Slot]) -> List<List<Piece>> {
   }
 
   pieces
+}
+
+// Returns the visible columns in the piece of a node that's around one of its columns. Here, a
+// hidden column doesn't end a piece.
+pub fn visible_piece(slots: [Slot], node: Node, column: Size) -> List<Size> {
+  at = index_of(slots, column)
+  region = slots[at].region
+  before = slots[..at].find_last_where(slot => ends_piece(slot, node, region)) else -1
+  length = slots[at..].find_where(slot => ends_piece(slot, node, region)) else (slots.size - at)
+  visible_columns(slots[before + 1..at + length])
+}
+
+fn ends_piece(slot: Slot, node: Node, region: Region) -> Bool {
+  not slot.is_hidden and (slot.region != region or not node.has(slot.column))
 }

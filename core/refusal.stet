@@ -13,6 +13,8 @@ pub type Refusal =
   | no_room
   // The change would hide every column.
   | last_column
+  // Only a group with a summary can be collapsed or expanded.
+  | cannot_collapse(Text)
 
 pub Refusal is Shown {
   fn text(self) -> Text {
@@ -24,6 +26,7 @@ pub Refusal is Shown {
       :splits_group(id) => "the group {id} has to stay together"
       :no_room => "that would leave less than min_scroll_width to scroll in"
       :last_column => "at least one column has to stay visible"
+      :cannot_collapse(id) => "{id} isn't a group with a summary"
     }
   }
 }

@@ -18,6 +18,10 @@ pub data Slot {
 // `folded` has the columns that collapsed groups leave out, as folding.stet explains.
 pub fn Slot.is_drawn(self, folded: Set<Size>) -> Bool { not @is_hidden and not folded.has(@column) }
 
+pub fn visible_columns(slots: [Slot]) -> List<Size> {
+  slots.filter(slot => not slot.is_hidden).map(slot => slot.column)
+}
+
 pub fn index_of(slots: [Slot], column: Size) -> Size {
   slots.find_where(slot => slot.column == column) else panic("the column is among the slots")
 }

@@ -1,0 +1,129 @@
+// Collapsing and expanding, and where that leaves the focus.
+
+import tableheader { Header, KeyPress, Pointer }
+import ./describe { column, group, order, summarized }
+import ./report { cell_of, columns, drawn, folded, report, report_items }
+
+fn focused_cells(header: Header) -> List<(Text, Int)> {
+  header.frame().cells.filter(cell => cell.has_focus).map(cell => (cell.id, cell.x))
+}
+
+test "an inner group keeps its own state, and a hidden column stays hidden" {
+  var header = report()
+  header.hide("Feb")
+  header.focus_on("May")
+  header.collapse("Q1")
+  expect header.focused() == "May"
+  header.collapse("Year")
+  expect drawn(header) == "Store All Notes" and focused_cells(header) == [("Year", 100)]
+  header.expand("Year")
+  expect drawn(header) == "Store T1 Apr May T2 All Notes"
+  header.expand("Q1")
+  expect drawn(header) == "Store Jan T1 Apr May T2 All Notes"
+}
+
+test "a column that's hidden while it stands in stays hidden when the group expands" {
+  var header = report()
+  header.collapse("Q1")
+  for id in ["T1", "Jan"] { header.hide(id) }
+  header.show("T1")
+  header.expand("Q1")
+  expect drawn(header) == "Store Feb T1 Apr May T2 All Notes"
+}
+
+test "a column is folded wherever it stands, and the leftmost is so in the user's order" {
+  var header = report()
+  header.freeze("Jan", :left)
+  header.collapse("Q1")
+  expect drawn(header) == "Store T1 Apr May T2 All Notes" and header.frame().left_width == 0
+  header.expand("Q1")
+  expect drawn(header) == "Jan | Store Feb T1 Apr May T2 All Notes"
+
+  header.freeze("Jan", :right)
+  header.hide("T1")
+  header.collapse("Q1")
+  expect drawn(header) == "Store Feb Apr May T2 All Notes"
+}
+
+test "only a group with a summary can collapse or expand, and it may be asked twice" {
+  var header = Header.new(report_items(q2: group("Q2", columns("Apr"))), 2000)
+  expect header.collapse("Q2") fails :cannot_collapse("Q2")
+  expect header.expand("Q2") fails :cannot_collapse("Q2")
+  expect header.collapse("T1") fails :cannot_collapse("T1")
+  expect header.expand("Q9") fails :unknown_id("Q9")
+  header.expand("Q1")
+  expect folded(header) == ""
+  for _ in 0..2 { header.collapse("Q1") }
+  expect folded(header) == "Jan Feb"
+}
+
+test "both calls undo a gesture, even if they change nothing or are refused" {
+  id = each("Q1", "Store")
+  var header = report()
+  _ = header.handle(:press(Pointer { x: 199, y: 70 }))
+  _ = header.handle(:drag(Pointer { x: 250, y: 70 }))
+  (if each(true, false) {
+    header.collapse(id)
+  } else {
+    header.expand(id)
+  }) catch :cannot_collapse(_) {}
+
+  expect header.is_idle() and header.columns()[1].width == 100
+}
+
+test "the scroll follows when a collapse narrows the table" {
+  var header = Header.new(report_items(), 400)
+  header.scroll_to(500)
+  header.collapse("Q1")
+  expect header.frame().scroll == 300
+}
+
+fn focus_after_collapsing(focused: Str, id: Str) -> List<(Text, Int)> {
+  var header = report()
+  header.focus_on(focused)
+  header.collapse(id)
+  focused_cells(header)
+}
+
+test focus_after_collapsing {
+  "Jan", "Q1"  => [("Q1", 100)]
+  "T1", "Q1"   => [("T1", 100)]
+  "Q1", "Q1"   => [("Q1", 100)]
+  "Year", "Q1" => [("Year", 100)]
+  "Q2", "Year" => [("Year", 100)]
+}
+
+test "the focus stays on its piece of a split group, if that's still drawn" {
+  var header = report()
+  header.move("Jan", :before("Store"))
+  has_other = each(true, false)
+  if has_other { header.move("Apr", :before("Store")) }
+  header.focus_on("Year")
+  header.collapse("Q1")
+  expect focused_cells(header) == [("Year", if has_other { 0 } else { 100 })]
+}
+
+test "the focus goes to the next stand-in when one is hidden, and to the group when it's folded" {
+  var header = report("Q1")
+  header.focus_on("Store")
+  expect header.handle(:key(KeyPress { key: :delete })) == :hid("Store")
+  expect header.handle(:key(KeyPress { key: :delete })) == :hid("T1")
+  expect focused_cells(header) == [("Jan", 0)]
+  header.show("T1")
+  expect focused_cells(header) == [("Q1", 0)]
+}
+
+test "an inner group loses the focus when the next stand-in is outside it" {
+  inner = group("I", columns("b c"))
+  var header = Header.new([summarized("G", "c", [column("a"), inner], is_collapsed: true)], 1000)
+  header.focus_on("I")
+  header.hide("c")
+  expect focused_cells(header) == [("G", 0)]
+}
+
+test "the group takes the focus from a cell that a new description folds away" {
+  var header = report()
+  header.focus_on(each("May", "Q2", "Year"))
+  header.set_columns(report_items("Year"))
+  expect focused_cells(header) == [("Year", 100)]
+}

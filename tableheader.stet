@@ -131,7 +131,7 @@ fn arranged(
 
   sort = restoring.restored_sort(described, saved)
   columns = rejoining.rejoined_slots(described, edit saved)
-  collapsed = restoring.restored_collapsed(described)
+  collapsed = restoring.restored_collapsed(described, saved)
   view = Grid.new(described, columns, collapsed, width, options)
   baseline = Baseline.new(view.catalog, saved, view.slots)
   Header { grid: view, sort, baseline }
@@ -347,6 +347,11 @@ fn Header.set_collapsed(edit self, id: Str, is_collapsed: Bool) fails Refusal {
   if @grid.catalog.nodes[group].summary is none { fail :cannot_collapse(id) }
   if @grid.collapsed.has(group) == is_collapsed { return }
   @grid.toggle(group)
+  @note_collapsed(id, is_collapsed)
+}
+
+fn Header.note_collapsed(edit self, id: Str, is_collapsed: Bool) {
+  @baseline.note_collapsed(id, is_collapsed)
   @keep_focus_drawn()
 }
 

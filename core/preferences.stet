@@ -39,6 +39,9 @@ pub data Preferences is Json {
   sort: List<SortKey> = [],
   // This is none until there's both an order and a group, and in older preferences.
   membership: Membership? = none,
+  // Whether each group that the user has collapsed or expanded is collapsed, even if it can't be
+  // for now. This is none until there's such a group.
+  collapsed: Map<Text, Bool>? = none,
 }
 
 // Returns a preference for each of the catalog's columns, which is empty if none was saved.

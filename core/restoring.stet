@@ -18,10 +18,12 @@ pub fn restored_sort(catalog: Catalog, preferences: Preferences) -> SortList {
 }
 
 // Returns the nodes of the groups that are collapsed.
-pub fn restored_collapsed(catalog: Catalog) -> Set<Size> {
+pub fn restored_collapsed(catalog: Catalog, preferences: Preferences) -> Set<Size> {
   var collapsed = Set<Size>()
   for number, node in catalog.nodes {
-    if node.starts_collapsed { collapsed.add(number) }
+    if node.summary is none { continue }
+    is_collapsed = preferences.collapsed?.get(node.id) else node.starts_collapsed
+    if is_collapsed { collapsed.add(number) }
   }
 
   collapsed

@@ -25,6 +25,12 @@ pub fn Baseline.new(catalog: Catalog, take saved: Preferences, slots: [Slot]) ->
 
 pub fn Baseline.note_sort(edit self, keys: [SortKey]) { @preferences.sort = copy keys }
 
+pub fn Baseline.note_collapsed(edit self, group: Str, is_collapsed: Bool) {
+  var chosen = @preferences.collapsed.take() else Map()
+  chosen[group] = is_collapsed
+  @preferences.collapsed = chosen
+}
+
 pub fn Baseline.note_columns(edit self, catalog: Catalog, slots: [Slot]) {
   if slots == @slots { return }
 

@@ -1,6 +1,7 @@
-// Collapsing and expanding, and where that leaves the focus.
+// Collapsing and expanding, where that leaves the focus, and how it's saved.
 
-import tableheader { Header, KeyPress, Pointer }
+import json
+import tableheader { Header, Item, KeyPress, Pointer, Preferences }
 import ./describe { column, group, order, summarized }
 import ./report { cell_of, columns, drawn, folded, report, report_items }
 
@@ -126,4 +127,57 @@ test "the group takes the focus from a cell that a new description folds away" {
   header.focus_on(each("May", "Q2", "Year"))
   header.set_columns(report_items("Year"))
   expect focused_cells(header) == [("Year", 100)]
+}
+
+fn with_june() -> List<Item> {
+  report_items(q2: summarized("Q2", "T2", columns("Apr May Jun T2")))
+}
+
+test "the choice outlasts a new column and the loss of the summary, until a reset" {
+  var earlier = report()
+  earlier.collapse("Q2")
+  var header = Header.new(with_june(), 2000)
+  header.restore(json.decode<Preferences>(json.encode(earlier.preferences())))
+  expect drawn(header) == "Store Jan Feb T1 T2 All Notes"
+
+  header.set_columns(report_items(q2: group("Q2", columns("Apr May Jun T2"))))
+  expect drawn(header) == "Store Jan Feb T1 Apr May Jun T2 All Notes"
+  expect header.collapse("Q2") fails :cannot_collapse("Q2")
+  header.set_columns(with_june())
+  expect folded(header) == "Apr May Jun"
+  header.restore(Preferences {})
+  expect folded(header) == ""
+
+  wrong = [summarized("Q1", "Apr", columns("Jan T1")), group("Q2", columns("Apr T2"))]
+  expect header.set_columns(wrong) fails :summary_outside_group("Q1")
+}
+
+test "it outlasts the group leaving the table, whatever is changed meanwhile" {
+  var header = report()
+  header.collapse("Q2")
+  header.set_columns(columns("Store Notes"))
+  header.move("Notes", :before("Store"))
+  header.set_columns(report_items())
+  expect folded(header) == "Apr May"
+}
+
+test "a choice wins over the described state, which applies to the other groups" {
+  var header = report()
+  header.collapse("Q1")
+  header.expand("Q1")
+  header.expand("Q2")
+
+  // Users have this stored, so later versions have to read it.
+  expect json.encode(header.preferences())
+    == `{"order":[],"columns":[],"sort":[],"collapsed":{"Q1":false}}`
+  header.set_columns(report_items("Q1 Q2"))
+  expect folded(header) == "Apr May"
+}
+
+test "older preferences leave each group as it's described" {
+  var header = report("Q1")
+  header.restore(
+    json.decode<Preferences>(`{"order":[],"columns":[{"id":"May","is_hidden":true}],"sort":[]}`)
+  )
+  expect drawn(header) == "Store T1 Apr T2 All Notes"
 }

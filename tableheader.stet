@@ -180,6 +180,8 @@ pub fn Header.handle(edit self, event: Event) -> Outcome {
     :sorted => @baseline.note_sort(@sort.keys)
     :moved(id) => @note_move(id)
     :resized(_) | :hid(_) => @note_columns()
+    :collapsed(id) => @note_collapsed(id, true)
+    :expanded(id) => @note_collapsed(id, false)
     :ignored | :refused(_) => {}
   }
 

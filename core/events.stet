@@ -40,6 +40,8 @@ pub type Outcome =
   // It has a new place, which may be in another region.
   | moved(Text)
   | hid(Text)
+  | collapsed(Text)
+  | expanded(Text)
   | refused(Refusal)
 
 // Without this, other packages couldn't print an outcome, since it holds text.
@@ -52,6 +54,8 @@ pub Outcome is Shown {
       :resized(id) => "resized({json.quote(id)})"
       :moved(id) => "moved({json.quote(id)})"
       :hid(id) => "hid({json.quote(id)})"
+      :collapsed(id) => "collapsed({json.quote(id)})"
+      :expanded(id) => "expanded({json.quote(id)})"
       :refused(reason) => "refused({reason})"
     }
   }

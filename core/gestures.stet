@@ -3,7 +3,7 @@
 // A press on a grip is a resize to the end. A press on a cell is a click until the pointer strays,
 // and a move from then on.
 
-import ./catalog { Length, Node }
+import ./catalog { Length }
 import ./dropping { drop_at }
 import ./events { Outcome, Pointer }
 import ./grid { Grid }
@@ -90,7 +90,7 @@ pub fn Gesture.release(
       // The header may have been scrolled under the pointer.
       spot = cell_at(grid, pointer.x, pointer.y) else return :handled
       if spot.node(grid) != press.spot.node(grid) { return :handled }
-      click(grid, edit sort, spot.node(grid), pointer.shift)
+      click(edit grid, edit sort, spot, pointer.shift)
     }
     :moving(move) => {
       node = copy move.spot.node(grid)
@@ -107,8 +107,15 @@ pub fn Gesture.release(
   }
 }
 
-// Sorts by a node, if it's a column that allows that.
-pub fn click(grid: Grid, edit sort: SortList, node: Node, keeps_others: Bool) -> Outcome {
+// Collapses or expands a group that has a summary, or sorts by a column that allows that.
+pub fn click(edit grid: Grid, edit sort: SortList, spot: Spot, keeps_others: Bool) -> Outcome {
+  number = grid.catalog.node_at(spot.column, spot.row)
+  node = copy grid.catalog.nodes[number]
+  if node.summary is not none {
+    grid.toggle(number)
+    return if grid.collapsed.has(number) { :collapsed(node.id) } else { :expanded(node.id) }
+  }
+
   column = grid.catalog.columns[node.first]
   if node.is_group or not column.can_sort { return :handled }
   sort.cycle(column.id, column.first_direction, keeps_others)

@@ -16,7 +16,7 @@ type Command =
   | go_to_end(Side)
   | go_up
   | go_down
-  | sort(Bool)
+  | click(Bool)
   | move(Side)
   | resize(Side)
   | freeze(Side)
@@ -32,7 +32,7 @@ fn command_for(press: KeyPress) -> Command? {
     (:home | :end, false, false, false) => :go_to_end(side)
     (:up, false, false, false) => :go_up
     (:down, false, false, false) => :go_down
-    (:enter | :space, shift, false, false) => :sort(shift)
+    (:enter | :space, shift, false, false) => :click(shift)
     (:delete, false, false, false) => :hide
     else => none
   }
@@ -79,7 +79,7 @@ fn run(edit grid: Grid, edit sort: SortList, edit spot: Spot, command: Command) 
     // Past the top or the bottom, the caller may want to take the focus out of the header.
     :go_up => if node.depth == 0 { return :ignored } else { spot.row = node.depth - 1 }
     :go_down => if node.is_group { spot.row += 1 } else { return :ignored }
-    :sort(keeps_others) => return click(grid, edit sort, node, keeps_others)
+    :click(keeps_others) => return click(edit grid, edit sort, spot, keeps_others)
     :move(side) => if step_from(grid, node, position, side) is some(drop) {
       if grid.move(node, drop) { return :moved(node.id) }
     }

@@ -1,12 +1,46 @@
 // Collapsing and expanding, where that leaves the focus, and how it's saved.
 
 import json
-import tableheader { Header, Item, KeyPress, Pointer, Preferences }
-import ./describe { column, group, order, summarized }
+import tableheader { Header, Item, Key, KeyPress, Pointer, Preferences, SortMark }
+import ./describe { column, group, sorting, stroke, summarized }
 import ./report { cell_of, columns, drawn, folded, report, report_items }
 
 fn focused_cells(header: Header) -> List<(Text, Int)> {
   header.frame().cells.filter(cell => cell.has_focus).map(cell => (cell.id, cell.x))
+}
+
+test "a click collapses a group, a key expands it, and a drag does neither" {
+  var header = report()
+  header.cycle_sort("Feb")
+  expect stroke(edit header, 40, [150]) == :collapsed("Q1")
+  expect drawn(header) == "Store T1 Apr May T2 All Notes" and focused_cells(header) == [("Q1", 100)]
+  expect cell_of(header, "Q1").width == 100 and cell_of(header, "Year").width == 500
+  expect cell_of(header, "Q1").sort == SortMark { direction: :ascending, priority: 1 }
+  expect folded(header) == "Jan Feb" and header.columns().all(state => not state.is_hidden)
+  expect header.preferences().collapsed?.get("Q1") == true
+
+  expect header.handle(:key(KeyPress { key: each(Key.enter, :space) })) == :expanded("Q1")
+  expect drawn(header) == drawn(report()) and sorting(header) == "Feb ascending"
+  expect cell_of(header, "Q1").sort is none and header.preferences().collapsed?.get("Q1") == false
+
+  expect stroke(edit header, 40, [150, 170, 150]) == :handled
+  expect cell_of(header, "Q1").collapse == :expanded
+}
+
+test "a click on a group's grip doesn't toggle it, and one on its stand-in sorts" {
+  var header = report("Q1")
+  expect stroke(edit header, 40, [199]) == :handled
+  expect stroke(edit header, 70, [150]) == :sorted
+  expect folded(header) == "Jan Feb" and sorting(header) == "T1 ascending"
+}
+
+test "a click on an inner group over a stand-in changes only its own state" {
+  var header = report("Year")
+  header.hide("All")
+  expect stroke(edit header, 40, [150]) == :collapsed("Q1")
+  expect drawn(header) == "Store Jan Notes" and header.focused() == "Q1"
+  header.expand("Year")
+  expect drawn(header) == "Store T1 Apr May T2 Notes" and focused_cells(header) == [("Q1", 100)]
 }
 
 test "an inner group keeps its own state, and a hidden column stays hidden" {

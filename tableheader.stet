@@ -192,7 +192,7 @@ fn Header.note_columns(edit self) { @baseline.note_columns(@grid.catalog, @grid.
 
 fn Header.note_move(edit self, id: Str) {
   node = @grid.catalog.find(id) else panic("what was moved is in the table")
-  @baseline.note_move(@grid.catalog, @grid.slots, @grid.catalog.nodes[node])
+  @baseline.note_move(@grid.catalog, @grid.slots, @grid.collapsed_over(@grid.catalog.nodes[node]))
 }
 
 // Returns the id of the column or group that keys act on.

@@ -1,9 +1,9 @@
 // Where something that's being dragged would land.
 
 import ./catalog { Node }
-import ./grid { Grid }
+import ./grid { Drop, Grid }
 import ./layout { Span }
-import ./moves { Drop, extent, moving_whole }
+import ./moves { extent, moving_whole }
 import ./refusal { Refusal }
 import ./slots { Side }
 
@@ -20,18 +20,13 @@ pub data Marker {
 // Returns the place nearest to x that keeps the inseparable groups together.
 pub fn drop_at(grid: Grid, node: Node, x: Int) -> Drop {
   layout = grid.layout
-  whole = moving_whole(grid.catalog, grid.slots, node)
+  whole = whole_of(grid, node)
   position = nearest_position(grid, x)
 
   if grid.catalog.fence(whole) is some(fence) {
     (first, end) = extent(layout.shown, slot => fence.has(slot.column))
-    if position < first {
-      return Drop { column: layout.shown[first].column, side: :left }
-    }
-
-    if position >= end {
-      return Drop { column: layout.shown[end - 1].column, side: :right }
-    }
+    if position < first { return drop_at_fence(grid, whole, first, :left) }
+    if position >= end { return drop_at_fence(grid, whole, end - 1, :right) }
   }
 
   span = layout.span_at(obstacle_row(grid, whole, position), position)
@@ -44,9 +39,13 @@ pub fn drop_at(grid: Grid, node: Node, x: Int) -> Drop {
 // at the end of a region or of an inseparable group, or for a group that's in several regions.
 pub fn step_from(grid: Grid, node: Node, position: Size, side: Side) -> Drop? {
   shown = grid.layout.shown
-  whole = moving_whole(grid.catalog, grid.slots, node)
+  whole = whole_of(grid, node)
   region = shown[position].region
-  if shown.any(slot => whole.has(slot.column) and slot.region != region) { return none }
+  if grid.slots.any(
+    slot => whole.has(slot.column) and not slot.is_hidden and slot.region != region
+  ) {
+    return none
+  }
 
   own = run_at(grid, whole.depth, position)
   next = if side == :left { own.first - 1 } else { own.end }
@@ -90,7 +89,25 @@ fn obstacle_row(grid: Grid, whole: Node, position: Size) -> Size {
 
 fn drop_beside(grid: Grid, span: Span, side: Side) -> Drop {
   position = if side == :left { span.first } else { span.end - 1 }
-  Drop { column: grid.layout.shown[position].column, side }
+  Drop {
+    column: grid.layout.shown[position].column,
+    row: grid.catalog.nodes[span.node].depth,
+    side,
+  }
+}
+
+// The position is at one end of the inseparable group that `whole` can't leave.
+fn drop_at_fence(grid: Grid, whole: Node, position: Size, side: Side) -> Drop {
+  Drop {
+    column: grid.layout.shown[position].column,
+    row: obstacle_row(grid, whole, position),
+    side,
+  }
+}
+
+// Returns all that moves with a node, which may be a collapsed or an inseparable group over it.
+fn whole_of(grid: Grid, node: Node) -> Node {
+  moving_whole(grid.catalog, grid.slots, grid.collapsed_over(node))
 }
 
 // Returns none if a release at x would leave the node where it is.
@@ -107,7 +124,7 @@ pub fn marker_at(grid: Grid, node: Node, x: Int) -> Marker? {
   position = grid.layout.position_of(drop.column)
   pane = grid.pane(grid.layout.region_at(position))
   edge = grid.layout.edges[if drop.side == :left { position } else { position + 1 }] + pane.shift
-  y = moving_whole(grid.catalog, grid.slots, node).depth * grid.options.row_height
+  y = whole_of(grid, node).depth * grid.options.row_height
   Marker { x: edge.clamp(pane.x, pane.x + pane.width), y, height: grid.height() - y, refusal }
 }
 

@@ -4,12 +4,14 @@ import ./catalog { Catalog, Length, Node, Pixels, Region, nearest_width }
 import ./folding { deciding_group, folded_columns }
 import ./hiding
 import ./layout { Layout }
-import ./moves { Drop }
+import ./moves
+import ./pieces { visible_piece }
 import ./refusal { Refusal }
 import ./slots {
   Side, Slot, columns_are_sound, same_columns, stays_sound, frozen_width, groups_are_together,
   index_of, region_width, split_group,
 }
+import ./ties { kinship }
 
 pub data Options {
   row_height: Length = 32,
@@ -33,6 +35,10 @@ pub data Pane {
   // Adding this to one of the layout's edges gives its place in the viewport.
   shift: Int,
 }
+
+// A place to drop something: on one side of the cell that's over a drawn column in a row, and in
+// that column's region. The column is the last one of the cell on that side.
+pub data Drop { column: Size, row: Size, side: Side }
 
 pub type Grid {
   pub readonly catalog: Catalog,
@@ -131,25 +137,47 @@ pub fn Grid.visible_node(self, id: Str) -> Node fails Refusal {
   node
 }
 
-// Returns the place on one side of all of a visible node's columns.
+// Returns the place on one side of all of a node's drawn columns. It has to have one.
 pub fn Grid.beside(self, node: Node, side: Side) -> Drop {
   (first, end) = moves.extent(@layout.shown, slot => node.has(slot.column))
-  Drop { column: @layout.shown[if side == :left { first } else { end - 1 }].column, side }
+  Drop {
+    column: @layout.shown[if side == :left { first } else { end - 1 }].column,
+    row: node.depth,
+    side,
+  }
 }
 
 // Returns false if the node was there already.
 pub fn Grid.move(edit self, node: Node, drop: Drop) -> Bool fails Refusal {
-  @rearrange(moves.moved(@catalog, @slots, node, drop))
+  @rearrange(@after_move(node, drop))
 }
 
 // Says what `move` would.
 pub fn Grid.would_move(self, node: Node, drop: Drop) -> Bool fails Refusal {
-  @would_accept(moves.moved(@catalog, @slots, node, drop))
+  @would_accept(@after_move(node, drop))
+}
+
+fn Grid.after_move(self, node: Node, drop: Drop) -> List<Slot> fails Refusal {
+  moves.moved(@catalog, @slots, @collapsed_over(node), @past_folded(drop), drop.side)
+}
+
+// Returns the column that a drop lands beside, since its cell may go on with folded ones.
+fn Grid.past_folded(self, drop: Drop) -> Size {
+  if @folded.is_empty() { return drop.column }
+
+  // A side that's short of room may cut a group's cell in its midst. The drop is then inside it.
+  position = @layout.position_of(drop.column)
+  next = @layout.shown.get(if drop.side == :left { position - 1 } else { position + 1 })
+  row = max(drop.row, kinship(@catalog, @layout.shown[position], next))
+
+  node = @collapsed_over(@catalog.nodes[@catalog.node_at(drop.column, row)])
+  piece = visible_piece(@slots, node, drop.column)
+  piece[if drop.side == :left { 0 } else { piece.size - 1 }]
 }
 
 // Returns false if the node was there already.
 pub fn Grid.freeze(edit self, node: Node, region: Region) -> Bool fails Refusal {
-  @rearrange(moves.frozen(@catalog, @slots, node, region))
+  @rearrange(moves.frozen(@catalog, @slots, @collapsed_over(node), region))
 }
 
 // Every move and freeze goes through here.

@@ -5,17 +5,16 @@ import ./following { followed }
 import ./refusal { Refusal }
 import ./slots { Side, Slot, index_of, reordered, same_columns, widths_of }
 
-// A place to drop something: on one side of a visible column, and in that column's region.
-pub data Drop { column: Size, side: Side }
-
-// Moves all of a node's visible columns, which brings a split group back together.
-pub fn moved(catalog: Catalog, slots: [Slot], node: Node, drop: Drop) -> List<Slot> fails Refusal {
+// Moves all of a node's visible columns to one side of a visible column, and into its region. That
+// brings a split group back together.
+pub fn moved(catalog: Catalog, slots: [Slot], node: Node, beside: Size, side: Side) -> List<Slot>
+    fails Refusal {
   claim if succeeds { same_columns(result, slots) }
 
   whole = moving_whole(catalog, slots, node)
   lifted = lift(catalog, slots, catalog.fence(whole), column => whole.has(column))
-  at = index_of(slots, drop.column)
-  gap = if drop.side == :left { at } else { at + 1 }
+  at = index_of(slots, beside)
+  gap = if side == :left { at } else { at + 1 }
   in_region = carried(slots, lifted, slots[at].region)
   after = gathered_at(in_region, gap, lifted)
   proof reordered(after, in_region)

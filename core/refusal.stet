@@ -5,7 +5,8 @@ pub type Refusal =
   | not_a_column(Text)
   // The column's description doesn't allow this change.
   | not_allowed(Text)
-  // Only what can be seen can be moved or frozen, or have something put beside it.
+  // Only what can be seen can be moved or frozen, or have something put beside it. A folded column
+  // can't be seen.
   | not_visible(Text)
   // The change would separate this inseparable group.
   | splits_group(Text)

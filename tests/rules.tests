@@ -4,12 +4,16 @@ import random
 import tableheader {
   ColumnState, Frame, Header, Key, KeyPress, Membership, Pointer, Preferences, Region,
 }
+import ./report { folded }
 import ./world {
-  Table, chance, options, pick, random_step, random_table, take_step, used_header, visible,
+  Table, chance, collapsed_over, drawn_states, options, pick, random_step, random_table, take_step,
+  used_header, visible,
 }
 
 fn width_in(states: [ColumnState], region: Region) -> Int {
-  states.filter(state => state.region == region).sum(state => Int(state.width))
+  states
+    .filter(state => state.region == region and not state.is_folded)
+    .sum(state => Int(state.width))
 }
 
 fn frozen_width(states: [ColumnState]) -> Int { width_in(states, :left) + width_in(states, :right) }
@@ -56,7 +60,7 @@ fn pixels_of(states: [ColumnState], frame: Frame) -> List<(Region, Text)> {
 // Paints the header a pixel at a time, and expects the frame's cells to make the same picture.
 fn expect_exact_frame(table: Table, header: Header, width: Int) {
   frame = header.frame()
-  states = visible(header)
+  states = drawn_states(header)
   room = max(width - options.min_scroll_width, 0)
   expect frame.left_width + frame.right_width <= room
   expect frame.left_width <= width_in(states, :left)
@@ -121,8 +125,11 @@ test "the rules hold after every step, and across changes to the columns" (seed:
       // Otherwise the step may have undone a resize.
       if before.is_idle() {
         expect refusal is none or header.columns() == before.columns()
-        if step is not :show(_) and freezes_more(visible(before), visible(header)) {
-          expect frozen_width(visible(header)) + options.min_scroll_width <= width
+        has_unfolded =
+          step is :hide(_) | :expand(_) | :event(_) and folded(header) != folded(before)
+        needs_room = step is not :show(_) and not has_unfolded
+        if needs_room and freezes_more(drawn_states(before), drawn_states(header)) {
+          expect frozen_width(drawn_states(header)) + options.min_scroll_width <= width
         }
       }
     }
@@ -148,6 +155,10 @@ test "any preferences give a sound header" (seed: u64, junk: Preferences) {
     verdicts = Map.of(ids, id => (id, not chance(edit rng, 8)))
     present = ids.filter(_ => chance(edit rng, 2))
     saved.membership = Membership { present, groups: Map.of(ids, id => (id, verdicts)) }
+  }
+
+  if chance(edit rng, 2) {
+    saved.collapsed = Map.of(ids, id => (id, chance(edit rng, 2)))
   }
 
   var header = Header.new(table.items, 60, options)
@@ -189,6 +200,22 @@ fn plainly_moved(
     + states[gap..].filter(state => not table.is_in(state.id, id))
 }
 
+// Returns where the column is that something lands beside. It's at the end of the target's first or
+// last piece that's drawn.
+fn anchor_of(table: Table, states: [ColumnState], target: Str, is_after: Bool) -> Int? {
+  is_drawn = states.map(state => table.is_in(state.id, target) and not state.is_folded)
+  var at =
+    Int(try if is_after { is_drawn.find_last_where(each => each) } else { is_drawn.find(true) })
+  step = if is_after { 1 } else { -1 }
+  while states.get(at + step) is some(next)
+      and table.is_in(next.id, target)
+      and next.region == states[at].region {
+    at += step
+  }
+
+  at
+}
+
 test "a move does what it would to a plain list, and is refused only for a reason" (seed: u64) {
   var rng = random.new(seed)
   table = random_table(edit rng)
@@ -198,19 +225,18 @@ test "a move does what it would to a plain list, and is refused only for a reaso
   for _ in 0..40 {
     :move(id, is_after, other) = random_step(edit rng, table) else continue
     before = visible(header)
+    are_drawn =
+      [id, other].all(node => drawn_states(header).any(state => table.is_in(state.id, node)))
+    (whole, target) = (collapsed_over(table, header, id), collapsed_over(table, header, other))
     refusal = take_step(edit header, :move(id, is_after, other))
-
-    first = before.find_where(state => table.is_in(state.id, other))
-    last = before.find_last_where(state => table.is_in(state.id, other))
-    moving = before.filter(state => table.is_in(state.id, id))
-    anchor = if is_after { last } else { first }
-    if moving.is_empty() or anchor is none {
+    if not are_drawn {
       expect refusal is some(:not_visible(_))
       continue
     }
 
-    at = anchor else continue
-    after = plainly_moved(table, before, id, if is_after { at + 1 } else { at }, before[at].region)
+    at = anchor_of(table, before, target, is_after) else panic("the target is drawn")
+    after =
+      plainly_moved(table, before, whole, if is_after { at + 1 } else { at }, before[at].region)
     has_no_room =
       freezes_more(before, after) and frozen_width(after) + options.min_scroll_width > width
 
@@ -324,7 +350,7 @@ test "what's dropped lands at the marker, which is as near the pointer as it may
     pointer = Pointer { x: rng.below(width + 10) - 5, y: 20 }
     _ = header.handle(:drag(pointer))
     header.scroll_to(rng.below(40))
-    before = visible(header)
+    before = drawn_states(header)
     frame = header.frame()
     :moved(id) = header.handle(:release(pointer)) else continue
 
@@ -332,7 +358,7 @@ test "what's dropped lands at the marker, which is as near the pointer as it may
     edges = edges_of(before, frame, width)
     landings = edges.filter(edge => {
       edge.x == marker.x
-        and visible(header)
+        and drawn_states(header)
           == plainly_moved(table, before, id, edge.gap, before[edge.position].region)
     })
 
@@ -352,7 +378,8 @@ test "what's dropped lands at the marker, which is as near the pointer as it may
     if is_fenced_out { continue }
 
     // A column passes a group in one step only if that's inseparable.
-    is_column = table.columns.has(id) and table.block_of(id) == id
+    is_column =
+      table.columns.has(id) and table.block_of(id) == id and collapsed_over(table, header, id) == id
     gaps = under
       .filter(cell => not is_column or cell.id == table.block_of(column.id))
       .map(

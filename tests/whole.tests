@@ -83,9 +83,10 @@ test "if no move splits a group on the screen, showing a column splits none" (se
   _ = header.handle(:cancel)
 
   // Each column returns where it was said to be.
-  places = header.columns().map(state => ColumnState { ..state, is_hidden: false })
+  places =
+    header.columns().map(state => ColumnState { ..state, is_hidden: false, is_folded: false })
   for id in table.columns.keys().sorted() { header.show(id) }
-  expect header.columns() == places
+  expect header.columns().map(state => ColumnState { ..state, is_folded: false }) == places
 }
 
 test "that holds with many columns that can't move" (seed: u64) {

@@ -4,8 +4,8 @@
 import json
 import random { Rng }
 import tableheader {
-  Column, ColumnState, Event, Group, Header, Item, Key, KeyPress, Options, Pointer, Preferences,
-  Refusal, Region,
+  Cell, Column, ColumnState, Event, Group, Header, Item, Key, KeyPress, Options, Pointer,
+  Preferences, Refusal, Region,
 }
 
 pub const options = Options {
@@ -23,6 +23,7 @@ pub data Table {
   paths: Map<Text, List<Text>> = Map(),
   groups: List<Text> = [],
   inseparable: List<Text> = [],
+  has_summaries: Bool = false,
 }
 
 pub fn Table.is_in(self, column: Str, id: Str) -> Bool { @paths[column].any(each => each == id) }
@@ -52,8 +53,12 @@ fn with_columns(items: [Item], columns: Map<Text, Column>) -> List<Item> {
   for item in items {
     match item {
       :column(column) => if columns.get(column.id) is some(changed) { kept.push(:column(changed)) }
-      :group(group) =>
-        kept.push(:group(Group { ..group, items: with_columns(group.items, columns) }))
+      :group(group) => {
+        summary = if group.summary is some(id) and columns.has(id) { group.summary } else { none }
+        is_collapsed = group.is_collapsed and summary is not none
+        inner = with_columns(group.items, columns)
+        kept.push(:group(Group { ..group, items: inner, summary, is_collapsed }))
+      }
     }
   }
 
@@ -74,11 +79,16 @@ pub fn pick<T: Copy>(edit rng: Rng, choices: [T]) -> T { choices[rng.below(choic
 
 // Two such tables have many ids in common, in other groups and with other limits.
 pub fn random_table(edit rng: Rng) -> Table {
+  has_summaries = chance(edit rng, 3)
+  table_with(edit rng, has_summaries)
+}
+
+pub fn table_with(edit rng: Rng, has_summaries: Bool) -> Table {
   var ids = "abcdefghijkl".chars.map(letter => "{letter}")
   rng.shuffle(edit ids)
   ids.truncate(1 + rng.below(ids.size))
 
-  var table = Table {}
+  var table = Table { has_summaries }
   while not ids.is_empty() {
     item = random_item(edit rng, edit table, edit ids, [], none)
     table.items.push(item)
@@ -111,6 +121,12 @@ fn random_item(
     group.items.push(random_item(edit rng, edit table, edit ids, above + [group.id], inner))
   }
 
+  members = table.columns.keys().filter(id => table.is_in(id, group.id))
+  if table.has_summaries and not chance(edit rng, 4) {
+    group.summary = pick(edit rng, members)
+    group.is_collapsed = chance(edit rng, 3)
+  }
+
   :group(group)
 }
 
@@ -135,12 +151,19 @@ pub type Step =
   | freeze(Text, Region)
   | hide(Text)
   | show(Text)
+  | collapse(Text)
+  | expand(Text)
   | resize(Text, Int)
   | scroll(Int)
   | set_width(u8)
   | event(Event)
 
 pub fn random_step(edit rng: Rng, table: Table) -> Step {
+  if table.has_summaries and not table.groups.is_empty() and chance(edit rng, 6) {
+    group = pick(edit rng, table.groups)
+    return if chance(edit rng, 2) { :collapse(group) } else { :expand(group) }
+  }
+
   ids = table.columns.keys() + table.groups
   id = pick(edit rng, ids)
   pointer = Pointer { x: rng.below(70) - 5, y: rng.below(9) - 1, shift: chance(edit rng, 2) }
@@ -179,6 +202,8 @@ pub fn take_step(edit header: Header, step: Step) -> Refusal? {
       :freeze(id, region) => header.freeze(id, region)
       :hide(id) => header.hide(id)
       :show(id) => header.show(id)
+      :collapse(id) => header.collapse(id)
+      :expand(id) => header.expand(id)
       :resize(id, width) => header.resize(id, width)
       :scroll(scroll) => header.scroll_to(scroll)
       :set_width(width) => header.set_width(width)
@@ -214,6 +239,25 @@ pub fn as_saved(header: Header, table: Table) -> Header {
 
 pub fn visible(header: Header) -> List<ColumnState> {
   header.columns().filter(state => not state.is_hidden)
+}
+
+pub fn drawn_states(header: Header) -> List<ColumnState> {
+  visible(header).filter(state => not state.is_folded)
+}
+
+// Returns the cells that a viewport would have if it had room for everything.
+pub fn all_cells(header: Header) -> List<Cell> {
+  var wide = copy header
+  wide.set_width(1000)
+  wide.frame().cells
+}
+
+// Returns the outermost collapsed group that's drawn over a column or group, or else that itself.
+pub fn collapsed_over(table: Table, header: Header, id: Str) -> Text {
+  path = table.paths.values().first_where(each => each.any(node => node == id)) else return id
+  above = path[..path.find_where(node => node == id) else panic("it's on the path")]
+  all_cells(header).first_where(cell => cell.collapse == :collapsed and above.has(cell.id))?.id
+    else Text(id)
 }
 
 pub fn places(header: Header) -> List<(Text, Region)> {

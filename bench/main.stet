@@ -15,6 +15,16 @@ fn describe_columns(hundreds: Int, per_group: Int) -> List<Item> {
   })
 }
 
+// Collapses each group that ends in a column to that column.
+fn summarized(items: [Item]) -> List<Item> {
+  items.map(item => {
+    :group(group) = item else return item
+    summary = if group.items.last() is some(:column(column)) { some(column.id) } else { none }
+    inner = summarized(group.items)
+    Item.group(Group { ..group, items: inner, summary, is_collapsed: summary is not none })
+  })
+}
+
 fn time<E>(title: Str, work: fn(Int) fails E, rounds: Int = 20) fails E {
   start = Clock.monotonic()
   for round in 0..rounds { work(round) }
@@ -54,6 +64,15 @@ fn main() -> u8 {
     header.columns().chunks(2).map(pair => ColumnPreference { id: pair[1].id, is_hidden: true })
   sparse.restore(Preferences { columns: hidden })
   time("move, half hidden", round => sparse.move("{round % 2}", :after("{hundreds - 1}")))
+
+  var folded = Header.new(summarized(describe_columns(hundreds, 10)), 1920)
+  time("expand, collapse", round => if round % 2 == 0 {
+    folded.expand("1.1")
+  } else {
+    folded.collapse("1.1")
+  })
+
+  time("move a stand-in", round => folded.move("0.{round % 2}.9", :after("{hundreds - 1}")))
 
   versions = [describe_columns(hundreds, 9), describe_columns(hundreds, 11)]
   time("set_columns", round => header.set_columns(versions[round % 2]))

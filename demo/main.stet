@@ -1,5 +1,6 @@
 // Plays a short session with a header, and draws it as text after each step. A character stands
-// for a pixel, and a line for a row.
+// for a pixel, and a line for a row. A group that can collapse is marked with <, or with + once it
+// has.
 
 import json
 import tableheader { Cell, Column, Group, Header, Item, KeyPress, Options, Pointer, Preferences }
@@ -18,13 +19,25 @@ fn describe_columns(months: [Str]) -> List<Item> {
   }
 
   quarter = Group { id: "Q1", label: "Q1", items: months.map(month => column(month)) }
-  sales = Group { id: "Sales", label: "Sales", items: [:group(quarter), column("Total")] }
+  sales = Group {
+    id: "Sales",
+    label: "Sales",
+    items: [:group(quarter), column("Total")],
+    summary: "Total",
+  }
+
   [column("Store"), :group(place), :group(sales), column("Owner")]
 }
 
 fn caption(cell: Cell) -> Text {
-  mark = cell.sort else return cell.label
-  "{cell.label} {if mark.direction == :ascending { "^" } else { "v" }}{mark.priority}"
+  title = match cell.collapse {
+    :collapsed => "+{cell.label}"
+    :expanded => "<{cell.label}"
+    :cannot_collapse => cell.label
+  }
+
+  mark = cell.sort else return title
+  "{title} {if mark.direction == :ascending { "^" } else { "v" }}{mark.priority}"
 }
 
 fn draw(header: Header, title: Str) {
@@ -80,4 +93,10 @@ fn main() {
   later.restore(json.decode<Preferences>(saved))
   later.show("Jan")
   draw(later, "Restore the preferences in a table that has gained Mar, and show Jan")
+
+  later.cycle_sort("Feb")
+  sales = Pointer { x: 14, y: 0 }
+  stroke(edit later, sales, sales, "Sort by Feb, and click Sales")
+  toggled = later.handle(:key(KeyPress { key: :enter }))
+  draw(later, "Press Enter: {toggled}")
 }

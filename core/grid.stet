@@ -9,7 +9,7 @@ import ./pieces { visible_piece }
 import ./refusal { Refusal }
 import ./slots {
   Side, Slot, columns_are_sound, same_columns, stays_sound, frozen_width, groups_are_together,
-  index_of, region_width, split_group,
+  index_of, region_width, split_group, drawn_alike,
 }
 import ./ties { kinship }
 
@@ -192,7 +192,10 @@ fn Grid.rearrange(edit self, take proposed: List<Slot>) -> Bool fails Refusal {
 
   if not @would_accept(proposed) { return false }
   proof stays_sound(@catalog, @slots, proposed)
+  spec folded = folded_columns(@catalog, @collapsed, proposed)
   @arrange(proposed)
+  proof drawn_alike(@slots, old proposed, folded)
+  prove identical(@folded, folded)
   true
 }
 

@@ -19,7 +19,7 @@ pub data Slot {
 pub fn Slot.is_drawn(self, folded: Set<Size>) -> Bool { not @is_hidden and not folded.has(@column) }
 
 pub fn visible_columns(slots: [Slot]) -> List<Size> {
-  slots.filter(slot => not slot.is_hidden).map(slot => slot.column)
+  slots.filter_map(slot => if slot.is_hidden { none } else { slot.column })
 }
 
 pub fn index_of(slots: [Slot], column: Size) -> Size {
@@ -38,6 +38,15 @@ pub fn region_width(slots: [Slot], folded: Set<Size>, region: Region) -> Int {
   } else {
     0
   })
+}
+
+// Whom the hidden columns hold on to changes nothing that's drawn.
+pub proof fn drawn_alike(a: [Slot], b: [Slot], folded: Set<Size>) {
+  require a.size == b.size
+    and every at, slot in a { slot == Slot { ..b[at], neighbor: slot.neighbor } }
+  claim visible_columns(a) == visible_columns(b)
+  claim region_width(a, folded, :left) == region_width(b, folded, :left)
+  claim region_width(a, folded, :right) == region_width(b, folded, :right)
 }
 
 // Each of the catalog's columns has exactly one slot, and a width that's within its limits.

@@ -2,12 +2,13 @@
 
 import ./tableheader { Event, Header, Pointer }
 
-// After a press on a grip, nothing that the pointer does can sort the table, until it presses
-// again.
+// After a press on a grip, nothing that the pointer does can sort the table or toggle a group,
+// until it presses again.
 pub fn resize_never_sorts(edit header: Header, start: Pointer, events: [Event]) {
   require header.hit(start.x, start.y) is some(:grip(_))
   require events.all(event => event is :drag(_) | :release(_) | :cancel)
   claim header.sort_keys() == (old header).sort_keys()
+  claim header.has_same_collapsed(old header)
 
   // If another pointer is in a gesture, this press is ignored, and that one may still be a click.
   was_idle = header.is_idle()
@@ -15,20 +16,23 @@ pub fn resize_never_sorts(edit header: Header, start: Pointer, events: [Event]) 
 
   for event in events {
     invariant not header.is_clicking() and header.sort_keys() == (old header).sort_keys()
+    invariant header.has_same_collapsed(old header)
 
     _ = header.handle(event)
   }
 }
 
-// Once a frame shows a drag, nothing that the pointer does can sort the table, until it presses
-// again.
+// Once a frame shows a drag, nothing that the pointer does can sort the table or toggle a group,
+// until it presses again.
 pub fn move_never_sorts(edit header: Header, events: [Event]) {
   require header.frame().drag is not none
   require events.all(event => event is :drag(_) | :release(_) | :cancel)
   claim header.sort_keys() == (old header).sort_keys()
+  claim header.has_same_collapsed(old header)
 
   for event in events {
     invariant not header.is_clicking() and header.sort_keys() == (old header).sort_keys()
+    invariant header.has_same_collapsed(old header)
 
     _ = header.handle(event)
   }

@@ -109,6 +109,10 @@ pub type Header {
   claim every pub method except [handle, set_sort, cycle_sort, restore, set_columns] {
     @sort == old @sort
   }
+  // No call that resizes, moves, freezes, hides, shows or sorts collapses or expands a group.
+  claim every pub method except [handle, collapse, expand, restore, set_columns] {
+    identical(@grid.collapsed, old @grid.collapsed)
+  }
 
 // The columns of the last description that was accepted.
 spec fn Header.described(self) -> [Column] { @grid.catalog.columns }
@@ -158,6 +162,15 @@ pub fn Header.handle(edit self, event: Event) -> Outcome {
   claim @sort == old @sort
     or (event is :release(pointer) and (old self).is_near_press(pointer) == true)
     or event is :key(KeyPress { key: :enter | :space, .. })
+
+  // The same goes for collapsing and expanding, which leave the columns as they were.
+  claim if result is :collapsed(_) | :expanded(_) {
+    @grid.slots == old @grid.slots
+      and ((event is :release(pointer) and (old self).is_near_press(pointer) == true)
+        or event is :key(KeyPress { key: :enter | :space, .. }))
+  } else {
+    identical(@grid.collapsed, old @grid.collapsed)
+  }
 
   // A pointer that strays is no longer making a click, even if it comes back.
   claim if event is :drag(pointer) and (old self).is_near_press(pointer) == false {
@@ -252,6 +265,8 @@ pub fn Header.columns(self) -> List<ColumnState> {
 // A scroll that's beyond either end stops at that end. It stands if a resize is then undone, unless
 // it changed nothing, since a page may only be echoing the frame's scroll.
 pub fn Header.scroll_to(edit self, scroll: Int) {
+  claim if @grid.scroll == old @grid.scroll { identical(self, old self) }
+
   before = @grid.scroll
   @grid.scroll_to(scroll)
   if @grid.scroll != before { @gesture.keep_scroll(@grid.scroll) }
@@ -338,10 +353,20 @@ pub fn Header.show(edit self, id: Str) fails Refusal {
 }
 
 // Collapses a group to its summary column. It may be collapsed already.
-pub fn Header.collapse(edit self, id: Str) fails Refusal { @set_collapsed(id, true) }
+pub fn Header.collapse(edit self, id: Str) fails Refusal {
+  claim if succeeds { @is_collapsed(id) }
+  claim if (old self).is_idle() { @grid.slots == old @grid.slots }
+
+  @set_collapsed(id, true)
+}
 
 // Expands a group that has a summary. Its hidden columns stay hidden.
-pub fn Header.expand(edit self, id: Str) fails Refusal { @set_collapsed(id, false) }
+pub fn Header.expand(edit self, id: Str) fails Refusal {
+  claim if succeeds { not @is_collapsed(id) }
+  claim if (old self).is_idle() { @grid.slots == old @grid.slots }
+
+  @set_collapsed(id, false)
+}
 
 fn Header.set_collapsed(edit self, id: Str, is_collapsed: Bool) fails Refusal {
   @gesture.cancel(edit @grid)
@@ -407,6 +432,14 @@ fn Header.node_named(self, id: Str) -> Node fails Refusal {
 
 // Whether no gesture is under way. While one is, the caller should capture the pointer.
 pub fn Header.is_idle(self) -> Bool { @gesture is :idle }
+
+spec fn Header.is_collapsed(self, id: Str) -> Bool {
+  @grid.catalog.find(id) is some(group) and @grid.collapsed.has(group)
+}
+
+internal spec fn Header.has_same_collapsed(self, before: Header) -> Bool {
+  identical(@grid.collapsed, before.grid.collapsed)
+}
 
 // Whether a release could now be a click.
 internal spec fn Header.is_clicking(self) -> Bool { @gesture is :pressed(_) }

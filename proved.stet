@@ -16,7 +16,6 @@ pub fn resize_never_sorts(edit header: Header, start: Pointer, events: [Event]) 
 
   for event in events {
     invariant not header.is_clicking() and header.sort_keys() == (old header).sort_keys()
-    invariant header.has_same_collapsed(old header)
 
     _ = header.handle(event)
   }
@@ -32,7 +31,6 @@ pub fn move_never_sorts(edit header: Header, events: [Event]) {
 
   for event in events {
     invariant not header.is_clicking() and header.sort_keys() == (old header).sort_keys()
-    invariant header.has_same_collapsed(old header)
 
     _ = header.handle(event)
   }

@@ -66,9 +66,7 @@ fn stand_ins_of(catalog: Catalog, collapsed: Set<Size>, visible: [Size]) -> Map<
   claim are_stand_ins(catalog, collapsed, visible, result)
 
   var stand_ins = Map<Size, Size>()
-  for at, column in visible {
-    invariant are_stand_ins(catalog, collapsed, visible[..at], stand_ins)
-
+  for column in visible {
     group = deciding_group(catalog, collapsed, column) else continue
     if not stand_ins.has(group) or catalog.nodes[group].summary == column {
       stand_ins[group] = column

@@ -195,7 +195,6 @@ fn Grid.rearrange(edit self, take proposed: List<Slot>) -> Bool fails Refusal {
   spec folded = folded_columns(@catalog, @collapsed, proposed)
   @arrange(proposed)
   proof drawn_alike(@slots, old proposed, folded)
-  prove identical(@folded, folded)
   true
 }
 

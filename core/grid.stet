@@ -209,10 +209,7 @@ pub spec fn Grid.keeps_room(self, before: Grid) -> Bool {
 // Returns false if an arrangement has the same visible columns as this one, in the same places.
 // Fails if it breaks a rule.
 fn Grid.would_accept(self, proposed: [Slot]) -> Bool fails Refusal {
-  if proposed.filter(slot => not slot.is_hidden) == @slots.filter(slot => not slot.is_hidden) {
-    return false
-  }
-
+  if @has_visible(proposed.filter(slot => not slot.is_hidden)) { return false }
   if split_group(@catalog, proposed) is some(group) { fail :splits_group(@catalog.nodes[group].id) }
 
   folded = folded_columns(@catalog, @collapsed, proposed)
@@ -223,6 +220,12 @@ fn Grid.would_accept(self, proposed: [Slot]) -> Bool fails Refusal {
   }
 
   true
+}
+
+// Whether these are just its visible slots. With nothing folded, the layout has those already.
+fn Grid.has_visible(self, slots: [Slot]) -> Bool {
+  if @folded.is_empty() { return slots == @layout.shown }
+  slots == @slots.filter(slot => not slot.is_hidden)
 }
 
 pub fn Grid.hide(edit self, node: Node) fails Refusal {

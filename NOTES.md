@@ -73,6 +73,7 @@
 - What's put beside a stand-in lands beside its whole piece of the collapsed group. What's put beside a group lands beside its first or last piece that's drawn, past that piece's folded columns.
 - Otherwise folded columns count as visible: in the order that a move gives, as neighbors of hidden columns, in holding back their group if they can't move, and in deciding which column is the last visible one. So a move that only shifts folded columns is still a move, and Shift and an arrow leave a group that has a folded column across a freeze line.
 - Only drawn columns count against the room to scroll. Expanding is never refused for lack of room.
+- A click or a call that toggles a group leaves the scroll as it is, as far as the table allows. A key scrolls the focus into view, as any key does.
 - If the focused cell is folded away, even by showing a summary, a restore or a new description, the collapsed group takes the focus. If it's hidden and its neighbor is folded, the focus stays in its row and goes to that one's stand-in.
 
 **Preferences**

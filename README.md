@@ -1,5 +1,5 @@
 # tableheader
-A Stet package for the header of a wide table. It handles dragging, resizing, freezing, hiding and sorting columns under nested group headers, and says which header cells to draw at any horizontal scroll. It does no drawing and no input or output, so it suits a page, a canvas or a terminal.
+A Stet package for the header of a wide table. It handles dragging, resizing, freezing, hiding and sorting columns under nested group headers, collapses groups to their summary columns, and says which header cells to draw at any horizontal scroll. It does no drawing and no input or output, so it suits a page, a canvas or a terminal.
 
 Add it with `stet add DIR you/tableheader`, where DIR is this folder.
 
@@ -41,7 +41,7 @@ fn main() {
 
 ```
 Drag Place:
-  Store    |Place----------|Sales------------------------|Owne
+  Store    |Place----------|<Sales-----------------------|Owne
            |City     |Zip  |Q1-----------------|Total ^1 |
            |         |     |Jan      |Feb      |         |
                                                          ^ drop here
@@ -52,12 +52,12 @@ Distances are whole pixels from the header's top left corner. Columns and groups
 
 | Call | What it does |
 |-|-|
-| `handle(event)` | Takes a `:press`, `:drag`, `:release`, `:cancel` or `:key`. Draw again unless it returns `:ignored`. Save after `:sorted`, `:resized`, `:moved` or `:hid`. `:refused` has the reason. An outcome can be printed. |
-| `frame()` | Returns the cells in view, with their sort marks and focus. During a move, its `drag` has the drop marker, and the side to scroll toward. |
+| `handle(event)` | Takes a `:press`, `:drag`, `:release`, `:cancel` or `:key`. Draw again unless it returns `:ignored`. Save after `:sorted`, `:resized`, `:moved`, `:hid`, `:collapsed` or `:expanded`. `:refused` has the reason. |
+| `frame()` | Returns the cells in view, with their sort marks, their focus and whether they're collapsed. During a move, its `drag` has the drop marker, and the side to scroll toward. |
 | `scroll_to(x)`, `set_width(w)` | Follow the viewport. Keys can scroll too, so draw the table's body at the frame's `scroll`. Passing that scroll back does no harm. |
 | `hit(x, y)`, `is_idle()` | Say what's under the pointer, for a cursor or a menu, and whether it's free of a gesture. Capture it while it isn't. |
 | `columns()`, `sort_keys()` | Return the columns in order, and the sort priority list. |
-| `move`, `freeze`, `resize`, `hide`, `show`, `set_sort`, `cycle_sort` | Make changes from a menu. The first five undo any gesture that's under way. They all fail with a `Refusal`, and then change nothing else. |
+| `move`, `freeze`, `resize`, `hide`, `show`, `collapse`, `expand`, `set_sort`, `cycle_sort` | Make changes from a menu. The first seven undo any gesture that's under way. They all fail with a `Refusal`, and then change nothing else. |
 | `focus_on(id)`, `focused()`, `clear_focus()` | Manage the cell that keys act on. |
 | `preferences()`, `restore(saved)` | Save and restore what the user chose. `restore(Preferences {})` resets it all. |
 | `set_columns(items)` | Replaces the description, and keeps what the user chose. |
@@ -70,35 +70,44 @@ Distances are whole pixels from the header's top left corner. Columns and groups
 | Move a column or a whole group | Drag its cell | Shift and Left or Right |
 | Freeze or unfreeze | Drag it across a freeze line | Control and Left or Right |
 | Hide | | Delete |
+| Collapse or expand a group | Click its cell | Enter or Space |
 | Move the focus | Press a cell | Arrows, Home and End |
 | Undo a gesture that's under way | | Escape |
 
+A `Group` can collapse if it names one of its columns, at any depth, as its `summary`, and `is_collapsed` makes it start that way. It then draws only a stand-in, which is the summary, or if that's hidden, its leftmost column that isn't. Moving or freezing the stand-in takes the whole group. The other visible columns are *folded*, so the table's body should leave out each of `columns()` that `is_hidden` or `is_folded`. The user's choice is saved in the preferences' `collapsed`, and older ones without it still load.
+
+An `Outcome`, a `Hit`, a `Cell`, a `SortKey` and a `ColumnState` can all be printed.
+
 A column that returns to the table rejoins its group, unless the user had parted the two. Preferences record that in their `membership`. Older ones have none and still load. In those, a column counts as parted unless it's seen in the table with its group, in one piece. So one that's out of the table when they're restored returns to its saved place and region, as it used to.
 
-NOTES.md has the finer rules. With 10,000 columns in three rows, bench/main.stet measures about 10 µs for a scroll and its frame, 0.5 ms for a step of a drag, and 6 ms for `set_columns`, or 20 ms if a column has to rejoin every group. A move takes 2 ms, or about 3 ms if half of the columns are hidden.
+NOTES.md has the finer rules. With 10,000 columns in three rows, bench/main.stet measures about 10 µs for a scroll and its frame, 0.5 ms for a step of a drag, and 6 ms for `set_columns`, or 20 ms if a column has to rejoin every group. A move takes 2 ms, or about 3 ms if half of the columns are hidden. Collapsing or expanding a group takes under 1 ms.
 
 ## What's proved
 - After any calls, events and restored preferences, `columns()` lists each column of the last accepted description once, with a width within its limits. That a description with a repeated id is refused is only tested.
 - In that list, each inseparable group's columns are next to each other and in one region, hidden ones included. A move or a freeze is checked for that when the call is made, and refused if it would split one. Everything else, including a restore and a new description, is proved to need no check. Finding each column's groups is only tested, and so is that a group scrolls as a whole when its frozen side is short of room.
 - After a press on a resize grip, or once a frame shows a drag, no drag, release or cancel changes the sort. That leaves out a press that's ignored during another gesture. The only events that can are a click, Enter and Space, and they then return `:sorted`. A pointer that's dragged or released beyond `click_tolerance` makes no click. The only other calls that can are `set_sort`, `cycle_sort`, `restore` and `set_columns`.
 - If a grip is pressed outside a gesture and dragged, a `:cancel` puts the scroll back, as far as the table allows. That the width comes back, and the other ways to undo a resize, are only tested.
-- An event that returns `:ignored` has changed nothing.
+- An event that returns `:ignored` has changed nothing, and nor has a `scroll_to` that leaves the scroll where it was.
+- The only events that can collapse or expand a group are a click, Enter and Space, and they then return `:collapsed` or `:expanded`. So a resize or a move by the pointer never does. The only other calls that can are `collapse`, `expand`, `restore` and `set_columns`.
+- Collapsing and expanding change no column's place, width, region, sort or whether it's hidden. For `collapse` and `expand`, the claim covers calls that are made outside a gesture. If those are accepted, the group has the state that was asked for. What's saved and restored is only tested.
+- Only a visible column of a collapsed group is folded. An outermost collapsed group that has visible columns keeps exactly one, which is its summary if that's visible. Finding that group and its summary is only tested, and so is that the leftmost column stands in for a hidden summary.
 - No column is in the sort list twice. Cycling a column's sort with Shift leaves the others' order and directions alone.
-- The layout has exactly the visible columns, each as wide as it's set to be, and is never out of date. In each row, a span covers only its own group's columns, and ends only at another cell or a freeze line. Turning the spans into a frame's clipped cells is only tested.
+- The layout has exactly the columns that are neither hidden nor folded, each as wide as it's set to be, and is never out of date. In each row, a span covers only its own group's columns, and ends only at another cell or a freeze line. Turning the spans into a frame's clipped cells is only tested.
 - A frame's `left_width` and `right_width` leave at least `min_scroll_width`, or else are both 0.
-- A move or a freeze widens a frozen side only if there's room to scroll afterward, which is also checked when the call is made. For `move` and `freeze`, the claim covers calls that are made outside a gesture.
+- A move or a freeze widens a frozen side's drawn columns only if there's room to scroll afterward, which is also checked when the call is made. For `move` and `freeze`, the claim covers calls that are made outside a gesture.
 
 The proofs cover calls that return. That a valid description, move or freeze is accepted, and that a click does sort, is only tested.
 
 ## What's only tested
-Everything else is, by examples and on random tables and sessions.
+Everything else is, by examples and on random tables and sessions. A third of those tables have summaries.
 
 | In tests/ | What's checked on random sessions |
 |-|-|
 | rules.tests | Frames match a picture that's painted a pixel at a time, and moves match a plain list. A drop lands where its marker was drawn, a click sorts only the column under it, and Shift and an arrow keep every region. A new column starts in the right region. A hidden column returns beside its neighbor after any moves. A restored header goes on behaving the same. |
 | choices.tests | Widths, hidden columns, the sort, the order and the regions survive columns that come and go, and limits that tighten and lift, while the user changes other things. A returning column gives up only its place and region, and only to keep a group whole. What's saved doesn't depend on when the header was last restored. |
 | neighbors.tests | A hidden column returns beside its neighbor while others are hidden, shown, added and removed, and after that neighbor has been out of the table. The test stops following a column that can't move, or that may have had to give up its neighbor, as NOTES.md describes. |
-| undo.tests | However a resize is undone, the header is as if there had been none, and keeps any scroll that the caller made meanwhile. |
+| summaries.tests | The folded columns, each cell's state and its sort mark match a plain model through new descriptions, restores and resets, and the focus is always on a drawn cell. Collapsing changes nothing else that's saved. A call on a stand-in does what it would on the expanded group. No move or freeze splits a group that was whole when it collapsed. |
+| undo.tests | However a resize is undone, the header is as if there had been none, and keeps any change that the caller made to the scroll meanwhile. |
 | whole.tests | Groups that the user never splits stay whole, through hiding, showing, restoring, and columns that are new or that leave and return. It excuses a hidden column that can't move, and the rest of its inseparable group while all of that is hidden. It doesn't take those out of the table. A column that's frozen apart from its group is still frozen when it returns. |
 
 test/examples.sh builds the demo and the example above in a program of their own. test/large.sh runs the benchmark on 60,000 columns, with a time limit.

@@ -1,5 +1,5 @@
 // The header of a wide table: dragging, resizing, freezing, hiding and sorting columns under nested
-// groups.
+// groups, which may collapse to a summary column.
 //
 // Describe the columns to Header.new, pass pointer and key events to `handle`, and draw what
 // `frame` returns. The package draws nothing and saves nothing itself.

@@ -95,4 +95,4 @@
 - An inseparable group still gathers at its first column if that has just returned, and then stays there.
 - A column whose saved place has come to be in the midst of another group, which the user hasn't split, returns right after that group.
 - When a group is split, the piece with the most columns that weren't moved is still the group, and the others are parted from it. All are parted in a tie, or if that piece is one column. They stay parted until the user brings the group together or moves it whole, or they return with no saved place and land in it.
-- A column that's described outside a group no longer returns to it.
+- A column that's described outside a group no longer returns to it. If it had been parted from the group, it stays parted.

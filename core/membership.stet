@@ -60,15 +60,16 @@ pub fn note_table(catalog: Catalog, edit preferences: Preferences, slots: [Slot]
   preferences.membership = membership
 }
 
-// A column that's described outside a group has no more to do with it.
+// A column that's described outside a group is no longer its member. One that was parted from it
+// stays so, or a later description could make it a member, and undo what the user chose.
 fn forget_regrouped(catalog: Catalog, edit membership: Membership) {
   var emptied = List<Text>()
   for group, edit members in membership.groups {
     if members.is_empty() { continue }
     node = catalog.find(group).map(number => catalog.nodes[number])
-    members.retain((id, _) => {
+    members.retain((id, belongs) => {
       column = catalog.find_column(id) else return true
-      node is some(found) and found.has(column)
+      not belongs or (node is some(found) and found.has(column))
     })
 
     if members.is_empty() { emptied.push(group) }

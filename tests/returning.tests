@@ -321,3 +321,15 @@ test "a column that was all of its inner group rejoins that, though it had left 
   describe(edit header, loose_year("Sum", "Apr May"))
   expect order(header) == "| Sum Apr May Store |"
 }
+
+test "a column that was frozen apart stays parted, though it's described elsewhere for a while" {
+  var header = Header.new([group("G", [column("a"), column("b"), column("c")])], 1000)
+  header.freeze("c", :right)
+  header.set_columns([group("G", [column("a"), column("b")]), column("c")])
+
+  // A new column has the group looked at afresh, while the description puts a member next to c.
+  header.set_columns([group("G", [column("new"), column("a"), frozen("b", :right), column("c")])])
+  header.set_columns([group("G", [column("a"), column("b")])])
+  header.set_columns([group("G", [column("a"), column("b"), column("c")])])
+  expect order(header) == "| a b | c"
+}

@@ -47,7 +47,7 @@
 - A dragged group passes other groups in its row whole. Shift and an arrow never cross a freeze line, so they don't move a group that's on both sides of one.
 - A column that can't move also holds back its groups, but others may move past it.
 - A column is frozen next to the scrolling ones, and unfrozen next to the side that it came from.
-- The frozen columns may be short of room after the window shrinks, a hidden one returns, a group expands or gets another stand-in, a new one joins them, or preferences are restored. The innermost then scroll until there's room, starting with the right side, which keeps whatever room the left can't use. They still count as frozen.
+- The frozen columns may be short of room after the window shrinks, a hidden one returns, a folded one is drawn again, a new one joins them, or preferences are restored. The innermost then scroll until there's room, starting with the right side, which keeps whatever room the left can't use. They still count as frozen.
 
 **Hiding**
 - A hidden column's old neighbor is the one that shares more of its groups, or else the left one. It goes wherever that neighbor goes, even across a freeze line.

@@ -2,7 +2,7 @@
 
 import json
 import tableheader { Header, Item, Key, KeyPress, Pointer, Preferences, SortMark }
-import ./describe { column, group, sorting, stroke, summarized }
+import ./describe { column, frozen, group, sorting, stroke, summarized }
 import ./report { cell_of, columns, drawn, folded, report, report_items }
 
 fn focused_cells(header: Header) -> List<(Text, Int)> {
@@ -104,6 +104,13 @@ test "both calls undo a gesture, even if they change nothing or are refused" {
   }) catch :cannot_collapse(_) {}
 
   expect header.is_idle() and header.columns()[1].width == 100
+}
+
+test "a collapse that unfolds a frozen summary needs no room, and lets it scroll for now" {
+  inner = summarized("I", "b", [frozen("a", :left), column("b")], is_collapsed: true)
+  var header = Header.new([summarized("G", "a", [inner])], 150)
+  header.collapse("G")
+  expect drawn(header) == "a" and header.frame().left_width == 0
 }
 
 test "the scroll follows when a collapse narrows the table" {

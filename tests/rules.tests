@@ -4,7 +4,6 @@ import random
 import tableheader {
   ColumnState, Frame, Header, Key, KeyPress, Membership, Pointer, Preferences, Region,
 }
-import ./report { folded }
 import ./world {
   Table, chance, collapsed_over, drawn_states, options, pick, random_step, random_table, take_step,
   used_header, visible,
@@ -108,6 +107,11 @@ fn expect_exact_frame(table: Table, header: Header, width: Int) {
   }
 }
 
+fn has_unfolded(before: Header, after: Header) -> Bool {
+  folded = before.columns().filter(state => state.is_folded).map(state => state.id)
+  drawn_states(after).any(state => folded.has(state.id))
+}
+
 test "the rules hold after every step, and across changes to the columns" (seed: u64) {
   var rng = random.new(seed)
   var table = random_table(edit rng), width = 60
@@ -125,9 +129,7 @@ test "the rules hold after every step, and across changes to the columns" (seed:
       // Otherwise the step may have undone a resize.
       if before.is_idle() {
         expect refusal is none or header.columns() == before.columns()
-        has_unfolded =
-          step is :hide(_) | :expand(_) | :event(_) and folded(header) != folded(before)
-        needs_room = step is not :show(_) and not has_unfolded
+        needs_room = step is not :show(_) and not has_unfolded(before, header)
         if needs_room and freezes_more(drawn_states(before), drawn_states(header)) {
           expect frozen_width(drawn_states(header)) + options.min_scroll_width <= width
         }

@@ -3,7 +3,8 @@
 import random { Rng }
 import tableheader { Column, ColumnState, Header, Region }
 import ./world {
-  Step, Table, chance, options, pick, places, random_step, random_table, reload, take_step, visible,
+  Step, Table, chance, collapsed_over, options, pick, places, random_step, random_table, reload,
+  take_step, visible,
 }
 
 // Returns a table in which each group starts in one region.
@@ -110,7 +111,8 @@ test "a column that can't move isn't cut off from a visible group by moving othe
     :move(id, _, _) | :freeze(id, _) = step else continue
 
     excused = unable_to_follow(table, header)
-    moved = table.columns.keys().filter(column => table.is_in(column, id))
+    whole = collapsed_over(table, header, id)
+    moved = table.columns.keys().filter(column => table.is_in(column, whole))
     for group in intact {
       if moved.any(column => table.is_in(column, group)) { continue }
       if not visible(header).any(state => table.is_in(state.id, group)) { continue }
@@ -249,6 +251,7 @@ test "a column that's frozen apart from its group is still frozen when it return
     id = pick(edit rng, all.columns.keys())
     side = pick(edit rng, [Region.left, :right])
     if places(header).has((id, side)) or all.block_of(id) != id { continue }
+    if collapsed_over(all, header, id) != id { continue }
     if take_step(edit header, :freeze(id, side)) is not none { continue }
     group = all.paths[id].get(all.paths[id].size - 2) else continue
     if all.is_whole(group, visible(header)) { continue }

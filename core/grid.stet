@@ -110,6 +110,12 @@ fn Grid.arrange(edit self, take slots: List<Slot>) {
   proved require columns_are_sound(@catalog, slots), groups_are_together(@catalog, slots)
 
   hiding.mend_neighbors(@catalog, edit slots)
+  @lay_out(slots)
+}
+
+fn Grid.lay_out(edit self, take slots: List<Slot>) {
+  proved require columns_are_sound(@catalog, slots), groups_are_together(@catalog, slots)
+
   @folded = folded_columns(@catalog, @collapsed, slots)
   @layout = Layout.new(@catalog, slots, @folded, frozen_room(@width, @options))
   @slots = slots
@@ -127,7 +133,7 @@ pub fn Grid.resize(edit self, column: Size, wanted: Int, start: Length) {
   needs_room = slots[at].region != :scrolling and slots[at].is_drawn(@folded)
   room = if needs_room { max(start, slots[at].width + spare) } else { wanted }
   slots[at].width = nearest_width(@catalog.columns[column], min(wanted, room))
-  @arrange(slots)
+  @lay_out(slots)
 }
 
 // Returns the node with this id, if it has something to be seen.

@@ -1,5 +1,5 @@
 import json
-import tableheader { Column, Header, Item, Pointer, Preferences }
+import tableheader { Column, ColumnPreference, Header, Item, Pointer, Preferences }
 import ./describe { column, frozen, group, inseparable, order, sorting }
 import ./world { Step, take_step }
 
@@ -235,6 +235,21 @@ test "the last width that the user chose is kept, even if a limit had given the 
   for width in [150, 90] { header.resize("c", width) }
   header.set_columns(columns("a b c d"))
   expect width_of(header, "c") == 90
+}
+
+test "a resize saves no new neighbor, though a description has scattered the hidden columns" {
+  items = [
+    column("j"),
+    group("G", [group("H", columns("c i")), group("I", columns("l f") + [frozen("h", :right)])]),
+  ]
+  hidden = [("f", "h"), ("h", "j"), ("j", "i"), ("i", "c")].map(((id, neighbor)) => {
+    ColumnPreference { id, is_hidden: true, neighbor }
+  })
+
+  var header = Header.new(items, 1000)
+  header.restore(Preferences { columns: hidden })
+  header.resize("c", 50)
+  expect hidden.all(preference => header.preferences().columns.has(preference))
 }
 
 test "a width isn't saved until its resize is over" {

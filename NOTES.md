@@ -1,9 +1,9 @@
 # Notes
 
 ## Open questions about the spec
-- **Where is "before Q1", if one of its pieces is all folded?** Freeze only Jan, collapse Q1, and move Notes before Q1, or before Year. We go by the pieces that are drawn, so Notes lands before Feb. If the folded Jan counted, Notes would be frozen, beside nothing that I can see.
-- **Is asking for the state that a group already has a choice?** We say no, as for showing a column that's shown. Nothing is saved, so a later description may still collapse a group that I only asked to stay expanded.
-- **What's "whole" in rule 14?** We count folded columns and leave out hidden ones. So a hidden column that can't move is still left behind, as in rule 8. And Q2 isn't whole while a folded Jan stands in its midst, though it has one header.
+- **What if I freeze up to a column in the midst of an inseparable group?** Rule 2 forbids a line there. We put it past the whole group, as the old freeze takes the group, and don't refuse.
+- **What if I freeze up to a stand-in?** By rule 14 the line can't go right after it, so it also passes the folded columns in its piece. A piece that I had split off isn't fetched, by rule 16, even if only a freeze line parts the two.
+- **What if the new line leaves too little room to scroll?** The ticket doesn't list that refusal, but rule 5 does, so we refuse. We don't freeze as many as would fit.
 
 ## Rules that must always hold
 1. A group's header spans exactly its drawn columns, which are those that are neither hidden nor folded.
@@ -21,8 +21,10 @@
     - Where a hidden one was left behind, a new column of its group starts in its described region, and may land beside it. So does a column that left before anything was moved.
 12. A column that I froze by myself, apart from its innermost group, is still frozen when it returns.
 13. Collapsing and expanding never change my order, widths, sorting, or hidden and frozen columns, also when I save and restore in between.
-14. A group that was whole when I collapsed it is whole when I expand it, whatever I moved or froze meanwhile.
+14. A group that was whole when I collapsed it is whole when I expand it, whatever I moved or froze meanwhile. "Whole" counts folded columns, and not hidden ones.
 15. Moving or resizing never collapses or expands a group.
+16. Moving the freeze line never changes the order of my visible columns.
+17. Asking for the same line twice gives the same table as asking once.
 
 ## Other rules
 **Describing**
@@ -42,12 +44,20 @@
 **Moving and freezing**
 - A group that isn't inseparable may be split. It then has one header cell for each run of its columns, and dragging any of them moves the whole group. A split that the user made stays, through hiding and showing.
 - The caller says how much room is needed to scroll, in `Options.min_scroll_width`.
-- A moved column joins the region of the column that it's dropped beside. So a drag can't freeze the first column of a side, though a key or `freeze` can.
+- A moved column joins the region of the column that it's dropped beside. So a drag can't freeze the first column of a side, though a key or a call can.
 - A dragged column of an inseparable group stops at the group's ends, unless it's the only one visible, when the group moves with it. Freezing it freezes the group.
 - A dragged group passes other groups in its row whole. Shift and an arrow never cross a freeze line, so they don't move a group that's on both sides of one.
 - A column that can't move also holds back its groups, but others may move past it.
 - A column is frozen next to the scrolling ones, and unfrozen next to the side that it came from.
 - The frozen columns may be short of room after the window shrinks, a hidden one returns, a folded one is drawn again, a new one joins them, or preferences are restored. The innermost then scroll until there's room, starting with the right side, which keeps whatever room the left can't use. They still count as frozen.
+
+**Freezing up to a column** (the right side mirrors the left)
+- The left line goes right after the column, or after the group's last drawn column. Everything before it is frozen left, even if it was frozen right. After it, what was frozen left scrolls, and what's frozen right stays so.
+- The line goes on to the end of an inseparable group, and past the folded columns in that piece of the named group or of a collapsed one.
+- It's refused for an unknown id, for something that isn't drawn, and if it would widen a frozen side without leaving room to scroll. It's also refused if it would change the region of a visible column that can't move, folded or not, or of one that's inseparable from a hidden column that can't.
+- Asking for the line where it already is is accepted, even on a side that's short of room, and saves nothing.
+- A hidden column goes with its neighbor, or is left behind if it can't move. If its whole region is hidden, it goes by its own side of the line.
+- A line that cuts a group splits it, and the columns that changed region count as the moved ones. One that passes over all of a group neither parts any of its columns nor takes any back, unless that joins its pieces.
 
 **Hiding**
 - A hidden column's old neighbor is the one that shares more of its groups, or else the left one. It goes wherever that neighbor goes, even across a freeze line.
@@ -62,23 +72,23 @@
 - If its neighbor is hidden too, it follows that one's neighbor. If a column returns between the two, that's its new neighbor, unless others of the same group were between them already.
 - Where groups are split, a hidden column may have to give up its neighbor for the column beside it. That happens if the group that it stood outside closes around it, if its hidden neighbor has to stay outside a group that it's in, or if it and its neighbor alternate with another such pair.
 - While its neighbor is out of the table, it stays with the column beside it. It takes the old one back unless something was moved or frozen meanwhile.
-- A column that was the last visible one in its region stays there, and takes the next to arrive as its neighbor.
+- A column that was the last visible one in its region stays there until a freeze line passes over it, and takes the next to arrive as its neighbor.
 
 **Collapsing**
 - A collapsed group draws one column, its stand-in, under that column's usual headers. That's the summary, or if that's hidden, the group's leftmost column that isn't. If all are hidden, it draws nothing. Its other columns that aren't hidden are folded, wherever they stand.
 - The outermost collapsed group decides. An inner group keeps its own state, which its cell shows if it's over the stand-in, and which can still be changed.
 - A collapsed group's cell carries the sort mark of its folded column with the highest priority.
 - A folded column keeps its sort, and calls can resize, sort, hide and show it. Moving, freezing or focusing it, or putting something beside it, is refused as not visible. The same goes for an inner group that isn't drawn.
-- Moving or freezing a stand-in, or an inner group over it, takes the whole collapsed group. The outcome names the cell that was taken hold of.
-- What's put beside a stand-in lands beside its whole piece of the collapsed group. What's put beside a group lands beside its first or last piece that's drawn, past that piece's folded columns.
+- Moving or freezing a stand-in, or an inner group over it, takes the whole collapsed group, though freezing up to one takes only its piece. The outcome names the cell that was taken hold of.
+- What's put beside a stand-in lands beside its whole piece of the collapsed group. What's put beside a group lands beside its first or last piece that's drawn, past that piece's folded columns. So a piece that's all folded is never a place to land.
 - Otherwise folded columns count as visible: in the order that a move gives, as neighbors of hidden columns, in holding back their group if they can't move, and in deciding which column is the last visible one. So a move that only shifts folded columns is still a move, and Shift and an arrow leave a group that has a folded column across a freeze line.
 - Only drawn columns count against the room to scroll. Expanding is never refused for lack of room.
-- A click or a call that toggles a group leaves the scroll as it is, as far as the table allows. A key scrolls the focus into view, as any key does.
+- A click that collapses a group scrolls its stand-in into view. A click that expands one, and the calls, leave the scroll as it is, as far as the table allows. A key scrolls the focus into view, as any key does.
 - If the focused cell is folded away, even by showing a summary, a restore or a new description, the collapsed group takes the focus. If it's hidden and its neighbor is folded, the focus stays in its row and goes to that one's stand-in.
 
 **Preferences**
 - Only what the user changed is saved, so new defaults apply to the rest. Something that they changed and changed back counts as chosen. Once anything is moved or frozen, the whole order is saved.
-- Collapsing or expanding a group wins over its described state until a reset. That outlasts the group leaving the table or losing its summary, and a column joining it.
+- Collapsing or expanding a group wins over its described state until a reset. That outlasts the group leaving the table or losing its summary, and a column joining it. Asking for the state that a group already has isn't a choice, and saves nothing.
 - New limits win over preferences. A group that becomes inseparable is gathered at its first column.
 - When a limit is lifted, what it overruled applies again, whatever else the user changed meanwhile. But a move or a freeze saves the whole order as it's seen, with any gathered group as it is, and sorting saves the whole sort list.
 - A new column goes beside its described neighbor, preferring one in its own group. If there's a saved order, it parts no hidden column from its neighbor, unless its own group is between them.

@@ -113,7 +113,11 @@ pub fn click(edit grid: Grid, edit sort: SortList, spot: Spot, keeps_others: Boo
   node = copy grid.catalog.nodes[number]
   if node.summary is not none {
     grid.toggle(number)
-    return if grid.collapsed.has(number) { :collapsed(node.id) } else { :expanded(node.id) }
+    if not grid.collapsed.has(number) { return :expanded(node.id) }
+
+    // The stand-in of a wide group may be far from where it was clicked.
+    grid.scroll_into_view(grid.stand_in_for(spot.column))
+    return :collapsed(node.id)
   }
 
   column = grid.catalog.columns[node.first]

@@ -3,7 +3,7 @@
 import json
 import tableheader { Header, Item, Key, KeyPress, Pointer, Preferences, SortMark }
 import ./describe { column, frozen, group, sorting, stroke, summarized }
-import ./report { cell_of, columns, drawn, folded, report, report_items }
+import ./report { cell_of, columns, drawn, folded, quarters, report, report_items }
 
 fn focused_cells(header: Header) -> List<(Text, Int)> {
   header.frame().cells.filter(cell => cell.has_focus).map(cell => (cell.id, cell.x))
@@ -118,6 +118,36 @@ test "the scroll follows when a collapse narrows the table" {
   header.scroll_to(500)
   header.collapse("Q1")
   expect header.frame().scroll == 300
+}
+
+test "a click that collapses a group scrolls its stand-in into view, and a call doesn't" {
+  var header = Header.new(quarters(), 300)
+  header.scroll_to(300)
+  var called = copy header
+  expect stroke(edit header, 5, [50]) == :collapsed("Q1")
+  expect header.frame().scroll == 100 and cell_of(header, "Q1").x == 0
+
+  called.collapse("Q1")
+  expect called.frame().scroll == 300
+}
+
+test "it scrolls clear of the frozen columns, and to a stand-in in another piece" {
+  var header = Header.new(quarters(), 300)
+  header.freeze("Store", :left)
+  header.scroll_to(200)
+  is_split = each(false, true)
+  if is_split { header.move("T1", :after("Notes")) }
+  if is_split { header.scroll_to(0) }
+  expect stroke(edit header, 5, [150]) == :collapsed("Q1")
+  expect cell_of(header, "Q1").x == if is_split { 200 } else { 100 }
+}
+
+test "a click that expands a group leaves the scroll alone" {
+  var header = Header.new(quarters(), 300)
+  header.collapse("Q1")
+  header.scroll_to(150)
+  expect stroke(edit header, 5, [20]) == :expanded("Q1")
+  expect header.frame().scroll == 150
 }
 
 fn focus_after_collapsing(focused: Str, id: Str) -> List<(Text, Int)> {

@@ -19,6 +19,16 @@ pub fn report_items(collapsed: Str = "", q2: Item? = none) -> List<Item> {
 
 pub fn report(collapsed: Str = "") -> Header { Header.new(report_items(collapsed), 2000) }
 
+// The same table without Year and All.
+pub fn quarters() -> List<Item> {
+  [
+    column("Store"),
+    summarized("Q1", "T1", columns("Jan Feb T1")),
+    summarized("Q2", "T2", columns("Apr May T2")),
+    column("Notes"),
+  ]
+}
+
 // Returns the columns that a frame draws, with a bar at each freeze line.
 pub fn drawn(header: Header) -> Text {
   cells = header.frame().cells.filter(cell => not cell.is_group).sorted_by(cell => cell.column)

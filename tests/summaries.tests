@@ -1,7 +1,9 @@
 // Checks collapsing on random tables that have summaries.
 
 import random { Rng }
-import tableheader { Collapse, ColumnState, Group, Header, Item, KeyPress, Outcome, Preferences }
+import tableheader {
+  Collapse, ColumnState, Group, Header, Item, KeyPress, Outcome, Pointer, Preferences,
+}
 import ./describe { stroke }
 import ./world {
   Step, Table, all_cells, chance, collapsed_over, drawn_states, options, pick, random_step, reload,
@@ -107,6 +109,23 @@ test "what's drawn follows from the user's choices, whatever else changes" (seed
 
     expect_folding(table, header, collapsed_groups(table, chosen))
     expect_cells(table, header, collapsed_groups(table, chosen))
+  }
+}
+
+test "a click that collapses a group does what Enter would, and leaves it in view" (seed: u64) {
+  var rng = random.new(seed)
+  var header = used_header(edit rng, table_with(edit rng, has_summaries: true))
+  for _ in 0..40 {
+    header.set_width(10 + rng.below(30))
+    header.scroll_to(rng.below(60))
+    pointer = Pointer { x: rng.below(40), y: rng.below(6) }
+    _ = header.handle(:press(pointer))
+    var keyed = copy header
+    :collapsed(id) = header.handle(:release(pointer)) else continue
+
+    _ = keyed.handle(:cancel)
+    expect keyed.handle(:key(KeyPress { key: :enter })) == :collapsed(id)
+    expect header.frame() == keyed.frame() and header.frame().cells.any(cell => cell.id == id)
   }
 }
 

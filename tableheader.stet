@@ -205,7 +205,8 @@ fn Header.note_columns(edit self) { @baseline.note_columns(@grid.catalog, @grid.
 
 fn Header.note_move(edit self, id: Str) {
   node = @grid.catalog.find(id) else panic("what was moved is in the table")
-  @baseline.note_move(@grid.catalog, @grid.slots, @grid.collapsed_over(@grid.catalog.nodes[node]))
+  whole = @grid.collapsed_over(@grid.catalog.nodes[node])
+  @baseline.note_move(@grid.catalog, @grid.slots, :node(whole))
 }
 
 // Returns the id of the column or group that keys act on.
@@ -298,7 +299,7 @@ fn Header.sortable_column(self, id: Str) -> read Column fails Refusal {
   column
 }
 
-// The next seven methods are for menus. Each one first cancels any gesture that's under way.
+// The next eight methods are for menus. Each one first cancels any gesture that's under way.
 
 // Gives a column the nearest width that its limits allow, and returns it. A frozen column stops
 // growing where it would leave too little room to scroll.
@@ -334,6 +335,16 @@ pub fn Header.freeze(edit self, id: Str, region: Region) fails Refusal {
   @gesture.cancel(edit @grid)
   _ = @grid.freeze(@grid.visible_node(id), region)
   @note_move(id)
+}
+
+// Moves one side's freeze line to just past a column or a group, so that the side has everything up
+// to it and nothing more. The line goes on to the end of an inseparable or collapsed group.
+pub fn Header.freeze_up_to(edit self, id: Str, side: Side) fails Refusal {
+  claim if (old self).is_idle() { @grid.keeps_room(old @grid) }
+
+  @gesture.cancel(edit @grid)
+  _ = @grid.freeze_up_to(@grid.visible_node(id), side)
+  @baseline.note_move(@grid.catalog, @grid.slots, :freeze_line)
 }
 
 // Hides a column, or all of a group's columns.

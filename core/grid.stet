@@ -5,7 +5,7 @@ import ./folding { deciding_group, folded_columns }
 import ./hiding
 import ./layout { Layout }
 import ./moves
-import ./pieces { visible_piece }
+import ./pieces { end_of_piece }
 import ./refusal { Refusal }
 import ./slots {
   Side, Slot, columns_are_sound, same_columns, stays_sound, frozen_width, groups_are_together,
@@ -177,13 +177,22 @@ fn Grid.past_folded(self, drop: Drop) -> Size {
   row = max(drop.row, kinship(@catalog, @layout.shown[position], next))
 
   node = @collapsed_over(@catalog.nodes[@catalog.node_at(drop.column, row)])
-  piece = visible_piece(@slots, node, drop.column)
-  piece[if drop.side == :left { 0 } else { piece.size - 1 }]
+  end_of_piece(@slots, node, drop.column, drop.side)
 }
 
 // Returns false if the node was there already.
 pub fn Grid.freeze(edit self, node: Node, region: Region) -> Bool fails Refusal {
   @rearrange(moves.frozen(@catalog, @slots, @collapsed_over(node), region))
+}
+
+// Puts a side's freeze line just past a node's drawn columns. Returns false if it was there
+// already.
+pub fn Grid.freeze_up_to(edit self, node: Node, side: Side) -> Bool fails Refusal {
+  // The line cuts neither an inseparable group nor a piece of a collapsed one.
+  whole = @catalog.outermost_block(@collapsed_over(node))
+  inward: Side = if side == :left { :right } else { :left }
+  innermost = end_of_piece(@slots, whole, @beside(node, inward).column, inward)
+  @rearrange(moves.frozen_up_to(@catalog, @slots, innermost, side))
 }
 
 // Every move and freeze goes through here.

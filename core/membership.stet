@@ -91,13 +91,16 @@ fn is_saved_whole(
     and placed.all(slot => slot.region == own_region(catalog, saved, slot.column))
 }
 
-// Takes in a move or a freeze of a node.
+// What the user has moved or frozen.
+pub type Moved = node(Node) | freeze_line
+
+// Takes in a move or a freeze.
 pub fn note_move(
   catalog: Catalog,
   edit membership: Membership,
   before: [Slot],
   after: [Slot],
-  moved: Node,
+  moved: Moved,
 ) {
   (pieces_before, pieces_after) = (pieces_of(catalog, before), pieces_of(catalog, after))
   has_split = pieces_after.any(pieces => pieces.size > 1)
@@ -105,7 +108,7 @@ pub fn note_move(
   held = catalog.held_blocks()
   for number, pieces in pieces_after {
     group = catalog.nodes[number]
-    is_moved = moved.depth <= group.depth and moved.has(group.first)
+    is_moved = moved is :node(node) and node.depth <= group.depth and node.has(group.first)
 
     // A group may only look whole because the rest of it is out of the table. So it takes back its
     // strays only when the user brings it together, or moves it as one.
@@ -151,15 +154,14 @@ pub fn is_left_behind(
 }
 
 // Returns the columns that a move took: the node's own, the hidden ones that follow them, and any
-// that were frozen along with them.
-fn carried_columns(catalog: Catalog, before: [Slot], after: [Slot], moved: Node) -> Set<Size> {
+// whose region changed.
+fn carried_columns(catalog: Catalog, before: [Slot], after: [Slot], moved: Moved) -> Set<Size> {
   earlier = before.sorted_by(slot => slot.column)
   var carried = Set<Size>()
   for at, host in hosts_of(catalog, after) {
     slot = after[at]
-    if moved.has(host else slot.column) or slot.region != earlier[slot.column].region {
-      carried.add(slot.column)
-    }
+    is_taken = moved is :node(node) and node.has(host else slot.column)
+    if is_taken or slot.region != earlier[slot.column].region { carried.add(slot.column) }
   }
 
   carried

@@ -37,6 +37,48 @@ pub fn frozen(catalog: Catalog, slots: [Slot], node: Node, region: Region) -> Li
   followed(catalog, slots, after, lifted)
 }
 
+// Puts a side's freeze line just past a visible column, which becomes that side's innermost. The
+// visible columns keep their order.
+pub fn frozen_up_to(catalog: Catalog, slots: [Slot], innermost: Size, side: Side) -> List<Slot>
+    fails Refusal {
+  claim if succeeds { same_columns(result, slots) }
+
+  line = index_of(slots, innermost)
+  held = catalog.held_blocks()
+  in_region = List.filled_by(slots.size, at => {
+    slot = slots[at]
+    if slot.is_hidden and held.has(catalog.block(slot.column, none)) { return slot }
+    is_within = if side == :left { at <= line } else { at >= line }
+    Slot { ..slot, region: region_by_line(side, is_within, slot.region) }
+  })
+
+  // Any hidden column may hold back its inseparable group, even from beyond the line.
+  var is_involved = List.filled(slots.size, false)
+  for at, slot in slots {
+    is_involved[slot.column] = slot.is_hidden or in_region[at].region != slot.region
+  }
+
+  lifted = lift(catalog, slots, none, column => is_involved[column])
+
+  // This only reorders hidden columns that have to stay in their regions.
+  after = in_region.filter(slot => is_left_of_line(side, slot.region))
+    + in_region.filter(slot => not is_left_of_line(side, slot.region))
+  followed(catalog, slots, after, lifted)
+}
+
+// Returns a column's new region, given whether it's between a side and that side's new line.
+table region_by_line(side: Side, is_within: Bool, region: Region) -> Region {
+  :left  | true  | _      => :left
+  :right | true  | _      => :right
+  :left  | false | :right => :right
+  :right | false | :left  => :left
+  _      | false | _      => :scrolling
+}
+
+fn is_left_of_line(side: Side, region: Region) -> Bool {
+  if side == :left { region == :left } else { region != :right }
+}
+
 // Returns what really moves when a node is dragged. If it's all that can be seen of an inseparable
 // group, then the two look the same to the user, and it's the group.
 pub fn moving_whole(catalog: Catalog, slots: [Slot], node: Node) -> Node {

@@ -1,7 +1,7 @@
 // Finds where each group's columns are among the slots.
 
 import ./catalog { Catalog, Node, Region }
-import ./slots { Slot, index_of, visible_columns }
+import ./slots { Side, Slot, index_of, visible_columns }
 import ./ties { kinship }
 
 // An unbroken run of a group's slots, in one region.
@@ -35,6 +35,12 @@ pub fn visible_piece(slots: [Slot], node: Node, column: Size) -> List<Size> {
   before = slots[..at].find_last_where(slot => ends_piece(slot, node, region)) else -1
   length = slots[at..].find_where(slot => ends_piece(slot, node, region)) else (slots.size - at)
   visible_columns(slots[before + 1..at + length])
+}
+
+// Returns the last of those columns on one side.
+pub fn end_of_piece(slots: [Slot], node: Node, column: Size, side: Side) -> Size {
+  piece = visible_piece(slots, node, column)
+  piece[if side == :left { 0 } else { piece.size - 1 }]
 }
 
 fn ends_piece(slot: Slot, node: Node, region: Region) -> Bool {

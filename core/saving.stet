@@ -1,8 +1,8 @@
 // Keeps the preferences up to date as the user makes choices.
 
-import ./catalog { Catalog, Node, Region }
+import ./catalog { Catalog, Region }
 import ./hiding { closer_kin, hidden_kin }
-import ./membership { note_move, note_table }
+import ./membership { Moved, note_move, note_table }
 import ./preferences { ColumnPreference, Preferences, by_column, ranks_of }
 import ./restoring { ordered_slots, restored_slots }
 import ./slots { Slot }
@@ -41,7 +41,7 @@ pub fn Baseline.note_columns(edit self, catalog: Catalog, slots: [Slot]) {
   @slots = copy slots
 }
 
-pub fn Baseline.note_move(edit self, catalog: Catalog, slots: [Slot], moved: Node) {
+pub fn Baseline.note_move(edit self, catalog: Catalog, slots: [Slot], moved: Moved) {
   if slots == @slots { return }
   if @preferences.order.is_empty() { note_table(catalog, edit @preferences, @slots) }
   if edit @preferences.membership is some(membership) {

@@ -126,7 +126,11 @@ pub fn note_move(
       is_counted.find(true)
     } else {
       kept = runs.map(run => run.filter(slot => is_member(catalog, members, slot)))
-      body_of(kept, slot => is_moved or not carried.has(slot.column))
+
+      // A line that passes over all of a split group doesn't change which piece is the group.
+      is_passed = moved is :freeze_line
+        and runs.all(run => run.all(slot => slot.is_hidden or carried.has(slot.column)))
+      body_of(kept, slot => is_moved or is_passed or not carried.has(slot.column))
     }
 
     for at, run in runs {

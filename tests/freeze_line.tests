@@ -201,3 +201,28 @@ test "one that can't move is left behind, or holds back its inseparable group" {
   header.hide("b")
   expect header.freeze_up_to("a", :left) fails :not_allowed("b")
 }
+
+fn without_jan() -> List<Item> {
+  var items = quarters()
+  items[1] = summarized("Q1", "T1", columns("Feb T1"))
+  items
+}
+
+test "a returning column rejoins a group that the line has passed over meanwhile" {
+  (first, second) = each(("Q1", "Store"), ("Store", "Q1"))
+  var header = fresh(), stayed = fresh()
+  header.freeze_up_to(first, :left)
+  header.set_columns(without_jan())
+  header.freeze_up_to(second, :left)
+  header.set_columns(quarters())
+  stayed.freeze_up_to(second, :left)
+  expect order(header) == order(stayed)
+}
+
+test "one that the line parted from its group is still frozen when it returns" {
+  var header = fresh()
+  header.freeze_up_to("Jan", :left)
+  header.set_columns(without_jan())
+  header.set_columns(quarters())
+  expect order(header) == "Store Jan | Feb T1 Apr May T2 Notes |"
+}

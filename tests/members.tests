@@ -43,6 +43,25 @@ test "the columns that were taken away are the parted ones, however many they ar
   ]) == "d e"
 }
 
+fn members_after_lines(edit header: Header, ids: Str) -> Text {
+  for id in ids.words() { header.freeze_up_to(id, :left) }
+  members(header)
+}
+
+test "a freeze line parts the columns that it takes from a group, until it passes the rest" {
+  (ids, expected) = each(("b", "c d e"), ("d", ""), ("G b", "a b"), ("d y", "a b c d e"))
+  var header = Header.new(table_of("a b c d e"), 2000)
+  expect members_after_lines(edit header, ids) == expected
+}
+
+test "a line that passes over all of a group neither parts a column nor takes one back" {
+  var header = Header.new(table_of("a b c"), 2000)
+  header.move("c", :after("y"))
+  expect members_after_lines(edit header, "c") == "a b"
+  header.set_columns(table_of("c"))
+  expect members_after_lines(edit header, "x c") == "a b"
+}
+
 test "a group that's brought together has all its columns again" {
   mend = each(Step.move("G", false, "x"), Step.move("y", false, "x"))
   expect members_after(table_of("a b"), [:move("y", true, "a"), mend]) == "a b"

@@ -199,7 +199,7 @@ fn Session.step(edit self, edit rng: Rng, whole: Table) {
     4 => if visible(@header).size > 1 { @toggle(whole, pick(edit rng, whole.columns.keys())) }
     else => for _ in 0..4 {
       step = random_step(edit rng, @table)
-      if step is :move(_, _, _) | :freeze(_, _) { @rearrange(step) }
+      if step is :move(_, _, _) | :freeze(_, _) | :freeze_up_to(_, _) { @rearrange(step) }
     }
   }
 
@@ -226,7 +226,7 @@ test "a hidden column follows a neighbor that has been out of the table, as befo
   var session = Session { table, header: Header.new(table.items, 200, options) }
   for _ in 0..10 {
     step = random_step(edit rng, table)
-    if step is :move(_, _, _) | :freeze(_, _) { session.rearrange(step) }
+    if step is :move(_, _, _) | :freeze(_, _) | :freeze_up_to(_, _) { session.rearrange(step) }
   }
 
   hidden = pick(edit rng, table.columns.keys())
@@ -250,7 +250,7 @@ test "a hidden column follows a neighbor that has been out of the table, as befo
   session.forget([])
   for _ in 0..40 {
     step = random_step(edit rng, table)
-    if step is :move(_, _, _) | :freeze(_, _) { session.rearrange(step) }
+    if step is :move(_, _, _) | :freeze(_, _) | :freeze_up_to(_, _) { session.rearrange(step) }
     for id, _ in session.neighbors { session.expect_return(id) }
   }
 }

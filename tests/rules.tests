@@ -418,7 +418,10 @@ test "whatever is moved or frozen, a hidden column returns beside its old neighb
 
     for _ in 0..20 {
       step = random_step(edit rng, table)
-      if step is :move(_, _, _) | :freeze(_, _) { _ = take_step(edit header, step) }
+      if step is :move(_, _, _) | :freeze(_, _) | :freeze_up_to(_, _) {
+        _ = take_step(edit header, step)
+      }
+
       if chance(edit rng, 10) { header.restore(header.preferences()) }
     }
 

@@ -172,6 +172,12 @@ test "a call on a stand-in does and saves what one on its expanded group would" 
         if not table.is_whole(target, visible(header)) { continue }
         :move(collapsed_over(table, header, id), is_after, target)
       }
+      :freeze_up_to(id, side) => {
+        // And lines.tests covers it here.
+        target = collapsed_over(table, header, id)
+        if not table.is_whole(target, visible(header)) { continue }
+        :freeze_up_to(target, side)
+      }
       :event(_) | :set_width(_) => continue
       else => step
     }

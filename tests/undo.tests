@@ -23,6 +23,7 @@ fn interrupt(edit rng: Rng, table: Table, edit header: Header) {
       Step.resize(id, rng.below(30)),
       :move(id, true, pick(edit rng, table.columns.keys())),
       :freeze(id, :left),
+      :freeze_up_to(id, :right),
       :hide(id),
       :show(id),
     ]))

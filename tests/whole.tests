@@ -1,7 +1,7 @@
 // Checks on random tables that groups which the user never splits stay whole.
 
 import random { Rng }
-import tableheader { Column, ColumnState, Header, Region }
+import tableheader { Column, ColumnState, Header, Region, Side }
 import ./world {
   Step, Table, chance, collapsed_over, options, pick, places, random_step, random_table, reload,
   take_step, visible,
@@ -66,7 +66,7 @@ fn play(edit rng: Rng, table: Table, edit header: Header, steps: Int = 60) {
     split = split_groups(table, after.columns().filter(state => not excused.has(state.id)))
     may_split = match step {
       :show(id) => unable_to_follow(table, header).any(column => table.is_in(column, id))
-      :move(_, _, _) | :freeze(_, _) | :event(_) =>
+      :move(_, _, _) | :freeze(_, _) | :freeze_up_to(_, _) | :event(_) =>
         not split_groups(table, visible(after)).is_empty()
       else => false
     }
@@ -263,5 +263,33 @@ test "a column that's frozen apart from its group is still frozen when it return
     for _ in 0..rng.below(12) { _ = take_step(edit header, busy_step(edit rng, all)) }
     describe(edit rng, edit header, all)
     expect places(header).has((id, side))
+  }
+}
+
+test "so is one that a freeze line has cut off from its group" (seed: u64) {
+  var rng = random.new(seed)
+  all = whole_table(edit rng).changed(column => Column { ..column, can_move: true })
+  var header = Header.new(all.items, 200, options)
+  for _ in 0..10 {
+    for _ in 0..rng.below(12) { _ = take_step(edit header, busy_step(edit rng, all)) }
+    before = header
+    step = Step.freeze_up_to(pick(edit rng, all.columns.keys()), pick(edit rng, Side.all))
+    _ = take_step(edit header, step)
+    cut_off = visible(header).filter(state => {
+      group = all.paths[state.id].get(all.paths[state.id].size - 2) else return false
+      state.region != :scrolling
+        and not places(before).has((state.id, state.region))
+        and all.is_whole(group, visible(before))
+        and not all.is_whole(group, visible(header))
+    })
+
+    if cut_off.is_empty() { continue }
+    state = pick(edit rng, cut_off)
+    away =
+      some_of(edit rng, all).changed(column => if column.id == state.id { none } else { column })
+    describe(edit rng, edit header, away)
+    for _ in 0..rng.below(12) { _ = take_step(edit header, busy_step(edit rng, all)) }
+    describe(edit rng, edit header, all)
+    expect all.block_of(state.id) != state.id or places(header).has((state.id, state.region))
   }
 }

@@ -5,7 +5,7 @@ import json
 import random { Rng }
 import tableheader {
   Cell, Column, ColumnState, Event, Group, Header, Item, Key, KeyPress, Options, Pointer,
-  Preferences, Refusal, Region,
+  Preferences, Refusal, Region, Side,
 }
 
 pub const options = Options {
@@ -149,6 +149,7 @@ fn random_column(edit rng: Rng, id: Str, region: Region) -> Column {
 pub type Step =
   | move(Text, Bool, Text)
   | freeze(Text, Region)
+  | freeze_up_to(Text, Side)
   | hide(Text)
   | show(Text)
   | collapse(Text)
@@ -170,7 +171,7 @@ pub fn random_step(edit rng: Rng, table: Table) -> Step {
   modifier = rng.below(4)
   key = pick(edit rng, Key.all[..] + [Key.left, :right, :left, :right])
 
-  match rng.below(16) {
+  match rng.below(17) {
     0 | 1 | 2 => :move(id, chance(edit rng, 2), pick(edit rng, ids))
     3 => :freeze(id, pick(edit rng, Region.all))
     4 => :hide(id)
@@ -181,6 +182,7 @@ pub fn random_step(edit rng: Rng, table: Table) -> Step {
     9 | 10 => :event(:press(pointer))
     11 => :event(:drag(pointer))
     12 | 13 => :event(:release(pointer))
+    14 => :freeze_up_to(id, pick(edit rng, Side.all))
     else => {
       :event(:key(KeyPress {
         key,
@@ -200,6 +202,7 @@ pub fn take_step(edit header: Header, step: Step) -> Refusal? {
         header.move(id, if is_after { :after(other) } else { :before(other) })
       }
       :freeze(id, region) => header.freeze(id, region)
+      :freeze_up_to(id, side) => header.freeze_up_to(id, side)
       :hide(id) => header.hide(id)
       :show(id) => header.show(id)
       :collapse(id) => header.collapse(id)

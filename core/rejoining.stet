@@ -166,11 +166,16 @@ fn has_arrived(catalog: Catalog, stayed: [Bool], id: Str) -> Bool {
 
 // Returns a group's members that are back in the table, and are free to join it.
 fn returners(catalog: Catalog, draft: Draft, stayed: [Bool], home: Home) -> List<Slot> {
-  draft.seen.runs(home.number).flat_map(run => run).filter(slot => {
-    not stayed[slot.column]
-      and is_member(catalog, home.members, slot)
-      and draft.can_move(catalog, slot)
-      and draft.saved[slot.column].is_apart != true
+  draft.seen.runs(home.number).flat_map(run => {
+    // One that came back earlier may still have an open place, beside one that was left behind.
+    is_adrift = run.any(slot => slot.is_hidden and not draft.can_move(catalog, slot))
+      and not run.any(slot => stayed[slot.column] and draft.ranks[slot.column] is not none)
+    run.filter(slot => {
+      (is_adrift or not stayed[slot.column])
+        and is_member(catalog, home.members, slot)
+        and draft.can_move(catalog, slot)
+        and draft.saved[slot.column].is_apart != true
+    })
   })
 }
 

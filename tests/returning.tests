@@ -333,3 +333,23 @@ test "a column that was frozen apart stays parted, though it's described elsewhe
   header.set_columns([group("G", [column("a"), column("b"), column("c")])])
   expect order(header) == "| a b | c"
 }
+
+// Q2 begins with a group of Apr and Fee, which is hidden and can't move.
+fn with_fee(months: Str, others: Str) -> List<Item> {
+  fee = Item.column(Column { id: "Fee", can_move: false, is_hidden: true })
+  [group("Q2", [group("Spring", [column("Apr"), fee])][..] + columns(months))][..] + columns(others)
+}
+
+test "a column that's back with its group stays there when another returns to a gap in it" {
+  var header = Header.new(with_fee("May", "Total"), 2000)
+  header.move("Total", :before("Q2"))
+  header.move("Total", :after("Q2"))
+  describe(edit header, with_fee("", "Total"))
+  header.move("Apr", :after("Total"))
+  describe(edit header, with_fee("May", ""))
+  expect order(header) == "| Apr May |"
+
+  // May's place was forgotten, and its described neighbor is Fee, which was left behind.
+  describe(edit header, with_fee("May", "Total"))
+  expect order(header) == "| Total Apr May |"
+}

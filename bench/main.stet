@@ -65,6 +65,13 @@ fn main() -> u8 {
   sparse.restore(Preferences { columns: hidden })
   time("move, half hidden", round => sparse.move("{round % 2}", :after("{hundreds - 1}")))
 
+  // Nearly every column changes its region each time.
+  var wide = copy sparse
+  wide.set_width(0x7fff_ffff)
+  time("freeze up to", round => {
+    wide.freeze_up_to(if round % 2 == 0 { "{hundreds - 1}" } else { "0" }, :left)
+  })
+
   var folded = Header.new(summarized(describe_columns(hundreds, 10)), 1920)
   time("expand, collapse", round => if round % 2 == 0 {
     folded.expand("1.1")

@@ -99,4 +99,10 @@ fn main() {
   stroke(edit later, sales, sales, "Sort by Feb, and click Sales")
   toggled = later.handle(:key(KeyPress { key: :enter }))
   draw(later, "Press Enter: {toggled}")
+
+  later.freeze_up_to("Feb", :left)
+  later.scroll_to(4)
+  draw(later, "Freeze everything up to Feb, and scroll")
+  later.freeze_up_to("Store", :left)
+  draw(later, "Freeze only up to Store")
 }

@@ -28,3 +28,14 @@ test "a click collapses Sales to its total" {
     "           |Total    |City     |Zip  |         |",
   ]
 }
+
+test "one call freezes everything up to Feb, and another lets all but Store scroll again" {
+  expect picture("Freeze everything up to Feb") == [
+    "  Store    |<Sales-------------|<Sales---------|Place---------",
+    "           |Q1-----------------|Q1---|Total    |City     |Zip",
+    "           |Jan      |Feb ^1   |Mar  |         |         |",
+  ]
+
+  expect picture("Freeze only up to Store")[0]
+    == "  Store    |<Sales-----------------------------|Place---------"
+}

@@ -247,6 +247,7 @@ pub fn Header.columns(self) -> List<ColumnState> {
     result.get(at) is some(state)
       and @described().get(slot.column)?.id == state.id
       and state.region == slot.region
+      and state.is_hidden == slot.is_hidden
   }
 
   proof slots.has_each_id(@grid.catalog, @grid.slots)
@@ -341,6 +342,10 @@ pub fn Header.freeze(edit self, id: Str, region: Region) fails Refusal {
 // to it and nothing more. The line goes on to the end of an inseparable or collapsed group.
 pub fn Header.freeze_up_to(edit self, id: Str, side: Side) fails Refusal {
   claim if (old self).is_idle() { @grid.keeps_room(old @grid) }
+  claim if (old self).is_idle() and fails { identical(self, old self) }
+
+  // The visible columns keep their order.
+  claim slots.visible_columns(@grid.slots) == slots.visible_columns(old @grid.slots)
 
   @gesture.cancel(edit @grid)
   _ = @grid.freeze_up_to(@grid.visible_node(id), side)

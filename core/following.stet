@@ -1,7 +1,7 @@
 // Where the hidden columns go when visible ones are moved or frozen.
 
 import ./catalog { Catalog }
-import ./slots { Side, Slot, reordered, same_columns, widths_of }
+import ./slots { Side, Slot, reordered, same_columns, visible_columns, widths_of }
 import ./ties { Tie, kinship, ties_of }
 
 // A hidden column's new place, which is a gap among the visible columns. Within a gap and a region,
@@ -17,6 +17,7 @@ pub fn followed(
   moved: Set<Size>,
 ) -> List<Slot> {
   claim same_columns(result, old after)
+  claim visible_columns(result) == visible_columns(old after)
 
   hidden = after.filter(slot => slot.is_hidden)
   if hidden.is_empty() { return after }
@@ -57,6 +58,7 @@ pub fn followed(
   landings.reserve(hidden.size)
   for at, slot in hidden {
     invariant widths_of(landings.map(landing => landing.slot)) == widths_of(hidden[..at])
+    invariant every landing in landings { landing.slot.is_hidden }
 
     tie = ties[slot.column] else {
       landings.push(left_behind(catalog, shown, slot, positions[slot.column]))
@@ -150,7 +152,9 @@ fn left_behind(catalog: Catalog, shown: [Slot], slot: Slot, gap: Size) -> Landin
 }
 
 fn merged(shown: [Slot], take landings: List<Landing>) -> List<Slot> {
+  proved require every landing in landings { landing.slot.is_hidden }
   claim is_permutation(result, shown + (old landings).map(landing => landing.slot))
+  claim visible_columns(result) == visible_columns(shown)
 
   landings.sort_by(landing => (landing.gap, Int(landing.slot.region), landing.turn))
   proof permutation_map(landings, old landings, landing => landing.slot)
@@ -159,6 +163,7 @@ fn merged(shown: [Slot], take landings: List<Landing>) -> List<Slot> {
   for at, landing in landings {
     invariant 0 <= gap <= shown.size
     invariant is_permutation(slots, shown[..gap] + landings[..at].map(each => each.slot))
+    invariant visible_columns(slots) == visible_columns(shown[..gap])
 
     slots.extend(shown[gap..landing.gap])
     slots.push(landing.slot)

@@ -9,7 +9,7 @@ import ./pieces { end_of_piece }
 import ./refusal { Refusal }
 import ./slots {
   Side, Slot, columns_are_sound, same_columns, stays_sound, frozen_width, groups_are_together,
-  index_of, region_width, split_group, drawn_alike,
+  index_of, region_width, split_group, drawn_alike, visible_columns,
 }
 import ./ties { kinship }
 
@@ -203,6 +203,7 @@ fn Grid.rearrange(edit self, take proposed: List<Slot>) -> Bool fails Refusal {
 
   claim if succeeds and result { groups_are_together(@catalog, @slots) }
   claim if succeeds and not result { identical(self, old self) }
+  claim if succeeds and result { visible_columns(@slots) == visible_columns(old proposed) }
   claim @keeps_room(old self)
 
   if not @would_accept(proposed) { return false }

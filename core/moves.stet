@@ -3,7 +3,7 @@
 import ./catalog { Catalog, Node, Region }
 import ./following { followed }
 import ./refusal { Refusal }
-import ./slots { Side, Slot, index_of, reordered, same_columns, widths_of }
+import ./slots { Side, Slot, index_of, reordered, same_columns, visible_columns, widths_of }
 
 // Moves all of a node's visible columns to one side of a visible column, and into its region. That
 // brings a split group back together.
@@ -42,15 +42,16 @@ pub fn frozen(catalog: Catalog, slots: [Slot], node: Node, region: Region) -> Li
 pub fn frozen_up_to(catalog: Catalog, slots: [Slot], innermost: Size, side: Side) -> List<Slot>
     fails Refusal {
   claim if succeeds { same_columns(result, slots) }
+  claim if succeeds { visible_columns(result) == visible_columns(slots) }
 
-  line = index_of(slots, innermost)
+  gap = index_of(slots, innermost) + if side == :left { 1 } else { 0 }
   held = catalog.held_blocks()
-  in_region = List.filled_by(slots.size, at => {
-    slot = slots[at]
-    if slot.is_hidden and held.has(catalog.block(slot.column, none)) { return slot }
-    is_within = if side == :left { at <= line } else { at >= line }
-    Slot { ..slot, region: region_by_line(side, is_within, slot.region) }
-  })
+  left = beside_line(catalog, held, slots[..gap], side, is_within: side == :left)
+  right = beside_line(catalog, held, slots[gap..], side, is_within: side == :right)
+  in_region = left + right
+  prove slots == slots[..gap] + slots[gap..]
+  prove widths_of(in_region) == widths_of(slots)
+  prove visible_columns(in_region) == visible_columns(slots)
 
   // Any hidden column may hold back its inseparable group, even from beyond the line.
   var is_involved = List.filled(slots.size, false)
@@ -59,11 +60,55 @@ pub fn frozen_up_to(catalog: Catalog, slots: [Slot], innermost: Size, side: Side
   }
 
   lifted = lift(catalog, slots, none, column => is_involved[column])
+  followed(catalog, slots, parted_at_line(left, right, side), lifted)
+}
 
-  // This only reorders hidden columns that have to stay in their regions.
-  after = in_region.filter(slot => is_left_of_line(side, slot.region))
-    + in_region.filter(slot => not is_left_of_line(side, slot.region))
-  followed(catalog, slots, after, lifted)
+// Gives their new regions to the slots on one side of a line. `held` has the catalog's held blocks.
+fn beside_line(
+  catalog: Catalog,
+  held: Set<Size>,
+  slots: [Slot],
+  side: Side,
+  is_within: Bool,
+) -> List<Slot> {
+  claim widths_of(result) == widths_of(slots) and visible_columns(result) == visible_columns(slots)
+  claim every slot in result {
+    slot.is_hidden or is_left_of_line(side, slot.region) == (is_within == (side == :left))
+  }
+
+  slots.map(slot => {
+    if slot.is_hidden and held.has(catalog.block(slot.column, none)) { return slot }
+    Slot { ..slot, region: region_by_line(side, is_within, slot.region) }
+  })
+}
+
+// Joins the slots on the two sides of a line. A hidden one that kept its region may have to cross.
+fn parted_at_line(left: [Slot], right: [Slot], side: Side) -> List<Slot> {
+  proved require every slot in left { slot.is_hidden or is_left_of_line(side, slot.region) }
+  proved require every slot in right { slot.is_hidden or not is_left_of_line(side, slot.region) }
+  claim same_columns(result, left + right)
+  claim visible_columns(result) == visible_columns(left) + visible_columns(right)
+
+  all = left + right
+  parted = all.filter(slot => is_left_of_line(side, slot.region))
+    + all.filter(slot => not is_left_of_line(side, slot.region))
+  proof reordered(parted, all)
+  proof none_crosses(left, side, true)
+  proof none_crosses(right, side, false)
+  parted
+}
+
+proof fn none_crosses(slots: [Slot], side: Side, is_left: Bool) {
+  require every slot in slots {
+    slot.is_hidden or is_left_of_line(side, slot.region) == is_left
+  }
+
+  claim visible_columns(slots.filter(slot => is_left_of_line(side, slot.region)))
+    == if is_left { visible_columns(slots) } else { [] }
+  claim visible_columns(slots.filter(slot => not is_left_of_line(side, slot.region)))
+    == if is_left { [] } else { visible_columns(slots) }
+
+  if slots.size > 0 { none_crosses(slots[..slots.size - 1], side, is_left) }
 }
 
 // Returns a column's new region, given whether it's between a side and that side's new line.

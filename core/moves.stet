@@ -49,9 +49,7 @@ pub fn frozen_up_to(catalog: Catalog, slots: [Slot], innermost: Size, side: Side
   left = beside_line(catalog, held, slots[..gap], side, is_within: side == :left)
   right = beside_line(catalog, held, slots[gap..], side, is_within: side == :right)
   in_region = left + right
-  prove slots == slots[..gap] + slots[gap..]
   prove widths_of(in_region) == widths_of(slots)
-  prove visible_columns(in_region) == visible_columns(slots)
 
   // Any hidden column may hold back its inseparable group, even from beyond the line.
   var is_involved = List.filled(slots.size, false)

@@ -54,10 +54,10 @@ Distances are whole pixels from the header's top left corner. Columns and groups
 |-|-|
 | `handle(event)` | Takes a `:press`, `:drag`, `:release`, `:cancel` or `:key`. Draw again unless it returns `:ignored`. Save after `:sorted`, `:resized`, `:moved`, `:hid`, `:collapsed` or `:expanded`. `:refused` has the reason. |
 | `frame()` | Returns the cells in view, with their sort marks, their focus and whether they're collapsed. During a move, its `drag` has the drop marker, and the side to scroll toward. |
-| `scroll_to(x)`, `set_width(w)` | Follow the viewport. Keys can scroll too, so draw the table's body at the frame's `scroll`. Passing that scroll back does no harm. |
+| `scroll_to(x)`, `set_width(w)` | Follow the viewport. Keys can scroll too, and so can a click that collapses a group, so draw the table's body at the frame's `scroll`. Passing that scroll back does no harm. |
 | `hit(x, y)`, `is_idle()` | Say what's under the pointer, for a cursor or a menu, and whether it's free of a gesture. Capture it while it isn't. |
 | `columns()`, `sort_keys()` | Return the columns in order, and the sort priority list. |
-| `move`, `freeze`, `resize`, `hide`, `show`, `collapse`, `expand`, `set_sort`, `cycle_sort` | Make changes from a menu. The first seven undo any gesture that's under way. They all fail with a `Refusal`, and then change nothing else. |
+| `move`, `freeze`, `freeze_up_to`, `resize`, `hide`, `show`, `collapse`, `expand`, `set_sort`, `cycle_sort` | Make changes from a menu. The first eight undo any gesture that's under way. They all fail with a `Refusal`, and then change nothing else. |
 | `focus_on(id)`, `focused()`, `clear_focus()` | Manage the cell that keys act on. |
 | `preferences()`, `restore(saved)` | Save and restore what the user chose. `restore(Preferences {})` resets it all. |
 | `set_columns(items)` | Replaces the description, and keeps what the user chose. |
@@ -74,13 +74,15 @@ Distances are whole pixels from the header's top left corner. Columns and groups
 | Move the focus | Press a cell | Arrows, Home and End |
 | Undo a gesture that's under way | | Escape |
 
-A `Group` can collapse if it names one of its columns, at any depth, as its `summary`, and `is_collapsed` makes it start that way. It then draws only a stand-in, which is the summary, or if that's hidden, its leftmost column that isn't. Moving or freezing the stand-in takes the whole group. The other visible columns are *folded*, so the table's body should leave out each of `columns()` that `is_hidden` or `is_folded`. The user's choice is saved in the preferences' `collapsed`, and older ones without it still load.
+`freeze_up_to(id, :left)` freezes as a spreadsheet does. It puts the left freeze line right after a column or a group, so everything before it is frozen left, and nothing after it is. `:right` mirrors that. The visible columns keep their order, and the line goes on to the end of an inseparable or collapsed group. Like `freeze`, it's refused if it would leave too little room to scroll, or freeze or unfreeze a column that can't move.
+
+A `Group` can collapse if it names one of its columns, at any depth, as its `summary`, and `is_collapsed` makes it start that way. It then draws only a stand-in, which is the summary, or if that's hidden, its leftmost column that isn't. Moving or freezing the stand-in takes the whole group, and a click or a key that collapses the group scrolls it into view. The other visible columns are *folded*, so the table's body should leave out each of `columns()` that `is_hidden` or `is_folded`. The user's choice is saved in the preferences' `collapsed`, and older ones without it still load.
 
 An `Outcome`, a `Hit`, a `Cell`, a `SortKey` and a `ColumnState` can all be printed.
 
 A column that returns to the table rejoins its group, unless the user had parted the two. Preferences record that in their `membership`. Older ones have none and still load. In those, a column counts as parted unless it's seen in the table with its group, in one piece. So one that's out of the table when they're restored returns to its saved place and region, as it used to.
 
-NOTES.md has the finer rules. With 10,000 columns in three rows, bench/main.stet measures about 10 µs for a scroll and its frame, 0.5 ms for a step of a drag, and 6 ms for `set_columns`, or 20 ms if a column has to rejoin every group. A move takes 2 ms, or about 3 ms if half of the columns are hidden. Collapsing or expanding a group takes under 1 ms.
+NOTES.md has the finer rules. With 10,000 columns in three rows, bench/main.stet measures about 10 µs for a scroll and its frame, 0.5 ms for a step of a drag, and 6 ms for `set_columns`, or 20 ms if a column has to rejoin every group. A move takes 2 ms, or about 3 ms if half of the columns are hidden, and freezing up to a column takes about as long. Collapsing or expanding a group takes under 1 ms.
 
 ## What's proved
 - After any calls, events and restored preferences, `columns()` lists each column of the last accepted description once, with a width within its limits. That a description with a repeated id is refused is only tested.
@@ -94,7 +96,8 @@ NOTES.md has the finer rules. With 10,000 columns in three rows, bench/main.stet
 - No column is in the sort list twice. Cycling a column's sort with Shift leaves the others' order and directions alone.
 - The layout has exactly the columns that are neither hidden nor folded, each as wide as it's set to be, and is never out of date. In each row, a span covers only its own group's columns, and ends only at another cell or a freeze line. Turning the spans into a frame's clipped cells is only tested.
 - A frame's `left_width` and `right_width` leave at least `min_scroll_width`, or else are both 0.
-- A move or a freeze widens a frozen side's drawn columns only if there's room to scroll afterward, which is also checked when the call is made. For `move` and `freeze`, the claim covers calls that are made outside a gesture.
+- A move or a freeze widens a frozen side's drawn columns only if there's room to scroll afterward, which is also checked when the call is made. For `move`, `freeze` and `freeze_up_to`, the claim covers calls that are made outside a gesture.
+- `freeze_up_to` never changes the order of the visible columns, and if it's refused outside a gesture, it changes nothing. Where it puts the line is only tested, and so is that asking twice is the same as asking once.
 
 The proofs cover calls that return. That a valid description, move or freeze is accepted, and that a click does sort, is only tested.
 
@@ -105,9 +108,10 @@ Everything else is, by examples and on random tables and sessions. A third of th
 |-|-|
 | rules.tests | Frames match a picture that's painted a pixel at a time, and moves match a plain list. A drop lands where its marker was drawn, a click sorts only the column under it, and Shift and an arrow keep every region. A new column starts in the right region. A hidden column returns beside its neighbor after any moves. A restored header goes on behaving the same. |
 | choices.tests | Widths, hidden columns, the sort, the order and the regions survive columns that come and go, and limits that tighten and lift, while the user changes other things. A returning column gives up only its place and region, and only to keep a group whole. What's saved doesn't depend on when the header was last restored. |
+| lines.tests | Freezing up to a column or a group matches a plain list, and is refused just when that says so. Asking again changes nothing, even after a restore. |
 | neighbors.tests | A hidden column returns beside its neighbor while others are hidden, shown, added and removed, and after that neighbor has been out of the table. The test stops following a column that can't move, or that may have had to give up its neighbor, as NOTES.md describes. |
-| summaries.tests | The folded columns, each cell's state and its sort mark match a plain model through new descriptions, restores and resets, and the focus is always on a drawn cell. Collapsing changes nothing else that's saved. A call on a stand-in does what it would on the expanded group. No move or freeze splits a group that was whole when it collapsed. |
+| summaries.tests | The folded columns, each cell's state and its sort mark match a plain model through new descriptions, restores and resets, and the focus is always on a drawn cell. Collapsing changes nothing else that's saved. A click that collapses a group does what Enter would, and leaves it in view. A call on a stand-in does what it would on the expanded group. No move or freeze splits a group that was whole when it collapsed. |
 | undo.tests | However a resize is undone, the header is as if there had been none, and keeps any change that the caller made to the scroll meanwhile. |
-| whole.tests | Groups that the user never splits stay whole, through hiding, showing, restoring, and columns that are new or that leave and return. It excuses a hidden column that can't move, and the rest of its inseparable group while all of that is hidden. It doesn't take those out of the table. A column that's frozen apart from its group is still frozen when it returns. |
+| whole.tests | Groups that the user never splits stay whole, through hiding, showing, restoring, and columns that are new or that leave and return. It excuses a hidden column that can't move, and the rest of its inseparable group while all of that is hidden. It doesn't take those out of the table. A column that's frozen apart from its group, by itself or by a line, is still frozen when it returns. |
 
 test/examples.sh builds the demo and the example above in a program of their own. test/large.sh runs the benchmark on 60,000 columns, with a time limit.

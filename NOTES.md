@@ -105,4 +105,5 @@
 - An inseparable group still gathers at its first column if that has just returned, and then stays there.
 - A column whose saved place has come to be in the midst of another group, which the user hasn't split, returns right after that group.
 - When a group is split, the piece with the most columns that weren't moved is still the group, and the others are parted from it. All are parted in a tie, or if that piece is one column. They stay parted until the user brings the group together or moves it whole, or they return with no saved place and land in it.
+- A column that's frozen by itself, apart from its innermost group, is parted from its outer groups too, even if that freeze made one of them whole.
 - A column that's described outside a group no longer returns to it. If it had been parted from the group, it stays parted.

@@ -5,9 +5,9 @@
 
 import ./catalog { Catalog, Node }
 import ./hiding { hosts_of }
-import ./pieces { pieces_of }
+import ./pieces { Piece, pieces_of }
 import ./preferences { ColumnPreference, Membership, Preferences, by_column, own_region, ranks_of }
-import ./slots { Slot }
+import ./slots { Slot, index_of }
 
 // Returns whether each of the catalog's columns was in the last table too.
 pub fn stayed_in(catalog: Catalog, membership: Membership) -> List<Bool> {
@@ -138,6 +138,29 @@ pub fn note_move(
       for slot in run { members[catalog.columns[slot.column].id] = at == body }
     }
   }
+
+  // Such a column has to return frozen, so an outer group that it has made whole can't claim it.
+  if moved is :node(node) and is_frozen_apart(catalog, before, after, pieces_after, node) {
+    for group in catalog.groups_above(node) {
+      membership.groups.get_or_insert(catalog.nodes[group].id, Map())[node.id] = false
+    }
+  }
+}
+
+// Whether a node is a column that has just been frozen by itself, apart from its innermost group.
+fn is_frozen_apart(
+  catalog: Catalog,
+  before: [Slot],
+  after: [Slot],
+  pieces_after: [List<Piece>],
+  node: Node,
+) -> Bool {
+  if node.is_group or catalog.outermost_block(node) != node { return false }
+  group = catalog.groups_above(node).last() else return false
+  region = after[index_of(after, node.first)].region
+  region != :scrolling
+    and region != before[index_of(before, node.first)].region
+    and pieces_after[group].count(piece => piece.of(after).any(slot => not slot.is_hidden)) > 1
 }
 
 // Whether a column is hidden and can't follow its group. `held` has the catalog's held blocks.

@@ -353,3 +353,17 @@ test "a column that's back with its group stays there when another returns to a 
   describe(edit header, with_fee("May", "Total"))
   expect order(header) == "| Total Apr May |"
 }
+
+fn in_year(months: Str) -> List<Item> {
+  year = [group("Q2", columns(months)), column("Total")]
+  [group("Year", year), column("Store")]
+}
+
+test "a column that's frozen apart from its group stays so, though that joined an outer one" {
+  var header = Header.new(in_year("Apr May"), 2000)
+  for id in ["Apr", "Total", "May"] { header.freeze(id, :left) }
+  describe(edit header, in_year("Apr"))
+  header.freeze("Year", :scrolling)
+  describe(edit header, in_year("Apr May"))
+  expect order(header) == "May | Apr Total Store |"
+}

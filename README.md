@@ -85,21 +85,36 @@ A column that returns to the table rejoins its group, unless the user had parted
 NOTES.md has the finer rules. With 10,000 columns in three rows, bench/main.stet measures about 10 µs for a scroll and its frame, 0.5 ms for a step of a drag, and 6 ms for `set_columns`, or 20 ms if a column has to rejoin every group. A move takes 2 ms, or about 3 ms if half of the columns are hidden, and freezing up to a column takes about as long. Collapsing or expanding a group takes under 1 ms.
 
 ## What's proved
+The proofs cover calls that return, and most are about what the header holds inside. These parts of the rules below are only tested:
+- That a valid description, move or freeze is accepted, and that a click does sort.
+- That the header reads your input rightly: each column's groups, which groups are inseparable, their summaries, the viewport's width and the `Options`.
+- That a frame's cells, and `width` and `is_folded` in `columns()`, match what it holds.
+
+**Columns and groups**
 - After any calls, events and restored preferences, `columns()` lists each column of the last accepted description once, with a width within its limits. That a description with a repeated id is refused is only tested.
-- In that list, each inseparable group's columns are next to each other and in one region, hidden ones included. A move or a freeze is checked for that when the call is made, and refused if it would split one. Everything else, including a restore and a new description, is proved to need no check. Finding each column's groups is only tested, and so is that a group scrolls as a whole when its frozen side is short of room.
-- After a press on a resize grip, or once a frame shows a drag, no drag, release or cancel changes the sort. That leaves out a press that's ignored during another gesture. The only events that can are a click, Enter and Space, and they then return `:sorted`. A pointer that's dragged or released beyond `click_tolerance` makes no click. The only other calls that can are `set_sort`, `cycle_sort`, `restore` and `set_columns`.
-- If a grip is pressed outside a gesture and dragged, a `:cancel` puts the scroll back, as far as the table allows. That the width comes back, and the other ways to undo a resize, are only tested.
+- In that list, each inseparable group's columns are next to each other and in one region, hidden ones included. Every move and freeze is checked for that, and refused if it would split one. That such a group scrolls as a whole when its frozen side is short of room is only tested.
+- The columns that are laid out for drawing are always just those that are neither hidden nor folded, each at its set width. A group's cell is laid out over only its own columns, and ends only at another cell, a freeze line or the table's edge.
+
+**Sorting and gestures**
+- The only events that can change the sort are a click, Enter and Space, and they then return `:sorted`. The only other calls that can are `set_sort`, `cycle_sort`, `restore` and `set_columns`.
+- Once a press takes hold of a resize grip, or a frame shows a drag, no run of drags, releases and cancels changes the sort.
+- A pointer that's dragged or released beyond `click_tolerance` of its press makes no click. Remembering where it was pressed is only tested.
+- No column is in the sort list twice. The kind of sorting that keeps the other sorted columns leaves their order and directions alone. That Shift and `keeps_others` choose that kind is only tested.
+- If a grip is pressed outside a gesture and dragged, with no other call in between, a `:cancel` puts the scroll back, as far as the table allows. That the width comes back, and the other ways to undo a resize, are only tested.
 - An event that returns `:ignored` has changed nothing, and nor has a `scroll_to` that leaves the scroll where it was.
+
+**Collapsing**
 - The only events that can collapse or expand a group are a click, Enter and Space, and they then return `:collapsed` or `:expanded`. So a resize or a move by the pointer never does. The only other calls that can are `collapse`, `expand`, `restore` and `set_columns`.
-- Collapsing and expanding change no column's place, width, region, sort or whether it's hidden. For `collapse` and `expand`, the claim covers calls that are made outside a gesture. If those are accepted, the group has the state that was asked for. What's saved and restored is only tested.
-- Only a visible column of a collapsed group is folded. An outermost collapsed group that has visible columns keeps exactly one, which is its summary if that's visible. Finding that group and its summary is only tested, and so is that the leftmost column stands in for a hidden summary.
-- No column is in the sort list twice. Cycling a column's sort with Shift leaves the others' order and directions alone.
-- The layout has exactly the columns that are neither hidden nor folded, each as wide as it's set to be, and is never out of date. In each row, a span covers only its own group's columns, and ends only at another cell or a freeze line. Turning the spans into a frame's clipped cells is only tested.
-- A frame's `left_width` and `right_width` leave at least `min_scroll_width`, or else are both 0.
-- A move or a freeze widens a frozen side's drawn columns only if there's room to scroll afterward, which is also checked when the call is made. For `move`, `freeze` and `freeze_up_to`, the claim covers calls that are made outside a gesture.
+- Outside a gesture, collapsing and expanding change no column's place, width, region or sort, and hide or show none.
+- If `collapse` or `expand` is accepted, the group has the state that was asked for.
+- Folding takes only visible columns of collapsed groups. An outermost collapsed group that has visible columns keeps exactly one, which is its summary if that's visible. That every collapsed group is found and folded is only tested, and so is that the leftmost column stands in for a hidden summary.
+
+**Freezing**
+- A frame's `left_width` and `right_width` leave at least `min_scroll_width` of the viewport, or else are both 0.
+- A move or a freeze widens a frozen side only if there's room to scroll afterward. That's checked on every call. Adding up the widths for that check is only tested, and so is a call that interrupts a gesture.
 - `freeze_up_to` never changes the order of the visible columns, and if it's refused outside a gesture, it changes nothing. Where it puts the line is only tested, and so is that asking twice is the same as asking once.
 
-The proofs cover calls that return. That a valid description, move or freeze is accepted, and that a click does sort, is only tested.
+It isn't proved that a hidden column returns beside its neighbor, or that the user's choices survive a restore or a change of columns. REVIEWS.md has three cases in which a change of columns loses the user's order, or freezes columns that they didn't.
 
 ## What's only tested
 Everything else is, by examples and on random tables and sessions. A third of those tables have summaries.

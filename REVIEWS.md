@@ -50,3 +50,52 @@ NOTES.md allows each of these, or leaves it open, but a user could be hurt by it
 6. **Is the line "where it already is" if it only looks so?** Freeze left up to Jan, and collapse Q1, so that the line is drawn after Store. Freezing left up to Store now unfreezes the folded Jan, unseen. If Jan is described as frozen and unable to move, that call is refused.
 7. **Should a hidden column stay outside a group that a line cuts?** Hide Store, move Feb before Jan, freeze left up to Feb, and show Store. It was first, and returns between Q1's pieces: `Feb | Store Jan T1 …`.
 8. **Should a freeze stop later descriptions from regrouping columns?** Freeze Store, and then describe Notes as Q1's last column. It stays at the end, so Q1 has two headers, though the user never split it.
+
+## 2027-01-08, a second review, at 9419a4e
+Two more bugs were found. In both, a group that the user never split ends up on two sides of a freeze line, after a limit or a default has changed. The code is the same as in the review above, so its three bugs still stand.
+
+I drove the package from a program of its own, and looked at keys, drags, the focus, saved JSON, and descriptions that change limits, defaults and groups. These showed no bug:
+- About 145,000 random sessions of keys, clicks and drags in narrow viewports, which checked the focus, the drop marker, rule 14, and a restore after every step.
+- About 900,000 visits to another description and straight back, such as an empty, flat, regrouped or locked one. All left the columns as they were. The bugs need something else to happen during the visit.
+- About 295,000 sessions that checked rule 8 after hidden columns were regrouped.
+- Preferences sent through JSON with odd ids (empty, quotes, NUL, emoji, 100 KB) and with 60,000 columns, and JSON that was cut short.
+
+The notation is as above. A *locked* column is described with `can_move: false`.
+
+### Bugs
+**1. A column that arrives while its frozen group is locked stays out of it.** Describe `Store Q1(Jan Feb) Notes`.
+
+| Call | Result |
+|-|-|
+| `freeze("Q1", :left)` | `Jan Feb \| Store Notes \|` |
+| `set_columns` with `Store Q1(Jan Feb Mar) Notes`, all locked | `\| Jan Feb Mar Store Notes \|` |
+| `set_columns` with the same, none locked | `Jan Feb \| Mar Store Notes \|` |
+
+The last should be `Jan Feb Mar | Store Notes |`, as it is without the second call. Q1 has two headers, against rule 11. The user never split it, no description does, and no column is hidden or locked any longer. The split outlasts a restore, and the next new month scrolls too. It also happens after `freeze_up_to`, and in these two ways, which give the same last line:
+- With no lock at all, if the second call describes Jan, Feb and Mar as frozen left, and the third as scrolling again.
+- If Mar was frozen with Q1, leaves, and returns while Jan and Feb are locked. Once they're unlocked, Mar has lost the user's freeze, though it was never locked itself.
+
+**2. A group that the user unfroze gets one column frozen again.** Describe `Q1(Jan Feb Mar) Notes`.
+
+| Call | Result |
+|-|-|
+| `freeze("Q1", :left)` | `Jan Feb Mar \| Notes \|` |
+| `set_columns` with Mar locked | `Jan Feb \| Mar Notes \|` |
+| `freeze("Q1", :scrolling)`, which is accepted | `\| Jan Feb Mar Notes \|` |
+| `set_columns` with none locked | `Mar \| Jan Feb Notes \|` |
+
+The last should be the same as the third. The user only ever froze and unfroze all of Q1, and last saw it whole and scrolling. Now Mar is frozen alone, ahead of Jan, and Q1 has two headers, against rule 11. NOTES.md does say that what a limit overruled applies again "whatever else the user changed meanwhile", but here they took back that very freeze. If Mar is out of the table in place of being locked, the answer is right.
+
+### For the owner to decide
+NOTES.md allows each of these, or leaves it open, except for part of 5. Unless it's given, the table is `Store Q1(Jan Feb T1) Q2(Apr May T2) Notes`.
+
+1. **Should a view without groups make a column forget its group?** In `Store Q1(Jan Feb Mar) Notes`, freeze Q1 left, and describe the same columns with no groups. Describe Q1 again without Mar, unfreeze it, and put Mar back: `Mar | Jan Feb Store Notes |`. Changing Q1's id while Mar is out does the same. NOTES.md says that such a column "no longer returns" to its group, but rule 11 has no such exception.
+2. **Should a second Delete hide a whole group?** Click Store at (50, 10), and press Delete twice. The focus goes to Q1, so all of Q1 is hidden. After a click lower in the same cell, at (50, 50), the second Delete hides only Jan.
+3. **Should one finger be able to block or undo another?** If a finger's release is lost, other pointers and keys are ignored until Escape, a cancel or a menu's change, and a touch screen may give each touch a new id. Also, `:cancel` names no pointer, so passing on a second finger's cancel undoes the first one's resize.
+4. **Should a new label undo a gesture?** Drag a grip, and call `set_columns` with only another column's label changed. The width snaps back, and the release is ignored. A header with a live count in a label would be hard to resize or drag.
+5. **What should a key do when the focus is out of view?** In a viewport of 400, focus Store, scroll to 200, and press Delete. Store is hidden unseen. If it can't be hidden, the key is refused and the scroll stays, though NOTES.md says that any key scrolls the focus into view.
+6. **Should a drop in the empty middle unfreeze?** Freeze right up to Q2, and left up to Apr, as in the ticket's case 4. Drag May from (1750, 40) to (1690, 40), just across its freeze line. It's frozen left, at x = 500. While nothing scrolls, no drag can unfreeze a column.
+7. **Should a new column of a hidden group start hidden?** Hide Q1, and add Mar to it. Q1 is back, over Mar. A collapsed group stays collapsed when a column joins it.
+8. **Should a column that the user has never seen keep a freeze?** In `Store Code Notes`, Code is described as hidden. Freeze Store left, and then describe Code as visible and frozen right: `Store Code | Notes |`. It followed its neighbor, and that wins over its new default.
+9. **Should a plain click on a second sort key clear the whole sort?** Sort by Store, and click Jan twice with Shift, so that it's descending. A plain click on Jan now leaves nothing sorted, where the user may have wanted Jan alone.
+10. **Should columns that left long ago be forgotten?** A report has the last 30 days as groups of ten columns, and the user only freezes Store. The saved JSON starts at 9 KB, and is 63 KB after a year and 580 KB after ten. The calls stay fast.

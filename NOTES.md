@@ -1,9 +1,7 @@
 # Notes
 
 ## Open questions about the spec
-- **What if I freeze up to a column in the midst of an inseparable group?** Rule 2 forbids a line there. We put it past the whole group, as the old freeze takes the group, and don't refuse.
-- **What if I freeze up to a stand-in?** By rule 14 the line can't go right after it, so it also passes the folded columns in its piece. A piece that I had split off isn't fetched, by rule 16, even if only a freeze line parts the two.
-- **What if the new line leaves too little room to scroll?** The ticket doesn't list that refusal, but rule 5 does, so we refuse. We don't freeze as many as would fit.
+None.
 
 ## Rules that must always hold
 1. A group's header spans exactly its drawn columns, which are those that are neither hidden nor folded.
@@ -16,7 +14,7 @@
 8. If my groups are whole, and none of my moves or freezes splits one on the screen, then showing a column splits none. The only exceptions are a hidden column that can't move, and the rest of its inseparable group if all of that was hidden, which stays with it by rule 2.
 9. Rules 4 and 8 are just as true after my preferences are saved and restored.
 10. An undone resize leaves the header looking as it did before, unless it was scrolled meanwhile. A scroll that leaves the scroll where it was doesn't count.
-11. A group that I never split has one header, however its columns leave, return, hide and show, and also after saving and restoring. The only exceptions are those that rule 8 names, a split in the description itself, and these, which come from a column that can't move:
+11. A group that I never split has one header, however its columns leave, return, hide and show, and also after saving and restoring. The only exceptions are those that rule 8 names, a split in the description itself, one that's left by a description that regroups columns, and these, which come from a column that can't move:
     - Such a column returns to its described region, and to its saved place even if that's now inside another group.
     - Where a hidden one was left behind, a new column of its group starts in its described region, and may land beside it. So does a column that left before anything was moved.
 12. A column that I froze by myself, apart from its innermost group, is still frozen when it returns.
@@ -53,8 +51,8 @@
 
 **Freezing up to a column** (the right side mirrors the left)
 - The left line goes right after the column, or after the group's last drawn column. Everything before it is frozen left, even if it was frozen right. After it, what was frozen left scrolls, and what's frozen right stays so.
-- The line goes on to the end of an inseparable group, and past the folded columns in that piece of the named group or of a collapsed one.
-- It's refused for an unknown id, for something that isn't drawn, and if it would widen a frozen side without leaving room to scroll. It's also refused if it would change the region of a visible column that can't move, folded or not, or of one that's inseparable from a hidden column that can't.
+- A line in an inseparable group goes on to its end. A line at a group or a stand-in passes the folded columns in that piece, and fetches no other piece.
+- It's refused for an unknown id, for something that isn't drawn, and if it would widen a frozen side without leaving room to scroll, even if some of the columns would fit. It's also refused if it would change the region of a visible column that can't move, folded or not, or of one that's inseparable from a hidden column that can't.
 - Asking for the line where it already is is accepted, even on a side that's short of room, and saves nothing.
 - A hidden column goes with its neighbor, or is left behind if it can't move. If its whole region is hidden, it goes by its own side of the line.
 - A line that cuts a group splits it, and the columns that changed region count as the moved ones. One that passes over all of a group neither parts any of its columns nor takes any back, unless that joins its pieces.
@@ -83,7 +81,7 @@
 - What's put beside a stand-in lands beside its whole piece of the collapsed group. What's put beside a group lands beside its first or last piece that's drawn, past that piece's folded columns. So a piece that's all folded is never a place to land.
 - Otherwise folded columns count as visible: in the order that a move gives, as neighbors of hidden columns, in holding back their group if they can't move, and in deciding which column is the last visible one. So a move that only shifts folded columns is still a move, and Shift and an arrow leave a group that has a folded column across a freeze line.
 - Only drawn columns count against the room to scroll. Expanding is never refused for lack of room.
-- A click that collapses a group scrolls its stand-in into view. A click that expands one, and the calls, leave the scroll as it is, as far as the table allows. A key scrolls the focus into view, as any key does.
+- A click that collapses a group scrolls its stand-in into view. A click that expands one, and the calls, leave the scroll as it is, as far as the table allows. A key scrolls the focus into view, as any key does unless it's refused or ignored.
 - If the focused cell is folded away, even by showing a summary, a restore or a new description, the collapsed group takes the focus. If it's hidden and its neighbor is folded, the focus stays in its row and goes to that one's stand-in.
 
 **Preferences**

@@ -82,6 +82,11 @@ An `Outcome`, a `Hit`, a `Cell`, a `SortKey` and a `ColumnState` can all be prin
 
 A column that returns to the table rejoins its group, unless the user had parted the two. Preferences record that in their `membership`. Older ones have none and still load. In those, a column counts as parted unless it's seen in the table with its group, in one piece. So one that's out of the table when they're restored returns to its saved place and region, as it used to.
 
+There are three limits to what survives a change of columns:
+- Descriptions that regroup columns may leave a group with two headers.
+- A group whose columns are all replaced at once starts as described.
+- A freeze line doesn't pass over columns that are out of the table.
+
 NOTES.md has the finer rules. With 10,000 columns in three rows, bench/main.stet measures about 10 µs for a scroll and its frame, 0.5 ms for a step of a drag, and 6 ms for `set_columns`, or 20 ms if a column has to rejoin every group. A move takes 2 ms, or about 3 ms if half of the columns are hidden, and freezing up to a column takes about as long. Collapsing or expanding a group takes under 1 ms.
 
 ## What's proved

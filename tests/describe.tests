@@ -14,6 +14,32 @@ pub fn summarized(id: Str, summary: Str, items: [Item], is_collapsed: Bool = fal
   :group(Group { id, items: copy items, summary, is_collapsed })
 }
 
+// Reads a description such as "Store Q1(Jan Feb) Notes". After a column's id, ! locks it, and < or
+// > describes it as frozen on that side. After a group's, = makes it inseparable.
+pub fn items_of(text: Str) -> List<Item> {
+  var open: List<Group> = [Group { id: "", items: [] }]
+  for word in text.replace("(", "( ").replace(")", " )").words() {
+    id = word.trim_chars(marks)
+    if word.ends_with("(") {
+      open.push(Group { id, items: [], is_inseparable: word.has('=') })
+      continue
+    }
+
+    region: Region = if word.has('<') { :left } else if word.has('>') { :right } else { :scrolling }
+    item: Item = if word == ")" {
+      :group(open.pop() else panic("the brackets match"))
+    } else {
+      :column(Column { id, width: 100, region, can_move: not word.has('!') })
+    }
+
+    open[open.size - 1].items.push(item)
+  }
+
+  open[0].items
+}
+
+const marks = ascii_set("(=!<>")
+
 // Returns the visible columns in order, with a bar at each freeze line, as in "a | b c |".
 pub fn order(header: Header) -> Text {
   Region.all

@@ -3,42 +3,8 @@
 import random { Rng }
 import tableheader { Column, ColumnState, Header, Region, Side }
 import ./world {
-  Step, Table, chance, collapsed_over, options, pick, places, random_step, random_table, reload,
-  take_step, visible,
-}
-
-// Returns a table in which each group starts in one region.
-fn whole_table(edit rng: Rng) -> Table {
-  table = random_table(edit rng)
-  regions = Map.of(table.columns.values(), column => (table.paths[column.id][0], column.region))
-  table.changed(column => Column { ..column, region: regions[table.paths[column.id][0]] })
-}
-
-// Leaves out a quarter of the columns, or half, or three quarters.
-fn some_of(edit rng: Rng, table: Table) -> Table {
-  quarters = 1 + rng.below(3)
-  table.changed(column => if rng.below(4) < quarters { none } else { column })
-}
-
-// Gives the header new columns, either directly or by saving it and restoring a new one.
-fn describe(edit rng: Rng, edit header: Header, table: Table) {
-  if chance(edit rng, 2) { return header.set_columns(table.items) }
-  saved = header.preferences()
-  header = Header.new(table.items, 200, options)
-  header.restore(saved)
-}
-
-// Hides and shows much more often than random_step does.
-fn busy_step(edit rng: Rng, table: Table) -> Step {
-  match rng.below(6) {
-    0 => :hide(pick(edit rng, table.columns.keys() + table.groups))
-    1 => :show(pick(edit rng, table.columns.keys()))
-    else => random_step(edit rng, table)
-  }
-}
-
-fn split_groups(table: Table, states: [ColumnState]) -> List<Text> {
-  table.groups.filter(group => not table.is_whole(group, states))
+  Step, Table, busy_step, chance, collapsed_over, describe, options, pick, places, random_table,
+  reload, some_of, split_groups, take_step, visible, whole_table,
 }
 
 // Returns the hidden columns that can't move. If all of an inseparable group around one is hidden,

@@ -266,3 +266,37 @@ pub fn collapsed_over(table: Table, header: Header, id: Str) -> Text {
 pub fn places(header: Header) -> List<(Text, Region)> {
   header.columns().map(state => (state.id, state.region))
 }
+
+// Returns a table in which each group starts in one region.
+pub fn whole_table(edit rng: Rng) -> Table {
+  table = random_table(edit rng)
+  regions = Map.of(table.columns.values(), column => (table.paths[column.id][0], column.region))
+  table.changed(column => Column { ..column, region: regions[table.paths[column.id][0]] })
+}
+
+// Leaves out a quarter of the columns, or half, or three quarters.
+pub fn some_of(edit rng: Rng, table: Table) -> Table {
+  quarters = 1 + rng.below(3)
+  table.changed(column => if rng.below(4) < quarters { none } else { column })
+}
+
+// Gives the header new columns, either directly or by saving it and restoring a new one.
+pub fn describe(edit rng: Rng, edit header: Header, table: Table) {
+  if chance(edit rng, 2) { return header.set_columns(table.items) }
+  saved = header.preferences()
+  header = Header.new(table.items, 200, options)
+  header.restore(saved)
+}
+
+// Hides and shows much more often than random_step does.
+pub fn busy_step(edit rng: Rng, table: Table) -> Step {
+  match rng.below(6) {
+    0 => :hide(pick(edit rng, table.columns.keys() + table.groups))
+    1 => :show(pick(edit rng, table.columns.keys()))
+    else => random_step(edit rng, table)
+  }
+}
+
+pub fn split_groups(table: Table, states: [ColumnState]) -> List<Text> {
+  table.groups.filter(group => not table.is_whole(group, states))
+}

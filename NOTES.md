@@ -23,6 +23,7 @@ None.
 15. Moving or resizing never collapses or expands a group.
 16. Moving the freeze line never changes the order of my visible columns.
 17. Asking for the same line twice gives the same table as asking once.
+18. When columns only leave or are new, the visible columns that stay keep their order and their regions, except to keep an inseparable group together.
 
 ## Other rules
 **Describing**
@@ -90,8 +91,8 @@ None.
 - New limits win over preferences. A group that becomes inseparable is gathered at its first column.
 - When a limit is lifted, what it overruled applies again, whatever else the user changed meanwhile. But a move or a freeze saves the whole order as it's seen, with any gathered group as it is, and sorting saves the whole sort list.
 - A new column goes beside its described neighbor, preferring one in its own group. If there's a saved order, it parts no hidden column from its neighbor, unless its own group is between them.
-- A new column's place is added to a saved order. But while any column of that order is out of the table, its place stays open until the next move or freeze, or until hiding or showing depends on it.
-- A new column starts in its described region, with one exception. Take its innermost group that has old columns, hidden or not. If they're described in that region too, and the user has put them all in one other, it joins them, and is then saved as being there. It doesn't if it can't move, or is inseparable from a column that can't.
+- A new column keeps the place and the region that it started in, whichever others leave. If it came while a column of the saved order was out of the table, its place is open: it's worked out again when a column returns, unless it depends on one that has left. That lasts until all of those are back, until the next move or freeze, or until hiding or showing depends on it.
+- A new column starts in its described region, with one exception. Take its innermost group that has old columns, hidden or not. If they're described in that region too, and the user has put them all in one other, it joins them, and is then saved as being there. It doesn't if they were all frozen or unfrozen apart from the group, if it can't move, or if it's inseparable from a column that can't.
 - If preferences would hide every column, the first that's described as visible is shown. It's still saved as hidden, until the user shows another.
 - A restore or a new description keeps the focus on its column or group, if that's still visible. In a split group, it goes to the first piece.
 

@@ -17,12 +17,12 @@ import ./core/grid { Grid }
 import ./core/keyboard
 import ./core/preferences
 import ./core/refusal
-import ./core/rejoining
 import ./core/restoring
 import ./core/saving { Baseline }
 import ./core/slots
 import ./core/sorting { SortList }
 import ./core/targets { Spot }
+import ./core/turnover
 
 // What the caller describes.
 pub type Column = catalog.Column
@@ -134,10 +134,10 @@ fn arranged(
   claim result.described() == (old described).columns
 
   sort = restoring.restored_sort(described, saved)
-  columns = rejoining.rejoined_slots(described, edit saved)
+  columns = turnover.settled_slots(described, edit saved)
   collapsed = restoring.restored_collapsed(described, saved)
   view = Grid.new(described, columns, collapsed, width, options)
-  baseline = Baseline.new(view.catalog, saved, view.slots)
+  baseline = Baseline.new(saved, view.slots)
   Header { grid: view, sort, baseline }
 }
 

@@ -1,12 +1,12 @@
 import ../tests/describe { column, frozen, group, inseparable }
 import ./catalog { Item }
-import ./preferences { Preferences }
+import ./preferences { Membership, Preferences }
 import ./restoring { restored_slots }
 
 // Returns each row's spans, as in "G:2 c:1".
 fn rows_of(items: [Item], room: Pixels) -> List<Text> {
   catalog = Catalog.new(items)
-  layout = Layout.new(catalog, restored_slots(catalog, Preferences {}), Set(), room)
+  layout = Layout.new(catalog, restored_slots(catalog, Preferences {}, Membership {}), Set(), room)
   layout.rows.map(row => {
     row.map(span => "{catalog.nodes[span.node].id}:{span.end - span.first}").join(" ")
   })
@@ -14,7 +14,7 @@ fn rows_of(items: [Item], room: Pixels) -> List<Text> {
 
 fn frozen_widths(items: [Item], room: Pixels) -> (Int, Int) {
   catalog = Catalog.new(items)
-  layout = Layout.new(catalog, restored_slots(catalog, Preferences {}), Set(), room)
+  layout = Layout.new(catalog, restored_slots(catalog, Preferences {}, Membership {}), Set(), room)
   (layout.left_width(), layout.right_width())
 }
 

@@ -20,11 +20,13 @@ pub fn stayed_in(catalog: Catalog, membership: Membership) -> List<Bool> {
 }
 
 // Takes in a table's new groups and columns, before those are added to the saved order.
-pub fn note_table(catalog: Catalog, edit preferences: Preferences, slots: [Slot]) {
-  if preferences.membership is none and not catalog.nodes.any(node => node.is_group) { return }
-
+pub fn note_table(
+  catalog: Catalog,
+  preferences: Preferences,
+  edit membership: Membership,
+  slots: [Slot],
+) {
   (ranks, saved) = (ranks_of(catalog, preferences), by_column(catalog, preferences))
-  var membership = preferences.membership.take() else Membership {}
   stayed = stayed_in(catalog, membership)
   forget_regrouped(catalog, edit membership)
   membership.present = catalog.columns.map(column => column.id)
@@ -56,8 +58,6 @@ pub fn note_table(catalog: Catalog, edit preferences: Preferences, slots: [Slot]
       }
     }
   }
-
-  preferences.membership = membership
 }
 
 // A column that's described outside a group is no longer its member. One that was parted from it
@@ -201,6 +201,23 @@ fn body_of(pieces: [List<Slot>], is_unmoved: fn(Slot) -> Bool) -> Size? {
   most = try counts.max()
   at = try counts.find(most)
   if pieces[at].size > 1 and counts.count(count => count == most) == 1 { at } else { none }
+}
+
+// Whether all that the table has of a group's known columns were frozen or unfrozen apart from it.
+// They're in one region, and `is_with_them` says whether another column was left there too.
+pub fn has_only_strays(
+  catalog: Catalog,
+  membership: Membership,
+  group: Size,
+  is_with_them: fn(Str) -> Bool,
+) -> Bool {
+  node = catalog.nodes[group]
+  members = membership.groups.get(node.id) else return false
+  verdicts = catalog.columns[node.first..node.end].filter_map(column => members.get(column.id))
+  if verdicts.is_empty() or verdicts.has(true) { return false }
+
+  // A move can part all of a group's columns and leave them in one region.
+  members.size == 1 or members.any((id, _) => not is_with_them(id))
 }
 
 pub fn is_member(catalog: Catalog, members: Map<Text, Bool>, slot: Slot) -> Bool {

@@ -23,13 +23,18 @@ pub data ColumnPreference is Json {
   keeps_neighbor: Bool? = none,
 }
 
-// Which columns the user has left with their groups, so that one which returns can rejoin its own.
+// Which columns are in the table, and which the user has left with their groups, so that one which
+// returns can rejoin its own.
 pub data Membership is Json {
   // The columns that are in the table.
   present: List<Text> = [],
   // For each group, the columns that have been seen in it, whether or not they're in the table now.
   // A column is true if it's a member, and false if it has been parted from the group.
   groups: Map<Text, Map<Text, Bool>> = Map(),
+  // The columns whose places in the order are open, as turnover.stet explains.
+  open: Set<Text> = Set(),
+  // The columns that have come or returned to the table since the last move or freeze.
+  latecomers: Set<Text> = Set(),
 }
 
 pub data Preferences is Json {
@@ -37,7 +42,8 @@ pub data Preferences is Json {
   order: List<Text> = [],
   columns: List<ColumnPreference> = [],
   sort: List<SortKey> = [],
-  // This is none until there's both an order and a group, and in older preferences.
+  // This is none until there's an order, and a group or an absent column. Older preferences lack
+  // it.
   membership: Membership? = none,
   // Whether each group that the user has collapsed or expanded is collapsed, even if it can't be
   // for now. This is none until there's such a group.

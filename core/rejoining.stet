@@ -7,28 +7,34 @@ import ./catalog { Catalog, Node }
 import ./membership { is_left_behind, is_member, stayed_in }
 import ./ordering { in_order }
 import ./pieces { Piece, pieces_of }
-import ./preferences { ColumnPreference, Preferences, by_column, own_region, ranks_of }
+import ./preferences { ColumnPreference, Membership, Preferences, by_column, own_region, ranks_of }
 import ./restoring { restored_slots }
 import ./saving { Placement, relocate }
 import ./slots { Slot, columns_are_sound, groups_are_together }
 
-pub fn rejoined_slots(catalog: Catalog, edit preferences: Preferences) -> List<Slot> {
+pub fn rejoined_slots(
+  catalog: Catalog,
+  edit preferences: Preferences,
+  membership: Membership,
+) -> List<Slot> {
   claim columns_are_sound(catalog, result) and groups_are_together(catalog, result)
 
-  slots = restored_slots(catalog, preferences)
-  mended = rejoined(catalog, preferences, slots) else return slots
+  slots = restored_slots(catalog, preferences, membership)
+  mended = rejoined(catalog, preferences, membership, slots) else return slots
   preferences.order = mended.order
   preferences.columns = mended.columns
-  restored_slots(catalog, preferences)
+  restored_slots(catalog, preferences, membership)
 }
 
 // Returns a new order and new columns for the preferences, which gave these slots, or none if they
 // can stay as they are.
-fn rejoined(catalog: Catalog, preferences: Preferences, slots: [Slot]) -> Preferences? {
-  membership = try preferences.membership
+fn rejoined(
+  catalog: Catalog,
+  preferences: Preferences,
+  membership: Membership,
+  slots: [Slot],
+) -> Preferences? {
   var stayed = stayed_in(catalog, membership)
-  if preferences.order.is_empty() or not stayed.has(false) { return none }
-
   arranging = Preferences { order: preferences.order, columns: preferences.columns }
   var draft = Draft.new(catalog, arranging, slots)
   if draft.seen.is_whole() and draft.listed.is_whole() { return none }
@@ -38,7 +44,7 @@ fn rejoined(catalog: Catalog, preferences: Preferences, slots: [Slot]) -> Prefer
     if is_left_behind(catalog, membership, draft.held, slot) { stayed[slot.column] = false }
   }
 
-  homes = homes_of(catalog, draft, membership.groups, stayed)
+  homes = homes_of(catalog, draft, membership, stayed)
   levels = homes.sorted_by(home => home.group.depth).chunks_by(home => home.group.depth)
 
   // An outer group goes first, since it may decide where an inner one is. But mending an inner one
@@ -47,13 +53,17 @@ fn rejoined(catalog: Catalog, preferences: Preferences, slots: [Slot]) -> Prefer
     before = draft.revision
     for level in levels {
       joinings = level.filter_map(home => joining(catalog, draft, stayed, home))
-      draft.apply(catalog, placements_of(catalog, draft, joinings))
-      draft.apply(catalog, level.flat_map(home => making_way(catalog, draft, stayed, home)))
+      draft.apply(catalog, membership, placements_of(catalog, draft, joinings))
+      draft.apply(
+        catalog,
+        membership,
+        level.flat_map(home => making_way(catalog, draft, stayed, home)),
+      )
     }
 
     if draft.revision > before { continue }
     for level in levels {
-      draft.apply(catalog, level.flat_map(home => gathering(catalog, draft, home)))
+      draft.apply(catalog, membership, level.flat_map(home => gathering(catalog, draft, home)))
     }
 
     if draft.revision == before { break }
@@ -104,12 +114,12 @@ fn Draft.new(catalog: Catalog, take preferences: Preferences, take slots: List<S
   Draft { preferences, saved, ranks, held, seen, listed: Arrangement.new(catalog, listed) }
 }
 
-fn Draft.apply(edit self, catalog: Catalog, placements: [Placement]) {
+fn Draft.apply(edit self, catalog: Catalog, membership: Membership, placements: [Placement]) {
   if placements.is_empty() { return }
   var preferences = copy @preferences
   relocate(catalog, edit preferences, @seen.slots, placements)
   if preferences == @preferences { return }
-  slots = restored_slots(catalog, preferences)
+  slots = restored_slots(catalog, preferences, membership)
   self = Draft { ..Draft.new(catalog, preferences, slots), revision: @revision + 1 }
 }
 
@@ -130,25 +140,20 @@ data Home {
   stayers: List<Slot>,
 }
 
-fn homes_of(
-  catalog: Catalog,
-  draft: Draft,
-  groups: Map<Text, Map<Text, Bool>>,
-  stayed: [Bool],
-) -> List<Home> {
+fn homes_of(catalog: Catalog, draft: Draft, membership: Membership, stayed: [Bool]) -> List<Home> {
   // The others are taken as new, so that they move nothing.
   without = Preferences {
     order: draft.preferences.order.filter(id => not has_arrived(catalog, stayed, id)),
     columns: draft.preferences.columns.filter(saved => not has_arrived(catalog, stayed, saved.id)),
   }
 
-  stayers = restored_slots(catalog, without).filter(slot => stayed[slot.column])
+  stayers = restored_slots(catalog, without, membership).filter(slot => stayed[slot.column])
   listed = pieces_of(catalog, draft.listed.slots.filter(slot => stayed[slot.column]))
 
   var homes = List<Home>()
   for number, pieces in pieces_of(catalog, stayers) {
     group = catalog.nodes[number]
-    members = groups.get(group.id) else continue
+    members = membership.groups.get(group.id) else continue
     run = pieces.flat_map(piece => piece.of(stayers))
     if pieces.size <= 1
         and listed[number].size <= 1

@@ -4,8 +4,9 @@
 import ./catalog { Catalog, Region, nearest_width }
 import ./gathering { gathered }
 import ./hiding { closer_kin, hidden_kin, hosts_of, index_by_column }
+import ./membership { has_only_strays }
 import ./ordering { in_order }
-import ./preferences { ColumnPreference, Preferences, by_column, ranks_of }
+import ./preferences { ColumnPreference, Membership, Preferences, by_column, ranks_of }
 import ./slots {
   Slot, columns_are_sound, groups_are_together, is_within_limits, reordered, stays_sound, widths_of,
 }
@@ -29,11 +30,15 @@ pub fn restored_collapsed(catalog: Catalog, preferences: Preferences) -> Set<Siz
   collapsed
 }
 
-pub fn restored_slots(catalog: Catalog, preferences: Preferences) -> List<Slot> {
+pub fn restored_slots(
+  catalog: Catalog,
+  preferences: Preferences,
+  membership: Membership,
+) -> List<Slot> {
   claim columns_are_sound(catalog, result) and groups_are_together(catalog, result)
 
   saved = by_column(catalog, preferences)
-  ordered = ordered_slots(catalog, preferences, saved)
+  ordered = ordered_slots(catalog, preferences, membership, saved)
   var slots = gathered(catalog, ordered)
   proof stays_sound(catalog, ordered, slots)
 
@@ -66,6 +71,7 @@ pub fn restored_slots(catalog: Catalog, preferences: Preferences) -> List<Slot> 
 pub fn ordered_slots(
   catalog: Catalog,
   preferences: Preferences,
+  membership: Membership,
   saved: [ColumnPreference],
 ) -> List<Slot> {
   claim columns_are_sound(catalog, result)
@@ -86,6 +92,8 @@ pub fn ordered_slots(
   if not preferences.order.is_empty() {
     join_groups(
       catalog,
+      preferences,
+      membership,
       edit slots,
       column => ranks[column] is none and saved[column].region is none,
     )
@@ -163,10 +171,17 @@ fn settle_regions(
 type Shift = no_old_columns | all(from: Region, to: Region) | mixed
 
 // Puts each new column in the region that the user took its innermost group with old columns to, if
-// they started in the same one. The slots are in described order.
-fn join_groups(catalog: Catalog, edit slots: List<Slot>, is_new: fn(Size) -> Bool) {
+// they started in the same one and weren't frozen apart from it. The slots are in described order.
+fn join_groups(
+  catalog: Catalog,
+  preferences: Preferences,
+  membership: Membership,
+  edit slots: List<Slot>,
+  is_new: fn(Size) -> Bool,
+) {
   claim widths_of(slots) == widths_of(old slots)
 
+  if not slots.any(slot => is_new(slot.column)) { return }
   if slots.all(slot => slot.region == catalog.columns[slot.column].region) { return }
 
   var shifts = List.filled(catalog.nodes.size, Shift.no_old_columns)
@@ -180,6 +195,20 @@ fn join_groups(catalog: Catalog, edit slots: List<Slot>, is_new: fn(Size) -> Boo
       } else {
         :mixed
       }
+    }
+  }
+
+  chosen = Map.of(preferences.columns, saved => (saved.id, saved))
+  for number, edit shift in shifts {
+    if shift is :all(from, to)
+        and from != to
+        and has_only_strays(
+          catalog,
+          membership,
+          number,
+          id => (chosen.get(id)?.region else from) == to,
+        ) {
+      shift = :mixed
     }
   }
 

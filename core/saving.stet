@@ -3,8 +3,8 @@
 import ./catalog { Catalog, Region }
 import ./hiding { closer_kin, hidden_kin }
 import ./membership { Moved, note_move, note_table }
-import ./preferences { ColumnPreference, Preferences, by_column, ranks_of }
-import ./restoring { ordered_slots, restored_slots }
+import ./preferences { ColumnPreference, Membership, Preferences, by_column, ranks_of }
+import ./restoring { ordered_slots }
 import ./slots { Slot }
 import ./sorting { SortKey }
 import ./ties { kinship }
@@ -14,13 +14,8 @@ import ./ties { kinship }
 pub type Baseline { pub readonly preferences: Preferences, slots: List<Slot> }
 
 // The slots are those that the saved preferences gave.
-pub fn Baseline.new(catalog: Catalog, take saved: Preferences, slots: [Slot]) -> Baseline {
-  if not saved.order.is_empty() { note_table(catalog, edit saved, slots) }
-  membership = saved.membership.take()
-  restored = Baseline { preferences: saved, slots: copy slots }
-  var now = with_new_columns(catalog, restored, restored.preferences, slots)
-  now.membership = membership
-  Baseline { ..restored, preferences: now }
+pub fn Baseline.new(take saved: Preferences, slots: [Slot]) -> Baseline {
+  Baseline { preferences: saved, slots: copy slots }
 }
 
 pub fn Baseline.note_sort(edit self, keys: [SortKey]) { @preferences.sort = copy keys }
@@ -33,33 +28,38 @@ pub fn Baseline.note_collapsed(edit self, group: Str, is_collapsed: Bool) {
 
 pub fn Baseline.note_columns(edit self, catalog: Catalog, slots: [Slot]) {
   if slots == @slots { return }
-
-  // This is as large as the table, and after_change would copy it for nothing.
-  membership = @preferences.membership.take()
-  @preferences = after_change(catalog, self, slots)
-  @preferences.membership = membership
+  change = change_between(@slots, slots)
+  saved = updated(catalog, self, slots, change)
+  store_columns(catalog, edit @preferences, saved, slots)
   @slots = copy slots
+
+  // After a move, an absent column's old place might be far from its group, so it's forgotten.
+  if change == :places {
+    @preferences.order = slots.map(slot => catalog.columns[slot.column].id)
+  }
+
+  edit membership = @preferences.membership else return
+  if change == :places {
+    membership.open.clear()
+    membership.latecomers.clear()
+  } else if change == :visibility and is_tied_to_open(catalog, slots, membership.open) {
+    close_places(catalog, edit membership)
+  }
 }
 
 pub fn Baseline.note_move(edit self, catalog: Catalog, slots: [Slot], moved: Moved) {
   if slots == @slots { return }
-  if @preferences.order.is_empty() { note_table(catalog, edit @preferences, @slots) }
+  if @preferences.order.is_empty() and catalog.nodes.any(node => node.is_group) {
+    var membership = @preferences.membership.take() else Membership {}
+    note_table(catalog, @preferences, edit membership, @slots)
+    @preferences.membership = membership
+  }
+
   if edit @preferences.membership is some(membership) {
     note_move(catalog, edit membership, @slots, slots, moved)
   }
 
   @note_columns(catalog, slots)
-}
-
-fn after_change(catalog: Catalog, baseline: Baseline, slots: [Slot]) -> Preferences {
-  var now = copy baseline.preferences
-  change = change_between(baseline.slots, slots)
-  store_columns(catalog, edit now, updated(catalog, baseline, slots, change), slots)
-  if change != :places { return with_new_columns(catalog, baseline, now, slots) }
-
-  // After a move, an absent column's old place might be far from its group, so it's forgotten.
-  now.order = slots.map(slot => catalog.columns[slot.column].id)
-  now
 }
 
 // Replaces the preferences of the catalog's columns, and leaves those of absent ones.
@@ -124,7 +124,9 @@ fn change_between(before: [Slot], after: [Slot]) -> Change {
   :widths
 }
 
-fn places(slots: [Slot]) -> List<(Size, Region)> { slots.map(slot => (slot.column, slot.region)) }
+pub fn places(slots: [Slot]) -> List<(Size, Region)> {
+  slots.map(slot => (slot.column, slot.region))
+}
 
 // Returns a preference for each of the catalog's columns.
 fn updated(
@@ -192,45 +194,70 @@ fn absent_neighbor(catalog: Catalog, preference: ColumnPreference) -> Text? {
   if catalog.find_column(id) is none { id } else { none }
 }
 
-// Saves where the columns that the saved order lacks have been put, so that they stay there if the
-// ones that they joined leave the table.
-fn with_new_columns(
+// Saves a table's groups, and where the columns that the saved order lacks have been put, so that
+// they stay there if the ones that they joined leave the table.
+pub fn save_table(
   catalog: Catalog,
-  baseline: Baseline,
-  take now: Preferences,
+  edit preferences: Preferences,
+  edit membership: Membership,
   slots: [Slot],
-) -> Preferences {
-  if now.order.is_empty() { return now }
-  ranks = ranks_of(catalog, now)
+) {
+  ranks = ranks_of(catalog, preferences)
   added = slots.filter(slot => ranks[slot.column] is none)
-  if added.is_empty() { return now }
+  order = if added.is_empty() { none } else { some(full_order(catalog, preferences, membership)) }
+  note_table(catalog, preferences, edit membership, slots)
+  if order is some(ids) {
+    preferences.order = ids
+    var saved = by_column(catalog, preferences)
+    share_regions(catalog, edit saved, slots, ranks)
+    note_regions(catalog, edit saved, added)
+    store_columns(catalog, edit preferences, saved, slots)
+  }
 
-  var saved = by_column(catalog, now)
-  note_regions(catalog, edit saved, added)
-  store_columns(catalog, edit now, saved, slots)
-
-  // An absent column may return to a group that a new one would then cut. So while there are any,
-  // the new ones' places are left open, unless the user's hiding or showing depends on them.
-  has_absent = now.order.size + added.size > slots.size
-  is_needed = has_absent
-    and change_between(baseline.slots, slots) == :visibility
-    and (is_tied_to_new(slots, ranks) or places(restored_slots(catalog, now)) != places(slots))
-  if is_needed or not has_absent { now.order = full_order(catalog, baseline.preferences) }
-  now
+  has_absent = preferences.order.size > slots.size
+    and preferences.order.any(id => catalog.find_column(id) is none and not membership.open.has(id))
+  if not has_absent { return close_places(catalog, edit membership) }
+  for slot in added { membership.open.add(catalog.columns[slot.column].id) }
 }
 
-// Whether a new column is hidden beside a neighbor, or is the neighbor of one that is.
-fn is_tied_to_new(slots: [Slot], ranks: [Size?]) -> Bool {
-  slots.any(
-    slot => slot.neighbor is some(other) and (ranks[slot.column] is none or ranks[other] is none)
-  )
+// Any column of an inseparable group may come to decide its region. So a new one takes the region
+// that the user chose for the group, even while a lock overrules that or a default gives the same.
+fn share_regions(
+  catalog: Catalog,
+  edit saved: List<ColumnPreference>,
+  slots: [Slot],
+  ranks: [Size?],
+) {
+  for block in slots.chunks_by(slot => catalog.block(slot.column, none)) {
+    first = block.first_where(slot => ranks[slot.column] is not none) else continue
+    region = saved[first.column].region else continue
+    for slot in block {
+      if ranks[slot.column] is none and saved[slot.column].region is none {
+        saved[slot.column].region = region
+      }
+    }
+  }
+}
+
+// Makes the open places of the catalog's columns as firm as those that the user chose.
+fn close_places(catalog: Catalog, edit membership: Membership) {
+  membership.open.retain(id => catalog.find_column(id) is none)
+}
+
+// Whether a column with an open place is hidden beside a neighbor, or is the neighbor of one that
+// is.
+fn is_tied_to_open(catalog: Catalog, slots: [Slot], open: Set<Text>) -> Bool {
+  slots.any(slot => {
+    slot.neighbor is some(other)
+      and [slot.column, other].any(each => open.has(catalog.columns[each].id))
+  })
 }
 
 // Returns the saved order, with each new column where these preferences put it. The others are left
 // as they are, even if they're absent or today's limits have displaced them.
-fn full_order(catalog: Catalog, preferences: Preferences) -> List<Text> {
+fn full_order(catalog: Catalog, preferences: Preferences, membership: Membership) -> List<Text> {
   ranks = ranks_of(catalog, preferences)
-  ordered = ordered_slots(catalog, preferences, by_column(catalog, preferences))
+  ordered = ordered_slots(catalog, preferences, membership, by_column(catalog, preferences))
   var gaps = List.filled(preferences.order.size + 1, List<Text>())
   for region in ordered.chunks_by(slot => slot.region) {
     var end = 0

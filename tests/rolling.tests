@@ -1,9 +1,10 @@
 // A report gains and loses months, and at times some of its columns are locked.
 
 import json
+import random
 import tableheader { Header, Preferences }
 import ./describe { items_of, order }
-import ./world { Step, take_step }
+import ./world { Step, chance, take_step }
 
 // Each test runs twice: once by set_columns, and once by restoring into a new header.
 data Report { header: Header, restores: Bool }
@@ -51,4 +52,59 @@ test "a move outlasts the months that it was made among" {
   report.choose(:move("Notes", false, "Sales"))
   expect report.describe(["Store Sales(Feb Mar) Notes"]) == "| Store Notes Feb Mar |"
   expect report.describe(["Store Sales(Mar Apr) Notes"]) == "| Store Notes Mar Apr |"
+}
+
+// Returns a report in which Notes was put before months that have all left since.
+fn rolled_on() -> Report {
+  var report = Report.new("Store Sales(Jan Feb) Notes")
+  report.choose(:move("Notes", false, "Sales"))
+  report.describe(["Sales(Feb Mar) Notes", "Sales(Mar Apr) Notes"])
+  report
+}
+
+test "that move also outlasts columns that return" {
+  var report = rolled_on()
+  expect report.describe(["Store Sales(Mar Apr) Notes"]) == "| Store Notes Mar Apr |"
+  report.describe(["Store City Notes", "Store Zip Notes"])
+  expect report.describe(["Store Sales(Mar Apr) Notes"]) == "| Store Notes Mar Apr |"
+}
+
+test "a month that was skipped returns to its place among those that came meanwhile" {
+  var report = rolled_on()
+  report.describe(["Sales(Mar May) Notes"])
+  expect report.describe(["Sales(Mar Apr May) Notes"]) == "| Notes Mar Apr May |"
+}
+
+test "a month that started out scrolling isn't frozen when the reason leaves" {
+  var report = Report.new("Store Sales(Jan Feb Total)")
+  report.choose(:freeze("Sales", :left))
+  report.choose(:freeze("Total", :right))
+  expect report.describe(["Sales(Jan Feb Mar Total)"]) == "Jan Feb | Mar | Total"
+  expect report.describe(["Sales(Jan Feb Mar)"]) == "Jan Feb | Mar |"
+  expect report.describe(["Store Sales(Jan Feb Mar)"]) == "Jan Feb | Store Mar |"
+}
+
+test "an inseparable group stays frozen by a column that joined it during a lock" {
+  var report = Report.new("Store Q1=(Jan Feb)")
+  report.choose(:freeze("Q1", :left))
+  expect report.describe(["Store Q1=(Jan! Feb Mar)", "Store Q1=(Feb Mar)"]) == "Feb Mar | Store |"
+  expect report.describe(["Store Q1=(Mar)"]) == "Mar | Store |"
+}
+
+test "a new month joins a frozen group that was only split by a move" {
+  var report = Report.new("Store Sales(Jan Feb) Notes")
+  report.choose(:freeze("Sales", :left))
+  report.choose(:move("Store", true, "Jan"))
+  expect report.describe(["Store Sales(Feb Mar) Notes"]) == "Store Feb Mar | Notes |"
+}
+
+test "a group's columns are in described order, in whatever order they came and went" (seed: u64) {
+  var rng = random.new(seed)
+  var header = Header.new(items_of("Store Sales(c d) Notes"), 2000)
+  header.move("Notes", :before("Sales"))
+  for _ in 0..20 {
+    months = "a b c d e f g h".words().filter(_ => chance(edit rng, 2)).join(" ")
+    header.set_columns(items_of("Store Sales({months}) Notes"))
+    expect order(header).contains(months)
+  }
 }

@@ -235,8 +235,13 @@ pub fn reload(edit header: Header) {
 
 // Returns a new header in which each column takes its saved place and region, whatever that splits.
 pub fn as_saved(header: Header, table: Table) -> Header {
+  var saved = header.preferences()
+  if edit saved.membership is some(membership) {
+    for _, edit verdicts in membership.groups { verdicts.retain((_, is_member) => not is_member) }
+  }
+
   var plain = Header.new(table.items, 60, options)
-  plain.restore(Preferences { ..header.preferences(), membership: none })
+  plain.restore(saved)
   plain
 }
 

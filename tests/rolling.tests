@@ -108,3 +108,13 @@ test "a group's columns are in described order, in whatever order they came and 
     expect order(header).contains(months)
   }
 }
+
+test "columns that leave and come straight back are as they were" {
+  var report = Report.new("Store Q1(Jan Feb Mar Total) Notes")
+  report.choose(:freeze("Store", :left))
+  report.describe(["Store Q1(Jan Feb Mar) Notes"])
+  report.choose(:move("Mar", true, "Notes"))
+  all = "Store Q1(Jan Feb Mar Total) Notes"
+  expect report.describe([all]) == "Store | Jan Feb Notes Mar Total |"
+  expect report.describe(["Store Q1(Jan Feb Total)", all]) == "Store | Jan Feb Notes Mar Total |"
+}

@@ -83,3 +83,29 @@ test "a new column never follows one that was frozen or unfrozen apart from its 
     }
   }
 }
+
+test "if columns leave and come straight back, the table's columns are as they were" (seed: u64) {
+  var rng = random.new(seed)
+  var session = Session.new(random_table(edit rng))
+  for _ in 0..30 {
+    session.describe(edit rng, some_of(edit rng, session.all))
+    session.play(edit rng)
+
+    // Either new ones take their place for that while, or they leave in two goes.
+    var away = copy session
+    if chance(edit rng, 2) {
+      away.describe(edit rng, away.rolled(edit rng))
+    } else {
+      for _ in 0..2 {
+        away.describe(edit rng, away.table.changed(each => if chance(edit rng, 4) {
+          none
+        } else {
+          each
+        }))
+      }
+    }
+
+    away.describe(edit rng, session.table)
+    expect away.header.columns() == session.header.columns()
+  }
+}

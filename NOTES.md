@@ -24,6 +24,7 @@ None.
 16. Moving the freeze line never changes the order of my visible columns.
 17. Asking for the same line twice gives the same table as asking once.
 18. When columns only leave or are new, the visible columns that stay keep their order and their regions, except to keep an inseparable group together.
+19. If columns leave and come straight back, my table's columns are as they were.
 
 ## Other rules
 **Describing**

@@ -11,12 +11,17 @@ import ./slots { Slot, index_of }
 
 // Returns whether each of the catalog's columns was in the last table too.
 pub fn stayed_in(catalog: Catalog, membership: Membership) -> List<Bool> {
-  var stayed = List.filled(catalog.columns.size, false)
-  for id in membership.present {
-    if catalog.find_column(id) is some(column) { stayed[column] = true }
+  listed_in(catalog, membership.present)
+}
+
+// Returns whether each of the catalog's columns is among these.
+pub fn listed_in(catalog: Catalog, ids: [Text]) -> List<Bool> {
+  var listed = List.filled(catalog.columns.size, false)
+  for id in ids {
+    if catalog.find_column(id) is some(column) { listed[column] = true }
   }
 
-  stayed
+  listed
 }
 
 // Takes in a table's new groups and columns, before those are added to the saved order.
@@ -57,6 +62,24 @@ pub fn note_table(
         }
       }
     }
+
+    part_stragglers(catalog, edit members, pieces.map(piece => piece.of(slots)), stayed)
+  }
+}
+
+// A member that arrives in a parted piece of a split group is parted too. Otherwise the group would
+// count as one that was never split, as soon as the rest of that piece left.
+fn part_stragglers(
+  catalog: Catalog,
+  edit members: Map<Text, Bool>,
+  runs: [[Slot]],
+  stayed: [Bool],
+) {
+  if runs.count(run => run.any(slot => is_member(catalog, members, slot))) <= 1 { return }
+  for run in runs {
+    stayers = run.filter(slot => stayed[slot.column])
+    if stayers.is_empty() or stayers.any(slot => is_member(catalog, members, slot)) { continue }
+    for slot in run { members[catalog.columns[slot.column].id] = false }
   }
 }
 

@@ -28,6 +28,8 @@ pub data ColumnPreference is Json {
 pub data Membership is Json {
   // The columns that are in the table.
   present: List<Text> = [],
+  // Those that were in it before some left, for as long as they can simply come back.
+  earlier: List<Text> = [],
   // For each group, the columns that have been seen in it, whether or not they're in the table now.
   // A column is true if it's a member, and false if it has been parted from the group.
   groups: Map<Text, Map<Text, Bool>> = Map(),

@@ -40,6 +40,7 @@ pub fn Baseline.note_columns(edit self, catalog: Catalog, slots: [Slot]) {
 
   edit membership = @preferences.membership else return
   if change == :places {
+    membership.earlier.clear()
     membership.open.clear()
     membership.latecomers.clear()
   } else if change == :visibility and is_tied_to_open(catalog, slots, membership.open) {

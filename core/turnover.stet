@@ -5,7 +5,7 @@
 // is worked out again when columns return.
 
 import ./catalog { Catalog, Region }
-import ./membership { stayed_in }
+import ./membership { listed_in, stayed_in }
 import ./preferences { Membership, Preferences, by_column, ranks_of }
 import ./rejoining { rejoined_slots }
 import ./restoring { restored_slots }
@@ -20,7 +20,8 @@ pub fn settled_slots(catalog: Catalog, edit preferences: Preferences) -> List<Sl
   had_membership = preferences.membership is not none
   var membership = preferences.membership.take() else Membership { present: preferences.order }
   presence = presence_of(catalog, preferences, membership)
-  slots = if presence.has(:returned) {
+  is_mixing = note_departures(catalog, edit membership, presence)
+  slots = if is_mixing {
     reopen_places(catalog, edit preferences, membership, presence)
     rejoined_slots(catalog, edit preferences, membership)
   } else {
@@ -59,6 +60,26 @@ fn presence_of(
 
     if is_known { :returned } else { :new }
   })
+}
+
+// Remembers the table that columns have left. Returns true if any has returned among others that it
+// may not have been seen with, since only then may a place have to change.
+fn note_departures(catalog: Catalog, edit membership: Membership, presence: [Presence]) -> Bool {
+  is_within_earlier = not listed_in(catalog, membership.earlier).has(false)
+  if presence.has(:returned) and not is_within_earlier {
+    membership.earlier.clear()
+    return true
+  }
+
+  earlier = Set.of(membership.earlier.map(id => id[..]))
+  has_left = presence.count(each => each == :stayed) < membership.present.size
+  if has_left and not membership.present.all(id => earlier.has(id)) {
+    membership.earlier = membership.present
+  } else if is_within_earlier and earlier.size == presence.size {
+    membership.earlier.clear()
+  }
+
+  false
 }
 
 // Takes the open places out of the order, so that those columns are placed as new ones. It leaves

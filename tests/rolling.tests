@@ -117,4 +117,8 @@ test "columns that leave and come straight back are as they were" {
   all = "Store Q1(Jan Feb Mar Total) Notes"
   expect report.describe([all]) == "Store | Jan Feb Notes Mar Total |"
   expect report.describe(["Store Q1(Jan Feb Total)", all]) == "Store | Jan Feb Notes Mar Total |"
+
+  // The user's split also stays if another column has come meanwhile.
+  expect report.describe(["Store Q1(Jan Feb Total) City>", "{all} City>"])
+    == "Store | Jan Feb Notes Mar Total | City"
 }

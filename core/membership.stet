@@ -226,17 +226,15 @@ fn body_of(pieces: [List<Slot>], is_unmoved: fn(Slot) -> Bool) -> Size? {
   if pieces[at].size > 1 and counts.count(count => count == most) == 1 { at } else { none }
 }
 
-// Whether all that the table has of a group's known columns were frozen or unfrozen apart from it.
-// They're in one region, and `is_with_them` says whether another column was left there too.
+// Whether a group's old columns, which are in one region, were all frozen or unfrozen apart from
+// it. `is_with_them` says whether any column that has been in the group was left in that region.
 pub fn has_only_strays(
   catalog: Catalog,
-  membership: Membership,
-  group: Size,
+  members: Map<Text, Bool>,
+  older: [Slot],
   is_with_them: fn(Str) -> Bool,
 ) -> Bool {
-  node = catalog.nodes[group]
-  members = membership.groups.get(node.id) else return false
-  verdicts = catalog.columns[node.first..node.end].filter_map(column => members.get(column.id))
+  verdicts = older.filter_map(slot => members.get(catalog.columns[slot.column].id))
   if verdicts.is_empty() or verdicts.has(true) { return false }
 
   // A move can part all of a group's columns and leave them in one region.

@@ -200,14 +200,11 @@ fn join_groups(
 
   chosen = Map.of(preferences.columns, saved => (saved.id, saved))
   for number, edit shift in shifts {
-    if shift is :all(from, to)
-        and from != to
-        and has_only_strays(
-          catalog,
-          membership,
-          number,
-          id => (chosen.get(id)?.region else from) == to,
-        ) {
+    :all(from, to) = shift else continue
+    group = catalog.nodes[number]
+    members = membership.groups.get(group.id) else continue
+    older = slots[group.first..group.end].filter(slot => not is_new(slot.column))
+    if has_only_strays(catalog, members, older, id => (chosen.get(id)?.region else from) == to) {
       shift = :mixed
     }
   }

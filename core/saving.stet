@@ -205,7 +205,14 @@ pub fn save_table(
 ) {
   ranks = ranks_of(catalog, preferences)
   added = slots.filter(slot => ranks[slot.column] is none)
-  order = if added.is_empty() { none } else { some(full_order(catalog, preferences, membership)) }
+  has_absent = preferences.order.size + added.size > slots.size
+    and preferences.order.any(id => catalog.find_column(id) is none and not membership.open.has(id))
+  order = if added.is_empty() {
+    none
+  } else {
+    some(full_order(catalog, preferences, membership, has_absent))
+  }
+
   note_table(catalog, preferences, edit membership, slots)
   if order is some(ids) {
     preferences.order = ids
@@ -215,8 +222,6 @@ pub fn save_table(
     store_columns(catalog, edit preferences, saved, slots)
   }
 
-  has_absent = preferences.order.size > slots.size
-    and preferences.order.any(id => catalog.find_column(id) is none and not membership.open.has(id))
   if not has_absent { return close_places(catalog, edit membership) }
   for slot in added { membership.open.add(catalog.columns[slot.column].id) }
 }
@@ -256,11 +261,25 @@ fn is_tied_to_open(catalog: Catalog, slots: [Slot], open: Set<Text>) -> Bool {
 
 // Returns the saved order, with each new column where these preferences put it. The others are left
 // as they are, even if they're absent or today's limits have displaced them.
-fn full_order(catalog: Catalog, preferences: Preferences, membership: Membership) -> List<Text> {
+fn full_order(
+  catalog: Catalog,
+  preferences: Preferences,
+  membership: Membership,
+  is_open: Bool,
+) -> List<Text> {
   ranks = ranks_of(catalog, preferences)
   ordered = ordered_slots(catalog, preferences, membership, by_column(catalog, preferences))
-  var gaps = List.filled(preferences.order.size + 1, List<Text>())
+  last_gap = preferences.order.size
+  var gaps = List.filled(last_gap + 1, List<Text>())
+  var start = 0
   for region in ordered.chunks_by(slot => slot.region) {
+    (least, most) = if is_open {
+      gaps_for(ordered, start, start + region.size, ranks, last_gap)
+    } else {
+      (0, Int(last_gap))
+    }
+
+    start += region.size
     var end = 0
     for run in region.chunks_by(slot => ranks[slot.column] is none) {
       first = end
@@ -273,8 +292,8 @@ fn full_order(catalog: Catalog, preferences: Preferences, membership: Membership
       })
 
       seam = cuts.find_min_by(count => count) else panic("a run has a gap at each end")
-      after = rank_at(region, first - 1, ranks).map(rank => rank + 1) else 0
-      before = rank_at(region, end, ranks) else preferences.order.size
+      after = rank_at(region, first - 1, ranks).map(rank => rank + 1) else least
+      before = rank_at(region, end, ranks) else most
       for i, slot in run {
         gaps[if i < seam { after } else { before }].push(catalog.columns[slot.column].id)
       }
@@ -283,6 +302,24 @@ fn full_order(catalog: Catalog, preferences: Preferences, membership: Membership
 
   for rank, id in preferences.order { gaps[rank].push(id) }
   gaps.flat_map(ids => ids)
+}
+
+// Returns the first and last gaps of the saved order that belong to the region at first..end. A
+// lock may bring two regions' columns together, so an open place keeps to its own side of the
+// others.
+fn gaps_for(slots: [Slot], first: Size, end: Size, ranks: [Size?], last_gap: Size) -> (Int, Int) {
+  own = slots[first..end].filter_map(slot => ranks[slot.column])
+  least = slots[..first]
+      .filter_map(slot => ranks[slot.column])
+      .filter(rank => rank < (own.first() else last_gap))
+      .max()
+    else -1
+  most = slots[end..]
+      .filter_map(slot => ranks[slot.column])
+      .filter(rank => rank > (own.last() else least))
+      .min()
+    else last_gap
+  (least + 1, most)
 }
 
 fn rank_at(slots: [Slot], at: Int, ranks: [Size?]) -> Size? { ranks[(try slots.get(at)).column] }

@@ -91,6 +91,20 @@ test "an inseparable group stays frozen by a column that joined it during a lock
   expect report.describe(["Store Q1=(Mar)"]) == "Mar | Store |"
 }
 
+test "a new column doesn't follow one that was frozen apart when that returns" {
+  var report = Report.new("Store Sales(Jan Total)")
+  report.choose(:freeze("Total", :right))
+  expect report.describe(["Store Sales(Jan Feb)", "Store Sales(Feb Total)"])
+    == "| Store Feb | Total"
+}
+
+test "new months stay before a column that a lock unfreezes from the right" {
+  var report = Report.new("Store Sales(Jan Feb Total)")
+  report.choose(:freeze("Total", :right))
+  report.describe(["Store Sales(Mar Apr Total)"])
+  expect report.describe(["Store Sales(Mar Apr Total!)"]) == "| Store Mar Apr Total |"
+}
+
 test "a new month joins a frozen group that was only split by a move" {
   var report = Report.new("Store Sales(Jan Feb) Notes")
   report.choose(:freeze("Sales", :left))

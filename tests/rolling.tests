@@ -136,3 +136,53 @@ test "columns that leave and come straight back are as they were" {
   expect report.describe(["Store Q1(Jan Feb Total) City>", "{all} City>"])
     == "Store | Jan Feb Notes Mar Total | City"
 }
+
+test "a month that's added during a lock or another default joins its frozen group afterward" {
+  (meanwhile, seen) = each(
+    ("Store! Q1(Jan! Feb! Mar!) Notes!", "| Jan Feb Mar Store Notes |"),
+    ("Store Q1(Jan Feb Mar!) Notes", "Jan Feb | Store Mar Notes |"),
+    ("Store Q1(Jan! Feb! Mar) Notes", "| Jan Feb Mar Store Notes |"),
+    ("Store Q1(Jan< Feb< Mar<) Notes", "Jan Feb Mar | Store Notes |"),
+  )
+
+  var report = Report.new("Store Q1(Jan Feb) Notes")
+  report.choose(:freeze("Q1", :left))
+  expect report.describe([meanwhile]) == seen
+  expect report.describe(["Store Q1(Jan Feb Mar) Notes"]) == "Jan Feb Mar | Store Notes |"
+}
+
+test "so does one that returns while the rest are locked" {
+  var report = Report.new("Store Q1(Jan Feb Mar) Notes")
+  report.choose(:freeze("Q1", :left))
+  report.describe(["Store Q1(Jan Feb) Notes"])
+  expect report.describe(["Store Q1(Jan! Feb! Mar) Notes"]) == "| Jan Feb Mar Store Notes |"
+  expect report.describe(["Store Q1(Jan Feb Mar) Notes"]) == "Jan Feb Mar | Store Notes |"
+}
+
+test "a freeze that's taken back during a lock stays so, and any other applies again" {
+  (step, expected) = each(
+    (Step.freeze("Q1", :scrolling), "| Jan Feb Mar Notes |"),
+    (Step.freeze("Notes", :right), "Jan Feb Mar |  | Notes"),
+  )
+
+  var report = Report.new("Q1(Jan Feb Mar) Notes")
+  report.choose(:freeze("Q1", :left))
+  expect report.describe(["Q1(Jan Feb Mar!) Notes"]) == "Jan Feb | Mar Notes |"
+  report.choose(step)
+  expect report.describe(["Q1(Jan Feb Mar) Notes"]) == expected
+}
+
+test "a freeze line that's pulled back during a lock stays there" {
+  var report = Report.new("Store Q1(Jan Feb Mar) Notes")
+  report.choose(:freeze_up_to("Q1", :left))
+  report.describe(["Store Q1(Jan Feb Mar!) Notes"])
+  report.choose(:freeze_up_to("Store", :left))
+  expect report.describe(["Store Q1(Jan Feb Mar) Notes"]) == "Store | Jan Feb Mar Notes |"
+}
+
+test "a column that's frozen by itself is frozen again after a lock" {
+  var report = Report.new("Store Q1(Jan Feb Mar) Notes")
+  report.choose(:freeze("Mar", :left))
+  report.describe(["Store Q1(Jan Feb Mar!) Notes"])
+  expect report.describe(["Store Q1(Jan Feb Mar) Notes"]) == "Mar | Store Jan Feb Notes |"
+}

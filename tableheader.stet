@@ -334,8 +334,12 @@ pub fn Header.freeze(edit self, id: Str, region: Region) fails Refusal {
   claim if (old self).is_idle() { @grid.keeps_room(old @grid) }
 
   @gesture.cancel(edit @grid)
-  _ = @grid.freeze(@grid.visible_node(id), region)
-  @note_move(id)
+  node = @grid.visible_node(id)
+  if @grid.freeze(node, region) { return @note_move(id) }
+
+  // It may only be there already because of a lock.
+  whole = @grid.catalog.outermost_block(@grid.collapsed_over(node))
+  @baseline.note_locked(@grid.catalog, @grid.slots, :node(whole))
 }
 
 // Moves one side's freeze line to just past a column or a group, so that the side has everything up
@@ -349,7 +353,7 @@ pub fn Header.freeze_up_to(edit self, id: Str, side: Side) fails Refusal {
 
   @gesture.cancel(edit @grid)
   _ = @grid.freeze_up_to(@grid.visible_node(id), side)
-  @baseline.note_move(@grid.catalog, @grid.slots, :freeze_line)
+  @baseline.note_move(@grid.catalog, @grid.slots, :freeze_line(side))
 }
 
 // Hides a column, or all of a group's columns.

@@ -7,7 +7,7 @@ import ./catalog { Catalog, Node }
 import ./hiding { hosts_of }
 import ./pieces { Piece, pieces_of }
 import ./preferences { ColumnPreference, Membership, Preferences, by_column, own_region, ranks_of }
-import ./slots { Slot, index_of }
+import ./slots { Side, Slot, index_of }
 
 // Returns whether each of the catalog's columns was in the last table too.
 pub fn stayed_in(catalog: Catalog, membership: Membership) -> List<Bool> {
@@ -115,7 +115,7 @@ fn is_saved_whole(
 }
 
 // What the user has moved or frozen.
-pub type Moved = node(Node) | freeze_line
+pub type Moved = node(Node) | freeze_line(Side)
 
 // Takes in a move or a freeze.
 pub fn note_move(
@@ -151,7 +151,7 @@ pub fn note_move(
       kept = runs.map(run => run.filter(slot => is_member(catalog, members, slot)))
 
       // A line that passes over all of a split group doesn't change which piece is the group.
-      is_passed = moved is :freeze_line
+      is_passed = moved is :freeze_line(_)
         and runs.all(run => run.all(slot => slot.is_hidden or carried.has(slot.column)))
       body_of(kept, slot => is_moved or is_passed or not carried.has(slot.column))
     }

@@ -110,7 +110,7 @@ proof fn none_crosses(slots: [Slot], side: Side, is_left: Bool) {
 }
 
 // Returns a column's new region, given whether it's between a side and that side's new line.
-table region_by_line(side: Side, is_within: Bool, region: Region) -> Region {
+pub table region_by_line(side: Side, is_within: Bool, region: Region) -> Region {
   :left  | true  | _      => :left
   :right | true  | _      => :right
   :left  | false | :right => :right

@@ -3,9 +3,10 @@
 import ./catalog { Catalog, Region }
 import ./hiding { closer_kin, hidden_kin }
 import ./membership { Moved, note_move, note_table }
+import ./moves { extent, region_by_line }
 import ./preferences { ColumnPreference, Membership, Preferences, by_column, ranks_of }
 import ./restoring { ordered_slots }
-import ./slots { Slot }
+import ./slots { Slot, index_of }
 import ./sorting { SortKey }
 import ./ties { kinship }
 
@@ -50,6 +51,7 @@ pub fn Baseline.note_columns(edit self, catalog: Catalog, slots: [Slot]) {
 
 pub fn Baseline.note_move(edit self, catalog: Catalog, slots: [Slot], moved: Moved) {
   if slots == @slots { return }
+  @note_locked(catalog, slots, moved)
   if @preferences.order.is_empty() and catalog.nodes.any(node => node.is_group) {
     var membership = @preferences.membership.take() else Membership {}
     note_table(catalog, @preferences, edit membership, @slots)
@@ -61,6 +63,52 @@ pub fn Baseline.note_move(edit self, catalog: Catalog, slots: [Slot], moved: Mov
   }
 
   @note_columns(catalog, slots)
+}
+
+// A locked column keeps the region that the user chose for it, for later. This replaces that choice
+// if a move or a freeze would have taken the column along, but for the lock.
+pub fn Baseline.note_locked(edit self, catalog: Catalog, slots: [Slot], moved: Moved) {
+  held = catalog.held_blocks()
+  if held.is_empty() { return }
+
+  var saved = by_column(catalog, @preferences)
+  match moved {
+    :node(node) => {
+      (lead, _) = extent(slots, slot => not slot.is_hidden and node.has(slot.column))
+      members = @preferences.membership?.groups.get(node.id)
+      for slot in slots {
+        block = catalog.block(slot.column, none)
+        if not held.has(block)
+            or not node.has(slot.column)
+            or catalog.nodes[block].depth < node.depth {
+          continue
+        }
+
+        if slot.is_hidden and members?.get(catalog.columns[slot.column].id) == false { continue }
+        if edit saved[slot.column].region is some(region) { region = slots[lead].region }
+      }
+    }
+    :freeze_line(side) => {
+      (first, end) = extent(
+        slots,
+        slot => not slot.is_hidden and slot.region == region_by_line(side, true, slot.region),
+      )
+      line = index_of(@slots, slots[if side == :left { end - 1 } else { first }].column)
+      for at, slot in @slots {
+        if not held.has(catalog.block(slot.column, none)) { continue }
+        is_within = if side == :left { at <= line } else { at >= line }
+        if edit saved[slot.column].region is some(region) {
+          region = region_by_line(side, is_within, region)
+        }
+      }
+    }
+  }
+
+  for edit preference in @preferences.columns {
+    if catalog.find_column(preference.id) is some(column) {
+      preference.region = saved[column].region
+    }
+  }
 }
 
 // Replaces the preferences of the catalog's columns, and leaves those of absent ones.

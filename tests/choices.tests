@@ -3,8 +3,8 @@
 import random { Rng }
 import tableheader { Column, ColumnPreference, Header, Preferences, Region, SortKey }
 import ./world {
-  Step, Table, as_saved, chance, options, pick, places, random_step, random_table, reload,
-  take_step, used_header,
+  Step, Table, as_saved, chance, collapsed_over, options, pick, places, random_step, random_table,
+  reload, take_step, used_header, visible,
 }
 
 // A plain record of the user's choices, which knows nothing of any description.
@@ -202,6 +202,37 @@ fn without_widths(saved: Preferences) -> Preferences {
   Preferences { ..saved, columns: columns.sorted_by(column => column.id) }
 }
 
+// Whether an accepted step may have replaced the region that the user had chosen for a locked
+// column.
+fn takes_back(
+  table: Table,
+  before: Header,
+  after: Header,
+  step: Step,
+  id: Str,
+  region: Region,
+) -> Bool {
+  has_moved = places(after) != places(before)
+  named = match step {
+    :freeze(node, _) | :move(node, _, _) => node
+    :event(_) if has_moved => after.focused() else return false
+    :freeze_up_to(_, side) if has_moved => {
+      frozen: Region = if side == :left { :left } else { :right }
+      inward = if side == :left { places(before) } else { places(before).reversed() }
+      at = inward.find_where(place => place.0 == id) else panic("it's in the table")
+      is_within = visible(after)
+        .any(state => state.region == frozen and inward[at..].any(place => place.0 == state.id))
+      return is_within != (region == frozen)
+    }
+    else => return false
+  }
+
+  whole = collapsed_over(table, before, named)
+  table.columns.any(
+    (other, _) => table.is_in(other, whole) and table.is_in(other, table.block_of(id))
+  )
+}
+
 test "columns that leave or can't move get their regions back, even after other moves" (seed: u64) {
   var rng = random.new(seed)
   home = random_table(edit rng)
@@ -219,18 +250,26 @@ test "columns that leave or can't move get their regions back, even after other 
   expect places(header).filter(place => free.has(place.0))
     == before.filter(place => free.has(place.0))
 
-  for _ in 0..20 { _ = take_step(edit header, random_step(edit rng, away)) }
+  var taken_back = List<Text>()
+  for _ in 0..20 {
+    (earlier, step) = (header, random_step(edit rng, away))
+    if take_step(edit header, step) is not none { continue }
+    for (id, region) in before.filter(((id, _)) => away.columns.has(id) and not free.has(id)) {
+      if takes_back(away, earlier, header, step, id, region) { taken_back.push(id) }
+    }
+  }
+
   chosen = places(header).filter(((id, _)) => free.has(id) and not home.is_held(id))
   plain = as_saved(header, home)
   header.set_columns(home.items)
   expect places(header).filter(place => chosen.has(place)) == chosen
 
   // The rest are where they were, unless the user could move a column that they're inseparable
-  // from.
+  // from, or took back its region.
   for (id, region) in before {
     // One that left from its described region returns as a new one, which rules.tests covers.
     if not away.columns.has(id) and region == home.columns[id].region { continue }
-    if free.any(other => home.is_in(other, home.block_of(id))) { continue }
+    if (free + taken_back).any(other => home.is_in(other, home.block_of(id))) { continue }
     expect places(plain).has((id, region))
 
     // A returning one gives that up only to join a group that it would split.

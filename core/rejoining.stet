@@ -4,12 +4,12 @@
 // returning columns get other places and regions. Those go into the preferences, so that they last.
 
 import ./catalog { Catalog, Node }
+import ./drafts { Draft, Joining, placements_of }
 import ./membership { is_left_behind, is_member, stayed_in }
-import ./ordering { in_order }
-import ./pieces { Piece, pieces_of }
-import ./preferences { ColumnPreference, Membership, Preferences, by_column, own_region, ranks_of }
+import ./pieces { pieces_of }
+import ./preferences { Membership, Preferences }
 import ./restoring { restored_slots }
-import ./saving { Placement, relocate }
+import ./saving { Placement }
 import ./slots { Slot, columns_are_sound, groups_are_together }
 
 pub fn rejoined_slots(
@@ -70,65 +70,6 @@ fn rejoined(
   }
 
   draft.preferences
-}
-
-data Arrangement { slots: List<Slot>, pieces: List<List<Piece>> }
-
-fn Arrangement.new(catalog: Catalog, take slots: List<Slot>) -> Arrangement {
-  pieces = pieces_of(catalog, slots)
-  Arrangement { slots, pieces }
-}
-
-fn Arrangement.is_whole(self) -> Bool { @pieces.all(pieces => pieces.size <= 1) }
-
-// Returns the slots in each of a group's pieces.
-fn Arrangement.runs(self, group: Size) -> List<[Slot]> {
-  @pieces[group].map(piece => piece.of(@slots))
-}
-
-// The preferences so far, and what they give.
-data Draft {
-  preferences: Preferences,
-  saved: List<ColumnPreference>,
-  ranks: List<Size?>,
-  held: Set<Size>,
-  seen: Arrangement,
-  // Only the columns that have a saved place, each in that place and in its own region. In `seen`,
-  // a returning column may have drawn new ones or its inseparable group after it.
-  listed: Arrangement,
-  // The number of times that the preferences have changed.
-  revision: Int = 0,
-}
-
-fn Draft.new(catalog: Catalog, take preferences: Preferences, take slots: List<Slot>) -> Draft {
-  (saved, ranks) = (by_column(catalog, preferences), ranks_of(catalog, preferences))
-  held = catalog.held_blocks()
-  listed = slots
-    .filter(slot => ranks[slot.column] is not none)
-    .map(slot => {
-      if held.has(catalog.block(slot.column, none)) { return slot }
-      Slot { ..slot, region: own_region(catalog, saved, slot.column) }
-    })
-    .sorted_by(slot => (Int(slot.region), ranks[slot.column] else 0))
-  seen = Arrangement.new(catalog, slots)
-  Draft { preferences, saved, ranks, held, seen, listed: Arrangement.new(catalog, listed) }
-}
-
-fn Draft.apply(edit self, catalog: Catalog, membership: Membership, placements: [Placement]) {
-  if placements.is_empty() { return }
-  var preferences = copy @preferences
-  relocate(catalog, edit preferences, @seen.slots, placements)
-  if preferences == @preferences { return }
-  slots = restored_slots(catalog, preferences, membership)
-  self = Draft { ..Draft.new(catalog, preferences, slots), revision: @revision + 1 }
-}
-
-fn Draft.can_move(self, catalog: Catalog, slot: Slot) -> Bool {
-  not @held.has(catalog.block(slot.column, none))
-}
-
-fn Draft.rank_of(self, slot: Slot) -> Size {
-  @ranks[slot.column] else panic("the column has a saved place")
 }
 
 // A group that isn't split among the columns that stayed in the table, as they're seen or saved.
@@ -192,9 +133,6 @@ fn is_split(catalog: Catalog, draft: Draft, home: Home) -> Bool {
   pieces > 1
 }
 
-// A group's columns that keep their saved places, and those that give theirs up, in its region.
-data Joining { settled: List<Slot>, joiners: List<Slot> }
-
 fn joining(catalog: Catalog, draft: Draft, stayed: [Bool], home: Home) -> Joining? {
   if not is_split(catalog, draft, home) { return none }
   back = returners(catalog, draft, stayed, home)
@@ -223,26 +161,6 @@ fn joining(catalog: Catalog, draft: Draft, stayed: [Bool], home: Home) -> Joinin
   })
 
   Joining { settled, joiners: joiners.map(slot => Slot { ..slot, region: lead.region }) }
-}
-
-// Puts each joiner beside its described neighbor among its group's settled columns.
-fn placements_of(catalog: Catalog, draft: Draft, joinings: [Joining]) -> List<Placement> {
-  var ranks = copy draft.ranks, placements = List<Placement>()
-  for Joining { settled, joiners } in joinings {
-    for slot in joiners { ranks[slot.column] = none }
-    ordered = in_order(catalog, (settled + joiners).sorted_by(slot => slot.column), ranks)
-    var anchor = ordered.find_where(slot => ranks[slot.column] is not none)
-    for at, slot in ordered {
-      if ranks[slot.column] is not none {
-        anchor = at
-      } else {
-        place = anchor.map(other => (draft.rank_of(ordered[other]), at - other))
-        placements.push(Placement { slot, place })
-      }
-    }
-  }
-
-  placements
 }
 
 // Another column's saved place may have come to be in the midst of a group while it was out of the

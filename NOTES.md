@@ -1,7 +1,10 @@
 # Notes
 
 ## Open questions about the spec
-None.
+- **Which wins when a lock or a default goes only because its column leaves?** Rule 20 would join the group, and rules 18 and 19 say that nothing moves. We move nothing, and join the group when a lock or a default next changes. It only arises if the group was described in two regions, or the locked column was hidden or in an inseparable group.
+- **Where does a column start while only some of its frozen group is locked?** We freeze it at once, with those that are still frozen. If it scrolled until the lock was lifted, the locked ones leaving would break rule 18 or rule 20. If all are locked, it stays with them.
+- **How wide is rule 18's exception?** We take it to cover an inseparable group that goes back to where I put it, when the column that locked it or that it was gathered at leaves.
+- **Does asking for what a lock has already done take a freeze back?** Unfreezing does. Asking for the line where it already is doesn't, since that saves nothing.
 
 ## Rules that must always hold
 1. A group's header spans exactly its drawn columns, which are those that are neither hidden nor folded.
@@ -15,7 +18,7 @@ None.
 9. Rules 4 and 8 are just as true after my preferences are saved and restored.
 10. An undone resize leaves the header looking as it did before, unless it was scrolled meanwhile. A scroll that leaves the scroll where it was doesn't count.
 11. A group that I never split has one header, however its columns leave, return, hide and show, and also after saving and restoring. The only exceptions are those that rule 8 names, a split in the description itself, one that's left by a description that regroups columns, and these, which come from a column that can't move:
-    - Such a column returns to its described region, and to its saved place even if that's now inside another group.
+    - Such a column is held in its described region. It returns there, and to its saved place even if that's now inside another group.
     - Where a hidden one was left behind, a new column of its group starts in its described region, and may land beside it. So does a column that left before anything was moved.
 12. A column that I froze by myself, apart from its innermost group, is still frozen when it returns.
 13. Collapsing and expanding never change my order, widths, sorting, or hidden and frozen columns, also when I save and restore in between.
@@ -25,6 +28,7 @@ None.
 17. Asking for the same line twice gives the same table as asking once.
 18. When columns only leave or are new, the visible columns that stay keep their order and their regions, except to keep an inseparable group together.
 19. If columns leave and come straight back, my table's columns are as they were.
+20. A group that I never split is whole again once the locks and default regions that split it are gone. A column is locked if it's described as unable to move.
 
 ## Other rules
 **Describing**
@@ -101,10 +105,18 @@ None.
 **Leaving and returning**
 - A column that leaves the table keeps its settings until a reset. Its place is forgotten if the user moves or freezes something meanwhile, and its sort if they sort.
 - If it wasn't apart from its group when it left, and its saved place or region would now split that group, it gives them up for good. It joins the group's columns that are in the table, hidden or not, in their region, beside its described neighbor. They stay put, and it keeps its width, its sort and whether it's hidden. This holds at every depth.
-- It keeps its place and region if the user had parted it from the group, if the group is split already, if it can't move or is inseparable from a column that can't, or if they split nothing. It also goes to a region that only the description gives it. A hidden column that was left behind because it can't move doesn't make the group count as split.
+- It keeps its place and region if it comes straight back, if the user had parted it from the group, if the user has split the group already, if it can't move or is inseparable from a column that can't, or if they split nothing. It also goes to a region that only the description gives it. A hidden column that was left behind because it can't move doesn't make the group count as split.
 - If none of a group is in the table, and those that return would split it, they join the longest run of them in the saved order.
 - An inseparable group still gathers at its first column if that has just returned, and then stays there.
 - A column whose saved place has come to be in the midst of another group, which the user hasn't split, returns right after that group.
 - When a group is split, the piece with the most columns that weren't moved is still the group, and the others are parted from it. All are parted in a tie, or if that piece is one column. They stay parted until the user brings the group together or moves it whole, or they return with no saved place and land in it.
 - A column that's frozen by itself, apart from its innermost group, is parted from its outer groups too, even if that freeze made one of them whole.
+- A column that returns into a parted piece is parted too.
 - A column that's described outside a group no longer returns to it. If it had been parted from the group, it stays parted.
+
+**Locks and default regions**
+- Neither parts a column from its group. While they split one, a move only counts as the user's split if it cuts a piece on the screen, or freezes or unfreezes a part of the group by itself and leaves it in pieces.
+- When its lock or its default changes, a column joins a group that the user never split, as a returning one does. A region that the user chose wins over a default, then a visible column's over a hidden one's, and then that of a column whose description didn't change.
+- So a locked column also loses its freeze if the user unfreezes all the rest of its group, and that never splits the group on the screen.
+- A new or returning column joins those of its group that are free to move. It follows locked ones only for as long as they're locked.
+- A column that's locked, or that's new and frozen by default, takes on its group's freeze. It keeps that even if the older ones leave first.

@@ -82,12 +82,14 @@ An `Outcome`, a `Hit`, a `Cell`, a `SortKey` and a `ColumnState` can all be prin
 
 A column that returns to the table rejoins its group, unless the user had parted the two. Preferences record that in their `membership`. Older ones have none and still load. In those, a column counts as parted unless it's seen in the table with its group, in one piece. So one that's out of the table when they're restored returns to its saved place and region, as it used to.
 
+Columns that leave or are new don't move the others, and those that come straight back are as they were. A lock (`can_move: false`) or a default region wins while it lasts, and afterward a group that the user never split is whole again. The `membership` records each column's last lock and default for that, so a restore gives what `set_columns` would. Older preferences lack the record, and a wrong freeze that they hold may stay.
+
 There are three limits to what survives a change of columns:
 - Descriptions that regroup columns may leave a group with two headers.
 - A group whose columns are all replaced at once starts as described.
 - A freeze line doesn't pass over columns that are out of the table.
 
-NOTES.md has the finer rules. With 10,000 columns in three rows, bench/main.stet measures about 10 µs for a scroll and its frame, 0.5 ms for a step of a drag, and 6 ms for `set_columns`, or 20 ms if a column has to rejoin every group. A move takes 2 ms, or about 3 ms if half of the columns are hidden, and freezing up to a column takes about as long. Collapsing or expanding a group takes under 1 ms.
+NOTES.md has the finer rules. With 10,000 columns in three rows, bench/main.stet measures about 10 µs for a scroll and its frame, 0.5 ms for a step of a drag, and 6 ms for `set_columns`, or 25 ms if a column has to rejoin every group. A move takes 2 ms, or about 3 ms if half of the columns are hidden, and freezing up to a column takes about as long. Collapsing or expanding a group takes under 1 ms.
 
 ## What's proved
 The proofs cover calls that return, and most are about what the header holds inside. These parts of the rules below are only tested:
@@ -119,7 +121,7 @@ The proofs cover calls that return, and most are about what the header holds ins
 - A move or a freeze widens a frozen side only if there's room to scroll afterward. That's checked on every call. Adding up the widths for that check is only tested, and so is a call that interrupts a gesture.
 - `freeze_up_to` never changes the order of the visible columns, and if it's refused outside a gesture, it changes nothing. Where it puts the line is only tested, and so is that asking twice is the same as asking once.
 
-It isn't proved that a hidden column returns beside its neighbor, or that the user's choices survive a restore or a change of columns. REVIEWS.md has three cases in which a change of columns loses the user's order, or freezes columns that they didn't.
+It isn't proved that a hidden column returns beside its neighbor, or that the user's choices survive a restore or a change of columns.
 
 ## What's only tested
 Everything else is, by examples and on random tables and sessions. A third of those tables have summaries.
@@ -129,8 +131,10 @@ Everything else is, by examples and on random tables and sessions. A third of th
 | rules.tests | Frames match a picture that's painted a pixel at a time, and moves match a plain list. A drop lands where its marker was drawn, a click sorts only the column under it, and Shift and an arrow keep every region. A new column starts in the right region. A hidden column returns beside its neighbor after any moves. A restored header goes on behaving the same. |
 | choices.tests | Widths, hidden columns, the sort, the order and the regions survive columns that come and go, and limits that tighten and lift, while the user changes other things. A returning column gives up only its place and region, and only to keep a group whole. What's saved doesn't depend on when the header was last restored. |
 | lines.tests | Freezing up to a column or a group matches a plain list, and is refused just when that says so. Asking again changes nothing, even after a restore. |
+| locks.tests | A group that the user never split is whole once locks and default regions are lifted, whatever came, went or moved meanwhile. It's whole when the locked columns leave too, if none is hidden or inseparable. A freeze that's taken back during a lock stays so. |
 | neighbors.tests | A hidden column returns beside its neighbor while others are hidden, shown, added and removed, and after that neighbor has been out of the table. The test stops following a column that can't move, or that may have had to give up its neighbor, as NOTES.md describes. |
 | summaries.tests | The folded columns, each cell's state and its sort mark match a plain model through new descriptions, restores and resets, and the focus is always on a drawn cell. Collapsing changes nothing else that's saved. A click that collapses a group does what Enter would, and leaves it in view. A call on a stand-in does what it would on the expanded group. No move or freeze splits a group that was whole when it collapsed. |
+| turnover.tests | Columns that leave or are new move no others, apart from an inseparable group that gains or loses its lock. A new column follows none that's frozen apart. Columns that come straight back are as they were. |
 | undo.tests | However a resize is undone, the header is as if there had been none, and keeps any change that the caller made to the scroll meanwhile. |
 | whole.tests | Groups that the user never splits stay whole, through hiding, showing, restoring, and columns that are new or that leave and return. It excuses a hidden column that can't move, and the rest of its inseparable group while all of that is hidden. It doesn't take those out of the table. A column that's frozen apart from its group, by itself or by a line, is still frozen when it returns. |
 

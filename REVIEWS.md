@@ -1,4 +1,5 @@
 # Reviews
+The five bugs below are fixed, and tests/rolling.tests has their cases. The owner has answered the questions, and NOTES.md has the rules.
 
 ## 2027-01-08, at 8fd0762
 Three bugs were found, all in keeping the user's choices while columns come and go.

@@ -60,6 +60,7 @@ pub type Refusal = refusal.Refusal
 pub type Preferences = preferences.Preferences
 pub type ColumnPreference = preferences.ColumnPreference
 pub type Membership = preferences.Membership
+pub type Limit = preferences.Limit
 
 // A column as it is now, for a menu or for the table's body.
 pub data ColumnState {
@@ -336,10 +337,8 @@ pub fn Header.freeze(edit self, id: Str, region: Region) fails Refusal {
   @gesture.cancel(edit @grid)
   node = @grid.visible_node(id)
   if @grid.freeze(node, region) { return @note_move(id) }
-
-  // It may only be there already because of a lock.
   whole = @grid.catalog.outermost_block(@grid.collapsed_over(node))
-  @baseline.note_locked(@grid.catalog, @grid.slots, :node(whole))
+  @baseline.note_idle_freeze(@grid.catalog, whole)
 }
 
 // Moves one side's freeze line to just past a column or a group, so that the side has everything up

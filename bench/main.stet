@@ -25,6 +25,14 @@ fn summarized(items: [Item]) -> List<Item> {
   })
 }
 
+// Locks the first column of each group that has columns.
+fn locked(items: [Item]) -> List<Item> {
+  List.filled_by(items.size, at => match items[at] {
+    :column(column) => Item.column(Column { ..column, can_move: at > 0 })
+    :group(group) => Item.group(Group { ..group, items: locked(group.items) })
+  })
+}
+
 fn time<E>(title: Str, work: fn(Int) fails E, rounds: Int = 20) fails E {
   start = Clock.monotonic()
   for round in 0..rounds { work(round) }
@@ -93,6 +101,14 @@ fn main() -> u8 {
   stale = returning.preferences()
   returning.set_columns(years[1])
   time("many rejoin", _ => returning.restore(stale), rounds: 4)
+
+  // A move saves the order while a lock splits every group, so each has to be put together again.
+  returning.freeze("all", :left)
+  returning.set_columns(locked(years[1]))
+  returning.move("0.1.1", :after("0.1.2"))
+  split = returning.preferences()
+  returning.set_columns(years[1])
+  time("many unlocked", _ => returning.restore(split), rounds: 4)
 
   // Each new column has to find the far end of one large group.
   large = Item.group(Group { id: "large", items: versions[0] })

@@ -68,12 +68,17 @@ pub fn Draft.rank_of(self, slot: Slot) -> Size {
 }
 
 // A group's columns that keep their saved places, and those that give theirs up, in its region.
-pub data Joining { settled: List<Slot>, joiners: List<Slot> }
+pub data Joining {
+  settled: List<Slot>,
+  joiners: List<Slot>,
+  // Only a lock or a default has put the group in that region.
+  is_default: Bool = false,
+}
 
 // Puts each joiner beside its described neighbor among its group's settled columns.
 pub fn placements_of(catalog: Catalog, draft: Draft, joinings: [Joining]) -> List<Placement> {
   var ranks = copy draft.ranks, placements = List<Placement>()
-  for Joining { settled, joiners } in joinings {
+  for Joining { settled, joiners, is_default } in joinings {
     for slot in joiners { ranks[slot.column] = none }
     ordered = in_order(catalog, (settled + joiners).sorted_by(slot => slot.column), ranks)
     var anchor = ordered.find_where(slot => ranks[slot.column] is not none)
@@ -82,7 +87,8 @@ pub fn placements_of(catalog: Catalog, draft: Draft, joinings: [Joining]) -> Lis
         anchor = at
       } else {
         place = anchor.map(other => (draft.rank_of(ordered[other]), at - other))
-        placements.push(Placement { slot, place })
+        crosses = slot.region != own_region(catalog, draft.saved, slot.column)
+        placements.push(Placement { slot, place, is_default: is_default and crosses })
       }
     }
   }

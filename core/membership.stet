@@ -6,7 +6,9 @@
 import ./catalog { Catalog, Node }
 import ./hiding { hosts_of }
 import ./pieces { Piece, pieces_of }
-import ./preferences { ColumnPreference, Membership, Preferences, by_column, own_region, ranks_of }
+import ./preferences {
+  ColumnPreference, Limit, Membership, Preferences, by_column, limit_of, own_region, ranks_of,
+}
 import ./slots { Side, Slot, index_of }
 
 // Returns whether each of the catalog's columns was in the last table too.
@@ -34,6 +36,7 @@ pub fn note_table(
   (ranks, saved) = (ranks_of(catalog, preferences), by_column(catalog, preferences))
   stayed = stayed_in(catalog, membership)
   forget_regrouped(catalog, edit membership)
+  note_limits(catalog, edit membership)
   membership.present = catalog.columns.map(column => column.id)
   for number, pieces in pieces_of(catalog, slots) {
     group = catalog.nodes[number]
@@ -42,6 +45,13 @@ pub fn note_table(
 
     edit members = membership.groups.get_or_insert(group.id, Map())
     is_first_sight = members.is_empty()
+
+    // If it has only members and new columns, then no more than a lock or a default has split it.
+    is_unsplit = pieces.all(piece => piece.of(slots).all(slot => {
+      members.get(catalog.columns[slot.column].id)
+        else (ranks[slot.column] is none and saved[slot.column].region is none)
+    }))
+
     for piece in pieces {
       run = piece.of(slots)
       if run.all(slot => is_member(catalog, members, slot)) { continue }
@@ -53,7 +63,7 @@ pub fn note_table(
         id = catalog.columns[slot.column].id
         has_place = ranks[slot.column] is not none
         is_new = not has_place and saved[slot.column].region is none
-        belongs = has_member or (pieces.size == 1 and (is_first_sight or is_new))
+        belongs = is_unsplit or has_member or (pieces.size == 1 and (is_first_sight or is_new))
         if members.has(id) {
           // A parted column may have lost its place, and come back in the midst of its group.
           if belongs and not has_place and not stayed[slot.column] { members[id] = true }
@@ -81,6 +91,20 @@ fn part_stragglers(
     if stayers.is_empty() or stayers.any(slot => is_member(catalog, members, slot)) { continue }
     for slot in run { members[catalog.columns[slot.column].id] = false }
   }
+}
+
+fn note_limits(catalog: Catalog, edit membership: Membership) {
+  var limits = membership.limits.take() else Map()
+  limits.retain((id, _) => catalog.find_column(id) is none)
+  for column in catalog.columns {
+    if limit_of(column) != (Limit {}) { limits[column.id] = limit_of(column) }
+  }
+
+  membership.limits = limits
+  held = catalog.held_blocks()
+  membership.left_behind.retain(
+    id => held.has(catalog.block(catalog.find_column(id) else return true, none))
+  )
 }
 
 // A column that's described outside a group is no longer its member. One that was parted from it
@@ -117,18 +141,24 @@ fn is_saved_whole(
 // What the user has moved or frozen.
 pub type Moved = node(Node) | freeze_line(Side)
 
-// Takes in a move or a freeze.
+// Takes in a move or a freeze. A column is displaced if a lock keeps it out of the user's region.
 pub fn note_move(
   catalog: Catalog,
   edit membership: Membership,
   before: [Slot],
   after: [Slot],
   moved: Moved,
+  displaced: Set<Size>,
 ) {
   (pieces_before, pieces_after) = (pieces_of(catalog, before), pieces_of(catalog, after))
   has_split = pieces_after.any(pieces => pieces.size > 1)
   carried = if has_split { carried_columns(catalog, before, after, moved) } else { Set() }
   held = catalog.held_blocks()
+  split = if has_split { split_by(catalog, before, after, moved) } else { Set() }
+  membership.left_behind.retain(id => {
+    catalog.paths[catalog.find_column(id) else return true].any(node => pieces_after[node].size > 1)
+  })
+
   for number, pieces in pieces_after {
     group = catalog.nodes[number]
     is_moved = moved is :node(node) and node.depth <= group.depth and node.has(group.first)
@@ -138,12 +168,22 @@ pub fn note_move(
     takes_back = is_moved or pieces.size < pieces_before[number].size
     if pieces.is_empty() or (pieces.size == 1 and not takes_back) { continue }
 
-    edit members = membership.groups.get_or_insert(group.id, Map())
     runs = pieces.map(piece => piece.of(after))
 
     // A piece that was left behind because it can't move doesn't split the group.
     is_counted =
       runs.map(run => runs.size == 1 or not run.all(slot => is_stuck(catalog, held, slot)))
+    if not split.has(number) and is_intact(catalog, membership, group) {
+      for at, run in runs {
+        if not is_counted[at] {
+          membership.left_behind.extend(run.map(slot => catalog.columns[slot.column].id))
+        }
+      }
+
+      continue
+    }
+
+    edit members = membership.groups.get_or_insert(group.id, Map())
     is_whole = is_counted.count(each => each) == 1
     body = if is_whole {
       is_counted.find(true)
@@ -158,7 +198,11 @@ pub fn note_move(
 
     for at, run in runs {
       if at == body and not (is_whole and takes_back) { continue }
-      for slot in run { members[catalog.columns[slot.column].id] = at == body }
+      for slot in run {
+        // A column that was frozen apart stays parted while only a lock keeps it with its group.
+        if at == body and displaced.has(slot.column) { continue }
+        members[catalog.columns[slot.column].id] = at == body
+      }
     }
   }
 
@@ -168,6 +212,35 @@ pub fn note_move(
       membership.groups.get_or_insert(catalog.nodes[group].id, Map())[node.id] = false
     }
   }
+}
+
+// Returns the groups that a move has split on the screen. It has cut one of their pieces, or has
+// frozen or unfrozen a part of one by itself.
+fn split_by(catalog: Catalog, before: [Slot], after: [Slot], moved: Moved) -> Set<Size> {
+  (earlier, later) =
+    (before.filter(slot => not slot.is_hidden), after.filter(slot => not slot.is_hidden))
+  var index = List<Size>.filled(after.size, 0)
+  for at, slot in later { index[slot.column] = at }
+
+  pieces_before = pieces_of(catalog, earlier)
+  var split = Set<Size>()
+  for number, pieces in pieces_of(catalog, later) {
+    if pieces.size <= 1 { continue }
+    for run in pieces_before[number].map(piece => piece.of(earlier)) {
+      now = pieces[pieces.partition_point(piece => piece.end <= index[run[0].column])]
+      for slot in run {
+        at = index[slot.column]
+        is_part = moved is :node(node)
+          and node.has(slot.column)
+          and node.depth > catalog.nodes[number].depth
+        if not (now.first <= at < now.end) or (is_part and later[at].region != slot.region) {
+          split.add(number)
+        }
+      }
+    }
+  }
+
+  split
 }
 
 // Whether a node is a column that has just been frozen by itself, apart from its innermost group.
@@ -198,6 +271,7 @@ pub fn is_left_behind(
   slot: Slot,
 ) -> Bool {
   id = catalog.columns[slot.column].id[..]
+  if membership.left_behind.has(id) { return true }
   is_stuck(catalog, held, slot) and catalog.paths[slot.column].any(group => {
     membership.groups.get(catalog.nodes[group].id)?.get(id) == false
   })
@@ -228,17 +302,28 @@ fn body_of(pieces: [List<Slot>], is_unmoved: fn(Slot) -> Bool) -> Size? {
 
 // Whether a group's old columns, which are in one region, were all frozen or unfrozen apart from
 // it. `is_with_them` says whether any column that has been in the group was left in that region.
+// `absent` has the columns of the saved order that are out of the table.
 pub fn has_only_strays(
   catalog: Catalog,
   members: Map<Text, Bool>,
   older: [Slot],
+  absent: Set<Text>,
   is_with_them: fn(Str) -> Bool,
 ) -> Bool {
   verdicts = older.filter_map(slot => members.get(catalog.columns[slot.column].id))
   if verdicts.is_empty() or verdicts.has(true) { return false }
 
-  // A move can part all of a group's columns and leave them in one region.
+  // A move can part all of a group's columns and leave them in one region. Those that have left
+  // since the last move say best where the rest of it is.
+  recent = members.keys().filter(id => absent.has(id))
+  if not recent.is_empty() { return recent.any(id => not is_with_them(id)) }
   members.size == 1 or members.any((id, _) => not is_with_them(id))
+}
+
+// Whether all of a group's columns are its members.
+pub fn is_intact(catalog: Catalog, membership: Membership, node: Node) -> Bool {
+  members = membership.groups.get(node.id) else return false
+  catalog.columns[node.first..node.end].all(column => members.get(column.id) == true)
 }
 
 pub fn is_member(catalog: Catalog, members: Map<Text, Bool>, slot: Slot) -> Bool {

@@ -1,7 +1,7 @@
 // What the user has chosen, in a form that outlives the description of the columns.
 
 import json { Json }
-import ./catalog { Catalog, Length, Region }
+import ./catalog { Catalog, Column, Length, Region }
 import ./sorting { SortKey }
 
 // A field that's none is left to the description, so a later change of its default takes effect.
@@ -23,6 +23,9 @@ pub data ColumnPreference is Json {
   keeps_neighbor: Bool? = none,
 }
 
+// What a description says about where a column may be.
+pub data Limit is Json { region: Region = :scrolling, can_move: Bool = true }
+
 // Which columns are in the table, and which the user has left with their groups, so that one which
 // returns can rejoin its own.
 pub data Membership is Json {
@@ -31,8 +34,14 @@ pub data Membership is Json {
   // Those that were in it before some left, for as long as they can simply come back.
   earlier: List<Text> = [],
   // For each group, the columns that have been seen in it, whether or not they're in the table now.
-  // A column is true if it's a member, and false if it has been parted from the group.
+  // A column is true if it's a member, and false if it has been parted from the group. A lock or a
+  // default region parts none.
   groups: Map<Text, Map<Text, Bool>> = Map(),
+  // The hidden members that couldn't follow their group, and haven't been with it since.
+  left_behind: Set<Text> = Set(),
+  // Each column's limit when it was last in the table, unless that was the default one. This is
+  // none in older preferences.
+  limits: Map<Text, Limit>? = none,
   // The columns whose places in the order are open, as turnover.stet explains.
   open: Set<Text> = Set(),
   // The columns that have come or returned to the table since the last move or freeze.
@@ -50,6 +59,10 @@ pub data Preferences is Json {
   // Whether each group that the user has collapsed or expanded is collapsed, even if it can't be
   // for now. This is none until there's such a group.
   collapsed: Map<Text, Bool>? = none,
+}
+
+pub fn limit_of(column: Column) -> Limit {
+  Limit { region: column.region, can_move: column.can_move }
 }
 
 // Returns a preference for each of the catalog's columns, which is empty if none was saved.

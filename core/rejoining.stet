@@ -150,17 +150,26 @@ fn joining(catalog: Catalog, draft: Draft, stayed: [Bool], home: Home) -> Joinin
   }
 
   lead = home.stayers.first() else settled.first() else back.first() else return none
+  hosts = home.stayers + [lead]
+  is_chosen = hosts.any(slot => draft.saved[slot.column].region == lead.region)
+  is_default = not is_chosen
+    and (lead.region != :scrolling or hosts.any(slot => not draft.can_move(catalog, slot)))
   is_settled = Set.of(settled.map(slot => slot.column))
   joiners = back.filter(slot => {
     // The description itself may put a column in another region than its group.
     described = catalog.columns[slot.column].region
-    is_described_apart = draft.saved[slot.column].region is none
+    chosen = draft.saved[slot.column].region
+    is_described_apart = (chosen is none or (not is_chosen and chosen != lead.region))
       and described != lead.region
       and described != catalog.columns[lead.column].region
     not is_settled.has(slot.column) and not is_described_apart
   })
 
-  Joining { settled, joiners: joiners.map(slot => Slot { ..slot, region: lead.region }) }
+  Joining {
+    settled,
+    joiners: joiners.map(slot => Slot { ..slot, region: lead.region }),
+    is_default,
+  }
 }
 
 // Another column's saved place may have come to be in the midst of a group while it was out of the

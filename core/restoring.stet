@@ -199,12 +199,19 @@ fn join_groups(
   }
 
   chosen = Map.of(preferences.columns, saved => (saved.id, saved))
+  absent = Set.of(preferences.order.filter(id => catalog.find_column(id) is none))
   for number, edit shift in shifts {
     :all(from, to) = shift else continue
     group = catalog.nodes[number]
     members = membership.groups.get(group.id) else continue
     older = slots[group.first..group.end].filter(slot => not is_new(slot.column))
-    if has_only_strays(catalog, members, older, id => (chosen.get(id)?.region else from) == to) {
+    if has_only_strays(
+      catalog,
+      members,
+      older,
+      absent,
+      id => (chosen.get(id)?.region else from) == to,
+    ) {
       shift = :mixed
     }
   }

@@ -1,12 +1,12 @@
 // Keeps the preferences up to date as the user makes choices.
 
-import ./catalog { Catalog, Region }
+import ./catalog { Catalog, Node, Region }
 import ./hiding { closer_kin, hidden_kin }
+import ./locking { displaced_columns, part_from_others, take_back }
 import ./membership { Moved, note_move, note_table }
-import ./moves { extent, region_by_line }
 import ./preferences { ColumnPreference, Membership, Preferences, by_column, ranks_of }
 import ./restoring { ordered_slots }
-import ./slots { Slot, index_of }
+import ./slots { Slot }
 import ./sorting { SortKey }
 import ./ties { kinship }
 
@@ -51,68 +51,30 @@ pub fn Baseline.note_columns(edit self, catalog: Catalog, slots: [Slot]) {
 
 pub fn Baseline.note_move(edit self, catalog: Catalog, slots: [Slot], moved: Moved) {
   if slots == @slots { return }
-  @note_locked(catalog, slots, moved)
+  take_back(catalog, edit @preferences, @slots, slots, moved)
   if @preferences.order.is_empty() and catalog.nodes.any(node => node.is_group) {
     var membership = @preferences.membership.take() else Membership {}
     note_table(catalog, @preferences, edit membership, @slots)
     @preferences.membership = membership
   }
 
+  displaced = displaced_columns(catalog, @preferences)
   if edit @preferences.membership is some(membership) {
-    note_move(catalog, edit membership, @slots, slots, moved)
+    note_move(catalog, edit membership, @slots, slots, moved, displaced)
   }
 
   @note_columns(catalog, slots)
 }
 
-// A locked column keeps the region that the user chose for it, for later. This replaces that choice
-// if a move or a freeze would have taken the column along, but for the lock.
-pub fn Baseline.note_locked(edit self, catalog: Catalog, slots: [Slot], moved: Moved) {
-  held = catalog.held_blocks()
-  if held.is_empty() { return }
-
-  var saved = by_column(catalog, @preferences)
-  match moved {
-    :node(node) => {
-      (lead, _) = extent(slots, slot => not slot.is_hidden and node.has(slot.column))
-      members = @preferences.membership?.groups.get(node.id)
-      for slot in slots {
-        block = catalog.block(slot.column, none)
-        if not held.has(block)
-            or not node.has(slot.column)
-            or catalog.nodes[block].depth < node.depth {
-          continue
-        }
-
-        if slot.is_hidden and members?.get(catalog.columns[slot.column].id) == false { continue }
-        if edit saved[slot.column].region is some(region) { region = slots[lead].region }
-      }
-    }
-    :freeze_line(side) => {
-      (first, end) = extent(
-        slots,
-        slot => not slot.is_hidden and slot.region == region_by_line(side, true, slot.region),
-      )
-      line = index_of(@slots, slots[if side == :left { end - 1 } else { first }].column)
-      for at, slot in @slots {
-        if not held.has(catalog.block(slot.column, none)) { continue }
-        is_within = if side == :left { at <= line } else { at >= line }
-        if edit saved[slot.column].region is some(region) {
-          region = region_by_line(side, is_within, region)
-        }
-      }
-    }
-  }
-
-  for edit preference in @preferences.columns {
-    if catalog.find_column(preference.id) is some(column) {
-      preference.region = saved[column].region
-    }
-  }
+// Takes in a freeze that moved nothing, since a lock may be all that had put the node there.
+pub fn Baseline.note_idle_freeze(edit self, catalog: Catalog, node: Node) {
+  if not displaced_columns(catalog, @preferences).any(column => node.has(column)) { return }
+  take_back(catalog, edit @preferences, @slots, @slots, :node(node))
+  part_from_others(catalog, edit @preferences, node)
 }
 
 // Replaces the preferences of the catalog's columns, and leaves those of absent ones.
-fn store_columns(
+pub fn store_columns(
   catalog: Catalog,
   edit preferences: Preferences,
   saved: [ColumnPreference],
@@ -129,7 +91,12 @@ fn store_columns(
 
 // A column's new region, which is its slot's, and its new place. That's the rank of another in the
 // saved order, and how far after or before that one it goes. With none, its place is left open.
-pub data Placement { slot: Slot, place: (Size, Int)? }
+pub data Placement {
+  slot: Slot,
+  place: (Size, Int)?,
+  // The region is only its default, so it isn't saved as the user's choice.
+  is_default: Bool = false,
+}
 
 pub fn relocate(
   catalog: Catalog,
@@ -141,8 +108,9 @@ pub fn relocate(
   note_regions(catalog, edit saved, placements.map(placement => placement.slot))
 
   // With neither a place nor a region it would count as new, and might follow some other column.
-  for Placement { slot, place } in placements {
+  for Placement { slot, place, is_default } in placements {
     if place is none { saved[slot.column].region = slot.region }
+    if is_default { saved[slot.column].region = none }
   }
 
   store_columns(catalog, edit preferences, saved, slots)
@@ -353,16 +321,17 @@ fn full_order(
 }
 
 // Returns the first and last gaps of the saved order that belong to the region at first..end. A
-// lock may bring two regions' columns together, so an open place keeps to its own side of the
-// others.
+// lock may bring two regions together, so an open place keeps its described side of the others.
 fn gaps_for(slots: [Slot], first: Size, end: Size, ranks: [Size?], last_gap: Size) -> (Int, Int) {
   own = slots[first..end].filter_map(slot => ranks[slot.column])
   least = slots[..first]
+      .filter(slot => slot.column < slots[first].column)
       .filter_map(slot => ranks[slot.column])
       .filter(rank => rank < (own.first() else last_gap))
       .max()
     else -1
   most = slots[end..]
+      .filter(slot => slot.column > slots[end - 1].column)
       .filter_map(slot => ranks[slot.column])
       .filter(rank => rank > (own.last() else least))
       .min()

@@ -6,9 +6,10 @@
 
 import ./catalog { Catalog, Region }
 import ./membership { listed_in, stayed_in }
-import ./preferences { Membership, Preferences, by_column, ranks_of }
+import ./preferences { Membership, Preferences, Limit, by_column, limit_of, ranks_of }
 import ./rejoining { rejoined_slots }
 import ./restoring { restored_slots }
+import ./reuniting { Status, reunited }
 import ./saving { places, save_table }
 import ./slots { Slot, columns_are_sound, groups_are_together }
 
@@ -20,8 +21,18 @@ pub fn settled_slots(catalog: Catalog, edit preferences: Preferences) -> List<Sl
   had_membership = preferences.membership is not none
   var membership = preferences.membership.take() else Membership { present: preferences.order }
   presence = presence_of(catalog, preferences, membership)
-  is_mixing = note_departures(catalog, edit membership, presence)
-  slots = if is_mixing {
+  released = changed_limits(catalog, membership, presence)
+
+  // Only a column that returns among others that it wasn't seen with may need another place.
+  is_familiar = released.is_empty() and not listed_in(catalog, membership.earlier).has(false)
+  is_mixing = presence.has(:returned) and not is_familiar
+  if is_mixing or not released.is_empty() {
+    membership.earlier.clear()
+  } else {
+    note_departures(edit membership, presence, is_familiar)
+  }
+
+  var slots = if is_mixing {
     reopen_places(catalog, edit preferences, membership, presence)
     rejoined_slots(catalog, edit preferences, membership)
   } else {
@@ -33,6 +44,21 @@ pub fn settled_slots(catalog: Catalog, edit preferences: Preferences) -> List<Sl
   }
 
   save_table(catalog, edit preferences, edit membership, slots)
+  statuses = List.filled_by(presence.size, column => {
+    if released.get(column) is some(limit) { return Status.released(limit) }
+    match presence[column] {
+      :new => :new
+      :returned if is_mixing => :returned
+      else => :steady
+    }
+  })
+
+  if reunited(catalog, preferences, membership, slots, statuses) is some(mended) {
+    preferences.order = mended.order
+    preferences.columns = mended.columns
+    slots = restored_slots(catalog, preferences, membership)
+  }
+
   if had_membership or not membership.groups.is_empty() or preferences.order.size > slots.size {
     preferences.membership = membership
   }
@@ -51,35 +77,57 @@ fn presence_of(
   stayed = stayed_in(catalog, membership)
   if not stayed.has(false) { return List.filled(stayed.size, Presence.stayed) }
 
-  ranks = ranks_of(catalog, preferences)
+  (ranks, saved) = (ranks_of(catalog, preferences), by_column(catalog, preferences))
   List.filled_by(stayed.size, column => {
     if stayed[column] { return Presence.stayed }
-    is_known = ranks[column] is not none or catalog.paths[column].any(group => {
-      membership.groups.get(catalog.nodes[group].id)?.has(catalog.columns[column].id) == true
-    })
+    is_known = ranks[column] is not none
+      or saved[column].region is not none
+      or catalog.paths[column].any(group => {
+        membership.groups.get(catalog.nodes[group].id)?.has(catalog.columns[column].id) == true
+      })
 
     if is_known { :returned } else { :new }
   })
 }
 
-// Remembers the table that columns have left. Returns true if any has returned among others that it
-// may not have been seen with, since only then may a place have to change.
-fn note_departures(catalog: Catalog, edit membership: Membership, presence: [Presence]) -> Bool {
-  is_within_earlier = not listed_in(catalog, membership.earlier).has(false)
-  if presence.has(:returned) and not is_within_earlier {
-    membership.earlier.clear()
-    return true
+// Returns the former limit of each column whose lock or default region has changed.
+fn changed_limits(
+  catalog: Catalog,
+  membership: Membership,
+  presence: [Presence],
+) -> Map<Size, Limit> {
+  var changed = Map<Size, Limit>()
+  limits = membership.limits else return changed
+  for number, column in catalog.columns {
+    former = limits.get(column.id) else Limit {}
+    if presence[number] != :new and former != limit_of(column) { changed[number] = former }
   }
 
+  // A lock also held all that are inseparable from its column.
+  for block in Set.of(
+    changed.keys()
+      .filter(column => not changed[column].can_move)
+      .map(column => catalog.block(column, none))
+  ) {
+    for column in catalog.nodes[block].first..catalog.nodes[block].end {
+      if presence[column] == :new { continue }
+      changed.get_or_insert(column, limit_of(catalog.columns[column])).can_move = false
+    }
+  }
+
+  changed
+}
+
+// Remembers the table that columns have left, until they're all back. `is_familiar` says that it
+// has all of today's columns.
+fn note_departures(edit membership: Membership, presence: [Presence], is_familiar: Bool) {
   earlier = Set.of(membership.earlier.map(id => id[..]))
   has_left = presence.count(each => each == :stayed) < membership.present.size
   if has_left and not membership.present.all(id => earlier.has(id)) {
     membership.earlier = membership.present
-  } else if is_within_earlier and earlier.size == presence.size {
+  } else if is_familiar and earlier.size == presence.size {
     membership.earlier.clear()
   }
-
-  false
 }
 
 // Takes the open places out of the order, so that those columns are placed as new ones. It leaves
@@ -115,19 +163,19 @@ fn reopen_places(
   gaps = gaps_of(saved, is_landmark)
   tried =
     trials(catalog, preferences, membership, open, back).map(slots => gaps_of(slots, is_landmark))
-  needed = List.filled_by(gaps.size, column => {
-    path = catalog.paths[column]
-    is_needed =
-      open.has(catalog.columns[column].id) and tried.all(each => each[column] != gaps[column])
-    if is_needed { some((gaps[column], path.get(path.size - 2))) } else { none }
-  })
 
   // Of a run that needs the same gap in the same group, the first is enough to place the rest.
-  preferences.order.retain(id => {
-    column = catalog.find_column(id) else return true
-    not open.has(id)
-      or (needed[column] is not none and (column == 0 or needed[column - 1] != needed[column]))
-  })
+  var last: ((Region, Int), Size?)? = none
+  for column, path in catalog.paths {
+    id = catalog.columns[column].id[..]
+    if presence[column] == :new { continue }
+    is_needed = open.has(id) and tried.all(each => each[column] != gaps[column])
+    needed = if is_needed { some((gaps[column], path.get(path.size - 2))) } else { none }
+    if is_needed and needed != last { _ = open.swap_remove(id) }
+    last = needed
+  }
+
+  preferences.order.retain(id => not open.has(id))
 }
 
 // Returns the slots with the open columns taken as new, and with those that are back taken so too.

@@ -259,8 +259,17 @@ test "columns that leave or can't move get their regions back, even after other 
     }
   }
 
-  chosen = places(header).filter(((id, _)) => free.has(id) and not home.is_held(id))
+  // A hidden column may go to join the unlocked ones of its group.
   plain = as_saved(header, home)
+  awaited = home.groups.filter(group => {
+    not home.is_whole(group, plain.columns())
+      and visible(header).any(state => home.is_in(state.id, group) and not free.has(state.id))
+  })
+
+  chosen = header.columns()
+    .filter(state => free.has(state.id) and not home.is_held(state.id))
+    .filter(state => not state.is_hidden or not awaited.any(group => home.is_in(state.id, group)))
+    .map(state => (state.id, state.region))
   header.set_columns(home.items)
   expect places(header).filter(place => chosen.has(place)) == chosen
 
@@ -272,11 +281,10 @@ test "columns that leave or can't move get their regions back, even after other 
     if (free + taken_back).any(other => home.is_in(other, home.block_of(id))) { continue }
     expect places(plain).has((id, region))
 
-    // A returning one gives that up only to join a group that it would split.
+    // One that's back or unlocked gives that up only to join a group that it would split.
     expect places(header).has((id, region)) or home.paths[id].any(group => {
       regions = places(header).filter(place => home.is_in(place.0, group) and free.has(place.0))
-      not away.columns.has(id)
-        and not home.is_whole(group, plain.columns())
+      not home.is_whole(group, plain.columns())
         and regions.all(place => places(header).has((id, place.1)))
     })
   }
@@ -308,7 +316,9 @@ test "a returning column gives up only its place and region, and only to mend a 
   for _ in 0..10 {
     table = whole.changed(column => if chance(edit rng, 3) { none } else { column })
     if table.columns.is_empty() { continue }
-    (before, saved) = (settled(header), header.preferences().order)
+    before = settled(header)
+    open = header.preferences().membership?.open else Set()
+    saved = header.preferences().order.filter(id => not open.has(id))
     plain = as_saved(header, table)
     header.set_columns(table.items)
     _ = header.handle(:cancel)

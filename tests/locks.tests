@@ -66,9 +66,32 @@ test "a group that the user never split is whole once locks and defaults are gon
       if step is :hide(_) or not splits(table, step, header, after) { header = after }
     }
 
-    var lifted = copy header
-    describe(edit rng, edit lifted, plain)
-    expect split_groups(plain, lifted.columns()) == []
+    // Limits that only left the table with their columns move no others, by rule 18. So each of
+    // these lifts them from columns that are in it.
+    for later in if table == plain { [all].list() } else { [plain, all].list() } {
+      var lifted = copy header
+      describe(edit rng, edit lifted, later)
+      expect split_groups(later, lifted.columns()) == []
+    }
+  }
+}
+
+test "so is one whose locked columns have left, if nothing is hidden or inseparable" (seed: u64) {
+  var rng = random.new(seed)
+  all = unlocked_table(edit rng).changed(column => Column { ..column, is_hidden: false })
+  tops = all.paths.values().map(path => path[0])
+  var header = Header.new([], 200, options)
+  for _ in 0..16 {
+    table = with_locks(edit rng, some_of(edit rng, all)).changed(column => {
+      Column { ..column, can_move: column.can_move or all.block_of(column.id) != column.id }
+    })
+
+    describe(edit rng, edit header, table)
+    _ = take_step(edit header, :freeze(pick(edit rng, tops), pick(edit rng, Region.all)))
+    rest = table.changed(column => if column.can_move { column } else { none })
+    var later = copy header
+    describe(edit rng, edit later, rest)
+    expect split_groups(rest, later.columns()) == []
   }
 }
 

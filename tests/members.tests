@@ -77,11 +77,11 @@ test "a parted column stays so while it's all that's left of its group, until th
   expect members(header) == "a b c"
 }
 
-test "a new column belongs to its group, unless it's described elsewhere" {
+test "a new column belongs to its group, even while it's described in another region" {
   var header = Header.new(table_of("a"), 2000)
   header.move("y", :before("x"))
   header.set_columns(around(columns("a b") + [frozen("c", :right)]))
-  expect members(header) == "a b"
+  expect members(header) == "a b c"
 }
 
 test "in older preferences, a group has its columns if they're together in the saved order" {

@@ -180,9 +180,104 @@ test "a freeze line that's pulled back during a lock stays there" {
   expect report.describe(["Store Q1(Jan Feb Mar) Notes"]) == "Store | Jan Feb Mar Notes |"
 }
 
+test "a line takes back no freeze that it wouldn't have passed without the lock" {
+  var report = Report.new("Store Jan Feb Notes")
+  report.choose(:freeze_up_to("Feb", :left))
+  expect report.describe(["Store! Jan Feb Notes"]) == "Jan Feb | Store Notes |"
+  report.choose(:freeze_up_to("Jan", :left))
+  expect report.describe(["Store Jan Feb Notes"]) == "Jan Store | Feb Notes |"
+}
+
+test "unfreezing what a lock has already unfrozen takes the freeze back" {
+  (id, expected) = each(("Q1", "| Jan Feb Mar Notes |"), ("Mar", "Jan Feb | Mar Notes |"))
+  var report = Report.new("Q1(Jan Feb Mar) Notes")
+  report.choose(:freeze("Q1", :left))
+  report.describe(["Q1(Jan! Feb! Mar!) Notes"])
+  report.choose(:freeze(id, :scrolling))
+  expect report.describe(["Q1(Jan Feb Mar) Notes"]) == expected
+}
+
+test "a hidden month doesn't bring back a freeze that was taken back from the locked ones" {
+  var report = Report.new("Q1(Jan Feb) Notes")
+  report.choose(:freeze("Q1", :left))
+  report.choose(:hide("Feb"))
+  report.describe(["Q1(Jan! Feb) Notes"])
+  report.choose(:freeze("Q1", :scrolling))
+  report.describe(["Q1(Jan Feb) Notes"])
+  expect report.choose(:show("Feb")) == "| Jan Feb Notes |"
+}
+
 test "a column that's frozen by itself is frozen again after a lock" {
   var report = Report.new("Store Q1(Jan Feb Mar) Notes")
   report.choose(:freeze("Mar", :left))
   report.describe(["Store Q1(Jan Feb Mar!) Notes"])
   expect report.describe(["Store Q1(Jan Feb Mar) Notes"]) == "Mar | Store Jan Feb Notes |"
+}
+
+test "a group is whole after a lock, whatever was put between its pieces meanwhile" {
+  var report = Report.new("Store Q1(Jan Feb Mar) Notes")
+  report.choose(:freeze("Q1", :left))
+  report.describe(["Store Q1(Jan Feb Mar!) Notes"])
+  expect report.choose(:freeze("Store", :left)) == "Jan Feb Store | Mar Notes |"
+  expect report.describe(["Store Q1(Jan Feb Mar) Notes"]) == "Jan Feb Mar Store | Notes |"
+}
+
+test "a hidden month that a lock left behind joins its group afterward" {
+  var report = Report.new("Store Q1(Jan Feb Mar!) Notes")
+  report.choose(:hide("Mar"))
+  report.choose(:move("Q1", true, "Notes"))
+  report.describe(["Store Q1(Jan Feb Mar) Notes"])
+  expect report.choose(:show("Mar")) == "| Store Notes Jan Feb Mar |"
+}
+
+test "a new month joins those that are still frozen, so the locked one may simply leave" {
+  var report = Report.new("Store Q1(Jan Feb) Notes")
+  report.choose(:freeze("Q1", :left))
+  expect report.describe(["Store Q1(Jan! Feb Mar) Notes"]) == "Feb Mar | Jan Store Notes |"
+  expect report.describe(["Store Q1(Feb Mar) Notes"]) == "Feb Mar | Store Notes |"
+}
+
+test "a freeze outlasts a lock or a default during which all of its months leave" {
+  mark = each("!", "<")
+  var report = Report.new("Store Sales(Jan Feb)")
+  report.choose(:freeze("Sales", :left))
+  report.describe(["Store Sales(Feb{mark} Mar{mark})", "Store Sales(Mar{mark} Apr{mark})"])
+  expect report.describe(["Store Sales(Mar Apr)"]) == "Mar Apr | Store |"
+}
+
+test "a column that's frozen apart stays so, though a move put its group beside it during a lock" {
+  var report = Report.new("Store Q1(Jan Feb Mar) Notes")
+  report.choose(:freeze("Mar", :right))
+  report.describe(["Store Q1(Jan Feb Mar!) Notes"])
+  expect report.choose(:move("Notes", false, "Store")) == "| Notes Store Jan Feb Mar |"
+  expect report.describe(["Store Q1(Jan Feb Mar) Notes"]) == "| Notes Store Jan Feb | Mar"
+}
+
+test "a returning column keeps its freeze beside one that's only described in another region" {
+  var report = Report.new("Sales(Total<) Notes")
+  report.choose(:freeze("Sales", :right))
+  report.describe(["Sales(Total< Jan) Notes", "Sales(Jan) Notes"])
+  expect report.describe(["Sales(Total< Jan Feb) Notes"]) == "| Jan Feb Notes | Total"
+}
+
+test "preferences that don't say what was locked or open still load" {
+  var report = Report.new("Store Sales(Feb Mar Total)")
+  report.header.restore(
+    json.decode<Preferences>(
+      `{"order":["Store","Jan","Feb","Total"],"columns":[{"id":"Total","region":"right"}],`
+        + `"sort":[],"membership":{"present":["Store","Feb","Mar","Total"],`
+        + `"groups":{"Sales":{"Jan":true,"Feb":true,"Total":false,"Mar":true}}}}`
+    )
+  )
+
+  expect report.describe(["Store Sales(Mar Apr Total)"]) == "| Store Mar Apr | Total"
+}
+
+// NOTES.md asks about this.
+test "a month doesn't move when the column whose default kept it from its group only leaves" {
+  var report = Report.new("Sales(Jan) Notes")
+  report.choose(:freeze("Sales", :left))
+  report.describe(["Sales(Jan Total>) Notes", "Sales(Jan Feb Total>) Notes"])
+  expect report.describe(["Sales(Jan Feb) Notes"]) == "Jan | Feb Notes |"
+  expect report.describe(["Sales(Jan Feb Total) Notes"]) == "Jan Feb Total | Notes |"
 }

@@ -484,6 +484,21 @@ test "a new column starts in its group's region, or else where it's described" (
       and older.all(other => table.columns[other.id].region == described)
       and older.all(other => other.region == older[0].region)
       and table.columns.all((id, column) => column.can_move or not table.is_in(id, block))
-    expect state.region == if joins { older[0].region } else { described }
+
+    // A new lock may keep some old columns from the region that the user put a whole group in. A
+    // column that's free to move then joins those that are still there.
+    kin = path.filter_map(id => {
+      members = table.columns.values().filter(column => table.is_in(column.id, id))
+      is_one = table.is_whole(id, before) and members.all(column => column.region == described)
+      is_displaced = older.any(
+        other => not before.any(
+          old_state => old_state.id == other.id and old_state.region == other.region
+        )
+      )
+      if table.is_held(state.id) or not is_one or not is_displaced { return none }
+      kept.first_where(other => table.is_in(other.id, id) and not table.is_held(other.id))?.region
+    })
+
+    expect state.region == (kin.first() else if joins { older[0].region } else { described })
   }
 }

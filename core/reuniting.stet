@@ -1,0 +1,245 @@
+// Makes a group whole again that only locks and default regions have split.
+//
+// The columns that are free to move are kept together all along, so that the group is also whole if
+// the locked ones leave the table. Each of the others joins them when it's released, which is when
+// its lock or its default changes. A group that has a parted column is left alone.
+
+import ./catalog { Catalog, Node, Region }
+import ./drafts { Draft, Joining, placements_of }
+import ./membership { is_intact }
+import ./pieces { Piece }
+import ./preferences { ColumnPreference, Limit, Membership, Preferences, own_region }
+import ./restoring { restored_slots }
+import ./saving { Placement, store_columns }
+import ./slots { Slot }
+
+// What a description has done to a column. One that's released has the limit that it had before.
+pub type Status = steady | new | returned | released(Limit)
+
+// What's known of each column, in described order.
+data Standing {
+  column: Size,
+  status: Status,
+  is_hidden: Bool,
+  is_free: Bool,
+  // The region that it was seen in under the last description.
+  former: Region,
+  // Whether it has come to its group from another region, so that its saved place means nothing.
+  has_crossed: Bool = false,
+  // Whether it's in a group that became inseparable while it was split. Its saved place and region
+  // are then overruled, and are kept for later.
+  is_gathered: Bool = false,
+}
+
+// Returns a new order and new columns for the preferences, which gave these slots and have a place
+// for each. It's none if they can stay as they are.
+pub fn reunited(
+  catalog: Catalog,
+  preferences: Preferences,
+  membership: Membership,
+  slots: [Slot],
+  statuses: [Status],
+) -> Preferences? {
+  has_released = statuses.any(status => status is :released(_))
+  has_limits = membership.limits?.is_empty() == false
+  if not has_released and (not has_limits or statuses.all(status => status == :steady)) {
+    return none
+  }
+
+  arranging = Preferences { order: preferences.order, columns: preferences.columns }
+  var draft = Draft.new(catalog, arranging, slots)
+  var standings = slots
+    .sorted_by(slot => slot.column)
+    .map(slot => standing_of(catalog, draft, slot, statuses[slot.column]))
+  groups = intact_groups(catalog, membership, edit standings)
+
+  var saved = copy draft.saved
+  for node in groups.map(group => catalog.nodes[group]) {
+    is_mixed = is_described_apart(catalog, node)
+      or catalog.columns[node.first..node.end].any(each => membership.left_behind.has(each.id))
+    join_regions(catalog, edit saved, edit standings[node.first..node.end], is_mixed, has_released)
+    hand_on_choice(catalog, edit saved, standings[node.first..node.end])
+  }
+
+  if saved != draft.saved {
+    var joined = copy draft.preferences
+    store_columns(catalog, edit joined, saved, slots)
+    draft = Draft.new(catalog, joined, restored_slots(catalog, joined, membership))
+  }
+
+  for level in groups.chunks_by(group => catalog.nodes[group].depth) {
+    var plan = Plan { counts: counts_before(draft, standings) }
+    for group in level {
+      moves_steady = has_released and not is_described_apart(catalog, catalog.nodes[group])
+      listed = draft.listed
+      for pieces in listed.pieces[group].chunks_by(piece => listed.slots[piece.first].region) {
+        plan.join_places(draft, standings, pieces, moves_steady)
+      }
+    }
+
+    draft.apply(catalog, membership, placements_of(catalog, draft, plan.joinings) + plan.pulled)
+  }
+
+  draft.preferences
+}
+
+// Returns the groups that have no parted column, and marks the gathered columns. An outer group
+// comes first, since it may decide where an inner one is.
+fn intact_groups(
+  catalog: Catalog,
+  membership: Membership,
+  edit standings: [Standing],
+) -> List<Size> {
+  var groups = List<Size>()
+  for number, node in catalog.nodes {
+    if not node.is_group or node.first == node.end or standings[node.first].is_gathered { continue }
+    if is_intact(catalog, membership, node) {
+      groups.push(number)
+    } else if node.is_inseparable {
+      for edit each in standings[node.first..node.end] { each.is_gathered = true }
+    }
+  }
+
+  groups.sorted_by(group => catalog.nodes[group].depth)
+}
+
+fn is_described_apart(catalog: Catalog, group: Node) -> Bool {
+  columns = catalog.columns[group.first..group.end]
+  columns.any(column => column.region != columns[0].region)
+}
+
+fn standing_of(catalog: Catalog, draft: Draft, slot: Slot, status: Status) -> Standing {
+  former = match status {
+    :released(limit) if limit.can_move => draft.saved[slot.column].region else limit.region
+    :released(limit) => limit.region
+    else => slot.region
+  }
+
+  Standing {
+    column: slot.column,
+    status,
+    is_hidden: slot.is_hidden,
+    is_free: draft.can_move(catalog, slot),
+    former,
+  }
+}
+
+// The least of these has the most say in a group's region. One that the user chose wins over a
+// default, and one that they could see over one that they couldn't.
+fn say_of(saved: [ColumnPreference], each: Standing) -> (Bool, Bool, Bool, Bool) {
+  (saved[each.column].region is none, not each.is_free, each.is_hidden, each.status != :steady)
+}
+
+// Brings a group's free columns into one region, apart from any that the description puts in
+// another. A mixed group is described in two regions or has left a column behind, so a new column
+// is meant to start in its described region, and only a release changes anything.
+fn join_regions(
+  catalog: Catalog,
+  edit saved: List<ColumnPreference>,
+  edit group: [Standing],
+  is_mixed: Bool,
+  moves_steady: Bool,
+) {
+  free = group.filter(each => each.is_free)
+  lead =
+    free.min_by(each => (moves_steady or each.status != :steady, say_of(saved, each))) else return
+  (chosen, region) = (saved[lead.column].region, own_region(catalog, saved, lead.column))
+  for edit each in group {
+    if not each.is_free or own_region(catalog, saved, each.column) == region { continue }
+
+    may_move = if is_mixed {
+      each.status is :released(_) or lead.status is :released(_)
+    } else {
+      moves_steady or each.status != :steady
+    }
+
+    are_chosen = chosen is not none and saved[each.column].region is not none
+    are_described_alike = catalog.columns[each.column].region == catalog.columns[lead.column].region
+    if may_move and (are_chosen or are_described_alike) {
+      saved[each.column].region = chosen
+      each.has_crossed = each.former != lead.former
+    }
+  }
+}
+
+// Saves the region that the user chose for a group for its columns that can't have it yet, or that
+// are new and have it by default. That moves nothing, but the older ones may leave first.
+fn hand_on_choice(catalog: Catalog, edit saved: List<ColumnPreference>, group: [Standing]) {
+  giver = group.min_by(each => say_of(saved, each))?.column else panic("a group has a column")
+  (chosen, described) = (saved[giver].region else return, catalog.columns[giver].region)
+  if chosen == :scrolling and described == :scrolling { return }
+
+  for each in group {
+    if saved[each.column].region is not none or catalog.columns[each.column].region != described {
+      continue
+    }
+
+    if not each.is_free or (each.status == :new and chosen == described) {
+      saved[each.column].region = chosen
+    }
+  }
+}
+
+// For each gap among the listed slots, the number of free columns before it, and the number of
+// those that are steady or new.
+fn counts_before(draft: Draft, standings: [Standing]) -> List<(Int, Int)> {
+  var counts: List<(Int, Int)> = [(0, 0)], free = 0, firm = 0
+  for slot in draft.listed.slots {
+    standing = standings[slot.column]
+    if standing.is_free and not standing.is_gathered {
+      free += 1
+      if standing.status is :steady | :new { firm += 1 }
+    }
+
+    counts.push((free, firm))
+  }
+
+  counts
+}
+
+// Those that are `pulled` come to their group in the order that they have.
+data Plan { counts: List<(Int, Int)>, joinings: List<Joining> = [], pulled: List<Placement> = [] }
+
+// Brings together the free columns of a group's pieces in one region.
+fn Plan.join_places(
+  edit self,
+  draft: Draft,
+  standings: [Standing],
+  pieces: [Piece],
+  moves_steady: Bool,
+) {
+  // A run goes on past columns that can't move. Each is paired with the firm columns that part it
+  // from the first.
+  var runs = List<(List<Slot>, Int)>(), parting = 0
+  for at, piece in pieces {
+    (free, firm) = @counts[pieces.get(at - 1)?.end else piece.first]
+    parting += @counts[piece.first].1 - firm
+    if at == 0 or @counts[piece.first].0 > free { runs.push(([], parting)) }
+    runs[runs.size - 1].0.extend(piece.of(draft.listed.slots))
+  }
+
+  // The group is where its first steady column is, or else where most of it is.
+  weights = runs.map(((run, _)) => {
+    placed =
+      run.map(slot => standings[slot.column]).filter(each => each.is_free and not each.has_crossed)
+    if placed.any(each => each.status == :steady) { (true, 0) } else { (false, Int(placed.size)) }
+  })
+
+  main = weights.find_max_by(weight => weight) else panic("there's a piece")
+  if weights[main] == (false, 0) { return }
+  settled = runs[main].0.filter(slot => not standings[slot.column].has_crossed)
+  end = draft.rank_of(settled[settled.size - 1])
+
+  var joiners = List<Slot>()
+  for at, (run, distance) in runs {
+    for slot in run.filter(each => standings[each.column].is_free) {
+      if standings[slot.column].has_crossed or (at != main and not weights[at].0) {
+        joiners.push(slot)
+      } else if at != main and (moves_steady or distance == runs[main].1) {
+        @pulled.push(Placement { slot, place: (end, standings.size + draft.rank_of(slot)) })
+      }
+    }
+  }
+
+  if not joiners.is_empty() { @joinings.push(Joining { settled, joiners }) }
+}

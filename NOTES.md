@@ -4,7 +4,7 @@
 - **Which wins when a lock or a default goes only because its column leaves?** Rule 20 would join the group, and rules 18 and 19 say that nothing moves. We move nothing, and join the group when a lock or a default next changes. It only arises if the group was described in two regions, or the locked column was hidden or in an inseparable group.
 - **Where does a column start while only some of its frozen group is locked?** We freeze it at once, with those that are still frozen. If it scrolled until the lock was lifted, the locked ones leaving would break rule 18 or rule 20. If all are locked, it stays with them.
 - **How wide is rule 18's exception?** We take it to cover an inseparable group that goes back to where I put it, when the column that locked it or that it was gathered at leaves.
-- **Does asking for what a lock has already done take a freeze back?** Unfreezing does. Asking for the line where it already is doesn't, since that saves nothing.
+- **Does asking for what a lock has already done take a freeze back?** Unfreezing does, unless it would split a group unseen. Asking for the line where it already is doesn't, since that saves nothing.
 
 ## Rules that must always hold
 1. A group's header spans exactly its drawn columns, which are those that are neither hidden nor folded.
@@ -95,7 +95,7 @@
 - Collapsing or expanding a group wins over its described state until a reset. That outlasts the group leaving the table or losing its summary, and a column joining it. Asking for the state that a group already has isn't a choice, and saves nothing.
 - New limits win over preferences. A group that becomes inseparable is gathered at its first column.
 - When a limit is lifted, what it overruled applies again, unless the user has taken that back. But a move or a freeze saves the whole order as it's seen, with any gathered group as it is, and sorting saves the whole sort list.
-- A freeze is taken back by whatever would have changed the column's region but for its lock: freezing or unfreezing it or its group, even if nothing is seen to move, or moving a freeze line so that it's on the other side.
+- A freeze is taken back by whatever would have changed the column's region but for its lock: freezing or unfreezing it or its group, or pulling a freeze line back past the place that it would have.
 - A new column goes beside its described neighbor, preferring one in its own group. If there's a saved order, it parts no hidden column from its neighbor, unless its own group is between them.
 - A new column keeps the place and the region that it started in, whichever others leave. If it came while a column of the saved order was out of the table, its place is open: it's worked out again when a column returns, unless it depends on one that has left. That lasts until all of those are back, until the next move or freeze, or until hiding or showing depends on it.
 - A new column starts in its described region, with one exception. Take its innermost group that has old columns, hidden or not. If they're described in that region too, and the user has put them all in one other, it joins them, and is then saved as being there. It doesn't if they were all frozen or unfrozen apart from the group, if it can't move, or if it's inseparable from a column that can't.

@@ -338,7 +338,7 @@ pub fn Header.freeze(edit self, id: Str, region: Region) fails Refusal {
   node = @grid.visible_node(id)
   if @grid.freeze(node, region) { return @note_move(id) }
   whole = @grid.catalog.outermost_block(@grid.collapsed_over(node))
-  @baseline.note_idle_freeze(@grid.catalog, whole)
+  @baseline.note_idle_freeze(@grid.catalog, whole, region)
 }
 
 // Moves one side's freeze line to just past a column or a group, so that the side has everything up

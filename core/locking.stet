@@ -40,16 +40,18 @@ pub fn take_back(
   }
 }
 
-// Parts a node from each group above it that has a column whose chosen region is another.
-pub fn part_from_others(catalog: Catalog, edit preferences: Preferences, node: Node) {
+// Whether a node that's in one region is a member of a group whose other columns belong in another.
+pub fn would_part(catalog: Catalog, preferences: Preferences, node: Node, region: Region) -> Bool {
   saved = by_column(catalog, preferences)
-  regions = List.filled_by(saved.size, column => own_region(catalog, saved, column))
-  edit membership = preferences.membership else return
-  for group in catalog.groups_above(node).map(above => catalog.nodes[above]) {
-    if regions[group.first..group.end].all(region => region == regions[node.first]) { continue }
-    edit members = membership.groups.get_or_insert(group.id, Map())
-    for column in catalog.columns[node.first..node.end] { members[column.id] = false }
-  }
+  catalog.groups_above(node).map(above => catalog.nodes[above]).any(group => {
+    members = preferences.membership?.groups.get(group.id) else return false
+    if members.get(catalog.columns[node.first].id) != true { return false }
+    for column in group.first..group.end {
+      if not node.has(column) and own_region(catalog, saved, column) != region { return true }
+    }
+
+    false
+  })
 }
 
 // Returns a node's region for each of its columns, apart from hidden ones that are parted from it.

@@ -165,18 +165,19 @@ fn join_regions(
 // Saves the region that the user chose for a group for its columns that can't have it yet, or that
 // are new and have it by default. That moves nothing, but the older ones may leave first.
 fn hand_on_choice(catalog: Catalog, edit saved: List<ColumnPreference>, group: [Standing]) {
-  giver = group.min_by(each => say_of(saved, each))?.column else panic("a group has a column")
-  (chosen, described) = (saved[giver].region else return, catalog.columns[giver].region)
-  if chosen == :scrolling and described == :scrolling { return }
-
-  for each in group {
-    if saved[each.column].region is not none or catalog.columns[each.column].region != described {
-      continue
+  giver = group.min_by(each => say_of(saved, each)) else panic("a group has a column")
+  chosen = saved[giver.column].region else return
+  described = catalog.columns[giver.column].region
+  for each in group.filter(each => catalog.columns[each.column].region == described) {
+    takes_it = if saved[each.column].region is not none {
+      // One that's locked when it returns may have a region that the rest have left.
+      not each.is_free and each.status != :steady and giver.status == :steady
+    } else {
+      (chosen != :scrolling or described != :scrolling)
+        and (not each.is_free or (each.status == :new and chosen == described))
     }
 
-    if not each.is_free or (each.status == :new and chosen == described) {
-      saved[each.column].region = chosen
-    }
+    if takes_it { saved[each.column].region = chosen }
   }
 }
 

@@ -2,7 +2,7 @@
 
 import ./catalog { Catalog, Node, Region }
 import ./hiding { closer_kin, hidden_kin }
-import ./locking { displaced_columns, part_from_others, take_back }
+import ./locking { displaced_columns, take_back, would_part }
 import ./membership { Moved, note_move, note_table }
 import ./preferences { ColumnPreference, Membership, Preferences, by_column, ranks_of }
 import ./restoring { ordered_slots }
@@ -66,11 +66,12 @@ pub fn Baseline.note_move(edit self, catalog: Catalog, slots: [Slot], moved: Mov
   @note_columns(catalog, slots)
 }
 
-// Takes in a freeze that moved nothing, since a lock may be all that had put the node there.
-pub fn Baseline.note_idle_freeze(edit self, catalog: Catalog, node: Node) {
+// Takes in a freeze that moved nothing, since a lock may be all that had put the node there. It
+// mustn't split a group, which the user wouldn't see until the lock was gone.
+pub fn Baseline.note_idle_freeze(edit self, catalog: Catalog, node: Node, region: Region) {
   if not displaced_columns(catalog, @preferences).any(column => node.has(column)) { return }
+  if would_part(catalog, @preferences, node, region) { return }
   take_back(catalog, edit @preferences, @slots, @slots, :node(node))
-  part_from_others(catalog, edit @preferences, node)
 }
 
 // Replaces the preferences of the catalog's columns, and leaves those of absent ones.

@@ -188,13 +188,21 @@ test "a line takes back no freeze that it wouldn't have passed without the lock"
   expect report.describe(["Store Jan Feb Notes"]) == "Jan Store | Feb Notes |"
 }
 
-test "unfreezing what a lock has already unfrozen takes the freeze back" {
-  (id, expected) = each(("Q1", "| Jan Feb Mar Notes |"), ("Mar", "Jan Feb | Mar Notes |"))
+test "unfreezing what a lock has unfrozen takes the freeze back, unless that splits a group" {
+  (id, expected) = each(("Q1", "| Jan Feb Mar Notes |"), ("Mar", "Jan Feb Mar | Notes |"))
   var report = Report.new("Q1(Jan Feb Mar) Notes")
   report.choose(:freeze("Q1", :left))
   report.describe(["Q1(Jan! Feb! Mar!) Notes"])
   report.choose(:freeze(id, :scrolling))
   expect report.describe(["Q1(Jan Feb Mar) Notes"]) == expected
+}
+
+test "a month that returns locked doesn't bring back a freeze that was taken back" {
+  var report = Report.new("Q1(Jan Feb) Notes")
+  report.choose(:freeze("Q1", :left))
+  report.describe(["Q1(Jan) Notes"])
+  report.choose(:freeze("Q1", :scrolling))
+  expect report.describe(["Q1(Jan Feb!) Notes", "Q1(Feb) Notes"]) == "| Feb Notes |"
 }
 
 test "a hidden month doesn't bring back a freeze that was taken back from the locked ones" {

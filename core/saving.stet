@@ -287,7 +287,10 @@ fn full_order(
   ranks = ranks_of(catalog, preferences)
   ordered = ordered_slots(catalog, preferences, membership, by_column(catalog, preferences))
   last_gap = preferences.order.size
-  var gaps = List.filled(last_gap + 1, List<Text>())
+
+  // Each id has a gap and a turn in it. Two regions may share a gap, and those that hold on to the
+  // column on one side of it have to be nearest to that.
+  var keyed = List.filled_by(last_gap, rank => ((Int(rank), 3), preferences.order[rank]))
   var start = 0
   for region in ordered.chunks_by(slot => slot.region) {
     (least, most) = if is_open {
@@ -310,15 +313,15 @@ fn full_order(
 
       seam = cuts.find_min_by(count => count) else panic("a run has a gap at each end")
       after = rank_at(region, first - 1, ranks).map(rank => rank + 1) else least
-      before = rank_at(region, end, ranks) else most
+      before = rank_at(region, end, ranks).map(rank => (Int(rank), 2)) else (most, 1)
       for i, slot in run {
-        gaps[if i < seam { after } else { before }].push(catalog.columns[slot.column].id)
+        keyed.push((if i < seam { (after, 0) } else { before }, catalog.columns[slot.column].id))
       }
     }
   }
 
-  for rank, id in preferences.order { gaps[rank].push(id) }
-  gaps.flat_map(ids => ids)
+  keyed.sort_by(((key, _)) => key)
+  keyed.map(((_, id)) => id)
 }
 
 // Returns the first and last gaps of the saved order that belong to the region at first..end. A

@@ -285,7 +285,8 @@ test "columns that leave or can't move get their regions back, even after other 
     expect places(header).has((id, region)) or home.paths[id].any(group => {
       regions = places(header).filter(place => home.is_in(place.0, group) and free.has(place.0))
       not home.is_whole(group, plain.columns())
-        and regions.all(place => places(header).has((id, place.1)))
+        and (regions.all(place => places(header).has((id, place.1)))
+          or (away.columns.has(id) and regions.any(place => places(header).has((id, place.1)))))
     })
   }
 }

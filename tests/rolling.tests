@@ -105,6 +105,12 @@ test "new months stay before a column that a lock unfreezes from the right" {
   expect report.describe(["Store Sales(Mar Apr Total!)"]) == "| Store Mar Apr Total |"
 }
 
+test "a new column of another region isn't saved in the midst of a group" {
+  var report = Report.new("Q1(Jan)")
+  report.choose(:freeze("Q1", :right))
+  expect report.describe(["Store Q1(Jan Feb)", "Store Q1(Jan! Feb!)"]) == "| Jan Feb Store |"
+}
+
 test "a new month joins a frozen group that was only split by a move" {
   var report = Report.new("Store Sales(Jan Feb) Notes")
   report.choose(:freeze("Sales", :left))

@@ -24,7 +24,7 @@ pub fn settled_slots(catalog: Catalog, edit preferences: Preferences) -> List<Sl
   released = changed_limits(catalog, membership, presence)
 
   // Only a column that returns among others that it wasn't seen with may need another place.
-  is_familiar = released.is_empty() and not listed_in(catalog, membership.earlier).has(false)
+  is_familiar = released.is_empty() and were_together(catalog, membership, presence)
   is_mixing = presence.has(:returned) and not is_familiar
   if is_mixing or not released.is_empty() {
     membership.earlier.clear()
@@ -118,14 +118,23 @@ fn changed_limits(
   changed
 }
 
+// Whether all the columns that aren't new were in the earlier table.
+fn were_together(catalog: Catalog, membership: Membership, presence: [Presence]) -> Bool {
+  for column, was_there in listed_in(catalog, membership.earlier) {
+    if not was_there and presence[column] != :new { return false }
+  }
+
+  true
+}
+
 // Remembers the table that columns have left, until they're all back. `is_familiar` says that it
-// has all of today's columns.
+// has all of today's columns that aren't new.
 fn note_departures(edit membership: Membership, presence: [Presence], is_familiar: Bool) {
   earlier = Set.of(membership.earlier.map(id => id[..]))
   has_left = presence.count(each => each == :stayed) < membership.present.size
   if has_left and not membership.present.all(id => earlier.has(id)) {
     membership.earlier = membership.present
-  } else if is_familiar and earlier.size == presence.size {
+  } else if is_familiar and earlier.size == presence.count(each => each != :new) {
     membership.earlier.clear()
   }
 }

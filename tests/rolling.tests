@@ -143,6 +143,16 @@ test "columns that leave and come straight back are as they were" {
     == "Store | Jan Feb Notes Mar Total | City"
 }
 
+test "they are even if a new column comes back with them" {
+  var report = Report.new("Sales(Total> Jan)")
+  report.choose(:freeze("Sales", :right))
+  report.describe(["Store Sales(Total> Feb)"])
+  report.choose(:freeze_up_to("Feb", :left))
+  expect report.describe(["Store Sales(Total> Jan Feb)"]) == "Store Feb |  | Total Jan"
+  report.describe(["Sales(Feb)"])
+  expect report.describe(["Store Sales(Total> Jan Feb) Notes"]) == "Store Feb | Notes | Total Jan"
+}
+
 test "a month that's added during a lock or another default joins its frozen group afterward" {
   (meanwhile, seen) = each(
     ("Store! Q1(Jan! Feb! Mar!) Notes!", "| Jan Feb Mar Store Notes |"),

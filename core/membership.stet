@@ -155,6 +155,12 @@ pub fn note_move(
   carried = if has_split { carried_columns(catalog, before, after, moved) } else { Set() }
   held = catalog.held_blocks()
   split = if has_split { split_by(catalog, before, after, moved) } else { Set() }
+  unstuck = if has_split {
+    pieces_of(catalog, after.filter(slot => not is_stuck(catalog, held, slot)))
+  } else {
+    []
+  }
+
   membership.left_behind.retain(id => {
     catalog.paths[catalog.find_column(id) else return true].any(node => pieces_after[node].size > 1)
   })
@@ -173,7 +179,13 @@ pub fn note_move(
     // A piece that was left behind because it can't move doesn't split the group.
     is_counted =
       runs.map(run => runs.size == 1 or not run.all(slot => is_stuck(catalog, held, slot)))
-    if not split.has(number) and is_intact(catalog, membership, group) {
+
+    // A hidden column may follow its neighbor out of a whole group, with no lock to blame.
+    has_lost_hidden = pieces.size > 1
+      and pieces_before[number].size == 1
+      and unstuck[number].size > 1
+      and runs.all(run => run.all(slot => not held.has(catalog.block(slot.column, none))))
+    if not split.has(number) and not has_lost_hidden and is_intact(catalog, membership, group) {
       for at, run in runs {
         if not is_counted[at] {
           membership.left_behind.extend(run.map(slot => catalog.columns[slot.column].id))

@@ -43,6 +43,16 @@ test "the columns that were taken away are the parted ones, however many they ar
   ]) == "d e"
 }
 
+test "a hidden column is parted when it follows its neighbor out of a whole group" {
+  steps: List<Step> = [
+    :move("c", true, "y"),
+    :hide("c"),
+    :move("G", true, "y"),
+    :freeze("y", :left),
+  ]
+  expect members_after(table_of("a b c"), steps) == "a b"
+}
+
 fn members_after_lines(edit header: Header, ids: Str) -> Text {
   for id in ids.words() { header.freeze_up_to(id, :left) }
   members(header)

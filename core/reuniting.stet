@@ -127,7 +127,8 @@ fn standing_of(catalog: Catalog, draft: Draft, slot: Slot, status: Status) -> St
 // The least of these has the most say in a group's region. One that the user chose wins over a
 // default, and one that they could see over one that they couldn't.
 fn say_of(saved: [ColumnPreference], each: Standing) -> (Bool, Bool, Bool, Bool) {
-  (saved[each.column].region is none, not each.is_free, each.is_hidden, each.status != :steady)
+  was_unseen = each.is_hidden or each.status is :new | :returned
+  (saved[each.column].region is none, not each.is_free, was_unseen, each.status != :steady)
 }
 
 // Brings a group's free columns into one region, apart from any that the description puts in

@@ -209,12 +209,10 @@ pub fn note_move(
     }
 
     for at, run in runs {
-      if at == body and not (is_whole and takes_back) { continue }
-      for slot in run {
-        // A column that was frozen apart stays parted while only a lock keeps it with its group.
-        if at == body and displaced.has(slot.column) { continue }
-        members[catalog.columns[slot.column].id] = at == body
-      }
+      // It may also look whole only because a lock has brought its pieces together.
+      is_mended = is_whole and takes_back and not run.any(slot => displaced.has(slot.column))
+      if at == body and not is_mended { continue }
+      for slot in run { members[catalog.columns[slot.column].id] = at == body }
     }
   }
 

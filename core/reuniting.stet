@@ -14,7 +14,7 @@ import ./saving { Placement, store_columns }
 import ./slots { Slot }
 
 // What a description has done to a column. One that's released has the limit that it had before.
-pub type Status = steady | new | returned | released(Limit)
+pub type Status = steady | new | returned | released(former: Limit, has_returned: Bool)
 
 // What's known of each column, in described order.
 data Standing {
@@ -40,7 +40,7 @@ pub fn reunited(
   slots: [Slot],
   statuses: [Status],
 ) -> Preferences? {
-  has_released = statuses.any(status => status is :released(_))
+  has_released = statuses.any(status => status is :released(_, _))
   has_limits = membership.limits?.is_empty() == false
   if not has_released and (not has_limits or statuses.all(status => status == :steady)) {
     return none
@@ -110,8 +110,8 @@ fn is_described_apart(catalog: Catalog, group: Node) -> Bool {
 
 fn standing_of(catalog: Catalog, draft: Draft, slot: Slot, status: Status) -> Standing {
   former = match status {
-    :released(limit) if limit.can_move => draft.saved[slot.column].region else limit.region
-    :released(limit) => limit.region
+    :released(limit, _) if limit.can_move => draft.saved[slot.column].region else limit.region
+    :released(limit, _) => limit.region
     else => slot.region
   }
 
@@ -127,7 +127,7 @@ fn standing_of(catalog: Catalog, draft: Draft, slot: Slot, status: Status) -> St
 // The least of these has the most say in a group's region. One that the user chose wins over a
 // default, and one that they could see over one that they couldn't.
 fn say_of(saved: [ColumnPreference], each: Standing) -> (Bool, Bool, Bool, Bool) {
-  was_unseen = each.is_hidden or each.status is :new | :returned
+  was_unseen = each.is_hidden or each.status is :new | :returned | :released(_, true)
   (saved[each.column].region is none, not each.is_free, was_unseen, each.status != :steady)
 }
 
@@ -149,7 +149,7 @@ fn join_regions(
     if not each.is_free or own_region(catalog, saved, each.column) == region { continue }
 
     may_move = if is_mixed {
-      each.status is :released(_) or lead.status is :released(_)
+      each.status is :released(_, _) or lead.status is :released(_, _)
     } else {
       moves_steady or each.status != :steady
     }

@@ -45,7 +45,10 @@ pub fn settled_slots(catalog: Catalog, edit preferences: Preferences) -> List<Sl
 
   save_table(catalog, edit preferences, edit membership, slots)
   statuses = List.filled_by(presence.size, column => {
-    if released.get(column) is some(limit) { return Status.released(limit) }
+    if released.get(column) is some(limit) {
+      return Status.released(former: limit, has_returned: presence[column] == :returned)
+    }
+
     match presence[column] {
       :new => :new
       :returned if is_mixing => :returned

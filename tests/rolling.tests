@@ -277,6 +277,15 @@ test "a column that's frozen apart stays so, though a move put its group beside 
   expect report.describe(["Store Q1(Jan Feb Mar) Notes"]) == "| Notes Store Jan Feb | Mar"
 }
 
+test "nor does a group lose its freeze to a parted column that a lock has put it beside" {
+  var report = Report.new("Store Q1(Jan Feb Mar) Notes")
+  report.choose(:freeze("Q1", :left))
+  report.choose(:move("Mar", true, "Store"))
+  report.describe(["Store Q1(Jan! Feb! Mar) Notes"])
+  expect report.choose(:move("Store", true, "Notes")) == "| Jan Feb Mar Notes Store |"
+  expect report.describe(["Store Q1(Jan Feb Mar) Notes"]) == "Jan Feb | Mar Notes Store |"
+}
+
 test "a returning column keeps its freeze beside one that's only described in another region" {
   var report = Report.new("Sales(Total<) Notes")
   report.choose(:freeze("Sales", :right))

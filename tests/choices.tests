@@ -245,10 +245,23 @@ test "columns that leave or can't move get their regions back, even after other 
   if away.columns.is_empty() { return }
   free = away.columns.keys().filter(id => not away.is_held(id))
 
+  // A group may be joined if the lock or the default that split it has left with its column.
+  relieved = home.groups.filter(group => {
+    not home.is_whole(group, header.columns()) and home.columns.any((id, gone) => {
+      home.is_in(id, group)
+        and not away.columns.has(id)
+        and (home.is_held(id)
+          or away.columns.all(
+            (other, kept) => not home.is_in(other, group) or kept.region != gone.region
+          ))
+    })
+  })
+
+  steady = free.filter(id => not relieved.any(group => home.is_in(id, group)))
   before = places(header)
   header.set_columns(away.items)
-  expect places(header).filter(place => free.has(place.0))
-    == before.filter(place => free.has(place.0))
+  expect places(header).filter(place => steady.has(place.0))
+    == before.filter(place => steady.has(place.0))
 
   var taken_back = List<Text>()
   for _ in 0..20 {

@@ -159,8 +159,8 @@ fn reopen_places(
   if open.is_empty() { return }
 
   // Those that stayed may move for the sake of those that are back, and for no other reason.
-  saved = restored_slots(catalog, preferences, membership)
-  stayers = places(saved).filter(place => presence[place.0] == :stayed)
+  last_seen = trial(catalog, preferences, membership, Set(), back)
+  stayers = places(last_seen).filter(place => presence[place.0] == :stayed)
   if trials(catalog, preferences, membership, open, back).all(slots => {
     places(slots).filter(place => presence[place.0] == :stayed) != stayers
   }) {
@@ -172,7 +172,7 @@ fn reopen_places(
     presence[column] == :stayed and not membership.latecomers.has(catalog.columns[column].id)
   })
 
-  gaps = gaps_of(saved, is_landmark)
+  gaps = gaps_of(restored_slots(catalog, preferences, membership), is_landmark)
   tried =
     trials(catalog, preferences, membership, open, back).map(slots => gaps_of(slots, is_landmark))
 
@@ -181,7 +181,7 @@ fn reopen_places(
   for column, path in catalog.paths {
     id = catalog.columns[column].id[..]
     if presence[column] == :new { continue }
-    is_needed = open.has(id) and tried.all(each => each[column] != gaps[column])
+    is_needed = open.has(id) and back.has(id) and tried.all(each => each[column] != gaps[column])
     needed = if is_needed { some((gaps[column], path.get(path.size - 2))) } else { none }
     if is_needed and needed != last { _ = open.swap_remove(id) }
     last = needed
@@ -198,11 +198,20 @@ fn trials(
   open: Set<Text>,
   back: Set<Text>,
 ) -> List<List<Slot>> {
-  [Set<Text>(), back].map(unsaved => {
-    order = preferences.order.filter(id => not open.has(id) and not unsaved.has(id))
-    columns = preferences.columns.filter(saved => not unsaved.has(saved.id))
-    restored_slots(catalog, Preferences { order, columns }, membership)
-  })
+  [Set<Text>(), back].map(unsaved => trial(catalog, preferences, membership, open, unsaved))
+}
+
+// Returns the slots if some columns had no saved place, and others had nothing saved at all.
+fn trial(
+  catalog: Catalog,
+  preferences: Preferences,
+  membership: Membership,
+  unplaced: Set<Text>,
+  unsaved: Set<Text>,
+) -> List<Slot> {
+  order = preferences.order.filter(id => not unplaced.has(id) and not unsaved.has(id))
+  columns = preferences.columns.filter(saved => not unsaved.has(saved.id))
+  restored_slots(catalog, Preferences { order, columns }, membership)
 }
 
 // Returns each column's region, and the number of visible landmarks before it.

@@ -75,6 +75,13 @@ test "a month that was skipped returns to its place among those that came meanwh
   expect report.describe(["Sales(Mar Apr May) Notes"]) == "| Notes Mar Apr May |"
 }
 
+test "a month that returns to an inseparable group doesn't take it past a newer column" {
+  var report = Report.new("Store Year(Q1=(Jan Feb))")
+  report.choose(:freeze("Year", :left))
+  report.describe(["Store Year(Plan Q1=(Feb))"])
+  expect report.describe(["Store Year(Plan Q1=(Jan Feb))"]) == "Plan Jan Feb | Store |"
+}
+
 test "a month that started out scrolling isn't frozen when the reason leaves" {
   var report = Report.new("Store Sales(Jan Feb Total)")
   report.choose(:freeze("Sales", :left))

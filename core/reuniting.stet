@@ -172,7 +172,9 @@ fn hand_on_choice(catalog: Catalog, edit saved: List<ColumnPreference>, group: [
   for each in group.filter(each => catalog.columns[each.column].region == described) {
     takes_it = if saved[each.column].region is not none {
       // One that's locked when it returns may have a region that the rest have left.
-      not each.is_free and each.status != :steady and giver.status == :steady
+      not each.is_free
+        and each.status != :steady
+        and (giver.status == :steady or catalog.bond(giver.column, each.column) > 0)
     } else {
       (chosen != :scrolling or described != :scrolling)
         and (not each.is_free or (each.status == :new and chosen == described))

@@ -228,6 +228,16 @@ test "a month that returns locked doesn't bring back a freeze that was taken bac
   expect report.describe(["Q1(Jan Feb!) Notes", "Q1(Feb) Notes"]) == "| Feb Notes |"
 }
 
+test "an inseparable group that returns locked agrees on one region for later" {
+  var report = Report.new("Store Q1=(Jan Feb)")
+  report.choose(:freeze("Q1", :right))
+  report.describe(["Store Q1=(Jan)"])
+  report.choose(:freeze("Q1", :left))
+  report.describe(["Store", "Store Q1=(Jan Feb Mar!)"])
+  expect report.describe(["Store Q1=(Jan Feb)"]) == "Jan Feb | Store |"
+  expect report.describe(["Store Q1=(Feb)"]) == "Feb | Store |"
+}
+
 test "a hidden month doesn't bring back a freeze that was taken back from the locked ones" {
   var report = Report.new("Q1(Jan Feb) Notes")
   report.choose(:freeze("Q1", :left))

@@ -331,3 +331,12 @@ test "a month doesn't move when the column whose default kept it from its group 
   expect report.describe(["Sales(Jan Feb) Notes"]) == "Jan | Feb Notes |"
   expect report.describe(["Sales(Jan Feb Total) Notes"]) == "Jan Feb Total | Notes |"
 }
+
+test "a hidden month stays with its group when a lock keeps its neighbor in another region" {
+  var report = Report.new("Q1(Jan Late(Feb Mar)) Notes Store")
+  report.choose(:freeze_up_to("Notes", :left))
+  report.choose(:hide("Feb"))
+  report.describe(["Q1(Jan Late(Feb Mar!)) Notes Store"])
+  report.choose(:freeze("Notes", :right))
+  expect report.choose(:show("Feb")) == "Jan Feb | Mar Store | Notes"
+}

@@ -10,6 +10,7 @@ import ./catalog { Catalog, Node }
 import ./pieces { pieces_of }
 import ./refusal { Refusal }
 import ./slots { Side, Slot, same_places }
+import ./ties { kinship }
 
 pub fn hidden(catalog: Catalog, slots: [Slot], node: Node) -> List<Slot> fails Refusal {
   claim if succeeds { same_places(result, slots) }
@@ -76,9 +77,10 @@ pub fn shown(catalog: Catalog, slots: [Slot], node: Node) -> List<Slot> {
 }
 
 // For each hidden column, returns a visible one that would be a better neighbor than the one it
-// has. The two are in an unbroken run of a group that its neighbor isn't in.
+// has. The two are in an unbroken run of a group, and its neighbor is outside that group or region.
 pub fn closer_kin(catalog: Catalog, slots: [Slot]) -> List<Size?> {
   var kin = List<Size?>.filled(slots.size, none)
+  index = index_by_column(slots)
   for start, visible in slots {
     if visible.is_hidden { continue }
     for step in [-1, 1] {
@@ -90,7 +92,7 @@ pub fn closer_kin(catalog: Catalog, slots: [Slot]) -> List<Size?> {
 
         shared = min(shared, catalog.shared_groups(visible.column, slot.column).size)
         best = kin[at] else slot.neighbor
-        if best is some(other) and shared > catalog.shared_groups(other, slot.column).size {
+        if best is some(other) and shared > kinship(catalog, slot, slots[index[other]]) {
           kin[at] = visible.column
         }
       }

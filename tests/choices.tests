@@ -124,8 +124,13 @@ fn rearranged(edit rng: Rng, table: Table) -> Header {
   header
 }
 
-fn without_membership(header: Header) -> Preferences {
-  Preferences { ..header.preferences(), membership: none }
+// Returns what's saved for the columns that have a path. A new one may take on its group's freeze.
+fn saved_for(header: Header, paths: Map<Text, List<Text>>) -> Preferences {
+  var saved = Preferences { ..header.preferences(), membership: none }
+  saved.order.retain(id => paths.has(id))
+  saved.columns.retain(column => paths.has(column.id))
+  saved.columns.sort_by(column => column.id)
+  saved
 }
 
 test "the order and the regions outlast any descriptions in which nothing is moved" (seed: u64) {
@@ -139,7 +144,7 @@ test "the order and the regions outlast any descriptions in which nothing is mov
     header.set_columns(away.items)
 
     // They only give way to keep together the columns that were last seen in a group.
-    if without_membership(header) != without_membership(plain) {
+    if saved_for(header, last_paths) != saved_for(plain, last_paths) {
       expect away.groups.any(group => {
         (away.inseparable.has(group) or not away.is_whole(group, plain.columns()))
           and away.columns.count((id, _) => {

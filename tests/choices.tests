@@ -166,8 +166,15 @@ test "the order and the regions outlast any descriptions in which nothing is mov
     }
   }
 
+  // A default region parts no column from its group, so one that it kept apart may now rejoin it.
+  expect places(as_saved(header, home)) == places(before)
+  described = Header.new(home.items, 60, options).columns()
+  apart = home.groups.filter(
+    group => [described, before.columns()].all(states => not home.is_whole(group, states))
+  )
   header.set_columns(home.items)
-  expect places(header) == places(before)
+  expect places(header).filter(((id, _)) => not apart.any(group => home.is_in(id, group)))
+    == places(before).filter(((id, _)) => not apart.any(group => home.is_in(id, group)))
 }
 
 test "once the user has an order, new columns keep their places when others leave" (seed: u64) {

@@ -340,3 +340,13 @@ test "a hidden month stays with its group when a lock keeps its neighbor in anot
   report.choose(:freeze("Notes", :right))
   expect report.choose(:show("Feb")) == "Jan Feb | Mar Store | Notes"
 }
+
+test "hidden months stay with their hidden group after the one that they followed has left" {
+  var report = Report.new("Year(Q1(Jan Feb Mar))")
+  for id in ["Jan", "Feb"] { report.choose(:hide(id)) }
+  report.describe(["Year(Plan Q1(Jan Feb)) Place(Zip)"])
+  report.choose(:hide("Plan"))
+  report.describe(["Year(Plan Q1(Jan Feb)) Place(City Zip) Notes"])
+  report.choose(:move("Notes", true, "City"))
+  expect report.choose(:show("Year")) == "| City Notes Plan Jan Feb Zip |"
+}

@@ -47,8 +47,13 @@ pub fn restored_slots(
   index = index_by_column(slots)
   for at, host in hosts_of(catalog, slots) {
     if not slots[at].is_hidden or slots[at].neighbor is not none { continue }
-    next = slots[at + (index[host else continue] - at).sign()].column
-    slots[at].neighbor = if saved[slots[at].column].neighbor is none { host } else { next }
+    step = (index[host else continue] - at).sign()
+    next = slots[at + step]
+
+    // If that one follows it, the two would be left following only each other.
+    leads_back = next.neighbor is some(other) and (index[other] - (at + step)).sign() != step
+    takes_host = saved[slots[at].column].neighbor is none or leads_back
+    slots[at].neighbor = if takes_host { host } else { next.column }
   }
 
   // A hidden column's group may have gained a visible column since its neighbor was chosen.

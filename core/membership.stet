@@ -136,6 +136,7 @@ fn is_saved_whole(
   places = placed.filter_map(slot => ranks[slot.column])
   (places.max() else return true) - (places.min() else return true) < places.size
     and placed.all(slot => slot.region == own_region(catalog, saved, slot.column))
+    and run.all(slot => (saved[slot.column].region else slot.region) == slot.region)
 }
 
 // What the user has moved or frozen.

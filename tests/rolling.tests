@@ -350,3 +350,11 @@ test "hidden months stay with their hidden group after the one that they followe
   report.choose(:move("Notes", true, "City"))
   expect report.choose(:show("Year")) == "| City Notes Plan Jan Feb Zip |"
 }
+
+test "a column that's only regrouped for the length of a lock takes on no freeze" {
+  var report = Report.new("Store Q1(Jan) Notes")
+  report.choose(:freeze("Q1", :left))
+  report.describe(["Store Notes"])
+  report.choose(:move("Store", true, "Notes"))
+  expect report.describe(["Store Q1=(Jan! Notes)", "Store Q1(Jan) Notes"]) == "Jan | Notes Store |"
+}

@@ -96,7 +96,10 @@ fn intact_groups(
     if is_intact(catalog, membership, node) {
       groups.push(number)
     } else if node.is_inseparable {
-      for edit each in standings[node.first..node.end] { each.is_gathered = true }
+      for edit each in standings[node.first..node.end] {
+        each.is_gathered = true
+        each.is_free = false
+      }
     }
   }
 
@@ -170,6 +173,7 @@ fn hand_on_choice(catalog: Catalog, edit saved: List<ColumnPreference>, group: [
   chosen = saved[giver.column].region else return
   described = catalog.columns[giver.column].region
   for each in group.filter(each => catalog.columns[each.column].region == described) {
+    if each.is_gathered { continue }
     takes_it = if saved[each.column].region is not none {
       // One that's locked when it returns may have a region that the rest have left.
       not each.is_free
@@ -190,7 +194,7 @@ fn counts_before(draft: Draft, standings: [Standing]) -> List<(Int, Int)> {
   var counts: List<(Int, Int)> = [(0, 0)], free = 0, firm = 0
   for slot in draft.listed.slots {
     standing = standings[slot.column]
-    if standing.is_free and not standing.is_gathered {
+    if standing.is_free {
       free += 1
       if standing.status is :steady | :new { firm += 1 }
     }

@@ -179,9 +179,10 @@ fn hand_on_choice(catalog: Catalog, edit saved: List<ColumnPreference>, group: [
       not each.is_free
         and each.status != :steady
         and (giver.status == :steady or catalog.bond(giver.column, each.column) > 0)
+    } else if chosen == described {
+      each.status == :new and chosen != :scrolling
     } else {
-      (chosen != :scrolling or described != :scrolling)
-        and (not each.is_free or (each.status == :new and chosen == described))
+      not each.is_free
     }
 
     if takes_it { saved[each.column].region = chosen }

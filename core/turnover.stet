@@ -180,8 +180,8 @@ fn reopen_places(
   var last: ((Region, Int), Size?)? = none
   for column, path in catalog.paths {
     id = catalog.columns[column].id[..]
-    if presence[column] == :new { continue }
     is_needed = open.has(id) and back.has(id) and tried.all(each => each[column] != gaps[column])
+    if presence[column] == :new or (open.has(id) and not is_needed) { continue }
     needed = if is_needed { some((gaps[column], path.get(path.size - 2))) } else { none }
     if is_needed and needed != last { _ = open.swap_remove(id) }
     last = needed

@@ -75,6 +75,13 @@ test "a month that was skipped returns to its place among those that came meanwh
   expect report.describe(["Sales(Mar Apr May) Notes"]) == "| Notes Mar Apr May |"
 }
 
+test "months that were never seen together return in described order" {
+  var report = Report.new("Store Sales(Mar Apr) Notes")
+  report.choose(:move("Notes", false, "Sales"))
+  for months in ["Mar May", "Jan Apr", "Feb"] { report.describe(["Store Sales({months}) Notes"]) }
+  expect report.describe(["Store Sales(Jan Feb May) Notes"]) == "| Store Notes Jan Feb May |"
+}
+
 test "a month that returns to an inseparable group doesn't take it past a newer column" {
   var report = Report.new("Store Year(Q1=(Jan Feb))")
   report.choose(:freeze("Year", :left))

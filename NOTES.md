@@ -116,7 +116,7 @@
 
 **Locks and default regions**
 - Neither parts a column from its group. While they split one, a move only counts as the user's split if it cuts a piece on the screen, or freezes or unfreezes a part of the group by itself and leaves it in pieces.
-- A group that the user split stays so while only a lock keeps its pieces together.
+- A group that the user split stays so while only a lock keeps its pieces together. But it counts as never split while all of its parted columns are out of the table.
 - When its lock or its default changes, a column joins a group that the user never split, as a returning one does. A region that the user chose wins over a default, then a visible column's over a hidden one's, and then that of a column whose description didn't change.
 - So a locked column also loses its freeze if the user unfreezes all the rest of its group, and that never splits the group on the screen.
 - A new or returning column joins those of its group that are free to move. It follows locked ones only for as long as they're locked.

@@ -82,14 +82,14 @@ An `Outcome`, a `Hit`, a `Cell`, a `SortKey` and a `ColumnState` can all be prin
 
 A column that returns to the table rejoins its group, unless the user had parted the two. Preferences record that in their `membership`. Older ones have none and still load. In those, a column counts as parted unless it's seen in the table with its group, in one piece. So one that's out of the table when they're restored returns to its saved place and region, as it used to.
 
-Columns that leave or are new don't move the others, and those that come straight back are as they were. A lock (`can_move: false`) or a default region wins while it lasts, and afterward a group that the user never split is whole again. The `membership` records each column's last lock and default for that, so a restore gives what `set_columns` would. Older preferences lack the record, and a wrong freeze that they hold may stay.
+Columns that leave or are new don't move the others, and those that come straight back are as they were. A lock (`can_move: false`) or a default region wins while it lasts, and afterward a group that the user never split is whole again, though NOTES.md has a case in which that waits, since the limit only left with its column. The `membership` records each column's last lock and default for that, so a restore gives what `set_columns` would. Older preferences lack the record, and a wrong freeze that they hold may stay.
 
 There are three limits to what survives a change of columns:
 - Descriptions that regroup columns may leave a group with two headers.
 - A group whose columns are all replaced at once starts as described.
 - A freeze line doesn't pass over columns that are out of the table.
 
-NOTES.md has the finer rules. With 10,000 columns in three rows, bench/main.stet measures about 10 µs for a scroll and its frame, 0.5 ms for a step of a drag, and 6 ms for `set_columns`, or 25 ms if a column has to rejoin every group. A move takes 2 ms, or about 3 ms if half of the columns are hidden, and freezing up to a column takes about as long. Collapsing or expanding a group takes under 1 ms.
+NOTES.md has the finer rules. With 10,000 columns in three rows, bench/main.stet measures about 10 µs for a scroll and its frame, 0.5 ms for a step of a drag, and 6 ms for `set_columns`, or 20 to 30 ms if returning or unlocked columns affect every group. A move takes 2 ms, or about 3 ms if half of the columns are hidden, and freezing up to a column takes about as long. Collapsing or expanding a group takes under 1 ms.
 
 ## What's proved
 The proofs cover calls that return, and most are about what the header holds inside. These parts of the rules below are only tested:

@@ -110,6 +110,15 @@ fn main() -> u8 {
   returning.set_columns(years[1])
   time("many unlocked", _ => returning.restore(split), rounds: 4)
 
+  // A column returns, so the places of all that came meanwhile are worked out again.
+  extra = [Item.column(Column { id: "extra" })]
+  var rolling = Header.new(years[0][..] + extra, 1920)
+  rolling.move("extra", :before("all"))
+  rolling.set_columns(years[1])
+  open = rolling.preferences()
+  rolling.set_columns(years[1][..] + extra)
+  time("many open places", _ => rolling.restore(open), rounds: 4)
+
   // Each new column has to find the far end of one large group.
   large = Item.group(Group { id: "large", items: versions[0] })
   added = List.filled_by(hundreds * 10, n => Item.column(Column { id: "new {n}" }))

@@ -66,7 +66,7 @@ test "a group that the user never split is whole once locks and defaults are gon
       if step is :hide(_) or not splits(table, step, header, after) { header = after }
     }
 
-    // Limits that only left the table with their columns move no others, by rule 18. So each of
+    // Limits that only left the table with their columns move no others, by rule 7. So each of
     // these lifts them from columns that are in it.
     for later in if table == plain { [all].list() } else { [plain, all].list() } {
       var lifted = copy header

@@ -2,8 +2,8 @@
 
 import json
 import tableheader { Header, Item, Key, KeyPress, Pointer, Preferences, SortMark }
-import ./describe { column, frozen, group, sorting, stroke, summarized }
-import ./report { cell_of, columns, drawn, folded, quarters, report, report_items }
+import ./describe { column, columns, frozen, group, sorting, stroke, summarized }
+import ./report { cell_of, drawn, folded, quarters, report, report_items }
 
 fn focused_cells(header: Header) -> List<(Text, Int)> {
   header.frame().cells.filter(cell => cell.has_focus).map(cell => (cell.id, cell.x))

@@ -1,8 +1,12 @@
 // Short ways for tests to describe a table. Every column is 100 pixels wide.
 
-import tableheader { Column, Coordinate, Group, Header, Item, Outcome, Pointer, Region }
+import json
+import tableheader {
+  Column, Coordinate, Group, Header, Item, Outcome, Pointer, Preferences, Region,
+}
 
 pub fn column(id: Str) -> Item { :column(Column { id, width: 100 }) }
+pub fn columns(ids: Str) -> List<Item> { ids.words().map(id => column(id)) }
 pub fn frozen(id: Str, region: Region) -> Item { :column(Column { id, width: 100, region }) }
 pub fn group(id: Str, items: [Item]) -> Item { :group(Group { id, items: copy items }) }
 
@@ -39,6 +43,29 @@ pub fn items_of(text: Str) -> List<Item> {
 }
 
 const marks = ascii_set("(=!<>")
+
+pub fn header_of(description: Str, width: u16 = 2000) -> Header {
+  Header.new(items_of(description), width)
+}
+
+// Saves a header's preferences as JSON, and restores them into a new one.
+pub fn reloaded(header: Header, description: Str) -> Header {
+  var later = header_of(description)
+  later.restore(json.decode<Preferences>(json.encode(header.preferences())))
+  later
+}
+
+// Gives a header new columns, and returns their order. The test runs both ways at each call: by
+// set_columns, and by restoring into a new header.
+pub fn redescribe(edit header: Header, description: Str) -> ignorable Text {
+  if each(false, true) {
+    header = reloaded(header, description)
+  } else {
+    header.set_columns(items_of(description))
+  }
+
+  order(header)
+}
 
 // Returns the visible columns in order, with a bar at each freeze line, as in "a | b c |".
 pub fn order(header: Header) -> Text {

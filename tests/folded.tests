@@ -1,8 +1,8 @@
 // What a collapsed group draws, and what can be done to its folded columns.
 
 import tableheader { Cell, Header, SortMark }
-import ./describe { column, group, sorting, summarized }
-import ./report { cell_of, columns, drawn, folded, report }
+import ./describe { column, columns, group, sorting, summarized }
+import ./report { cell_of, drawn, folded, report }
 
 fn drawn_and_folded(collapsed: Str) -> (Text, Text) {
   (drawn(report(collapsed)), folded(report(collapsed)))

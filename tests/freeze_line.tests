@@ -2,8 +2,8 @@
 
 import json
 import tableheader { Column, Header, Item, Pointer, Preferences, Region, Side }
-import ./describe { column, frozen, group, inseparable, order, summarized }
-import ./report { columns, drawn, quarters, report }
+import ./describe { column, columns, frozen, group, inseparable, order, summarized }
+import ./report { drawn, quarters, report }
 
 fn fresh() -> Header { Header.new(quarters(), 2000) }
 

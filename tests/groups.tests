@@ -2,9 +2,7 @@
 
 import json
 import tableheader { Column, Header, Item, Place, Preferences }
-import ./describe { column, frozen, group, inseparable, order }
-
-fn columns(ids: Str) -> List<Item> { ids.words().map(id => column(id)) }
+import ./describe { column, columns, frozen, group, inseparable, order }
 
 // Describes Store, Q1 (Jan, Feb, Mar), Q2 (Apr, May, and whatever is added) and Total.
 fn quarters(added: [Item] = []) -> List<Item> {

@@ -2,10 +2,8 @@
 
 import json
 import tableheader { Header, Item, Preferences }
-import ./describe { column, frozen, group, inseparable }
+import ./describe { column, columns, frozen, group, inseparable }
 import ./world { Step, take_step }
-
-fn columns(ids: Str) -> List<Item> { ids.words().map(id => column(id)) }
 
 fn around(items: [Item]) -> List<Item> { [column("x"), group("G", items), column("y")] }
 fn table_of(ids: Str) -> List<Item> { around(columns(ids)) }

@@ -1,9 +1,8 @@
 import json
 import tableheader { Column, ColumnPreference, Header, Item, Pointer, Preferences }
-import ./describe { column, frozen, group, inseparable, order, sorting }
+import ./describe { column, columns, frozen, group, inseparable, order, sorting }
 import ./world { Step, take_step }
 
-fn columns(ids: Str) -> List<Item> { ids.words().map(id => column(id)) }
 fn plain(ids: Str) -> Header { Header.new(columns(ids), 1000) }
 
 fn width_of(header: Header, id: Str) -> Int? {

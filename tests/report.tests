@@ -2,9 +2,7 @@
 // All), Notes. The summaries are T1, T2 and All.
 
 import tableheader { Cell, Header, Item }
-import ./describe { column, summarized }
-
-pub fn columns(ids: Str) -> List<Item> { ids.words().map(id => column(id)) }
+import ./describe { column, columns, summarized }
 
 // `collapsed` has the ids of the groups that start collapsed.
 pub fn report_items(collapsed: Str = "", q2: Item? = none) -> List<Item> {

@@ -2,9 +2,7 @@
 
 import json
 import tableheader { Column, Header, Item, Preferences, Region }
-import ./describe { column, frozen, group, inseparable, order, sorting }
-
-fn columns(ids: Str) -> List<Item> { ids.words().map(id => column(id)) }
+import ./describe { column, columns, frozen, group, inseparable, order, sorting }
 
 // Describes Store, Q1 (Jan, Feb, Mar), Q2 with these items, and Total.
 fn around(items: [Item]) -> List<Item> {

@@ -1,8 +1,8 @@
 // Moving and freezing a collapsed group, and putting something beside it.
 
 import tableheader { Column, Header, Item, KeyPress, Marker, Pointer }
-import ./describe { column, group, inseparable, order, stroke, summarized }
-import ./report { columns, drawn, folded, report, report_items }
+import ./describe { column, columns, group, inseparable, order, stroke, summarized }
+import ./report { drawn, folded, report, report_items }
 
 test "a stand-in takes its group along, and what's put beside it passes the whole group" {
   var header = report()

@@ -18,8 +18,8 @@ pub fn summarized(id: Str, summary: Str, items: [Item], is_collapsed: Bool = fal
   :group(Group { id, items: copy items, summary, is_collapsed })
 }
 
-// Reads a description such as "Store Q1(Jan Feb) Notes". After a column's id, ! locks it, and < or
-// > describes it as frozen on that side. After a group's, = makes it inseparable.
+// Reads a description such as "Store Q1(Jan Feb) Notes". After a column's id, ! locks it, ~ hides
+// it, and < or > describes it as frozen on that side. After a group's, = makes it inseparable.
 pub fn items_of(text: Str) -> List<Item> {
   var open: List<Group> = [Group { id: "", items: [] }]
   for word in text.replace("(", "( ").replace(")", " )").words() {
@@ -33,7 +33,13 @@ pub fn items_of(text: Str) -> List<Item> {
     item: Item = if word == ")" {
       :group(open.pop() else panic("the brackets match"))
     } else {
-      :column(Column { id, width: 100, region, can_move: not word.has('!') })
+      :column(Column {
+        id,
+        width: 100,
+        region,
+        is_hidden: word.has('~'),
+        can_move: not word.has('!'),
+      })
     }
 
     open[open.size - 1].items.push(item)
@@ -42,7 +48,7 @@ pub fn items_of(text: Str) -> List<Item> {
   open[0].items
 }
 
-const marks = ascii_set("(=!<>")
+const marks = ascii_set("(=!~<>")
 
 pub fn header_of(description: Str, width: u16 = 2000) -> Header {
   Header.new(items_of(description), width)

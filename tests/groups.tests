@@ -1,26 +1,12 @@
 // Groups come apart only where the user splits them.
 
 import json
-import tableheader { Column, Header, Item, Place, Preferences }
-import ./describe { column, columns, frozen, group, inseparable, order }
+import tableheader { Header, Place, Preferences }
+import ./describe { header_of, items_of, order, reloaded }
 
-// Describes Store, Q1 (Jan, Feb, Mar), Q2 (Apr, May, and whatever is added) and Total.
-fn quarters(added: [Item] = []) -> List<Item> {
-  [
-    column("Store"),
-    group("Q1", columns("Jan Feb Mar")),
-    group("Q2", columns("Apr May") + added),
-    column("Total"),
-  ]
-}
+const sales_table = "Store Q1(Jan Feb Mar) Q2(Apr May) Total"
 
-fn sales() -> Header { Header.new(quarters(), 2000) }
-
-fn reloaded(header: Header, items: [Item]) -> Header {
-  var later = Header.new(items, 2000)
-  later.restore(json.decode<Preferences>(json.encode(header.preferences())))
-  later
-}
+fn sales() -> Header { header_of(sales_table) }
 
 // Hides one thing, makes the moves, and shows it. It expects the same order from a header that's
 // saved and restored after each move.
@@ -31,7 +17,7 @@ fn shown_after(hidden: Str, moves: [(Str, Place)], start: Header = sales()) -> T
   for (id, place) in moves {
     header.move(id, place)
     restored.move(id, place)
-    restored = reloaded(restored, quarters())
+    restored = reloaded(restored, sales_table)
   }
 
   header.show(hidden)
@@ -61,8 +47,7 @@ test "each group then has one header" {
 }
 
 test "hidden columns stay outside at every depth" {
-  half = group("H", [group("Q1", columns("Jan Feb")), column("Sum"), column("Mean")])
-  var header = Header.new([half, column("Total")], 2000)
+  var header = header_of("H(Q1(Jan Feb) Sum Mean) Total")
   for id in ["Sum", "Mean", "Total"] { header.hide(id) }
   header.move("Feb", :before("Jan"))
   header.show("Mean")
@@ -114,8 +99,7 @@ test "a column that the user put inside a group returns there, even if another h
 }
 
 test "a hidden column keeps its neighbor when a stray column of that group follows it" {
-  items = [group("Y", [column("a"), group("G", columns("b c"))]), column("d")]
-  var header = Header.new(items, 2000)
+  var header = header_of("Y(a G(b c)) d")
   header.move("b", :before("a"))
   header.move("c", :after("d"))
   for id in ["c", "d"] { header.hide(id) }
@@ -126,7 +110,7 @@ test "a hidden column keeps its neighbor when a stray column of that group follo
 }
 
 test "a hidden stray column of a group doesn't count as enclosing the one before it" {
-  var header = Header.new([column("d"), group("G", columns("a b c")), column("e")], 2000)
+  var header = header_of("d G(a b c) e")
   header.move("a", :before("d"))
   for id in ["a", "e"] { header.hide(id) }
   header.move("G", :before("d"))
@@ -136,9 +120,8 @@ test "a hidden stray column of a group doesn't count as enclosing the one before
 }
 
 test "a move within a group doesn't displace a hidden column that can't move" {
-  var items = quarters([:column(Column { id: "Jun", can_move: false })])
-  items[3] = :column(Column { id: "Total", can_move: each(false, true) })
-  var header = Header.new(items, 2000)
+  total = each("Total!", "Total")
+  var header = header_of("Store Q1(Jan Feb Mar) Q2(Apr May Jun!) {total}")
   for id in ["Jun", "Total"] { header.hide(id) }
   header.move("May", :before("Apr"))
   for id in ["Jun", "Total"] { header.show(id) }
@@ -146,13 +129,12 @@ test "a move within a group doesn't displace a hidden column that can't move" {
 }
 
 test "a hidden column that can't move keeps back only those that are inseparable from it" {
-  late = [Item.column(Column { id: "Jun", can_move: false }), column("Jul")]
   (added, expected) = each(
-    (group("Late", late), "Apr May Jul | Store Jan Feb Mar Total |"),
-    (inseparable("Late", late), "Apr May | Store Jan Feb Mar Jul Total |"),
+    ("Late(Jun! Jul)", "Apr May Jul | Store Jan Feb Mar Total |"),
+    ("Late=(Jun! Jul)", "Apr May | Store Jan Feb Mar Jul Total |"),
   )
 
-  var header = Header.new(quarters([added]), 2000)
+  var header = header_of("Store Q1(Jan Feb Mar) Q2(Apr May {added}) Total")
   header.hide("Late")
   header.freeze("Q2", :left)
   header.show("Jul")
@@ -182,7 +164,7 @@ test "that column no longer follows the one before the group" {
 }
 
 test "a group that's frozen after a restore takes it along too" {
-  var header = reloaded(without_april(), quarters())
+  var header = reloaded(without_april(), sales_table)
   header.freeze("Q2", :left)
   header.show("Apr")
   expect order(header) == "Apr May | Store Jan Feb Mar Total |"
@@ -205,7 +187,7 @@ test "so it does if the preferences name a neighbor outside the group, as older 
 test "a hidden group follows a new column of its own" {
   var header = sales()
   header.hide("Q2")
-  header.set_columns(quarters(columns("Jun")))
+  header.set_columns(items_of("Store Q1(Jan Feb Mar) Q2(Apr May Jun) Total"))
   header.move("Q2", :before("Store"))
   header.show("Q2")
   expect order(header) == "| Apr May Jun Store Jan Feb Mar Total |"
@@ -225,7 +207,7 @@ test "a new column joins its frozen group, and scrolls for now if there's no roo
   header.freeze("Q2", :left)
   (width, drawn) = each((u16(2000), 300), (u16(350), 200))
   header.set_width(width)
-  header.set_columns(quarters(columns("Jun")))
+  header.set_columns(items_of("Store Q1(Jan Feb Mar) Q2(Apr May Jun) Total"))
   expect order(header) == "Apr May Jun | Store Jan Feb Mar Total |"
   expect header.frame().left_width == drawn
 }
@@ -233,37 +215,36 @@ test "a new column joins its frozen group, and scrolls for now if there's no roo
 test "a new column isn't frozen with half of its group, or with a neighbor in no group" {
   var header = sales()
   header.freeze("Apr", :left)
-  header.set_columns(quarters(columns("Jun")))
+  header.set_columns(items_of("Store Q1(Jan Feb Mar) Q2(Apr May Jun) Total"))
   expect order(header) == "Apr | Store Jan Feb Mar May Jun Total |"
 
   header = sales()
   header.freeze("Store", :left)
-  header.set_columns(columns("Store City") + quarters()[1..])
+  header.set_columns(items_of("Store City Q1(Jan Feb Mar) Q2(Apr May) Total"))
   expect order(header) == "Store | City Jan Feb Mar Apr May Total |"
 }
 
 test "a new column stays where it's described if that's elsewhere, or if it can't move" {
-  fixed = Item.column(Column { id: "Jul", can_move: false })
   var header = sales()
   header.freeze("Q2", :left)
-  header.set_columns(quarters([frozen("Jun", :right), inseparable("K", [fixed, column("Aug")])]))
+  header.set_columns(items_of("Store Q1(Jan Feb Mar) Q2(Apr May Jun> K=(Jul! Aug)) Total"))
   expect order(header) == "Apr May | Store Jan Feb Mar Jul Aug Total | Jun"
 }
 
 test "a column that joined a frozen group stays frozen when the older ones leave" {
   var header = sales()
   header.freeze("Q2", :left)
-  header.set_columns(quarters(columns("Jun")))
-  header.set_columns([column("Store"), group("Q2", columns("Jun Jul"))])
+  header.set_columns(items_of("Store Q1(Jan Feb Mar) Q2(Apr May Jun) Total"))
+  header.set_columns(items_of("Store Q2(Jun Jul)"))
   expect order(header) == "Jun Jul | Store |"
 }
 
 test "a column that joined a frozen group can be unfrozen for good" {
   var header = sales()
   header.freeze("Q2", :left)
-  header.set_columns(quarters(columns("Jun")))
+  header.set_columns(items_of("Store Q1(Jan Feb Mar) Q2(Apr May Jun) Total"))
   header.freeze("Jun", :scrolling)
-  later = reloaded(header, quarters(columns("Jun")))
+  later = reloaded(header, "Store Q1(Jan Feb Mar) Q2(Apr May Jun) Total")
   expect order(later) == "Apr May | Jun Store Jan Feb Mar Total |"
 }
 
@@ -271,20 +252,16 @@ test "a new column doesn't come between another new one and its group" {
   var header = sales()
   header.hide("Q2")
   header.move("Total", :before("Store"))
-  var items = quarters(columns("Jun"))
-  items.insert(2, column("Note"))
-  header.set_columns(items)
+  header.set_columns(items_of("Store Q1(Jan Feb Mar) Note Q2(Apr May Jun) Total"))
   header.show("Q2")
   expect order(header) == "| Total Store Jan Feb Mar Apr May Jun Note |"
 }
 
 test "a new column doesn't cut a hidden group, in whatever order that was hidden" {
-  var items = quarters([group("Late", columns("Jun Jul"))])
-  var header = Header.new(items, 2000)
+  var header = header_of("Store Q1(Jan Feb Mar) Q2(Apr May Late(Jun Jul)) Total")
   for id in ["Jun", "Q2"] { header.hide(id) }
   header.move("Total", :before("Store"))
-  items.insert(2, column("Note"))
-  header.set_columns(items)
+  header.set_columns(items_of("Store Q1(Jan Feb Mar) Note Q2(Apr May Late(Jun Jul)) Total"))
   header.show("Q2")
   expect order(header) == "| Total Store Jan Feb Mar Apr May Jun Jul Note |"
 }
@@ -295,9 +272,7 @@ test "a new column doesn't come between a hidden one and its neighbor's group" {
   header.hide("Total")
   header.move("Apr", :before("May"))
   header.move("Q1", :before("Store"))
-  var items = quarters()
-  items.insert(3, column("Note"))
-  header.set_columns(items)
+  header.set_columns(items_of("Store Q1(Jan Feb Mar) Q2(Apr May) Note Total"))
   header.show("Total")
   expect order(header) == "| Jan Feb Mar Store Apr May Total Note |"
 }
@@ -306,7 +281,7 @@ test "a new column doesn't come between a hidden one and the neighbor that it's 
   var header = sales()
   header.move("Total", :before("Q2"))
   header.hide("Store")
-  header.set_columns(columns("Store City") + quarters()[1..])
+  header.set_columns(items_of("Store City Q1(Jan Feb Mar) Q2(Apr May) Total"))
   header.show("Store")
   expect order(header) == "| City Store Jan Feb Mar Total Apr May |"
 }
@@ -316,7 +291,7 @@ test "nor between a column of its own group and one that the user put beside tha
   header.move("May", :before("Apr"))
   header.move("Total", :after("May"))
   header.hide("Total")
-  header.set_columns(quarters(columns("Jun")))
+  header.set_columns(items_of("Store Q1(Jan Feb Mar) Q2(Apr May Jun) Total"))
   header.show("Total")
   expect order(header) == "| Store Jan Feb Mar May Total Jun Apr |"
 }
@@ -326,7 +301,7 @@ test "nor between a hidden one and its own group, if it follows a neighbor outsi
   header.move("Apr", :after("Store"))
   header.hide("Apr")
   header.move("Q2", :after("Store"))
-  header.set_columns(columns("Store City") + quarters()[1..])
+  header.set_columns(items_of("Store City Q1(Jan Feb Mar) Q2(Apr May) Total"))
   header.show("Apr")
   expect order(header) == "| Store Apr May City Jan Feb Mar Total |"
 }
@@ -334,13 +309,13 @@ test "nor between a hidden one and its own group, if it follows a neighbor outsi
 test "until something is moved, a new column goes where it's described, whatever is hidden" {
   var header = sales()
   header.hide("Store")
-  header.set_columns(columns("Store City") + quarters()[1..])
+  header.set_columns(items_of("Store City Q1(Jan Feb Mar) Q2(Apr May) Total"))
   header.show("Store")
   expect order(header) == "| Store City Jan Feb Mar Apr May Total |"
 }
 
 test "a hidden column gives up its neighbor if a split group closes around it" {
-  var header = Header.new(quarters(columns("Jun")), 2000)
+  var header = header_of("Store Q1(Jan Feb Mar) Q2(Apr May Jun) Total")
   header.move("Jun", :after("Total"))
   for id in ["Jun", "Total"] { header.hide(id) }
   header.move("May", :before("Apr"))

@@ -1,17 +1,10 @@
-import tableheader { Column, Header, Item }
-import ./describe { column, frozen, group, inseparable, order }
+import tableheader { Column, Header }
+import ./describe { column, columns, group, header_of, items_of, order }
 
-fn plain() -> Header {
-  Header.new(["a", "b", "c", "d", "e"].map(id => column(id)), 1000)
-}
-
-// Returns a header with the columns a, then those of K, then d and e.
-fn around(middle: Item) -> Header {
-  Header.new([column("a"), middle, column("d"), column("e")], 1000)
-}
+fn plain() -> Header { header_of("a b c d e") }
 
 test "a group's header shrinks with its columns, and goes with the last of them" {
-  var header = around(group("K", [column("b"), column("c")]))
+  var header = header_of("a K(b c) d e")
   header.hide("b")
   expect header.frame().cells.first_where(cell => cell.id == "K")?.width == 100
   header.hide("c")
@@ -60,7 +53,7 @@ test "a column whose neighbor is hidden too follows that one's neighbor" {
 }
 
 test "a hidden column prefers a neighbor in its own group" {
-  var header = around(group("K", [column("b"), column("c")]))
+  var header = header_of("a K(b c) d e")
   header.hide("b")
   header.move("c", :after("e"))
   header.show("b")
@@ -68,7 +61,7 @@ test "a hidden column prefers a neighbor in its own group" {
 }
 
 test "a hidden column doesn't follow its neighbor into an inseparable group" {
-  var header = around(inseparable("K", [column("b"), column("c")]))
+  var header = header_of("a K=(b c) d e")
   header.hide("a")
   header.move("b", :after("c"))
   header.move("K", :after("d"))
@@ -77,7 +70,7 @@ test "a hidden column doesn't follow its neighbor into an inseparable group" {
 }
 
 test "an inseparable group's only visible column moves the whole group" {
-  var header = around(inseparable("K", [column("b"), column("c")]))
+  var header = header_of("a K=(b c) d e")
   header.hide("K")
   header.show("c")
   header.move("c", :after("d"))
@@ -96,7 +89,7 @@ test "a hidden column follows its neighbor into a frozen side, and scrolls if th
 }
 
 test "a frozen side's only column returns to that side" {
-  var header = Header.new([frozen("a", :left), column("b"), column("c")], 1000)
+  var header = header_of("a< b c")
   header.hide("a")
   header.move("b", :after("c"))
   header.show("a")
@@ -104,15 +97,14 @@ test "a frozen side's only column returns to that side" {
 }
 
 test "a hidden column that can't move is left behind" {
-  var header = around(:column(Column { id: "b", can_move: false, is_hidden: true }))
+  var header = header_of("a b!~ d e")
   header.freeze("a", :right)
   header.show("b")
   expect order(header) == "| b d e | a"
 }
 
 test "a column whose hidden neighbor is left behind keeps to that one's neighbor" {
-  fixed = Item.column(Column { id: "d", can_move: false })
-  var header = Header.new([column("a"), column("b"), column("c"), fixed, column("e")], 1000)
+  var header = header_of("a b c d! e")
   header.hide("e")
   header.hide("d")
   header.move("c", :before("a"))
@@ -122,18 +114,19 @@ test "a column whose hidden neighbor is left behind keeps to that one's neighbor
 }
 
 test "a hidden column takes back a neighbor that was out of the table while another was hidden" {
-  var header = around(group("K", [column("b"), column("c")]))
+  var header = header_of("a K(b c) d e")
   header.hide("a")
-  header.set_columns([column("a"), group("K", [column("c")]), column("e")])
+  header.set_columns(items_of("a K(c) e"))
   header.hide("e")
-  header.set_columns([column("a"), group("K", [column("b"), column("c")]), column("d")])
+  header.set_columns(items_of("a K(b c) d"))
   header.move("b", :after("d"))
   header.show("a")
   expect order(header) == "| c d a b |"
 }
 
 test "a column that's required or is the last one can't be hidden" {
-  var header = around(group("K", [column("b"), :column(Column { id: "c", can_hide: false })]))
+  required = group("K", [column("b"), :column(Column { id: "c", can_hide: false })])
+  var header = Header.new(columns("a") + [required] + columns("d e"), 1000)
   expect header.hide("K") fails :not_allowed("c")
   expect order(header) == "| a b c d e |"
 

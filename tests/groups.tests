@@ -2,7 +2,7 @@
 
 import json
 import tableheader { Header, Place, Preferences }
-import ./describe { header_of, items_of, order, reloaded }
+import ./describe { header_of, items_of, order, redescribe, reloaded }
 
 const sales_table = "Store Q1(Jan Feb Mar) Q2(Apr May) Total"
 
@@ -323,4 +323,25 @@ test "a hidden column gives up its neighbor if a split group closes around it" {
   header.move("May", :before("Store"))
   header.show("Total")
   expect order(header) == "| May Store Jan Feb Mar Apr Total Jun |"
+}
+
+test "a hidden month stays with its group when a lock keeps its neighbor in another region" {
+  var header = header_of("Q1(Jan Late(Feb Mar)) Notes Store")
+  header.freeze_up_to("Notes", :left)
+  header.hide("Feb")
+  redescribe(edit header, "Q1(Jan Late(Feb Mar!)) Notes Store")
+  header.freeze("Notes", :right)
+  header.show("Feb")
+  expect order(header) == "Jan Feb | Mar Store | Notes"
+}
+
+test "hidden months stay with their hidden group after the one that they followed has left" {
+  var header = header_of("Year(Q1(Jan Feb Mar))")
+  for id in ["Jan", "Feb"] { header.hide(id) }
+  redescribe(edit header, "Year(Plan Q1(Jan Feb)) Place(Zip)")
+  header.hide("Plan")
+  redescribe(edit header, "Year(Plan Q1(Jan Feb)) Place(City Zip) Notes")
+  header.move("Notes", :after("City"))
+  header.show("Year")
+  expect order(header) == "| City Notes Plan Jan Feb Zip |"
 }

@@ -1,6 +1,8 @@
 import json
 import tableheader { Column, ColumnPreference, Header, Item, Pointer, Preferences }
-import ./describe { column, columns, frozen, group, inseparable, order, sorting }
+import ./describe {
+  column, columns, frozen, group, header_of, inseparable, order, redescribe, sorting,
+}
 import ./world { Step, take_step }
 
 fn plain(ids: Str) -> Header { Header.new(columns(ids), 1000) }
@@ -274,4 +276,17 @@ test "the scroll and the focus outlast new columns, and a resize that's under wa
   header.set_columns(columns("n a b c d"))
   expect header.focused() == "c" and header.frame().scroll == 100
   expect header.is_idle() and width_of(header, "b") == 100
+}
+
+test "preferences that don't say what was locked or open still load" {
+  var header = header_of("Store Sales(Feb Mar Total)")
+  header.restore(
+    json.decode<Preferences>(
+      `{"order":["Store","Jan","Feb","Total"],"columns":[{"id":"Total","region":"right"}],`
+        + `"sort":[],"membership":{"present":["Store","Feb","Mar","Total"],`
+        + `"groups":{"Sales":{"Jan":true,"Feb":true,"Total":false,"Mar":true}}}}`
+    )
+  )
+
+  expect redescribe(edit header, "Store Sales(Mar Apr Total)") == "| Store Mar Apr | Total"
 }

@@ -1,8 +1,10 @@
 // A column that returns to the table rejoins its group, unless the user had parted the two.
 
 import json
+import random
 import tableheader { Header, Preferences, Region }
-import ./describe { header_of, order, redescribe, sorting }
+import ./describe { header_of, items_of, order, redescribe, sorting }
+import ./world { chance }
 
 // Takes Jun out of the table, puts Q2 in a region, and brings Jun back.
 fn freeze_without_june(edit header: Header, region: Region) {
@@ -311,4 +313,89 @@ test "a column that's frozen apart from its group stays so, though that joined a
   header.freeze("Year", :scrolling)
   redescribe(edit header, "Year(Q2(Apr May) Total) Store")
   expect order(header) == "May | Apr Total Store |"
+}
+
+// Returns a header in which Notes was put before months that have all left since.
+fn rolled_on() -> Header {
+  var header = header_of("Store Sales(Jan Feb) Notes")
+  header.move("Notes", :before("Sales"))
+  redescribe(edit header, "Sales(Feb Mar) Notes")
+  redescribe(edit header, "Sales(Mar Apr) Notes")
+  header
+}
+
+test "that move also outlasts columns that return" {
+  var header = rolled_on()
+  expect redescribe(edit header, "Store Sales(Mar Apr) Notes") == "| Store Notes Mar Apr |"
+  redescribe(edit header, "Store City Notes")
+  redescribe(edit header, "Store Zip Notes")
+  expect redescribe(edit header, "Store Sales(Mar Apr) Notes") == "| Store Notes Mar Apr |"
+}
+
+test "a month that was skipped returns to its place among those that came meanwhile" {
+  var header = rolled_on()
+  redescribe(edit header, "Sales(Mar May) Notes")
+  expect redescribe(edit header, "Sales(Mar Apr May) Notes") == "| Notes Mar Apr May |"
+}
+
+test "months that were never seen together return in described order" {
+  var header = header_of("Store Sales(Mar Apr) Notes")
+  header.move("Notes", :before("Sales"))
+  for months in ["Mar May", "Jan Apr", "Feb"] {
+    redescribe(edit header, "Store Sales({months}) Notes")
+  }
+
+  expect redescribe(edit header, "Store Sales(Jan Feb May) Notes") == "| Store Notes Jan Feb May |"
+}
+
+test "a group's columns are in described order, in whatever order they came and went" (seed: u64) {
+  var rng = random.new(seed)
+  var header = header_of("Store Sales(c d) Notes")
+  header.move("Notes", :before("Sales"))
+  for _ in 0..20 {
+    months = "a b c d e f g h".words().filter(_ => chance(edit rng, 2)).join(" ")
+    header.set_columns(items_of("Store Sales({months}) Notes"))
+    expect order(header).contains(months)
+  }
+}
+
+test "a month that returns to an inseparable group doesn't take it past a newer column" {
+  var header = header_of("Store Year(Q1=(Jan Feb))")
+  header.freeze("Year", :left)
+  redescribe(edit header, "Store Year(Plan Q1=(Feb))")
+  expect redescribe(edit header, "Store Year(Plan Q1=(Jan Feb))") == "Plan Jan Feb | Store |"
+}
+
+test "a returning column keeps its freeze beside one that's only described in another region" {
+  var header = header_of("Sales(Total<) Notes")
+  header.freeze("Sales", :right)
+  redescribe(edit header, "Sales(Total< Jan) Notes")
+  redescribe(edit header, "Sales(Jan) Notes")
+  expect redescribe(edit header, "Sales(Total< Jan Feb) Notes") == "| Jan Feb Notes | Total"
+}
+
+test "columns that leave and come straight back are as they were" {
+  var header = header_of("Store Q1(Jan Feb Mar Total) Notes")
+  header.freeze("Store", :left)
+  redescribe(edit header, "Store Q1(Jan Feb Mar) Notes")
+  header.move("Mar", :after("Notes"))
+  all = "Store Q1(Jan Feb Mar Total) Notes"
+  expect redescribe(edit header, all) == "Store | Jan Feb Notes Mar Total |"
+  redescribe(edit header, "Store Q1(Jan Feb Total)")
+  expect redescribe(edit header, all) == "Store | Jan Feb Notes Mar Total |"
+
+  // The user's split also stays if another column has come meanwhile.
+  redescribe(edit header, "Store Q1(Jan Feb Total) City>")
+  expect redescribe(edit header, "{all} City>") == "Store | Jan Feb Notes Mar Total | City"
+}
+
+test "they are even if a new column comes back with them" {
+  var header = header_of("Sales(Total> Jan)")
+  header.freeze("Sales", :right)
+  redescribe(edit header, "Store Sales(Total> Feb)")
+  header.freeze_up_to("Feb", :left)
+  expect redescribe(edit header, "Store Sales(Total> Jan Feb)") == "Store Feb |  | Total Jan"
+  redescribe(edit header, "Sales(Feb)")
+  expect redescribe(edit header, "Store Sales(Total> Jan Feb) Notes")
+    == "Store Feb | Notes | Total Jan"
 }

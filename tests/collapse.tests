@@ -92,7 +92,7 @@ test "only a group with a summary can collapse or expand, and it may be asked tw
   expect folded(header) == "Jan Feb"
 }
 
-test "both calls undo a gesture, even if they change nothing or are refused" {
+test "collapse and expand undo a gesture, even if they change nothing or are refused" {
   id = each("Q1", "Store")
   var header = report()
   _ = header.handle(:press(Pointer { x: 199, y: 70 }))
@@ -131,7 +131,7 @@ test "a click that collapses a group scrolls its stand-in into view, and a call 
   expect called.frame().scroll == 300
 }
 
-test "it scrolls clear of the frozen columns, and to a stand-in in another piece" {
+test "a collapsing click scrolls clear of the frozen columns, and to a stand-in in another piece" {
   var header = Header.new(quarters(), 300)
   header.freeze("Store", :left)
   header.scroll_to(200)
@@ -204,7 +204,7 @@ fn with_june() -> List<Item> {
   report_items(q2: summarized("Q2", "T2", columns("Apr May Jun T2")))
 }
 
-test "the choice outlasts a new column and the loss of the summary, until a reset" {
+test "a collapse outlasts a new column and the loss of the summary, until a reset" {
   var earlier = report()
   earlier.collapse("Q2")
   var header = Header.new(with_june(), 2000)
@@ -223,7 +223,7 @@ test "the choice outlasts a new column and the loss of the summary, until a rese
   expect header.set_columns(wrong) fails :summary_outside_group("Q1")
 }
 
-test "it outlasts the group leaving the table, whatever is changed meanwhile" {
+test "a collapse outlasts the group leaving the table, whatever is changed meanwhile" {
   var header = report()
   header.collapse("Q2")
   header.set_columns(columns("Store Notes"))

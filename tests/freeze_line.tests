@@ -139,7 +139,7 @@ test "the line passes a collapsed group's folded columns, which need no room" {
   expect header.frame().right_width == 200
 }
 
-test "so it does for a group over a stand-in, inside or outside the collapsed one" {
+test "a line at an inner or outer group over a stand-in passes the folded columns" {
   var inner = report("Year")
   inner.hide("All")
   inner.freeze_up_to("Q1", :left)
@@ -181,7 +181,7 @@ test "a hidden column goes with its neighbor, on either side of the line" {
   expect order(header) == "Store Jan Feb T1 |  | Apr May T2 Notes"
 }
 
-test "one whose whole region is hidden is frozen once the line passes over it" {
+test "a column whose whole region is hidden is frozen once the line passes over it" {
   (id, expected) = each(("a", "a | b | c"), ("c", "a b c |  |"))
   var header = Header.new([frozen("a", :left), column("b"), frozen("c", :right)], 2000)
   header.hide("b")
@@ -190,7 +190,7 @@ test "one whose whole region is hidden is frozen once the line passes over it" {
   expect order(header) == expected
 }
 
-test "one that can't move is left behind, or holds back its inseparable group" {
+test "a line leaves a hidden locked column behind, or is refused for its inseparable group" {
   var header = Header.new([column("a"), fixed("b"), column("c"), column("d")], 2000)
   header.hide("b")
   header.freeze_up_to("c", :left)
@@ -219,7 +219,7 @@ test "a returning column rejoins a group that the line has passed over meanwhile
   expect order(header) == order(stayed)
 }
 
-test "one that the line parted from its group is still frozen when it returns" {
+test "a column that the line parted from its group is still frozen when it returns" {
   var header = fresh()
   header.freeze_up_to("Jan", :left)
   header.set_columns(without_jan())

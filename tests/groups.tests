@@ -37,7 +37,7 @@ test "a hidden group stays outside the group that its neighbor moves within" {
   expect shown_after(each("Q2", "Store"), [(id, place)]) == "| Store {months} Apr May Total |"
 }
 
-test "each group then has one header" {
+test "each group has one header after a hidden group's neighbor has moved within its own" {
   var header = sales()
   header.hide("Q2")
   header.move("Feb", :after("Mar"))
@@ -64,7 +64,7 @@ test "a hidden column follows a neighbor that leaves its group, at once or by st
     == "| Apr Store Jan Feb Mar May Total |"
 }
 
-test "it still does if that neighbor was hidden during another move" {
+test "a hidden column follows a neighbor out of its group, though that was hidden during a move" {
   var header = sales()
   header.hide("Store")
   header.move("Jan", :after("Mar"))
@@ -156,21 +156,21 @@ test "a group that's moved takes along a column that was hidden with it" {
   expect order(header) == "| Apr May Store Jan Feb Mar Total |"
 }
 
-test "that column no longer follows the one before the group" {
+test "a hidden column stops following the one before its group once another of the group is shown" {
   var header = without_april()
   header.move("Q1", :before("Store"))
   header.show("Apr")
   expect order(header) == "| Jan Feb Mar Store Apr May Total |"
 }
 
-test "a group that's frozen after a restore takes it along too" {
+test "a group that's frozen after a restore takes along a column that was hidden with it" {
   var header = reloaded(without_april(), sales_table)
   header.freeze("Q2", :left)
   header.show("Apr")
   expect order(header) == "Apr May | Store Jan Feb Mar Total |"
 }
 
-test "so it does if the preferences name a neighbor outside the group, as older ones do" {
+test "a frozen group takes along a hidden column that older preferences tie to an outsider" {
   var header = sales()
   header.restore(
     json.decode<Preferences>(
@@ -286,7 +286,7 @@ test "a new column doesn't come between a hidden one and the neighbor that it's 
   expect order(header) == "| City Store Jan Feb Mar Total Apr May |"
 }
 
-test "nor between a column of its own group and one that the user put beside that" {
+test "a new column doesn't part its own group's column from a hidden one that was put beside it" {
   var header = sales()
   header.move("May", :before("Apr"))
   header.move("Total", :after("May"))
@@ -296,7 +296,7 @@ test "nor between a column of its own group and one that the user put beside tha
   expect order(header) == "| Store Jan Feb Mar May Total Jun Apr |"
 }
 
-test "nor between a hidden one and its own group, if it follows a neighbor outside that" {
+test "a new column doesn't part a group from its hidden column that follows an outsider" {
   var header = sales()
   header.move("Apr", :after("Store"))
   header.hide("Apr")

@@ -110,7 +110,7 @@ test "Shift and an arrow leave a group that's on both sides of a freeze line" {
   expect order(header) == "a b | c d e f |"
 }
 
-test "they stop at a freeze line even while there's no room to draw it" {
+test "Shift and an arrow stop at a freeze line even while there's no room to draw it" {
   var header = focused_on("K")
   header.freeze("b", :left)
   header.set_width(each(u16(300), u16(200)))
@@ -118,7 +118,7 @@ test "they stop at a freeze line even while there's no room to draw it" {
   expect order(header) == "a b | d e c f |"
 }
 
-test "they pass the whole of a frozen group, though half of it scrolls for now" {
+test "Shift and an arrow pass the whole of a frozen group, though half of it scrolls for now" {
   var header = focused_on("K")
   header.set_width(1000)
   for id in ["G", "K"] { header.freeze(id, :left) }

@@ -76,7 +76,9 @@ test "a group that the user never split is whole once locks and defaults are gon
   }
 }
 
-test "so is one whose locked columns have left, if nothing is hidden or inseparable" (seed: u64) {
+test "a group is whole once its locked columns leave, if none is hidden or inseparable" (
+  seed: u64,
+) {
   var rng = random.new(seed)
   all = unlocked_table(edit rng).changed(column => Column { ..column, is_hidden: false })
   tops = all.paths.values().map(path => path[0])

@@ -91,14 +91,14 @@ test "in older preferences, a group has its columns if they're together in the s
   expect members(header) == expected
 }
 
-test "a column that they left in doubt belongs to its group once it returns there" {
+test "a column that older preferences left in doubt belongs to its group once it returns there" {
   var header = header_of(each("x G(a b) y", "x G(a c) y"))
   header.restore(Preferences { order: ["y", "x", "a", "b", "c"] })
   header.set_columns(items_of("x G(a b c) y"))
   expect members(header) == "a b c"
 }
 
-test "so does a parted column whose place was forgotten" {
+test "a parted column whose place was forgotten belongs to its group once it returns there" {
   var header = header_of("x G(a b c) y")
   header.move("c", :before("x"))
   header.set_columns(items_of("x G(a b) y"))

@@ -93,7 +93,7 @@ test "a new column of a frozen inseparable group is frozen too" {
   expect order(header) == "| a | n b c"
 }
 
-test "that group stays frozen even if its place has been forgotten" {
+test "a frozen inseparable group that gains a column stays frozen, though its place was forgotten" {
   var header = Header.new(columns("a d") + [inseparable("K", columns("b c"))], 1000)
   header.freeze("K", :right)
   header.set_columns(columns("a d"))
@@ -164,7 +164,7 @@ test "a group that was inseparable for a while is split as before, unless someth
   expect order(header) == "| d b | c"
 }
 
-test "so is one that's only split by a freeze line, though a column arrives meanwhile" {
+test "a group that was inseparable for a while is cut by its line again, though a column arrived" {
   var header = plain("a b c")
   header.freeze("a", :left)
   header.set_columns([inseparable("K", columns("a b")), column("c")])
@@ -182,7 +182,7 @@ test "a column that returns isn't cut off from its group by one that came meanwh
   expect order(header) == "| a n b c |"
 }
 
-test "nor does it cut off a column that joined a group meanwhile" {
+test "a column that returns doesn't cut off one that joined a group meanwhile" {
   var header = Header.new([group("G", columns("a")), column("b"), column("c")], 1000)
   header.move("c", :before("a"))
   header.set_columns([group("G", columns("a n")), column("c")])

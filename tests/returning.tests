@@ -26,7 +26,7 @@ test "a column returns to the region that its group has gone to" {
   expect header.frame().cells.count(cell => cell.id == "Q2") == 1
 }
 
-test "it keeps its width and its sort, and is still hidden" {
+test "a column that rejoins its group keeps its width and its sort, and is still hidden" {
   var header = header_of("Store Q1(Jan Feb Mar) Q2(Apr May Jun) Total")
   header.freeze("Q2", :left)
   header.resize("Jun", 150)
@@ -112,7 +112,7 @@ test "columns that were hidden at different times, beside different neighbors, s
   expect order(header) == "| Total Note Store Apr May |"
 }
 
-test "nor does an inseparable group of them pull a hidden neighbor out of its own group" {
+test "an inseparable group that was hidden piecemeal pulls no hidden neighbor out of its group" {
   var header = header_of("K=(b) G(c d e)")
   header.hide("b")
   header.hide("c")
@@ -146,7 +146,7 @@ test "a hidden column that couldn't follow its group doesn't keep others from re
   expect order(header) == "| Store Jan Feb Mar Total | Apr May"
 }
 
-test "nor does it draw a hidden column into the group when its own neighbor leaves" {
+test "a column that was left behind draws no hidden one into its group when a neighbor leaves" {
   var header = header_of("Note Store Q2(Apr May Jun!~)")
   header.move("Q2", :before("Note"))
   header.hide("Note")
@@ -192,7 +192,7 @@ test "a column that was cut off by moving something else keeps its region" {
   expect order(header) == "Jun Total | Store Jan Feb Mar | Apr May"
 }
 
-test "so does one that its group only passed by while it was hidden" {
+test "a returning column keeps its region if its group only passed by while it was hidden" {
   var header = header_of("Store Q1(Jan Feb Mar) Q2(Apr May Jun) Total")
   header.freeze("Store", :left)
   header.freeze("Jun", :left)
@@ -257,7 +257,7 @@ test "older preferences tell whether a column that's in the table is with its gr
   expect order(header) == "Jun | Store Jan Feb Mar Total | Apr May"
 }
 
-test "they count one that's out of the table as parted" {
+test "older preferences count a column that's out of the table as parted" {
   var header = from_older(each("Apr May", "Apr May Jun"), "Apr May Store Jan Feb Mar Total", "Jun")
   redescribe(edit header, "Store Q1(Jan Feb Mar) Q2(Apr May Jun) Total")
   expect order(header) == "Jun | Apr May Store Jan Feb Mar Total |"
@@ -324,7 +324,7 @@ fn rolled_on() -> Header {
   header
 }
 
-test "that move also outlasts columns that return" {
+test "a move among months that have all left outlasts columns that return" {
   var header = rolled_on()
   expect redescribe(edit header, "Store Sales(Mar Apr) Notes") == "| Store Notes Mar Apr |"
   redescribe(edit header, "Store City Notes")
@@ -389,7 +389,7 @@ test "columns that leave and come straight back are as they were" {
   expect redescribe(edit header, "{all} City>") == "Store | Jan Feb Notes Mar Total | City"
 }
 
-test "they are even if a new column comes back with them" {
+test "columns that come straight back are as they were, even if a new column comes with them" {
   var header = header_of("Sales(Total> Jan)")
   header.freeze("Sales", :right)
   redescribe(edit header, "Store Sales(Total> Feb)")

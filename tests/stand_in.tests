@@ -110,7 +110,7 @@ test "a folded column that can't move holds back its stand-in" {
   expect header.freeze("T2", :left) fails :not_allowed("Apr")
 }
 
-test "a hidden one is left behind, as it would be by the expanded group" {
+test "a stand-in leaves a hidden locked column behind, as the expanded group would" {
   fixed = Item.column(Column { id: "Apr", can_move: false, is_hidden: true })
   q2 = summarized("Q2", "T2", [fixed, column("May"), column("T2")], is_collapsed: true)
   var header = Header.new(report_items(q2: q2), 2000)

@@ -39,7 +39,7 @@ test "a month that's added during a lock or another default joins its frozen gro
   expect redescribe(edit header, "Store Q1(Jan Feb Mar) Notes") == "Jan Feb Mar | Store Notes |"
 }
 
-test "so does one that returns while the rest are locked" {
+test "a month that returns while the rest of its frozen group is locked joins them afterward" {
   var header = header_of("Store Q1(Jan Feb Mar) Notes")
   header.freeze("Q1", :left)
   redescribe(edit header, "Store Q1(Jan Feb) Notes")
@@ -166,7 +166,7 @@ test "a column that's frozen apart stays so, though a move put its group beside 
   expect redescribe(edit header, "Store Q1(Jan Feb Mar) Notes") == "| Notes Store Jan Feb | Mar"
 }
 
-test "nor does a group lose its freeze to a parted column that a lock has put it beside" {
+test "a group doesn't lose its freeze to a parted column that a lock has put it beside" {
   var header = header_of("Store Q1(Jan Feb Mar) Notes")
   header.freeze("Q1", :left)
   header.move("Mar", :after("Store"))

@@ -56,7 +56,7 @@ test "if no move splits a group on the screen, showing a column splits none" (se
   expect header.columns().map(state => ColumnState { ..state, is_folded: false }) == places
 }
 
-test "that holds with many columns that can't move" (seed: u64) {
+test "showing a column that can follow its group splits none, even among many locks" (seed: u64) {
   var rng = random.new(seed)
   table =
     whole_table(edit rng).changed(column => Column { ..column, can_move: not chance(edit rng, 4) })
@@ -130,7 +130,7 @@ test "columns that leave and return split no group" (seed: u64) {
   }
 }
 
-test "nor do they if a hidden column that can't move has been left behind" (seed: u64) {
+test "returning columns split no group that has left a hidden locked column behind" (seed: u64) {
   var rng = random.new(seed)
   all = whole_table(edit rng).changed(column => {
     is_fixed = chance(edit rng, 5)
@@ -232,7 +232,9 @@ test "a column that's frozen apart from its group is still frozen when it return
   }
 }
 
-test "so is one that a freeze line has cut off from its group" (seed: u64) {
+test "a column that a freeze line cut off from its group is still frozen on its return" (
+  seed: u64,
+) {
   var rng = random.new(seed)
   all = whole_table(edit rng).changed(column => Column { ..column, can_move: true })
   var header = Header.new(all.items, 200, options)

@@ -2,7 +2,9 @@
 
 import json
 import tableheader { Column, Header, Item, Pointer, Preferences, Region, Side }
-import ./describe { column, columns, frozen, group, inseparable, order, summarized }
+import ./describe {
+  column, columns, frozen, group, header_of, inseparable, order, redescribe, summarized,
+}
 import ./report { drawn, quarters, report }
 
 fn fresh() -> Header { Header.new(quarters(), 2000) }
@@ -225,4 +227,13 @@ test "a column that the line parted from its group is still frozen when it retur
   header.set_columns(without_jan())
   header.set_columns(quarters())
   expect order(header) == "Store Jan | Feb T1 Apr May T2 Notes |"
+}
+
+test "a line doesn't pass over columns that are out of the table" {
+  all = "Store Q1(Jan Feb) Q2(Apr May) Notes"
+  var header = header_of(all)
+  header.freeze_up_to("Q2", :left)
+  redescribe(edit header, "Store Q1(Jan Feb) Notes")
+  header.freeze_up_to("Store", :left)
+  expect redescribe(edit header, all) == "Store Apr May | Jan Feb Notes |"
 }

@@ -345,3 +345,11 @@ test "hidden months stay with their hidden group after the one that they followe
   header.show("Year")
   expect order(header) == "| City Notes Plan Jan Feb Zip |"
 }
+
+test "a description that regroups a column may leave its new group with two headers" {
+  var header = header_of("Store Q1(Jan Feb) Q2(Apr May) Notes")
+  header.freeze("Store", :left)
+  redescribe(edit header, "Store Q1(Jan Feb Notes) Q2(Apr May)")
+  expect order(header) == "Store | Jan Feb Apr May Notes |"
+  expect header.frame().cells.count(cell => cell.id == "Q1") == 2
+}

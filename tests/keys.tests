@@ -1,5 +1,5 @@
-import tableheader { Column, Header, Key, KeyPress, Outcome, Pointer }
-import ./describe { column, frozen, group, inseparable, order, sorting, stroke }
+import tableheader { Column, Header, Item, Key, KeyPress, Outcome, Pointer }
+import ./describe { column, columns, frozen, group, inseparable, order, sorting, stroke }
 
 fn focused_on(id: Str) -> Header {
   items = [
@@ -54,6 +54,16 @@ test "the focus scrolls into view, and a click moves it" {
   expect header.focused() == "d"
   header.hide("d")
   expect header.focused() == "e"
+}
+
+test "a key scrolls the focus into view, unless it's refused" {
+  required = Item.column(Column { id: "a", width: 100, can_hide: false })
+  var header = Header.new([required][..] + columns("b c d e f"), 400)
+  header.focus_on("a")
+  header.scroll_to(200)
+  expect header.tap(:delete) == :refused(:not_allowed("a")) and header.frame().scroll == 200
+  expect header.tap(:enter) == :sorted and header.frame().scroll == 0
+  expect sorting(header) == "a ascending"
 }
 
 test "keys that the header has no use for are left to the caller" {

@@ -47,3 +47,9 @@ test "a new month joins a frozen group that was only split by a move" {
   header.move("Store", :after("Jan"))
   expect redescribe(edit header, "Store Sales(Feb Mar) Notes") == "Store Feb Mar | Notes |"
 }
+
+test "a frozen group whose columns are all replaced at once starts as described" {
+  var header = header_of("Store Sales(Jan Feb) Notes")
+  header.freeze("Sales", :left)
+  expect redescribe(edit header, "Store Sales(Mar Apr) Notes") == "| Store Mar Apr Notes |"
+}

@@ -1,5 +1,5 @@
 import tableheader { Column, Coordinate, Header, Hit, Pointer }
-import ./describe { column, frozen, group, sorting, stroke }
+import ./describe { column, frozen, group, header_of, sorting, stroke }
 
 // The top row is at y 0..32 and the other at 32..64. At first, d is under the frozen z.
 fn sample() -> Header {
@@ -45,6 +45,20 @@ test "a click sorts, even with a slightly shaky hand, and Shift adds a column" {
   expect header.handle(:press(pointer)) == :handled
   expect header.handle(:release(pointer)) == :sorted
   expect sorting(header) == "b ascending, a ascending"
+}
+
+fn Header.click_at(edit self, x: Coordinate, shift: Bool = false) {
+  _ = @handle(:press(Pointer { x, y: 10, shift }))
+  expect @handle(:release(Pointer { x, y: 10, shift })) == :sorted
+}
+
+test "a plain click on a second sort key that's descending leaves nothing sorted" {
+  var header = header_of("Store Jan")
+  header.click_at(50)
+  for _ in 0..2 { header.click_at(150, shift: true) }
+  expect sorting(header) == "Store ascending, Jan descending"
+  header.click_at(150)
+  expect sorting(header) == ""
 }
 
 test "a pointer that strays and comes back doesn't sort" {

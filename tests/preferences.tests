@@ -39,6 +39,25 @@ test "preferences hold only what was changed, and come back from JSON" {
   expect header.frame() == plain("a b c d").frame()
 }
 
+const saved_with_membership = `{"order":["Jan","Feb","Store","Mar","Fee"],`
+  + `"columns":[{"id":"Jan","region":"left"},{"id":"Feb","region":"left"},`
+  + `{"id":"Fee","region":"left","neighbor":"Store"}],"sort":[],`
+  + `"membership":{"present":["Store","Feb","Mar","Fee"],"earlier":["Store","Jan","Feb","Fee"],`
+  + `"groups":{"Sales":{"Jan":true,"Feb":true,"Fee":true,"Mar":true}},"left_behind":["Fee"],`
+  + `"limits":{"Fee":{"region":"scrolling","can_move":false}},"open":["Mar"],"latecomers":["Mar"]}}`
+
+test "every field of the membership is saved, and comes back from JSON" {
+  var header = header_of("Store Sales(Jan Feb Fee!~)")
+  header.freeze("Sales", :left)
+  expect redescribe(edit header, "Store Sales(Feb Mar Fee!~)") == "Feb | Store Mar |"
+  expect json.encode(header.preferences()) == saved_with_membership
+
+  var later = header_of("Store Sales(Jan Feb Mar Fee~)")
+  later.restore(json.decode<Preferences>(saved_with_membership))
+  later.show("Fee")
+  expect order(later) == "Jan Feb Mar Fee | Store |"
+}
+
 test "a column that's gone for a while comes back with all its settings" {
   var header = customized()
   header.set_columns(columns("a b"))

@@ -85,6 +85,14 @@ test "unfreezing what a lock has unfrozen takes the freeze back, unless that spl
   expect redescribe(edit header, "Q1(Jan Feb Mar) Notes") == expected
 }
 
+test "asking for the line where a lock has already put it takes back no freeze" {
+  var header = header_of("Store Q1(Jan Feb Mar) Notes")
+  header.freeze_up_to("Q1", :left)
+  expect redescribe(edit header, "Store Q1(Jan! Feb! Mar!) Notes") == "Store | Jan Feb Mar Notes |"
+  header.freeze_up_to("Store", :left)
+  expect redescribe(edit header, "Store Q1(Jan Feb Mar) Notes") == "Store Jan Feb Mar | Notes |"
+}
+
 test "a month that returns locked doesn't bring back a freeze that was taken back" {
   var header = header_of("Q1(Jan Feb) Notes")
   header.freeze("Q1", :left)

@@ -301,7 +301,7 @@ test "columns that leave or can't move get their regions back, even after other 
   // The rest are where they were, unless the user could move a column that they're inseparable
   // from, or took back its region.
   for (id, region) in before {
-    // One that left from its described region returns as a new one, which rules.tests covers.
+    // One that left from its described region returns as a new one, which arrivals.tests covers.
     if not away.columns.has(id) and region == home.columns[id].region { continue }
     if (free + taken_back).any(other => home.is_in(other, home.block_of(id))) { continue }
     expect places(plain).has((id, region))

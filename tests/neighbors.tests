@@ -4,7 +4,8 @@
 import random { Rng }
 import tableheader { Column, ColumnState, Header }
 import ./world {
-  Step, Table, chance, options, pick, places, random_step, random_table, reload, take_step, visible,
+  Step, Table, chance, options, pick, places, random_step, random_table, reload, take_step,
+  used_header, visible,
 }
 
 // A header, and the old neighbor of each hidden column, wherever NOTES.md says which that is.
@@ -252,5 +253,63 @@ test "a hidden column follows a neighbor that has been out of the table, as befo
     step = random_step(edit rng, table)
     if step is :move(_, _, _) | :freeze(_, _) | :freeze_up_to(_, _) { session.rearrange(step) }
     for id, _ in session.neighbors { session.expect_return(id) }
+  }
+}
+
+test "whatever is moved or frozen, a hidden column returns beside its old neighbor" (seed: u64) {
+  var rng = random.new(seed)
+  var table = random_table(edit rng)
+  var header = used_header(edit rng, table)
+  for _ in 0..10 {
+    before = visible(header)
+    if before.is_empty() { return }
+    at = rng.below(before.size)
+    id = before[at].id
+
+    // These are the offsets to its neighbors, and max_by takes the first in a tie.
+    sides = [-1, 1].filter(side => before.get(at + side)?.region == before[at].region)
+    side = sides.max_by(side => table.shared_groups(id, before[at + side].id)) else continue
+    neighbor = before[at + side].id
+
+    // It belongs inside the groups that the two share. It may also be inside any of the neighbor's
+    // that it stood in the midst of.
+    outermost = table.shared_groups(id, neighbor)
+    all = header.columns()
+    place = all.find_where(state => state.id == id) else panic("it's in the table")
+    beyond = if side < 0 { all[place..] } else { all[..place + 1] }
+    innermost = beyond.map(state => table.shared_groups(state.id, neighbor)).max() else outermost
+    if take_step(edit header, :hide(id)) is not none { continue }
+
+    for _ in 0..20 {
+      step = random_step(edit rng, table)
+      if step is :move(_, _, _) | :freeze(_, _) | :freeze_up_to(_, _) {
+        _ = take_step(edit header, step)
+      }
+
+      if chance(edit rng, 10) { header.restore(header.preferences()) }
+    }
+
+    header.show(id)
+
+    // It's left behind if it can't move, or is inseparable from a hidden column that can't.
+    own_groups =
+      table.inseparable.filter(group => table.is_in(id, group) and not table.is_in(neighbor, group))
+    is_stuck = table.columns.any((other, column) => {
+      not column.can_move and (other == id or own_groups.any(group => table.is_in(other, group)))
+    })
+
+    if is_stuck { continue }
+
+    after = visible(header)
+    now = after.find_where(state => state.id == id) else panic("it's been shown")
+    other = after.find_where(state => state.id == neighbor) else panic("it's still visible")
+    expect (other - now).sign() == side and after[other].region == after[now].region
+
+    // Nothing is between the two but the rest of a group that it would otherwise break into.
+    block = table.paths[neighbor][outermost]
+    expect after[min(now, other) + 1..max(now, other)].all(state => table.is_in(state.id, block))
+    if after.get(now - side) is some(far) and far.region == after[now].region {
+      expect table.shared_groups(far.id, after[now + side].id) <= innermost
+    }
   }
 }

@@ -167,7 +167,7 @@ test "a call on a stand-in does and saves what one on its expanded group would" 
     plain: Step = match step {
       :freeze(id, region) => :freeze(collapsed_over(table, header, id), region)
       :move(id, is_after, other) => {
-        // rules.tests covers a target that's in pieces.
+        // reordering.tests covers a target that's in pieces.
         target = collapsed_over(table, header, other)
         if not table.is_whole(target, visible(header)) { continue }
         :move(collapsed_over(table, header, id), is_after, target)

@@ -305,3 +305,21 @@ pub fn busy_step(edit rng: Rng, table: Table) -> Step {
 pub fn split_groups(table: Table, states: [ColumnState]) -> List<Text> {
   table.groups.filter(group => not table.is_whole(group, states))
 }
+
+pub fn are_groups_together(table: Table, states: [ColumnState]) -> Bool {
+  table.inseparable.all(group => table.is_whole(group, states))
+}
+
+pub fn width_in(states: [ColumnState], region: Region) -> Int {
+  states
+    .filter(state => state.region == region and not state.is_folded)
+    .sum(state => Int(state.width))
+}
+
+pub fn frozen_width(states: [ColumnState]) -> Int {
+  width_in(states, :left) + width_in(states, :right)
+}
+
+pub fn freezes_more(before: [ColumnState], after: [ColumnState]) -> Bool {
+  [Region.left, :right].any(side => width_in(after, side) > width_in(before, side))
+}

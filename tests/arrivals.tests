@@ -1,15 +1,24 @@
 // Checks on random tables which region a new column starts in.
 
-import random
-import tableheader { Region }
-import ./world { chance, pick, random_table, take_step, used_header }
+import random { Rng }
+import tableheader { ColumnState, Region }
+import ./world { Table, chance, pick, random_table, take_step, used_header }
 
-test "a new column starts in its group's region, or else where it's described" (seed: u64) {
-  var rng = random.new(seed)
+// A table that has just gained columns.
+data Growth {
+  table: Table,
+  // The old columns, before and after that.
+  before: List<ColumnState>,
+  after: List<ColumnState>,
+  added: List<ColumnState>,
+}
+
+// The user has frozen or unfrozen about half of the groups first.
+fn random_growth(edit rng: Rng) -> Growth? {
   table = random_table(edit rng)
   added = table.columns.keys().filter(_ => chance(edit rng, 3))
   earlier = table.changed(column => if added.has(column.id) { none } else { column })
-  if earlier.columns.is_empty() { return }
+  if earlier.columns.is_empty() { return none }
 
   var header = used_header(edit rng, earlier)
   for group in table.groups {
@@ -20,39 +29,75 @@ test "a new column starts in its group's region, or else where it's described" (
 
   before = header.columns()
   header.set_columns(table.items)
-  kept = header.columns().filter(state => not added.has(state.id))
+  Growth {
+    table,
+    before,
+    after: header.columns().filter(state => not added.has(state.id)),
+    added: header.columns().filter(state => added.has(state.id)),
+  }
+}
 
-  // One that can't move takes its inseparable group back to where that's described.
-  if added.all(id => table.columns[id].can_move) {
-    expect kept.map(state => (state.id, state.region))
-      == before.map(state => (state.id, state.region))
+test "new columns change no old column's place or region" (seed: u64) {
+  var rng = random.new(seed)
+  growth = random_growth(edit rng) else return
+
+  // Rule 7's exception: a locked one takes its inseparable group back to where that's described.
+  if growth.added.any(state => not growth.table.columns[state.id].can_move) { return }
+  expect growth.after.map(state => (state.id, state.region))
+    == growth.before.map(state => (state.id, state.region))
+}
+
+// Returns the old columns of a new one's innermost group that has any.
+fn Growth.elders_of(self, id: Str) -> List<ColumnState> {
+  for group in reverse @table.paths[id] {
+    elders = @after.filter(state => @table.is_in(state.id, group))
+    if not elders.is_empty() { return elders }
   }
 
-  for state in header.columns().filter(state => added.has(state.id)) {
-    described = table.columns[state.id].region
-    path = table.paths[state.id]
-    group = path.last_where(id => kept.any(other => table.is_in(other.id, id))) else state.id
-    older = kept.filter(other => table.is_in(other.id, group))
-    block = path.first_where(id => table.inseparable.has(id)) else state.id
-    joins = not older.is_empty()
-      and older.all(other => table.columns[other.id].region == described)
-      and older.all(other => other.region == older[0].region)
-      and table.columns.all((id, column) => column.can_move or not table.is_in(id, block))
+  []
+}
 
-    // A new lock may keep some old columns from the region that the user put a whole group in. A
-    // column that's free to move then joins those that are still there.
-    kin = path.filter_map(id => {
-      members = table.columns.values().filter(column => table.is_in(column.id, id))
-      is_one = table.is_whole(id, before) and members.all(column => column.region == described)
-      is_displaced = older.any(
-        other => not before.any(
-          old_state => old_state.id == other.id and old_state.region == other.region
-        )
-      )
-      if table.is_held(state.id) or not is_one or not is_displaced { return none }
-      kept.first_where(other => table.is_in(other.id, id) and not table.is_held(other.id))?.region
-    })
+// The rule under Preferences in NOTES.md: a new column joins its elders if they're described in its
+// region, and are all in one now.
+fn Growth.region_of_elders(self, id: Str) -> Region? {
+  elders = @elders_of(id)
+  region = (try elders.first()).region
+  joins = elders.all(elder => {
+    elder.region == region and @table.columns[elder.id].region == @table.columns[id].region
+  })
 
-    expect state.region == (kin.first() else if joins { older[0].region } else { described })
+  if joins { region } else { none }
+}
+
+// The rule under Locks and default regions: if a new lock has taken an elder out of the region that
+// the user put a whole group in, a new column joins those of the group that are still there.
+fn Growth.region_of_unlocked(self, id: Str) -> Region? {
+  regions_before = Map.of(@before, state => (state.id, state.region))
+  if @elders_of(id).all(elder => elder.region == regions_before[elder.id]) { return none }
+
+  unlocked = @after.filter(state => not @table.is_held(state.id))
+  for group in @table.paths[id] {
+    members = @table.columns.values().filter(column => @table.is_in(column.id, group))
+    is_described_apart = members.any(column => column.region != @table.columns[id].region)
+    if is_described_apart or not @table.is_whole(group, @before) { continue }
+    if unlocked.first_where(state => @table.is_in(state.id, group)) is some(first) {
+      return first.region
+    }
+  }
+
+  none
+}
+
+test "a new column starts in its group's region, or else where it's described" (seed: u64) {
+  var rng = random.new(seed)
+  growth = random_growth(edit rng) else return
+  for ColumnState { id, region, .. } in growth.added {
+    described = growth.table.columns[id].region
+    if growth.table.is_held(id) {
+      expect region == described
+    } else {
+      expect region
+        == (growth.region_of_unlocked(id) else growth.region_of_elders(id) else described)
+    }
   }
 }

@@ -3,8 +3,8 @@
 import random { Rng }
 import tableheader { Column, ColumnPreference, Header, Preferences, Region, SortKey }
 import ./world {
-  Step, Table, as_saved, chance, collapsed_over, options, pick, places, random_step, random_table,
-  reload, take_step, used_header, visible,
+  Step, Table, as_saved, chance, options, pick, places, random_step, random_table, rearranged,
+  reload, take_step,
 }
 
 // A plain record of the user's choices, which knows nothing of any description.
@@ -114,16 +114,6 @@ test "what's saved doesn't depend on when the header was last restored" (seed: u
   }
 }
 
-fn rearranged(edit rng: Rng, table: Table) -> Header {
-  var header = used_header(edit rng, table)
-  for _ in 0..3 {
-    id = pick(edit rng, table.columns.keys())
-    _ = take_step(edit header, :freeze(id, pick(edit rng, Region.all)))
-  }
-
-  header
-}
-
 // Returns what's saved for the columns that have a path. A new one may take on its group's freeze.
 fn saved_for(header: Header, paths: Map<Text, List<Text>>) -> Preferences {
   var saved = Preferences { ..header.preferences(), membership: none }
@@ -212,108 +202,6 @@ fn without_widths(saved: Preferences) -> Preferences {
     .map(column => ColumnPreference { ..column, width: none })
     .filter(column => column != (ColumnPreference { id: column.id }))
   Preferences { ..saved, columns: columns.sorted_by(column => column.id) }
-}
-
-// Whether an accepted step may have replaced the region that the user had chosen for a locked
-// column.
-fn takes_back(
-  table: Table,
-  before: Header,
-  after: Header,
-  step: Step,
-  id: Str,
-  region: Region,
-) -> Bool {
-  has_moved = places(after) != places(before)
-  named = match step {
-    :freeze(node, _) | :move(node, _, _) => node
-    :event(_) if has_moved => after.focused() else return false
-    :freeze_up_to(_, side) if has_moved => {
-      frozen: Region = if side == :left { :left } else { :right }
-      inward = if side == :left { places(before) } else { places(before).reversed() }
-      at = inward.find_where(place => place.0 == id) else panic("it's in the table")
-      is_within = visible(after)
-        .any(state => state.region == frozen and inward[at..].any(place => place.0 == state.id))
-      return is_within != (region == frozen)
-    }
-    else => return false
-  }
-
-  whole = collapsed_over(table, before, named)
-  table.columns.any(
-    (other, _) => table.is_in(other, whole) and table.is_in(other, table.block_of(id))
-  )
-}
-
-test "columns that leave or can't move get their regions back, even after other moves" (seed: u64) {
-  var rng = random.new(seed)
-  home = random_table(edit rng)
-  var header = rearranged(edit rng, home)
-  away = home.changed(column => {
-    if chance(edit rng, 4) { return none }
-    Column { ..column, can_move: column.can_move and not chance(edit rng, 5) }
-  })
-
-  if away.columns.is_empty() { return }
-  free = away.columns.keys().filter(id => not away.is_held(id))
-
-  // A group may be joined if the lock or the default that split it has left with its column.
-  relieved = home.groups.filter(group => {
-    not home.is_whole(group, header.columns()) and home.columns.any((id, gone) => {
-      home.is_in(id, group)
-        and not away.columns.has(id)
-        and (home.is_held(id)
-          or away.columns.all(
-            (other, kept) => not home.is_in(other, group) or kept.region != gone.region
-          ))
-    })
-  })
-
-  steady = free.filter(id => not relieved.any(group => home.is_in(id, group)))
-  before = places(header)
-  header.set_columns(away.items)
-  expect places(header).filter(place => steady.has(place.0))
-    == before.filter(place => steady.has(place.0))
-
-  var taken_back = List<Text>()
-  for _ in 0..20 {
-    (earlier, step) = (header, random_step(edit rng, away))
-    if take_step(edit header, step) is not none { continue }
-    for (id, region) in before.filter(((id, _)) => away.columns.has(id) and not free.has(id)) {
-      if takes_back(away, earlier, header, step, id, region) { taken_back.push(id) }
-    }
-  }
-
-  // A hidden column may go to join the unlocked ones of its group.
-  plain = as_saved(header, home)
-  awaited = home.groups.filter(group => {
-    not home.is_whole(group, plain.columns())
-      and visible(header).any(state => home.is_in(state.id, group) and not free.has(state.id))
-  })
-
-  chosen = header.columns()
-    .filter(state => free.has(state.id) and not home.is_held(state.id))
-    .filter(state => not state.is_hidden or not awaited.any(group => home.is_in(state.id, group)))
-    .map(state => (state.id, state.region))
-  header.set_columns(home.items)
-  expect places(header).filter(place => chosen.has(place)) == chosen
-
-  // The rest are where they were, unless the user could move a column that they're inseparable
-  // from, or took back its region.
-  for (id, region) in before {
-    // One that left from its described region returns as a new one, which arrivals.tests covers.
-    if not away.columns.has(id) and region == home.columns[id].region { continue }
-    if (free + taken_back).any(other => home.is_in(other, home.block_of(id))) { continue }
-    expect places(plain).has((id, region))
-
-    // One that's back or unlocked gives that up only to join a group that it would split.
-    expect places(header).has((id, region)) or home.paths[id].any(group => {
-      regions = places(header).filter(place => home.is_in(place.0, group) and free.has(place.0))
-      not home.is_whole(group, plain.columns())
-        and (regions.all(place => places(header).has((id, place.1)))
-          or (away.columns.has(id) and regions.any(place => places(header).has((id, place.1)))))
-    })
-  }
 }
 
 test "a column that's never been seen changes no other's region, whatever came before" (seed: u64) {

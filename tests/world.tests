@@ -323,3 +323,14 @@ pub fn frozen_width(states: [ColumnState]) -> Int {
 pub fn freezes_more(before: [ColumnState], after: [ColumnState]) -> Bool {
   [Region.left, :right].any(side => width_in(after, side) > width_in(before, side))
 }
+
+// Returns a used header in which a few more columns have been frozen or unfrozen.
+pub fn rearranged(edit rng: Rng, table: Table) -> Header {
+  var header = used_header(edit rng, table)
+  for _ in 0..3 {
+    id = pick(edit rng, table.columns.keys())
+    _ = take_step(edit header, :freeze(id, pick(edit rng, Region.all)))
+  }
+
+  header
+}

@@ -1,8 +1,8 @@
 // Where the hidden columns go when visible ones are moved or frozen.
 
 import ./catalog { Catalog }
-import ./slots { Side, Slot, reordered, same_columns, visible_columns, widths_of }
-import ./ties { Tie, kinship, ties_of }
+import ./slots { Side, Slot, kinship, reordered, same_columns, visible_columns, widths_of }
+import ./ties { Tie, ties_of }
 
 // A hidden column's new place, which is a gap among the visible columns. Within a gap and a region,
 // the turns put each cell's own hidden columns nearer to it than those that stand outside it.

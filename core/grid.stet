@@ -8,10 +8,9 @@ import ./moves
 import ./pieces { end_of_piece }
 import ./refusal { Refusal }
 import ./slots {
-  Side, Slot, columns_are_sound, same_columns, stays_sound, frozen_width, groups_are_together,
-  index_of, region_width, split_group, drawn_alike, visible_columns,
+  Side, Slot, columns_are_sound, drawn_alike, frozen_width, groups_are_together, index_of, kinship,
+  region_width, same_columns, split_group, stays_sound, visible_columns,
 }
-import ./ties { kinship }
 
 pub data Options {
   row_height: Length = 32,

@@ -9,8 +9,7 @@
 import ./catalog { Catalog, Node }
 import ./pieces { pieces_of }
 import ./refusal { Refusal }
-import ./slots { Side, Slot, same_places }
-import ./ties { kinship }
+import ./slots { Side, Slot, index_by_column, kinship, same_places }
 
 pub fn hidden(catalog: Catalog, slots: [Slot], node: Node) -> List<Slot> fails Refusal {
   claim if succeeds { same_places(result, slots) }
@@ -250,10 +249,4 @@ pub fn mend_neighbors(catalog: Catalog, edit slots: List<Slot>) {
     is_with_neighbor = slot.neighbor is some(neighbor) and leaders[index[neighbor]] == leaders[at]
     if slot.is_hidden and not is_with_neighbor { slot.neighbor = leaders[at] }
   }
-}
-
-pub fn index_by_column(slots: [Slot]) -> List<Size> {
-  var index = List<Size>.filled(slots.size, 0)
-  for at, slot in slots { index[slot.column] = at }
-  index
 }

@@ -1,8 +1,7 @@
 // Puts a region's columns in a saved order, and finds places for those that it lacks.
 
 import ./catalog { Catalog }
-import ./slots { Side, Slot }
-import ./ties { kinship }
+import ./slots { Side, Slot, kinship }
 
 // Takes one region's slots in described order, and puts those that have a rank in that order. Each
 // of the others is new, and goes beside the nearest ranked one that it was described beside.

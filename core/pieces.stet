@@ -1,8 +1,7 @@
 // Finds where each group's columns are among the slots.
 
 import ./catalog { Catalog, Node, Region }
-import ./slots { Side, Slot, index_of, visible_columns }
-import ./ties { kinship }
+import ./slots { Side, Slot, index_of, kinship, visible_columns }
 
 // An unbroken run of a group's slots, in one region.
 pub data Piece { first: Size, end: Size }

@@ -3,12 +3,13 @@
 
 import ./catalog { Catalog, Region, nearest_width }
 import ./gathering { gathered }
-import ./hiding { closer_kin, hidden_kin, hosts_of, index_by_column }
+import ./hiding { closer_kin, hidden_kin, hosts_of }
 import ./membership { has_only_strays }
 import ./ordering { in_order }
 import ./preferences { ColumnPreference, Membership, Preferences, by_column, ranks_of }
 import ./slots {
-  Slot, columns_are_sound, groups_are_together, is_within_limits, reordered, stays_sound, widths_of,
+  Slot, columns_are_sound, groups_are_together, index_by_column, is_within_limits, reordered,
+  stays_sound, widths_of,
 }
 import ./sorting { SortList }
 

@@ -6,9 +6,8 @@ import ./locking { displaced_columns, take_back, would_part }
 import ./membership { Moved, note_move, note_table }
 import ./preferences { ColumnPreference, Membership, Preferences, by_column, ranks_of }
 import ./restoring { ordered_slots }
-import ./slots { Slot }
+import ./slots { Slot, kinship }
 import ./sorting { SortKey }
-import ./ties { kinship }
 
 // The preferences and the arrangement after the user's last finished change. Whatever a change
 // doesn't touch stays as it was saved, even if today's columns can't honor it.

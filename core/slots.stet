@@ -26,6 +26,23 @@ pub fn index_of(slots: [Slot], column: Size) -> Size {
   slots.find_where(slot => slot.column == column) else panic("the column is among the slots")
 }
 
+// Returns where each column is among the slots, which have to include them all.
+pub fn index_by_column(slots: [Slot]) -> List<Size> {
+  var index = List<Size>.filled(slots.size, 0)
+  for at, slot in slots { index[slot.column] = at }
+  index
+}
+
+// Returns the number of groups that two slots share, which is 0 across a freeze line.
+pub fn kinship(catalog: Catalog, slot: Slot, other: Slot?) -> Size {
+  beside = other else return 0
+  if beside.region == slot.region {
+    catalog.shared_groups(slot.column, beside.column).size
+  } else {
+    0
+  }
+}
+
 // Returns the width of the drawn frozen columns, whether or not there's room for them.
 pub fn frozen_width(slots: [Slot], folded: Set<Size>) -> Int {
   region_width(slots, folded, :left) + region_width(slots, folded, :right)

@@ -4,8 +4,8 @@
 // doesn't stand under, so it can't break into a group, however the group is rearranged.
 
 import ./catalog { Catalog }
-import ./hiding { hosts_of, index_by_column, leaders_of }
-import ./slots { Side, Slot }
+import ./hiding { hosts_of, leaders_of }
+import ./slots { Side, Slot, index_by_column, kinship }
 
 // The hidden column goes on this side of the cell that's over the leader in this row. hiding.stet
 // says what a host and a leader are.
@@ -94,14 +94,4 @@ fn rows_of(catalog: Catalog, slots: [Slot], index: [Size], line: [Slot], side: S
   // A column is inside whatever a farther one is.
   for i in reverse 1..rows.size { rows[i - 1] = max(rows[i - 1], rows[i]) }
   rows
-}
-
-// Returns the number of groups that two slots share, which is 0 across a freeze line.
-pub fn kinship(catalog: Catalog, slot: Slot, other: Slot?) -> Size {
-  beside = other else return 0
-  if beside.region == slot.region {
-    catalog.shared_groups(slot.column, beside.column).size
-  } else {
-    0
-  }
 }

@@ -24,7 +24,7 @@ pub fn drop_at(grid: Grid, node: Node, x: Int) -> Drop {
   position = nearest_position(grid, x)
 
   if grid.catalog.fence(whole) is some(fence) {
-    (first, end) = extent(layout.shown, slot => fence.has(slot.column))
+    (first, end) = extent(layout.drawn, slot => fence.has(slot.column))
     if position < first { return drop_at_fence(grid, whole, first, :left) }
     if position >= end { return drop_at_fence(grid, whole, end - 1, :right) }
   }
@@ -38,9 +38,9 @@ pub fn drop_at(grid: Grid, node: Node, x: Int) -> Drop {
 // Returns the place that's one step to the side of the node's cell at this position. There's none
 // at the end of a region or of an inseparable group, or for a group that's in several regions.
 pub fn step_from(grid: Grid, node: Node, position: Size, side: Side) -> Drop? {
-  shown = grid.layout.shown
+  drawn = grid.layout.drawn
   whole = whole_of(grid, node)
-  region = shown[position].region
+  region = drawn[position].region
   if grid.slots.any(
     slot => whole.has(slot.column) and not slot.is_hidden and slot.region != region
   ) {
@@ -50,7 +50,7 @@ pub fn step_from(grid: Grid, node: Node, position: Size, side: Side) -> Drop? {
   own = run_at(grid, whole.depth, position)
   next = if side == :left { own.first - 1 } else { own.end }
 
-  neighbor = try shown.get(next)
+  neighbor = try drawn.get(next)
   if neighbor.region != region { return none }
   if grid.catalog.fence(whole) is some(fence) and not fence.has(neighbor.column) { return none }
   drop_beside(grid, run_at(grid, obstacle_row(grid, whole, next), next), side)
@@ -58,14 +58,14 @@ pub fn step_from(grid: Grid, node: Node, position: Size, side: Side) -> Drop? {
 
 // Returns the span that would be over a position if all the frozen columns had room.
 fn run_at(grid: Grid, row: Size, position: Size) -> Span {
-  shown = grid.layout.shown
-  node = grid.catalog.node_at(shown[position].column, row)
-  is_inside = shown.map(slot => {
-    grid.catalog.nodes[node].has(slot.column) and slot.region == shown[position].region
+  drawn = grid.layout.drawn
+  node = grid.catalog.node_at(drawn[position].column, row)
+  is_inside = drawn.map(slot => {
+    grid.catalog.nodes[node].has(slot.column) and slot.region == drawn[position].region
   })
 
   before = is_inside[..position].find_last_where(each => not each) else -1
-  length = is_inside[position..].find(false) else (shown.size - position)
+  length = is_inside[position..].find(false) else (drawn.size - position)
   Span { node, first: before + 1, end: position + length }
 }
 
@@ -83,14 +83,14 @@ fn nearest_position(grid: Grid, x: Int) -> Size {
 // column or one inseparable group. A group also passes the whole of another group in its row.
 fn obstacle_row(grid: Grid, whole: Node, position: Size) -> Size {
   catalog = grid.catalog
-  block = catalog.nodes[catalog.block(grid.layout.shown[position].column, catalog.fence(whole))]
+  block = catalog.nodes[catalog.block(grid.layout.drawn[position].column, catalog.fence(whole))]
   if whole.is_group { min(whole.depth, block.depth) } else { block.depth }
 }
 
 fn drop_beside(grid: Grid, span: Span, side: Side) -> Drop {
   position = if side == :left { span.first } else { span.end - 1 }
   Drop {
-    column: grid.layout.shown[position].column,
+    column: grid.layout.drawn[position].column,
     row: grid.catalog.nodes[span.node].depth,
     side,
   }
@@ -99,7 +99,7 @@ fn drop_beside(grid: Grid, span: Span, side: Side) -> Drop {
 // The position is at one end of the inseparable group that `whole` can't leave.
 fn drop_at_fence(grid: Grid, whole: Node, position: Size, side: Side) -> Drop {
   Drop {
-    column: grid.layout.shown[position].column,
+    column: grid.layout.drawn[position].column,
     row: obstacle_row(grid, whole, position),
     side,
   }

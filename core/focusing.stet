@@ -32,7 +32,7 @@ fn nearest_visible(grid: Grid, column: Size) -> Size {
   at = index_of(grid.slots, column)
   if not grid.slots[at].is_hidden { return column }
 
-  nearest = grid.slots[..at].last_where(slot => not slot.is_hidden) else grid.layout.shown.first()
+  nearest = grid.slots[..at].last_where(slot => not slot.is_hidden) else grid.layout.drawn.first()
   hosts_of(grid.catalog, grid.slots)[at]
     else nearest?.column
     else panic("the last visible column can't be hidden")

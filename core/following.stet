@@ -23,15 +23,15 @@ pub fn followed(
   if hidden.is_empty() { return after }
 
   // A hidden column's position is the gap that it's in now.
-  var shown = List<Slot>(), positions = List<Size>.filled(after.size, 0)
+  var visible = List<Slot>(), positions = List<Size>.filled(after.size, 0)
   var unmoved_before: List<Int> = [0]
   for at, slot in after {
-    invariant shown == after[..at].filter(each => not each.is_hidden)
+    invariant visible == after[..at].filter(each => not each.is_hidden)
 
-    positions[slot.column] = shown.size
+    positions[slot.column] = visible.size
     if slot.is_hidden { continue }
-    unmoved_before.push(unmoved_before[shown.size] + if moved.has(slot.column) { 0 } else { 1 })
-    shown.push(slot)
+    unmoved_before.push(unmoved_before[visible.size] + if moved.has(slot.column) { 0 } else { 1 })
+    visible.push(slot)
   }
 
   var ties = ties_of(catalog, before), edges = Map<(Size, Side, Size), Size>()
@@ -42,9 +42,9 @@ pub fn followed(
     if catalog.columns[slot.column].can_move { continue }
     tie = ties[slot.column] else continue
     leader = positions[tie.leader]
-    gap = edge_of_cell(catalog, shown, leader, tie, edit edges)
+    gap = edge_of_cell(catalog, visible, leader, tie, edit edges)
     stays = unmoved_before[gap] == unmoved_before[positions[slot.column]]
-      and shown[leader].region == slot.region
+      and visible[leader].region == slot.region
     if not stays { stuck_blocks.add(block_of(catalog, slot.column, tie)) }
   }
 
@@ -61,24 +61,24 @@ pub fn followed(
     invariant every landing in landings { landing.slot.is_hidden }
 
     tie = ties[slot.column] else {
-      landings.push(left_behind(catalog, shown, slot, positions[slot.column]))
+      landings.push(left_behind(catalog, visible, slot, positions[slot.column]))
       continue
     }
 
     leader = positions[tie.leader]
     landings.push(Landing {
-      slot: Slot { ..retied(catalog, ties, slot, tie), region: shown[leader].region },
-      gap: edge_of_cell(catalog, shown, leader, tie, edit edges),
+      slot: Slot { ..retied(catalog, ties, slot, tie), region: visible[leader].region },
+      gap: edge_of_cell(catalog, visible, leader, tie, edit edges),
       turn: turn_for(tie.side, tie.row, -positions[tie.host]),
     })
   }
 
   spec landed = landings.map(landing => landing.slot)
   prove widths_of(landed) == widths_of(hidden)
-  prove widths_of(shown + landed) == widths_of(shown + hidden)
-  slots = merged(shown, landings)
-  proof reordered(slots, shown + landed)
-  proof reordered(shown + hidden, after)
+  prove widths_of(visible + landed) == widths_of(visible + hidden)
+  slots = merged(visible, landings)
+  proof reordered(slots, visible + landed)
+  proof reordered(visible + hidden, after)
   slots
 }
 
@@ -86,7 +86,7 @@ pub fn followed(
 // have to pass the same large group, so each such search is kept in `found`.
 fn edge_of_cell(
   catalog: Catalog,
-  shown: [Slot],
+  visible: [Slot],
   at: Size,
   tie: Tie,
   edit found: Map<(Size, Side, Size), Size>,
@@ -96,15 +96,15 @@ fn edge_of_cell(
     return if tie.side == :left { at } else { at + 1 }
   }
 
-  region = shown[at].region
+  region = visible[at].region
   found.get_or_insert_by((at, tie.side, tie.row), () => {
     if tie.side == :left {
       outside =
-        shown[..at].find_last_where(slot => slot.region != region or not node.has(slot.column))
+        visible[..at].find_last_where(slot => slot.region != region or not node.has(slot.column))
       outside.map(position => position + 1) else 0
     } else {
-      outside = shown[at..].find_where(slot => slot.region != region or not node.has(slot.column))
-      outside.map(offset => at + offset) else shown.size
+      outside = visible[at..].find_where(slot => slot.region != region or not node.has(slot.column))
+      outside.map(offset => at + offset) else visible.size
     }
   })
 }
@@ -137,13 +137,13 @@ fn retied(catalog: Catalog, ties: [Tie?], slot: Slot, tie: Tie) -> Slot {
 }
 
 // A column that follows nothing stays in its gap, with whichever side shares more of its groups.
-fn left_behind(catalog: Catalog, shown: [Slot], slot: Slot, gap: Size) -> Landing {
-  on_left = kinship(catalog, slot, shown.get(gap - 1))
-  on_right = kinship(catalog, slot, shown.get(gap))
+fn left_behind(catalog: Catalog, visible: [Slot], slot: Slot, gap: Size) -> Landing {
+  on_left = kinship(catalog, slot, visible.get(gap - 1))
+  on_right = kinship(catalog, slot, visible.get(gap))
   (neighbor, turn) = if on_left > on_right {
-    (some(shown[gap - 1].column), turn_for(:right, on_left, Int.max_value()))
+    (some(visible[gap - 1].column), turn_for(:right, on_left, Int.max_value()))
   } else if on_right > on_left {
-    (some(shown[gap].column), turn_for(:left, on_right, Int.min_value()))
+    (some(visible[gap].column), turn_for(:left, on_right, Int.min_value()))
   } else {
     (slot.neighbor, (1, 0, 0))
   }
@@ -151,25 +151,25 @@ fn left_behind(catalog: Catalog, shown: [Slot], slot: Slot, gap: Size) -> Landin
   Landing { slot: Slot { ..slot, neighbor, inside: none }, gap, turn }
 }
 
-fn merged(shown: [Slot], take landings: List<Landing>) -> List<Slot> {
+fn merged(visible: [Slot], take landings: List<Landing>) -> List<Slot> {
   proved require every landing in landings { landing.slot.is_hidden }
-  claim is_permutation(result, shown + (old landings).map(landing => landing.slot))
-  claim visible_columns(result) == visible_columns(shown)
+  claim is_permutation(result, visible + (old landings).map(landing => landing.slot))
+  claim visible_columns(result) == visible_columns(visible)
 
   landings.sort_by(landing => (landing.gap, Int(landing.slot.region), landing.turn))
   proof permutation_map(landings, old landings, landing => landing.slot)
   var slots = List<Slot>(), gap = 0
-  slots.reserve(shown.size + landings.size)
+  slots.reserve(visible.size + landings.size)
   for at, landing in landings {
-    invariant 0 <= gap <= shown.size
-    invariant is_permutation(slots, shown[..gap] + landings[..at].map(each => each.slot))
-    invariant visible_columns(slots) == visible_columns(shown[..gap])
+    invariant 0 <= gap <= visible.size
+    invariant is_permutation(slots, visible[..gap] + landings[..at].map(each => each.slot))
+    invariant visible_columns(slots) == visible_columns(visible[..gap])
 
-    slots.extend(shown[gap..landing.gap])
+    slots.extend(visible[gap..landing.gap])
     slots.push(landing.slot)
     gap = landing.gap
   }
 
-  slots.extend(shown[gap..])
+  slots.extend(visible[gap..])
   slots
 }

@@ -167,5 +167,5 @@ fn marked_key(grid: Grid, sort: SortList, number: Size) -> Size? {
 
 fn is_in_span(grid: Grid, spot: Spot, span: Span) -> Bool {
   grid.catalog.node_at(spot.column, spot.row) == span.node
-    and grid.layout.shown[span.first..span.end].any(slot => slot.column == spot.column)
+    and grid.layout.drawn[span.first..span.end].any(slot => slot.column == spot.column)
 }

@@ -138,15 +138,15 @@ pub fn Grid.resize(edit self, column: Size, wanted: Int, start: Length) {
 // Returns the node with this id, if it has something to be seen.
 pub fn Grid.visible_node(self, id: Str) -> Node fails Refusal {
   node = @catalog.nodes[@catalog.node_named(id)]
-  if not @layout.shown.any(slot => node.has(slot.column)) { fail :not_visible(id) }
+  if not @layout.drawn.any(slot => node.has(slot.column)) { fail :not_visible(id) }
   node
 }
 
 // Returns the place on one side of all of a node's drawn columns. It has to have one.
 pub fn Grid.beside(self, node: Node, side: Side) -> Drop {
-  (first, end) = moves.extent(@layout.shown, slot => node.has(slot.column))
+  (first, end) = moves.extent(@layout.drawn, slot => node.has(slot.column))
   Drop {
-    column: @layout.shown[if side == :left { first } else { end - 1 }].column,
+    column: @layout.drawn[if side == :left { first } else { end - 1 }].column,
     row: node.depth,
     side,
   }
@@ -172,8 +172,8 @@ fn Grid.past_folded(self, drop: Drop) -> Size {
 
   // A side that's short of room may cut a group's cell in its midst. The drop is then inside it.
   position = @layout.position_of(drop.column)
-  next = @layout.shown.get(if drop.side == :left { position - 1 } else { position + 1 })
-  row = max(drop.row, kinship(@catalog, @layout.shown[position], next))
+  next = @layout.drawn.get(if drop.side == :left { position - 1 } else { position + 1 })
+  row = max(drop.row, kinship(@catalog, @layout.drawn[position], next))
 
   node = @collapsed_over(@catalog.nodes[@catalog.node_at(drop.column, row)])
   end_of_piece(@slots, node, drop.column, drop.side)
@@ -239,16 +239,16 @@ fn Grid.would_accept(self, proposed: [Slot]) -> Bool fails Refusal {
 
 // Whether these are just its visible slots. With nothing folded, the layout has those already.
 fn Grid.has_visible(self, slots: [Slot]) -> Bool {
-  if @folded.is_empty() { return slots == @layout.shown }
+  if @folded.is_empty() { return slots == @layout.drawn }
   slots == @slots.filter(slot => not slot.is_hidden)
 }
 
 pub fn Grid.hide(edit self, node: Node) fails Refusal {
-  @arrange(hiding.hidden(@catalog, @slots, node))
+  @arrange(hiding.after_hiding(@catalog, @slots, node))
 }
 
 // This is never refused. If a frozen column has no room when it returns, the layout lets it scroll.
-pub fn Grid.show(edit self, node: Node) { @arrange(hiding.shown(@catalog, @slots, node)) }
+pub fn Grid.show(edit self, node: Node) { @arrange(hiding.after_showing(@catalog, @slots, node)) }
 
 // Collapses or expands a group that has a summary. Like showing, this needs no room.
 pub fn Grid.toggle(edit self, group: Size) {
@@ -267,7 +267,7 @@ pub fn Grid.collapsed_over(self, node: Node) -> Node {
 // Returns the stand-in of the collapsed group over a column, or if there's none, the column.
 pub fn Grid.stand_in_for(self, column: Size) -> Size {
   group = @catalog.nodes[deciding_group(@catalog, @collapsed, column) else return column]
-  @layout.shown.first_where(slot => group.has(slot.column))?.column else column
+  @layout.drawn.first_where(slot => group.has(slot.column))?.column else column
 }
 
 pub fn Grid.has_folded(self, node: Node) -> Bool { @folded.any(column => node.has(column)) }

@@ -11,25 +11,25 @@ import ./pieces { pieces_of }
 import ./refusal { Refusal }
 import ./slots { Side, Slot, index_by_column, kinship, same_places }
 
-pub fn hidden(catalog: Catalog, slots: [Slot], node: Node) -> List<Slot> fails Refusal {
+pub fn after_hiding(catalog: Catalog, slots: [Slot], node: Node) -> List<Slot> fails Refusal {
   claim if succeeds { same_places(result, slots) }
 
   var after = copy slots
-  shown = slots.filter(slot => not slot.is_hidden)
+  visible = slots.filter(slot => not slot.is_hidden)
   index = index_by_column(slots)
 
   var first = 0
-  for run in shown.chunks_by(slot => (node.has(slot.column), slot.region)) {
+  for run in visible.chunks_by(slot => (node.has(slot.column), slot.region)) {
     end = first + run.size
     if node.has(run[0].column) {
-      side = closer_side(catalog, shown, first, end)
+      side = closer_side(catalog, visible, first, end)
       for position in first..end {
-        column = catalog.columns[shown[position].column]
+        column = catalog.columns[visible[position].column]
         if not column.can_hide { fail :not_allowed(column.id) }
 
-        edit slot = after[index[shown[position].column]]
+        edit slot = after[index[visible[position].column]]
         slot.is_hidden = true
-        slot.neighbor = next_to(shown, position, side)
+        slot.neighbor = next_to(visible, position, side)
       }
     }
 
@@ -37,11 +37,11 @@ pub fn hidden(catalog: Catalog, slots: [Slot], node: Node) -> List<Slot> fails R
   }
 
   // With no cell left, there'd be nothing to open a menu on.
-  if after.all(slot => slot.is_hidden) and not shown.is_empty() { fail :last_column }
+  if after.all(slot => slot.is_hidden) and not visible.is_empty() { fail :last_column }
   after
 }
 
-pub fn shown(catalog: Catalog, slots: [Slot], node: Node) -> List<Slot> {
+pub fn after_showing(catalog: Catalog, slots: [Slot], node: Node) -> List<Slot> {
   claim same_places(result, slots)
 
   var after = slots.map(slot => {
@@ -130,11 +130,11 @@ pub fn hidden_kin(catalog: Catalog, slots: [Slot]) -> List<Size?> {
 
 // Returns the side on which the columns at first..end have a neighbor that shares more groups with
 // them. In a tie, that's the left.
-fn closer_side(catalog: Catalog, shown: [Slot], first: Size, end: Size) -> Side {
-  left = next_to(shown, first, :left) else return :right
-  right = next_to(shown, end - 1, :right) else return :left
-  on_left = catalog.shared_groups(left, shown[first].column).size
-  on_right = catalog.shared_groups(right, shown[end - 1].column).size
+fn closer_side(catalog: Catalog, visible: [Slot], first: Size, end: Size) -> Side {
+  left = next_to(visible, first, :left) else return :right
+  right = next_to(visible, end - 1, :right) else return :left
+  on_left = catalog.shared_groups(left, visible[first].column).size
+  on_right = catalog.shared_groups(right, visible[end - 1].column).size
   if on_right > on_left { :right } else { :left }
 }
 

@@ -47,7 +47,7 @@ pub fn press_key(
   command = command_for(press) else return :ignored
   edit spot = focus else {
     // Without a focus the user can't tell what a key would change, so it only shows the focus.
-    first = grid.layout.shown.first() else return :ignored
+    first = grid.layout.drawn.first() else return :ignored
     focus = Spot { column: first.column, row: grid.layout.rows.size - 1 }
     grid.scroll_to(0)
     return :handled
@@ -69,12 +69,12 @@ fn run(edit grid: Grid, edit sort: SortList, edit spot: Spot, command: Command) 
   match command {
     :go(side) => {
       span = grid.layout.span_at(spot.row, position)
-      next = grid.layout.shown.get(if side == :left { span.first - 1 } else { span.end })
+      next = grid.layout.drawn.get(if side == :left { span.first - 1 } else { span.end })
       if next is some(slot) { spot.column = slot.column }
     }
     :go_to_end(side) => {
       spot.column =
-        grid.layout.shown[if side == :left { 0 } else { grid.layout.shown.size - 1 }].column
+        grid.layout.drawn[if side == :left { 0 } else { grid.layout.drawn.size - 1 }].column
     }
     // Past the top or the bottom, the caller may want to take the focus out of the header.
     :go_up => if node.depth == 0 { return :ignored } else { spot.row = node.depth - 1 }
@@ -92,7 +92,7 @@ fn run(edit grid: Grid, edit sort: SortList, edit spot: Spot, command: Command) 
       if grid.width_of(spot.column) != width { return :resized(node.id) }
     }
     :freeze(side) => {
-      region = region_toward(grid.layout.shown[position].region, side)
+      region = region_toward(grid.layout.drawn[position].region, side)
       if grid.freeze(node, region) { return :moved(node.id) }
     }
     :hide => {

@@ -10,7 +10,7 @@ import ./slots { Slot, index_of }
 pub data Span { node: Size, first: Size, end: Size }
 
 pub type Layout {
-  pub readonly shown: List<Slot>,
+  pub readonly drawn: List<Slot>,
   // The distance from the first gap to each gap.
   pub readonly edges: List<Int>,
   // The columns in left_end..right_start scroll, and the others stay where they are.
@@ -25,10 +25,10 @@ pub type Layout {
 pub fn Layout.new(catalog: Catalog, slots: [Slot], folded: Set<Size>, room: Pixels) -> Layout {
   claim result.left_width() + result.right_width() <= room
   claim result.frozen_fits(room)
-  claim result.shown == slots.filter(slot => not slot.is_hidden and not folded.has(slot.column))
-  claim result.edges.size == result.shown.size + 1
+  claim result.drawn == slots.filter(slot => not slot.is_hidden and not folded.has(slot.column))
+  claim result.edges.size == result.drawn.size + 1
     and result.edges[0] == 0
-    and every position, slot in result.shown {
+    and every position, slot in result.drawn {
       result.edges[position + 1] == result.edges[position] + slot.width
     }
 
@@ -36,39 +36,39 @@ pub fn Layout.new(catalog: Catalog, slots: [Slot], folded: Set<Size>, room: Pixe
   claim every row, spans in result.rows {
     spans_exactly(
       spans,
-      result.shown.map(slot => catalog.node_at(slot.column, row)),
+      result.drawn.map(slot => catalog.node_at(slot.column, row)),
       result.left_end,
       result.right_start,
     )
   }
 
-  shown = slots.filter(slot => slot.is_drawn(folded))
+  drawn = slots.filter(slot => slot.is_drawn(folded))
   var edges: List<Int> = [0]
-  for slot in shown { edges.push(edges[edges.size - 1] + slot.width) }
+  for slot in drawn { edges.push(edges[edges.size - 1] + slot.width) }
 
   var left_end = 0
-  for position in 0..shown.size {
-    if shown[position].region != :left or edges[position + 1] > room { break }
-    if can_part(catalog, shown, position + 1) { left_end = position + 1 }
+  for position in 0..drawn.size {
+    if drawn[position].region != :left or edges[position + 1] > room { break }
+    if can_part(catalog, drawn, position + 1) { left_end = position + 1 }
   }
 
-  var right_start = shown.size
-  for position in reverse left_end..shown.size {
-    needed = edges[left_end] + edges[shown.size] - edges[position]
-    if shown[position].region != :right or needed > room { break }
-    if can_part(catalog, shown, position) { right_start = position }
+  var right_start = drawn.size
+  for position in reverse left_end..drawn.size {
+    needed = edges[left_end] + edges[drawn.size] - edges[position]
+    if drawn[position].region != :right or needed > room { break }
+    if can_part(catalog, drawn, position) { right_start = position }
   }
 
   rows = List.filled_by(catalog.row_count(), row => {
-    spans_of(shown.map(slot => catalog.node_at(slot.column, row)), left_end, right_start)
+    spans_of(drawn.map(slot => catalog.node_at(slot.column, row)), left_end, right_start)
   })
 
-  Layout { shown, edges, left_end, right_start, rows }
+  Layout { drawn, edges, left_end, right_start, rows }
 }
 
 // Whether a freeze line may run through this gap.
-fn can_part(catalog: Catalog, shown: [Slot], gap: Size) -> Bool {
-  gap == 0 or gap == shown.size or catalog.bond(shown[gap - 1].column, shown[gap].column) == 0
+fn can_part(catalog: Catalog, drawn: [Slot], gap: Size) -> Bool {
+  gap == 0 or gap == drawn.size or catalog.bond(drawn[gap - 1].column, drawn[gap].column) == 0
 }
 
 // Given the node over each drawn column in one row, joins neighbors that have the same node,
@@ -112,11 +112,11 @@ spec fn spans_exactly(spans: [Span], nodes: [Size], left_end: Int, right_start: 
 }
 
 pub spec fn Layout.frozen_fits(self, room: Int) -> Bool {
-  @left_end <= @right_start <= @shown.size < @edges.size
-    and @edges[@left_end] + @edges[@shown.size] - @edges[@right_start] <= room
+  @left_end <= @right_start <= @drawn.size < @edges.size
+    and @edges[@left_end] + @edges[@drawn.size] - @edges[@right_start] <= room
 }
 
-pub fn Layout.total_width(self) -> Int { @edges[@shown.size] }
+pub fn Layout.total_width(self) -> Int { @edges[@drawn.size] }
 pub fn Layout.left_width(self) -> Int { @edges[@left_end] }
 pub fn Layout.right_width(self) -> Int { @total_width() - @edges[@right_start] }
 
@@ -130,7 +130,7 @@ pub fn Layout.positions_of(self, region: Region) -> (Size, Size) {
   match region {
     :left => (0, @left_end)
     :scrolling => (@left_end, @right_start)
-    :right => (@right_start, @shown.size)
+    :right => (@right_start, @drawn.size)
   }
 }
 
@@ -146,4 +146,4 @@ pub fn Layout.span_at(self, row: Size, position: Size) -> Span {
 }
 
 // The column has to be drawn.
-pub fn Layout.position_of(self, column: Size) -> Size { index_of(@shown, column) }
+pub fn Layout.position_of(self, column: Size) -> Size { index_of(@drawn, column) }

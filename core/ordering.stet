@@ -140,13 +140,13 @@ fn parted_by_gap(
   index: Map<Size, Size>,
   depth: Size,
 ) -> List<Int> {
-  shown = placed.filter(slot => not slot.is_hidden)
+  visible = placed.filter(slot => not slot.is_hidden)
   var parted = List.filled(placed.size + 1, 0), seen = 0
   for at, slot in placed {
     if not slot.is_hidden { seen += 1 }
     neighbor = slot.neighbor else continue
     other = index.get(neighbor) else continue
-    beyond = shown.get(if other < at { seen } else { seen - 1 }) else slot
+    beyond = visible.get(if other < at { seen } else { seen - 1 }) else slot
     if [slot, beyond].all(each => catalog.shared_groups(each.column, neighbor).size < depth) {
       continue
     }

@@ -1,4 +1,6 @@
 // A header's arrangement is a list with one slot for each column, from left to right.
+//
+// A column is visible if it isn't hidden, and drawn if it isn't folded either.
 
 import ./catalog { Catalog, Length, Region }
 

@@ -24,7 +24,7 @@ pub fn target_at(grid: Grid, x: Int, y: Int) -> Target? {
 pub fn cell_at(grid: Grid, x: Int, y: Int) -> Spot? {
   row = try row_at(grid, x, y)
   (first, end) = grid.positions_in(grid.pane_at(x), x, x + 1)
-  if first < end { Spot { column: grid.layout.shown[first].column, row } } else { none }
+  if first < end { Spot { column: grid.layout.drawn[first].column, row } } else { none }
 }
 
 fn row_at(grid: Grid, x: Int, y: Int) -> Size? {
@@ -43,7 +43,7 @@ fn grip_at(grid: Grid, x: Int, row: Size) -> Grip? {
     side: Side = if region == :right { :left } else { :right }
     (first, end) = grid.positions_in(pane, x - reach, x + reach + 1)
     for position in first..end {
-      column = grid.layout.shown[position].column
+      column = grid.layout.drawn[position].column
       gap = if side == :left { position } else { position + 1 }
       edge = grid.layout.edges[gap] + pane.shift
       span = grid.layout.span_at(row, position)

@@ -26,7 +26,8 @@ pub data Column {
   can_sort: Bool = true,
   can_resize: Bool = true,
   can_hide: Bool = true,
-  // A column that can't move can't be frozen or unfrozen either. Others can still move past it.
+  // A column that can't move is locked. It can't be frozen or unfrozen either, but others can still
+  // move past it.
   can_move: Bool = true,
 }
 
@@ -108,6 +109,8 @@ pub type Catalog {
   // For each column, the nodes from its outermost group down to the column itself.
   pub readonly paths: List<List<Size>> = [],
   node_by_id: Map<Text, Size> = Map(),
+  // For each column, whether its region is locked.
+  region_locks: List<Bool> = [],
   // For each node, the groups above it.
   pub readonly ancestors: ProofOnly<List<List<Size>>> = proof_only([]),
 }
@@ -124,6 +127,7 @@ pub fn Catalog.new(items: [Item]) -> Catalog fails BadDescription {
 
   var catalog = Catalog {}
   for item in items { catalog.add(item, []) }
+  catalog.region_locks = catalog.find_region_locks()
   catalog
 }
 
@@ -250,12 +254,19 @@ pub fn Catalog.block(self, column: Size, fence: Node?) -> Size {
   inside.first_where(node => @nodes[node].is_inseparable) else panic("a path ends at its column")
 }
 
-// Returns the outermost blocks that have a column which can't move, and so can't change region.
-pub fn Catalog.held_blocks(self) -> Set<Size> {
-  var held = Set<Size>()
+// Whether a column has to stay in its described region, because it's locked or is inseparable from
+// one that is.
+pub fn Catalog.is_region_locked(self, column: Size) -> Bool { @region_locks[column] }
+
+pub fn Catalog.has_locks(self) -> Bool { @region_locks.has(true) }
+
+fn Catalog.find_region_locks(self) -> List<Bool> {
+  var locks = List.filled(@columns.size, false)
   for number, column in @columns {
-    if not column.can_move { held.add(@block(number, none)) }
+    if column.can_move or locks[number] { continue }
+    block = @nodes[@block(number, none)]
+    locks[block.first..block.end].fill(true)
   }
 
-  held
+  locks
 }

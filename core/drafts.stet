@@ -27,7 +27,6 @@ pub data Draft {
   preferences: Preferences,
   saved: List<ColumnPreference>,
   ranks: List<Size?>,
-  held: Set<Size>,
   seen: Arrangement,
   // Only the columns that have a saved place, each in that place and in its own region. In `seen`,
   // a returning column may have drawn new ones or its inseparable group after it.
@@ -38,16 +37,15 @@ pub data Draft {
 
 pub fn Draft.new(catalog: Catalog, take preferences: Preferences, take slots: List<Slot>) -> Draft {
   (saved, ranks) = (by_column(catalog, preferences), ranks_of(catalog, preferences))
-  held = catalog.held_blocks()
   listed = slots
     .filter(slot => ranks[slot.column] is not none)
     .map(slot => {
-      if held.has(catalog.block(slot.column, none)) { return slot }
+      if catalog.is_region_locked(slot.column) { return slot }
       Slot { ..slot, region: own_region(catalog, saved, slot.column) }
     })
     .sorted_by(slot => (Int(slot.region), ranks[slot.column] else 0))
   seen = Arrangement.new(catalog, slots)
-  Draft { preferences, saved, ranks, held, seen, listed: Arrangement.new(catalog, listed) }
+  Draft { preferences, saved, ranks, seen, listed: Arrangement.new(catalog, listed) }
 }
 
 pub fn Draft.apply(edit self, catalog: Catalog, membership: Membership, placements: [Placement]) {
@@ -57,10 +55,6 @@ pub fn Draft.apply(edit self, catalog: Catalog, membership: Membership, placemen
   if preferences == @preferences { return }
   slots = restored_slots(catalog, preferences, membership)
   self = Draft { ..Draft.new(catalog, preferences, slots), revision: @revision + 1 }
-}
-
-pub fn Draft.can_move(self, catalog: Catalog, slot: Slot) -> Bool {
-  not @held.has(catalog.block(slot.column, none))
 }
 
 pub fn Draft.rank_of(self, slot: Slot) -> Size {

@@ -36,8 +36,8 @@ pub fn followed(
 
   var ties = ties_of(catalog, before), edges = Map<(Size, Side, Size), Size>()
 
-  // A column that can't move is left behind, along with those that are inseparable from it.
-  var stuck_blocks = Set<Size>()
+  // A locked column is left behind, along with those that are inseparable from it.
+  var blocks_left_behind = Set<Size>()
   for slot in hidden {
     if catalog.columns[slot.column].can_move { continue }
     tie = ties[slot.column] else continue
@@ -45,12 +45,14 @@ pub fn followed(
     gap = edge_of_cell(catalog, visible, leader, tie, edit edges)
     stays = unmoved_before[gap] == unmoved_before[positions[slot.column]]
       and visible[leader].region == slot.region
-    if not stays { stuck_blocks.add(block_of(catalog, slot.column, tie)) }
+    if not stays { blocks_left_behind.add(block_of(catalog, slot.column, tie)) }
   }
 
-  if not stuck_blocks.is_empty() {
+  if not blocks_left_behind.is_empty() {
     for column, edit found in ties {
-      if found is some(tie) and stuck_blocks.has(block_of(catalog, column, tie)) { found = none }
+      if found is some(tie) and blocks_left_behind.has(block_of(catalog, column, tie)) {
+        found = none
+      }
     }
   }
 

@@ -1,4 +1,4 @@
-// A locked column is held in its described region, and keeps the one that the user chose for later.
+// A locked column stays in its described region, and keeps the one that the user chose for later.
 
 import ./catalog { Catalog, Node, Region }
 import ./membership { Moved }
@@ -8,12 +8,11 @@ import ./slots { Side, Slot, index_of }
 
 // Returns the columns that a lock keeps out of the region that the user chose.
 pub fn displaced_columns(catalog: Catalog, preferences: Preferences) -> Set<Size> {
-  held = catalog.held_blocks()
-  if held.is_empty() { return Set() }
+  if not catalog.has_locks() { return Set() }
   Set.of(preferences.columns.filter_map(saved => {
     column = try catalog.find_column(saved.id)
     is_elsewhere = (try saved.region) != catalog.columns[column].region
-    if is_elsewhere and held.has(catalog.block(column, none)) { column } else { none }
+    if is_elsewhere and catalog.is_region_locked(column) { column } else { none }
   }))
 }
 
@@ -25,8 +24,7 @@ pub fn take_back(
   after: [Slot],
   moved: Moved,
 ) {
-  held = catalog.held_blocks()
-  if held.is_empty() { return }
+  if not catalog.has_locks() { return }
 
   regions = match moved {
     :node(node) => regions_with_node(catalog, preferences, after, node)
@@ -35,7 +33,7 @@ pub fn take_back(
 
   for edit saved in preferences.columns {
     column = catalog.find_column(saved.id) else continue
-    if saved.region is none or not held.has(catalog.block(column, none)) { continue }
+    if saved.region is none or not catalog.is_region_locked(column) { continue }
     saved.region = regions.get(column) else continue
   }
 }

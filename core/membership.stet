@@ -101,9 +101,8 @@ fn note_limits(catalog: Catalog, edit membership: Membership) {
   }
 
   membership.limits = limits
-  held = catalog.held_blocks()
   membership.left_behind.retain(
-    id => held.has(catalog.block(catalog.find_column(id) else return true, none))
+    id => catalog.is_region_locked(catalog.find_column(id) else return true)
   )
 }
 
@@ -154,10 +153,9 @@ pub fn note_move(
   (pieces_before, pieces_after) = (pieces_of(catalog, before), pieces_of(catalog, after))
   has_split = pieces_after.any(pieces => pieces.size > 1)
   carried = if has_split { carried_columns(catalog, before, after, moved) } else { Set() }
-  held = catalog.held_blocks()
   split = if has_split { split_by(catalog, before, after, moved) } else { Set() }
-  unstuck = if has_split {
-    pieces_of(catalog, after.filter(slot => not is_stuck(catalog, held, slot)))
+  pieces_of_rest = if has_split {
+    pieces_of(catalog, after.filter(slot => not slot.is_hidden_and_locked(catalog)))
   } else {
     []
   }
@@ -179,13 +177,13 @@ pub fn note_move(
 
     // A piece that was left behind because it can't move doesn't split the group.
     is_counted =
-      runs.map(run => runs.size == 1 or not run.all(slot => is_stuck(catalog, held, slot)))
+      runs.map(run => runs.size == 1 or not run.all(slot => slot.is_hidden_and_locked(catalog)))
 
     // A hidden column may follow its neighbor out of a whole group, with no lock to blame.
     has_lost_hidden = pieces.size > 1
       and pieces_before[number].size == 1
-      and unstuck[number].size > 1
-      and runs.all(run => run.all(slot => not held.has(catalog.block(slot.column, none))))
+      and pieces_of_rest[number].size > 1
+      and runs.all(run => run.all(slot => not catalog.is_region_locked(slot.column)))
     if not split.has(number) and not has_lost_hidden and is_intact(catalog, membership, group) {
       for at, run in runs {
         if not is_counted[at] {
@@ -270,20 +268,10 @@ fn is_frozen_apart(
     and pieces_after[group].count(piece => piece.of(after).any(slot => not slot.is_hidden)) > 1
 }
 
-// Whether a column is hidden and can't follow its group. `held` has the catalog's held blocks.
-fn is_stuck(catalog: Catalog, held: Set<Size>, slot: Slot) -> Bool {
-  slot.is_hidden and held.has(catalog.block(slot.column, none))
-}
-
-pub fn is_left_behind(
-  catalog: Catalog,
-  membership: Membership,
-  held: Set<Size>,
-  slot: Slot,
-) -> Bool {
+pub fn is_left_behind(catalog: Catalog, membership: Membership, slot: Slot) -> Bool {
   id = catalog.columns[slot.column].id[..]
   if membership.left_behind.has(id) { return true }
-  is_stuck(catalog, held, slot) and catalog.paths[slot.column].any(group => {
+  slot.is_hidden_and_locked(catalog) and catalog.paths[slot.column].any(group => {
     membership.groups.get(catalog.nodes[group].id)?.get(id) == false
   })
 }

@@ -45,9 +45,8 @@ pub fn frozen_up_to(catalog: Catalog, slots: [Slot], innermost: Size, side: Side
   claim if succeeds { visible_columns(result) == visible_columns(slots) }
 
   gap = index_of(slots, innermost) + if side == :left { 1 } else { 0 }
-  held = catalog.held_blocks()
-  left = beside_line(catalog, held, slots[..gap], side, is_within: side == :left)
-  right = beside_line(catalog, held, slots[gap..], side, is_within: side == :right)
+  left = beside_line(catalog, slots[..gap], side, is_within: side == :left)
+  right = beside_line(catalog, slots[gap..], side, is_within: side == :right)
   in_region = left + right
   prove widths_of(in_region) == widths_of(slots)
 
@@ -61,21 +60,15 @@ pub fn frozen_up_to(catalog: Catalog, slots: [Slot], innermost: Size, side: Side
   followed(catalog, slots, parted_at_line(left, right, side), lifted)
 }
 
-// Gives their new regions to the slots on one side of a line. `held` has the catalog's held blocks.
-fn beside_line(
-  catalog: Catalog,
-  held: Set<Size>,
-  slots: [Slot],
-  side: Side,
-  is_within: Bool,
-) -> List<Slot> {
+// Gives their new regions to the slots on one side of a line.
+fn beside_line(catalog: Catalog, slots: [Slot], side: Side, is_within: Bool) -> List<Slot> {
   claim widths_of(result) == widths_of(slots) and visible_columns(result) == visible_columns(slots)
   claim every slot in result {
     slot.is_hidden or is_left_of_line(side, slot.region) == (is_within == (side == :left))
   }
 
   slots.map(slot => {
-    if slot.is_hidden and held.has(catalog.block(slot.column, none)) { return slot }
+    if slot.is_hidden_and_locked(catalog) { return slot }
     Slot { ..slot, region: region_by_line(side, is_within, slot.region) }
   })
 }

@@ -41,7 +41,7 @@ fn rejoined(
 
   // The user didn't split a group by leaving behind a hidden column that can't move.
   for slot in slots {
-    if is_left_behind(catalog, membership, draft.held, slot) { stayed[slot.column] = false }
+    if is_left_behind(catalog, membership, slot) { stayed[slot.column] = false }
   }
 
   homes = homes_of(catalog, draft, membership, stayed)
@@ -110,16 +110,16 @@ fn has_arrived(catalog: Catalog, stayed: [Bool], id: Str) -> Bool {
   catalog.find_column(id) is some(column) and not stayed[column]
 }
 
-// Returns a group's members that are back in the table, and are free to join it.
+// Returns a group's members that are back in the table, and that nothing keeps from joining it.
 fn returners(catalog: Catalog, draft: Draft, stayed: [Bool], home: Home) -> List<Slot> {
   draft.seen.runs(home.number).flat_map(run => {
     // One that came back earlier may still have an open place, beside one that was left behind.
-    is_adrift = run.any(slot => slot.is_hidden and not draft.can_move(catalog, slot))
+    is_adrift = run.any(slot => slot.is_hidden_and_locked(catalog))
       and not run.any(slot => stayed[slot.column] and draft.ranks[slot.column] is not none)
     run.filter(slot => {
       (is_adrift or not stayed[slot.column])
         and is_member(catalog, home.members, slot)
-        and draft.can_move(catalog, slot)
+        and not catalog.is_region_locked(slot.column)
         and draft.saved[slot.column].is_apart != true
     })
   })
@@ -153,7 +153,7 @@ fn joining(catalog: Catalog, draft: Draft, stayed: [Bool], home: Home) -> Joinin
   hosts = home.stayers + [lead]
   is_chosen = hosts.any(slot => draft.saved[slot.column].region == lead.region)
   is_default = not is_chosen
-    and (lead.region != :scrolling or hosts.any(slot => not draft.can_move(catalog, slot)))
+    and (lead.region != :scrolling or hosts.any(slot => catalog.is_region_locked(slot.column)))
   is_settled = Set.of(settled.map(slot => slot.column))
   joiners = back.filter(slot => {
     // The description itself may put a column in another region than its group.
@@ -186,7 +186,9 @@ fn making_way(catalog: Catalog, draft: Draft, stayed: [Bool], home: Home) -> Lis
   end = draft.rank_of(listed[last.end - 1])
   listed[first.first..last.end]
     .filter(slot => {
-      not home.group.has(slot.column) and not stayed[slot.column] and draft.can_move(catalog, slot)
+      not home.group.has(slot.column)
+        and not stayed[slot.column]
+        and not catalog.is_region_locked(slot.column)
     })
     .map(slot => Placement { slot, place: (end, 1 + draft.rank_of(slot)) })
 }

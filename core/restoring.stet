@@ -222,9 +222,8 @@ fn join_groups(
     }
   }
 
-  held = catalog.held_blocks()
   for edit slot in slots {
-    if not is_new(slot.column) or held.has(catalog.block(slot.column, none)) { continue }
+    if not is_new(slot.column) or catalog.is_region_locked(slot.column) { continue }
     group =
       catalog.paths[slot.column].last_where(node => shifts[node] != :no_old_columns) else continue
     if shifts[group] is :all(from, to) and from == catalog.columns[slot.column].region {

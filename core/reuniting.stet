@@ -122,7 +122,7 @@ fn standing_of(catalog: Catalog, draft: Draft, slot: Slot, status: Status) -> St
     column: slot.column,
     status,
     is_hidden: slot.is_hidden,
-    is_free: draft.can_move(catalog, slot),
+    is_free: not catalog.is_region_locked(slot.column),
     former,
   }
 }

@@ -164,13 +164,12 @@ fn updated(
   saved
 }
 
-// A column that's held in its described region keeps the one that the user chose, for later.
+// A column whose region is locked keeps the one that the user chose, for later.
 fn note_regions(catalog: Catalog, edit saved: List<ColumnPreference>, slots: [Slot]) {
-  held = catalog.held_blocks()
   for slot in slots {
     edit preference = saved[slot.column]
     if preference.region is none and slot.region == catalog.columns[slot.column].region { continue }
-    if not held.has(catalog.block(slot.column, none)) { preference.region = slot.region }
+    if not catalog.is_region_locked(slot.column) { preference.region = slot.region }
   }
 }
 

@@ -20,6 +20,11 @@ pub data Slot {
 // `folded` has the columns that collapsed groups leave out, as folding.stet explains.
 pub fn Slot.is_drawn(self, folded: Set<Size>) -> Bool { not @is_hidden and not folded.has(@column) }
 
+// Whether a column is hidden, and a lock keeps it from following its group to another region.
+pub fn Slot.is_hidden_and_locked(self, catalog: Catalog) -> Bool {
+  @is_hidden and catalog.is_region_locked(@column)
+}
+
 pub fn visible_columns(slots: [Slot]) -> List<Size> {
   slots.filter_map(slot => if slot.is_hidden { none } else { slot.column })
 }

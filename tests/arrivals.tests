@@ -75,7 +75,7 @@ fn Growth.region_of_unlocked(self, id: Str) -> Region? {
   regions_before = Map.of(@before, state => (state.id, state.region))
   if @elders_of(id).all(elder => elder.region == regions_before[elder.id]) { return none }
 
-  unlocked = @after.filter(state => not @table.is_held(state.id))
+  unlocked = @after.filter(state => not @table.is_region_locked(state.id))
   for group in @table.paths[id] {
     members = @table.columns.values().filter(column => @table.is_in(column.id, group))
     is_described_apart = members.any(column => column.region != @table.columns[id].region)
@@ -93,7 +93,7 @@ test "a new column starts in its group's region, or else where it's described" (
   growth = random_growth(edit rng) else return
   for ColumnState { id, region, .. } in growth.added {
     described = growth.table.columns[id].region
-    if growth.table.is_held(id) {
+    if growth.table.is_region_locked(id) {
       expect region == described
     } else {
       expect region

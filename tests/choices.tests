@@ -243,7 +243,7 @@ test "a returning column gives up only its place and region, and only to mend a 
     kept = saved.filter(id => {
       table.columns.has(id)
         and (not is_split
-          or table.is_held(id)
+          or table.is_region_locked(id)
           or (table.block_of(id) == id and before.columns().any(state => state.id == id)))
     })
 

@@ -11,7 +11,7 @@ fn fresh() -> Header { Header.new(quarters(), 2000) }
 
 fn cells_of(header: Header, id: Str) -> Int { header.frame().cells.count(cell => cell.id == id) }
 
-fn fixed(id: Str, region: Region = :scrolling) -> Item {
+fn locked(id: Str, region: Region = :scrolling) -> Item {
   :column(Column { id, width: 100, region, can_move: false })
 }
 
@@ -74,16 +74,16 @@ test "the line goes after the last piece of a split group" {
 }
 
 test "a column that can't move is neither frozen nor unfrozen" {
-  var header = Header.new([fixed("Store")][..] + quarters()[1..], 2000)
+  var header = Header.new([locked("Store")][..] + quarters()[1..], 2000)
   expect header.freeze_up_to("Q1", :left) fails :not_allowed("Store")
   expect order(header) == order(fresh()) and header.preferences() == Preferences {}
 
-  header = Header.new([fixed("Store", :left)][..] + quarters()[1..], 2000)
+  header = Header.new([locked("Store", :left)][..] + quarters()[1..], 2000)
   header.freeze_up_to("Q1", :left)
   expect order(header) == "Store Jan Feb T1 | Apr May T2 Notes |"
   expect header.freeze_up_to("Store", :right) fails :not_allowed("Store")
 
-  header = Header.new([frozen("a", :left), fixed("b", :left), column("c")], 2000)
+  header = Header.new([frozen("a", :left), locked("b", :left), column("c")], 2000)
   expect header.freeze_up_to("a", :left) fails :not_allowed("b")
 }
 
@@ -170,7 +170,7 @@ test "a line that already cuts a collapsed group stays there" {
 }
 
 test "a folded column that can't move holds the line back" {
-  var header = Header.new([summarized("G", "a", [column("a"), fixed("b")], true)], 2000)
+  var header = Header.new([summarized("G", "a", [column("a"), locked("b")], true)], 2000)
   expect header.freeze_up_to("a", :left) fails :not_allowed("b")
 }
 
@@ -193,13 +193,13 @@ test "a column whose whole region is hidden is frozen once the line passes over 
 }
 
 test "a line leaves a hidden locked column behind, or is refused for its inseparable group" {
-  var header = Header.new([column("a"), fixed("b"), column("c"), column("d")], 2000)
+  var header = Header.new([column("a"), locked("b"), column("c"), column("d")], 2000)
   header.hide("b")
   header.freeze_up_to("c", :left)
   header.show("b")
   expect order(header) == "a c | b d |"
 
-  header = Header.new([inseparable("K", [column("a"), fixed("b")]), column("c")], 2000)
+  header = Header.new([inseparable("K", [column("a"), locked("b")]), column("c")], 2000)
   header.hide("b")
   expect header.freeze_up_to("a", :left) fails :not_allowed("b")
 }

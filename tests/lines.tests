@@ -60,10 +60,10 @@ test "a line does what it would to a plain list, and is refused only for a reaso
     }
 
     changed = after.filter(state => not before.has(state)).map(state => state.id)
-    if changed.any(column => table.is_held(column)) {
-      expect refusal is some(:not_allowed(fixed))
-        and not table.columns[fixed].can_move
-        and changed.any(column => table.block_of(column) == table.block_of(fixed))
+    if changed.any(column => table.is_region_locked(column)) {
+      expect refusal is some(:not_allowed(locked))
+        and not table.columns[locked].can_move
+        and changed.any(column => table.block_of(column) == table.block_of(locked))
     } else if drawn_width(after, :left) > drawn_width(before, :left)
         and drawn_width(after, :left) + drawn_width(after, :right) + options.min_scroll_width
           > width {

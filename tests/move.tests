@@ -93,8 +93,8 @@ test "frozen columns that are short of room can still be reordered and unfrozen"
 }
 
 test "a column that can't move holds its group back, and others move past it" {
-  fixed = Column { id: "a", can_move: false }
-  var header = Header.new([group("G", [:column(fixed), column("b")]), column("c")], 1000)
+  locked = Column { id: "a", can_move: false }
+  var header = Header.new([group("G", [:column(locked), column("b")]), column("c")], 1000)
   expect header.move("G", :after("c")) fails :not_allowed("a")
   expect header.freeze("a", :left) fails :not_allowed("a")
   header.move("c", :before("a"))

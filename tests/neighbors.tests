@@ -176,7 +176,7 @@ fn Session.leader_of(self, id: Str) -> (Text, Int)? {
 // them.
 fn Session.forget(edit self, ids: [Text]) {
   @neighbors.retain(
-    (id, _) => not ids.has(id) and @table.columns.has(id) and not @table.is_held(id)
+    (id, _) => not ids.has(id) and @table.columns.has(id) and not @table.is_region_locked(id)
   )
   loose = @neighbors.keys().filter(id => @leader_of(id) is none)
   @neighbors.retain((id, _) => not loose.has(id))
@@ -294,11 +294,11 @@ test "whatever is moved or frozen, a hidden column returns beside its old neighb
     // It's left behind if it can't move, or is inseparable from a hidden column that can't.
     own_groups =
       table.inseparable.filter(group => table.is_in(id, group) and not table.is_in(neighbor, group))
-    is_stuck = table.columns.any((other, column) => {
+    is_left_behind = table.columns.any((other, column) => {
       not column.can_move and (other == id or own_groups.any(group => table.is_in(other, group)))
     })
 
-    if is_stuck { continue }
+    if is_left_behind { continue }
 
     after = visible(header)
     now = after.find_where(state => state.id == id) else panic("it's been shown")

@@ -65,7 +65,7 @@ test "a move does what it would to a plain list, and is refused only for a reaso
       none => expect visible(header) == after and not has_no_room
       some(:no_room) => expect has_no_room
       some(:splits_group(_)) => expect not are_groups_together(table, after)
-      else => expect refusal is some(:not_allowed(fixed)) and not table.columns[fixed].can_move
+      else => expect refusal is some(:not_allowed(locked)) and not table.columns[locked].can_move
     }
   }
 }

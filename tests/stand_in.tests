@@ -103,16 +103,16 @@ test "a drop at a freeze line that's short of room doesn't enter the next collap
 }
 
 test "a folded column that can't move holds back its stand-in" {
-  fixed = Item.column(Column { id: "Apr", can_move: false })
-  q2 = summarized("Q2", "T2", [fixed, column("T2")], is_collapsed: true)
+  locked = Item.column(Column { id: "Apr", can_move: false })
+  q2 = summarized("Q2", "T2", [locked, column("T2")], is_collapsed: true)
   var header = Header.new(report_items(q2: q2), 2000)
   expect header.move("T2", :before("Store")) fails :not_allowed("Apr")
   expect header.freeze("T2", :left) fails :not_allowed("Apr")
 }
 
 test "a stand-in leaves a hidden locked column behind, as the expanded group would" {
-  fixed = Item.column(Column { id: "Apr", can_move: false, is_hidden: true })
-  q2 = summarized("Q2", "T2", [fixed, column("May"), column("T2")], is_collapsed: true)
+  locked = Item.column(Column { id: "Apr", can_move: false, is_hidden: true })
+  q2 = summarized("Q2", "T2", [locked, column("May"), column("T2")], is_collapsed: true)
   var header = Header.new(report_items(q2: q2), 2000)
   header.move("T2", :before("Store"))
   header.show("Apr")

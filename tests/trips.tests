@@ -34,7 +34,9 @@ fn random_trip(edit rng: Rng) -> Trip? {
 }
 
 // Whether the user can move and freeze a column during the trip.
-fn Trip.is_in_play(self, id: Str) -> Bool { @away.columns.has(id) and not @away.is_held(id) }
+fn Trip.is_in_play(self, id: Str) -> Bool {
+  @away.columns.has(id) and not @away.is_region_locked(id)
+}
 
 fn Trip.play(edit self, edit rng: Rng) {
   locked = places(@start).filter(((id, _)) => @away.columns.has(id) and not @is_in_play(id))
@@ -84,7 +86,9 @@ fn Trip.has_lost_cause_of_split(self, id: Str) -> Bool {
     members = @home.columns.values().filter(column => @home.is_in(column.id, group))
     stayers = members.filter(column => @away.columns.has(column.id))
     leavers = members.filter(column => not @away.columns.has(column.id))
-    leavers.any(gone => @home.is_held(gone.id) or stayers.all(kept => kept.region != gone.region))
+    leavers.any(
+      gone => @home.is_region_locked(gone.id) or stayers.all(kept => kept.region != gone.region)
+    )
   })
 }
 
@@ -115,7 +119,7 @@ test "what's moved while other columns are absent or locked stays so afterward" 
   // Rule 7 gives way to rule 2 if a locked column returns to an inseparable group, and to rule 8 if
   // a hidden column has to join the unlocked ones of its group.
   chosen = trip.header.columns()
-    .filter(state => trip.is_in_play(state.id) and not home.is_held(state.id))
+    .filter(state => trip.is_in_play(state.id) and not home.is_region_locked(state.id))
     .filter(state => not (state.is_hidden and to_mend.any(group => home.is_in(state.id, group))))
     .map(state => (state.id, state.region))
   trip.header.set_columns(home.items)

@@ -55,11 +55,11 @@ test "when columns only leave or are new, the others keep their order and region
     before = copy session
     session.describe(edit rng, session.rolled(edit rng))
 
-    // A column that can't move holds its inseparable group in its region while it's in the table.
-    free = before.table.columns.keys()
-      .filter(id => before.table.is_held(id) == session.table.is_held(id))
-    expect visible_places(session.header, before.header).filter(place => free.has(place.0))
-      == visible_places(before.header, session.header).filter(place => free.has(place.0))
+    // A locked column keeps its inseparable group in its region while it's in the table.
+    checked = before.table.columns.keys()
+      .filter(id => before.table.is_region_locked(id) == session.table.is_region_locked(id))
+    expect visible_places(session.header, before.header).filter(place => checked.has(place.0))
+      == visible_places(before.header, session.header).filter(place => checked.has(place.0))
   }
 }
 

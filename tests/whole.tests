@@ -13,9 +13,9 @@ fn unable_to_follow(table: Table, header: Header) -> List<Text> {
   states = header.columns()
   (table.columns.keys() + table.inseparable).flat_map(block => {
     members = states.filter(state => table.is_in(state.id, block))
-    is_stuck = members.all(state => state.is_hidden)
+    is_hidden_and_locked = members.all(state => state.is_hidden)
       and members.any(state => not table.columns[state.id].can_move)
-    members.filter(_ => is_stuck).map(state => state.id)
+    members.filter(_ => is_hidden_and_locked).map(state => state.id)
   })
 }
 
@@ -133,8 +133,8 @@ test "columns that leave and return split no group" (seed: u64) {
 test "returning columns split no group that has left a hidden locked column behind" (seed: u64) {
   var rng = random.new(seed)
   all = whole_table(edit rng).changed(column => {
-    is_fixed = chance(edit rng, 5)
-    Column { ..column, can_move: not is_fixed, is_hidden: column.is_hidden or is_fixed }
+    is_locked = chance(edit rng, 5)
+    Column { ..column, can_move: not is_locked, is_hidden: column.is_hidden or is_locked }
   })
 
   // Columns that leave before anything is moved return as new ones.
@@ -145,7 +145,7 @@ test "returning columns split no group that has left a hidden locked column behi
   for _ in 0..10 {
     kept = some_of(edit rng, all)
     table = all.changed(column => {
-      if kept.columns.has(column.id) or all.is_held(column.id) { column } else { none }
+      if kept.columns.has(column.id) or all.is_region_locked(column.id) { column } else { none }
     })
 
     if table.columns.is_empty() { continue }

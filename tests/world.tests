@@ -37,8 +37,8 @@ pub fn Table.block_of(self, column: Str) -> Text {
   @paths[column].first_where(group => @inseparable.has(group)) else Text(column)
 }
 
-// Whether a column can't move, or is inseparable from one that can't.
-pub fn Table.is_held(self, id: Str) -> Bool {
+// Whether a column is locked, or is inseparable from one that is.
+pub fn Table.is_region_locked(self, id: Str) -> Bool {
   @columns.any((other, column) => not column.can_move and @is_in(other, @block_of(id)))
 }
 

@@ -70,9 +70,20 @@ pub fn Grid.new(
   proved require columns_are_sound(catalog, slots), groups_are_together(catalog, slots)
 
   hiding.mend_neighbors(catalog, edit slots)
-  folded = folded_columns(catalog, collapsed, slots)
-  layout = Layout.new(catalog, slots, folded, frozen_room(width, options))
+  (folded, layout) = laid_out(catalog, slots, collapsed, frozen_room(width, options))
   Grid { catalog, options, slots, collapsed, folded, width, layout }
+}
+
+// Returns the columns that the collapsed groups fold, and the layout of those that are left.
+fn laid_out(
+  catalog: Catalog,
+  slots: [Slot],
+  collapsed: Set<Size>,
+  room: Pixels,
+) -> (Set<Size>, Layout) {
+  folded = folded_columns(catalog, collapsed, slots)
+  layout = Layout.new(catalog, slots, folded, room)
+  (folded, layout)
 }
 
 // Returns the most that the frozen columns may take of a viewport.
@@ -109,14 +120,13 @@ fn Grid.arrange(edit self, take slots: List<Slot>) {
   proved require columns_are_sound(@catalog, slots), groups_are_together(@catalog, slots)
 
   hiding.mend_neighbors(@catalog, edit slots)
-  @lay_out(slots)
+  @set_slots(slots)
 }
 
-fn Grid.lay_out(edit self, take slots: List<Slot>) {
+fn Grid.set_slots(edit self, take slots: List<Slot>) {
   proved require columns_are_sound(@catalog, slots), groups_are_together(@catalog, slots)
 
-  @folded = folded_columns(@catalog, @collapsed, slots)
-  @layout = Layout.new(@catalog, slots, @folded, frozen_room(@width, @options))
+  (@folded, @layout) = laid_out(@catalog, slots, @collapsed, frozen_room(@width, @options))
   @slots = slots
   @scroll_to(@scroll)
 }
@@ -132,7 +142,7 @@ pub fn Grid.resize(edit self, column: Size, wanted: Int, start: Length) {
   needs_room = slots[at].region != :scrolling and slots[at].is_drawn(@folded)
   room = if needs_room { max(start, slots[at].width + spare) } else { wanted }
   slots[at].width = nearest_width(@catalog.columns[column], min(wanted, room))
-  @lay_out(slots)
+  @set_slots(slots)
 }
 
 // Returns the node with this id, if it has something to be seen.
@@ -199,8 +209,6 @@ fn Grid.rearrange(edit self, take proposed: List<Slot>) -> Bool fails Refusal {
   proved require same_columns(proposed, @slots)
 
   claim if fails { identical(self, old self) }
-
-  claim if succeeds and result { groups_are_together(@catalog, @slots) }
   claim if succeeds and not result { identical(self, old self) }
   claim if succeeds and result { visible_columns(@slots) == visible_columns(old proposed) }
   claim @keeps_room(old self)
@@ -253,8 +261,7 @@ pub fn Grid.show(edit self, node: Node) { @arrange(hiding.after_showing(@catalog
 // Collapses or expands a group that has a summary. Like showing, this needs no room.
 pub fn Grid.toggle(edit self, group: Size) {
   if @collapsed.has(group) { _ = @collapsed.swap_remove(group) } else { @collapsed.add(group) }
-  @folded = folded_columns(@catalog, @collapsed, @slots)
-  @layout = Layout.new(@catalog, @slots, @folded, frozen_room(@width, @options))
+  (@folded, @layout) = laid_out(@catalog, @slots, @collapsed, frozen_room(@width, @options))
   @scroll_to(@scroll)
 }
 

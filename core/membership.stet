@@ -5,25 +5,37 @@
 
 import ./catalog { Catalog, Node }
 import ./hiding { hosts_of }
+import ./history { History, were_together }
 import ./pieces { Piece, pieces_of }
 import ./preferences {
   ColumnPreference, Limit, Membership, Preferences, by_column, limit_of, own_region, ranks_of,
 }
 import ./slots { Side, Slot, index_of }
 
-// Returns whether each of the catalog's columns was in the last table too.
-pub fn stayed_in(catalog: Catalog, membership: Membership) -> List<Bool> {
-  listed_in(catalog, membership.present)
-}
-
-// Returns whether each of the catalog's columns is among these.
-pub fn listed_in(catalog: Catalog, ids: [Text]) -> List<Bool> {
-  var listed = List.filled(catalog.columns.size, false)
-  for id in ids {
-    if catalog.find_column(id) is some(column) { listed[column] = true }
+// Remembers which columns have just come, and the table that others have left, until they're all
+// back. This has to come before note_table, which forgets the last table.
+pub fn note_comings_and_goings(
+  catalog: Catalog,
+  edit membership: Membership,
+  histories: [History],
+) {
+  for number, column in catalog.columns {
+    if not histories[number].has_stayed() { membership.latecomers.add(column.id) }
   }
 
-  listed
+  // After either of these, no column can simply come back.
+  if histories.any(history => history.presence == :returned or history.has_changed_limit()) {
+    return membership.earlier.clear()
+  }
+
+  earlier = Set.of(membership.earlier.map(id => id[..]))
+  has_left = histories.count(history => history.has_stayed()) < membership.present.size
+  if has_left and not membership.present.all(id => earlier.has(id)) {
+    membership.earlier = membership.present
+  } else if earlier.size == histories.count(history => history.presence != :new)
+      and were_together(catalog, membership, histories) {
+    membership.earlier.clear()
+  }
 }
 
 // Takes in a table's new groups and columns, before those are added to the saved order.
@@ -31,16 +43,16 @@ pub fn note_table(
   catalog: Catalog,
   preferences: Preferences,
   edit membership: Membership,
+  histories: [History],
   slots: [Slot],
 ) {
   (ranks, saved) = (ranks_of(catalog, preferences), by_column(catalog, preferences))
-  stayed = stayed_in(catalog, membership)
   forget_regrouped(catalog, edit membership)
   note_limits(catalog, edit membership)
   membership.present = catalog.columns.map(column => column.id)
   for number, pieces in pieces_of(catalog, slots) {
     group = catalog.nodes[number]
-    has_arrival = stayed[group.first..group.end].has(false)
+    has_arrival = histories[group.first..group.end].any(history => not history.has_stayed())
     if pieces.is_empty() or (membership.groups.has(group.id) and not has_arrival) { continue }
 
     edit members = membership.groups.get_or_insert(group.id, Map())
@@ -66,14 +78,16 @@ pub fn note_table(
         belongs = is_unsplit or has_member or (pieces.size == 1 and (is_first_sight or is_new))
         if members.has(id) {
           // A parted column may have lost its place, and come back in the midst of its group.
-          if belongs and not has_place and not stayed[slot.column] { members[id] = true }
+          if belongs and not has_place and not histories[slot.column].has_stayed() {
+            members[id] = true
+          }
         } else if not (belongs and has_place and is_in_doubt) {
           members[id] = belongs
         }
       }
     }
 
-    part_stragglers(catalog, edit members, pieces.map(piece => piece.of(slots)), stayed)
+    part_stragglers(catalog, edit members, pieces.map(piece => piece.of(slots)), histories)
   }
 }
 
@@ -83,11 +97,11 @@ fn part_stragglers(
   catalog: Catalog,
   edit members: Map<Text, Bool>,
   runs: [[Slot]],
-  stayed: [Bool],
+  histories: [History],
 ) {
   if runs.count(run => run.any(slot => is_member(catalog, members, slot))) <= 1 { return }
   for run in runs {
-    stayers = run.filter(slot => stayed[slot.column])
+    stayers = run.filter(slot => histories[slot.column].has_stayed())
     if stayers.is_empty() or stayers.any(slot => is_member(catalog, members, slot)) { continue }
     for slot in run { members[catalog.columns[slot.column].id] = false }
   }

@@ -89,3 +89,19 @@ pub fn ranks_of(catalog: Catalog, preferences: Preferences) -> List<Size?> {
 
   ranks
 }
+
+// Where the preferences put a column. Its rank is its place in the saved order.
+pub data SavedPlace { rank: Size?, region: Region? = none }
+
+// A column with neither is placed as a new one.
+pub fn SavedPlace.is_empty(self) -> Bool { @rank is none and @region is none }
+
+// Returns a place for each of the catalog's columns.
+pub fn saved_places(catalog: Catalog, preferences: Preferences) -> List<SavedPlace> {
+  var places = ranks_of(catalog, preferences).map(rank => SavedPlace { rank })
+  for saved in preferences.columns {
+    if catalog.find_column(saved.id) is some(column) { places[column].region = saved.region }
+  }
+
+  places
+}

@@ -5,7 +5,8 @@
 
 import ./catalog { Catalog, Node }
 import ./drafts { Draft, Joining, placements_of }
-import ./membership { is_left_behind, is_member, stayed_in }
+import ./history { History }
+import ./membership { is_left_behind, is_member }
 import ./pieces { pieces_of }
 import ./preferences { Membership, Preferences }
 import ./restoring { restored_slots }
@@ -16,11 +17,12 @@ pub fn rejoined_slots(
   catalog: Catalog,
   edit preferences: Preferences,
   membership: Membership,
+  histories: [History],
 ) -> List<Slot> {
   claim columns_are_sound(catalog, result) and groups_are_together(catalog, result)
 
   slots = restored_slots(catalog, preferences, membership)
-  mended = rejoined(catalog, preferences, membership, slots) else return slots
+  mended = rejoined(catalog, preferences, membership, histories, slots) else return slots
   preferences.order = mended.order
   preferences.columns = mended.columns
   restored_slots(catalog, preferences, membership)
@@ -32,19 +34,22 @@ fn rejoined(
   catalog: Catalog,
   preferences: Preferences,
   membership: Membership,
+  histories: [History],
   slots: [Slot],
 ) -> Preferences? {
-  var stayed = stayed_in(catalog, membership)
   arranging = Preferences { order: preferences.order, columns: preferences.columns }
   var draft = Draft.new(catalog, arranging, slots)
   if draft.seen.is_whole() and draft.listed.is_whole() { return none }
 
-  // The user didn't split a group by leaving behind a hidden column that can't move.
+  // The residents stay put, and the others go by them. One that a lock left behind doesn't count,
+  // since the user didn't split its group.
+  var is_resident = List.filled(slots.size, false)
   for slot in slots {
-    if is_left_behind(catalog, membership, slot) { stayed[slot.column] = false }
+    is_resident[slot.column] =
+      histories[slot.column].has_stayed() and not is_left_behind(catalog, membership, slot)
   }
 
-  homes = homes_of(catalog, draft, membership, stayed)
+  homes = homes_of(catalog, draft, membership, is_resident)
   levels = homes.sorted_by(home => home.group.depth).chunks_by(home => home.group.depth)
 
   // An outer group goes first, since it may decide where an inner one is. But mending an inner one
@@ -52,12 +57,12 @@ fn rejoined(
   for _ in 0..2 * levels.size {
     before = draft.revision
     for level in levels {
-      joinings = level.filter_map(home => joining(catalog, draft, stayed, home))
+      joinings = level.filter_map(home => joining(catalog, draft, is_resident, home))
       draft.apply(catalog, membership, placements_of(catalog, draft, joinings))
       draft.apply(
         catalog,
         membership,
-        level.flat_map(home => making_way(catalog, draft, stayed, home)),
+        level.flat_map(home => making_way(catalog, draft, is_resident, home)),
       )
     }
 
@@ -72,52 +77,59 @@ fn rejoined(
   draft.preferences
 }
 
-// A group that isn't split among the columns that stayed in the table, as they're seen or saved.
+// A group that isn't split among its residents, as they're seen or saved.
 data Home {
   number: Size,
   group: Node,
   members: Map<Text, Bool>,
-  // Its columns that stayed, as they'd be if none had returned.
-  stayers: List<Slot>,
+  // Its residents, as they'd be if none had returned.
+  residents: List<Slot>,
 }
 
-fn homes_of(catalog: Catalog, draft: Draft, membership: Membership, stayed: [Bool]) -> List<Home> {
+fn homes_of(
+  catalog: Catalog,
+  draft: Draft,
+  membership: Membership,
+  is_resident: [Bool],
+) -> List<Home> {
   // The others are taken as new, so that they move nothing.
   without = Preferences {
-    order: draft.preferences.order.filter(id => not has_arrived(catalog, stayed, id)),
-    columns: draft.preferences.columns.filter(saved => not has_arrived(catalog, stayed, saved.id)),
+    order: draft.preferences.order.filter(id => not is_nonresident(catalog, is_resident, id)),
+    columns: draft.preferences.columns.filter(
+      saved => not is_nonresident(catalog, is_resident, saved.id)
+    ),
   }
 
-  stayers = restored_slots(catalog, without, membership).filter(slot => stayed[slot.column])
-  listed = pieces_of(catalog, draft.listed.slots.filter(slot => stayed[slot.column]))
+  residents = restored_slots(catalog, without, membership).filter(slot => is_resident[slot.column])
+  listed = pieces_of(catalog, draft.listed.slots.filter(slot => is_resident[slot.column]))
 
   var homes = List<Home>()
-  for number, pieces in pieces_of(catalog, stayers) {
+  for number, pieces in pieces_of(catalog, residents) {
     group = catalog.nodes[number]
     members = membership.groups.get(group.id) else continue
-    run = pieces.flat_map(piece => piece.of(stayers))
+    run = pieces.flat_map(piece => piece.of(residents))
     if pieces.size <= 1
         and listed[number].size <= 1
         and run.all(slot => is_member(catalog, members, slot)) {
-      homes.push(Home { number, group, members, stayers: run })
+      homes.push(Home { number, group, members, residents: run })
     }
   }
 
   homes
 }
 
-fn has_arrived(catalog: Catalog, stayed: [Bool], id: Str) -> Bool {
-  catalog.find_column(id) is some(column) and not stayed[column]
+fn is_nonresident(catalog: Catalog, is_resident: [Bool], id: Str) -> Bool {
+  catalog.find_column(id) is some(column) and not is_resident[column]
 }
 
 // Returns a group's members that are back in the table, and that nothing keeps from joining it.
-fn returners(catalog: Catalog, draft: Draft, stayed: [Bool], home: Home) -> List<Slot> {
+fn returners(catalog: Catalog, draft: Draft, is_resident: [Bool], home: Home) -> List<Slot> {
   draft.seen.runs(home.number).flat_map(run => {
     // One that came back earlier may still have an open place, beside one that was left behind.
     is_adrift = run.any(slot => slot.is_hidden_and_locked(catalog))
-      and not run.any(slot => stayed[slot.column] and draft.ranks[slot.column] is not none)
+      and not run.any(slot => is_resident[slot.column] and draft.ranks[slot.column] is not none)
     run.filter(slot => {
-      (is_adrift or not stayed[slot.column])
+      (is_adrift or not is_resident[slot.column])
         and is_member(catalog, home.members, slot)
         and not catalog.is_region_locked(slot.column)
         and draft.saved[slot.column].is_apart != true
@@ -133,24 +145,24 @@ fn is_split(catalog: Catalog, draft: Draft, home: Home) -> Bool {
   pieces > 1
 }
 
-fn joining(catalog: Catalog, draft: Draft, stayed: [Bool], home: Home) -> Joining? {
+fn joining(catalog: Catalog, draft: Draft, is_resident: [Bool], home: Home) -> Joining? {
   if not is_split(catalog, draft, home) { return none }
-  back = returners(catalog, draft, stayed, home)
+  back = returners(catalog, draft, is_resident, home)
   is_back = Set.of(back.map(slot => slot.column))
 
   runs = draft.listed.runs(home.number).map(run => {
-    run.filter(slot => stayed[slot.column] or is_back.has(slot.column))
+    run.filter(slot => is_resident[slot.column] or is_back.has(slot.column))
   })
 
-  // If none of the group stayed, it goes where most of it would.
-  settled = if home.stayers.is_empty() {
+  // If the group has no residents, it goes where most of it would.
+  settled = if home.residents.is_empty() {
     runs.max_by(run => run.size) else []
   } else {
-    runs.filter(run => run.any(slot => stayed[slot.column])).flat_map(run => run)
+    runs.filter(run => run.any(slot => is_resident[slot.column])).flat_map(run => run)
   }
 
-  lead = home.stayers.first() else settled.first() else back.first() else return none
-  hosts = home.stayers + [lead]
+  lead = home.residents.first() else settled.first() else back.first() else return none
+  hosts = home.residents + [lead]
   is_chosen = hosts.any(slot => draft.saved[slot.column].region == lead.region)
   is_default = not is_chosen
     and (lead.region != :scrolling or hosts.any(slot => catalog.is_region_locked(slot.column)))
@@ -174,11 +186,11 @@ fn joining(catalog: Catalog, draft: Draft, stayed: [Bool], home: Home) -> Joinin
 
 // Another column's saved place may have come to be in the midst of a group while it was out of the
 // table. Puts any such columns right after the group.
-fn making_way(catalog: Catalog, draft: Draft, stayed: [Bool], home: Home) -> List<Placement> {
+fn making_way(catalog: Catalog, draft: Draft, is_resident: [Bool], home: Home) -> List<Placement> {
   if not is_split(catalog, draft, home) { return [] }
   listed = draft.listed.slots
   pieces = draft.listed.pieces[home.number].filter(piece => {
-    piece.of(listed).any(slot => stayed[slot.column])
+    piece.of(listed).any(slot => is_resident[slot.column])
   })
 
   first = pieces.first() else return []
@@ -187,7 +199,7 @@ fn making_way(catalog: Catalog, draft: Draft, stayed: [Bool], home: Home) -> Lis
   listed[first.first..last.end]
     .filter(slot => {
       not home.group.has(slot.column)
-        and not stayed[slot.column]
+        and not is_resident[slot.column]
         and not catalog.is_region_locked(slot.column)
     })
     .map(slot => Placement { slot, place: (end, 1 + draft.rank_of(slot)) })

@@ -4,11 +4,11 @@
 // But nothing says on which side of an absent column a new one belongs, so its place is then open.
 
 import ./catalog { Catalog, Region }
+import ./history { History }
 import ./preferences { Membership, Preferences }
 import ./restoring { restored_slots }
 import ./saving { places }
 import ./slots { Slot }
-import ./turnover { Presence }
 
 // Takes the open places out of the order, so that those columns are placed as new ones. It leaves
 // any that can't be worked out again, because the columns that they went by have left.
@@ -16,28 +16,28 @@ pub fn reopen_places(
   catalog: Catalog,
   edit preferences: Preferences,
   membership: Membership,
-  presence: [Presence],
+  histories: [History],
 ) {
   var open = Set<Text>(), back = Set<Text>()
   for number, column in catalog.columns {
     if membership.open.has(column.id) { open.add(column.id) }
-    if presence[number] == :returned { back.add(column.id) }
+    if histories[number].presence == :returned { back.add(column.id) }
   }
 
   if open.is_empty() { return }
 
   // Those that stayed may move for the sake of those that are back, and for no other reason.
   last_seen = trial(catalog, preferences, membership, Set(), back)
-  stayers = places(last_seen).filter(place => presence[place.0] == :stayed)
+  stayers = places(last_seen).filter(place => histories[place.0].has_stayed())
   if trials(catalog, preferences, membership, open, back).all(slots => {
-    places(slots).filter(place => presence[place.0] == :stayed) != stayers
+    places(slots).filter(place => histories[place.0].has_stayed()) != stayers
   }) {
     open = open.intersection(back)
   }
 
   // The same goes for one that's back, among the columns that it was surely seen with.
-  is_landmark = List.filled_by(presence.size, column => {
-    presence[column] == :stayed and not membership.latecomers.has(catalog.columns[column].id)
+  is_landmark = List.filled_by(histories.size, column => {
+    histories[column].has_stayed() and not membership.latecomers.has(catalog.columns[column].id)
   })
 
   gaps = gaps_of(restored_slots(catalog, preferences, membership), is_landmark)
@@ -49,7 +49,7 @@ pub fn reopen_places(
   for column, path in catalog.paths {
     id = catalog.columns[column].id[..]
     is_needed = open.has(id) and back.has(id) and tried.all(each => each[column] != gaps[column])
-    if presence[column] == :new or (open.has(id) and not is_needed) { continue }
+    if histories[column].presence == :new or (open.has(id) and not is_needed) { continue }
     needed = if is_needed { some((gaps[column], path.get(path.size - 2))) } else { none }
     if is_needed and needed != last { _ = open.swap_remove(id) }
     last = needed

@@ -1,25 +1,23 @@
 // Makes a group whole again that only locks and default regions have split.
 //
 // The columns that are free to move are kept together all along, so that the group is also whole if
-// the locked ones leave the table. Each of the others joins them when it's released, which is when
-// its lock or its default changes. A group that has a parted column is left alone.
+// the locked ones leave the table. Each of the others joins them when its lock or its default
+// changes. A group that has a parted column is left alone.
 
 import ./catalog { Catalog, Node, Region }
 import ./drafts { Draft, Joining, placements_of }
+import ./history { History }
 import ./membership { is_intact }
 import ./pieces { Piece }
-import ./preferences { ColumnPreference, Limit, Membership, Preferences, own_region }
+import ./preferences { ColumnPreference, Membership, Preferences, own_region }
 import ./restoring { restored_slots }
 import ./saving { Placement, store_columns }
 import ./slots { Slot }
 
-// What a description has done to a column. One that's released has the limit that it had before.
-pub type Status = steady | new | returned | released(former: Limit, has_returned: Bool)
-
 // What's known of each column, in described order.
 data Standing {
   column: Size,
-  status: Status,
+  history: History,
   is_hidden: Bool,
   is_free: Bool,
   // The region that it was seen in under the last description.
@@ -37,12 +35,12 @@ pub fn reunited(
   catalog: Catalog,
   preferences: Preferences,
   membership: Membership,
+  histories: [History],
   slots: [Slot],
-  statuses: [Status],
 ) -> Preferences? {
-  has_released = statuses.any(status => status is :released(_, _))
+  has_changed_limit = histories.any(history => history.has_changed_limit())
   has_limits = membership.limits?.is_empty() == false
-  if not has_released and (not has_limits or statuses.all(status => status == :steady)) {
+  if not has_changed_limit and (not has_limits or histories.all(history => history.is_steady())) {
     return none
   }
 
@@ -50,14 +48,20 @@ pub fn reunited(
   var draft = Draft.new(catalog, arranging, slots)
   var standings = slots
     .sorted_by(slot => slot.column)
-    .map(slot => standing_of(catalog, draft, slot, statuses[slot.column]))
+    .map(slot => standing_of(catalog, draft, slot, histories[slot.column]))
   groups = intact_groups(catalog, membership, edit standings)
 
   var saved = copy draft.saved
   for node in groups.map(group => catalog.nodes[group]) {
     is_mixed = is_described_apart(catalog, node)
       or catalog.columns[node.first..node.end].any(each => membership.left_behind.has(each.id))
-    join_regions(catalog, edit saved, edit standings[node.first..node.end], is_mixed, has_released)
+    join_regions(
+      catalog,
+      edit saved,
+      edit standings[node.first..node.end],
+      is_mixed,
+      has_changed_limit,
+    )
     hand_on_choice(catalog, edit saved, standings[node.first..node.end])
   }
 
@@ -70,7 +74,7 @@ pub fn reunited(
   for level in groups.chunks_by(group => catalog.nodes[group].depth) {
     var plan = Plan { counts: counts_before(draft, standings) }
     for group in level {
-      moves_steady = has_released and not is_described_apart(catalog, catalog.nodes[group])
+      moves_steady = has_changed_limit and not is_described_apart(catalog, catalog.nodes[group])
       listed = draft.listed
       for pieces in listed.pieces[group].chunks_by(piece => listed.slots[piece.first].region) {
         plan.join_places(draft, standings, pieces, moves_steady)
@@ -111,16 +115,16 @@ fn is_described_apart(catalog: Catalog, group: Node) -> Bool {
   columns.any(column => column.region != columns[0].region)
 }
 
-fn standing_of(catalog: Catalog, draft: Draft, slot: Slot, status: Status) -> Standing {
-  former = match status {
-    :released(limit, _) if limit.can_move => draft.saved[slot.column].region else limit.region
-    :released(limit, _) => limit.region
-    else => slot.region
+fn standing_of(catalog: Catalog, draft: Draft, slot: Slot, history: History) -> Standing {
+  former = match history.former_limit {
+    some(limit) if limit.can_move => draft.saved[slot.column].region else limit.region
+    some(limit) => limit.region
+    none => slot.region
   }
 
   Standing {
     column: slot.column,
-    status,
+    history,
     is_hidden: slot.is_hidden,
     is_free: not catalog.is_region_locked(slot.column),
     former,
@@ -130,13 +134,13 @@ fn standing_of(catalog: Catalog, draft: Draft, slot: Slot, status: Status) -> St
 // The least of these has the most say in a group's region. One that the user chose wins over a
 // default, and one that they could see over one that they couldn't.
 fn say_of(saved: [ColumnPreference], each: Standing) -> (Bool, Bool, Bool, Bool) {
-  was_unseen = each.is_hidden or each.status is :new | :returned | :released(_, true)
-  (saved[each.column].region is none, not each.is_free, was_unseen, each.status != :steady)
+  was_unseen = each.is_hidden or each.history.presence is :new | :returned
+  (saved[each.column].region is none, not each.is_free, was_unseen, not each.history.is_steady())
 }
 
 // Brings a group's free columns into one region, apart from any that the description puts in
 // another. A mixed group is described in two regions or has left a column behind, so a new column
-// is meant to start in its described region, and only a release changes anything.
+// is meant to start in its described region, and only a changed limit moves anything.
 fn join_regions(
   catalog: Catalog,
   edit saved: List<ColumnPreference>,
@@ -145,16 +149,16 @@ fn join_regions(
   moves_steady: Bool,
 ) {
   free = group.filter(each => each.is_free)
-  lead =
-    free.min_by(each => (moves_steady or each.status != :steady, say_of(saved, each))) else return
+  lead = free.min_by(each => (moves_steady or not each.history.is_steady(), say_of(saved, each)))
+    else return
   (chosen, region) = (saved[lead.column].region, own_region(catalog, saved, lead.column))
   for edit each in group {
     if not each.is_free or own_region(catalog, saved, each.column) == region { continue }
 
     may_move = if is_mixed {
-      each.status is :released(_, _) or lead.status is :released(_, _)
+      each.history.has_changed_limit() or lead.history.has_changed_limit()
     } else {
-      moves_steady or each.status != :steady
+      moves_steady or not each.history.is_steady()
     }
 
     are_chosen = chosen is not none and saved[each.column].region is not none
@@ -177,10 +181,10 @@ fn hand_on_choice(catalog: Catalog, edit saved: List<ColumnPreference>, group: [
     takes_it = if saved[each.column].region is not none {
       // One that's locked when it returns may have a region that the rest have left.
       not each.is_free
-        and each.status != :steady
-        and (giver.status == :steady or catalog.bond(giver.column, each.column) > 0)
+        and not each.history.is_steady()
+        and (giver.history.is_steady() or catalog.bond(giver.column, each.column) > 0)
     } else if chosen == described {
-      each.status == :new and chosen != :scrolling
+      each.history.presence == :new and chosen != :scrolling
     } else {
       not each.is_free
     }
@@ -197,7 +201,7 @@ fn counts_before(draft: Draft, standings: [Standing]) -> List<(Int, Int)> {
     standing = standings[slot.column]
     if standing.is_free {
       free += 1
-      if standing.status is :steady | :new { firm += 1 }
+      if standing.history.is_steady() or standing.history.presence == :new { firm += 1 }
     }
 
     counts.push((free, firm))
@@ -231,7 +235,7 @@ fn Plan.join_places(
   weights = runs.map(((run, _)) => {
     placed =
       run.map(slot => standings[slot.column]).filter(each => each.is_free and not each.has_crossed)
-    if placed.any(each => each.status == :steady) { (true, 0) } else { (false, Int(placed.size)) }
+    if placed.any(each => each.history.is_steady()) { (true, 0) } else { (false, Int(placed.size)) }
   })
 
   main = weights.find_max_by(weight => weight) else panic("there's a piece")

@@ -2,6 +2,7 @@
 
 import ./catalog { Catalog, Node, Region }
 import ./hiding { closer_kin, hidden_kin }
+import ./history { History, histories_of }
 import ./locking { displaced_columns, take_back, would_part }
 import ./membership { Moved, note_move, note_table }
 import ./preferences { ColumnPreference, Membership, Preferences, by_column, ranks_of }
@@ -53,7 +54,8 @@ pub fn Baseline.note_move(edit self, catalog: Catalog, slots: [Slot], moved: Mov
   take_back(catalog, edit @preferences, @slots, slots, moved)
   if @preferences.order.is_empty() and catalog.nodes.any(node => node.is_group) {
     var membership = @preferences.membership.take() else Membership {}
-    note_table(catalog, @preferences, edit membership, @slots)
+    histories = histories_of(catalog, @preferences, membership)
+    note_table(catalog, @preferences, edit membership, histories, @slots)
     @preferences.membership = membership
   }
 
@@ -216,6 +218,7 @@ pub fn save_table(
   catalog: Catalog,
   edit preferences: Preferences,
   edit membership: Membership,
+  histories: [History],
   slots: [Slot],
 ) {
   ranks = ranks_of(catalog, preferences)
@@ -228,7 +231,7 @@ pub fn save_table(
     some(full_order(catalog, preferences, membership, has_absent))
   }
 
-  note_table(catalog, preferences, edit membership, slots)
+  note_table(catalog, preferences, edit membership, histories, slots)
   if order is some(ids) {
     preferences.order = ids
     var saved = by_column(catalog, preferences)

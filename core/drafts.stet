@@ -22,9 +22,8 @@ pub fn Arrangement.runs(self, group: Size) -> List<[Slot]> {
   @pieces[group].map(piece => piece.of(@slots))
 }
 
-// The preferences so far, and what they give.
+// What the preferences say of each column so far, and what they give.
 pub data Draft {
-  preferences: Preferences,
   saved: List<ColumnPreference>,
   ranks: List<Size?>,
   seen: Arrangement,
@@ -35,7 +34,7 @@ pub data Draft {
   revision: Int = 0,
 }
 
-pub fn Draft.new(catalog: Catalog, take preferences: Preferences, take slots: List<Slot>) -> Draft {
+pub fn Draft.new(catalog: Catalog, preferences: Preferences, take slots: List<Slot>) -> Draft {
   (saved, ranks) = (by_column(catalog, preferences), ranks_of(catalog, preferences))
   listed = slots
     .filter(slot => ranks[slot.column] is not none)
@@ -45,14 +44,21 @@ pub fn Draft.new(catalog: Catalog, take preferences: Preferences, take slots: Li
     })
     .sorted_by(slot => (Int(slot.region), ranks[slot.column] else 0))
   seen = Arrangement.new(catalog, slots)
-  Draft { preferences, saved, ranks, seen, listed: Arrangement.new(catalog, listed) }
+  Draft { saved, ranks, seen, listed: Arrangement.new(catalog, listed) }
 }
 
-pub fn Draft.apply(edit self, catalog: Catalog, membership: Membership, placements: [Placement]) {
+// Saves the placements in the preferences that the draft was made from, and brings it up to date.
+pub fn Draft.apply(
+  edit self,
+  catalog: Catalog,
+  edit preferences: Preferences,
+  membership: Membership,
+  placements: [Placement],
+) {
   if placements.is_empty() { return }
-  var preferences = copy @preferences
+  (order, columns) = (preferences.order, preferences.columns)
   relocate(catalog, edit preferences, @seen.slots, placements)
-  if preferences == @preferences { return }
+  if preferences.order == order and preferences.columns == columns { return }
   slots = restored_slots(catalog, preferences, membership)
   self = Draft { ..Draft.new(catalog, preferences, slots), revision: @revision + 1 }
 }

@@ -42,7 +42,7 @@ pub data Membership is Json {
   // Each column's limit when it was last in the table, unless that was the default one. This is
   // none in older preferences.
   limits: Map<Text, Limit>? = none,
-  // The columns whose places in the order are open, as reopening.stet explains.
+  // The columns whose places in the order are open, as open_places.stet explains.
   open: Set<Text> = Set(),
   // The columns that have come or returned to the table since the last move or freeze.
   latecomers: Set<Text> = Set(),

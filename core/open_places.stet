@@ -12,7 +12,7 @@ import ./slots { Slot }
 
 // Takes the open places out of the order, so that those columns are placed as new ones. It leaves
 // any that can't be worked out again, because the columns that they went by have left.
-pub fn reopen_places(
+pub fn forget_open_places(
   catalog: Catalog,
   edit preferences: Preferences,
   membership: Membership,

@@ -12,7 +12,7 @@ import ./pieces { Piece }
 import ./preferences { ColumnPreference, Membership, Preferences, own_region }
 import ./restoring { restored_slots }
 import ./saving { Placement, store_columns }
-import ./slots { Slot }
+import ./slots { Slot, columns_are_sound, groups_are_together }
 
 // What's known of each column, in described order.
 data Standing {
@@ -29,23 +29,23 @@ data Standing {
   is_gathered: Bool = false,
 }
 
-// Returns a new order and new columns for the preferences, which gave these slots and have a place
-// for each. It's none if they can stay as they are.
-pub fn reunited(
+pub fn may_have_limit_splits(membership: Membership, histories: [History]) -> Bool {
+  has_limits = membership.limits?.is_empty() == false
+  histories.any(history => history.has_changed_limit() or (has_limits and not history.is_steady()))
+}
+
+// The preferences gave these slots, and have a place for each. Returns those that they give now.
+pub fn mend_limit_splits(
   catalog: Catalog,
-  preferences: Preferences,
+  edit preferences: Preferences,
   membership: Membership,
   histories: [History],
   slots: [Slot],
-) -> Preferences? {
-  has_changed_limit = histories.any(history => history.has_changed_limit())
-  has_limits = membership.limits?.is_empty() == false
-  if not has_changed_limit and (not has_limits or histories.all(history => history.is_steady())) {
-    return none
-  }
+) -> List<Slot> {
+  claim columns_are_sound(catalog, result) and groups_are_together(catalog, result)
 
-  arranging = Preferences { order: preferences.order, columns: preferences.columns }
-  var draft = Draft.new(catalog, arranging, slots)
+  has_changed_limit = histories.any(history => history.has_changed_limit())
+  var draft = Draft.new(catalog, preferences, slots)
   var standings = slots
     .sorted_by(slot => slot.column)
     .map(slot => standing_of(catalog, draft, slot, histories[slot.column]))
@@ -66,9 +66,8 @@ pub fn reunited(
   }
 
   if saved != draft.saved {
-    var joined = copy draft.preferences
-    store_columns(catalog, edit joined, saved, slots)
-    draft = Draft.new(catalog, joined, restored_slots(catalog, joined, membership))
+    store_columns(catalog, edit preferences, saved, slots)
+    draft = Draft.new(catalog, preferences, restored_slots(catalog, preferences, membership))
   }
 
   for level in groups.chunks_by(group => catalog.nodes[group].depth) {
@@ -81,10 +80,11 @@ pub fn reunited(
       }
     }
 
-    draft.apply(catalog, membership, placements_of(catalog, draft, plan.joinings) + plan.pulled)
+    placements = placements_of(catalog, draft, plan.joinings) + plan.pulled
+    draft.apply(catalog, edit preferences, membership, placements)
   }
 
-  draft.preferences
+  restored_slots(catalog, preferences, membership)
 }
 
 // Returns the groups that have no parted column, and marks the gathered columns. An outer group

@@ -13,7 +13,7 @@ import ./restoring { restored_slots }
 import ./saving { Placement }
 import ./slots { Slot, columns_are_sound, groups_are_together }
 
-pub fn rejoined_slots(
+pub fn place_returning_columns(
   catalog: Catalog,
   edit preferences: Preferences,
   membership: Membership,
@@ -22,34 +22,28 @@ pub fn rejoined_slots(
   claim columns_are_sound(catalog, result) and groups_are_together(catalog, result)
 
   slots = restored_slots(catalog, preferences, membership)
-  mended = rejoined(catalog, preferences, membership, histories, slots) else return slots
-  preferences.order = mended.order
-  preferences.columns = mended.columns
+  var draft = Draft.new(catalog, preferences, slots)
+  if draft.seen.is_whole() and draft.listed.is_whole() { return slots }
+  mend_groups(catalog, edit preferences, membership, histories, edit draft)
   restored_slots(catalog, preferences, membership)
 }
 
-// Returns a new order and new columns for the preferences, which gave these slots, or none if they
-// can stay as they are.
-fn rejoined(
+fn mend_groups(
   catalog: Catalog,
-  preferences: Preferences,
+  edit preferences: Preferences,
   membership: Membership,
   histories: [History],
-  slots: [Slot],
-) -> Preferences? {
-  arranging = Preferences { order: preferences.order, columns: preferences.columns }
-  var draft = Draft.new(catalog, arranging, slots)
-  if draft.seen.is_whole() and draft.listed.is_whole() { return none }
-
+  edit draft: Draft,
+) {
   // The residents stay put, and the others go by them. One that a lock left behind doesn't count,
   // since the user didn't split its group.
-  var is_resident = List.filled(slots.size, false)
-  for slot in slots {
+  var is_resident = List.filled(histories.size, false)
+  for slot in draft.seen.slots {
     is_resident[slot.column] =
       histories[slot.column].has_stayed() and not is_left_behind(catalog, membership, slot)
   }
 
-  homes = homes_of(catalog, draft, membership, is_resident)
+  homes = homes_of(catalog, preferences, membership, draft, is_resident)
   levels = homes.sorted_by(home => home.group.depth).chunks_by(home => home.group.depth)
 
   // An outer group goes first, since it may decide where an inner one is. But mending an inner one
@@ -58,23 +52,19 @@ fn rejoined(
     before = draft.revision
     for level in levels {
       joinings = level.filter_map(home => joining(catalog, draft, is_resident, home))
-      draft.apply(catalog, membership, placements_of(catalog, draft, joinings))
-      draft.apply(
-        catalog,
-        membership,
-        level.flat_map(home => making_way(catalog, draft, is_resident, home)),
-      )
+      draft.apply(catalog, edit preferences, membership, placements_of(catalog, draft, joinings))
+      outsiders = level.flat_map(home => making_way(catalog, draft, is_resident, home))
+      draft.apply(catalog, edit preferences, membership, outsiders)
     }
 
     if draft.revision > before { continue }
     for level in levels {
-      draft.apply(catalog, membership, level.flat_map(home => gathering(catalog, draft, home)))
+      gathered = level.flat_map(home => gathering(catalog, draft, home))
+      draft.apply(catalog, edit preferences, membership, gathered)
     }
 
     if draft.revision == before { break }
   }
-
-  draft.preferences
 }
 
 // A group that isn't split among its residents, as they're seen or saved.
@@ -88,14 +78,15 @@ data Home {
 
 fn homes_of(
   catalog: Catalog,
-  draft: Draft,
+  preferences: Preferences,
   membership: Membership,
+  draft: Draft,
   is_resident: [Bool],
 ) -> List<Home> {
   // The others are taken as new, so that they move nothing.
   without = Preferences {
-    order: draft.preferences.order.filter(id => not is_nonresident(catalog, is_resident, id)),
-    columns: draft.preferences.columns.filter(
+    order: preferences.order.filter(id => not is_nonresident(catalog, is_resident, id)),
+    columns: preferences.columns.filter(
       saved => not is_nonresident(catalog, is_resident, saved.id)
     ),
   }

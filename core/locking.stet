@@ -1,8 +1,8 @@
 // A locked column stays in its described region, and keeps the one that the user chose for later.
 
 import ./catalog { Catalog, Node, Region }
-import ./membership { Moved }
 import ./moves { extent, region_by_line }
+import ./parting { Moved }
 import ./preferences { Preferences, by_column, own_region, ranks_of }
 import ./slots { Side, Slot, index_of }
 

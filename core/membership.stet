@@ -1,16 +1,16 @@
 // Remembers which columns the user has left with their groups.
 //
 // This has to be saved as it happens. Once a column is out of the table nothing says what its
-// groups were, and the next move forgets its place.
+// groups were, and the next move forgets its place. This module takes in descriptions, and
+// parting.stet takes in the user's moves.
 
 import ./catalog { Catalog, Node }
-import ./hiding { hosts_of }
 import ./history { History, were_together }
-import ./pieces { Piece, pieces_of }
+import ./pieces { pieces_of }
 import ./preferences {
   ColumnPreference, Limit, Membership, Preferences, by_column, limit_of, own_region, ranks_of,
 }
-import ./slots { Side, Slot, index_of }
+import ./slots { Slot }
 
 // Remembers which columns have just come, and the table that others have left, until they're all
 // back. This has to come before note_table, which forgets the last table.
@@ -152,165 +152,12 @@ fn is_saved_whole(
     and run.all(slot => (saved[slot.column].region else slot.region) == slot.region)
 }
 
-// What the user has moved or frozen.
-pub type Moved = node(Node) | freeze_line(Side)
-
-// Takes in a move or a freeze. A column is displaced if a lock keeps it out of the user's region.
-pub fn note_move(
-  catalog: Catalog,
-  edit membership: Membership,
-  before: [Slot],
-  after: [Slot],
-  moved: Moved,
-  displaced: Set<Size>,
-) {
-  (pieces_before, pieces_after) = (pieces_of(catalog, before), pieces_of(catalog, after))
-  has_split = pieces_after.any(pieces => pieces.size > 1)
-  carried = if has_split { carried_columns(catalog, before, after, moved) } else { Set() }
-  split = if has_split { split_by(catalog, before, after, moved) } else { Set() }
-  pieces_of_rest = if has_split {
-    pieces_of(catalog, after.filter(slot => not slot.is_hidden_and_locked(catalog)))
-  } else {
-    []
-  }
-
-  membership.left_behind.retain(id => {
-    catalog.paths[catalog.find_column(id) else return true].any(node => pieces_after[node].size > 1)
-  })
-
-  for number, pieces in pieces_after {
-    group = catalog.nodes[number]
-    is_moved = moved is :node(node) and node.depth <= group.depth and node.has(group.first)
-
-    // A group may only look whole because the rest of it is out of the table. So it takes back its
-    // strays only when the user brings it together, or moves it as one.
-    takes_back = is_moved or pieces.size < pieces_before[number].size
-    if pieces.is_empty() or (pieces.size == 1 and not takes_back) { continue }
-
-    runs = pieces.map(piece => piece.of(after))
-
-    // A piece that was left behind because it can't move doesn't split the group.
-    is_counted =
-      runs.map(run => runs.size == 1 or not run.all(slot => slot.is_hidden_and_locked(catalog)))
-
-    // A hidden column may follow its neighbor out of a whole group, with no lock to blame.
-    has_lost_hidden = pieces.size > 1
-      and pieces_before[number].size == 1
-      and pieces_of_rest[number].size > 1
-      and runs.all(run => run.all(slot => not catalog.is_region_locked(slot.column)))
-    if not split.has(number) and not has_lost_hidden and is_intact(catalog, membership, group) {
-      for at, run in runs {
-        if not is_counted[at] {
-          membership.left_behind.extend(run.map(slot => catalog.columns[slot.column].id))
-        }
-      }
-
-      continue
-    }
-
-    edit members = membership.groups.get_or_insert(group.id, Map())
-    is_whole = is_counted.count(each => each) == 1
-    body = if is_whole {
-      is_counted.find(true)
-    } else {
-      kept = runs.map(run => run.filter(slot => is_member(catalog, members, slot)))
-
-      // A line that passes over all of a split group doesn't change which piece is the group.
-      is_passed = moved is :freeze_line(_)
-        and runs.all(run => run.all(slot => slot.is_hidden or carried.has(slot.column)))
-      body_of(kept, slot => is_moved or is_passed or not carried.has(slot.column))
-    }
-
-    for at, run in runs {
-      // It may also look whole only because a lock has brought its pieces together.
-      is_mended = is_whole and takes_back and not run.any(slot => displaced.has(slot.column))
-      if at == body and not is_mended { continue }
-      for slot in run { members[catalog.columns[slot.column].id] = at == body }
-    }
-  }
-
-  // Such a column has to return frozen, so an outer group that it has made whole can't claim it.
-  if moved is :node(node) and is_frozen_apart(catalog, before, after, pieces_after, node) {
-    for group in catalog.groups_above(node) {
-      membership.groups.get_or_insert(catalog.nodes[group].id, Map())[node.id] = false
-    }
-  }
-}
-
-// Returns the groups that a move has split on the screen. It has cut one of their pieces, or has
-// frozen or unfrozen a part of one by itself.
-fn split_by(catalog: Catalog, before: [Slot], after: [Slot], moved: Moved) -> Set<Size> {
-  (earlier, later) =
-    (before.filter(slot => not slot.is_hidden), after.filter(slot => not slot.is_hidden))
-  var index = List<Size>.filled(after.size, 0)
-  for at, slot in later { index[slot.column] = at }
-
-  pieces_before = pieces_of(catalog, earlier)
-  var split = Set<Size>()
-  for number, pieces in pieces_of(catalog, later) {
-    if pieces.size <= 1 { continue }
-    for run in pieces_before[number].map(piece => piece.of(earlier)) {
-      now = pieces[pieces.partition_point(piece => piece.end <= index[run[0].column])]
-      for slot in run {
-        at = index[slot.column]
-        is_part = moved is :node(node)
-          and node.has(slot.column)
-          and node.depth > catalog.nodes[number].depth
-        if not (now.first <= at < now.end) or (is_part and later[at].region != slot.region) {
-          split.add(number)
-        }
-      }
-    }
-  }
-
-  split
-}
-
-// Whether a node is a column that has just been frozen by itself, apart from its innermost group.
-fn is_frozen_apart(
-  catalog: Catalog,
-  before: [Slot],
-  after: [Slot],
-  pieces_after: [List<Piece>],
-  node: Node,
-) -> Bool {
-  if node.is_group or catalog.outermost_block(node) != node { return false }
-  group = catalog.groups_above(node).last() else return false
-  region = after[index_of(after, node.first)].region
-  region != :scrolling
-    and region != before[index_of(before, node.first)].region
-    and pieces_after[group].count(piece => piece.of(after).any(slot => not slot.is_hidden)) > 1
-}
-
 pub fn is_left_behind(catalog: Catalog, membership: Membership, slot: Slot) -> Bool {
   id = catalog.columns[slot.column].id[..]
   if membership.left_behind.has(id) { return true }
   slot.is_hidden_and_locked(catalog) and catalog.paths[slot.column].any(group => {
     membership.groups.get(catalog.nodes[group].id)?.get(id) == false
   })
-}
-
-// Returns the columns that a move took: the node's own, the hidden ones that follow them, and any
-// whose region changed.
-fn carried_columns(catalog: Catalog, before: [Slot], after: [Slot], moved: Moved) -> Set<Size> {
-  earlier = before.sorted_by(slot => slot.column)
-  var carried = Set<Size>()
-  for at, host in hosts_of(catalog, after) {
-    slot = after[at]
-    is_taken = moved is :node(node) and node.has(host else slot.column)
-    if is_taken or slot.region != earlier[slot.column].region { carried.add(slot.column) }
-  }
-
-  carried
-}
-
-// Given the members in each piece of a split group, returns the piece that's still the group. It's
-// the one with the most that weren't moved. There's none in a tie, or if that one is alone.
-fn body_of(pieces: [List<Slot>], is_unmoved: fn(Slot) -> Bool) -> Size? {
-  counts = pieces.map(members => members.count(slot => is_unmoved(slot)))
-  most = try counts.max()
-  at = try counts.find(most)
-  if pieces[at].size > 1 and counts.count(count => count == most) == 1 { at } else { none }
 }
 
 // Whether a group's old columns, which are in one region, were all frozen or unfrozen apart from

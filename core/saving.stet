@@ -4,7 +4,8 @@ import ./catalog { Catalog, Node, Region }
 import ./hiding { closer_kin, hidden_kin }
 import ./history { History, histories_of }
 import ./locking { displaced_columns, take_back, would_part }
-import ./membership { Moved, note_move, note_table }
+import ./membership { note_table }
+import ./parting { Moved, note_move }
 import ./preferences { ColumnPreference, Membership, Preferences, by_column, ranks_of }
 import ./restoring { ordered_slots }
 import ./slots { Slot, kinship }

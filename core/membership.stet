@@ -7,9 +7,7 @@
 import ./catalog { Catalog, Node }
 import ./history { History, were_together }
 import ./pieces { pieces_of }
-import ./preferences {
-  ColumnPreference, Limit, Membership, Preferences, by_column, limit_of, own_region, ranks_of,
-}
+import ./preferences { Limit, Membership, Preferences, SavedPlace, limit_of, saved_places }
 import ./slots { Slot }
 
 // Remembers which columns have just come, and the table that others have left, until they're all
@@ -46,49 +44,87 @@ pub fn note_table(
   histories: [History],
   slots: [Slot],
 ) {
-  (ranks, saved) = (ranks_of(catalog, preferences), by_column(catalog, preferences))
   forget_regrouped(catalog, edit membership)
   note_limits(catalog, edit membership)
   membership.present = catalog.columns.map(column => column.id)
+
+  saved = saved_places(catalog, preferences)
   for number, pieces in pieces_of(catalog, slots) {
+    if pieces.is_empty() { continue }
     group = catalog.nodes[number]
     has_arrival = histories[group.first..group.end].any(history => not history.has_stayed())
-    if pieces.is_empty() or (membership.groups.has(group.id) and not has_arrival) { continue }
+    if membership.groups.has(group.id) and not has_arrival { continue }
 
     edit members = membership.groups.get_or_insert(group.id, Map())
-    is_first_sight = members.is_empty()
-
-    // If it has only members and new columns, then no more than a lock or a default has split it.
-    is_unsplit = pieces.all(piece => piece.of(slots).all(slot => {
-      members.get(catalog.columns[slot.column].id)
-        else (ranks[slot.column] is none and saved[slot.column].region is none)
-    }))
-
-    for piece in pieces {
-      run = piece.of(slots)
-      if run.all(slot => is_member(catalog, members, slot)) { continue }
-
-      has_member = run.any(slot => is_member(catalog, members, slot))
-
-      is_in_doubt = not is_saved_whole(catalog, run, ranks, saved)
-      for slot in run {
-        id = catalog.columns[slot.column].id
-        has_place = ranks[slot.column] is not none
-        is_new = not has_place and saved[slot.column].region is none
-        belongs = is_unsplit or has_member or (pieces.size == 1 and (is_first_sight or is_new))
-        if members.has(id) {
-          // A parted column may have lost its place, and come back in the midst of its group.
-          if belongs and not has_place and not histories[slot.column].has_stayed() {
-            members[id] = true
-          }
-        } else if not (belongs and has_place and is_in_doubt) {
-          members[id] = belongs
-        }
-      }
+    runs = pieces.map(piece => piece.of(slots))
+    for at, admission in admissions_of(catalog, members, runs, saved) {
+      admit(catalog, edit members, runs[at], admission, saved, histories)
     }
 
-    part_stragglers(catalog, edit members, pieces.map(piece => piece.of(slots)), histories)
+    part_stragglers(catalog, edit members, runs, histories)
   }
+}
+
+// Which columns become members of a group by turning up in one of its pieces.
+type Admission = anyone | only_new | nobody
+
+// Returns whom each of a group's pieces admits.
+fn admissions_of(
+  catalog: Catalog,
+  members: Map<Text, Bool>,
+  runs: [[Slot]],
+  saved: [SavedPlace],
+) -> List<Admission> {
+  // If it has only members and new columns, then no more than a lock or a default has split it.
+  is_unsplit = runs.all(run => run.all(slot => {
+    members.get(catalog.columns[slot.column].id) else saved[slot.column].is_empty()
+  }))
+
+  runs.map(run => {
+    if is_unsplit or has_member(catalog, members, run) { return Admission.anyone }
+    if runs.size > 1 { return :nobody }
+
+    // Unless this is the first sight of the group, its members may all be out of the table.
+    if members.is_empty() { :anyone } else { :only_new }
+  })
+}
+
+// Notes whether each column of a piece is a member of its group.
+fn admit(
+  catalog: Catalog,
+  edit members: Map<Text, Bool>,
+  run: [Slot],
+  admission: Admission,
+  saved: [SavedPlace],
+  histories: [History],
+) {
+  if run.all(slot => is_member(catalog, members, slot)) { return }
+  is_in_doubt = not is_saved_whole(catalog, run, saved)
+  for slot in run {
+    id = catalog.columns[slot.column].id
+    has_place = saved[slot.column].rank is not none
+    is_admitted = admission == :anyone or (admission == :only_new and saved[slot.column].is_empty())
+    if members.has(id) {
+      // A parted column may have lost its place, and come back in the midst of its group.
+      is_back_unplaced = not has_place and not histories[slot.column].has_stayed()
+      if is_admitted and is_back_unplaced { members[id] = true }
+    } else if not is_admitted {
+      members[id] = false
+    } else if not (has_place and is_in_doubt) {
+      members[id] = true
+    }
+  }
+}
+
+// A run may only be whole because a column is out of the table, or because a limit applies. Whether
+// its old columns are members is then left for a later table to show.
+fn is_saved_whole(catalog: Catalog, run: [Slot], saved: [SavedPlace]) -> Bool {
+  ranks = run.filter_map(slot => saved[slot.column].rank)
+  (first, last) = (ranks.min() else return true, ranks.max() else return true)
+  last - first < ranks.size and run.all(slot => {
+    place = saved[slot.column]
+    place.is_empty() or slot.region == (place.region else catalog.columns[slot.column].region)
+  })
 }
 
 // A member that arrives in a parted piece of a split group is parted too. Otherwise the group would
@@ -99,10 +135,10 @@ fn part_stragglers(
   runs: [[Slot]],
   histories: [History],
 ) {
-  if runs.count(run => run.any(slot => is_member(catalog, members, slot))) <= 1 { return }
+  if runs.count(run => has_member(catalog, members, run)) <= 1 { return }
   for run in runs {
     stayers = run.filter(slot => histories[slot.column].has_stayed())
-    if stayers.is_empty() or stayers.any(slot => is_member(catalog, members, slot)) { continue }
+    if stayers.is_empty() or has_member(catalog, members, stayers) { continue }
     for slot in run { members[catalog.columns[slot.column].id] = false }
   }
 }
@@ -136,20 +172,6 @@ fn forget_regrouped(catalog: Catalog, edit membership: Membership) {
   }
 
   for group in emptied { _ = membership.groups.swap_remove(group) }
-}
-
-// A run may only be whole because a column is out of the table, or because a limit applies.
-fn is_saved_whole(
-  catalog: Catalog,
-  run: [Slot],
-  ranks: [Size?],
-  saved: [ColumnPreference],
-) -> Bool {
-  placed = run.filter(slot => ranks[slot.column] is not none)
-  places = placed.filter_map(slot => ranks[slot.column])
-  (places.max() else return true) - (places.min() else return true) < places.size
-    and placed.all(slot => slot.region == own_region(catalog, saved, slot.column))
-    and run.all(slot => (saved[slot.column].region else slot.region) == slot.region)
 }
 
 pub fn is_left_behind(catalog: Catalog, membership: Membership, slot: Slot) -> Bool {
@@ -188,4 +210,8 @@ pub fn is_intact(catalog: Catalog, membership: Membership, node: Node) -> Bool {
 
 pub fn is_member(catalog: Catalog, members: Map<Text, Bool>, slot: Slot) -> Bool {
   members.get(catalog.columns[slot.column].id) == true
+}
+
+fn has_member(catalog: Catalog, members: Map<Text, Bool>, run: [Slot]) -> Bool {
+  run.any(slot => is_member(catalog, members, slot))
 }

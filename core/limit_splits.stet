@@ -1,8 +1,8 @@
 // Makes a group whole again that only locks and default regions have split.
 //
-// The columns that are free to move are kept together all along, so that the group is also whole if
-// the locked ones leave the table. Each of the others joins them when its lock or its default
-// changes. A group that has a parted column is left alone.
+// The columns that aren't locked are kept together all along, so that the group is also whole if
+// the locked ones leave the table. Each of the others joins them when its limit changes, which is
+// its lock or its default region. A group that has a parted column is left alone.
 
 import ./catalog { Catalog, Node, Region }
 import ./drafts { Draft, Joining, placements_of }
@@ -19,7 +19,7 @@ data Standing {
   column: Size,
   history: History,
   is_hidden: Bool,
-  is_free: Bool,
+  is_region_locked: Bool,
   // The region that it was seen in under the last description.
   former: Region,
   // Whether it has come to its group from another region, so that its saved place means nothing.
@@ -28,6 +28,9 @@ data Standing {
   // are then overruled, and are kept for later.
   is_gathered: Bool = false,
 }
+
+// Whether a column may be given another place or region, to join its group.
+fn Standing.can_join(self) -> Bool { not @is_region_locked and not @is_gathered }
 
 pub fn may_have_limit_splits(membership: Membership, histories: [History]) -> Bool {
   has_limits = membership.limits?.is_empty() == false
@@ -100,10 +103,7 @@ fn intact_groups(
     if is_intact(catalog, membership, node) {
       groups.push(number)
     } else if node.is_inseparable {
-      for edit each in standings[node.first..node.end] {
-        each.is_gathered = true
-        each.is_free = false
-      }
+      for edit each in standings[node.first..node.end] { each.is_gathered = true }
     }
   }
 
@@ -126,21 +126,27 @@ fn standing_of(catalog: Catalog, draft: Draft, slot: Slot, history: History) -> 
     column: slot.column,
     history,
     is_hidden: slot.is_hidden,
-    is_free: not catalog.is_region_locked(slot.column),
+    is_region_locked: catalog.is_region_locked(slot.column),
     former,
   }
 }
 
-// The least of these has the most say in a group's region. One that the user chose wins over a
-// default, and one that they could see over one that they couldn't.
-fn say_of(saved: [ColumnPreference], each: Standing) -> (Bool, Bool, Bool, Bool) {
-  was_unseen = each.is_hidden or each.history.presence is :new | :returned
-  (saved[each.column].region is none, not each.is_free, was_unseen, not each.history.is_steady())
+// How much say a column has in its group's region. Each field outweighs those after it.
+data Say is Ordered { has_chosen_region: Bool, can_join: Bool, was_seen: Bool, is_steady: Bool }
+
+fn say_of(saved: [ColumnPreference], each: Standing) -> Say {
+  Say {
+    has_chosen_region: saved[each.column].region is not none,
+    can_join: each.can_join(),
+    was_seen: not each.is_hidden and each.history.presence is :stayed | :came_straight_back,
+    is_steady: each.history.is_steady(),
+  }
 }
 
-// Brings a group's free columns into one region, apart from any that the description puts in
-// another. A mixed group is described in two regions or has left a column behind, so a new column
-// is meant to start in its described region, and only a changed limit moves anything.
+// Brings into one region those of a group's columns that can join it, apart from any that the
+// description puts in another. A mixed group is described in two regions or has left a column
+// behind, so a new column is meant to start in its described region, and only a changed limit moves
+// anything.
 fn join_regions(
   catalog: Catalog,
   edit saved: List<ColumnPreference>,
@@ -148,12 +154,16 @@ fn join_regions(
   is_mixed: Bool,
   moves_steady: Bool,
 ) {
-  free = group.filter(each => each.is_free)
-  lead = free.min_by(each => (moves_steady or not each.history.is_steady(), say_of(saved, each)))
-    else return
+  // The rest go to the lead, which is a steady column if those have to stay put.
+  candidates = group.filter(each => each.can_join())
+  lead = candidates.max_by(each => {
+    stays_put = each.history.is_steady() and not moves_steady
+    (stays_put, say_of(saved, each))
+  }) else return
+
   (chosen, region) = (saved[lead.column].region, own_region(catalog, saved, lead.column))
   for edit each in group {
-    if not each.is_free or own_region(catalog, saved, each.column) == region { continue }
+    if not each.can_join() or own_region(catalog, saved, each.column) == region { continue }
 
     may_move = if is_mixed {
       each.history.has_changed_limit() or lead.history.has_changed_limit()
@@ -173,47 +183,89 @@ fn join_regions(
 // Saves the region that the user chose for a group for its columns that can't have it yet, or that
 // are new and have it by default. That moves nothing, but the older ones may leave first.
 fn hand_on_choice(catalog: Catalog, edit saved: List<ColumnPreference>, group: [Standing]) {
-  giver = group.min_by(each => say_of(saved, each)) else panic("a group has a column")
+  giver = group.max_by(each => say_of(saved, each)) else panic("a group has a column")
   chosen = saved[giver.column].region else return
   described = catalog.columns[giver.column].region
   for each in group.filter(each => catalog.columns[each.column].region == described) {
     if each.is_gathered { continue }
     takes_it = if saved[each.column].region is not none {
       // One that's locked when it returns may have a region that the rest have left.
-      not each.is_free
+      not each.can_join()
         and not each.history.is_steady()
         and (giver.history.is_steady() or catalog.bond(giver.column, each.column) > 0)
     } else if chosen == described {
       each.history.presence == :new and chosen != :scrolling
     } else {
-      not each.is_free
+      not each.can_join()
     }
 
     if takes_it { saved[each.column].region = chosen }
   }
 }
 
-// For each gap among the listed slots, the number of free columns before it, and the number of
-// those that are steady or new.
-fn counts_before(draft: Draft, standings: [Standing]) -> List<(Int, Int)> {
-  var counts: List<(Int, Int)> = [(0, 0)], free = 0, firm = 0
+// Counts the columns that can join their groups, and the firm ones among those, which are steady or
+// new.
+data Counts { joinable: Int = 0, firm: Int = 0 }
+
+// Returns the counts before each gap among the listed slots.
+fn counts_before(draft: Draft, standings: [Standing]) -> List<Counts> {
+  var so_far = Counts {}
+  var counts: List<Counts> = [so_far]
   for slot in draft.listed.slots {
     standing = standings[slot.column]
-    if standing.is_free {
-      free += 1
-      if standing.history.is_steady() or standing.history.presence == :new { firm += 1 }
+    if standing.can_join() {
+      so_far.joinable += 1
+      if standing.history.is_steady() or standing.history.presence == :new { so_far.firm += 1 }
     }
 
-    counts.push((free, firm))
+    counts.push(so_far)
   }
 
   counts
 }
 
-// Those that are `pulled` come to their group in the order that they have.
-data Plan { counts: List<(Int, Int)>, joinings: List<Joining> = [], pulled: List<Placement> = [] }
+// Pieces of a group that have nothing between them but locked or gathered columns.
+data Cluster {
+  slots: List<Slot> = [],
+  // The number of firm columns that part it from the group's first cluster.
+  firm_before: Int,
+}
 
-// Brings together the free columns of a group's pieces in one region.
+// Returns the cluster that the others join. That's the first with a steady column, or else the
+// largest. Only the columns that can join and haven't crossed count, so there may be none.
+fn main_cluster(clusters: [Cluster], standings: [Standing]) -> Size? {
+  if clusters.find_where(cluster => cluster.has_steady(standings)) is some(first) { return first }
+  sizes = clusters.map(cluster => cluster.slots.count(slot => standings[slot.column].is_in_place()))
+  largest = sizes.find_max_by(size => size) else panic("there's a piece")
+  if sizes[largest] > 0 { largest } else { none }
+}
+
+// Whether a column's saved place says anything of where its group is.
+fn Standing.is_in_place(self) -> Bool { @can_join() and not @has_crossed }
+
+fn Cluster.has_steady(self, standings: [Standing]) -> Bool {
+  @slots.any(slot => {
+    standings[slot.column].is_in_place() and standings[slot.column].history.is_steady()
+  })
+}
+
+// Those that are `pulled` come to their group in the order that they have.
+data Plan { counts: List<Counts>, joinings: List<Joining> = [], pulled: List<Placement> = [] }
+
+fn Plan.clusters_of(self, pieces: [Piece], listed: [Slot]) -> List<Cluster> {
+  var clusters = List<Cluster>(), firm_before = 0
+  for at, piece in pieces {
+    // These differ by what's between this piece and the last.
+    (from, to) = (@counts[pieces.get(at - 1)?.end else piece.first], @counts[piece.first])
+    firm_before += to.firm - from.firm
+    if at == 0 or to.joinable > from.joinable { clusters.push(Cluster { firm_before }) }
+    clusters[clusters.size - 1].slots.extend(piece.of(listed))
+  }
+
+  clusters
+}
+
+// Brings together those columns that can join, from a group's pieces in one region.
 fn Plan.join_places(
   edit self,
   draft: Draft,
@@ -221,34 +273,20 @@ fn Plan.join_places(
   pieces: [Piece],
   moves_steady: Bool,
 ) {
-  // A run goes on past columns that can't move. Each is paired with the firm columns that part it
-  // from the first.
-  var runs = List<(List<Slot>, Int)>(), parting = 0
-  for at, piece in pieces {
-    (free, firm) = @counts[pieces.get(at - 1)?.end else piece.first]
-    parting += @counts[piece.first].1 - firm
-    if at == 0 or @counts[piece.first].0 > free { runs.push(([], parting)) }
-    runs[runs.size - 1].0.extend(piece.of(draft.listed.slots))
-  }
-
-  // The group is where its first steady column is, or else where most of it is.
-  weights = runs.map(((run, _)) => {
-    placed =
-      run.map(slot => standings[slot.column]).filter(each => each.is_free and not each.has_crossed)
-    if placed.any(each => each.history.is_steady()) { (true, 0) } else { (false, Int(placed.size)) }
-  })
-
-  main = weights.find_max_by(weight => weight) else panic("there's a piece")
-  if weights[main] == (false, 0) { return }
-  settled = runs[main].0.filter(slot => not standings[slot.column].has_crossed)
+  clusters = @clusters_of(pieces, draft.listed.slots)
+  main = main_cluster(clusters, standings) else return
+  settled = clusters[main].slots.filter(slot => not standings[slot.column].has_crossed)
   end = draft.rank_of(settled[settled.size - 1])
 
   var joiners = List<Slot>()
-  for at, (run, distance) in runs {
-    for slot in run.filter(each => standings[each.column].is_free) {
-      if standings[slot.column].has_crossed or (at != main and not weights[at].0) {
+  for at, cluster in clusters {
+    // One with a steady column keeps its order, and passes a firm one only if steady ones may move.
+    is_placed_anew = at != main and not cluster.has_steady(standings)
+    is_pulled = at != main and (moves_steady or cluster.firm_before == clusters[main].firm_before)
+    for slot in cluster.slots.filter(each => standings[each.column].can_join()) {
+      if is_placed_anew or standings[slot.column].has_crossed {
         joiners.push(slot)
-      } else if at != main and (moves_steady or distance == runs[main].1) {
+      } else if is_pulled {
         @pulled.push(Placement { slot, place: (end, standings.size + draft.rank_of(slot)) })
       }
     }

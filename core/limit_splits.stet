@@ -54,6 +54,7 @@ pub fn mend_limit_splits(
     .map(slot => standing_of(catalog, draft, slot, histories[slot.column]))
   groups = intact_groups(catalog, membership, edit standings)
 
+  // First each group comes into one region.
   var saved = copy draft.saved
   for node in groups.map(group => catalog.nodes[group]) {
     is_mixed = is_described_apart(catalog, node)
@@ -73,6 +74,7 @@ pub fn mend_limit_splits(
     draft = Draft.new(catalog, preferences, restored_slots(catalog, preferences, membership))
   }
 
+  // Then its pieces there come together.
   for level in groups.chunks_by(group => catalog.nodes[group].depth) {
     var plan = Plan { counts: counts_before(draft, standings) }
     for group in level {

@@ -109,6 +109,7 @@ fn homes_of(
   homes
 }
 
+// This is false for a column that's out of the table.
 fn is_nonresident(catalog: Catalog, is_resident: [Bool], id: Str) -> Bool {
   catalog.find_column(id) is some(column) and not is_resident[column]
 }

@@ -4,7 +4,7 @@ import random { Rng }
 import tableheader { Column, ColumnPreference, Header, Preferences, Region, SortKey }
 import ./world {
   Step, Table, as_saved, chance, options, pick, places, random_step, random_table, rearranged,
-  reload, take_step,
+  reload, take_step, visible,
 }
 
 // A plain record of the user's choices, which knows nothing of any description.
@@ -23,9 +23,9 @@ fn Choices.note(edit self, table: Table, before: Header, after: Header) {
   }
 
   // One that was shown for lack of others mustn't vanish on a reload, once it has company.
-  shown = after.columns().filter(state => not state.is_hidden).map(state => table.columns[state.id])
-  for column in shown {
-    if shown.size > 1 and @hides(column) { @is_hidden[column.id] = false }
+  visible_columns = visible(after).map(state => table.columns[state.id])
+  for column in visible_columns {
+    if visible_columns.size > 1 and @hides(column) { @is_hidden[column.id] = false }
   }
 }
 

@@ -25,7 +25,7 @@ test "a move outlasts the months that it was made among" {
   expect redescribe(edit header, "Store Sales(Mar Apr) Notes") == "| Store Notes Mar Apr |"
 }
 
-test "a month that started out scrolling isn't frozen when the reason leaves" {
+test "a month that started out scrolling isn't frozen when the column that split its group leaves" {
   var header = header_of("Store Sales(Jan Feb Total)")
   header.freeze("Sales", :left)
   header.freeze("Total", :right)

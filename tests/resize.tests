@@ -73,7 +73,7 @@ test "undoing a resize brings back the scroll" {
   expect width_and_scroll(header) == (100, 200)
 }
 
-test "a new description brings it back too, as far as the new table allows" {
+test "a description that undoes a resize brings back the scroll, as far as its table allows" {
   (ids, scroll) = each(("a b c d e f g", 200), ("a b c d e", 100))
   var header = narrowing()
   header.set_columns(letters(ids))

@@ -26,7 +26,7 @@ test "a group that only has room while it's collapsed can be frozen, and then ex
   expect header.frame().left_width == 200 and drawn(header) == "Jan Feb | T1 Store"
 }
 
-test "an inner group over a stand-in takes the whole collapsed group too" {
+test "an inner group over a stand-in takes the whole collapsed group along" {
   var header = report("Year")
   header.hide("All")
   header.move("Q1", :after("Notes"))

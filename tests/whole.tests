@@ -194,11 +194,11 @@ test "no move tears a hidden group, whenever each of its columns was hidden" (se
     play(edit rng, table, edit header, rng.below(3))
 
     // The move may split other groups.
-    shown = visible(header)
-    hidden = table.groups.filter(group => not shown.any(state => table.is_in(state.id, group)))
-    for state in shown {
+    states = visible(header)
+    hidden = table.groups.filter(group => not states.any(state => table.is_in(state.id, group)))
+    for state in states {
       var moved = copy header
-      _ = take_step(edit moved, :move(state.id, chance(edit rng, 2), pick(edit rng, shown).id))
+      _ = take_step(edit moved, :move(state.id, chance(edit rng, 2), pick(edit rng, states).id))
       expect hidden.filter(group => not table.is_whole(group, moved.columns())) == []
     }
 

@@ -21,7 +21,7 @@ grep -qxF 'Drag Place: moved("Place")' ../printed
 
 sed -n '/^```stet$/,/^```$/p' "$package/README.md" | grep -v '^```' > src/main.stet
 stet run src/main.stet > ../printed
-grep -qxF 'sort by city, ascending' ../printed
+sed -n '/^```text$/,/^```$/p' "$package/README.md" | grep -v '^```' | diff - ../printed
 
 # Only a type that says how can be printed from another package.
 cat > src/main.stet << 'END'

@@ -19,10 +19,11 @@ A column is *locked* if it's described as unable to move.
     - A hidden locked column may be left behind, and so split its group when it's shown. So may the rest of its inseparable group if all of that was hidden, which stays with it by rule 2.
     - Where one was left behind, a new column of its group starts in its described region, and may land beside it. So does a column that left before anything was moved.
 9. A column that I froze by myself, apart from its innermost group, is still frozen when it returns.
-10. Collapsing and expanding never change my order, widths, sorting, or hidden and frozen columns, also when I save and restore in between.
-11. A group that was whole when I collapsed it is whole when I expand it, whatever I moved or froze meanwhile. "Whole" counts folded columns, and not hidden ones.
-12. Moving the freeze line never changes the order of my visible columns.
-13. Asking for the same line twice gives the same table as asking once.
+10. An undone resize leaves the header looking as it did before, unless it was scrolled meanwhile. A scroll that leaves the scroll where it was doesn't count.
+11. Collapsing and expanding never change my order, widths, sorting, or hidden and frozen columns, also when I save and restore in between.
+12. A group that was whole when I collapsed it is whole when I expand it, whatever I moved or froze meanwhile. "Whole" counts folded columns, and not hidden ones.
+13. Moving the freeze line never changes the order of my visible columns.
+14. Asking for the same line twice gives the same table as asking once.
 
 ## Other rules
 **Describing**

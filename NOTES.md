@@ -95,7 +95,7 @@ A column is *locked* if it's described as unable to move.
 - New limits win over preferences. A group that becomes inseparable is gathered at its first column.
 - When a limit is lifted, what it overruled applies again, unless the user has taken that back. But a move or a freeze saves the whole order as it's seen, with any gathered group as it is, and sorting saves the whole sort list.
 - A new column goes beside its described neighbor, preferring one in its own group. If there's a saved order, it parts no hidden column from its neighbor, unless its own group is between them.
-- If a new column came while a column of the saved order was out of the table, its place is open: it's worked out again when a column returns, unless it depends on one that has left. That lasts until all of those are back, until the next move or freeze, or until hiding or showing depends on it.
+- A new column, hidden or not, keeps the place and the region that it started in, whichever others leave. If it came while a column of the saved order was out of the table, its place is open: it's worked out again when a column returns, unless it depends on one that has left. That lasts until all of those are back, until the next move or freeze, or until hiding or showing depends on it.
 - A new column starts in its described region, with one exception. Take its innermost group that has old columns, hidden or not. If they're described in that region too, and the user has put them all in one other, it joins them, and is then saved as being there. It doesn't if they were all frozen or unfrozen apart from the group, if it's locked, or if it's inseparable from a column that is.
 - If preferences would hide every column, the first that's described as visible is shown. It's still saved as hidden, until the user shows another.
 
